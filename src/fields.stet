@@ -1,0 +1,68 @@
+// One question on the paper: how to read what a clerk typed there, and which answers it allows.
+import unicode
+import ./answers { Answer, Value }
+import ./numbers
+
+pub data Range { low: F64, high: F64, places: Size }
+
+// After one of these answers, the interviewer goes on at the field whose index is `to`.
+pub data Skip { after: List<Answer>, to: Size }
+
+pub data Field {
+  name: Text,
+  ranges: List<Range> = [],
+  words: List<Value> = [],
+  takes_any_text: Bool = false,
+  may_be_blank: Bool = false,
+  refusal_codes: List<Text> = [],
+  skips: List<Skip> = [],
+}
+
+// The typed text is kept because an answer that slid here was meant for another field's codes.
+pub data Cell { typed: Text, answer: Answer }
+
+pub fn Cell.is_blank(self) -> Bool { @answer is :blank }
+
+pub fn Field.read(self, text: Str) -> Cell {
+  typed = unicode.trim(text)
+  Cell { typed, answer: @answer_for(typed) }
+}
+
+fn Field.answer_for(self, typed: Str) -> Answer {
+  claim (result is :blank) == typed.is_empty()
+
+  if typed.is_empty() { return :blank }
+  if @means_refusal(typed) { return :refused }
+  if @words.first_where(word => unicode.equals_no_case(word, typed)) is some(word) {
+    return :value(word)
+  }
+
+  if not @ranges.is_empty() and numbers.shortest(typed) is some(number) { return :value(number) }
+  :value(unicode.nfc(typed))
+}
+
+fn Field.means_refusal(self, typed: Str) -> Bool {
+  if typed.equals_no_case_ascii("refused") { return true }
+  if @refusal_codes.is_empty() { return false }
+  code = numbers.shortest(typed) else typed
+  @refusal_codes.any(each_code => unicode.equals_no_case(each_code, code))
+}
+
+// Whether a field that was asked could have this answer. Anyone may refuse any question.
+pub fn Field.allows(self, answer: Answer) -> Bool {
+  match answer {
+    :blank => @may_be_blank
+    :refused => true
+    :value(value) => @takes_any_text or @words.has(value) or @ranges.any(range => range.has(value))
+  }
+}
+
+fn Range.has(self, value: Str) -> Bool {
+  number = numbers.shortest(value) else return false
+  numbers.places(number) <= @places and number.to_float() is some(size) and @low <= size <= @high
+}
+
+// Where the interviewer goes next after this answer, if it isn't simply the next field.
+pub fn Field.skip_after(self, answer: Answer) -> Size? {
+  @skips.first_where(skip => skip.after.has(answer))?.to
+}
