@@ -1,0 +1,22 @@
+// A small survey that the tests share.
+import ./codebook { Codebook }
+
+pub const codebook_text = """
+  field,section,allowed,refused,skip
+  village,form,text,,
+  source,form,piped|well|river|rain,,
+  minutes,form,0..240,999,
+  treats,form,0|1,9,0|refused -> toilet
+  method,form,1..5,9,
+  toilet,form,0..6,9,0 -> end
+  sharing,form,0..20|blank,99,
+  name,household,text,,
+  sex,household,F|M,,
+  age,household,0..110,999,
+  sick,household,0|1,9,0 -> end
+  days,household,1..14,99,
+  """
+
+pub fn survey() -> Codebook {
+  codebook.parse(codebook_text) catch e { panic("{e.message}") }
+}
