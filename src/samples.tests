@@ -1,5 +1,6 @@
 // A small survey that the tests share.
 import ./codebook { Codebook }
+import ./entries { Entry }
 
 pub const codebook_text = """
   field,section,allowed,refused,skip
@@ -19,4 +20,19 @@ pub const codebook_text = """
 
 pub fn survey() -> Codebook {
   codebook.parse(codebook_text) catch e { panic("{e.message}") }
+}
+
+// A clerk's file with these lines. One that begins with + is a household row.
+pub fn file(lines: [Str]) -> Text {
+  var text =
+    "bundle,form,village,source,minutes,treats,method,toilet,sharing,name,sex,age,sick,days\n"
+  for line in lines {
+    text += if line.strip_prefix("+") is some(row) { ",,,,,,,,,{row}\n" } else { "{line}\n" }
+  }
+
+  text
+}
+
+pub fn typed(lines: [Str]) -> List<Entry> {
+  entries.parse(file(lines), survey()) catch e { panic("{e.message}") }
 }

@@ -1,0 +1,55 @@
+// What one clerk typed.
+import ./codebook { Codebook }
+import ./fields { Cell, Field }
+import ./sheets { Columns, Mistake }
+
+pub type Clerk = first | second
+
+// A household row, with a cell for each of the codebook's household fields.
+pub data Row { cells: List<Cell> }
+
+// One clerk's entry of one paper form. `line` is where it begins in their file.
+pub data Entry { line: Size, bundle: Cell, number: Cell, cells: List<Cell>, rows: List<Row> = [] }
+
+// A row belongs to the form above it, whatever that form's number, so a mistyped number can't move
+// anybody into another household.
+pub fn parse(text: Str, book: Codebook) -> List<Entry> {
+  all_fields = [book.bundle, book.number] + book.questions + book.household
+  columns = Columns { required: all_fields.map(field => field.name) }
+  household_start = 2 + book.questions.size
+  var entries = List<Entry>()
+  sheets.each_line(text, columns, (line, typed) => {
+    entry = Entry {
+      line,
+      bundle: book.bundle.read(typed[0]),
+      number: book.number.read(typed[1]),
+      cells: read_cells(book.questions, typed[2..household_start]),
+    }
+
+    if begins_form(entry, entries) { entries.push(entry) }
+
+    row = Row { cells: read_cells(book.household, typed[household_start..]) }
+    if not row.cells.all(cell => cell.is_blank()) {
+      edit current = entries.last()
+        else fail Mistake { line, message: "this row has no form above it" }
+      current.rows.push(row)
+    }
+  })
+
+  entries
+}
+
+fn read_cells(section: [Field], typed: [Str]) -> List<Cell> {
+  List.filled_by(section.size, at => section[at].read(typed[at]))
+}
+
+// A household row's line may repeat the bundle and the number of its form, or leave them blank.
+fn begins_form(line: Entry, earlier: [Entry]) -> Bool {
+  if not line.cells.all(cell => cell.is_blank()) { return true }
+  current = earlier.last() else return not (line.bundle.is_blank() and line.number.is_blank())
+  is_new(line.bundle, current.bundle) or is_new(line.number, current.number)
+}
+
+fn is_new(cell: Cell, current: Cell) -> Bool {
+  not cell.is_blank() and cell.answer != current.answer
+}

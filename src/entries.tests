@@ -1,0 +1,32 @@
+import ./samples
+
+// Each form's number, line and count of rows.
+fn outline(lines: [Str]) -> Text {
+  samples.typed(lines).map(entry => "{entry.number.typed}@{entry.line}+{entry.rows.size}").join(" ")
+}
+
+test "rows belong to the form above them" {
+  expect outline(["B1,7,Ahero", "+Amina,F", "+Juma,M", "B1,8,Ahero"]) == "7@2+2 8@5+0"
+}
+
+test "a row may repeat its form's number, and the first may share its form's line" {
+  expect outline(["B1,7,Ahero,,,,,,,Amina", "B1,7,,,,,,,,Juma", "B1,,,,,,,,,Neema"]) == "7@2+3"
+}
+
+test "a repeated or missing number still begins a form" {
+  expect outline(["B1,7,Ahero", "+Amina", "B1,7,Awasi", "+Juma", "B1,,Katito"])
+    == "7@2+1 7@4+1 @6+0"
+}
+
+test "a form with no answers is still a form" { expect outline(["B1,7", "B1,8"]) == "7@2+0 8@3+0" }
+
+test "cells are read by their own fields" {
+  [entry] = samples.typed(["B1,7,Ahero,WELL,999,0", "+Amina,f,034"]) else panic("one form")
+  expect entry.cells.map(cell => cell.answer)
+    == [:value("Ahero"), :value("well"), :refused, :value("0"), :blank, :blank, :blank]
+  expect entry.rows[0].cells[2] == Cell { typed: "034", answer: :value("34") }
+}
+
+test "a row needs a form" {
+  expect parse(samples.file(["+Amina"]), samples.survey()) fails Mistake { line: 2, .. }
+}
