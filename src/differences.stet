@@ -1,0 +1,78 @@
+// Compares two entries of the same fields, and groups what differs into incidents.
+import ./fields { Cell }
+import ./shifts { Run }
+
+// The fields from `start` up to `end`: a shifted run, or else one field.
+pub data Difference { start: Size, end: Int, run: Run? }
+
+pub fn between(first: [Cell], second: [Cell]) -> List<Difference> {
+  require first.size == second.size
+
+  // Whatever runs are proposed, each field that differs is reported, and none is reported twice.
+  claim every at in 0..first.size {
+    if first[at].answer != second[at].answer { is_reported(result, at) }
+  }
+
+  claim are_apart(result)
+  claim every difference in result { is_real(difference, first, second) }
+
+  runs = shifts.propose(first, second)
+  var found = List<Difference>(), start = 0
+  while start < first.size {
+    invariant start >= 0 and are_apart(found)
+    invariant every difference in found {
+      difference.end <= start and is_real(difference, first, second)
+    }
+
+    invariant every at in 0..min(start, first.size) {
+      if first[at].answer != second[at].answer { is_reported(found, at) }
+    }
+
+    if shifts.differ(first[start], second[start]) {
+      run = runs[start]
+      end = start + (run?.size else 1)
+      found.push(Difference { start, end, run })
+      start = end
+    } else {
+      start += 1
+    }
+  }
+
+  found
+}
+
+spec fn is_reported(found: [Difference], at: Int) -> Bool {
+  any difference in found { difference.start <= at < difference.end }
+}
+
+spec fn are_apart(found: [Difference]) -> Bool {
+  every later in 0..found.size {
+    every earlier in 0..later { found[earlier].end <= found[later].start }
+  }
+}
+
+spec fn is_real(difference: Difference, first: [Cell], second: [Cell]) -> Bool {
+  at = difference.start
+  at < first.size
+    and at < second.size
+    and first[at].answer != second[at].answer
+    and (difference.run is none) == (difference.end == at + 1)
+}
+
+// How many slips it takes to explain two entries, out of how many answers. A field that both clerks
+// left blank isn't counted, since skips make unrelated forms agree on many of those.
+pub data Distance { slips: Int = 0, answers: Int = 0 }
+
+pub fn Distance.plus(self, other: Distance) -> Distance {
+  Distance { slips: @slips + other.slips, answers: @answers + other.answers }
+}
+
+pub fn distance(first: [Cell], second: [Cell]) -> Distance {
+  var answers = 0
+  for at, cell in first {
+    if not (cell.is_blank() and second[at].is_blank()) { answers += 1 }
+  }
+
+  slips = between(first, second).sum(difference => 1 + (difference.run?.typos else 0))
+  Distance { slips, answers }
+}

@@ -1,0 +1,80 @@
+import ./fields { Field }
+
+// One field for each character, where _ is a blank.
+fn cells(keys: Str) -> List<Cell> {
+  field = Field { name: "any", takes_any_text: true }
+  keys.char_list().map(key => field.read(if key == '_' { "" } else { "{key}" }))
+}
+
+fn outline(first: Str, second: Str) -> Text {
+  between(cells(first), cells(second))
+    .map(difference => match difference.run {
+      none => "{difference.start}"
+      some(run) => "{difference.start}..{difference.end} {run.early.name} by {run.by}"
+    })
+    .join(", ")
+}
+
+test outline {
+  "", ""                   => ""
+  "abc", "abc"             => ""
+  "abcde", "axcdy"         => "1, 4"
+  "a0c", "a_c"             => "1"
+
+  // A missed field, at the end of the section and before the clerk caught up.
+  "abcde", "acde_"         => "1..5 second by 1"
+  "acd_ef", "abcdef"       => "1..4 first by 1"
+  "abcdef", "acdeef"       => "1..4 second by 1"
+
+  // A jumped field, which may move just one answer.
+  "abcde", "a_bcd"         => "1..5 first by 1"
+  "ab_d", "a_bd"           => "1..3 first by 1"
+
+  // Two missed fields, and a skip that wasn't stepped over.
+  "abcdef", "adef__"       => "1..6 second by 2"
+  "a_____bcd", "abcd_____" => "1..9 second by 5"
+
+  // A run stays whole across a typo, a blank and answers that agree by chance.
+  "abcdefgh", "bcdXfgh_"   => "0..8 second by 1"
+  "abc_ef", "bc_ef_"       => "0..6 second by 1"
+  "a1112b", "1112b_"       => "0..6 second by 1"
+
+  // Other slips nearby are incidents of their own.
+  "zabcde", "Xacde_"       => "0, 2..6 second by 1"
+  "abcdef", "bcd_eX"       => "0..4 second by 1, 5"
+  "abcXdef", "bc_Xef_"     => "0..3 second by 1, 4..7 second by 1"
+
+  // These only look shifted.
+  "x10y", "x01y"           => "1, 2"
+  "21111", "11113"         => "0, 4"
+  "5____", "____7"         => "0, 4"
+}
+
+test "a missed field is always one incident" {
+  paper = "abcdefghij"
+  missed = each(0..9)
+  caught_up = each(2..=10)
+  if caught_up < missed + 2 { return }
+  slid = "{paper[..missed]}{paper[missed + 1..caught_up]}_{paper[caught_up..]}"
+  expect outline(paper, slid) == "{missed}..{caught_up} second by 1"
+}
+
+table Key | text: Str {
+  zero    | "0"
+  one     | "1"
+  two     | "2"
+  blank   | "_"
+}
+
+test "a run stays in its section, and ends where the clerks differ" (keys: List<(Key, Key)>) {
+  first = cells(keys.map(pair => pair.0.text).join(""))
+  second = cells(keys.map(pair => pair.1.text).join(""))
+  expect between(first, second).all(
+    difference => difference.end <= keys.size
+      and keys[difference.end - 1].0 != keys[difference.end - 1].1
+  )
+}
+
+test "a run counts as one slip" {
+  expect distance(cells("abcde_g"), cells("acde__X")) == Distance { slips: 2, answers: 6 }
+}
