@@ -1,0 +1,66 @@
+import ./samples
+
+const ahero = "Ahero,well,15,1,2,3,4"
+const awasi = "Awasi,river,60,0,,0"
+const katito = "Katito,piped,0,1,5,6,"
+
+fn outline(first: [Str], second: [Str]) -> Text {
+  pair(samples.typed(first), samples.typed(second))
+    .links()
+    .map(link => "{shown(link.first)}{shown(link.second)}")
+    .join(" ")
+}
+
+fn shown(position: Size?) -> Text { position.map(at => "{at}") else "-" }
+
+test "forms pair by number, in any order" {
+  expect outline(["B1,11,{ahero}", "B1,12,{awasi}"], ["B1,12,{awasi}", "B1,11,{ahero}"]) == "01 10"
+  expect outline(["B1,11,{ahero}", "B1,12,{ahero}"], ["B1,12,{ahero}", "B1,11,{ahero}"]) == "01 10"
+  expect outline([], []) == ""
+}
+
+test "a wrong or missing number is recognized by the answers" {
+  number = each("1043", "1024", "104", "10422", "9999", "")
+  expect outline(["B1,1042,{ahero}"], ["B1,7,{awasi}", "B1,{number},Ahero,well,16,1,2,3,4"])
+    == "01 -0"
+}
+
+test "a number that is mistyped as another form's doesn't take that form's partner" {
+  expect outline(["B1,12,{ahero}", "B1,12,{awasi}"], ["B1,11,{ahero}", "B1,12,{awasi}"]) == "00 11"
+  expect outline(["B1,12,{ahero}"], ["B1,11,{ahero}", "B1,12,{awasi}"]) == "00 -1"
+}
+
+test "swapped numbers are recognized" {
+  expect outline(["B1,11,{ahero}", "B1,12,{awasi}"], ["B1,12,{ahero}", "B1,11,{awasi}"]) == "00 11"
+}
+
+test "a wrong number is recognized despite a shift and reordered rows" {
+  expect outline(
+    ["B1,11,{ahero}", "+Amina,F,34,0", "+Juma,M,36,1,3"],
+    ["B7,95,Ahero,15,1,2,3,4", "+Juma,M,36,1,3", "+Amina,F,34,0"],
+  ) == "00"
+}
+
+test "forms that only one clerk typed aren't paired with each other" {
+  expect outline(["B1,11,{ahero}"], ["B1,12,{katito}"]) == "0- -0"
+  expect outline(["B1,11"], ["B1,12"]) == "0- -0"
+}
+
+test "a form that was typed twice is paired once" {
+  expect outline(["B1,11,{ahero}", "B1,11,{ahero}"], ["B1,11,{ahero}"]) == "00 1-"
+}
+
+test "the same number on different answers is paired, but in doubt" {
+  expect outline(["B1,11,{ahero}"], ["B1,11,{awasi}"]) == "00"
+  forms = samples.typed(["B1,11,{ahero}", "B1,11,{awasi}", "B1,11,Ahero,rain,16,1,2,3,5"])
+  expect is_doubtful(forms[0], forms[1]) and not is_doubtful(forms[0], forms[2])
+}
+
+test "partners are found among many forms whose numbers are all wrong" {
+  forms = List.filled_by(600, n => "Ahero,well,{n % 200},1,{1 + n / 200},3,4")
+  first = List.filled_by(600, n => "B1,{n},{forms[n]}")
+  second = List.filled_by(600, n => "B1,X{n * 7}X,{forms[599 - n]}")
+  paired =
+    pair(samples.typed(first.map(line => line[..])), samples.typed(second.map(line => line[..])))
+  expect paired.links().all(link => link.first is some(at) and link.second == 599 - at)
+}
