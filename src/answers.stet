@@ -5,6 +5,15 @@ pub type Value = Text where it.size > 0
 // Zero is a value like any other, and so is neither blank nor refused.
 pub type Answer = blank | refused | value(Value)
 
+// How the answer is shown to a supervisor.
+pub fn Answer.shown(self) -> Str {
+  match self {
+    :blank => "(blank)"
+    :refused => "(refused)"
+    :value(value) => value
+  }
+}
+
 // One place in the final data. Only `settle` can make one, so no other module can put an answer in
 // the final data on the strength of a suggestion or of one clerk.
 pub type Outcome { pub readonly answer: Answer? }

@@ -5,6 +5,10 @@ import ./sheets { Columns, Mistake }
 
 pub type Clerk = first | second
 
+pub fn Clerk.other(self) -> Clerk {
+  if self == :first { :second } else { :first }
+}
+
 // A household row, with a cell for each of the codebook's household fields.
 pub data Row { cells: List<Cell> }
 
