@@ -1,6 +1,6 @@
 // One question on the paper: how to read what a clerk typed there, and which answers it allows.
 import unicode
-import ./answers { Answer, Value }
+import ./answers { Answer, Outcome, Value }
 import ./numbers
 
 pub data Range { low: F64, high: F64, places: Size }
@@ -22,6 +22,27 @@ pub data Field {
 pub data Cell { typed: Text, answer: Answer }
 
 pub fn Cell.is_blank(self) -> Bool { @answer is :blank }
+
+// The outcome of each field in a section. `first` or `second` is none if that clerk didn't type it.
+pub fn settle_section(first: [Cell]?, second: [Cell]?, ruled: [Answer?]) -> List<Outcome> {
+  claim result.size == ruled.size
+  claim every at, outcome in result {
+    outcome.answer == if ruled[at] is not none { ruled[at] } else { agreed(first, second, at) }
+  }
+
+  List.filled_by(
+    ruled.size,
+    at => answers.settle(answer_at(first, at), answer_at(second, at), ruled[at]),
+  )
+}
+
+spec fn agreed(first: [Cell]?, second: [Cell]?, at: Int) -> Answer? {
+  a = try (try first).get(at)
+  b = try (try second).get(at)
+  if a.answer == b.answer { a.answer } else { none }
+}
+
+pub fn answer_at(cells: [Cell]?, at: Size) -> Answer? { (try cells)[at].answer }
 
 pub fn Field.read(self, text: Str) -> Cell {
   typed = unicode.trim(text)

@@ -1,6 +1,7 @@
 // A small survey that the tests share.
 import ./codebook { Codebook }
 import ./entries { Entry }
+import ./incidents { Incident }
 
 pub const codebook_text = """
   field,section,allowed,refused,skip
@@ -35,4 +36,16 @@ pub fn file(lines: [Str]) -> Text {
 
 pub fn typed(lines: [Str]) -> List<Entry> {
   entries.parse(file(lines), survey()) catch e { panic("{e.message}") }
+}
+
+// An incident on one line.
+pub fn outline(incident: Incident) -> Text {
+  row = incident.lines[0].row
+  lines = incident.lines.map(line => if line.field.is_empty() {
+    "all"
+  } else {
+    "{line.field} {line.first}|{line.second}"
+  })
+
+  "{incident.kind.label}{if row.is_empty() { "" } else { " in row {row}" }}: {lines.join(", ")}"
 }

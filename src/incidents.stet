@@ -1,0 +1,15 @@
+// What goes on the checking list.
+import ./plausibility { Suggestion }
+
+pub table Kind      | label: Str {
+  different_answers | "answers differ"
+  shifted_run       | "shifted run"
+  lone_row          | "row typed once"
+}
+
+// One thing to look at on the paper. `row` is empty outside the household, `field` is empty for a
+// whole run, row or form, and `first` or `second` is empty if that clerk didn't type it.
+pub data Line { row: Text, field: Text, first: Text, second: Text }
+
+// An incident that covers several fields has a line for the whole, and then one for each field.
+pub data Incident { kind: Kind, lines: List<Line>, note: Text = "", suggestion: Suggestion? = none }
