@@ -5,6 +5,12 @@ pub table Kind      | label: Str {
   different_answers | "answers differ"
   shifted_run       | "shifted run"
   lone_row          | "row typed once"
+  lone_form         | "form typed once"
+  different_bundles | "bundles differ"
+  different_numbers | "form numbers differ"
+  missing_number    | "no form number"
+  repeated_number   | "form number repeated"
+  doubtful_pair     | "may be two forms"
 }
 
 // One thing to look at on the paper. `row` is empty outside the household, `field` is empty for a

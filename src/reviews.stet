@@ -15,8 +15,24 @@ pub data Reviewer { open: List<Incident> = [] }
 // A section as the clerks typed it: the form's own questions, or the household row at `row`.
 pub data Section { fields: [Field], first: [Cell]?, second: [Cell]?, row: Text = "" }
 
+pub fn Section.of_one(
+  clerk: Clerk,
+  columns: [Field],
+  cells: [Cell],
+  take row: Text = "",
+) -> Section {
+  match clerk {
+    :first => Section { fields: columns, first: cells, second: none, row }
+    :second => Section { fields: columns, first: none, second: cells, row }
+  }
+}
+
 pub fn Section.line(self, at: Size) -> Line {
   Line { row: @row, field: @fields[at].name, first: shown(@first, at), second: shown(@second, at) }
+}
+
+pub fn line(field: Field, first: Cell, second: Cell) -> Line {
+  Section { fields: [field], first: [first], second: [second] }.line(0)
 }
 
 pub fn Section.lines(self, start: Size, end: Size) -> List<Line> {
