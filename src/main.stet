@@ -6,6 +6,7 @@ import file_trees
 import io
 import system
 import unicode
+import ./checklist
 import ./codebook
 import ./entries
 import ./final_data
@@ -95,6 +96,8 @@ fn run(options: Options) -> Bool {
   save(options.out, [
     ("forms.csv", final_data.forms_csv(book, reviewed)),
     ("household.csv", final_data.household_csv(book, reviewed)),
+    ("checklist.csv", checklist.spreadsheet(reviewed)),
+    ("checklist.txt", checklist.page(reviewed)),
   ])
   Console.print(summary(reviewed).trim_end())
   reviewed.all(paper => paper.open.is_empty())

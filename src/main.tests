@@ -1,6 +1,8 @@
 // These tests run the real main on a simulated machine.
+import csv
 import server/scenarios {
-  CommandResult, check_all_or_nothing, check_concurrent, read_file, run_command, write_file,
+  read_file_bytes, CommandResult, check_all_or_nothing, check_concurrent, read_file, run_command,
+  write_file,
 }
 import ./samples
 
@@ -35,6 +37,10 @@ fn lines_of(path: Str) -> List<Text> {
   (read_file(path) else panic("{path} is missing")).lines().map(line => Text(line))
 }
 
+fn rows_of(path: Str) -> List<List<Text>> {
+  csv.rows(read_file(path) else panic("{path} is missing"), ',') catch e { panic("{e}") }
+}
+
 fn refused(message: Str) -> CommandResult {
   CommandResult { exit_code: 2, stderr: "twice: {message}\n" }
 }
@@ -63,10 +69,49 @@ test "the final data has what both clerks typed, and nothing else" with scenario
   })
 }
 
+test "the checking list has each incident, with its fields and a suggestion" with scenarios {
+  with_survey(() => {
+    _ = run_command("book a b --out one")
+    expect read_file_bytes("one/checklist.csv")?.starts_with("\u{feff}") == true
+    expect rows_of("one/checklist.csv").map(row => row.join("|")) == [
+      "incident|bundle|sheet|form|problem|row|field|first|second|suggestion|note",
+      "1|B1|1|11|shifted run||(all)|||first|The second clerk's answers are 1 field earlier than the "
+        + "first's, in minutes, treats, method, toilet, sharing. In the second entry, treats can't be 2",
+      "1|B1|1|11|||minutes|15|1||",
+      "1|B1|1|11|||treats|1|2||",
+      "1|B1|1|11|||method|2|3||",
+      "1|B1|1|11|||toilet|3|4||",
+      "1|B1|1|11|||sharing|4|(blank)||",
+      "2|B1|1|11|answers differ|1 in first, 2 in second (name Amina)|age|34|340|first|"
+        + "In the second entry, age can't be 340",
+      "3|B1|3|13|form numbers differ||form|13|31|first|In the second entry, 31 is out of sequence",
+    ]
+    expect lines_of("one/checklist.txt").last_items(7) == [
+      "Sheet 3, form 13 (first clerk's line 6, second clerk's line 6)",
+      "",
+      "  3. Form numbers differ",
+      "     field  first  second  on paper",
+      "     form   13     31      ________",
+      "     In the second entry, 31 is out of sequence.",
+      "     Suggestion: first",
+    ]
+  })
+}
+
+test "a spreadsheet won't run or change what a clerk typed" with scenarios {
+  with_survey(() => {
+    write_file("a", samples.file(["B1,1,=1+1,well,5,0,,0"]))
+    write_file("b", samples.file(["B1,1,007,well,5,0,,0"]))
+    _ = run_command("book a b --out one")
+    expect rows_of("one/checklist.csv")[1][6..9] == ["village", "'=1+1", "'007"]
+  })
+}
+
 test "entries that agree leave nothing to check" with scenarios {
   with_survey(() => {
     write_file("b", first_entry)
     expect run_command("book a b --out one").exit_code == 0
+    expect read_file("one/checklist.txt") == "There is nothing to check.\n"
   })
 }
 

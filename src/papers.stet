@@ -26,6 +26,7 @@ pub data Paper {
   // Where to look for it, and what to call it, until those are settled.
   likely_bundle: Text,
   likely_number: Text,
+  origin: Text,  // Where it is in the clerks' files.
 }
 
 pub fn review(survey: Survey, link: Link) -> Paper {
@@ -82,6 +83,7 @@ fn review_pair(survey: Survey, first_at: Size, second_at: Size) -> Paper {
     number,
     answers: own,
     household,
+    origin: "first clerk's line {first.line}, second clerk's line {second.line}",
     is_identified: number_problem is none,
     open: reviewer.open,
     number_line,
@@ -128,6 +130,7 @@ fn review_lone(survey: Survey, link: Link, clerk: Clerk, at: Size) -> Paper {
     link,
     bundle: unsettled,
     number: unsettled,
+    origin: "{clerk.name} clerk's line {entry.line}",
     is_identified: false,
     open: [Incident { kind: :lone_form, lines, note }],
     number_line: identity.line(1),

@@ -124,7 +124,17 @@ fn Reviewer.review_lone_row(edit self, section: Section) {
 
 pub fn row_section(columns: [Field], first: [Row], second: [Row], link: Link) -> Section {
   row = match (link.first, link.second) {
-    (some(a), some(b)) => if a == b { "{a + 1}" } else { "{a + 1} in first, {b + 1} in second" }
+    (some(a), some(b)) => {
+      position = if a == b { "{a + 1}" } else { "{a + 1} in first, {b + 1} in second" }
+
+      // The clerks may have the row in different places, so its first answer helps to find it.
+      opening = first[a].cells[0].answer
+      if opening is :value(value) and opening == second[b].cells[0].answer {
+        "{position} ({columns[0].name} {value})"
+      } else {
+        position
+      }
+    }
     (some(a), none) => "{a + 1} in first"
     (none, some(b)) => "{b + 1} in second"
     (none, none) => panic("someone typed each row")

@@ -51,7 +51,7 @@ test "reordered rows agree, and a row that one clerk typed stays out" {
       "Ahero,,,,,,",
       "Amina,F,34,0,",
       "Juma,M,#unsettled,0,",
-      "answers differ in row 2 in first, 1 in second: age 36|63",
+      "answers differ in row 2 in first, 1 in second (name Juma): age 36|63",
       "row typed once in row 3 in second: all, name |Neema, sex |F, age |4, sick |1, days |2",
     ]
 }

@@ -1,0 +1,115 @@
+// The checking list, as a spreadsheet to fill in and as a page to take to the papers.
+import csv
+import unicode
+import ./incidents { Incident }
+import ./papers { Paper }
+
+// An incident, and where its paper is. `sheet` counts from the top of the bundle.
+data Item { number: Int, sheet: Int, paper: read Paper, incident: read Incident }
+
+fn items(reviewed: [Paper]) -> List<Item> {
+  var listed = List<Item>(), sheets_in = Map<Text, Int>()
+  for paper in reviewed {
+    edit sheet = sheets_in.get_or_insert(paper.likely_bundle, 0)
+    sheet += 1
+    for incident in paper.open {
+      listed.push(Item { number: listed.size + 1, sheet, paper, incident })
+    }
+  }
+
+  listed
+}
+
+const columns: List<Text> = [
+  "incident", "bundle", "sheet", "form", "problem", "row", "field", "first", "second", "suggestion",
+  "note",
+]
+
+pub fn spreadsheet(reviewed: [Paper]) -> Text {
+  // Without these formats a spreadsheet would show 007 as 7, and hide what the clerks differ on.
+  var out = csv.Writer.for_people(',', columns.map(_ => csv.ColumnFormat.words))
+  out.write_row(columns)
+  for item in items(reviewed) {
+    incident = item.incident
+    for at, line in incident.lines {
+      is_heading = at == 0
+      out.write_row([
+        "{item.number}",
+        item.paper.likely_bundle,
+        "{item.sheet}",
+        item.paper.likely_number,
+        if is_heading { incident.kind.label } else { "" },
+        line.row,
+        if line.field.is_empty() { "(all)" } else { line.field },
+        line.first,
+        line.second,
+        if is_heading { incident.suggestion?.clerk.name else "" } else { "" },
+        if is_heading { notes(incident).join(". ") } else { "" },
+      ])
+    }
+  }
+
+  "\u{feff}{out.take_text()}"
+}
+
+fn notes(incident: Incident) -> List<Text> {
+  all_notes: List<Text> = [incident.note, incident.suggestion?.reason else ""]
+  all_notes.filter(note => not note.is_empty()).map(note => capitalized(note))
+}
+
+// Each of these texts begins with one of the program's own words.
+fn capitalized(text: Str) -> Text { text[..1].upper_ascii() + text[1..] }
+
+pub fn page(reviewed: [Paper]) -> Text {
+  listed = items(reviewed)
+  if listed.is_empty() { return "There is nothing to check.\n" }
+
+  var lines: List<Text> = ["Checking list: {listed.size.with_noun("incident", "incidents")}"]
+  for at, item in listed {
+    paper = item.paper
+    is_new_bundle = at == 0 or listed[at - 1].paper.likely_bundle != paper.likely_bundle
+    if is_new_bundle {
+      lines.extend(["", "===== Bundle {or_blank(paper.likely_bundle)} ====="])
+    }
+
+    if is_new_bundle or listed[at - 1].sheet != item.sheet {
+      lines.extend([
+        "",
+        "Sheet {item.sheet}, form {or_blank(paper.likely_number)} ({paper.origin})",
+      ])
+    }
+
+    lines.extend(["", "  {item.number}. {capitalized(item.incident.kind.label)}"])
+    for line in details(item.incident) { lines.push("     {line}") }
+  }
+
+  lines.map(line => on_one_line(line)).join("\n") + "\n"
+}
+
+fn details(incident: Incident) -> List<Text> {
+  var grid: List<List<Text>> = [["field", "first", "second", "on paper"]]
+  for line in incident.lines {
+    if line.field.is_empty() { continue }
+    place = if line.row.is_empty() { line.field } else { "{line.field}, row {line.row}" }
+    grid.push([place, on_one_line(line.first), on_one_line(line.second), "________"])
+  }
+
+  table_text = unicode.format_table(grid, [:left, :left, :left, :left])
+  var lines: List<Text> = table_text.lines().map(line => Text(line))
+  for note in notes(incident) { lines.push("{note}.") }
+  if incident.suggestion is some(suggestion) { lines.push("Suggestion: {suggestion.clerk.name}") }
+  lines
+}
+
+fn or_blank(name: Str) -> Str {
+  if name.is_empty() { "(blank)" } else { name }
+}
+
+fn on_one_line(text: Str) -> Text {
+  var shown = ""
+  for character in text.chars {
+    shown.push_char(if character.is_unsafe_to_print() { '\u{fffd}' } else { character })
+  }
+
+  shown
+}
