@@ -1,0 +1,111 @@
+// What the supervisors wrote on earlier checking lists.
+import csv
+import unicode
+import ./answers { Answer }
+import ./fields { Field }
+import ./sheets { Columns, Mistake }
+
+pub data Ruling { text: Text, file: Text, line: Size }
+
+// A ruling that makes no sense on its line. Guessing at it could put a wrong value in the data.
+pub data BadRuling { ruling: Ruling, message: Text }
+
+pub type Word = first | second | blank | keep | drop | separate
+
+// Each ruling is under the `check` code of the line that it was written on.
+pub type Rulings {
+  pub readonly by_check: Map<Text, Ruling> = Map(),
+  pub readonly replaced: List<(Ruling, Ruling)> = [],
+}
+
+pub fn Rulings.new() -> Rulings { Rulings {} }
+
+// A ruling in this file replaces one from an earlier file, so that a supervisor can correct it.
+pub fn Rulings.add_file(edit self, file: Str, text: Str) {
+  var in_file = Map<Text, Ruling>()
+  columns = Columns { required: ["check", "ruling"], allows_others: true }
+  sheets.each_line(text, columns, (line, cells) => {
+    if cells[1].is_empty() { return }
+    check = csv.unescape_formula(cells[0])
+    ruling = Ruling { text: csv.unescape_formula(cells[1]), file, line }
+    if check.is_empty() {
+      fail Mistake { line, message: "this ruling has no check code" }
+    }
+
+    if in_file.get(check) is some(earlier) and earlier.text != ruling.text {
+      fail Mistake { line, message: "line {earlier.line} has another ruling on the same check" }
+    }
+
+    in_file[check] = ruling
+  })
+
+  for check, ruling in in_file {
+    if @by_check.get(check) is some(earlier) and earlier.text != ruling.text {
+      @replaced.push((earlier, ruling))
+    }
+
+    @by_check[check] = ruling
+  }
+}
+
+pub fn Ruling.word(self) -> Word? {
+  Word.from_name((@between("(", ")") else @text).lower_ascii())
+}
+
+fn Ruling.between(self, open: Str, close: Str) -> Str? {
+  (try @text.strip_prefix(open)).strip_suffix(close)
+}
+
+// For a line that stands for a whole run, row or form, where only these two words make sense.
+pub fn Ruling.one_of(self, one: Word, other: Word) -> Word {
+  if @word() is some(word) and (word == one or word == other) { return word }
+  fail BadRuling { ruling: self, message: "this line takes {one.name} or {other.name}" }
+}
+
+// The line that a ruling is on: its field, and what each clerk has there if they typed it at all.
+pub data Dispute { field: read Field, first: Answer?, second: Answer? }
+
+// A toilet may well be "separate", and a floor "first". There the supervisor has to say which.
+pub fn Ruling.word_in(self, dispute: Dispute) -> Word? {
+  word = try @word()
+  spelled_like_it = dispute.field.words
+    + [dispute.first, dispute.second].filter_map(answer => if answer is some(:value(value)) {
+      some(value)
+    } else {
+      none
+    })
+
+  if spelled_like_it.any(value => unicode.equals_no_case(value, @text)) {
+    message = "write [{@text}] for the answer, or ({word.name}) for the instruction"
+    fail BadRuling { ruling: self, message }
+  }
+
+  word
+}
+
+pub fn Ruling.answer(self, dispute: Dispute) -> Answer {
+  Dispute { field, first, second } = dispute
+  if @between("[", "]") is some(exact) { return field.read(exact).answer }
+  if @text.ends_with("(refused)") { return :refused }
+
+  if @word_in(dispute) is some(word) {
+    chosen: Answer? = match word {
+      :first => first
+      :second => second
+      :blank => Answer.blank
+      :keep => if first is none or second is none or first == second {
+        first else second
+      } else {
+        none
+      }
+      :drop | :separate => none
+    }
+
+    return chosen else fail BadRuling { ruling: self, message: "it doesn't apply to this line" }
+  }
+
+  answer = field.read(@text).answer
+  if field.allows(answer) or first == answer or second == answer { return answer }
+  message = "{field.name} doesn't allow it. If that's what the paper says, write [{@text}]"
+  fail BadRuling { ruling: self, message }
+}

@@ -1,0 +1,47 @@
+// What a ruling makes of a dispute over a toilet, between "pit" and "flsh".
+fn ruled(text: Str) -> Text {
+  field = Field { name: "toilet", words: ["pit", "flush", "separate"], refusal_codes: ["9"] }
+  dispute = Dispute { field, first: Answer.value("pit"), second: Answer.value("flsh") }
+  answer = Ruling { text, file: "list", line: 2 }.answer(dispute) catch e { return e.message }
+  "= {answer.shown()}"
+}
+
+test ruled {
+  "first"       => "= pit"
+  "Second"      => "= flsh"
+  "FLUSH"       => "= flush"
+  "flsh"        => "= flsh"
+  "blank"       => "= (blank)"
+  "(blank)"     => "= (blank)"
+  "refused"     => "= (refused)"
+  "9"           => "= (refused)"
+  "9 (refused)" => "= (refused)"
+  "frist"       => "toilet doesn't allow it. If that's what the paper says, write [frist]"
+  "[bucket]"    => "= bucket"
+  "separate"    => "write [separate] for the answer, or (separate) for the instruction"
+  "[separate]"  => "= separate"
+  "keep"        => "it doesn't apply to this line"
+  "drop"        => "it doesn't apply to this line"
+}
+
+test "a clerk who didn't type a row can't be chosen for it" {
+  field = Field { name: "name", takes_any_text: true }
+  dispute = Dispute { field, first: Answer.value("Juma"), second: none }
+  expect Ruling { text: "second", file: "list", line: 2 }.answer(dispute) fails BadRuling { .. }
+  expect Ruling { text: "keep", file: "list", line: 2 }.answer(dispute) == :value("Juma")
+}
+
+test "a later file corrects an earlier one, and an empty ruling changes nothing" {
+  var all = Rulings.new()
+  all.add_file("one", "check,ruling,note\nc1,first,x\nc2,0,\nc3,'007,\n")
+  all.add_file("two", "ruling,check\nsecond,c1\n,c2\n007,c3\n")
+  expect all.by_check.map((check, ruling) => "{check}={ruling.text}").join(" ")
+    == "c1=second c2=0 c3=007"
+  expect all.replaced.map(pair => "{pair.0.file} {pair.1.file}") == ["one two"]
+}
+
+test "a file that contradicts itself or has lost a code is refused" {
+  var all = Rulings.new()
+  expect all.add_file("one", "check,ruling\nc1,first\nc1,second\n") fails Mistake { line: 3, .. }
+  expect all.add_file("one", "check,ruling\n,first\n") fails Mistake { line: 2, .. }
+}
