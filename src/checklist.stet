@@ -22,7 +22,7 @@ fn items(reviewed: [Paper]) -> List<Item> {
 
 const columns: List<Text> = [
   "incident", "bundle", "sheet", "form", "problem", "row", "field", "first", "second", "suggestion",
-  "note",
+  "ruling", "note", "check",
 ]
 
 pub fn spreadsheet(reviewed: [Paper]) -> Text {
@@ -33,6 +33,8 @@ pub fn spreadsheet(reviewed: [Paper]) -> Text {
     incident = item.incident
     for at, line in incident.lines {
       is_heading = at == 0
+      var remarks: List<Text> = if is_heading { notes(incident) } else { [] }
+      if line.ruling is some(ruling) { remarks.push("Already ruled: {ruling.text}") }
       out.write_row([
         "{item.number}",
         item.paper.likely_bundle,
@@ -44,7 +46,9 @@ pub fn spreadsheet(reviewed: [Paper]) -> Text {
         line.first,
         line.second,
         if is_heading { incident.suggestion?.clerk.name else "" } else { "" },
-        if is_heading { notes(incident).join(". ") } else { "" },
+        "",
+        remarks.join(". "),
+        line.check,
       ])
     }
   }
@@ -91,7 +95,8 @@ fn details(incident: Incident) -> List<Text> {
   for line in incident.lines {
     if line.field.is_empty() { continue }
     place = if line.row.is_empty() { line.field } else { "{line.field}, row {line.row}" }
-    grid.push([place, on_one_line(line.first), on_one_line(line.second), "________"])
+    on_paper = line.ruling.map(ruling => "ruled: {ruling.text}") else "________"
+    grid.push([place, on_one_line(line.first), on_one_line(line.second), on_paper])
   }
 
   table_text = unicode.format_table(grid, [:left, :left, :left, :left])

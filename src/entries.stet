@@ -1,4 +1,5 @@
 // What one clerk typed.
+import ./check_codes
 import ./codebook { Codebook }
 import ./fields { Cell, Field }
 import ./sheets { Columns, Mistake }
@@ -13,7 +14,14 @@ pub fn Clerk.other(self) -> Clerk {
 pub data Row { cells: List<Cell> }
 
 // One clerk's entry of one paper form. `line` is where it begins in their file.
-pub data Entry { line: Size, bundle: Cell, number: Cell, cells: List<Cell>, rows: List<Row> = [] }
+pub data Entry {
+  line: Size,
+  bundle: Cell,
+  number: Cell,
+  cells: List<Cell>,
+  rows: List<Row> = [],
+  fingerprint: Text = "",
+}
 
 // A row belongs to the form above it, whatever that form's number, so a mistyped number can't move
 // anybody into another household.
@@ -40,7 +48,27 @@ pub fn parse(text: Str, book: Codebook) -> List<Entry> {
     }
   })
 
+  add_fingerprints(edit entries, book)
   entries
+}
+
+// A form that was typed twice the same way gets two, so that a supervisor can drop just one.
+fn add_fingerprints(edit entries: [Entry], book: Codebook) {
+  var copies = Map<Text, Int>()
+  for edit entry in entries {
+    var sections: List<Text> = [
+      check_codes.code([entry.bundle.typed, entry.number.typed]),
+      check_codes.of_cells(book.questions, entry.cells),
+    ]
+    for row in entry.rows {
+      sections.push(check_codes.of_cells(book.household, row.cells))
+    }
+
+    contents = sections.join(" ")
+    edit count = copies.get_or_insert(contents, 0)
+    count += 1
+    entry.fingerprint = check_codes.code([contents, "{count}"])
+  }
 }
 
 fn read_cells(section: [Field], typed: [Str]) -> List<Cell> {

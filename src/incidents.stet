@@ -1,5 +1,6 @@
 // What goes on the checking list.
 import ./plausibility { Suggestion }
+import ./rulings { Ruling }
 
 pub table Kind      | label: Str {
   different_answers | "answers differ"
@@ -15,7 +16,7 @@ pub table Kind      | label: Str {
 
 // One thing to look at on the paper. `row` is empty outside the household, `field` is empty for a
 // whole run, row or form, and `first` or `second` is empty if that clerk didn't type it.
-pub data Line { row: Text, field: Text, first: Text, second: Text }
+pub data Line { row: Text, field: Text, first: Text, second: Text, check: Text, ruling: Ruling? }
 
 // An incident that covers several fields has a line for the whole, and then one for each field.
 pub data Incident { kind: Kind, lines: List<Line>, note: Text = "", suggestion: Suggestion? = none }

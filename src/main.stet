@@ -1,4 +1,4 @@
-// twice CODEBOOK FIRST SECOND --out FOLDER
+// twice CODEBOOK FIRST SECOND --out FOLDER [--rulings FILE]...
 //
 // Only this module touches files. The others take text and return text.
 import cli
@@ -12,6 +12,7 @@ import ./entries
 import ./final_data
 import ./papers { Paper }
 import ./reconciliation
+import ./rulings { Ruling, Rulings }
 import ./sheets { Mistake }
 
 // Reconciles two clerks' entries of the same paper surveys. Exits with 0 if everything is settled,
@@ -21,10 +22,16 @@ data Options {
   first: cli.File,     // what the first clerk typed
   second: cli.File,    // what the second clerk typed
   out: cli.File,       // a new folder for the results
+  // a checklist.csv with rulings in it. Repeat this for each round, oldest first
+  rulings: List<cli.File>,
 }
 
 Options is cli.Cli {
-  codebook as "CODEBOOK", first as "FIRST", second as "SECOND", out as "--out FOLDER"
+  codebook as "CODEBOOK",
+  first as "FIRST",
+  second as "SECOND",
+  out as "--out FOLDER",
+  rulings as "--rulings FILE"
 }
 
 data Failure { message: Text }
@@ -62,6 +69,10 @@ fn save(folder: cli.File, files: [(Str, Text)]) {
   }
 }
 
+fn place(ruling: Ruling) -> Text { "{ruling.file}, line {ruling.line}" }
+
+fn warn(message: Str) { Log.line("twice: {system.unquoted_line(message)}") }
+
 fn summary(reviewed: [Paper]) -> Text {
   complete = reviewed.count(paper => paper.is_identified and paper.open.is_empty())
   open = reviewed.count(paper => paper.is_identified and not paper.open.is_empty())
@@ -92,13 +103,28 @@ fn run(options: Options) -> Bool {
     fail Failure { message: "both clerks' entries are the same file" }
   }
 
-  reviewed = reconciliation.reconcile(book, first, second)
+  var given = Rulings.new()
+  for file in options.rulings { load(file, text => given.add_file(file.text(), text)) }
+  reviewed = reconciliation.reconcile(book, first, second, given) catch e {
+    fail Failure {
+      message: "{place(e.ruling)}: can't use the ruling \"{e.ruling.text}\": {e.message}",
+    }
+  }
+
   save(options.out, [
     ("forms.csv", final_data.forms_csv(book, reviewed)),
     ("household.csv", final_data.household_csv(book, reviewed)),
     ("checklist.csv", checklist.spreadsheet(reviewed)),
     ("checklist.txt", checklist.page(reviewed)),
   ])
+  for (earlier, later) in given.replaced {
+    warn("{place(later)}: this replaces the ruling in {place(earlier)}")
+  }
+
+  for ruling in reconciliation.lapsed(given, reviewed) {
+    warn("{place(ruling)}: this ruling wasn't used, because what it was about has changed")
+  }
+
   Console.print(summary(reviewed).trim_end())
   reviewed.all(paper => paper.open.is_empty())
 }

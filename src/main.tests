@@ -73,7 +73,7 @@ test "the checking list has each incident, with its fields and a suggestion" wit
   with_survey(() => {
     _ = run_command("book a b --out one")
     expect read_file_bytes("one/checklist.csv")?.starts_with("\u{feff}") == true
-    expect rows_of("one/checklist.csv").map(row => row.join("|")) == [
+    expect rows_of("one/checklist.csv").map(row => (row[..10] + [row[11]]).join("|")) == [
       "incident|bundle|sheet|form|problem|row|field|first|second|suggestion|note",
       "1|B1|1|11|shifted run||(all)|||first|The second clerk's answers are 1 field earlier than the "
         + "first's, in minutes, treats, method, toilet, sharing. In the second entry, treats can't be 2",
@@ -104,6 +104,60 @@ test "a spreadsheet won't run or change what a clerk typed" with scenarios {
     write_file("b", samples.file(["B1,1,007,well,5,0,,0"]))
     _ = run_command("book a b --out one")
     expect rows_of("one/checklist.csv")[1][6..9] == ["village", "'=1+1", "'007"]
+  })
+}
+
+// Copies a checking list, with a ruling on each line that `given` names by its incident and field.
+fn fill_in(from: Str, to: Str, given: [(Str, Str)]) {
+  var out = csv.Writer.for_programs(',')
+  for row in rows_of(from) {
+    var filled = copy row
+    if given.first_where(pair => pair.0 == "{row[0]} {row[6]}") is some(pair) {
+      filled[10] = pair.1
+    }
+
+    out.write_row(filled)
+  }
+
+  write_file(to, out.take_text())
+}
+
+test "rulings from several rounds add up, and a later one corrects an earlier one" with scenarios {
+  with_survey(() => {
+    _ = run_command("book a b --out one")
+    fill_in("one/checklist.csv", "r1", [("1 minutes", "51"), ("2 age", "43")])
+    expect run_command("book a b --out two --rulings r1").stderr == ""
+    expect lines_of("two/household.csv")[1] == "11,Amina,F,43,0,"
+    expect rows_of("two/checklist.csv")[2][11] == "Already ruled: 51"
+
+    fill_in("two/checklist.csv", "r2", [("1 (all)", "first"), ("1 minutes", "0")])
+    expect run_command("book a b --out three --rulings r1 --rulings r2").stderr
+      == "twice: r2, line 3: this replaces the ruling in r1, line 3\n"
+    expect lines_of("three/forms.csv")[1] == "B1,11,complete,Ahero,well,0,1,2,3,4"
+  })
+}
+
+test "a ruling outlives changes to other forms, but not to its own" with scenarios {
+  with_survey(() => {
+    _ = run_command("book a b --out one")
+    fill_in("one/checklist.csv", "r1", [("2 age", "second")])
+    write_file("b", second_entry.replace("B1,11,", "B1,10,Awasi\nB1,11,"))
+    expect run_command("book a b --out two --rulings r1").stderr == ""
+    expect lines_of("two/household.csv")[1] == "11,Amina,F,340,0,"
+
+    write_file("b", second_entry.replace("340", "43"))
+    expect run_command("book a b --out three --rulings r1").stderr
+      == "twice: r1, line 8: this ruling wasn't used, because what it was about has changed\n"
+    expect lines_of("three/household.csv")[1] == "11,Amina,F,#unsettled,0,"
+  })
+}
+
+test "a ruling that makes no sense stops the run" with scenarios {
+  with_survey(() => {
+    _ = run_command("book a b --out one")
+    fill_in("one/checklist.csv", "r1", [("1 (all)", "15")])
+    expect run_command("book a b --out two --rulings r1")
+      == refused(`r1, line 2: can't use the ruling "15": this line takes first or second`)
   })
 }
 

@@ -4,6 +4,13 @@
 // Positions in the two clerks' lists. One is none if only the other clerk typed it.
 pub data Link { first: Size?, second: Size? }
 
+// A link for each clerk's item by itself.
+pub fn Link.halves(self) -> List<Link> {
+  [Link { first: @first, second: none }, Link { first: none, second: @second }].filter(
+    half => half.first is not none or half.second is not none
+  )
+}
+
 // Each list holds the partner of that clerk's items.
 pub type Matching { pub readonly of_first: List<Size?>, pub readonly of_second: List<Size?> }
   claim every at, partner in @of_first {

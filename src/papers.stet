@@ -7,9 +7,11 @@ import ./identifiers { Pile }
 import ./incidents { Incident, Kind, Line }
 import ./matching { Link }
 import ./pairing
-import ./reviews { Household, Reviewer, Section }
+import ./reviews { Household, Reviewer }
+import ./rulings { Rulings }
+import ./sections { Section }
 
-pub data Survey { book: read Codebook, first: Pile, second: Pile }
+pub data Survey { book: read Codebook, rulings: read Rulings, first: Pile, second: Pile }
 
 pub data Paper {
   link: Link,
@@ -22,6 +24,7 @@ pub data Paper {
   is_identified: Bool,
   open: List<Incident>,
   number_line: Line,
+  checks_ruled: List<Text>,
 
   // Where to look for it, and what to call it, until those are settled.
   likely_bundle: Text,
@@ -42,9 +45,12 @@ fn review_pair(survey: Survey, first_at: Size, second_at: Size) -> Paper {
   book = survey.book
   first = survey.first.entries[first_at]
   second = survey.second.entries[second_at]
-  var reviewer = Reviewer {}
+  var reviewer = Reviewer.new(survey.rulings, first, second)
+  identity_fields = [book.bundle, book.number]
+  (first_identity, second_identity) = ([first.bundle, first.number], [second.bundle, second.number])
+  identity = Section { fields: identity_fields, first: first_identity, second: second_identity }
 
-  number_line = reviews.line(book.number, first.number, second.number)
+  number_line = reviewer.line(identity, 1)
   number = answers.settle(first.number.answer, second.number.answer, none)
   number_problem = problem_with_number(first, second)
   number_suggestion = if number_problem is not some(:different_numbers) {
@@ -66,7 +72,7 @@ fn review_pair(survey: Survey, first_at: Size, second_at: Size) -> Paper {
     survey.second.bundle_doubt(second_at, book.bundle),
   )
   if not bundle.is_settled() {
-    lines: List<Line> = [reviews.line(book.bundle, first.bundle, second.bundle)]
+    lines: List<Line> = [reviewer.line(identity, 0)]
     reviewer.open.push(Incident { kind: :different_bundles, lines, suggestion: bundle_suggestion })
   }
 
@@ -87,6 +93,7 @@ fn review_pair(survey: Survey, first_at: Size, second_at: Size) -> Paper {
     is_identified: number_problem is none,
     open: reviewer.open,
     number_line,
+    checks_ruled: reviewer.checks_ruled,
     likely_bundle: likely(
       bundle,
       if bundle_suggestion?.clerk is some(:second) { second.bundle } else { first.bundle },
@@ -115,13 +122,18 @@ fn review_lone(survey: Survey, link: Link, clerk: Clerk, at: Size) -> Paper {
   identity_fields = [book.bundle, book.number]
   identity_cells = [entry.bundle, entry.number]
   identity = Section.of_one(clerk, identity_fields, identity_cells)
-  var sections: List<Section> = [identity, Section.of_one(clerk, book.questions, entry.cells)]
+  var parts: List<Section> = [identity, Section.of_one(clerk, book.questions, entry.cells)]
   for row_at, row in entry.rows {
-    sections.push(Section.of_one(clerk, book.household, row.cells, "{row_at + 1} in {clerk.name}"))
+    parts.push(Section.of_one(clerk, book.household, row.cells, "{row_at + 1} in {clerk.name}"))
   }
 
-  var lines: List<Line> = [identity.whole_line()]
-  for section in sections { lines += section.lines(0, section.fields.size) }
+  var reviewer = match clerk {
+    :first => Reviewer.new(survey.rulings, entry, none)
+    :second => Reviewer.new(survey.rulings, none, entry)
+  }
+
+  var lines: List<Line> = [reviewer.whole_line(identity)]
+  for section in parts { lines += reviewer.lines(section) }
   var note = "only the {clerk.name} clerk typed this form"
   if pile.other_use(at) is some(line) { note += ", and they also have its number on line {line}" }
 
@@ -133,7 +145,8 @@ fn review_lone(survey: Survey, link: Link, clerk: Clerk, at: Size) -> Paper {
     origin: "{clerk.name} clerk's line {entry.line}",
     is_identified: false,
     open: [Incident { kind: :lone_form, lines, note }],
-    number_line: identity.line(1),
+    number_line: lines[2],
+    checks_ruled: reviewer.checks_ruled,
     likely_bundle: likely(unsettled, entry.bundle),
     likely_number: likely(unsettled, entry.number),
   }

@@ -7,14 +7,21 @@ import ./identifiers { Pile }
 import ./incidents { Incident }
 import ./pairing
 import ./papers { Paper, Survey }
+import ./rulings { Ruling, Rulings }
 
-pub fn reconcile(book: Codebook, first: [Entry], second: [Entry]) -> List<Paper> {
-  survey = Survey { book, first: Pile.new(first), second: Pile.new(second) }
+pub fn reconcile(book: Codebook, first: [Entry], second: [Entry], given: Rulings) -> List<Paper> {
+  survey = Survey { book, rulings: given, first: Pile.new(first), second: Pile.new(second) }
   var reviewed = pairing.pair(first, second).links().map(link => papers.review(survey, link))
   hold_back_repeats(edit reviewed)
 
   filings = reviewed.map(paper => Filing { link: paper.link, bundle: paper.likely_bundle })
   bundles.paper_order(filings).map(at => reviewed[at])
+}
+
+// The rulings that are about no line of any paper, as when a form has been retyped since.
+pub fn lapsed(given: Rulings, reviewed: [Paper]) -> List<Ruling> {
+  applied = Set.of(reviewed.flat_map(paper => paper.checks_ruled))
+  given.by_check.filter_map((check, ruling) => if applied.has(check) { none } else { some(ruling) })
 }
 
 // Neither of two papers with one number goes in the final data, since either could be the real one.

@@ -5,12 +5,13 @@ const awasi = "Awasi,river,60,0,,0"
 
 // Each paper, whether it's in the final data, and its incidents.
 fn outline(first: [Str], second: [Str]) -> List<Text> {
-  reconcile(samples.survey(), samples.typed(first), samples.typed(second)).flat_map(paper => {
-    title: List<Text> = [
-      "{paper.likely_bundle}/{paper.likely_number} {if paper.is_identified { "in" } else { "out" }}",
-    ]
-    title + paper.open.map(incident => samples.outline(incident))
-  })
+  reconcile(samples.survey(), samples.typed(first), samples.typed(second), Rulings.new())
+    .flat_map(paper => {
+      title: List<Text> = [
+        "{paper.likely_bundle}/{paper.likely_number} {if paper.is_identified { "in" } else { "out" }}",
+      ]
+      title + paper.open.map(incident => samples.outline(incident))
+    })
 }
 
 test "papers come in bundle order, however the clerks went through the bundles" {

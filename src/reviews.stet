@@ -1,79 +1,111 @@
 // Goes through the answers on one paper, settles those that it can, and lists the rest.
 import ./answers { Answer, Outcome }
+import ./check_codes
 import ./differences { Difference }
-import ./entries { Clerk, Row }
+import ./entries { Clerk, Entry, Row }
 import ./fields { Cell, Field }
 import ./households
 import ./incidents { Incident, Line }
-import ./matching { Link }
 import ./plausibility
+import ./rulings { Rulings, Word }
+import ./sections { Section }
 import ./shifts { Run }
 
-// `open` holds the incidents found so far that need a supervisor.
-pub data Reviewer { open: List<Incident> = [] }
+pub type Reviewer {
+  rulings: read Rulings,
+  fingerprints: (Str, Str),
+  pub open: List<Incident> = [],               // The incidents so far that need a supervisor.
+  pub readonly checks_ruled: List<Text> = [],  // The codes of the lines that had a ruling.
+}
 
-// A section as the clerks typed it: the form's own questions, or the household row at `row`.
-pub data Section { fields: [Field], first: [Cell]?, second: [Cell]?, row: Text = "" }
-
-pub fn Section.of_one(
-  clerk: Clerk,
-  columns: [Field],
-  cells: [Cell],
-  take row: Text = "",
-) -> Section {
-  match clerk {
-    :first => Section { fields: columns, first: cells, second: none, row }
-    :second => Section { fields: columns, first: none, second: cells, row }
+pub fn Reviewer.new(given: Rulings, first: read Entry?, second: read Entry?) -> Reviewer {
+  Reviewer {
+    rulings: given,
+    fingerprints: (first?.fingerprint else "", second?.fingerprint else ""),
   }
 }
 
-pub fn Section.line(self, at: Size) -> Line {
-  Line { row: @row, field: @fields[at].name, first: shown(@first, at), second: shown(@second, at) }
+fn Reviewer.new_line(edit self, row: Str, subject: [Str]) -> Line {
+  check = check_codes.code([@fingerprints.0, @fingerprints.1, row, check_codes.code(subject)])
+  ruling = @rulings.by_check.get(check)
+  if ruling is not none { @checks_ruled.push(check) }
+  Line { row, field: "", first: "", second: "", check, ruling }
 }
 
-pub fn line(field: Field, first: Cell, second: Cell) -> Line {
-  Section { fields: [field], first: [first], second: [second] }.line(0)
-}
+// The line for all of a row or a form that only one clerk typed.
+pub fn Reviewer.whole_line(edit self, section: Section) -> Line { @new_line(section.row, []) }
 
-pub fn Section.lines(self, start: Size, end: Size) -> List<Line> {
-  List.filled_by(end - start, at => @line(start + at))
-}
-
-pub fn Section.whole_line(self) -> Line { Line { row: @row, field: "", first: "", second: "" } }
-
-fn shown(cells: [Cell]?, at: Size) -> Text {
-  typed = cells else return ""
-  cell = typed[at]
-
-  // A code for refused is shown too, since it may have slid from a field where it's an answer.
-  if cell.answer is :refused and not cell.typed.equals_no_case_ascii("refused") {
-    "{cell.typed} (refused)"
-  } else {
-    cell.answer.shown()
+pub fn Reviewer.line(edit self, section: Section, at: Size) -> Line {
+  field = section.fields[at].name
+  Line {
+    ..@new_line(section.row, [field]),
+    field,
+    first: sections.shown(section.first, at),
+    second: sections.shown(section.second, at),
   }
+}
+
+pub fn Reviewer.lines(edit self, section: Section) -> List<Line> {
+  List.filled_by(section.fields.size, at => @line(section, at))
+}
+
+// A difference, with a line for each of its fields, and one for the whole if it's a run.
+data Listed { difference: Difference, whole: Line?, lines: List<Line> }
+
+fn Reviewer.list_differences(edit self, section: Section) -> List<Listed> {
+  (first, second) = section.both()
+  differences.between(first, second).map(difference => {
+    lines =
+      List.filled_by(difference.end - difference.start, at => @line(section, difference.start + at))
+    whole = difference.run.map(_ => @new_line(section.row, lines.map(line => line.field[..])))
+    Listed { difference, whole, lines }
+  })
 }
 
 // Reviews a section that both clerks typed.
 pub fn Reviewer.compare(edit self, section: Section) -> List<Outcome> {
-  (some(first), some(second)) = (section.first, section.second) else panic("both clerks typed it")
-  ruled: List<Answer?> = List.filled(first.size, none)
-  outcomes = fields.settle_section(first, second, ruled)
+  @settle(section, @list_differences(section))
+}
+
+fn Reviewer.settle(edit self, section: Section, listed: [Listed]) -> List<Outcome> {
+  (first, second) = section.both()
+  outcomes = fields.settle_section(first, second, ruled_answers(section, listed))
   known = outcomes.map(outcome => outcome.answer)
-  for difference in differences.between(first, second) {
+  for Listed { difference, whole, lines } in listed {
+    if outcomes[difference.start..difference.end].all(outcome => outcome.is_settled()) { continue }
     suggestion = plausibility.suggest(section.fields, known, difference, first, second)
-    lines = section.lines(difference.start, difference.end)
-    @open.push(match difference.run {
-      none => Incident { kind: :different_answers, lines, suggestion }
-      some(run) => Incident {
+    @open.push(match (difference.run, whole) {
+      (some(run), some(heading)) => Incident {
         kind: :shifted_run,
-        lines: [section.whole_line()] + lines,
+        lines: [heading] + lines,
         note: describe_run(run, lines, suggestion?.clerk),
         suggestion,
       }
+      else => Incident { kind: :different_answers, lines, suggestion }
     })
   }
 
   outcomes
+}
+
+// A ruling on one field outranks the ruling on its run.
+fn ruled_answers(section: Section, listed: [Listed]) -> List<Answer?> {
+  var ruled: List<Answer?> = List.filled(section.fields.size, none)
+  for Listed { difference, whole, lines } in listed {
+    for_all = whole?.ruling
+    if for_all is some(ruling) { _ = ruling.one_of(:first, :second) }
+    for offset, line in lines {
+      at = difference.start + offset
+      if line.ruling is some(own) {
+        ruled[at] = own.answer(section.dispute(at))
+      } else if for_all is some(ruling) {
+        chosen = if ruling.word() is some(:first) { section.first } else { section.second }
+        ruled[at] = fields.answer_at(chosen, at)
+      }
+    }
+  }
+
+  ruled
 }
 
 // The entries alone can't say whether one clerk missed a field or the other jumped one, so this
@@ -102,50 +134,64 @@ pub fn Reviewer.compare_households(
   aligned = households.align(first, second)
   var rows = List<List<Outcome>>()
   for link in aligned.links() {
-    section = row_section(columns, first, second, link)
-    if link.first is none or link.second is none {
-      @review_lone_row(section)
-    } else {
-      rows.push(@compare(section))
+    if link.first is not none and link.second is not none {
+      section = Section.of_row(columns, first, second, link)
+      listed = @list_differences(section)
+      if not is_ruled_apart(section, listed) {
+        rows.push(@settle(section, listed))
+        continue
+      }
+    }
+
+    for half in link.halves() {
+      if @review_lone_row(Section.of_row(columns, first, second, half)) is some(row) {
+        rows.push(row)
+      }
     }
   }
 
   Household { rows, is_reordered: aligned.is_reordered() }
 }
 
-fn Reviewer.review_lone_row(edit self, section: Section) {
-  clerk: Clerk = if section.first is none { :second } else { :first }
-  @open.push(Incident {
-    kind: :lone_row,
-    lines: [section.whole_line()] + section.lines(0, section.fields.size),
-    note: "only the {clerk.name} clerk typed this row",
-  })
-}
-
-pub fn row_section(columns: [Field], first: [Row], second: [Row], link: Link) -> Section {
-  row = match (link.first, link.second) {
-    (some(a), some(b)) => {
-      position = if a == b { "{a + 1}" } else { "{a + 1} in first, {b + 1} in second" }
-
-      // The clerks may have the row in different places, so its first answer helps to find it.
-      opening = first[a].cells[0].answer
-      if opening is :value(value) and opening == second[b].cells[0].answer {
-        "{position} ({columns[0].name} {value})"
-      } else {
-        position
+// Whether a supervisor has said, on any of their lines, that two rows are different people.
+fn is_ruled_apart(section: Section, listed: [Listed]) -> Bool {
+  for Listed { difference, whole, lines } in listed {
+    if whole?.ruling?.word() is some(:separate) { return true }
+    for offset, line in lines {
+      ruling = line.ruling else continue
+      if ruling.word_in(section.dispute(difference.start + offset)) is some(:separate) {
+        return true
       }
     }
-    (some(a), none) => "{a + 1} in first"
-    (none, some(b)) => "{b + 1} in second"
-    (none, none) => panic("someone typed each row")
   }
 
-  Section {
-    fields: columns,
-    first: cells_at(first, link.first),
-    second: cells_at(second, link.second),
-    row,
-  }
+  false
 }
 
-fn cells_at(rows: [Row], position: Size?) -> [Cell]? { rows[try position].cells }
+// The row's outcomes, if a supervisor has ruled that it be kept.
+fn Reviewer.review_lone_row(edit self, section: Section) -> List<Outcome>? {
+  whole = @whole_line(section)
+  lines = @lines(section)
+  if whole.ruling is some(ruling) {
+    return if ruling.one_of(:keep, :drop) is :keep { keep(section, lines) } else { none }
+  }
+
+  clerk: Clerk = if section.first is none { :second } else { :first }
+  note = "only the {clerk.name} clerk typed this row"
+  @open.push(Incident { kind: :lone_row, lines: [whole] + lines, note })
+  none
+}
+
+// To keep what one clerk typed is to rule for each of its answers that has no ruling of its own.
+pub fn keep(section: Section, lines: [Line]) -> List<Outcome> {
+  ruled = List.filled_by(lines.size, at => {
+    dispute = section.dispute(at)
+    if lines[at].ruling is some(own) {
+      some(own.answer(dispute))
+    } else {
+      dispute.first else dispute.second
+    }
+  })
+
+  fields.settle_section(section.first, section.second, ruled)
+}

@@ -4,7 +4,8 @@ import ./samples
 fn reviewed(first_lines: [Str], second_lines: [Str]) -> List<Text> {
   book = samples.survey()
   (first, second) = (samples.typed(first_lines)[0], samples.typed(second_lines)[0])
-  var reviewer = Reviewer {}
+  given = Rulings.new()
+  var reviewer = Reviewer.new(given, first, second)
   own = reviewer.compare(Section {
     fields: book.questions,
     first: first.cells,
@@ -35,7 +36,8 @@ test "a shifted run is one incident, which also lists a field that agrees by cha
 
 test "a run is described from the side of the clerk who seems to be wrong" {
   run = Run { size: 2, early: :first, by: 1, typos: 0 }
-  lines = ["a", "b"].map(field => Line { row: "", field, first: "", second: "" })
+  lines =
+    ["a", "b"].map(field => Line { row: "", field, first: "", second: "", check: "", ruling: none })
   expect describe_run(run, lines, :first)
     == "the second clerk's answers are 1 field later than the first's, in a, b"
   expect describe_run(run, lines, :second)

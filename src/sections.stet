@@ -1,0 +1,73 @@
+// The part of a paper that's compared as a unit, and how it's shown on the checking list.
+import ./entries { Clerk, Row }
+import ./fields { Cell, Field }
+import ./matching { Link }
+import ./rulings { Dispute }
+
+// A section as the clerks typed it: the form's own questions, or the household row at `row`.
+pub data Section { fields: [Field], first: [Cell]?, second: [Cell]?, row: Text = "" }
+
+pub fn Section.of_one(
+  clerk: Clerk,
+  columns: [Field],
+  cells: [Cell],
+  take row: Text = "",
+) -> Section {
+  match clerk {
+    :first => Section { fields: columns, first: cells, second: none, row }
+    :second => Section { fields: columns, first: none, second: cells, row }
+  }
+}
+
+pub fn Section.of_row(columns: [Field], first: [Row], second: [Row], link: Link) -> Section {
+  row = match (link.first, link.second) {
+    (some(a), some(b)) => {
+      position = if a == b { "{a + 1}" } else { "{a + 1} in first, {b + 1} in second" }
+
+      // The clerks may have the row in different places, so its first answer helps to find it.
+      opening = first[a].cells[0].answer
+      if opening is :value(value) and opening == second[b].cells[0].answer {
+        "{position} ({columns[0].name} {value})"
+      } else {
+        position
+      }
+    }
+    (some(a), none) => "{a + 1} in first"
+    (none, some(b)) => "{b + 1} in second"
+    (none, none) => panic("someone typed each row")
+  }
+
+  Section {
+    fields: columns,
+    first: cells_at(first, link.first),
+    second: cells_at(second, link.second),
+    row,
+  }
+}
+
+fn cells_at(rows: [Row], position: Size?) -> [Cell]? { rows[try position].cells }
+
+pub fn Section.both(self) -> ([Cell], [Cell]) {
+  (some(first), some(second)) = (@first, @second) else panic("both clerks typed it")
+  (first, second)
+}
+
+pub fn Section.dispute(self, at: Size) -> Dispute {
+  Dispute {
+    field: @fields[at],
+    first: fields.answer_at(@first, at),
+    second: fields.answer_at(@second, at),
+  }
+}
+
+pub fn shown(cells: [Cell]?, at: Size) -> Text {
+  typed = cells else return ""
+  cell = typed[at]
+
+  // A code for refused is shown too, since it may have slid from a field where it's an answer.
+  if cell.answer is :refused and not cell.typed.equals_no_case_ascii("refused") {
+    "{cell.typed} (refused)"
+  } else {
+    cell.answer.shown()
+  }
+}
