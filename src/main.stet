@@ -11,7 +11,7 @@ import ./codebook
 import ./entries
 import ./final_data
 import ./papers { Paper }
-import ./reconciliation
+import ./reconciliation { Reconciled }
 import ./rulings { Ruling, Rulings }
 import ./sheets { Mistake }
 
@@ -73,7 +73,7 @@ fn place(ruling: Ruling) -> Text { "{ruling.file}, line {ruling.line}" }
 
 fn warn(message: Str) { Log.line("twice: {system.unquoted_line(message)}") }
 
-fn summary(reviewed: [Paper]) -> Text {
+fn summary(reviewed: [Paper], dropped_count: Size) -> Text {
   complete = reviewed.count(paper => paper.is_identified and paper.open.is_empty())
   open = reviewed.count(paper => paper.is_identified and not paper.open.is_empty())
   unicode.format_table(
@@ -81,6 +81,7 @@ fn summary(reviewed: [Paper]) -> Text {
       ["Forms complete", "{complete}"],
       ["Forms with unsettled answers", "{open}"],
       ["Forms held back", "{reviewed.size - complete - open}"],
+      ["Forms dropped by a ruling", "{dropped_count}"],
       ["Households with rows reordered", "{reviewed.count(paper => paper.household.is_reordered)}"],
       ["Incidents to check", "{reviewed.sum(paper => paper.open.size)}"],
     ],
@@ -105,7 +106,9 @@ fn run(options: Options) -> Bool {
 
   var given = Rulings.new()
   for file in options.rulings { load(file, text => given.add_file(file.text(), text)) }
-  reviewed = reconciliation.reconcile(book, first, second, given) catch e {
+  Reconciled { papers: reviewed, dropped_count, lapsed } = reconciliation.reconcile(
+    book, first, second, given,
+  ) catch e {
     fail Failure {
       message: "{place(e.ruling)}: can't use the ruling \"{e.ruling.text}\": {e.message}",
     }
@@ -121,11 +124,11 @@ fn run(options: Options) -> Bool {
     warn("{place(later)}: this replaces the ruling in {place(earlier)}")
   }
 
-  for ruling in reconciliation.lapsed(given, reviewed) {
+  for ruling in lapsed {
     warn("{place(ruling)}: this ruling wasn't used, because what it was about has changed")
   }
 
-  Console.print(summary(reviewed).trim_end())
+  Console.print(summary(reviewed, dropped_count).trim_end())
   reviewed.all(paper => paper.open.is_empty())
 }
 

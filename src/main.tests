@@ -53,6 +53,7 @@ test "the final data has what both clerks typed, and nothing else" with scenario
         Forms complete                  1
         Forms with unsettled answers    1
         Forms held back                 1
+        Forms dropped by a ruling       0
         Households with rows reordered  1
         Incidents to check              3
 

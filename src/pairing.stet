@@ -29,14 +29,17 @@ const min_answers = 3
 
 data Candidate { cost: Int, first: Size, second: Size }
 
-pub fn pair(first: [Entry], second: [Entry]) -> Matching {
+// `may_pair` has the last word on each pair that is about to be made.
+pub fn pair(first: [Entry], second: [Entry], may_pair: fn(Size, Size) -> Bool) -> Matching {
   var forms = Matching.new(first.size, second.size)
   second_numbers = form_numbers.index(second)
 
   // Most forms are paired here, where no entry with another number could be a better match.
   for number, positions in form_numbers.index(first) {
     if positions is [at] and second_numbers.get(number) is some([other]) {
-      if distance(first[at], second[other]).slips <= number_cost(:near) { forms.join(at, other) }
+      if distance(first[at], second[other]).slips <= number_cost(:near) and may_pair(at, other) {
+        forms.join(at, other)
+      }
     }
   }
 
@@ -57,7 +60,9 @@ pub fn pair(first: [Entry], second: [Entry]) -> Matching {
 
   candidates.sort_by(each_one => (each_one.cost, (each_one.first - each_one.second).abs()))
   for best in candidates {
-    if forms.are_free(best.first, best.second) { forms.join(best.first, best.second) }
+    if forms.are_free(best.first, best.second) and may_pair(best.first, best.second) {
+      forms.join(best.first, best.second)
+    }
   }
 
   forms

@@ -5,7 +5,7 @@ const awasi = "Awasi,river,60,0,,0"
 const katito = "Katito,piped,0,1,5,6,"
 
 fn outline(first: [Str], second: [Str]) -> Text {
-  pair(samples.typed(first), samples.typed(second))
+  pair(samples.typed(first), samples.typed(second), (_, _) => true)
     .links()
     .map(link => "{shown(link.first)}{shown(link.second)}")
     .join(" ")
@@ -60,7 +60,10 @@ test "partners are found among many forms whose numbers are all wrong" {
   forms = List.filled_by(600, n => "Ahero,well,{n % 200},1,{1 + n / 200},3,4")
   first = List.filled_by(600, n => "B1,{n},{forms[n]}")
   second = List.filled_by(600, n => "B1,X{n * 7}X,{forms[599 - n]}")
-  paired =
-    pair(samples.typed(first.map(line => line[..])), samples.typed(second.map(line => line[..])))
+  paired = pair(
+    samples.typed(first.map(line => line[..])),
+    samples.typed(second.map(line => line[..])),
+    (_, _) => true,
+  )
   expect paired.links().all(link => link.first is some(at) and link.second == 599 - at)
 }

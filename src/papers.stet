@@ -7,8 +7,9 @@ import ./identifiers { Pile }
 import ./incidents { Incident, Kind, Line }
 import ./matching { Link }
 import ./pairing
+import ./plausibility { Suggestion }
 import ./reviews { Household, Reviewer }
-import ./rulings { Rulings }
+import ./rulings { BadRuling, Rulings }
 import ./sections { Section }
 
 pub data Survey { book: read Codebook, rulings: read Rulings, first: Pile, second: Pile }
@@ -22,6 +23,7 @@ pub data Paper {
 
   // Whether it belongs in the final data, which takes knowing which form it is.
   is_identified: Bool,
+  is_dropped: Bool,  // A supervisor ruled that the entries aren't of a paper of their own.
   open: List<Incident>,
   number_line: Line,
   checks_ruled: List<Text>,
@@ -41,6 +43,18 @@ pub fn review(survey: Survey, link: Link) -> Paper {
   }
 }
 
+// The code of the ruling, if a supervisor has said that these entries are of different papers.
+pub fn separation(survey: Survey, first_at: Size, second_at: Size) -> Text? {
+  reviewer =
+    Reviewer.new(survey.rulings, survey.first.entries[first_at], survey.second.entries[second_at])
+  check = reviewer.check_code("", [survey.book.number.name])
+  if survey.rulings.by_check.get(check)?.word() is some(:separate) { check } else { none }
+}
+
+// A paper's bundle and number are reviewed as a section with these two fields.
+const bundle_at = 0
+const number_at = 1
+
 fn review_pair(survey: Survey, first_at: Size, second_at: Size) -> Paper {
   book = survey.book
   first = survey.first.entries[first_at]
@@ -49,31 +63,33 @@ fn review_pair(survey: Survey, first_at: Size, second_at: Size) -> Paper {
   identity_fields = [book.bundle, book.number]
   (first_identity, second_identity) = ([first.bundle, first.number], [second.bundle, second.number])
   identity = Section { fields: identity_fields, first: first_identity, second: second_identity }
+  lines = reviewer.lines(identity)
 
-  number_line = reviewer.line(identity, 1)
-  number = answers.settle(first.number.answer, second.number.answer, none)
-  number_problem = problem_with_number(first, second)
-  number_suggestion = if number_problem is not some(:different_numbers) {
-    none
-  } else {
-    identifiers.less_doubted(
-      survey.first.number_doubt(first_at, book.number),
-      survey.second.number_doubt(second_at, book.number),
-    )
-  }
-
+  is_dropped = is_ruled_dropped(lines[number_at])
+  ruled_number = if is_dropped { none } else { number_ruled_on(identity, lines[number_at]) }
+  number = answers.settle(first.number.answer, second.number.answer, ruled_number)
+  number_problem = if ruled_number is none { problem_with_number(first, second) } else { none }
+  number_suggestion = identifiers.less_doubted(
+    survey.first.number_doubt(first_at, book.number),
+    survey.second.number_doubt(second_at, book.number),
+  )
   if number_problem is some(kind) {
-    reviewer.open.push(Incident { kind, lines: [number_line], suggestion: number_suggestion })
+    suggestion = if kind is :different_numbers { number_suggestion } else { none }
+    reviewer.open.push(Incident { kind, lines: [lines[number_at]], suggestion })
   }
 
-  bundle = answers.settle(first.bundle.answer, second.bundle.answer, none)
+  ruled_bundle = reviews.own_ruling(identity, bundle_at, lines[bundle_at])
+  bundle = answers.settle(first.bundle.answer, second.bundle.answer, ruled_bundle)
   bundle_suggestion = identifiers.less_doubted(
     survey.first.bundle_doubt(first_at, book.bundle),
     survey.second.bundle_doubt(second_at, book.bundle),
   )
   if not bundle.is_settled() {
-    lines: List<Line> = [reviewer.line(identity, 0)]
-    reviewer.open.push(Incident { kind: :different_bundles, lines, suggestion: bundle_suggestion })
+    reviewer.open.push(Incident {
+      kind: :different_bundles,
+      lines: [lines[bundle_at]],
+      suggestion: bundle_suggestion,
+    })
   }
 
   own = reviewer.compare(Section {
@@ -89,20 +105,28 @@ fn review_pair(survey: Survey, first_at: Size, second_at: Size) -> Paper {
     number,
     answers: own,
     household,
-    origin: "first clerk's line {first.line}, second clerk's line {second.line}",
-    is_identified: number_problem is none,
-    open: reviewer.open,
-    number_line,
+    is_identified: number_problem is none and not is_dropped,
+    is_dropped,
+    open: if is_dropped { [] } else { reviewer.open },
+    number_line: lines[number_at],
     checks_ruled: reviewer.checks_ruled,
-    likely_bundle: likely(
-      bundle,
-      if bundle_suggestion?.clerk is some(:second) { second.bundle } else { first.bundle },
+    likely_bundle: name(
+      bundle.answer else suggested(bundle_suggestion, first.bundle, second.bundle)
     ),
-    likely_number: likely(
-      number,
-      if number_suggestion?.clerk is some(:second) { second.number } else { first.number },
+    likely_number: name(
+      number.answer else suggested(number_suggestion, first.number, second.number)
     ),
+    origin: "first clerk's line {first.line}, second clerk's line {second.line}",
   }
+}
+
+fn is_ruled_dropped(line: Line) -> Bool { line.ruling?.word() is some(:drop) }
+
+fn number_ruled_on(identity: Section, line: Line) -> Answer? {
+  ruling = try line.ruling
+  number = ruling.answer(identity.dispute(number_at))
+  if number is not :value(_) { fail BadRuling { ruling, message: "a form needs a number" } }
+  number
 }
 
 fn problem_with_number(first: Entry, second: Entry) -> Kind? {
@@ -111,14 +135,23 @@ fn problem_with_number(first: Entry, second: Entry) -> Kind? {
   if pairing.is_doubtful(first, second) { :doubtful_pair } else { none }
 }
 
-fn likely(outcome: Outcome, best_guess: Cell) -> Text {
-  if (outcome.answer else best_guess.answer) is :value(value) { value } else { "" }
+fn name(identifier: Answer?) -> Text {
+  if identifier is some(:value(value)) { value } else { "" }
+}
+
+fn suggested(suggestion: Suggestion?, first: Cell, second: Cell) -> Answer {
+  if suggestion?.clerk is some(:second) { second.answer } else { first.answer }
 }
 
 fn review_lone(survey: Survey, link: Link, clerk: Clerk, at: Size) -> Paper {
   book = survey.book
   pile = if clerk == :first { survey.first } else { survey.second }
   entry = pile.entries[at]
+  var reviewer = match clerk {
+    :first => Reviewer.new(survey.rulings, entry, none)
+    :second => Reviewer.new(survey.rulings, none, entry)
+  }
+
   identity_fields = [book.bundle, book.number]
   identity_cells = [entry.bundle, entry.number]
   identity = Section.of_one(clerk, identity_fields, identity_cells)
@@ -127,27 +160,54 @@ fn review_lone(survey: Survey, link: Link, clerk: Clerk, at: Size) -> Paper {
     parts.push(Section.of_one(clerk, book.household, row.cells, "{row_at + 1} in {clerk.name}"))
   }
 
-  var reviewer = match clerk {
-    :first => Reviewer.new(survey.rulings, entry, none)
-    :second => Reviewer.new(survey.rulings, none, entry)
-  }
-
-  var lines: List<Line> = [reviewer.whole_line(identity)]
-  for section in parts { lines += reviewer.lines(section) }
-  var note = "only the {clerk.name} clerk typed this form"
-  if pile.other_use(at) is some(line) { note += ", and they also have its number on line {line}" }
-
+  whole = reviewer.whole_line(identity)
+  lines = parts.map(part => reviewer.lines(part))
+  number_line = lines[0][number_at]
   unsettled = answers.settle(none, none, none)
-  Paper {
+  var paper = Paper {
     link,
     bundle: unsettled,
     number: unsettled,
-    origin: "{clerk.name} clerk's line {entry.line}",
     is_identified: false,
-    open: [Incident { kind: :lone_form, lines, note }],
-    number_line: lines[2],
+    is_dropped: is_ruled_dropped(whole) or is_ruled_dropped(number_line),
+    open: [],
+    number_line,
     checks_ruled: reviewer.checks_ruled,
-    likely_bundle: likely(unsettled, entry.bundle),
-    likely_number: likely(unsettled, entry.number),
+    likely_bundle: name(entry.bundle.answer),
+    likely_number: name(entry.number.answer),
+    origin: "{clerk.name} clerk's line {entry.line}",
+  }
+
+  if paper.is_dropped { return paper }
+  if whole.ruling is some(ruling) {
+    _ = ruling.one_of(:keep, :drop)
+    paper.keep(parts, lines)
+  } else {
+    var note = "only the {clerk.name} clerk typed this form"
+    if pile.other_use(at) is some(line) { note += ", and they also have its number on line {line}" }
+    paper.open.push(Incident {
+      kind: :lone_form,
+      lines: [whole] + lines.flat_map(part => part),
+      note,
+    })
+  }
+
+  paper
+}
+
+// `parts` are a lone entry's identity, its questions and then its rows.
+fn Paper.keep(edit self, parts: [Section], lines: [List<Line>]) {
+  outcomes = List.filled_by(parts.size, at => reviews.keep(parts[at], lines[at]))
+  @bundle = outcomes[0][bundle_at]
+  @number = outcomes[0][number_at]
+  @answers = outcomes[1]
+
+  // Ruling each of a row's answers blank is how a supervisor takes it out.
+  @household.rows = outcomes[2..].filter(row => row.any(outcome => outcome.answer != Answer.blank))
+  @likely_bundle = name(@bundle.answer)
+  @likely_number = name(@number.answer)
+  @is_identified = @number.answer is some(:value(_))
+  if not @is_identified {
+    @open.push(Incident { kind: :missing_number, lines: [@number_line] })
   }
 }

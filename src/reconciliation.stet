@@ -9,19 +9,34 @@ import ./pairing
 import ./papers { Paper, Survey }
 import ./rulings { Ruling, Rulings }
 
-pub fn reconcile(book: Codebook, first: [Entry], second: [Entry], given: Rulings) -> List<Paper> {
+// `lapsed` has the rulings that are about no line of any paper, as when a form has been retyped.
+pub data Reconciled { papers: List<Paper>, dropped_count: Size, lapsed: List<Ruling> }
+
+pub fn reconcile(book: Codebook, first: [Entry], second: [Entry], given: Rulings) -> Reconciled {
   survey = Survey { book, rulings: given, first: Pile.new(first), second: Pile.new(second) }
-  var reviewed = pairing.pair(first, second).links().map(link => papers.review(survey, link))
+  var applied = Set<Text>()
+  forms = pairing.pair(first, second, (first_at, second_at) => {
+    check = papers.separation(survey, first_at, second_at) else return true
+    applied.add(check)
+    false
+  })
+
+  var reviewed = forms.links().map(link => papers.review(survey, link))
+  for paper in reviewed { applied.extend(paper.checks_ruled) }
+  dropped_count = reviewed.count(paper => paper.is_dropped)
+  reviewed.retain(paper => not paper.is_dropped)
   hold_back_repeats(edit reviewed)
 
   filings = reviewed.map(paper => Filing { link: paper.link, bundle: paper.likely_bundle })
-  bundles.paper_order(filings).map(at => reviewed[at])
-}
-
-// The rulings that are about no line of any paper, as when a form has been retyped since.
-pub fn lapsed(given: Rulings, reviewed: [Paper]) -> List<Ruling> {
-  applied = Set.of(reviewed.flat_map(paper => paper.checks_ruled))
-  given.by_check.filter_map((check, ruling) => if applied.has(check) { none } else { some(ruling) })
+  Reconciled {
+    papers: bundles.paper_order(filings).map(at => reviewed[at]),
+    dropped_count,
+    lapsed: given.by_check.filter_map((check, ruling) => if applied.has(check) {
+      none
+    } else {
+      some(ruling)
+    }),
+  }
 }
 
 // Neither of two papers with one number goes in the final data, since either could be the real one.

@@ -1,17 +1,45 @@
+import ./final_data
 import ./samples
 
 const ahero = "Ahero,well,15,1,2,3,4"
 const awasi = "Awasi,river,60,0,,0"
 
+// The papers after rounds of rulings. Each round is a list of "N=RULING", where N counts the lines
+// of that round's checking list from 0.
+fn after(first: [Str], second: [Str], rounds: [Str]) -> List<Paper> {
+  (book, a, b) = (samples.survey(), samples.typed(first), samples.typed(second))
+  var given = Rulings.new()
+  for round in rounds {
+    lines = reconcile(book, a, b, given).papers
+      .flat_map(paper => paper.open.flat_map(each_one => each_one.lines))
+    var file = "check,ruling\n"
+    for item in round.words() {
+      (position, ruling) = item.cut('=')
+      file += "{lines[position.to_int() else panic("a position")].check},{ruling else ""}\n"
+    }
+
+    given.add_file("list", file)
+  }
+
+  reconciled = reconcile(book, a, b, given)
+  expect reconciled.lapsed.is_empty()
+  reconciled.papers
+}
+
 // Each paper, whether it's in the final data, and its incidents.
-fn outline(first: [Str], second: [Str]) -> List<Text> {
-  reconcile(samples.survey(), samples.typed(first), samples.typed(second), Rulings.new())
-    .flat_map(paper => {
-      title: List<Text> = [
-        "{paper.likely_bundle}/{paper.likely_number} {if paper.is_identified { "in" } else { "out" }}",
-      ]
-      title + paper.open.map(incident => samples.outline(incident))
-    })
+fn outline(first: [Str], second: [Str], rounds: [Str] = []) -> List<Text> {
+  after(first, second, rounds).flat_map(paper => {
+    place = if paper.is_identified { "in" } else { "out" }
+    title: List<Text> = ["{paper.likely_bundle}/{paper.likely_number} {place}"]
+    title + paper.open.map(incident => samples.outline(incident))
+  })
+}
+
+// The lines of both data files, without their headers.
+fn final_lines(first: [Str], second: [Str], rounds: [Str]) -> List<Text> {
+  (book, reviewed) = (samples.survey(), after(first, second, rounds))
+  files = [final_data.forms_csv(book, reviewed), final_data.household_csv(book, reviewed)]
+  files.flat_map(file => file.lines()[1..].map(line => Text(line)))
 }
 
 test "papers come in bundle order, however the clerks went through the bundles" {
@@ -55,4 +83,60 @@ test "two papers with one number both stay out" {
   both: List<Str> = ["B1,1,{ahero}", "B2,1,{awasi}"]
   expect outline(both, both)
     == ["B1/1 out", "form number repeated: form 1|1", "B2/1 out", "form number repeated: form 1|1"]
+}
+
+test "a ruling settles a number or a bundle" {
+  a: List<Str> = ["B1,21,{ahero}"]
+  b: List<Str> = ["B7,12,{ahero}"]
+  expect outline(a, b, ["0=second 1=first"]) == ["B1/12 in"]
+  expect outline(a, b, ["0=22", "0=B3"]) == ["B3/22 in"]
+  expect outline(a, b, ["0=drop"]) == []
+  expect outline(a, b, ["0=blank"]) fails rulings.BadRuling { .. }
+}
+
+test "a doubtful pair can be confirmed" {
+  expect final_lines(["B1,1,{ahero}"], ["B1,1,Ahero,rain,5,1,4,1,2"], ["0=keep"])
+    == ["B1,1,open,Ahero,#unsettled,#unsettled,1,#unsettled,#unsettled,#unsettled"]
+}
+
+test "entries that are ruled separate are two forms, or find other partners" {
+  expect outline(["B1,11,{ahero}"], ["B1,12,{ahero}"], ["0=separate", "0=keep 10=keep"])
+    == ["B1/12 in", "B1/11 in"]
+  expect outline(["B1,11,{ahero}"], ["B1,12,{ahero}", "B1,99,{ahero}"], ["0=separate"])[2..]
+    == ["B1/11 out", "form numbers differ: form 11|99"]
+}
+
+test "a form that one clerk typed enters the data only if it's kept, with any corrections" {
+  lone: List<Str> = ["B1,1,{awasi}", "+Amina,F,34,0", "+Juma,M,36,0"]
+  expect final_lines(lone, [], ["5=6"]) == []
+  expect final_lines(lone, [], ["0=drop 1=drop"]) == []
+  expect final_lines([], lone, ["0=keep 5=6 12=43 15=blank 16=blank 17=blank 18=blank"])
+    == ["B1,1,complete,Awasi,river,6,0,,0,", "1,Amina,F,43,0,"]
+  expect final_lines(lone, [], ["0=first"]) fails rulings.BadRuling { .. }
+}
+
+test "a kept form still needs a number" {
+  expect outline(["B1,,{awasi}"], [], ["0=keep"]) == ["B1/ out", "no form number: form (blank)|"]
+  expect outline(["B1,,{awasi}"], [], ["0=keep", "0=5"]) == ["B1/5 in"]
+}
+
+test "dropping a form that was typed twice leaves the other copy" {
+  expect outline(["B1,1,{awasi}", "B1,1,{awasi}"], ["B1,1,{awasi}"], ["0=drop"]) == ["B1/1 in"]
+}
+
+test "a ruling can't put two forms under one number" {
+  a: List<Str> = ["B1,11,{awasi}", "B1,21,{ahero}"]
+  b: List<Str> = ["B1,11,{awasi}", "B1,12,{ahero}"]
+  expect final_lines(a, b, ["0=11"]) == []
+  expect outline(a, b, ["0=11", "1=12"]) == ["B1/11 in", "B1/12 in"]
+  expect outline(a, b, ["0=11", "0=drop"]) == ["B1/11 in"]
+}
+
+test "a row can be kept, dropped, or ruled to be two people" {
+  a: List<Str> = ["B1,1,{awasi}", "+Amina,F,4,0"]
+  b: List<Str> = ["B1,1,{awasi}", "+Neema,F,4,0"]
+  expect final_lines(a, a[..1], ["0=keep 3=5"])[1..] == ["1,Amina,F,5,0,"]
+  expect final_lines(a, a[..1], ["0=drop"]) == ["B1,1,complete,Awasi,river,60,0,,0,"]
+  expect final_lines(a, b, ["0=separate", "0=keep 6=keep"])[1..]
+    == ["1,Amina,F,4,0,", "1,Neema,F,4,0,"]
 }

@@ -25,8 +25,12 @@ pub fn Reviewer.new(given: Rulings, first: read Entry?, second: read Entry?) -> 
   }
 }
 
+pub fn Reviewer.check_code(self, row: Str, subject: [Str]) -> Text {
+  check_codes.code([@fingerprints.0, @fingerprints.1, row, check_codes.code(subject)])
+}
+
 fn Reviewer.new_line(edit self, row: Str, subject: [Str]) -> Line {
-  check = check_codes.code([@fingerprints.0, @fingerprints.1, row, check_codes.code(subject)])
+  check = @check_code(row, subject)
   ruling = @rulings.by_check.get(check)
   if ruling is not none { @checks_ruled.push(check) }
   Line { row, field: "", first: "", second: "", check, ruling }
@@ -88,20 +92,26 @@ fn Reviewer.settle(edit self, section: Section, listed: [Listed]) -> List<Outcom
   outcomes
 }
 
+pub fn own_ruling(section: Section, at: Size, line: Line) -> Answer? {
+  (try line.ruling).answer(section.dispute(at))
+}
+
 // A ruling on one field outranks the ruling on its run.
 fn ruled_answers(section: Section, listed: [Listed]) -> List<Answer?> {
   var ruled: List<Answer?> = List.filled(section.fields.size, none)
   for Listed { difference, whole, lines } in listed {
-    for_all = whole?.ruling
-    if for_all is some(ruling) { _ = ruling.one_of(:first, :second) }
+    var for_all: [Cell]? = none
+    if whole?.ruling is some(ruling) {
+      for_all = if ruling.one_of(:first, :second) is :first {
+        section.first
+      } else {
+        section.second
+      }
+    }
+
     for offset, line in lines {
       at = difference.start + offset
-      if line.ruling is some(own) {
-        ruled[at] = own.answer(section.dispute(at))
-      } else if for_all is some(ruling) {
-        chosen = if ruling.word() is some(:first) { section.first } else { section.second }
-        ruled[at] = fields.answer_at(chosen, at)
-      }
+      ruled[at] = own_ruling(section, at, line) else fields.answer_at(for_all, at)
     }
   }
 
@@ -184,14 +194,11 @@ fn Reviewer.review_lone_row(edit self, section: Section) -> List<Outcome>? {
 
 // To keep what one clerk typed is to rule for each of its answers that has no ruling of its own.
 pub fn keep(section: Section, lines: [Line]) -> List<Outcome> {
-  ruled = List.filled_by(lines.size, at => {
-    dispute = section.dispute(at)
-    if lines[at].ruling is some(own) {
-      some(own.answer(dispute))
-    } else {
-      dispute.first else dispute.second
-    }
-  })
+  typed = section.first else section.second
+  var ruled = List<Answer?>()
+  for at, line in lines {
+    ruled.push(own_ruling(section, at, line) else fields.answer_at(typed, at))
+  }
 
   fields.settle_section(section.first, section.second, ruled)
 }
