@@ -52,10 +52,11 @@ pub fn parse(text: Str, book: Codebook) -> List<Entry> {
   entries
 }
 
-// A form that was typed twice the same way gets two, so that a supervisor can drop just one.
+// Identical entries are told apart as "1 of 2" and "2 of 2", so that a supervisor can drop just
+// one, and that ruling can't fall on the other if the clerk then deletes a copy.
 fn add_fingerprints(edit entries: [Entry], book: Codebook) {
-  var copies = Map<Text, Int>()
-  for edit entry in entries {
+  var copies = Map<Text, List<Size>>()
+  for at, entry in entries {
     var sections: List<Text> = [
       check_codes.code([entry.bundle.typed, entry.number.typed]),
       check_codes.of_cells(book.questions, entry.cells),
@@ -64,10 +65,13 @@ fn add_fingerprints(edit entries: [Entry], book: Codebook) {
       sections.push(check_codes.of_cells(book.household, row.cells))
     }
 
-    contents = sections.join(" ")
-    edit count = copies.get_or_insert(contents, 0)
-    count += 1
-    entry.fingerprint = check_codes.code([contents, "{count}"])
+    copies.get_or_insert(sections.join(" "), []).push(at)
+  }
+
+  for contents, positions in copies {
+    for earlier, at in positions {
+      entries[at].fingerprint = check_codes.code([contents, "{earlier + 1} of {positions.size}"])
+    }
   }
 }
 

@@ -30,3 +30,9 @@ test "cells are read by their own fields" {
 test "a row needs a form" {
   expect parse(samples.file(["+Amina"]), samples.survey()) fails Mistake { line: 2, .. }
 }
+
+test "no ruling on one copy of a form can fall on another, even once a copy is deleted" {
+  both = samples.typed(["B1,7,Ahero", "B1,7,Ahero"])
+  left = samples.typed(["B1,7,Ahero"])
+  expect Set.of((both + left).map(entry => entry.fingerprint)).size == 3
+}
