@@ -1,0 +1,236 @@
+// Tests of the whole job, on made-up papers whose true answers are known.
+import random { Rng }
+import ./checklist
+import ./entries { Clerk }
+import ./final_data
+import ./incidents { Incident }
+import ./papers { Paper }
+import ./reconciliation
+import ./rulings { Rulings }
+import ./samples
+
+// `identity` is the bundle and the number.
+data Form { identity: List<Text>, answers: List<Text>, rows: List<List<Text>> }
+
+fn pick(edit rng: Rng, choices: Str) -> Text {
+  rng.choice(choices.split('|').list()) else panic("a choice")
+}
+
+fn make_form(edit rng: Rng, serial: Int) -> Form {
+  treats = pick(edit rng, "0|1|1|refused")
+  toilet = pick(edit rng, "0|1|2|3|6")
+  Form {
+    identity: ["B{8 + serial / 4}", "{100 + serial}"],
+    answers: [
+      pick(edit rng, "Ahero|Awasi"),
+      pick(edit rng, "piped|well|river|rain"),
+      "{rng.below(241)}",
+      treats,
+      if treats == "1" { pick(edit rng, "1|2|3|4|5") } else { "" },
+      toilet,
+      if toilet == "0" { "" } else { pick(edit rng, "|0|1|2|refused") },
+    ],
+    rows: List.filled_by(1 + rng.below(4), at => {
+      sick = pick(edit rng, "0|1")
+      days: Text = if sick == "1" { "{1 + rng.below(14)}" } else { "" }
+      ["P{serial}-{at}", pick(edit rng, "F|M"), "{rng.below(90)}", sick, days]
+    }),
+  }
+}
+
+fn slip(edit rng: Rng, edit cells: List<Text>) {
+  at = rng.below(cells.size)
+  match rng.below(3) {
+    0 => cells[at] = pick(edit rng, "|0|refused|1|77")
+    1 => {
+      cells.remove(at)
+      cells.push("")
+    }
+    else => {
+      cells.insert(at, "")
+      cells.truncate(cells.size - 1)
+    }
+  }
+}
+
+// What a careless clerk makes of a form: no entry, one or two.
+fn mistype(edit rng: Rng, paper: Form) -> List<Form> {
+  var form = copy paper
+  if rng.chance(0.3) { form.identity[1] = "{100 + rng.below(15)}" }
+  if rng.chance(0.1) { form.identity[0] = pick(edit rng, "B8|B9|B77|") }
+  if rng.chance(0.5) { slip(edit rng, edit form.answers) }
+  for edit row in form.rows {
+    if rng.chance(0.2) { slip(edit rng, edit row) }
+  }
+
+  if rng.chance(0.3) { rng.shuffle(edit form.rows) }
+  if rng.chance(0.1) { form.rows.push(form.rows[0]) }
+  if rng.chance(0.2) { form.rows.remove(0) }
+  List.filled(if rng.chance(0.85) { 1 } else { 2 * rng.below(2) }, form)
+}
+
+fn typed(forms: [Form]) -> List<entries.Entry> {
+  lines = forms.flat_map(form => {
+    heading: List<Text> = [(form.identity + form.answers).join(",")]
+    heading + form.rows.map(row => "+{row.join(",")}")
+  })
+
+  samples.typed(lines.map(line => line[..]))
+}
+
+// One clerk types each paper correctly. `first_papers` says which paper each entry is really of.
+data Office {
+  truth: List<Form> = [],
+  careful: List<Clerk> = [],
+  first: List<Form> = [],
+  second: List<Form> = [],
+  first_papers: List<Size> = [],
+  second_papers: List<Size> = [],
+}
+
+fn make_office(seed: u32) -> Office {
+  var rng = random.new(seed), office = Office {}
+  for serial in 0..12 {
+    paper = make_form(edit rng, serial)
+    careful: Clerk = if rng.chance(0.5) { :first } else { :second }
+    mistyped = mistype(edit rng, paper)
+    correct: List<Form> = [paper]
+    office.first += if careful == :first { correct } else { mistyped }
+    office.second += if careful == :second { correct } else { mistyped }
+    office.first_papers.grow_to(office.first.size, serial)
+    office.second_papers.grow_to(office.second.size, serial)
+    office.truth.push(paper)
+    office.careful.push(careful)
+  }
+
+  office
+}
+
+// What a supervisor who has the papers writes on the incident's first line.
+fn Office.ruling(self, paper: Paper, incident: Incident) -> Text {
+  first = paper.link.first.map(at => @first_papers[at])
+  second = paper.link.second.map(at => @second_papers[at])
+  careful = @careful[first else second else panic("someone typed it")]
+  if first is not none and second is not none and first != second {
+    expect not paper.is_identified
+    return if incident.lines[0].field == "form" { "separate" } else { "" }
+  }
+
+  if incident.kind is not :lone_form | :lone_row { return careful.name }
+  typist: Clerk = if incident.lines[1].first.is_empty() { :second } else { :first }
+  if typist == careful { "keep" } else { "drop" }
+}
+
+fn as_data(cells: [Text]) -> Text { cells.join(",").replace("refused", "#refused") }
+
+fn body(file: Str) -> List<Text> { file.lines()[1..].map(line => Text(line)).sorted() }
+
+test "whatever one clerk gets wrong, the rulings lead to just what's on the papers" (seed: u32) {
+  office = make_office(seed)
+  (book, first, second) = (samples.survey(), typed(office.first), typed(office.second))
+  var given = Rulings.new()
+  for _ in 0..6 {
+    var file = "check,ruling\n"
+    for paper in reconciliation.reconcile(book, first, second, given).papers {
+      for incident in paper.open {
+        file += "{incident.lines[0].check},{office.ruling(paper, incident)}\n"
+      }
+    }
+
+    given.add_file("list", file)
+  }
+
+  reviewed = reconciliation.reconcile(book, first, second, given).papers
+  expect reviewed.all(paper => paper.open.is_empty())
+  expect body(final_data.forms_csv(book, reviewed))
+    == office.truth
+      .map(form => "{as_data(form.identity)},complete,{as_data(form.answers)}")
+      .sorted()
+  expect body(final_data.household_csv(book, reviewed))
+    == office.truth
+      .flat_map(form => form.rows.map(row => "{form.identity[1]},{as_data(row)}"))
+      .sorted()
+}
+
+// Whether a line of the final data says nothing that the paper doesn't.
+fn is_part_of(line: Str, on_paper: Str) -> Bool {
+  (cells, true_cells) = (line.split(',').list(), on_paper.split(',').list())
+  cells.size == true_cells.size
+    and every at in 0..cells.size { cells[at] == "#unsettled" or cells[at] == true_cells[at] }
+}
+
+test "before any ruling, no slip of one clerk's is in the final data" (seed: u32) {
+  office = make_office(seed)
+  book = samples.survey()
+  reviewed =
+    reconciliation.reconcile(book, typed(office.first), typed(office.second), Rulings.new()).papers
+  for line in body(final_data.forms_csv(book, reviewed)) {
+    expect office.truth.any(
+      form => is_part_of(
+        line.replace(",complete,", ",open,"),
+        "{as_data(form.identity)},open,{as_data(form.answers)}",
+      )
+    )
+  }
+
+  for line in body(final_data.household_csv(book, reviewed)) {
+    expect office.truth.any(
+      form => form.rows.any(row => is_part_of(line, "{form.identity[1]},{as_data(row)}"))
+    )
+  }
+}
+
+// Entries with so few different answers that numbers collide and everything looks shifted.
+fn noise(edit rng: Rng) -> List<Form> {
+  List.filled_by(rng.below(5), _ => Form {
+    identity: [pick(edit rng, "B1|B2|"), pick(edit rng, "1|2|12|")],
+    answers: [Text("x")] + List.filled_by(6, _ => pick(edit rng, "|0|0|0|1|9")),
+    rows: List.filled_by(rng.below(3), _ => List.filled_by(5, _ => pick(edit rng, "|0|0|1"))),
+  })
+}
+
+test "whatever is typed and ruled, each gap is listed and no number is used twice" (seed: u32) {
+  var rng = random.new(seed), given = Rulings.new()
+  (book, first, second) = (samples.survey(), typed(noise(edit rng)), typed(noise(edit rng)))
+  for _ in 0..12 {
+    reviewed = reconciliation.reconcile(book, first, second, given).papers
+    numbers =
+      body(final_data.forms_csv(book, reviewed)).map(line => Text(line.split(',').list()[1]))
+    expect Set.of(numbers).size == numbers.size
+      and not numbers.has("")
+      and not numbers.has("#unsettled")
+    for paper in reviewed { expect_gaps_listed(paper) }
+
+    lines =
+      reviewed.flat_map(paper => paper.open.flat_map(incident => incident.lines.first_items(3)))
+    sheet = checklist.spreadsheet(reviewed)
+    expect lines.all(line => sheet.count(line.check) == 1)
+    expect checklist.page(reviewed).contains("nothing to check") == lines.is_empty()
+
+    line = rng.choice(lines) else break
+    var more = copy given
+    more.add_file(
+      "list",
+      "check,ruling\n{line.check},{pick(edit rng, "first|second|keep|keep|drop|separate|blank|1")}",
+    )
+    _ = reconciliation.reconcile(book, first, second, more) catch _ { continue }
+    given = more
+  }
+}
+
+fn expect_gaps_listed(paper: Paper) {
+  lines = paper.open.flat_map(incident => incident.lines)
+  book = samples.survey()
+  if not paper.is_identified { expect lines.any(line => line.field == "form") }
+  if not paper.bundle.is_settled() { expect lines.any(line => line.field == "bundle") }
+  for at, outcome in paper.answers {
+    if not outcome.is_settled() {
+      expect lines.count(line => line.field == book.questions[at].name) == 1
+    }
+  }
+
+  for at, field in book.household {
+    expect paper.household.rows.count(row => not row[at].is_settled())
+      <= lines.count(line => line.field == field.name)
+  }
+}
