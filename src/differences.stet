@@ -73,6 +73,10 @@ pub fn distance(first: [Cell], second: [Cell]) -> Distance {
     if not (cell.is_blank() and second[at].is_blank()) { answers += 1 }
   }
 
-  slips = between(first, second).sum(difference => 1 + (difference.run?.typos else 0))
-  Distance { slips, answers }
+  found = between(first, second)
+  runs = found.filter_map(difference => difference.run)
+
+  // A clerk seldom slides twice in a section, but unrelated yes-or-no answers often seem to.
+  doubtful_runs = max(runs.size - 1, 0)
+  Distance { slips: found.size + runs.sum(run => run.typos) + 2 * doubtful_runs, answers }
 }

@@ -75,6 +75,7 @@ test "a run stays in its section, and ends where the clerks differ" (keys: List<
   )
 }
 
-test "a run counts as one slip" {
+test "a run counts as one slip, and each further run as three" {
+  expect distance(cells("abcXdef"), cells("bc_Xef_")).slips == 4
   expect distance(cells("abcde_g"), cells("acde__X")) == Distance { slips: 2, answers: 6 }
 }

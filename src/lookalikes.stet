@@ -17,7 +17,7 @@ pub type Index { entries_with: Map<Text, List<Size>> }
 pub fn Index.new(entries: [Entry], positions: [Size]) -> Index {
   var entries_with = Map<Text, List<Size>>()
   for at in positions {
-    for clue in clues(entries[at]) { entries_with.get_or_insert(clue, []).push(at) }
+    for clue in clues(entries[at], [0]) { entries_with.get_or_insert(clue, []).push(at) }
   }
 
   Index { entries_with }
@@ -26,7 +26,7 @@ pub fn Index.new(entries: [Entry], positions: [Size]) -> Index {
 // The entries that share the rarest clues with this one, which is at `position` in its own file.
 pub fn Index.shortlist(self, entry: Entry, position: Size) -> List<Size> {
   var votes = Map<Size, Int>()
-  for clue in clues(entry) {
+  for clue in clues(entry, [-1, 0, 1]) {
     sharing = @entries_with.get(clue) else continue
     if sharing.size > max_entries_for_clue { continue }
     for at in sharing {
@@ -39,7 +39,8 @@ pub fn Index.shortlist(self, entry: Entry, position: Size) -> List<Size> {
   ranked.first_items(shortlist_size).map(rank => rank.2)
 }
 
-fn clues(entry: Entry) -> Set<Text> {
+// Each stretch of answers is taken at each of `offsets`, so that it's still found if it has slid.
+fn clues(entry: Entry, offsets: [Int]) -> Set<Text> {
   // Every entry has the first clue, so that none is overlooked when few are left.
   var found = Set.of<Text>(["any", "bundle {entry.bundle.typed}", "all {keys(entry.cells)}"])
   if form_numbers.number_of(entry) is some(number) {
@@ -47,7 +48,10 @@ fn clues(entry: Entry) -> Set<Text> {
   }
 
   for start in 0..entry.cells.size by stretch_size / 2 {
-    found.add("from {start} {keys(entry.cells[start..].first_items(stretch_size))}")
+    for offset in offsets {
+      if start + offset < 0 { continue }
+      found.add("from {start} {keys(entry.cells[start + offset..].first_items(stretch_size))}")
+    }
   }
 
   for row in entry.rows { found.add("row {keys(row.cells)}") }

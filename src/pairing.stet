@@ -85,9 +85,7 @@ fn distance(first: Entry, second: Entry) -> Distance {
 // Whether two entries differ so much that they may be of different papers, despite their number.
 pub fn is_doubtful(first: Entry, second: Entry) -> Bool {
   apart = distance(first, second)
-  if apart.slips <= 3 {
-    apart.slips == 3 and apart.answers < 6
-  } else {
-    4 * apart.slips > apart.answers
-  }
+
+  // A good clerk mistypes a few answers in a hundred, and a short form needs room for bad luck.
+  apart.slips > if apart.answers < 6 { 2 } else { 3 + apart.answers / 12 }
 }

@@ -1,3 +1,5 @@
+import random
+import ./codebook
 import ./samples
 
 const ahero = "Ahero,well,15,1,2,3,4"
@@ -66,4 +68,23 @@ test "partners are found among many forms whose numbers are all wrong" {
     (_, _) => true,
   )
   expect paired.links().all(link => link.first is some(at) and link.second == 599 - at)
+}
+
+// Entries of a form with nothing but yes-or-no questions, in bundle B1.
+fn yes_or_no(forms: [(Text, List<Text>)]) -> List<Entry> {
+  names = List.filled_by(90, n => "q{n}")
+  book = codebook.parse("field,section,allowed\n" + names.map(name => "{name},form,0|1\n").join(""))
+  lines = forms.map(form => "B1,{form.0},{form.1.join(",")}\n")
+  entries.parse("bundle,form,{names.join(",")}\n{lines.join("")}", book)
+}
+
+test "yes-or-no forms find their partners despite a wrong number and a shift" {
+  var rng = random.new(1)
+  papers = List.filled_by(60, _ => List.filled_by(90, _ => "{rng.below(2)}"))
+  first = yes_or_no(List.filled_by(60, n => ("{n}", papers[n])))
+  second = yes_or_no(List.filled_by(60, n => ("X{n}X", papers[59 - n][1..])))
+  expect pair(first, second, (_, _) => true)
+    .links()
+    .all(link => link.first is some(at) and link.second == 59 - at)
+  expect every at in 1..60 { is_doubtful(first[0], first[at]) }
 }
