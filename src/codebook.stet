@@ -64,7 +64,15 @@ fn read_draft(line: Size, cells: [Str]) -> Draft {
   }
 
   var field = Field { name }
-  for choice in items(allowed, '|') { allow(edit field, choice, line) }
+  for choice in items(allowed, '|') {
+    // With both 1.1 and 1.10, or a and A, clerks who chose differently would seem to agree.
+    if lists(field, choice) {
+      fail Mistake { line, message: "\"{choice}\" can't be told from an earlier choice" }
+    }
+
+    allow(edit field, choice, line)
+  }
+
   if field.ranges.is_empty() and field.words.is_empty() { field.takes_any_text = true }
   for code in items(refused, '|') { add_refusal_code(edit field, code, line) }
   Draft { line, is_household: section == "household", field, skips }
@@ -74,6 +82,12 @@ fn items(list: Str, separator: u8) -> List<Str> {
   require separator < 128
 
   list.split(separator).map(item => unicode.trim(item)).filter(item => not item.is_empty())
+}
+
+// Whether this is one of the field's words or numbers, and isn't just any text.
+fn lists(field: Field, typed: Str) -> Bool {
+  answer = field.read(typed).answer
+  answer is :value(_) and Field { ..field, takes_any_text: false }.allows(answer)
 }
 
 fn allow(edit field: Field, choice: Str, line: Size) {
@@ -104,9 +118,7 @@ fn read_range(choice: Str) -> Range? {
 
 fn add_refusal_code(edit field: Field, typed: Str, line: Size) {
   code = numbers.shortest(typed) else typed
-  answer = field.read(code).answer
-  is_listed = answer is not :refused and Field { ..field, takes_any_text: false }.allows(answer)
-  if code == "0" or is_listed {
+  if code == "0" or lists(field, code) {
     fail Mistake { line, message: "{typed} is an answer, so it can't also mean refused" }
   }
 

@@ -32,6 +32,10 @@ test mistake_in {
   "status,form"                 => `2: a field can't be named "status"`
   "a,roster"                    => "2: the section has to be form or household"
   "form,household"              => "2: form has to be in the form section, with no skip"
+  "a,form,1.1|1.10"             => `2: "1.10" can't be told from an earlier choice`
+  "a,form,a|A"                  => `2: "A" can't be told from an earlier choice`
+  "a,form,R|S,r"                => "2: r is an answer, so it can't also mean refused"
+  "a,form,0|blank,,blank->end"  => "none"
   "a,form,9..1"                 => `2: "9..1" isn't a range such as 0..120`
   "a,form,0..120,99"            => "2: 99 is an answer, so it can't also mean refused"
   "a,form,1..5,00"              => "2: 00 is an answer, so it can't also mean refused"

@@ -10,7 +10,7 @@ pub data Columns { required: List<Text>, optional: List<Text> = [], allows_other
 // Passes `handle` each line that isn't empty, with its number as a spreadsheet shows it. The cells
 // are trimmed, and come in the order of `columns`, with the required ones first.
 pub fn each_line(text: Str, columns: Columns, handle: fn(Size, [Str]) fails Mistake) {
-  var reader = csv.reader(text, csv.guess_separator(text))
+  var reader = csv.reader(text, separator(text))
   if not advance(edit reader) { fail Mistake { line: 1, message: "the file is empty" } }
   header: List<Text> = reader.row.map(name => Text(unicode.trim(name)))
   positions = find_columns(header, columns, reader.row_number)
@@ -26,6 +26,15 @@ pub fn each_line(text: Str, columns: Columns, handle: fn(Size, [Str]) fails Mist
     // A line may stop short, as one does when a clerk misses a field.
     if cells.all(cell => cell.is_empty()) { continue }
     handle(reader.row_number, positions.map(at => cell_at(cells, at) else ""))
+  }
+}
+
+// Only the header is looked at, since a codebook's other lines are full of bars and semicolons.
+fn separator(text: Str) -> csv.Separator {
+  match text.bytes.first_where(b => b is ',' | ';' | '\t') {
+    some(';') => ';'
+    some('\t') => '\t'
+    else => ','
   }
 }
 
