@@ -64,11 +64,19 @@ fn notes(incident: Incident) -> List<Text> {
 // Each of these texts begins with one of the program's own words.
 fn capitalized(text: Str) -> Text { text[..1].upper_ascii() + text[1..] }
 
+const how_to_rule = """
+  Look at each paper, and then fill in the ruling column of checklist.csv.
+    An answer                  first, second, blank, refused, or the answer on the paper
+    All of a shifted run       first or second
+    A row or form typed once   keep or drop
+    Not the same row or form   separate
+  """
+
 pub fn page(reviewed: [Paper]) -> Text {
   listed = items(reviewed)
   if listed.is_empty() { return "There is nothing to check.\n" }
 
-  var lines: List<Text> = ["Checking list: {listed.size.with_noun("incident", "incidents")}"]
+  var lines = List<Text>()
   for at, item in listed {
     paper = item.paper
     is_new_bundle = at == 0 or listed[at - 1].paper.likely_bundle != paper.likely_bundle
@@ -87,7 +95,8 @@ pub fn page(reviewed: [Paper]) -> Text {
     for line in details(item.incident) { lines.push("     {line}") }
   }
 
-  lines.map(line => on_one_line(line)).join("\n") + "\n"
+  heading = "Checking list: {listed.size.with_noun("incident", "incidents")}"
+  "{heading}\n\n{how_to_rule}\n{lines.map(line => on_one_line(line)).join("\n")}\n"
 }
 
 fn details(incident: Incident) -> List<Text> {

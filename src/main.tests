@@ -99,6 +99,14 @@ test "the checking list has each incident, with its fields and a suggestion" wit
   })
 }
 
+test "what a clerk typed can't break up the printed page" with scenarios {
+  with_survey(() => {
+    write_file("b", first_entry.replace("Awasi", "\"Aw\nasi\""))
+    _ = run_command("book a b --out one")
+    expect lines_of("one/checklist.txt").last() == "     village  Awasi  Aw\u{fffd}asi  ________"
+  })
+}
+
 test "a spreadsheet won't run or change what a clerk typed" with scenarios {
   with_survey(() => {
     write_file("a", samples.file(["B1,1,=1+1,well,5,0,,0"]))
@@ -175,6 +183,7 @@ test "a run that can't be right says why, and writes nothing" with scenarios {
     expect run_command("book a x --out one") == refused("x: no such file or folder")
     expect run_command("book a ./a --out one") == refused("both clerks' entries are the same file")
     expect run_command("a book b --out one") == refused(`a, line 1: the column "field" is missing`)
+    expect run_command("book a b").exit_code == 2
     write_file("b", [0xe9])
     expect run_command("book a b --out one").stderr.contains("Save it as CSV UTF-8")
     expect read_file("one/forms.csv") is none

@@ -30,7 +30,11 @@ const min_answers = 3
 data Candidate { cost: Int, first: Size, second: Size }
 
 // `may_pair` has the last word on each pair that is about to be made.
-pub fn pair(first: [Entry], second: [Entry], may_pair: fn(Size, Size) -> Bool) -> Matching {
+pub fn pair<E>(
+  first: [Entry],
+  second: [Entry],
+  may_pair: fn(Size, Size) -> Bool fails E,
+) -> Matching {
   var forms = Matching.new(first.size, second.size)
   second_numbers = form_numbers.index(second)
 

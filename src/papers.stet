@@ -43,12 +43,27 @@ pub fn review(survey: Survey, link: Link) -> Paper {
   }
 }
 
-// The code of the ruling, if a supervisor has said that these entries are of different papers.
-pub fn separation(survey: Survey, first_at: Size, second_at: Size) -> Text? {
-  reviewer =
-    Reviewer.new(survey.rulings, survey.first.entries[first_at], survey.second.entries[second_at])
-  check = reviewer.check_code("", [survey.book.number.name])
-  if survey.rulings.by_check.get(check)?.word() is some(:separate) { check } else { none }
+// The codes of the rulings on these two entries, if one says that they're of different papers.
+pub fn separation(survey: Survey, first_at: Size, second_at: Size) -> List<Text>? {
+  if survey.rulings.by_check.is_empty() { return none }
+  book = survey.book
+  first = survey.first.entries[first_at]
+  second = survey.second.entries[second_at]
+  var reviewer = Reviewer.new(survey.rulings, first, second)
+  identity_lines = reviewer.lines(Section {
+    fields: [book.bundle, book.number],
+    first: [first.bundle, first.number],
+    second: [second.bundle, second.number],
+  })
+
+  by_identity = identity_lines.any(line => line.ruling?.word() is some(:separate))
+  by_answers = reviewer.finds_separated(Section {
+    fields: book.questions,
+    first: first.cells,
+    second: second.cells,
+  })
+
+  if by_identity or by_answers { reviewer.checks_ruled } else { none }
 }
 
 // A paper's bundle and number are reviewed as a section with these two fields.

@@ -1,3 +1,4 @@
+import ./codebook
 import ./samples
 
 // The suggestion for each difference between two entries of a form's questions, from `source` on.
@@ -58,4 +59,26 @@ test "a run is judged as a whole, whichever way it slid" {
     == "in the second entry, source can't be 15; treats can't be 2"
   expect suggested("well,15,1,2,3,", "well,,15,1,2,3")
     == "in the second entry, minutes is blank though it was asked; treats can't be 15"
+}
+
+// The suggestion for the last difference, in a section whose skips overlap.
+fn with_overlapping_skips(first_line: Str, second_line: Str) -> Text {
+  book = codebook.parse("""
+    field,section,allowed,refused,skip
+    a,form,0|1,,0 -> c
+    b,form,0|1,,0 -> end
+    c,form,0|1
+    d,form,0|1
+    """)
+  forms = entries.parse("bundle,form,a,b,c,d\nB,1,{first_line}\nB,2,{second_line}", book)
+  (first, second) = (forms[0].cells, forms[1].cells)
+  known = fields.settle_section(first, second, List.filled(4, none)).map(outcome => outcome.answer)
+  difference = differences.between(first, second).last() else panic("they differ")
+  suggest(book.questions, known, difference, first, second)?.clerk.name else "none"
+}
+
+test with_overlapping_skips {
+  "1,0,,", "1,0,,1" => "first"
+  "1,0,,", "0,0,,1" => "none"  // b may have been skipped, so its own skip is uncertain.
+  "1,7,,", "1,1,,"  => "none"  // 7 would explain both blanks, but it's impossible itself.
 }

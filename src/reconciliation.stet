@@ -16,8 +16,8 @@ pub fn reconcile(book: Codebook, first: [Entry], second: [Entry], given: Rulings
   survey = Survey { book, rulings: given, first: Pile.new(first), second: Pile.new(second) }
   var applied = Set<Text>()
   forms = pairing.pair(first, second, (first_at, second_at) => {
-    check = papers.separation(survey, first_at, second_at) else return true
-    applied.add(check)
+    checks = papers.separation(survey, first_at, second_at) else return true
+    applied.extend(checks)
     false
   })
 

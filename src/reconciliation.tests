@@ -140,3 +140,9 @@ test "a row can be kept, dropped, or ruled to be two people" {
   expect final_lines(a, b, ["0=separate", "0=keep 6=keep"])[1..]
     == ["1,Amina,F,4,0,", "1,Neema,F,4,0,"]
 }
+
+test "entries with one number can be ruled separate on any answer, or on a run" {
+  a: List<Str> = ["B1,1,{ahero}"]
+  b: List<Str> = ["B1,1,{each("Ahero,well,16,1,2,3,4", "Ahero,well,1,2,3,4")}"]
+  expect outline(a, b, ["0=separate", "0=keep 10=keep 12=2"]) == ["B1/1 in", "B1/2 in"]
+}

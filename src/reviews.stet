@@ -25,12 +25,8 @@ pub fn Reviewer.new(given: Rulings, first: read Entry?, second: read Entry?) -> 
   }
 }
 
-pub fn Reviewer.check_code(self, row: Str, subject: [Str]) -> Text {
-  check_codes.code([@fingerprints.0, @fingerprints.1, row, check_codes.code(subject)])
-}
-
 fn Reviewer.new_line(edit self, row: Str, subject: [Str]) -> Line {
-  check = @check_code(row, subject)
+  check = check_codes.code([@fingerprints.0, @fingerprints.1, row, check_codes.code(subject)])
   ruling = @rulings.by_check.get(check)
   if ruling is not none { @checks_ruled.push(check) }
   Line { row, field: "", first: "", second: "", check, ruling }
@@ -163,7 +159,12 @@ pub fn Reviewer.compare_households(
   Household { rows, is_reordered: aligned.is_reordered() }
 }
 
-// Whether a supervisor has said, on any of their lines, that two rows are different people.
+// Whether a supervisor has said, on any line about its answers, that a section's two entries are of
+// different rows or papers.
+pub fn Reviewer.finds_separated(edit self, section: Section) -> Bool {
+  is_ruled_apart(section, @list_differences(section))
+}
+
 fn is_ruled_apart(section: Section, listed: [Listed]) -> Bool {
   for Listed { difference, whole, lines } in listed {
     if whole?.ruling?.word() is some(:separate) { return true }
