@@ -21,6 +21,8 @@ pub type Matching { pub readonly of_first: List<Size?>, pub readonly of_second: 
   }
 
 pub fn Matching.new(first_count: Size, second_count: Size) -> Matching {
+  claim result.of_first.size == first_count and result.of_second.size == second_count
+
   Matching { of_first: List.filled(first_count, none), of_second: List.filled(second_count, none) }
 }
 
@@ -30,6 +32,7 @@ pub fn Matching.are_free(self, first: Size, second: Size) -> Bool {
 
 pub fn Matching.join(edit self, first: Size, second: Size) {
   require @are_free(first, second)
+  claim @of_first.size == old @of_first.size and @of_second.size == old @of_second.size
 
   @of_first[first] = second
   @of_second[second] = first

@@ -24,6 +24,11 @@ reconcile() { "$PROGRAM" "$example/codebook.csv" "$example/first.csv" "$example/
 expect_exit 1 reconcile --out round1
 expect_text round1/forms.csv 'B2,1043,open,Awasi,rain,5,1,4,2,#refused'
 
+# Supervisors keep their rulings, so a code has to mean the same line in every version.
+printf 'check,ruling\nk95a2c6c115dc05df,51\n' > rulings.csv
+expect_exit 1 reconcile --out round2 --rulings rulings.csv
+expect_text round2/forms.csv 'B2,1041,open,Ahero,well,51,#unsettled'
+
 expect_exit 2 reconcile --out round1
 expect_text err 'already exists'
 
