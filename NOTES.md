@@ -22,3 +22,37 @@ SPEC.md is a short brief, so these were decided without asking.
 5. A ruling applies only to the entries that the supervisor was shown.
 6. No two forms in the final data have the same number.
 7. A run never overwrites a file, so it can't destroy the clerks' or the supervisors' work.
+
+## Other rules
+- Spaces around an answer are ignored. In a field with numbers, 07 is 7 and 2.50 is 2.5, and the data
+  has the short form. A listed word matches in any case. Free text has to match exactly, case
+  included.
+- A form is held back from the data while its number differs, is missing or is also another form's,
+  or while only one clerk has typed it. So is a pair with one number whose answers differ in more than
+  3 slips plus 1 for each 12 answers (more than 2, if it has under 6 answers), since it may be two
+  papers.
+- Entries with different numbers are paired if they have at least 3 answers, and at most 1 slip in
+  3 to 10 answers, depending on how near their numbers are and whether their bundles agree. In a
+  large survey, only the likeliest few are compared. Any others are listed as typed once.
+- Two rows are taken for one person if they differ by one slip, or in at most half of their answers.
+- Rows in another order need no ruling. The data has them in the first clerk's order, followed by
+  those that only the second clerk typed.
+- A row that only one clerk typed is left out of household.csv until it's kept, and its form is
+  `open` meanwhile. A row with no answers isn't a row, so ruling all of a row `blank` takes it out of a
+  form that's kept.
+- A run stays within a form's questions or within one row. It can be shifted by up to three fields,
+  or by more across blanks. A field inside it on which the clerks agree is listed, and is in the data
+  unless a ruling changes it.
+- Anyone may refuse any question, and 0 can't be a code for refused. A skip only goes forward, within
+  its section.
+- An answer that's still in dispute is no evidence for a suggestion about another.
+- Bundles are sorted by name with B2 before B10, and unnamed ones last. A form whose bundle is in
+  dispute is listed under the suggested one, or else the first clerk's. `sheet` counts the forms
+  in that bundle as they were typed.
+- A line of a clerk's file may stop short, and the rest is then blank. A column that isn't in the
+  codebook, or a value with no column, stops the run, so that nothing typed is ignored.
+- A ruling that makes no sense on its line stops the run. One in a later file replaces an earlier
+  file's, with a message.
+- checklist.csv puts a ' before text that a spreadsheet would run or change. The data files don't, so
+  import them as text.
+- The `--out` folder may exist if it's empty.
