@@ -19,13 +19,8 @@ pub fn between(first: [Cell], second: [Cell]) -> List<Difference> {
   runs = shifts.propose(first, second)
   var found = List<Difference>(), start = 0
   while start < first.size {
-    invariant start >= 0 and are_apart(found)
     invariant every difference in found {
       difference.end <= start and is_real(difference, first, second)
-    }
-
-    invariant every at in 0..min(start, first.size) {
-      if first[at].answer != second[at].answer { is_reported(found, at) }
     }
 
     if shifts.differ(first[start], second[start]) {

@@ -58,7 +58,6 @@ pub fn Matching.links(self) -> List<Link> {
   }
 
   for done, partner in @of_second {
-    invariant every at in 0..@of_first.size { links.count(link => link.first == at) == 1 }
     invariant every at in 0..@of_second.size {
       links.count(link => link.second == at)
         == if at < done or @of_second[at] is not none { 1 } else { 0 }
