@@ -14,6 +14,8 @@ pub fn between(first: [Cell], second: [Cell]) -> List<Difference> {
   }
 
   claim are_apart(result)
+
+  // Each begins where the clerks differ, and a run only covers fields that did slide.
   claim every difference in result { is_real(difference, first, second) }
 
   runs = shifts.propose(first, second)
@@ -51,7 +53,11 @@ spec fn is_real(difference: Difference, first: [Cell], second: [Cell]) -> Bool {
   at < first.size
     and at < second.size
     and first[at].answer != second[at].answer
-    and (difference.run is none) == (difference.end == at + 1)
+    and match difference.run {
+      none => difference.end == at + 1
+      some(run) =>
+        difference.end == at + run.size and shifts.is_slide(run, first[at..], second[at..])
+    }
 }
 
 // How many slips it takes to explain two entries, out of how many answers. A field that both clerks
