@@ -18,11 +18,35 @@ pub fn between(first: [Cell], second: [Cell]) -> List<Difference> {
   // Each begins where the clerks differ, and a run only covers fields that did slide.
   claim every difference in result { is_real(difference, first, second) }
 
+  // If a missed or jumped field is all that's wrong, the whole of it is found, as one run.
+  claim every start in 0..first.size {
+    every size in 2..=first.size - start {
+      if is_only_slip_at(first, second, start, size) {
+        result is [only] and only.start == start and only.run?.size == size
+      }
+    }
+  }
+
   runs = shifts.propose(first, second)
   var found = List<Difference>(), start = 0
   while start < first.size {
     invariant every difference in found {
       difference.end <= start and is_real(difference, first, second)
+    }
+
+    invariant every slip in 0..first.size {
+      every size in 2..=first.size - slip {
+        if is_only_slip_at(first, second, slip, size) {
+          if start <= slip {
+            found.is_empty()
+          } else {
+            start >= slip + size
+              and found is [only]
+              and only.start == slip
+              and only.run?.size == size
+          }
+        }
+      }
     }
 
     if shifts.differ(first[start], second[start]) {
@@ -36,6 +60,12 @@ pub fn between(first: [Cell], second: [Cell]) -> List<Difference> {
   }
 
   found
+}
+
+spec fn is_only_slip_at(first: [Cell], second: [Cell], start: Int, size: Int) -> Bool {
+  0 <= start <= min(first.size, second.size)
+    and (every at in 0..start { first[at].answer == second[at].answer })
+    and shifts.is_only_slip(first[start..], second[start..], size)
 }
 
 spec fn is_reported(found: [Difference], at: Int) -> Bool {

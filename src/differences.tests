@@ -75,6 +75,22 @@ test "a run stays in its section, and ends where the clerks differ" (keys: List<
   )
 }
 
+// With so few keys, many of the answers that slide land on their like.
+test "a missed or jumped field is one incident, whatever the answers are" (keys: List<Key>) {
+  paper = keys.first_items(12).map(key => key.text).join("")
+  for start in 0..paper.size {
+    for end in start + 1..=paper.size {
+      missed = "{paper[..start]}{paper[start + 1..end]}_{paper[end..]}"
+      jumped = "{paper[..start]}_{paper[start..end - 1]}{paper[end..]}"
+      for slid in [missed, jumped] {
+        count = if slid == paper { 0 } else { 1 }
+        expect between(cells(paper), cells(slid)).size == count
+        expect between(cells(slid), cells(paper)).size == count
+      }
+    }
+  }
+}
+
 test "a run counts as one slip, and each further run as three" {
   expect distance(cells("abcXdef"), cells("bc_Xef_")).slips == 4
   expect distance(cells("abcde_g"), cells("acde__X")) == Distance { slips: 2, answers: 6 }

@@ -1,5 +1,7 @@
 // Searches for runs of answers that one clerk has in other fields than the other clerk does. It
 // looks for the explanation of two entries that takes the fewest slips.
+part proofs/shifts
+
 import ./answers { Answer }
 import ./entries { Clerk }
 import ./fields { Cell }
@@ -67,50 +69,126 @@ spec fn are_slides(runs: [Run?], first: [Cell], second: [Cell]) -> Bool {
   }
 }
 
+// Whether all that's wrong with two entries is that one clerk missed or jumped a field, which left
+// a blank and moved their answers by one, from the first field up to `size`.
+pub spec fn is_only_slip(first: [Cell], second: [Cell], size: Int) -> Bool {
+  has_only_slid(first, second, size) or has_only_slid(second, first, size)
+}
+
+spec fn has_only_slid(early: [Cell], late: [Cell], size: Int) -> Bool {
+  2 <= size <= early.size
+    and early.size == late.size
+    and early[0].answer != late[0].answer
+    and early[size - 1].answer != late[size - 1].answer
+    and (every at in size..early.size { early[at].answer == late[at].answer })
+    and (every to in 1..size { arrives(early, late, 1, to) })
+    and (early[size - 1].answer is :blank or late[0].answer is :blank)
+    and moved_count(early, late, 1, size) >= 1
+}
+
+// Whether a lone slip that begins at the first field is taken for a run of just its size.
+spec fn is_found(run: Run?, first: [Cell], second: [Cell]) -> Bool {
+  every size in 2..=first.size {
+    if is_only_slip(first, second, size) { run?.size == size }
+  }
+}
+
 // For each field, the run that begins there in the best explanation of the fields from there on.
 pub fn propose(first: [Cell], second: [Cell]) -> List<Run?> {
   require first.size == second.size
   claim are_slides(result, first, second)
+  claim every start, run in result { is_found(run, first[start..], second[start..]) }
 
   var runs: List<Run?> = List.filled(first.size, none), savings = List.filled(first.size + 1, 0)
   for start in reverse 0..first.size {
     invariant are_slides(runs, first, second)
+    invariant are_savings(savings, first, second, start)
+    invariant every at in start..first.size { is_found(runs[at], first[at..], second[at..]) }
 
     savings[start] = savings[start + 1]
+    prove greatest_saving(first[start + 1..], second[start + 1..])
+      <= greatest_saving(first[start..], second[start..])
     if not differ(first[start], second[start]) { continue }
-
-    for clerk in Clerk.all {
-      invariant are_slides(runs, first, second)
-
-      early = if clerk == :first { first[start..] } else { second[start..] }
-      late = if clerk == :first { second[start..] } else { first[start..] }
-      blanks = late.find_where(cell => not cell.is_blank()) else 0
-      for by in 1..=max(usual_reach, blanks) {
-        invariant are_slides(runs, first, second)
-
-        each_run(early, late, by, (size, typos, saving) => {
-          invariant are_slides(runs, first, second)
-
-          prove has_slid(early, late, by, size, typos)
-
-          if saving > 0 and saving + savings[start + size] > savings[start] {
-            savings[start] = saving + savings[start + size]
-            runs[start] = Run { size, early: clerk, by, typos }
-          }
-        })
-      }
-    }
+    best = explain(first[start..], second[start..], savings[start..])
+    runs[start] = best.run
+    savings[start] = best.saving
   }
 
   runs
 }
 
-// Offers each run that begins at the first field: its size, its typos, and how much cheaper it is
-// than a typo in each field that differs.
-fn each_run(early: [Cell], late: [Cell], by: Size, offer: fn(Size, Size, Int)) {
-  if by >= early.size { return }
+// An explanation that begins with `run`, or with no run, and how much cheaper it is than a typo in
+// each field that differs.
+data Explanation { run: Run?, saving: Int }
+
+// `savings` has the best saving from each later field on.
+fn explain(first: [Cell], second: [Cell], savings: [Int]) -> Explanation {
+  proved require are_savings(savings, first, second, 1)
+  proved require first.size > 0 and first[0].answer != second[0].answer
+  claim is_explanation(result, first, second)
+  claim is_found(result.run, first, second)
+
+  var best = Explanation { run: none, saving: savings[1] }
+  for tried, clerk in Clerk.all {
+    invariant is_explanation(best, first, second)
+    invariant every size in 2..=first.size {
+      if (tried > 0 and has_only_slid(first, second, size))
+          or (tried > 1 and has_only_slid(second, first, size)) {
+        is_unbeatable(best, first, second)
+      }
+    }
+
+    late = if clerk == :first { second } else { first }
+    blanks = late.find_where(cell => not cell.is_blank()) else 0
+    spec before = best
+    for by in 1..=max(usual_reach, blanks) {
+      invariant is_explanation(best, first, second)
+      invariant best.saving >= before.saving
+      invariant every size in 2..=first.size {
+        if by > 1 and is_only_slip_by(clerk, first, second, size) {
+          is_unbeatable(best, first, second)
+        }
+      }
+
+      best.try_runs(first, second, clerk, by, savings)
+    }
+  }
+
+  prove every size in 2..=first.size {
+    if is_only_slip(first, second, size) { best.run?.size == size }
+  } by {
+    if best.run is some(run) { counts_none(first, second, run.size) }
+  }
+
+  best
+}
+
+// Tries each run in which `clerk` is `by` fields early, and keeps any that saves more.
+fn Explanation.try_runs(
+  edit self,
+  first: [Cell],
+  second: [Cell],
+  clerk: Clerk,
+  by: Size,
+  savings: [Int],
+) {
+  proved require are_savings(savings, first, second, 1),
+    is_explanation(self, first, second),
+    by >= 1
+  claim is_explanation(self, first, second) and @saving >= old @saving
+  claim every size in 2..=first.size {
+    if by == 1 and is_only_slip_by(clerk, first, second, size) {
+      is_unbeatable(self, first, second)
+    }
+  }
+
+  if by >= first.size { return }
+  (early, late) = if clerk == :first { (first, second) } else { (second, first) }
   var differing = 0, moved = 0, typos = 0, follows_typo = false
   for at in 0..by {
+    invariant differing + differing_count(first[at..], second[at..])
+      == differing_count(first, second)
+
     if differ(early[at], late[at]) { differing += 1 }
   }
 
@@ -124,6 +202,20 @@ fn each_run(early: [Cell], late: [Cell], by: Size, offer: fn(Size, Size, Int)) {
       arrives(early, late, by, at - 1) or arrives(early, late, by, at)
     }
 
+    invariant differing + differing_count(first[to..], second[to..])
+      == differing_count(first, second)
+    invariant is_explanation(self, first, second) and @saving >= old @saving
+    invariant every size in 2..=first.size {
+      if by == 1 and has_only_slid(early, late, size) {
+        if to < size {
+          typos == 0 and (early[0].answer == late[0].answer or differing > 0)
+        } else {
+          is_unbeatable(self, first, second)
+        }
+      }
+    }
+
+    proof counts_none(first, second, to + 1)
     from = to - by
     ends_different = differ(early[to], late[to])
     if ends_different { differing += 1 }
@@ -141,7 +233,12 @@ fn each_run(early: [Cell], late: [Cell], by: Size, offer: fn(Size, Size, Int)) {
 
     var cost = typo_in_run_cost * typos + if by == 1 { shift_cost } else { long_shift_cost }
     if begins_blank or are_blank(early[from + 1..=to]) { cost -= blank_discount }
-    offer(to + 1, typos, typo_cost * differing - cost)
+    saving = typo_cost * differing - cost
+    prove has_slid(early, late, by, to + 1, typos)
+    if saving > 0 and saving + savings[to + 1] > @saving {
+      @run = Run { size: to + 1, early: clerk, by, typos }
+      @saving = saving + savings[to + 1]
+    }
   }
 }
 
