@@ -8,13 +8,16 @@ pub data Range { low: F64, high: F64, places: Size }
 // After one of these answers, the interviewer goes on at the field whose index is `to`.
 pub data Skip { after: List<Answer>, to: Size }
 
+// A code that's a number is in its shortest spelling, so no spelling of zero can match one.
+pub type RefusalCode = Text where it != "0"
+
 pub data Field {
   name: Text,
   ranges: List<Range> = [],
   words: List<Value> = [],
   takes_any_text: Bool = false,
   may_be_blank: Bool = false,
-  refusal_codes: List<Text> = [],
+  refusal_codes: List<RefusalCode> = [],
   skips: List<Skip> = [],
 }
 
@@ -45,28 +48,52 @@ spec fn agreed(first: [Cell]?, second: [Cell]?, at: Int) -> Answer? {
 pub fn answer_at(cells: [Cell]?, at: Size) -> Answer? { (try cells)[at].answer }
 
 pub fn Field.read(self, text: Str) -> Cell {
+  claim result.typed == unicode.trim(text)
+  claim is_reading(self, result.typed, result.answer)
+
   typed = unicode.trim(text)
   Cell { typed, answer: @answer_for(typed) }
 }
 
+// Only nothing is blank, only a refusal is refused, and a zero is neither.
+pub spec fn is_reading(field: Field, typed: Str, answer: Answer) -> Bool {
+  (answer is :blank) == typed.is_empty()
+    and (answer is :refused) == is_refusal(field, typed)
+    and if numbers.is_zero(typed) {
+      answer is :value(value) and (field.ranges.is_empty() or value == "0")
+    }
+}
+
+// The word itself in any case, or one of this field's codes for it, however that's spelled.
+pub spec fn is_refusal(field: Field, typed: Str) -> Bool {
+  typed.equals_no_case_ascii("refused")
+    or (not typed.is_empty() and any code in field.refusal_codes {
+      if numbers.shortest(typed) is some(number) {
+        code == number
+      } else {
+        unicode.equals_no_case(code, typed)
+      }
+    })
+}
+
 fn Field.answer_for(self, typed: Str) -> Answer {
-  claim (result is :blank) == typed.is_empty()
+  claim is_reading(self, typed, result)
 
   if typed.is_empty() { return :blank }
   if @means_refusal(typed) { return :refused }
+  if not @ranges.is_empty() and numbers.shortest(typed) is some(number) { return :value(number) }
   if @words.first_where(word => unicode.equals_no_case(word, typed)) is some(word) {
     return :value(word)
   }
 
-  if not @ranges.is_empty() and numbers.shortest(typed) is some(number) { return :value(number) }
   :value(unicode.nfc(typed))
 }
 
 fn Field.means_refusal(self, typed: Str) -> Bool {
   if typed.equals_no_case_ascii("refused") { return true }
   if @refusal_codes.is_empty() { return false }
-  code = numbers.shortest(typed) else typed
-  @refusal_codes.any(each_code => unicode.equals_no_case(each_code, code))
+  if numbers.shortest(typed) is some(number) { return @refusal_codes.any(code => code == number) }
+  @refusal_codes.any(code => unicode.equals_no_case(code, typed))
 }
 
 // Whether a field that was asked could have this answer. Anyone may refuse any question.

@@ -13,6 +13,7 @@ test as_liters {
   " "       => :blank
   "0"       => :value("0")
   "00"      => :value("0")
+  "-0.0"    => :value("0")
   " 07.50 " => :value("7.5")
   "unknown" => :value("Unknown")
   "099"     => :refused

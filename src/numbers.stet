@@ -4,8 +4,17 @@ pub fn is_digits(text: Str) -> Bool { not text.is_empty() and text.bytes.all(b =
 
 pub fn without_leading_zeros(digits: Str) -> Str { digits[digits.skip(0, "0")..] }
 
+// Any spelling of zero, such as 0, 00, 0.0 or -0.
+pub spec fn is_zero(text: Str) -> Bool {
+  (whole, after_point) = text.trim_prefix("-").cut('.')
+  digits = whole + (after_point else "")
+  digits.size > 0 and every digit in digits { digit == '0' }
+}
+
 // The shortest spelling of a decimal number, such as 7.5 for 07.50, or none if it isn't one.
 pub fn shortest(text: Str) -> Text? {
+  claim (result == "0") == is_zero(text)
+
   (whole, after_point) = text.trim_prefix("-").cut('.')
   fraction = after_point else ""
   if not is_digits(whole + fraction) { return none }
