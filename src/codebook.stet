@@ -117,7 +117,7 @@ fn read_range(choice: Str) -> Range? {
 }
 
 fn add_refusal_code(edit field: Field, typed: Str, line: Size) {
-  code = numbers.shortest(typed) else typed
+  code = numbers.shortest(typed) else unicode.nfc(typed)
   if code == "0" or lists(field, code) {
     fail Mistake { line, message: "{typed} is an answer, so it can't also mean refused" }
   }

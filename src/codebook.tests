@@ -17,6 +17,13 @@ test "a form number is text unless the codebook says that it's a number" {
   expect book.questions.size == 1 and book.questions[0].allows(:value("6.5"))
 }
 
+test "a refusal code or a word matches however its accent is encoded" {
+  (listed, typed) = (each("é", "e\u{301}"), each("é", "e\u{301}", "E\u{301}"))
+  field = parse("field,section,allowed,refused\na,form,{listed}gout,refus{listed}").questions[0]
+  expect field.read("refus{typed}").answer == :refused
+  expect field.read("{typed}gout").answer == :value("égout")
+}
+
 fn mistake_in(lines: Str) -> Text {
   _ = parse("field,section,allowed,refused,skip\n{lines}") catch e {
     return "{e.line}: {e.message}"

@@ -71,7 +71,7 @@ pub spec fn is_refusal(field: Field, typed: Str) -> Bool {
       if numbers.shortest(typed) is some(number) {
         code == number
       } else {
-        unicode.equals_no_case(code, typed)
+        unicode.equals_no_case(code, unicode.nfc(typed))
       }
     })
 }
@@ -82,18 +82,16 @@ fn Field.answer_for(self, typed: Str) -> Answer {
   if typed.is_empty() { return :blank }
   if @means_refusal(typed) { return :refused }
   if not @ranges.is_empty() and numbers.shortest(typed) is some(number) { return :value(number) }
-  if @words.first_where(word => unicode.equals_no_case(word, typed)) is some(word) {
-    return :value(word)
-  }
-
-  :value(unicode.nfc(typed))
+  text = unicode.nfc(typed)
+  :value(@words.first_where(word => unicode.equals_no_case(word, text)) else text)
 }
 
 fn Field.means_refusal(self, typed: Str) -> Bool {
   if typed.equals_no_case_ascii("refused") { return true }
   if @refusal_codes.is_empty() { return false }
   if numbers.shortest(typed) is some(number) { return @refusal_codes.any(code => code == number) }
-  @refusal_codes.any(code => unicode.equals_no_case(code, typed))
+  text = unicode.nfc(typed)
+  @refusal_codes.any(code => unicode.equals_no_case(code, text))
 }
 
 // Whether a field that was asked could have this answer. Anyone may refuse any question.
