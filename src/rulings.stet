@@ -86,7 +86,14 @@ pub fn Ruling.word_in(self, dispute: Dispute) -> Word? {
 pub fn Ruling.answer(self, dispute: Dispute) -> Answer {
   Dispute { field, first, second } = dispute
   if @between("[", "]") is some(exact) { return field.read(exact).answer }
-  if @text.ends_with("(refused)") { return :refused }
+
+  // This is how the checking list shows a refusal, with the code that was typed for it.
+  if @text.strip_suffix("(refused)") is some(code) {
+    cell = field.read(code)
+    if cell.answer is not :value(_) { return :refused }
+    message = "{cell.typed} isn't a code for refused here. Write refused, or the answer"
+    fail BadRuling { ruling: self, message }
+  }
 
   if @word_in(dispute) is some(word) {
     chosen: Answer? = match word {

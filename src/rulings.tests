@@ -16,6 +16,11 @@ test ruled {
   "refused"     => "= (refused)"
   "9"           => "= (refused)"
   "9 (refused)" => "= (refused)"
+  "(refused)"   => "= (refused)"
+  "0 (refused)" => "0 isn't a code for refused here. Write refused, or the answer"
+  "[0]"         => "= 0"
+  "[9]"         => "= (refused)"
+  "[]"          => "= (blank)"
   "frist"       => "toilet doesn't allow it. If that's what the paper says, write [frist]"
   "[bucket]"    => "= bucket"
   "separate"    => "write [separate] for the answer, or (separate) for the instruction"
