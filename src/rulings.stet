@@ -3,6 +3,7 @@ import csv
 import unicode
 import ./answers { Answer }
 import ./fields { Field }
+import ./numbers
 import ./sheets { Columns, Mistake }
 
 pub data Ruling { text: Text, file: Text, line: Size }
@@ -84,6 +85,16 @@ pub fn Ruling.word_in(self, dispute: Dispute) -> Word? {
 }
 
 pub fn Ruling.answer(self, dispute: Dispute) -> Answer {
+  claim if succeeds { means(self, dispute, result) }
+
+  // A zero is never taken for a blank, a refusal or an instruction.
+  claim if succeeds and numbers.is_zero(@text) {
+    result is :value(value) and (dispute.field.ranges.is_empty() or value == "0")
+  }
+
+  // A supervisor can always rule that a question was refused.
+  claim if @text is "refused" | "(refused)" { succeeds and result is :refused }
+
   Dispute { field, first, second } = dispute
   if @between("[", "]") is some(exact) { return field.read(exact).answer }
 
@@ -115,4 +126,27 @@ pub fn Ruling.answer(self, dispute: Dispute) -> Answer {
   if field.allows(answer) or first == answer or second == answer { return answer }
   message = "{field.name} doesn't allow it. If that's what the paper says, write [{@text}]"
   fail BadRuling { ruling: self, message }
+}
+
+// A ruling gives an answer only by spelling it, as a clerk would, or by choosing a clerk who has
+// it.
+spec fn means(ruling: Ruling, dispute: Dispute, answer: Answer) -> Bool {
+  Dispute { field, first, second } = dispute
+  if ruling.between("[", "]") is some(exact) { return spells(field, exact, answer) }
+  if ruling.text.strip_suffix("(refused)") is some(code) {
+    return answer is :refused and (spells(field, code, :blank) or spells(field, code, :refused))
+  }
+
+  match ruling.word() {
+    none => spells(field, ruling.text, answer)
+    some(:first) => answer == first
+    some(:second) => answer == second
+    some(:blank) => answer is :blank
+    some(:keep) => (first else second) == answer and (second else first) == answer
+    some(:drop | :separate) => false
+  }
+}
+
+spec fn spells(field: Field, text: Str, answer: Answer) -> Bool {
+  field.read(text).answer == answer and fields.is_reading(field, unicode.trim(text), answer)
 }
