@@ -8,6 +8,8 @@ pub data Filing { link: Link, bundle: Text }
 // The positions of `papers` by bundle, and within one as the first clerk typed them. A paper that
 // only the second clerk typed comes after the one that they typed before it.
 pub fn paper_order(papers: [Filing]) -> List<Size> {
+  claim is_permutation(result, range_list(0, papers.size))
+
   var order: List<Size> = List.filled_by(papers.size, at => at)
   var places = List.filled(papers.size, (0, 0)), latest_in = Map<Text, Int>()
   for at in order.sorted_by(at => papers[at].link.second else -1) {

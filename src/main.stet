@@ -106,7 +106,7 @@ fn run(options: Options) -> Bool {
 
   var given = Rulings.new()
   for file in options.rulings { load(file, text => given.add_file(file.text(), text)) }
-  Reconciled { papers: reviewed, dropped_count, lapsed } = reconciliation.reconcile(
+  Reconciled { papers: reviewed, dropped, lapsed } = reconciliation.reconcile(
     book, first, second, given,
   ) catch e {
     fail Failure {
@@ -128,7 +128,7 @@ fn run(options: Options) -> Bool {
     warn("{place(ruling)}: this ruling wasn't used, because what it was about has changed")
   }
 
-  Console.print(summary(reviewed, dropped_count).trim_end())
+  Console.print(summary(reviewed, dropped.size).trim_end())
   reviewed.all(paper => paper.open.is_empty())
 }
 

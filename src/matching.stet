@@ -11,6 +11,11 @@ pub fn Link.halves(self) -> List<Link> {
   )
 }
 
+pub spec fn use_each_once(links: [Link], first_count: Int, second_count: Int) -> Bool {
+  (every at in 0..first_count { links.count(link => link.first == at) == 1 })
+    and every at in 0..second_count { links.count(link => link.second == at) == 1 }
+}
+
 // Each list holds the partner of that clerk's items.
 pub type Matching { pub readonly of_first: List<Size?>, pub readonly of_second: List<Size?> }
   claim every at, partner in @of_first {
@@ -40,8 +45,7 @@ pub fn Matching.join(edit self, first: Size, second: Size) {
 
 // The first clerk's items in order, and then those that only the second has.
 pub fn Matching.links(self) -> List<Link> {
-  claim every at in 0..@of_first.size { result.count(link => link.first == at) == 1 }
-  claim every at in 0..@of_second.size { result.count(link => link.second == at) == 1 }
+  claim use_each_once(result, @of_first.size, @of_second.size)
 
   var links = List<Link>()
   for done, partner in @of_first {

@@ -35,6 +35,10 @@ pub fn pair<E>(
   second: [Entry],
   may_pair: fn(Size, Size) -> Bool fails E,
 ) -> Matching {
+  claim if succeeds {
+    result.of_first.size == first.size and result.of_second.size == second.size
+  }
+
   var forms = Matching.new(first.size, second.size)
   second_numbers = form_numbers.index(second)
 

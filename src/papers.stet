@@ -35,6 +35,9 @@ pub data Paper {
 }
 
 pub fn review(survey: Survey, link: Link) -> Paper {
+  claim if succeeds { result.link == link }
+  claim if succeeds and result.is_identified { result.number.answer is some(:value(_)) }
+
   match (link.first, link.second) {
     (some(first), some(second)) => review_pair(survey, first, second)
     (some(at), none) => review_lone(survey, link, :first, at)

@@ -5,14 +5,23 @@ import ./codebook { Codebook }
 import ./entries { Entry }
 import ./identifiers { Pile }
 import ./incidents { Incident }
+import ./matching { Link }
 import ./pairing
 import ./papers { Paper, Survey }
 import ./rulings { Ruling, Rulings }
 
 // `lapsed` has the rulings that are about no line of any paper, as when a form has been retyped.
-pub data Reconciled { papers: List<Paper>, dropped_count: Size, lapsed: List<Ruling> }
+pub data Reconciled { papers: List<Paper>, dropped: List<Link>, lapsed: List<Ruling> }
 
 pub fn reconcile(book: Codebook, first: [Entry], second: [Entry], given: Rulings) -> Reconciled {
+  // Each entry of either clerk's is in exactly one paper, which may have been dropped.
+  claim if succeeds {
+    matching.use_each_once(links_of(result.papers) + result.dropped, first.size, second.size)
+  }
+
+  // Each form in the final data has a number, and no other form there has it.
+  claim if succeeds { have_own_numbers(result.papers) }
+
   survey = Survey { book, rulings: given, first: Pile.new(first), second: Pile.new(second) }
   var applied = Set<Text>()
   forms = pairing.pair(first, second, (first_at, second_at) => {
@@ -21,16 +30,19 @@ pub fn reconcile(book: Codebook, first: [Entry], second: [Entry], given: Rulings
     false
   })
 
-  var reviewed = forms.links().map(link => papers.review(survey, link))
+  links = forms.links()
+  var reviewed = links.map(link => papers.review(survey, link))
+  prove links_of(reviewed) == links
   for paper in reviewed { applied.extend(paper.checks_ruled) }
-  dropped_count = reviewed.count(paper => paper.is_dropped)
-  reviewed.retain(paper => not paper.is_dropped)
+  dropped = take_dropped(edit reviewed)
   hold_back_repeats(edit reviewed)
+  ordered = in_paper_order(reviewed)
+  prove is_permutation(links_of(ordered), links_of(reviewed))
+  prove is_permutation(links_of(ordered) + dropped, links)
 
-  filings = reviewed.map(paper => Filing { link: paper.link, bundle: paper.likely_bundle })
   Reconciled {
-    papers: bundles.paper_order(filings).map(at => reviewed[at]),
-    dropped_count,
+    papers: ordered,
+    dropped,
     lapsed: given.by_check.filter_map((check, ruling) => if applied.has(check) {
       none
     } else {
@@ -39,8 +51,44 @@ pub fn reconcile(book: Codebook, first: [Entry], second: [Entry], given: Rulings
   }
 }
 
+spec fn links_of(reviewed: [Paper]) -> [Link] { reviewed.map(paper => paper.link) }
+
+spec fn have_own_numbers(reviewed: [Paper]) -> Bool {
+  every paper in reviewed {
+    if paper.is_identified {
+      paper.number.answer is some(:value(_))
+        and reviewed.count(
+          other => other.is_identified and other.number.answer == paper.number.answer
+        ) == 1
+    }
+  }
+}
+
+fn take_dropped(edit reviewed: List<Paper>) -> List<Link> {
+  claim is_permutation(links_of(reviewed) + result, links_of(old reviewed))
+  claim identical(reviewed, (old reviewed).filter(paper => not paper.is_dropped))
+
+  dropped = reviewed.filter(paper => paper.is_dropped).map(paper => paper.link)
+  reviewed.retain(paper => not paper.is_dropped)
+  dropped
+}
+
+fn in_paper_order(reviewed: [Paper]) -> List<Paper> {
+  claim is_permutation(result, reviewed)
+
+  filings = reviewed.map(paper => Filing { link: paper.link, bundle: paper.likely_bundle })
+  bundles.paper_order(filings).map(at => reviewed[at])
+}
+
 // Neither of two papers with one number goes in the final data, since either could be the real one.
 fn hold_back_repeats(edit reviewed: List<Paper>) {
+  proved require every paper in reviewed {
+    if paper.is_identified { paper.number.answer is some(:value(_)) }
+  }
+
+  claim have_own_numbers(reviewed)
+  claim links_of(reviewed) == links_of(old reviewed)
+
   numbers = reviewed.map(paper => if paper.is_identified { paper.number.answer } else { none })
   for at, is_repeat in repeats(numbers) {
     if not is_repeat { continue }
