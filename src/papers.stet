@@ -9,8 +9,10 @@ import ./matching { Link }
 import ./pairing
 import ./plausibility { Suggestion }
 import ./reviews { Household, Reviewer }
+import ./rules
 import ./rulings { BadRuling, Rulings }
 import ./sections { Section }
+import ./dockets { Docket }
 
 pub data Survey { book: read Codebook, rulings: read Rulings, first: Pile, second: Pile }
 
@@ -38,12 +40,8 @@ pub fn review(survey: Survey, link: Link) -> Paper {
   claim if succeeds { result.link == link }
   claim if succeeds and result.is_identified { result.number.answer is some(:value(_)) }
 
-  match (link.first, link.second) {
-    (some(first), some(second)) => review_pair(survey, first, second)
-    (some(at), none) => review_lone(survey, link, :first, at)
-    (none, some(at)) => review_lone(survey, link, :second, at)
-    (none, none) => panic("someone typed each paper")
-  }
+  (some(first), some(second)) = (link.first, link.second) else return review_lone(survey, link)
+  review_pair(survey, first, second)
 }
 
 // The codes of the rulings on these two entries, if one says that they're of different papers.
@@ -74,6 +72,9 @@ const bundle_at = 0
 const number_at = 1
 
 fn review_pair(survey: Survey, first_at: Size, second_at: Size) -> Paper {
+  claim if succeeds { result.link == Link { first: first_at, second: second_at } }
+  claim if succeeds and result.is_identified { result.number.answer is some(:value(_)) }
+
   book = survey.book
   first = survey.first.entries[first_at]
   second = survey.second.entries[second_at]
@@ -161,8 +162,13 @@ fn suggested(suggestion: Suggestion?, first: Cell, second: Cell) -> Answer {
   if suggestion?.clerk is some(:second) { second.answer } else { first.answer }
 }
 
-fn review_lone(survey: Survey, link: Link, clerk: Clerk, at: Size) -> Paper {
+fn review_lone(survey: Survey, link: Link) -> Paper {
+  claim if succeeds { result.link == link }
+  claim if succeeds and result.is_identified { result.number.answer is some(:value(_)) }
+
   book = survey.book
+  clerk: Clerk = if link.first is none { :second } else { :first }
+  at = link.first else link.second else panic("someone typed each paper")
   pile = if clerk == :first { survey.first } else { survey.second }
   entry = pile.entries[at]
   var reviewer = match clerk {
@@ -199,7 +205,7 @@ fn review_lone(survey: Survey, link: Link, clerk: Clerk, at: Size) -> Paper {
   if paper.is_dropped { return paper }
   if whole.ruling is some(ruling) {
     _ = ruling.one_of(:keep, :drop)
-    paper.keep(parts, lines)
+    paper.keep(reviewer.docket, parts)
   } else {
     var note = "only the {clerk.name} clerk typed this form"
     if pile.other_use(at) is some(line) { note += ", and they also have its number on line {line}" }
@@ -214,8 +220,12 @@ fn review_lone(survey: Survey, link: Link, clerk: Clerk, at: Size) -> Paper {
 }
 
 // `parts` are a lone entry's identity, its questions and then its rows.
-fn Paper.keep(edit self, parts: [Section], lines: [List<Line>]) {
-  outcomes = List.filled_by(parts.size, at => reviews.keep(parts[at], lines[at]))
+fn Paper.keep(edit self, docket: Docket, parts: [Section]) {
+  proved require every part in parts { rules.is_kept(docket, part) }
+  claim if succeeds and @is_identified { @number.answer is some(:value(_)) }
+  claim @link == old @link
+
+  outcomes = parts.map(part => reviews.keep(docket, part))
   @bundle = outcomes[0][bundle_at]
   @number = outcomes[0][number_at]
   @answers = outcomes[1]

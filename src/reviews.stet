@@ -1,75 +1,107 @@
 // Goes through the answers on one paper, settles those that it can, and lists the rest.
 import ./answers { Answer, Outcome }
-import ./check_codes
 import ./differences { Difference }
+import ./dockets { Docket }
 import ./entries { Clerk, Entry, Row }
 import ./fields { Cell, Field }
 import ./households
 import ./incidents { Incident, Line }
 import ./plausibility
+import ./rules
 import ./rulings { Rulings, Word }
 import ./sections { Section }
 import ./shifts { Run }
 
 pub type Reviewer {
-  rulings: read Rulings,
-  fingerprints: (Str, Str),
+  pub readonly docket: Docket,
   pub open: List<Incident> = [],               // The incidents so far that need a supervisor.
   pub readonly checks_ruled: List<Text> = [],  // The codes of the lines that had a ruling.
 }
 
 pub fn Reviewer.new(given: Rulings, first: read Entry?, second: read Entry?) -> Reviewer {
-  Reviewer {
-    rulings: given,
-    fingerprints: (first?.fingerprint else "", second?.fingerprint else ""),
-  }
+  Reviewer { docket: Docket.new(given, first, second) }
 }
 
-fn Reviewer.new_line(edit self, row: Str, subject: [Str]) -> Line {
-  check = check_codes.code([@fingerprints.0, @fingerprints.1, row, check_codes.code(subject)])
-  ruling = @rulings.by_check.get(check)
-  if ruling is not none { @checks_ruled.push(check) }
-  Line { row, field: "", first: "", second: "", check, ruling }
+fn Reviewer.note_ruling(edit self, line: Line) {
+  if line.ruling is not none { @checks_ruled.push(line.check) }
 }
 
 // The line for all of a row or a form that only one clerk typed.
-pub fn Reviewer.whole_line(edit self, section: Section) -> Line { @new_line(section.row, []) }
+pub fn Reviewer.whole_line(edit self, section: Section) -> Line {
+  claim dockets.is_line_on(@docket, section.row, [], result)
 
-pub fn Reviewer.line(edit self, section: Section, at: Size) -> Line {
-  field = section.fields[at].name
-  Line {
-    ..@new_line(section.row, [field]),
-    field,
-    first: sections.shown(section.first, at),
-    second: sections.shown(section.second, at),
-  }
+  line = @docket.heading(section.row, [])
+  @note_ruling(line)
+  line
 }
 
 pub fn Reviewer.lines(edit self, section: Section) -> List<Line> {
-  List.filled_by(section.fields.size, at => @line(section, at))
+  claim dockets.are_field_lines(@docket, section, 0, section.fields.size, result)
+
+  lines = @docket.lines(section, 0, section.fields.size)
+  for line in lines { @note_ruling(line) }
+  lines
 }
 
 // A difference, with a line for each of its fields, and one for the whole if it's a run.
 data Listed { difference: Difference, whole: Line?, lines: List<Line> }
 
+spec fn has_its_lines(docket: Docket, section: Section, item: Listed) -> Bool {
+  Difference { start, end, run } = item.difference
+  start < end <= section.fields.size
+    and dockets.are_field_lines(docket, section, start, end, item.lines)
+    and (item.whole is none) == (run is none)
+    and if item.whole is some(line) {
+      dockets.is_line_on(docket, section.row, section.fields[start..end], line)
+    }
+}
+
+spec fn lists_differences(docket: Docket, section: Section, listed: [Listed]) -> Bool {
+  (every item in listed { has_its_lines(docket, section, item) })
+    and every at in 0..section.fields.size {
+      rules.is_agreed(section, at)
+        or any item in listed { item.difference.start <= at < item.difference.end }
+    }
+}
+
+fn with_lines(docket: Docket, section: Section, difference: Difference) -> Listed {
+  Difference { start, end, run } = difference
+  Listed {
+    difference,
+    whole: run.map(_ => docket.heading(section.row, section.fields[start..end])),
+    lines: docket.lines(section, start, end),
+  }
+}
+
 fn Reviewer.list_differences(edit self, section: Section) -> List<Listed> {
+  require section.first?.size == section.fields.size
+  claim lists_differences(@docket, section, result)
+
   (first, second) = section.both()
-  differences.between(first, second).map(difference => {
-    lines =
-      List.filled_by(difference.end - difference.start, at => @line(section, difference.start + at))
-    whole = difference.run.map(_ => @new_line(section.row, lines.map(line => line.field[..])))
-    Listed { difference, whole, lines }
-  })
+  listed =
+    differences.between(first, second).map(difference => with_lines(@docket, section, difference))
+  for item in listed {
+    for line in item.lines { @note_ruling(line) }
+    if item.whole is some(line) { @note_ruling(line) }
+  }
+
+  listed
 }
 
 // Reviews a section that both clerks typed.
 pub fn Reviewer.compare(edit self, section: Section) -> List<Outcome> {
+  claim if succeeds { rules.are_outcomes(@docket, section, result) }
+
   @settle(section, @list_differences(section))
 }
 
 fn Reviewer.settle(edit self, section: Section, listed: [Listed]) -> List<Outcome> {
+  proved require lists_differences(@docket, section, listed)
+  claim if succeeds { rules.are_outcomes(@docket, section, result) }
+
   (first, second) = section.both()
-  outcomes = fields.settle_section(first, second, ruled_answers(section, listed))
+  outcomes =
+    fields.settle_section(first, second, ruled_answers(proof_only(@docket), section, listed))
   known = outcomes.map(outcome => outcome.answer)
   for Listed { difference, whole, lines } in listed {
     if outcomes[difference.start..difference.end].all(outcome => outcome.is_settled()) { continue }
@@ -92,10 +124,41 @@ pub fn own_ruling(section: Section, at: Size, line: Line) -> Answer? {
   (try line.ruling).answer(section.dispute(at))
 }
 
+spec fn are_ruled(docket: Docket, section: Section, ruled: [Answer?]) -> Bool {
+  ruled.size == section.fields.size and every at, ruling in ruled {
+    if ruling is some(answer) { rules.is_ruled(docket, section, at, answer) }
+  }
+}
+
+spec fn obeys_own_rulings(
+  docket: Docket,
+  section: Section,
+  ruled: [Answer?],
+  start: Int,
+  end: Int,
+) -> Bool {
+  every at, ruling in ruled {
+    if start <= at < end and rules.has_own_ruling(docket, section, at) { ruling is not none }
+  }
+}
+
 // A ruling on one field outranks the ruling on its run.
-fn ruled_answers(section: Section, listed: [Listed]) -> List<Answer?> {
+fn ruled_answers(docket: ProofOnly<Docket>, section: Section, listed: [Listed]) -> List<Answer?> {
+  proved require every item in listed { has_its_lines(docket, section, item) }
+  claim if succeeds { are_ruled(docket, section, result) }
+  claim if succeeds {
+    every item in listed {
+      obeys_own_rulings(docket, section, result, item.difference.start, item.difference.end)
+    }
+  }
+
   var ruled: List<Answer?> = List.filled(section.fields.size, none)
-  for Listed { difference, whole, lines } in listed {
+  for done, Listed { difference, whole, lines } in listed {
+    invariant are_ruled(docket, section, ruled)
+    invariant every item in listed[..done] {
+      obeys_own_rulings(docket, section, ruled, item.difference.start, item.difference.end)
+    }
+
     var for_all: [Cell]? = none
     if whole?.ruling is some(ruling) {
       for_all = if ruling.one_of(:first, :second) is :first {
@@ -106,6 +169,19 @@ fn ruled_answers(section: Section, listed: [Listed]) -> List<Answer?> {
     }
 
     for offset, line in lines {
+      invariant are_ruled(docket, section, ruled)
+      invariant every item in listed[..done] {
+        obeys_own_rulings(docket, section, ruled, item.difference.start, item.difference.end)
+      }
+
+      invariant obeys_own_rulings(
+        docket,
+        section,
+        ruled,
+        difference.start,
+        difference.start + offset,
+      )
+
       at = difference.start + offset
       ruled[at] = own_ruling(section, at, line) else fields.answer_at(for_all, at)
     }
@@ -181,10 +257,13 @@ fn is_ruled_apart(section: Section, listed: [Listed]) -> Bool {
 
 // The row's outcomes, if a supervisor has ruled that it be kept.
 fn Reviewer.review_lone_row(edit self, section: Section) -> List<Outcome>? {
+  proved require section.first is none or section.second is none
+  claim if succeeds and result is some(outcomes) { rules.are_outcomes(@docket, section, outcomes) }
+
   whole = @whole_line(section)
   lines = @lines(section)
   if whole.ruling is some(ruling) {
-    return if ruling.one_of(:keep, :drop) is :keep { keep(section, lines) } else { none }
+    return if ruling.one_of(:keep, :drop) is :keep { keep(@docket, section) } else { none }
   }
 
   clerk: Clerk = if section.first is none { :second } else { :first }
@@ -194,11 +273,19 @@ fn Reviewer.review_lone_row(edit self, section: Section) -> List<Outcome>? {
 }
 
 // To keep what one clerk typed is to rule for each of its answers that has no ruling of its own.
-pub fn keep(section: Section, lines: [Line]) -> List<Outcome> {
-  typed = section.first else section.second
+pub fn keep(docket: Docket, section: Section) -> List<Outcome> {
+  proved require rules.is_kept(docket, section)
+  claim if succeeds { rules.are_outcomes(docket, section, result) }
+
+  typed = section.first else section.second else panic("someone typed it")
   var ruled = List<Answer?>()
-  for at, line in lines {
-    ruled.push(own_ruling(section, at, line) else fields.answer_at(typed, at))
+  for at, line in docket.lines(section, 0, section.fields.size) {
+    invariant ruled.size == at
+    invariant every done, ruling in ruled {
+      ruling is some(answer) and rules.is_ruled(docket, section, done, answer)
+    }
+
+    ruled.push(own_ruling(section, at, line) else typed[at].answer)
   }
 
   fields.settle_section(section.first, section.second, ruled)

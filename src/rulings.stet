@@ -130,7 +130,7 @@ pub fn Ruling.answer(self, dispute: Dispute) -> Answer {
 
 // A ruling gives an answer only by spelling it, as a clerk would, or by choosing a clerk who has
 // it.
-spec fn means(ruling: Ruling, dispute: Dispute, answer: Answer) -> Bool {
+pub spec fn means(ruling: Ruling, dispute: Dispute, answer: Answer) -> Bool {
   Dispute { field, first, second } = dispute
   if ruling.between("[", "]") is some(exact) { return spells(field, exact, answer) }
   if ruling.text.strip_suffix("(refused)") is some(code) {
