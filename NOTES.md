@@ -38,8 +38,8 @@ SPEC.md is a short brief, so these were decided without asking.
 - Rows in another order need no ruling. The data has them in the first clerk's order, followed by
   those that only the second clerk typed.
 - A row that only one clerk typed is left out of household.csv until it's kept, and its form is
-  `open` meanwhile. A row with no answers isn't a row, so ruling all of a row `blank` takes it out of a
-  form that's kept.
+  `open` meanwhile. A row with no answers isn't a row, so ruling all of a row `blank` takes it out of
+  household.csv, whoever typed it.
 - A run stays within a form's questions or within one row. It can be shifted by up to three fields,
   or by more across blanks. A field inside it on which the clerks agree is listed, and is in the data
   unless a ruling changes it.

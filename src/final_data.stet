@@ -30,6 +30,8 @@ pub fn household_csv(book: Codebook, reviewed: [Paper]) -> Text {
   for paper in reviewed {
     if not paper.is_identified { continue }
     for row in paper.household.rows {
+      // Ruling each of a row's answers blank is how a supervisor takes it out.
+      if row.all(outcome => outcome.answer is some(:blank)) { continue }
       write_outcomes(edit out, [paper.number])
       write_outcomes(edit out, row)
       out.end_row()

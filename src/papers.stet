@@ -229,9 +229,7 @@ fn Paper.keep(edit self, docket: Docket, parts: [Section]) {
   @bundle = outcomes[0][bundle_at]
   @number = outcomes[0][number_at]
   @answers = outcomes[1]
-
-  // Ruling each of a row's answers blank is how a supervisor takes it out.
-  @household.rows = outcomes[2..].filter(row => row.any(outcome => outcome.answer != Answer.blank))
+  @household.rows = outcomes[2..]
   @likely_bundle = name(@bundle.answer)
   @likely_number = name(@number.answer)
   @is_identified = @number.answer is some(:value(_))

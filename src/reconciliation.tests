@@ -141,6 +141,13 @@ test "a row can be kept, dropped, or ruled to be two people" {
     == ["1,Amina,F,4,0,", "1,Neema,F,4,0,"]
 }
 
+test "a row whose answers are all ruled blank isn't a row, whoever typed it" {
+  a: List<Str> = ["B1,1,{awasi}", "+Amina"]
+  form = "B1,1,complete,Awasi,river,60,0,,0,"
+  expect final_lines(a, a[..1], ["0=keep 1=blank"]) == [form]
+  expect final_lines(a, ["B1,1,{awasi}", "+Neema"], ["0=blank"]) == [form]
+}
+
 test "entries with one number can be ruled separate on any answer, or on a run" {
   a: List<Str> = ["B1,1,{ahero}"]
   b: List<Str> = ["B1,1,{each("Ahero,well,16,1,2,3,4", "Ahero,well,1,2,3,4")}"]
