@@ -31,9 +31,9 @@ pub fn household_csv(book: Codebook, reviewed: [Paper]) -> Text {
     if not paper.is_identified { continue }
     for row in paper.household.rows {
       // Ruling each of a row's answers blank is how a supervisor takes it out.
-      if row.all(outcome => outcome.answer is some(:blank)) { continue }
+      if row.outcomes.all(outcome => outcome.answer is some(:blank)) { continue }
       write_outcomes(edit out, [paper.number])
-      write_outcomes(edit out, row)
+      write_outcomes(edit out, row.outcomes)
       out.end_row()
     }
   }

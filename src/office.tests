@@ -230,7 +230,7 @@ fn expect_gaps_listed(paper: Paper) {
   }
 
   for at, field in book.household {
-    expect paper.household.rows.count(row => not row[at].is_settled())
+    expect paper.household.rows.count(row => not row.outcomes[at].is_settled())
       <= lines.count(line => line.field == field.name)
   }
 }

@@ -8,13 +8,17 @@ import ./incidents { Incident, Kind, Line }
 import ./matching { Link }
 import ./pairing
 import ./plausibility { Suggestion }
-import ./reviews { Household, Reviewer }
-import ./rules
+import ./reviews { Household, Member, Reviewer }
+import ./rules { Inputs }
 import ./rulings { BadRuling, Rulings }
 import ./sections { Section }
 import ./dockets { Docket }
 
 pub data Survey { book: read Codebook, rulings: read Rulings, first: Pile, second: Pile }
+
+pub spec fn Survey.inputs(self) -> Inputs {
+  Inputs { book: @book, first: @first.entries, second: @second.entries, rulings: @rulings }
+}
 
 pub data Paper {
   link: Link,
@@ -39,6 +43,7 @@ pub data Paper {
 pub fn review(survey: Survey, link: Link) -> Paper {
   claim if succeeds { result.link == link }
   claim if succeeds and result.is_identified { result.number.answer is some(:value(_)) }
+  claim if succeeds and result.is_identified { rules.is_faithful(survey.inputs(), result) }
 
   (some(first), some(second)) = (link.first, link.second) else return review_lone(survey, link)
   review_pair(survey, first, second)
@@ -74,6 +79,7 @@ const number_at = 1
 fn review_pair(survey: Survey, first_at: Size, second_at: Size) -> Paper {
   claim if succeeds { result.link == Link { first: first_at, second: second_at } }
   claim if succeeds and result.is_identified { result.number.answer is some(:value(_)) }
+  claim if succeeds and result.is_identified { rules.is_faithful(survey.inputs(), result) }
 
   book = survey.book
   first = survey.first.entries[first_at]
@@ -82,6 +88,8 @@ fn review_pair(survey: Survey, first_at: Size, second_at: Size) -> Paper {
   identity_fields = [book.bundle, book.number]
   (first_identity, second_identity) = ([first.bundle, first.number], [second.bundle, second.number])
   identity = Section { fields: identity_fields, first: first_identity, second: second_identity }
+  spec known = rules.evidence(survey.inputs(), Link { first: first_at, second: second_at })
+  prove identical(known.docket, reviewer.docket) and identical(known.identity, identity)
   lines = reviewer.lines(identity)
 
   is_dropped = is_ruled_dropped(lines[number_at])
@@ -111,6 +119,9 @@ fn review_pair(survey: Survey, first_at: Size, second_at: Size) -> Paper {
     })
   }
 
+  prove rules.is_outcome(known.docket, identity, bundle_at, bundle.answer)
+  prove is_dropped or rules.is_outcome(known.docket, identity, number_at, number.answer)
+  prove is_dropped or rules.are_outcomes(known.docket, identity, [bundle, number])
   own = reviewer.compare(Section {
     fields: book.questions,
     first: first.cells,
@@ -163,8 +174,10 @@ fn suggested(suggestion: Suggestion?, first: Cell, second: Cell) -> Answer {
 }
 
 fn review_lone(survey: Survey, link: Link) -> Paper {
+  proved require link.first is none or link.second is none
   claim if succeeds { result.link == link }
   claim if succeeds and result.is_identified { result.number.answer is some(:value(_)) }
+  claim if succeeds and result.is_identified { rules.is_faithful(survey.inputs(), result) }
 
   book = survey.book
   clerk: Clerk = if link.first is none { :second } else { :first }
@@ -179,14 +192,23 @@ fn review_lone(survey: Survey, link: Link) -> Paper {
   identity_fields = [book.bundle, book.number]
   identity_cells = [entry.bundle, entry.number]
   identity = Section.of_one(clerk, identity_fields, identity_cells)
-  var parts: List<Section> = [identity, Section.of_one(clerk, book.questions, entry.cells)]
-  for row_at, row in entry.rows {
-    parts.push(Section.of_one(clerk, book.household, row.cells, "{row_at + 1} in {clerk.name}"))
+  questions = Section.of_one(clerk, book.questions, entry.cells)
+  rows = List.filled_by(entry.rows.size, row_at => lone_row(book, clerk, entry, row_at))
+  spec known = rules.evidence(survey.inputs(), link)
+  prove identical(known.docket, reviewer.docket)
+  prove identical(known.identity, identity) and identical(known.questions, questions)
+  prove every row_at, row in rows {
+    identical(
+      row,
+      Section.of_row(book.household, known.first_rows, known.second_rows, lone_link(clerk, row_at)),
+    )
   }
 
   whole = reviewer.whole_line(identity)
-  lines = parts.map(part => reviewer.lines(part))
-  number_line = lines[0][number_at]
+  var lines = reviewer.lines(identity)
+  lines += reviewer.lines(questions)
+  for row in rows { lines += reviewer.lines(row) }
+  number_line = lines[number_at]
   unsettled = answers.settle(none, none, none)
   var paper = Paper {
     link,
@@ -205,31 +227,48 @@ fn review_lone(survey: Survey, link: Link) -> Paper {
   if paper.is_dropped { return paper }
   if whole.ruling is some(ruling) {
     _ = ruling.one_of(:keep, :drop)
-    paper.keep(reviewer.docket, parts)
+    paper.keep(reviewer.docket, identity, questions)
+    for row_at, row in rows {
+      invariant paper.household.rows.size == row_at
+      invariant rules.are_members(
+        known.docket, book.household, known.first_rows, known.second_rows, paper.household.rows,
+      )
+
+      outcomes = reviews.keep(reviewer.docket, row)
+      paper.household.rows.push(Member { link: lone_link(clerk, row_at), outcomes })
+    }
   } else {
     var note = "only the {clerk.name} clerk typed this form"
     if pile.other_use(at) is some(line) { note += ", and they also have its number on line {line}" }
-    paper.open.push(Incident {
-      kind: :lone_form,
-      lines: [whole] + lines.flat_map(part => part),
-      note,
-    })
+    paper.open.push(Incident { kind: :lone_form, lines: [whole] + lines, note })
   }
 
   paper
 }
 
-// `parts` are a lone entry's identity, its questions and then its rows.
-fn Paper.keep(edit self, docket: Docket, parts: [Section]) {
-  proved require every part in parts { rules.is_kept(docket, part) }
-  claim if succeeds and @is_identified { @number.answer is some(:value(_)) }
-  claim @link == old @link
+fn lone_link(clerk: Clerk, at: Size) -> Link {
+  if clerk == :first { Link { first: at, second: none } } else { Link { first: none, second: at } }
+}
 
-  outcomes = parts.map(part => reviews.keep(docket, part))
-  @bundle = outcomes[0][bundle_at]
-  @number = outcomes[0][number_at]
-  @answers = outcomes[1]
-  @household.rows = outcomes[2..]
+fn lone_row(book: Codebook, clerk: Clerk, entry: Entry, at: Size) -> Section {
+  match clerk {
+    :first => Section.of_row(book.household, entry.rows, [], lone_link(clerk, at))
+    :second => Section.of_row(book.household, [], entry.rows, lone_link(clerk, at))
+  }
+}
+
+fn Paper.keep(edit self, docket: Docket, identity: Section, questions: Section) {
+  proved require rules.is_kept(docket, identity),
+    rules.is_kept(docket, questions),
+    identity.fields.size == 2
+  claim if succeeds and @is_identified { @number.answer is some(:value(_)) }
+  claim if succeeds { rules.are_outcomes(docket, identity, [@bundle, @number]) }
+  claim if succeeds { rules.are_outcomes(docket, questions, @answers) }
+
+  outcomes = reviews.keep(docket, identity)
+  @bundle = outcomes[bundle_at]
+  @number = outcomes[number_at]
+  @answers = reviews.keep(docket, questions)
   @likely_bundle = name(@bundle.answer)
   @likely_number = name(@number.answer)
   @is_identified = @number.answer is some(:value(_))

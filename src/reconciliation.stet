@@ -8,12 +8,18 @@ import ./incidents { Incident }
 import ./matching { Link }
 import ./pairing
 import ./papers { Paper, Survey }
+import ./rules { Inputs }
 import ./rulings { Ruling, Rulings }
 
 // `lapsed` has the rulings that are about no line of any paper, as when a form has been retyped.
 pub data Reconciled { papers: List<Paper>, dropped: List<Link>, lapsed: List<Ruling> }
 
 pub fn reconcile(book: Codebook, first: [Entry], second: [Entry], given: Rulings) -> Reconciled {
+  spec inputs = Inputs { book, first, second, rulings: given }
+
+  // All that's in the final data was typed by both clerks, or was ruled for those very entries.
+  claim if succeeds { are_faithful(inputs, result.papers) }
+
   // Each entry of either clerk's is in exactly one paper, which may have been dropped.
   claim if succeeds {
     matching.use_each_once(links_of(result.papers) + result.dropped, first.size, second.size)
@@ -31,11 +37,13 @@ pub fn reconcile(book: Codebook, first: [Entry], second: [Entry], given: Rulings
   })
 
   links = forms.links()
-  var reviewed = links.map(link => papers.review(survey, link))
-  prove links_of(reviewed) == links
+  prove identical(survey.inputs(), inputs)
+  var reviewed = review_all(survey, links)
   for paper in reviewed { applied.extend(paper.checks_ruled) }
   dropped = take_dropped(edit reviewed)
+  prove are_faithful(inputs, reviewed)
   hold_back_repeats(edit reviewed)
+  prove are_faithful(inputs, reviewed)
   ordered = in_paper_order(reviewed)
   prove is_permutation(links_of(ordered), links_of(reviewed))
   prove is_permutation(links_of(ordered) + dropped, links)
@@ -53,6 +61,12 @@ pub fn reconcile(book: Codebook, first: [Entry], second: [Entry], given: Rulings
 
 spec fn links_of(reviewed: [Paper]) -> [Link] { reviewed.map(paper => paper.link) }
 
+spec fn are_faithful(inputs: Inputs, reviewed: [Paper]) -> Bool {
+  every paper in reviewed {
+    if paper.is_identified { rules.is_faithful(inputs, paper) }
+  }
+}
+
 spec fn have_own_numbers(reviewed: [Paper]) -> Bool {
   every paper in reviewed {
     if paper.is_identified {
@@ -62,6 +76,26 @@ spec fn have_own_numbers(reviewed: [Paper]) -> Bool {
         ) == 1
     }
   }
+}
+
+fn review_all(survey: Survey, links: [Link]) -> List<Paper> {
+  claim if succeeds { links_of(result) == links }
+  claim if succeeds { are_faithful(survey.inputs(), result) }
+  claim if succeeds {
+    every paper in result {
+      if paper.is_identified { paper.number.answer is some(:value(_)) }
+    }
+  }
+
+  var reviewed = List<Paper>()
+  for done, link in links {
+    invariant links_of(reviewed) == links[..done]
+    invariant are_faithful(survey.inputs(), reviewed)
+
+    reviewed.push(papers.review(survey, link))
+  }
+
+  reviewed
 }
 
 fn take_dropped(edit reviewed: List<Paper>) -> List<Link> {
@@ -88,6 +122,9 @@ fn hold_back_repeats(edit reviewed: List<Paper>) {
 
   claim have_own_numbers(reviewed)
   claim links_of(reviewed) == links_of(old reviewed)
+  claim every at, paper in reviewed {
+    if paper.is_identified { identical(paper, (old reviewed)[at]) }
+  }
 
   numbers = reviewed.map(paper => if paper.is_identified { paper.number.answer } else { none })
   for at, is_repeat in repeats(numbers) {

@@ -6,6 +6,7 @@ import ./entries { Clerk, Entry, Row }
 import ./fields { Cell, Field }
 import ./households
 import ./incidents { Incident, Line }
+import ./matching { Link }
 import ./plausibility
 import ./rules
 import ./rulings { Rulings, Word }
@@ -204,7 +205,10 @@ fn describe_run(run: Run, lines: [Line], suggested: Clerk?) -> Text {
   "the {clerk.name} clerk's answers are {distance} {way} than the {other.name}'s, in {names}"
 }
 
-pub data Household { rows: List<List<Outcome>> = [], is_reordered: Bool = false }
+// A household row that's in the data. `link` says which of the clerks' rows it was made from.
+pub data Member { link: Link, outcomes: List<Outcome> }
+
+pub data Household { rows: List<Member> = [], is_reordered: Bool = false }
 
 // The rows come in the first clerk's order.
 pub fn Reviewer.compare_households(
@@ -213,21 +217,29 @@ pub fn Reviewer.compare_households(
   first: [Row],
   second: [Row],
 ) -> Household {
+  claim if succeeds {
+    rules.are_members(@docket, columns, first, second, result.rows)
+  }
+
   aligned = households.align(first, second)
-  var rows = List<List<Outcome>>()
+  var rows = List<Member>()
   for link in aligned.links() {
+    invariant rules.are_members(@docket, columns, first, second, rows)
+
     if link.first is not none and link.second is not none {
       section = Section.of_row(columns, first, second, link)
       listed = @list_differences(section)
       if not is_ruled_apart(section, listed) {
-        rows.push(@settle(section, listed))
+        rows.push(Member { link, outcomes: @settle(section, listed) })
         continue
       }
     }
 
     for half in link.halves() {
-      if @review_lone_row(Section.of_row(columns, first, second, half)) is some(row) {
-        rows.push(row)
+      invariant rules.are_members(@docket, columns, first, second, rows)
+
+      if @review_lone_row(Section.of_row(columns, first, second, half)) is some(outcomes) {
+        rows.push(Member { link: half, outcomes })
       }
     }
   }

@@ -13,7 +13,7 @@ fn reviewed(first_lines: [Str], second_lines: [Str]) -> List<Text> {
   })
 
   household = reviewer.compare_households(book.household, first.rows, second.rows)
-  settled = ([own] + household.rows).map(
+  settled = ([own] + household.rows.map(row => row.outcomes)).map(
     outcomes => outcomes.map(each_one => each_one.data_text()).join(",")
   )
   settled + reviewer.open.map(incident => samples.outline(incident))

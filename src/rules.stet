@@ -1,13 +1,78 @@
 // What has to be true of a reviewed paper, in terms of what the clerks typed and the supervisors
 // ruled. These are only for claims, and say nothing of how a paper is reviewed.
 import ./answers { Answer, Outcome }
+import ./codebook { Codebook }
 import ./dockets { Docket }
-import ./fields { Cell }
-import ./rulings { Dispute, Word }
+import ./entries { Entry, Row }
+import ./fields { Cell, Field }
+import ./matching { Link }
+import ./papers { Paper }
+import ./reviews { Member }
+import ./rulings { Dispute, Rulings, Word }
 import ./sections { Section }
+
+// All that a run is given.
+pub spec data Inputs { book: Codebook, first: [Entry], second: [Entry], rulings: Rulings }
+
+// A paper's two entries, either of which may be missing, and the rulings on just those.
+pub spec data Evidence {
+  docket: Docket,
+  identity: Section,
+  questions: Section,
+  first_rows: [Row],
+  second_rows: [Row],
+}
+
+pub spec fn evidence(inputs: Inputs, link: Link) -> Evidence {
+  book = inputs.book
+  (first, second) = (entry_at(inputs.first, link.first), entry_at(inputs.second, link.second))
+  Evidence {
+    docket: Docket {
+      rulings: inputs.rulings,
+      fingerprints: (first?.fingerprint else "", second?.fingerprint else ""),
+    },
+    identity: Section {
+      fields: [book.bundle, book.number],
+      first: identity_of(first),
+      second: identity_of(second),
+    },
+    questions: Section { fields: book.questions, first: first?.cells, second: second?.cells },
+    first_rows: first?.rows else [],
+    second_rows: second?.rows else [],
+  }
+}
+
+spec fn entry_at(all: [Entry], position: Size?) -> Entry? { all.get(try position) }
+
+spec fn identity_of(entry: Entry?) -> [Cell]? {
+  Entry { bundle, number, .. } = try entry
+  [bundle, number]
+}
+
+// Every outcome of the paper's comes from its own entries and the rulings on them.
+pub spec fn is_faithful(inputs: Inputs, paper: Paper) -> Bool {
+  opaque
+  Evidence { docket, identity, questions, first_rows, second_rows } = evidence(inputs, paper.link)
+  are_outcomes(docket, identity, [paper.bundle, paper.number])
+    and are_outcomes(docket, questions, paper.answers)
+    and are_members(docket, inputs.book.household, first_rows, second_rows, paper.household.rows)
+}
+
+pub spec fn are_members(
+  docket: Docket,
+  columns: [Field],
+  first: [Row],
+  second: [Row],
+  members: [Member],
+) -> Bool {
+  every member in members {
+    are_outcomes(docket, Section.of_row(columns, first, second, member.link), member.outcomes)
+  }
+}
 
 // Each outcome is what a supervisor ruled, or else what both clerks typed.
 pub spec fn are_outcomes(docket: Docket, section: Section, outcomes: [Outcome]) -> Bool {
+  opaque
   outcomes.size == section.fields.size
     and every at, outcome in outcomes { is_outcome(docket, section, at, outcome.answer) }
 }

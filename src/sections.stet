@@ -7,19 +7,22 @@ import ./rulings { Dispute }
 // A section as the clerks typed it: the form's own questions, or the household row at `row`.
 pub data Section { fields: [Field], first: [Cell]?, second: [Cell]?, row: Text = "" }
 
-pub fn Section.of_one(
-  clerk: Clerk,
-  columns: [Field],
-  cells: [Cell],
-  take row: Text = "",
-) -> Section {
+pub fn Section.of_one(clerk: Clerk, columns: [Field], cells: [Cell]) -> Section {
   match clerk {
-    :first => Section { fields: columns, first: cells, second: none, row }
-    :second => Section { fields: columns, first: none, second: cells, row }
+    :first => Section { fields: columns, first: cells, second: none }
+    :second => Section { fields: columns, first: none, second: cells }
   }
 }
 
 pub fn Section.of_row(columns: [Field], first: [Row], second: [Row], link: Link) -> Section {
+  claim identical(result.fields, columns)
+  claim if link.first is some(at) { result.first == first[at].cells } else { result.first is none }
+  claim if link.second is some(at) {
+    result.second == second[at].cells
+  } else {
+    result.second is none
+  }
+
   row = match (link.first, link.second) {
     (some(a), some(b)) => {
       position = if a == b { "{a + 1}" } else { "{a + 1} in first, {b + 1} in second" }
