@@ -7,7 +7,7 @@ import ./fields { Cell, Field }
 import ./households
 import ./incidents { Incident, Line }
 import ./matching { Link }
-import ./plausibility
+import ./plausibility { Suggestion }
 import ./rules
 import ./rulings { Rulings, Word }
 import ./sections { Section }
@@ -57,8 +57,10 @@ spec fn has_its_lines(docket: Docket, section: Section, item: Listed) -> Bool {
     }
 }
 
-spec fn lists_differences(docket: Docket, section: Section, listed: [Listed]) -> Bool {
-  (every item in listed { has_its_lines(docket, section, item) })
+spec fn are_differences(docket: Docket, section: Section, listed: [Listed]) -> Bool {
+  listed.map(item => item.difference) == rules.differences_in(section)
+    and rules.cover_disagreements(rules.differences_in(section), section)
+    and (every item in listed { has_its_lines(docket, section, item) })
     and every at in 0..section.fields.size {
       rules.is_agreed(section, at)
         or any item in listed { item.difference.start <= at < item.difference.end }
@@ -76,7 +78,7 @@ fn with_lines(docket: Docket, section: Section, difference: Difference) -> Liste
 
 fn Reviewer.list_differences(edit self, section: Section) -> List<Listed> {
   require section.first?.size == section.fields.size
-  claim lists_differences(@docket, section, result)
+  claim are_differences(@docket, section, result)
 
   (first, second) = section.both()
   listed =
@@ -92,33 +94,100 @@ fn Reviewer.list_differences(edit self, section: Section) -> List<Listed> {
 // Reviews a section that both clerks typed.
 pub fn Reviewer.compare(edit self, section: Section) -> List<Outcome> {
   claim if succeeds { rules.are_outcomes(@docket, section, result) }
+  claim if succeeds { rules.lists_gaps(@docket, section, result, @open) }
+  claim rules.includes(@open, old @open)
+
+  // It adds one incident for each run or single field that's unsettled, and no others.
+  claim if succeeds {
+    @open.size
+      == old @open.size
+        + rules.differences_in(section).count(difference => rules.is_unsettled(difference, result))
+  }
 
   @settle(section, @list_differences(section))
 }
 
 fn Reviewer.settle(edit self, section: Section, listed: [Listed]) -> List<Outcome> {
-  proved require lists_differences(@docket, section, listed)
+  proved require are_differences(@docket, section, listed)
   claim if succeeds { rules.are_outcomes(@docket, section, result) }
-
-  (first, second) = section.both()
-  outcomes =
-    fields.settle_section(first, second, ruled_answers(proof_only(@docket), section, listed))
-  known = outcomes.map(outcome => outcome.answer)
-  for Listed { difference, whole, lines } in listed {
-    if outcomes[difference.start..difference.end].all(outcome => outcome.is_settled()) { continue }
-    suggestion = plausibility.suggest(section.fields, known, difference, first, second)
-    @open.push(match (difference.run, whole) {
-      (some(run), some(heading)) => Incident {
-        kind: :shifted_run,
-        lines: [heading] + lines,
-        note: describe_run(run, lines, suggestion?.clerk),
-        suggestion,
-      }
-      else => Incident { kind: :different_answers, lines, suggestion }
-    })
+  claim if succeeds { rules.lists_gaps(@docket, section, result, @open) }
+  claim rules.includes(@open, old @open)
+  claim if succeeds {
+    @open.size
+      == old @open.size
+        + rules.differences_in(section).count(difference => rules.is_unsettled(difference, result))
   }
 
+  outcomes = outcomes_of(proof_only(@docket), section, listed)
+  @list_unsettled(section, listed, outcomes)
+  proof rules.unsettled_differences_are_enough(@docket, section, outcomes, @open)
   outcomes
+}
+
+fn outcomes_of(docket: ProofOnly<Docket>, section: Section, listed: [Listed]) -> List<Outcome> {
+  proved require every item in listed { has_its_lines(docket, section, item) }
+  proved require every at in 0..section.fields.size {
+    rules.is_agreed(section, at)
+      or any item in listed { item.difference.start <= at < item.difference.end }
+  }
+
+  claim if succeeds { rules.are_outcomes(docket, section, result) }
+  claim if succeeds {
+    result.size == section.fields.size and every at, outcome in result {
+      outcome.answer is not none or not rules.is_agreed(section, at)
+    }
+  }
+
+  (first, second) = section.both()
+  fields.settle_section(first, second, ruled_answers(docket, section, listed))
+}
+
+fn Reviewer.list_unsettled(edit self, section: Section, listed: [Listed], outcomes: [Outcome]) {
+  proved require listed.map(item => item.difference) == rules.differences_in(section)
+  proved require every item in listed { has_its_lines(@docket, section, item) }
+  claim rules.lists_differences(@docket, section, rules.differences_in(section), outcomes, @open)
+  claim rules.includes(@open, old @open)
+  claim @open.size
+    == old @open.size
+      + rules.differences_in(section).count(difference => rules.is_unsettled(difference, outcomes))
+
+  (first, second) = section.both()
+  known = outcomes.map(outcome => outcome.answer)
+  for done, item in listed {
+    invariant rules.includes(@open, old @open)
+    invariant @open.size
+      == old @open.size + rules.differences_in(section)[..done]
+        .count(difference => rules.is_unsettled(difference, outcomes))
+    invariant rules.lists_differences(
+      @docket,
+      section,
+      rules.differences_in(section)[..done],
+      outcomes,
+      @open,
+    )
+
+    difference = item.difference
+    prove difference == rules.differences_in(section)[done]
+    is_settled = outcomes[difference.start..difference.end].all(outcome => outcome.is_settled())
+    prove is_settled == not rules.is_unsettled(difference, outcomes)
+    if is_settled { continue }
+    suggestion = plausibility.suggest(section.fields, known, difference, first, second)
+    incident = item.incident(suggestion)
+    prove rules.is_incident_for(@docket, section, difference, incident)
+    @open.push(incident)
+  }
+}
+
+fn Listed.incident(self, take suggestion: Suggestion?) -> Incident {
+  match (@difference.run, @whole) {
+    (some(run), some(heading)) => Incident {
+      kind: :shifted_run,
+      lines: [heading] + @lines,
+      note: describe_run(run, @lines, suggestion?.clerk),
+      suggestion,
+    }
+    else => Incident { kind: :different_answers, lines: @lines, suggestion }
+  }
 }
 
 pub fn own_ruling(section: Section, at: Size, line: Line) -> Answer? {

@@ -1,10 +1,14 @@
 // What has to be true of a reviewed paper, in terms of what the clerks typed and the supervisors
 // ruled. These are only for claims, and say nothing of how a paper is reviewed.
+part proofs/rules
+
 import ./answers { Answer, Outcome }
 import ./codebook { Codebook }
+import ./differences { Difference }
 import ./dockets { Docket }
 import ./entries { Entry, Row }
 import ./fields { Cell, Field }
+import ./incidents { Incident }
 import ./matching { Link }
 import ./papers { Paper }
 import ./reviews { Member }
@@ -125,4 +129,72 @@ pub spec fn is_kept(docket: Docket, section: Section) -> Bool {
 
 pub spec fn is_whole_ruled(docket: Docket, row: Str, word: Word) -> Bool {
   dockets.ruling_on(docket, row, [])?.word() == word
+}
+
+// Each field that's unsettled is on the checking list, in an incident with all of its run.
+pub spec fn lists_gaps(
+  docket: Docket,
+  section: Section,
+  outcomes: [Outcome],
+  open: [Incident],
+) -> Bool {
+  opaque
+  (every at, outcome in outcomes {
+    outcome.answer is not none or is_listed(docket, section, at, open)
+  }) and lists_differences(docket, section, differences_in(section), outcomes, open)
+}
+
+pub spec fn lists_differences(
+  docket: Docket,
+  section: Section,
+  found: [Difference],
+  outcomes: [Outcome],
+  open: [Incident],
+) -> Bool {
+  every difference in found {
+    if is_unsettled(difference, outcomes) {
+      any incident in open { is_incident_for(docket, section, difference, incident) }
+    }
+  }
+}
+
+pub spec fn is_listed(docket: Docket, section: Section, at: Int, open: [Incident]) -> Bool {
+  any incident in open {
+    any line in incident.lines { dockets.is_field_line(docket, section, at, line) }
+  }
+}
+
+pub spec fn differences_in(section: Section) -> [Difference] {
+  (some(first), some(second)) = (section.first, section.second) else return []
+  if first.size == second.size { differences.between(first, second) } else { [] }
+}
+
+pub spec fn is_unsettled(difference: Difference, outcomes: [Outcome]) -> Bool {
+  any at, outcome in outcomes {
+    difference.start <= at < difference.end and outcome.answer is none
+  }
+}
+
+// A run has a line for the whole, and then one for each of its fields.
+pub spec fn is_incident_for(
+  docket: Docket,
+  section: Section,
+  difference: Difference,
+  incident: Incident,
+) -> Bool {
+  Difference { start, end, run } = difference
+  if run is none {
+    return incident.kind is :different_answers
+      and dockets.are_field_lines(docket, section, start, end, incident.lines)
+  }
+
+  incident.kind is :shifted_run
+    and start < end <= section.fields.size
+    and incident.lines.size > 0
+    and dockets.is_line_on(docket, section.row, section.fields[start..end], incident.lines[0])
+    and dockets.are_field_lines(docket, section, start, end, incident.lines[1..])
+}
+
+pub spec fn includes(later: [Incident], earlier: [Incident]) -> Bool {
+  every incident in earlier { later.has(incident) }
 }
