@@ -12,6 +12,8 @@ const slip_cost = 1000
 const lone_row = Distance { slips: 1, answers: 1 }
 
 pub fn align(first: [Row], second: [Row]) -> Matching {
+  claim result.of_first.size == first.size and result.of_second.size == second.size
+
   var rows = Matching.new(first.size, second.size)
   for at in 0..min(first.size, second.size) {
     if are_same(first[at], second[at]) { rows.join(at, at) }

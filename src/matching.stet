@@ -1,8 +1,17 @@
 // Which of the first clerk's forms or rows go with which of the second's. However they're chosen,
 // each is used exactly once.
+import ./entries { Clerk }
 
 // Positions in the two clerks' lists. One is none if only the other clerk typed it.
 pub data Link { first: Size?, second: Size? }
+
+pub fn Link.of_one(clerk: Clerk, at: Size) -> Link {
+  if clerk == :first { Link { first: at, second: none } } else { Link { first: none, second: at } }
+}
+
+pub spec fn Link.position(self, clerk: Clerk) -> Size? {
+  if clerk == :first { @first } else { @second }
+}
 
 // A link for each clerk's item by itself.
 pub fn Link.halves(self) -> List<Link> {

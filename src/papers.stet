@@ -198,10 +198,7 @@ fn review_lone(survey: Survey, link: Link) -> Paper {
   prove identical(known.docket, reviewer.docket)
   prove identical(known.identity, identity) and identical(known.questions, questions)
   prove every row_at, row in rows {
-    identical(
-      row,
-      Section.of_row(book.household, known.first_rows, known.second_rows, lone_link(clerk, row_at)),
-    )
+    identical(row, known.roster.section(Link.of_one(clerk, row_at)))
   }
 
   whole = reviewer.whole_line(identity)
@@ -230,12 +227,10 @@ fn review_lone(survey: Survey, link: Link) -> Paper {
     paper.keep(reviewer.docket, identity, questions)
     for row_at, row in rows {
       invariant paper.household.rows.size == row_at
-      invariant rules.are_members(
-        known.docket, book.household, known.first_rows, known.second_rows, paper.household.rows,
-      )
+      invariant rules.are_members(known.roster, paper.household.rows)
 
       outcomes = reviews.keep(reviewer.docket, row)
-      paper.household.rows.push(Member { link: lone_link(clerk, row_at), outcomes })
+      paper.household.rows.push(Member { link: Link.of_one(clerk, row_at), outcomes })
     }
   } else {
     var note = "only the {clerk.name} clerk typed this form"
@@ -246,14 +241,10 @@ fn review_lone(survey: Survey, link: Link) -> Paper {
   paper
 }
 
-fn lone_link(clerk: Clerk, at: Size) -> Link {
-  if clerk == :first { Link { first: at, second: none } } else { Link { first: none, second: at } }
-}
-
 fn lone_row(book: Codebook, clerk: Clerk, entry: Entry, at: Size) -> Section {
   match clerk {
-    :first => Section.of_row(book.household, entry.rows, [], lone_link(clerk, at))
-    :second => Section.of_row(book.household, [], entry.rows, lone_link(clerk, at))
+    :first => Section.of_row(book.household, entry.rows, [], Link.of_one(clerk, at))
+    :second => Section.of_row(book.household, [], entry.rows, Link.of_one(clerk, at))
   }
 }
 

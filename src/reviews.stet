@@ -8,7 +8,7 @@ import ./households
 import ./incidents { Incident, Line }
 import ./matching { Link }
 import ./plausibility { Suggestion }
-import ./rules
+import ./rules { Roster }
 import ./rulings { Rulings, Word }
 import ./sections { Section }
 import ./shifts { Run }
@@ -286,34 +286,69 @@ pub fn Reviewer.compare_households(
   first: [Row],
   second: [Row],
 ) -> Household {
-  claim if succeeds {
-    rules.are_members(@docket, columns, first, second, result.rows)
-  }
+  spec roster = Roster { docket: old @docket, columns, first, second }
+  claim if succeeds { rules.are_members(roster, result.rows) }
+  claim if succeeds { rules.accounts_for_rows(roster, result.rows, @open) }
+  claim rules.includes(@open, old @open)
 
   aligned = households.align(first, second)
+  links = aligned.links()
   var rows = List<Member>()
-  for link in aligned.links() {
-    invariant rules.are_members(@docket, columns, first, second, rows)
+  for done, link in links {
+    invariant rules.covers(roster, links[..done], rows, @open) and rules.includes(@open, old @open)
 
-    if link.first is not none and link.second is not none {
-      section = Section.of_row(columns, first, second, link)
-      listed = @list_differences(section)
-      if not is_ruled_apart(section, listed) {
-        rows.push(Member { link, outcomes: @settle(section, listed) })
-        continue
-      }
-    }
+    spec earlier = @open
+    added = @review_rows(columns, first, second, link)
+    proof rules.covers_more(roster, links[..done], rows, earlier, link, added, @open)
+    prove links[..done] + [link] == links[..done + 1]
+    rows += added
+  }
 
-    for half in link.halves() {
-      invariant rules.are_members(@docket, columns, first, second, rows)
+  proof rules.covers_all(roster, links, rows, @open)
+  Household { rows, is_reordered: aligned.is_reordered() }
+}
 
-      if @review_lone_row(Section.of_row(columns, first, second, half)) is some(outcomes) {
-        rows.push(Member { link: half, outcomes })
-      }
+// Two aligned rows make one member, unless a supervisor has ruled that they're different people.
+fn Reviewer.review_rows(
+  edit self,
+  columns: [Field],
+  first: [Row],
+  second: [Row],
+  link: Link,
+) -> List<Member> {
+  spec roster = Roster { docket: old @docket, columns, first, second }
+  claim if succeeds { rules.covers(roster, [link], result, @open) }
+  claim rules.includes(@open, old @open)
+
+  if link.first is not none and link.second is not none {
+    section = Section.of_row(columns, first, second, link)
+    listed = @list_differences(section)
+    if not is_ruled_apart(section, listed) {
+      return [Member { link, outcomes: @settle(section, listed) }]
     }
   }
 
-  Household { rows, is_reordered: aligned.is_reordered() }
+  halves = link.halves()
+  var rows = List<Member>()
+  for done, half in halves {
+    invariant rules.covers(roster, halves[..done], rows, @open) and rules.includes(@open, old @open)
+
+    spec earlier = @open
+    kept = @review_lone_row(Section.of_row(columns, first, second, half))
+    added: List<Member> = if kept is some(outcomes) {
+      [Member { link: half, outcomes }]
+    } else {
+      []
+    }
+
+    prove rules.covers(roster, [half], added, @open)
+    proof rules.covers_more(roster, halves[..done], rows, earlier, half, added, @open)
+    prove halves[..done] + [half] == halves[..done + 1]
+    rows += added
+  }
+
+  proof rules.covers_halves(roster, link, rows, @open)
+  rows
 }
 
 // Whether a supervisor has said, on any line about its answers, that a section's two entries are of
@@ -339,7 +374,13 @@ fn is_ruled_apart(section: Section, listed: [Listed]) -> Bool {
 // The row's outcomes, if a supervisor has ruled that it be kept.
 fn Reviewer.review_lone_row(edit self, section: Section) -> List<Outcome>? {
   proved require section.first is none or section.second is none
-  claim if succeeds and result is some(outcomes) { rules.are_outcomes(@docket, section, outcomes) }
+  claim if succeeds and result is some(outcomes) {
+    rules.are_outcomes(@docket, section, outcomes)
+      and rules.lists_gaps(@docket, section, outcomes, @open)
+  }
+
+  claim if succeeds and result is none { rules.is_set_aside(@docket, section, @open) }
+  claim rules.includes(@open, old @open)
 
   whole = @whole_line(section)
   lines = @lines(section)
@@ -349,7 +390,11 @@ fn Reviewer.review_lone_row(edit self, section: Section) -> List<Outcome>? {
 
   clerk: Clerk = if section.first is none { :second } else { :first }
   note = "only the {clerk.name} clerk typed this row"
+  proof rules.has_its_lines(@docket, section, lines)
+  proof rules.keeps_lines(@docket, section, lines, [whole] + lines)
   @open.push(Incident { kind: :lone_row, lines: [whole] + lines, note })
+  prove rules.has_lines(@docket, section, @open[@open.size - 1].lines)
+  prove rules.lists_all(@docket, section, @open)
   none
 }
 
@@ -357,6 +402,9 @@ fn Reviewer.review_lone_row(edit self, section: Section) -> List<Outcome>? {
 pub fn keep(docket: Docket, section: Section) -> List<Outcome> {
   proved require rules.is_kept(docket, section)
   claim if succeeds { rules.are_outcomes(docket, section, result) }
+  claim if succeeds {
+    every outcome in result { outcome.answer is not none }
+  }
 
   typed = section.first else section.second else panic("someone typed it")
   var ruled = List<Answer?>()

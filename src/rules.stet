@@ -6,9 +6,9 @@ import ./answers { Answer, Outcome }
 import ./codebook { Codebook }
 import ./differences { Difference }
 import ./dockets { Docket }
-import ./entries { Entry, Row }
+import ./entries { Clerk, Entry, Row }
 import ./fields { Cell, Field }
-import ./incidents { Incident }
+import ./incidents { Incident, Line }
 import ./matching { Link }
 import ./papers { Paper }
 import ./reviews { Member }
@@ -16,33 +16,33 @@ import ./rulings { Dispute, Rulings, Word }
 import ./sections { Section }
 
 // All that a run is given.
-pub spec data Inputs { book: Codebook, first: [Entry], second: [Entry], rulings: Rulings }
+pub data Inputs { book: read Codebook, first: [Entry], second: [Entry], rulings: read Rulings }
 
 // A paper's two entries, either of which may be missing, and the rulings on just those.
-pub spec data Evidence {
-  docket: Docket,
-  identity: Section,
-  questions: Section,
-  first_rows: [Row],
-  second_rows: [Row],
-}
+pub spec data Evidence { docket: Docket, identity: Section, questions: Section, roster: Roster }
 
 pub spec fn evidence(inputs: Inputs, link: Link) -> Evidence {
   book = inputs.book
   (first, second) = (entry_at(inputs.first, link.first), entry_at(inputs.second, link.second))
+  docket = Docket {
+    rulings: inputs.rulings,
+    fingerprints: (first?.fingerprint else "", second?.fingerprint else ""),
+  }
+
   Evidence {
-    docket: Docket {
-      rulings: inputs.rulings,
-      fingerprints: (first?.fingerprint else "", second?.fingerprint else ""),
-    },
+    docket,
     identity: Section {
       fields: [book.bundle, book.number],
       first: identity_of(first),
       second: identity_of(second),
     },
     questions: Section { fields: book.questions, first: first?.cells, second: second?.cells },
-    first_rows: first?.rows else [],
-    second_rows: second?.rows else [],
+    roster: Roster {
+      docket,
+      columns: book.household,
+      first: first?.rows else [],
+      second: second?.rows else [],
+    },
   }
 }
 
@@ -56,21 +56,15 @@ spec fn identity_of(entry: Entry?) -> [Cell]? {
 // Every outcome of the paper's comes from its own entries and the rulings on them.
 pub spec fn is_faithful(inputs: Inputs, paper: Paper) -> Bool {
   opaque
-  Evidence { docket, identity, questions, first_rows, second_rows } = evidence(inputs, paper.link)
+  Evidence { docket, identity, questions, roster } = evidence(inputs, paper.link)
   are_outcomes(docket, identity, [paper.bundle, paper.number])
     and are_outcomes(docket, questions, paper.answers)
-    and are_members(docket, inputs.book.household, first_rows, second_rows, paper.household.rows)
+    and are_members(roster, paper.household.rows)
 }
 
-pub spec fn are_members(
-  docket: Docket,
-  columns: [Field],
-  first: [Row],
-  second: [Row],
-  members: [Member],
-) -> Bool {
+pub spec fn are_members(roster: Roster, members: [Member]) -> Bool {
   every member in members {
-    are_outcomes(docket, Section.of_row(columns, first, second, member.link), member.outcomes)
+    are_outcomes(roster.docket, roster.section(member.link), member.outcomes)
   }
 }
 
@@ -193,6 +187,66 @@ pub spec fn is_incident_for(
     and incident.lines.size > 0
     and dockets.is_line_on(docket, section.row, section.fields[start..end], incident.lines[0])
     and dockets.are_field_lines(docket, section, start, end, incident.lines[1..])
+}
+
+// A paper's household, as each clerk typed it.
+pub data Roster { docket: Docket, columns: [Field], first: [Row], second: [Row] }
+
+pub spec fn Roster.section(self, link: Link) -> Section {
+  Section.of_row(@columns, @first, @second, link)
+}
+
+pub spec fn Roster.size(self, clerk: Clerk) -> Int {
+  if clerk == :first { @first.size } else { @second.size }
+}
+
+// Nothing of the household has gone missing, or is there twice.
+pub spec fn accounts_for_rows(roster: Roster, members: [Member], open: [Incident]) -> Bool {
+  opaque
+  lists_gaps_in(roster, members, open) and every clerk: Clerk {
+    every at: Size {
+      if at < roster.size(clerk) { accounts_for_row(roster, clerk, at, members, open) }
+    }
+  }
+}
+
+pub spec fn lists_gaps_in(roster: Roster, members: [Member], open: [Incident]) -> Bool {
+  every member in members {
+    lists_gaps(roster.docket, roster.section(member.link), member.outcomes, open)
+  }
+}
+
+pub spec fn accounts_for_row(
+  roster: Roster,
+  clerk: Clerk,
+  at: Size,
+  members: [Member],
+  open: [Incident],
+) -> Bool {
+  uses(members, clerk, at) == 1
+    or (uses(members, clerk, at) == 0
+      and is_set_aside(roster.docket, roster.section(Link.of_one(clerk, at)), open))
+}
+
+pub spec fn uses(members: [Member], clerk: Clerk, at: Size) -> Int {
+  members.count(member => member.link.position(clerk) == at)
+}
+
+// A supervisor has dropped the row, or else all of it is on the checking list.
+pub spec fn is_set_aside(docket: Docket, row: Section, open: [Incident]) -> Bool {
+  opaque
+  is_whole_ruled(docket, row.row, :drop)
+    or (has_heading(docket, row.row, open) and lists_all(docket, row, open))
+}
+
+pub spec fn has_heading(docket: Docket, row: Str, open: [Incident]) -> Bool {
+  any incident in open {
+    incident.lines.first() is some(line) and dockets.is_line_on(docket, row, [], line)
+  }
+}
+
+pub spec fn lists_all(docket: Docket, section: Section, open: [Incident]) -> Bool {
+  every at in 0..section.fields.size { is_listed(docket, section, at, open) }
 }
 
 pub spec fn includes(later: [Incident], earlier: [Incident]) -> Bool {

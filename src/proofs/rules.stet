@@ -75,3 +75,114 @@ pub proof fn unsettled_differences_are_enough(
     incident_lists_its_fields(docket, section, difference, open)
   }
 }
+
+// Whether these members and incidents account for the rows that `links` name, and for no others.
+pub spec fn covers(roster: Roster, links: [Link], members: [Member], open: [Incident]) -> Bool {
+  opaque
+  are_members(roster, members) and lists_gaps_in(roster, members, open) and every clerk: Clerk {
+    every at: Size {
+      named = links.count(link => link.position(clerk) == at)
+      (named != 0 or uses(members, clerk, at) == 0)
+        and (named != 1
+          or at >= roster.size(clerk)
+          or accounts_for_row(roster, clerk, at, members, open))
+    }
+  }
+}
+
+pub proof fn all_stay_listed(
+  docket: Docket,
+  section: Section,
+  earlier: [Incident],
+  later: [Incident],
+) {
+  require includes(later, earlier)
+  claim if lists_all(docket, section, earlier) { lists_all(docket, section, later) }
+}
+
+proof fn stays_aside(docket: Docket, row: Section, earlier: [Incident], later: [Incident]) {
+  require includes(later, earlier)
+  claim if is_set_aside(docket, row, earlier) { is_set_aside(docket, row, later) }
+
+  all_stay_listed(docket, row, earlier, later)
+}
+
+proof fn members_stay_listed(
+  roster: Roster,
+  members: [Member],
+  earlier: [Incident],
+  later: [Incident],
+) {
+  require includes(later, earlier), lists_gaps_in(roster, members, earlier)
+  claim lists_gaps_in(roster, members, later)
+  prove every member in members {
+    lists_gaps(roster.docket, roster.section(member.link), member.outcomes, later)
+  } by {
+    gaps_stay_listed(roster.docket, roster.section(member.link), member.outcomes, earlier, later)
+  }
+}
+
+proof fn row_stays_accounted(
+  roster: Roster,
+  members: [Member],
+  earlier: [Incident],
+  later: [Incident],
+) {
+  require includes(later, earlier)
+  claim every clerk: Clerk {
+    every at: Size {
+      if at < roster.size(clerk) and accounts_for_row(roster, clerk, at, members, earlier) {
+        accounts_for_row(roster, clerk, at, members, later)
+      }
+    }
+  } by {
+    stays_aside(roster.docket, roster.section(Link.of_one(clerk, at)), earlier, later)
+  }
+}
+
+pub proof fn covers_more(
+  roster: Roster,
+  links: [Link],
+  members: [Member],
+  earlier: [Incident],
+  link: Link,
+  added: [Member],
+  later: [Incident],
+) {
+  require covers(roster, links, members, earlier),
+    covers(roster, [link], added, later),
+    includes(later, earlier)
+  claim covers(roster, links + [link], members + added, later)
+
+  members_stay_listed(roster, members, earlier, later)
+  row_stays_accounted(roster, members, earlier, later)
+}
+
+pub proof fn covers_all(roster: Roster, links: [Link], members: [Member], open: [Incident]) {
+  require covers(roster, links, members, open),
+    matching.use_each_once(links, roster.first.size, roster.second.size)
+  claim are_members(roster, members), accounts_for_rows(roster, members, open)
+}
+
+pub proof fn covers_halves(roster: Roster, link: Link, members: [Member], open: [Incident]) {
+  require covers(roster, link.halves(), members, open)
+  claim covers(roster, [link], members, open)
+}
+
+// Whether each of the section's fields has its line somewhere among these.
+pub spec fn has_lines(docket: Docket, section: Section, lines: [Line]) -> Bool {
+  every at in 0..section.fields.size {
+    any line in lines { dockets.is_field_line(docket, section, at, line) }
+  }
+}
+
+pub proof fn has_its_lines(docket: Docket, section: Section, lines: [Line]) {
+  require dockets.are_field_lines(docket, section, 0, section.fields.size, lines)
+  claim has_lines(docket, section, lines)
+  prove every at in 0..section.fields.size { dockets.is_field_line(docket, section, at, lines[at]) }
+}
+
+pub proof fn keeps_lines(docket: Docket, section: Section, lines: [Line], more: [Line]) {
+  require has_lines(docket, section, lines), every line in lines { more.has(line) }
+  claim has_lines(docket, section, more)
+}
