@@ -65,7 +65,7 @@ pub fn Docket.lines(self, section: Section, start: Size, end: Int) -> List<Line>
   List.filled_by(end - start, offset => @line(section, start + offset))
 }
 
-fn Docket.line(self, section: Section, at: Int) -> Line {
+pub fn Docket.line(self, section: Section, at: Int) -> Line {
   claim is_field_line(self, section, at, result)
 
   Line {

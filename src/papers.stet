@@ -9,7 +9,7 @@ import ./matching { Link }
 import ./pairing
 import ./plausibility { Suggestion }
 import ./reviews { Household, Member, Reviewer }
-import ./rules { Inputs }
+import ./rules { Inputs, Roster }
 import ./rulings { BadRuling, Rulings }
 import ./sections { Section }
 import ./dockets { Docket }
@@ -42,8 +42,7 @@ pub data Paper {
 
 pub fn review(survey: Survey, link: Link) -> Paper {
   claim if succeeds { result.link == link }
-  claim if succeeds and result.is_identified { result.number.answer is some(:value(_)) }
-  claim if succeeds and result.is_identified { rules.is_faithful(survey.inputs(), result) }
+  claim if succeeds { rules.is_reviewed(survey.inputs(), result) }
 
   (some(first), some(second)) = (link.first, link.second) else return review_lone(survey, link)
   review_pair(survey, first, second)
@@ -73,13 +72,12 @@ pub fn separation(survey: Survey, first_at: Size, second_at: Size) -> List<Text>
 }
 
 // A paper's bundle and number are reviewed as a section with these two fields.
-const bundle_at = 0
-const number_at = 1
+pub const bundle_at = 0
+pub const number_at = 1
 
 fn review_pair(survey: Survey, first_at: Size, second_at: Size) -> Paper {
   claim if succeeds { result.link == Link { first: first_at, second: second_at } }
-  claim if succeeds and result.is_identified { result.number.answer is some(:value(_)) }
-  claim if succeeds and result.is_identified { rules.is_faithful(survey.inputs(), result) }
+  claim if succeeds { rules.is_reviewed(survey.inputs(), result) }
 
   book = survey.book
   first = survey.first.entries[first_at]
@@ -121,15 +119,27 @@ fn review_pair(survey: Survey, first_at: Size, second_at: Size) -> Paper {
 
   prove rules.is_outcome(known.docket, identity, bundle_at, bundle.answer)
   prove is_dropped or rules.is_outcome(known.docket, identity, number_at, number.answer)
+  proof rules.are_two_outcomes(known.docket, identity, bundle, number)
   prove is_dropped or rules.are_outcomes(known.docket, identity, [bundle, number])
-  own = reviewer.compare(Section {
-    fields: book.questions,
-    first: first.cells,
-    second: second.cells,
-  })
-
+  spec of_identity = reviewer.open
+  prove number_problem is none or rules.is_listed(known.docket, identity, number_at, of_identity)
+  prove bundle.answer is not none or rules.is_listed(known.docket, identity, bundle_at, of_identity)
+  questions = Section { fields: book.questions, first: first.cells, second: second.cells }
+  prove identical(questions, known.questions)
+  own = reviewer.compare(questions)
+  spec of_questions = reviewer.open
   household = reviewer.compare_households(book.household, first.rows, second.rows)
-  Paper {
+  proof rules.gaps_stay_listed(known.docket, questions, own, of_questions, reviewer.open)
+  proof rules.stays_listed(known.docket, identity, number_at, of_identity, reviewer.open)
+  proof rules.stays_listed(known.docket, identity, bundle_at, of_identity, reviewer.open)
+  prove rules.are_members(known.roster, household.rows)
+    and rules.accounts_for_rows(known.roster, household.rows, reviewer.open)
+  prove not rules.is_waiting(known)
+  prove if is_dropped {
+    rules.is_ruled_dropped(survey.inputs(), Link { first: first_at, second: second_at })
+  }
+
+  paper = Paper {
     link: Link { first: first_at, second: second_at },
     bundle,
     number,
@@ -148,6 +158,10 @@ fn review_pair(survey: Survey, first_at: Size, second_at: Size) -> Paper {
     ),
     origin: "first clerk's line {first.line}, second clerk's line {second.line}",
   }
+
+  prove is_dropped or rules.is_faithful(survey.inputs(), paper)
+  prove is_dropped or rules.lists_gaps_of(known, paper, paper.open)
+  paper
 }
 
 fn is_ruled_dropped(line: Line) -> Bool { line.ruling?.word() is some(:drop) }
@@ -176,8 +190,7 @@ fn suggested(suggestion: Suggestion?, first: Cell, second: Cell) -> Answer {
 fn review_lone(survey: Survey, link: Link) -> Paper {
   proved require link.first is none or link.second is none
   claim if succeeds { result.link == link }
-  claim if succeeds and result.is_identified { result.number.answer is some(:value(_)) }
-  claim if succeeds and result.is_identified { rules.is_faithful(survey.inputs(), result) }
+  claim if succeeds { rules.is_reviewed(survey.inputs(), result) }
 
   book = survey.book
   clerk: Clerk = if link.first is none { :second } else { :first }
@@ -197,15 +210,19 @@ fn review_lone(survey: Survey, link: Link) -> Paper {
   spec known = rules.evidence(survey.inputs(), link)
   prove identical(known.docket, reviewer.docket)
   prove identical(known.identity, identity) and identical(known.questions, questions)
-  prove every row_at, row in rows {
-    identical(row, known.roster.section(Link.of_one(clerk, row_at)))
-  }
+  prove are_rows_of(known.roster, clerk, rows)
+  prove rules.is_lone(known) and identity.row == ""
 
   whole = reviewer.whole_line(identity)
-  var lines = reviewer.lines(identity)
-  lines += reviewer.lines(questions)
-  for row in rows { lines += reviewer.lines(row) }
-  number_line = lines[number_at]
+  parts = [identity, questions] + rows
+  lines = reviewer.all_lines(whole, parts)
+  prove rules.has_lines(known.docket, parts[0], lines)
+    and rules.has_lines(known.docket, parts[1], lines)
+  prove every row_at, row in rows {
+    identical(row, parts[row_at + 2]) and rules.has_lines(known.docket, row, lines)
+  }
+
+  number_line = reviewer.docket.line(identity, number_at)
   unsettled = answers.settle(none, none, none)
   var paper = Paper {
     link,
@@ -221,24 +238,65 @@ fn review_lone(survey: Survey, link: Link) -> Paper {
     origin: "{clerk.name} clerk's line {entry.line}",
   }
 
+  prove if paper.is_dropped { rules.is_ruled_dropped(survey.inputs(), link) }
   if paper.is_dropped { return paper }
   if whole.ruling is some(ruling) {
     _ = ruling.one_of(:keep, :drop)
+    prove rules.is_whole_ruled(known.docket, "", :keep)
     paper.keep(reviewer.docket, identity, questions)
-    for row_at, row in rows {
-      invariant paper.household.rows.size == row_at
-      invariant rules.are_members(known.roster, paper.household.rows)
-
-      outcomes = reviews.keep(reviewer.docket, row)
-      paper.household.rows.push(Member { link: Link.of_one(clerk, row_at), outcomes })
-    }
+    paper.household.rows = keep_rows(reviewer.docket, proof_only(known.roster), clerk, rows)
+    proof rules.rows_stay_accounted(known.roster, paper.household.rows, [], paper.open)
+    prove rules.is_faithful(survey.inputs(), paper)
+    prove rules.lists_gaps_of(known, paper, paper.open)
+    prove rules.is_accounted_for(survey.inputs(), paper)
   } else {
     var note = "only the {clerk.name} clerk typed this form"
     if pile.other_use(at) is some(line) { note += ", and they also have its number on line {line}" }
-    paper.open.push(Incident { kind: :lone_form, lines: [whole] + lines, note })
+    paper.open.push(Incident { kind: :lone_form, lines, note })
+    prove rules.lists_all(known.docket, identity, paper.open)
+      and rules.lists_all(known.docket, questions, paper.open)
+    prove every row in rows { rules.lists_all(known.docket, row, paper.open) }
+    prove rules.is_listed(known.docket, identity, number_at, paper.open)
+    prove rules.is_waiting(known)
+    prove rules.lists_whole_form(known, paper.open)
+    prove rules.is_accounted_for(survey.inputs(), paper)
   }
 
   paper
+}
+
+// Whether these are the rows of a household that only `clerk` typed.
+spec fn are_rows_of(roster: Roster, clerk: Clerk, rows: [Section]) -> Bool {
+  roster.size(clerk) == rows.size and roster.size(clerk.other()) == 0 and every at, row in rows {
+    identical(row, roster.section(Link.of_one(clerk, at)))
+      and (row.first is none or row.second is none)
+  }
+}
+
+fn keep_rows(
+  docket: Docket,
+  roster: ProofOnly<Roster>,
+  clerk: Clerk,
+  rows: [Section],
+) -> List<Member> {
+  proved require identical(roster.docket, docket),
+    are_rows_of(roster, clerk, rows),
+    rules.is_whole_ruled(docket, "", :keep)
+  claim if succeeds {
+    rules.are_members(roster, result) and rules.accounts_for_rows(roster, result, [])
+  }
+
+  var kept = List<Member>()
+  for done, row in rows {
+    invariant rules.are_members(roster, kept) and rules.lists_gaps_in(roster, kept, [])
+    invariant every at: Size {
+      rules.uses(kept, clerk, at) == if at < done { 1 } else { 0 }
+    }
+
+    kept.push(Member { link: Link.of_one(clerk, done), outcomes: reviews.keep(docket, row) })
+  }
+
+  kept
 }
 
 fn lone_row(book: Codebook, clerk: Clerk, entry: Entry, at: Size) -> Section {
@@ -252,6 +310,15 @@ fn Paper.keep(edit self, docket: Docket, identity: Section, questions: Section) 
   proved require rules.is_kept(docket, identity),
     rules.is_kept(docket, questions),
     identity.fields.size == 2
+  proved require dockets.is_field_line(docket, identity, number_at, @number_line)
+  claim if succeeds {
+    @is_identified or rules.is_listed(docket, identity, number_at, @open)
+  }
+
+  claim if succeeds {
+    @bundle.answer is not none and rules.lists_gaps(docket, questions, @answers, @open)
+  }
+
   claim if succeeds and @is_identified { @number.answer is some(:value(_)) }
   claim if succeeds { rules.are_outcomes(docket, identity, [@bundle, @number]) }
   claim if succeeds { rules.are_outcomes(docket, questions, @answers) }

@@ -25,6 +25,14 @@ pub fn reconcile(book: Codebook, first: [Entry], second: [Entry], given: Rulings
     matching.use_each_once(links_of(result.papers) + result.dropped, first.size, second.size)
   }
 
+  // Each of a paper's rows and disagreements is settled, or else is on the checking list.
+  claim if succeeds { are_accounted_for(inputs, result.papers) }
+
+  // A paper is only dropped by a ruling.
+  claim if succeeds {
+    every link in result.dropped { rules.is_ruled_dropped(inputs, link) }
+  }
+
   // Each form in the final data has a number, and no other form there has it.
   claim if succeeds { have_own_numbers(result.papers) }
 
@@ -41,10 +49,24 @@ pub fn reconcile(book: Codebook, first: [Entry], second: [Entry], given: Rulings
   var reviewed = review_all(survey, links)
   for paper in reviewed { applied.extend(paper.checks_ruled) }
   dropped = take_dropped(edit reviewed)
-  prove are_faithful(inputs, reviewed)
+  prove every link in dropped { rules.is_ruled_dropped(inputs, link) }
+  prove are_accounted_for(inputs, reviewed)
+  spec unchecked = reviewed
   hold_back_repeats(edit reviewed)
-  prove are_faithful(inputs, reviewed)
+  prove every at, paper in reviewed { rules.is_accounted_for(inputs, paper) } by {
+    if not identical(paper, unchecked[at]) {
+      rules.stays_accounted_for(inputs, unchecked[at], paper)
+    }
+  }
+
   ordered = in_paper_order(reviewed)
+  prove are_accounted_for(inputs, ordered)
+  prove every paper in ordered {
+    if paper.is_identified { rules.is_faithful(inputs, paper) }
+  } by {
+    rules.identified_is_faithful(inputs, paper)
+  }
+
   prove is_permutation(links_of(ordered), links_of(reviewed))
   prove is_permutation(links_of(ordered) + dropped, links)
 
@@ -67,30 +89,33 @@ spec fn are_faithful(inputs: Inputs, reviewed: [Paper]) -> Bool {
   }
 }
 
+spec fn are_accounted_for(inputs: Inputs, reviewed: [Paper]) -> Bool {
+  every paper in reviewed { rules.is_accounted_for(inputs, paper) }
+}
+
 spec fn have_own_numbers(reviewed: [Paper]) -> Bool {
   every paper in reviewed {
     if paper.is_identified {
-      paper.number.answer is some(:value(_))
-        and reviewed.count(
-          other => other.is_identified and other.number.answer == paper.number.answer
-        ) == 1
+      paper.number.answer is some(:value(_)) and sharing_count(reviewed, paper) == 1
     }
   }
 }
 
+// How many of the forms in the final data have this paper's number.
+spec fn sharing_count(reviewed: [Paper], paper: Paper) -> Int {
+  reviewed.count(other => other.is_identified and other.number.answer == paper.number.answer)
+}
+
 fn review_all(survey: Survey, links: [Link]) -> List<Paper> {
   claim if succeeds { links_of(result) == links }
-  claim if succeeds { are_faithful(survey.inputs(), result) }
   claim if succeeds {
-    every paper in result {
-      if paper.is_identified { paper.number.answer is some(:value(_)) }
-    }
+    every paper in result { rules.is_reviewed(survey.inputs(), paper) }
   }
 
   var reviewed = List<Paper>()
   for done, link in links {
     invariant links_of(reviewed) == links[..done]
-    invariant are_faithful(survey.inputs(), reviewed)
+    invariant every paper in reviewed { rules.is_reviewed(survey.inputs(), paper) }
 
     reviewed.push(papers.review(survey, link))
   }
@@ -100,6 +125,7 @@ fn review_all(survey: Survey, links: [Link]) -> List<Paper> {
 
 fn take_dropped(edit reviewed: List<Paper>) -> List<Link> {
   claim is_permutation(links_of(reviewed) + result, links_of(old reviewed))
+  claim result == links_of((old reviewed).filter(paper => paper.is_dropped))
   claim identical(reviewed, (old reviewed).filter(paper => not paper.is_dropped))
 
   dropped = reviewed.filter(paper => paper.is_dropped).map(paper => paper.link)
@@ -123,13 +149,32 @@ fn hold_back_repeats(edit reviewed: List<Paper>) {
   claim have_own_numbers(reviewed)
   claim links_of(reviewed) == links_of(old reviewed)
   claim every at, paper in reviewed {
-    if paper.is_identified { identical(paper, (old reviewed)[at]) }
+    before = (old reviewed)[at]
+    if before.is_identified and sharing_count(old reviewed, before) > 1 {
+      rules.is_held_back(before, paper)
+    } else {
+      identical(paper, before)
+    }
   }
 
   numbers = reviewed.map(paper => if paper.is_identified { paper.number.answer } else { none })
-  for at, is_repeat in repeats(numbers) {
+  are_repeats = repeats(numbers)
+  prove every at, paper in reviewed {
+    are_repeats[at] == (paper.is_identified and sharing_count(reviewed, paper) > 1)
+  }
+
+  for done, is_repeat in are_repeats {
+    invariant reviewed.size == (old reviewed).size
+    invariant every at, paper in reviewed {
+      if at < done and are_repeats[at] {
+        rules.is_held_back((old reviewed)[at], paper)
+      } else {
+        identical(paper, (old reviewed)[at])
+      }
+    }
+
     if not is_repeat { continue }
-    edit paper = reviewed[at]
+    edit paper = reviewed[done]
     paper.is_identified = false
     paper.open.insert(0, Incident {
       kind: :repeated_number,

@@ -27,6 +27,29 @@ fn Reviewer.note_ruling(edit self, line: Line) {
   if line.ruling is not none { @checks_ruled.push(line.check) }
 }
 
+// The lines of a row or a form that only one clerk typed, after the one for all of it.
+pub fn Reviewer.all_lines(edit self, whole: Line, parts: [Section]) -> List<Line> {
+  claim result.first() == whole
+  claim every part in parts { rules.has_lines(@docket, part, result) }
+
+  var lines: List<Line> = [whole]
+  for done, part in parts {
+    invariant lines.first() == whole
+    invariant every earlier in parts[..done] { rules.has_lines(@docket, earlier, lines) }
+
+    added = @lines(part)
+    proof rules.has_its_lines(@docket, part, added)
+    proof rules.keeps_lines(@docket, part, added, lines + added)
+    prove every earlier in parts[..done] { rules.has_lines(@docket, earlier, lines + added) } by {
+      rules.keeps_lines(@docket, earlier, lines, lines + added)
+    }
+
+    lines += added
+  }
+
+  lines
+}
+
 // The line for all of a row or a form that only one clerk typed.
 pub fn Reviewer.whole_line(edit self, section: Section) -> Line {
   claim dockets.is_line_on(@docket, section.row, [], result)
@@ -383,16 +406,14 @@ fn Reviewer.review_lone_row(edit self, section: Section) -> List<Outcome>? {
   claim rules.includes(@open, old @open)
 
   whole = @whole_line(section)
-  lines = @lines(section)
+  lines = @all_lines(whole, [section])
   if whole.ruling is some(ruling) {
     return if ruling.one_of(:keep, :drop) is :keep { keep(@docket, section) } else { none }
   }
 
   clerk: Clerk = if section.first is none { :second } else { :first }
   note = "only the {clerk.name} clerk typed this row"
-  proof rules.has_its_lines(@docket, section, lines)
-  proof rules.keeps_lines(@docket, section, lines, [whole] + lines)
-  @open.push(Incident { kind: :lone_row, lines: [whole] + lines, note })
+  @open.push(Incident { kind: :lone_row, lines, note })
   prove rules.has_lines(@docket, section, @open[@open.size - 1].lines)
   prove rules.lists_all(@docket, section, @open)
   none
@@ -405,6 +426,8 @@ pub fn keep(docket: Docket, section: Section) -> List<Outcome> {
   claim if succeeds {
     every outcome in result { outcome.answer is not none }
   }
+
+  claim if succeeds { rules.lists_gaps(docket, section, result, []) }
 
   typed = section.first else section.second else panic("someone typed it")
   var ruled = List<Answer?>()

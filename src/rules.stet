@@ -62,6 +62,70 @@ pub spec fn is_faithful(inputs: Inputs, paper: Paper) -> Bool {
     and are_members(roster, paper.household.rows)
 }
 
+// Nothing of the paper has gone missing. It's either waiting to be kept or dropped, with all of it
+// on the checking list, or else each of its gaps is there, and so is its number if it's held back.
+pub spec fn is_accounted_for(inputs: Inputs, paper: Paper) -> Bool {
+  opaque
+  known = evidence(inputs, paper.link)
+  dockets.is_field_line(known.docket, known.identity, papers.number_at, paper.number_line)
+    and (paper.is_identified
+      or is_listed(known.docket, known.identity, papers.number_at, paper.open))
+    and if is_waiting(known) {
+      not paper.is_identified and lists_whole_form(known, paper.open)
+    } else {
+      is_faithful(inputs, paper) and lists_gaps_of(known, paper, paper.open)
+    }
+}
+
+// Only one clerk typed the form, and nobody has ruled on whether to keep it.
+pub spec fn is_waiting(known: Evidence) -> Bool {
+  is_lone(known) and dockets.ruling_on(known.docket, "", []) is none
+}
+
+pub spec fn is_lone(known: Evidence) -> Bool {
+  known.identity.first is none or known.identity.second is none
+}
+
+pub spec fn lists_whole_form(known: Evidence, open: [Incident]) -> Bool {
+  opaque
+  Evidence { docket, identity, questions, roster } = known
+  has_heading(docket, "", open)
+    and lists_all(docket, identity, open)
+    and lists_all(docket, questions, open)
+    and every clerk: Clerk {
+      every at: Size {
+        if at < roster.size(clerk) {
+          lists_all(docket, roster.section(Link.of_one(clerk, at)), open)
+        }
+      }
+    }
+}
+
+pub spec fn lists_gaps_of(known: Evidence, paper: Paper, open: [Incident]) -> Bool {
+  Evidence { docket, identity, questions, roster } = known
+  (paper.bundle.answer is not none or is_listed(docket, identity, papers.bundle_at, open))
+    and lists_gaps(docket, questions, paper.answers, open)
+    and accounts_for_rows(roster, paper.household.rows, open)
+}
+
+// A supervisor wrote `drop` on the paper's number, or on all of a form that one clerk typed.
+pub spec fn is_ruled_dropped(inputs: Inputs, link: Link) -> Bool {
+  opaque
+  known = evidence(inputs, link)
+  dockets.ruling_on(known.docket, "", [inputs.book.number])?.word() is some(:drop)
+    or (is_lone(known) and is_whole_ruled(known.docket, "", :drop))
+}
+
+// What the review of one paper has to give.
+pub spec fn is_reviewed(inputs: Inputs, paper: Paper) -> Bool {
+  (not paper.is_identified or paper.number.answer is some(:value(_)))
+    and if paper.is_dropped {
+      is_ruled_dropped(inputs, paper.link)
+    } else {
+      is_accounted_for(inputs, paper)
+    }
+}
+
 pub spec fn are_members(roster: Roster, members: [Member]) -> Bool {
   every member in members {
     are_outcomes(roster.docket, roster.section(member.link), member.outcomes)
@@ -77,6 +141,7 @@ pub spec fn are_outcomes(docket: Docket, section: Section, outcomes: [Outcome]) 
 
 // A field can't be left unsettled if the clerks agree on it, or if its line has a ruling.
 pub spec fn is_outcome(docket: Docket, section: Section, at: Int, outcome: Answer?) -> Bool {
+  opaque
   if outcome is some(answer) and is_ruled(docket, section, at, answer) { return true }
   if is_agreed(section, at) { return outcome == typed(section.first, at) }
   outcome is none and not has_own_ruling(docket, section, at)

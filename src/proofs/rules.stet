@@ -186,3 +186,54 @@ pub proof fn keeps_lines(docket: Docket, section: Section, lines: [Line], more: 
   require has_lines(docket, section, lines), every line in lines { more.has(line) }
   claim has_lines(docket, section, more)
 }
+
+pub proof fn rows_stay_accounted(
+  roster: Roster,
+  members: [Member],
+  earlier: [Incident],
+  later: [Incident],
+) {
+  require includes(later, earlier), accounts_for_rows(roster, members, earlier)
+  claim accounts_for_rows(roster, members, later)
+
+  members_stay_listed(roster, members, earlier, later)
+  row_stays_accounted(roster, members, earlier, later)
+}
+
+pub proof fn stays_accounted_for(inputs: Inputs, earlier: Paper, later: Paper) {
+  require is_accounted_for(inputs, earlier), earlier.is_identified
+  require is_held_back(earlier, later)
+  claim is_accounted_for(inputs, later)
+
+  known = evidence(inputs, earlier.link)
+  prove is_faithful(inputs, earlier) and lists_gaps_of(known, earlier, earlier.open)
+  stays_listed(known.docket, known.identity, papers.bundle_at, earlier.open, later.open)
+  gaps_stay_listed(known.docket, known.questions, earlier.answers, earlier.open, later.open)
+  rows_stay_accounted(known.roster, earlier.household.rows, earlier.open, later.open)
+  prove is_faithful(inputs, later)
+}
+
+pub spec fn is_held_back(earlier: Paper, later: Paper) -> Bool {
+  identical(later, Paper { ..earlier, is_identified: false, open: later.open })
+    and includes(later.open, earlier.open)
+    and any incident in later.open { incident.lines.has(later.number_line) }
+}
+
+pub proof fn identified_is_faithful(inputs: Inputs, paper: Paper) {
+  claim if is_accounted_for(inputs, paper) and paper.is_identified { is_faithful(inputs, paper) }
+}
+
+pub proof fn are_two_outcomes(docket: Docket, section: Section, a: Outcome, b: Outcome) {
+  claim if section.fields.size == 2
+      and is_outcome(docket, section, 0, a.answer)
+      and is_outcome(docket, section, 1, b.answer) {
+    are_outcomes(docket, section, [a, b])
+  }
+
+  prove [a, b][0] == a and [a, b][1] == b
+  prove if section.fields.size == 2
+      and is_outcome(docket, section, 0, a.answer)
+      and is_outcome(docket, section, 1, b.answer) {
+    every at, outcome in [a, b] { is_outcome(docket, section, at, outcome.answer) }
+  }
+}
