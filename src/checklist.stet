@@ -8,11 +8,20 @@ import ./papers { Paper }
 data Item { number: Int, sheet: Int, paper: read Paper, incident: read Incident }
 
 fn items(reviewed: [Paper]) -> List<Item> {
+  // Each open incident is listed once, in the papers' order.
+  claim result.map(item => item.incident) == reviewed.flat_map(paper => paper.open)
+
   var listed = List<Item>(), sheets_in = Map<Text, Int>()
-  for paper in reviewed {
+  for done, paper in reviewed {
+    spec earlier = reviewed[..done].flat_map(each_one => each_one.open)
+
+    invariant listed.map(item => item.incident) == earlier
+
     edit sheet = sheets_in.get_or_insert(paper.likely_bundle, 0)
     sheet += 1
-    for incident in paper.open {
+    for at, incident in paper.open {
+      invariant listed.map(item => item.incident) == earlier + paper.open[..at]
+
       listed.push(Item { number: listed.size + 1, sheet, paper, incident })
     }
   }

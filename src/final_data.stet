@@ -3,44 +3,100 @@ import csv
 import ./answers { Outcome }
 import ./codebook { Codebook }
 import ./papers { Paper }
+import ./reviews { Member }
 
 pub fn forms_csv(book: Codebook, reviewed: [Paper]) -> Text {
-  var out = csv.Writer.for_programs(',', line_ending: :lf)
-  for name in ["bundle", "form", "status"] { out.write_cell(name) }
-  for field in book.questions { out.write_cell(field.name) }
-  out.end_row()
+  // Each line is of a form that isn't held back, and has that form's own outcomes in order.
+  claim before write_line(_, cells) {
+    any paper in reviewed { paper.is_identified and is_form_line(paper, cells) }
+  }
 
-  for paper in reviewed {
-    if not paper.is_identified { continue }
-    write_outcomes(edit out, [paper.bundle, paper.number])
-    out.write_cell(if paper.open.is_empty() { "complete" } else { "open" })
-    write_outcomes(edit out, paper.answers)
-    out.end_row()
+  claim write_line.calls.size == reviewed.count(paper => paper.is_identified)
+
+  var out = csv.Writer.for_programs(',', line_ending: :lf)
+  out.write_row(["bundle", "form", "status"] + book.questions.map(field => field.name))
+  for done, paper in reviewed {
+    invariant write_line.calls.size == reviewed[..done].count(earlier => earlier.is_identified)
+
+    if paper.is_identified { write_line(edit out, form_line(paper)) }
   }
 
   out.take_text()
 }
 
-pub fn household_csv(book: Codebook, reviewed: [Paper]) -> Text {
-  var out = csv.Writer.for_programs(',', line_ending: :lf)
-  out.write_cell("form")
-  for field in book.household { out.write_cell(field.name) }
-  out.end_row()
+fn form_line(paper: Paper) -> List<Text> {
+  claim is_form_line(paper, result)
 
-  for paper in reviewed {
+  status = if paper.open.is_empty() { "complete" } else { "open" }
+  [paper.bundle.data_text(), paper.number.data_text(), status] + texts(paper.answers)
+}
+
+spec fn is_form_line(paper: Paper, cells: [Text]) -> Bool {
+  cells.size >= 3
+    and cells[0] == paper.bundle.data_text()
+    and cells[1] == paper.number.data_text()
+    and (cells[2] == "complete") == paper.open.is_empty()
+    and are_texts(paper.answers, cells[3..])
+}
+
+pub fn household_csv(book: Codebook, reviewed: [Paper]) -> Text {
+  // Each line is of a row of a form that isn't held back, under that form's number.
+  claim before write_line(_, cells) {
+    any paper in reviewed {
+      paper.is_identified and any row in paper.household.rows { is_row_line(paper, row, cells) }
+    }
+  }
+
+  claim write_line.calls.size == reviewed.sum(paper => row_count(paper))
+
+  var out = csv.Writer.for_programs(',', line_ending: :lf)
+  out.write_row(["form"] + book.household.map(field => field.name))
+  for done, paper in reviewed {
+    spec written = reviewed[..done].sum(earlier => row_count(earlier))
+
+    invariant write_line.calls.size == written
+
     if not paper.is_identified { continue }
-    for row in paper.household.rows {
+    for at, row in paper.household.rows {
+      invariant write_line.calls.size
+        == written + paper.household.rows[..at].count(earlier => has_answers(earlier))
+
       // Ruling each of a row's answers blank is how a supervisor takes it out.
       if row.outcomes.all(outcome => outcome.answer is some(:blank)) { continue }
-      write_outcomes(edit out, [paper.number])
-      write_outcomes(edit out, row.outcomes)
-      out.end_row()
+      write_line(edit out, row_line(paper, row))
     }
   }
 
   out.take_text()
 }
 
-fn write_outcomes(edit out: csv.Writer, outcomes: [Outcome]) {
-  for outcome in outcomes { out.write_cell(outcome.data_text()) }
+spec fn row_count(paper: Paper) -> Int {
+  if paper.is_identified { paper.household.rows.count(row => has_answers(row)) } else { 0 }
 }
+
+spec fn has_answers(row: Member) -> Bool {
+  any outcome in row.outcomes { outcome.answer is not some(:blank) }
+}
+
+fn row_line(paper: Paper, row: Member) -> List<Text> {
+  claim is_row_line(paper, row, result)
+
+  [paper.number.data_text()] + texts(row.outcomes)
+}
+
+spec fn is_row_line(paper: Paper, row: Member, cells: [Text]) -> Bool {
+  cells.size >= 1 and cells[0] == paper.number.data_text() and are_texts(row.outcomes, cells[1..])
+}
+
+fn texts(outcomes: [Outcome]) -> List<Text> {
+  claim are_texts(outcomes, result)
+
+  outcomes.map(outcome => outcome.data_text())
+}
+
+spec fn are_texts(outcomes: [Outcome], cells: [Text]) -> Bool {
+  cells.size == outcomes.size and every at, outcome in outcomes { cells[at] == outcome.data_text() }
+}
+
+// Every line but the header goes through here, so that claims can name it.
+fn write_line(edit out: csv.Writer, cells: [Text]) { out.write_row(cells) }

@@ -89,9 +89,19 @@ fn summary(reviewed: [Paper], dropped_count: Size) -> Text {
   )
 }
 
+spec fn were_reconciled(reviewed: [Paper]) -> Bool {
+  last reconciliation.reconcile returned reconciled and identical(reconciled.papers, reviewed)
+}
+
 // Returns whether everything is settled.
 fn run(options: Options) -> Bool {
   claim never uses files except [files.read, save]
+
+  // The files are made from just the papers that `reconcile` returned, which its claims are about.
+  claim before final_data.forms_csv(_, reviewed) { were_reconciled(reviewed) }
+  claim before final_data.household_csv(_, reviewed) { were_reconciled(reviewed) }
+  claim before checklist.spreadsheet(reviewed) { were_reconciled(reviewed) }
+  claim before checklist.page(reviewed) { were_reconciled(reviewed) }
 
   book = load(options.codebook, text => codebook.parse(text))
   first = load(options.first, text => entries.parse(text, book))
