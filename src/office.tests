@@ -4,54 +4,11 @@ import ./checklist
 import ./entries { Clerk }
 import ./final_data
 import ./incidents { Incident }
+import ./paper_forms { Form, as_data, body, is_part_of, make_form, pick, slip, typed }
 import ./papers { Paper }
 import ./reconciliation
 import ./rulings { Rulings }
 import ./samples
-
-// `identity` is the bundle and the number.
-data Form { identity: List<Text>, answers: List<Text>, rows: List<List<Text>> }
-
-fn pick(edit rng: Rng, choices: Str) -> Text {
-  rng.choice(choices.split('|').list()) else panic("a choice")
-}
-
-fn make_form(edit rng: Rng, serial: Int) -> Form {
-  treats = pick(edit rng, "0|1|1|refused")
-  toilet = pick(edit rng, "0|1|2|3|6")
-  Form {
-    identity: ["B{8 + serial / 4}", "{100 + serial}"],
-    answers: [
-      pick(edit rng, "Ahero|Awasi"),
-      pick(edit rng, "piped|well|river|rain"),
-      "{rng.below(241)}",
-      treats,
-      if treats == "1" { pick(edit rng, "1|2|3|4|5") } else { "" },
-      toilet,
-      if toilet == "0" { "" } else { pick(edit rng, "|0|1|2|refused") },
-    ],
-    rows: List.filled_by(1 + rng.below(4), at => {
-      sick = pick(edit rng, "0|1")
-      days: Text = if sick == "1" { "{1 + rng.below(14)}" } else { "" }
-      ["P{serial}-{at}", pick(edit rng, "F|M"), "{rng.below(90)}", sick, days]
-    }),
-  }
-}
-
-fn slip(edit rng: Rng, edit cells: List<Text>) {
-  at = rng.below(cells.size)
-  match rng.below(3) {
-    0 => cells[at] = pick(edit rng, "|0|refused|1|77")
-    1 => {
-      cells.remove(at)
-      cells.push("")
-    }
-    else => {
-      cells.insert(at, "")
-      cells.truncate(cells.size - 1)
-    }
-  }
-}
 
 // What a careless clerk makes of a form: no entry, one or two.
 fn mistype(edit rng: Rng, paper: Form) -> List<Form> {
@@ -67,15 +24,6 @@ fn mistype(edit rng: Rng, paper: Form) -> List<Form> {
   if rng.chance(0.1) { form.rows.push(form.rows[0]) }
   if rng.chance(0.2) { form.rows.remove(0) }
   List.filled(if rng.chance(0.85) { 1 } else { 2 * rng.below(2) }, form)
-}
-
-fn typed(forms: [Form]) -> List<entries.Entry> {
-  lines = forms.flat_map(form => {
-    heading: List<Text> = [(form.identity + form.answers).join(",")]
-    heading + form.rows.map(row => "+{row.join(",")}")
-  })
-
-  samples.typed(lines.map(line => line[..]))
 }
 
 // One clerk types each paper correctly. `first_papers` says which paper each entry is really of.
@@ -121,10 +69,6 @@ fn Office.ruling(self, paper: Paper, incident: Incident) -> Text {
   if typist == careful { "keep" } else { "drop" }
 }
 
-fn as_data(cells: [Text]) -> Text { cells.join(",").replace("refused", "#refused") }
-
-fn body(file: Str) -> List<Text> { file.lines()[1..].map(line => Text(line)).sorted() }
-
 test "whatever one clerk gets wrong, the rulings lead to just what's on the papers" (seed: u32) {
   office = make_office(seed)
   (book, first, second) = (samples.survey(), typed(office.first), typed(office.second))
@@ -150,13 +94,6 @@ test "whatever one clerk gets wrong, the rulings lead to just what's on the pape
     == office.truth
       .flat_map(form => form.rows.map(row => "{form.identity[1]},{as_data(row)}"))
       .sorted()
-}
-
-// Whether a line of the final data says nothing that the paper doesn't.
-fn is_part_of(line: Str, on_paper: Str) -> Bool {
-  (cells, true_cells) = (line.split(',').list(), on_paper.split(',').list())
-  cells.size == true_cells.size
-    and every at in 0..cells.size { cells[at] == "#unsettled" or cells[at] == true_cells[at] }
 }
 
 test "before any ruling, no slip of one clerk's is in the final data" (seed: u32) {

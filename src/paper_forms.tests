@@ -1,0 +1,68 @@
+// Made-up papers for the sample survey, and the slips that a clerk makes in typing them.
+import random { Rng }
+import ./entries
+import ./samples
+
+// `identity` is the bundle and the number.
+pub data Form { identity: List<Text>, answers: List<Text>, rows: List<List<Text>> }
+
+pub fn pick(edit rng: Rng, choices: Str) -> Text {
+  rng.choice(choices.split('|').list()) else panic("a choice")
+}
+
+pub fn make_form(edit rng: Rng, serial: Int) -> Form {
+  treats = pick(edit rng, "0|1|1|refused")
+  toilet = pick(edit rng, "0|1|2|3|6")
+  Form {
+    identity: ["B{8 + serial / 4}", "{100 + serial}"],
+    answers: [
+      pick(edit rng, "Ahero|Awasi"),
+      pick(edit rng, "piped|well|river|rain"),
+      "{rng.below(241)}",
+      treats,
+      if treats == "1" { pick(edit rng, "1|2|3|4|5") } else { "" },
+      toilet,
+      if toilet == "0" { "" } else { pick(edit rng, "|0|1|2|refused") },
+    ],
+    rows: List.filled_by(1 + rng.below(4), at => {
+      sick = pick(edit rng, "0|1")
+      days: Text = if sick == "1" { "{1 + rng.below(14)}" } else { "" }
+      ["P{serial}-{at}", pick(edit rng, "F|M"), "{rng.below(90)}", sick, days]
+    }),
+  }
+}
+
+pub fn slip(edit rng: Rng, edit cells: List<Text>) {
+  at = rng.below(cells.size)
+  match rng.below(3) {
+    0 => cells[at] = pick(edit rng, "|0|refused|1|77")
+    1 => {
+      cells.remove(at)
+      cells.push("")
+    }
+    else => {
+      cells.insert(at, "")
+      cells.truncate(cells.size - 1)
+    }
+  }
+}
+
+pub fn typed(forms: [Form]) -> List<entries.Entry> {
+  lines = forms.flat_map(form => {
+    heading: List<Text> = [(form.identity + form.answers).join(",")]
+    heading + form.rows.map(row => "+{row.join(",")}")
+  })
+
+  samples.typed(lines.map(line => line[..]))
+}
+
+pub fn as_data(cells: [Text]) -> Text { cells.join(",").replace("refused", "#refused") }
+
+pub fn body(file: Str) -> List<Text> { file.lines()[1..].map(line => Text(line)).sorted() }
+
+// Whether a line of the final data says nothing that the paper doesn't.
+pub fn is_part_of(line: Str, on_paper: Str) -> Bool {
+  (cells, true_cells) = (line.split(',').list(), on_paper.split(',').list())
+  cells.size == true_cells.size
+    and every at in 0..cells.size { cells[at] == "#unsettled" or cells[at] == true_cells[at] }
+}
