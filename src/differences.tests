@@ -39,6 +39,10 @@ test outline {
   "abc_ef", "bc_ef_"       => "0..6 second by 1"
   "a1112b", "1112b_"       => "0..6 second by 1"
 
+  // It does too if the typo makes it look like two runs.
+  "abcdefgh", "bcd_fgh_"   => "0..8 second by 1"
+  "PM00_", "_PM40"         => "0..5 first by 1"
+
   // Other slips nearby are incidents of their own.
   "zabcde", "Xacde_"       => "0, 2..6 second by 1"
   "abcdef", "bcd_eX"       => "0..4 second by 1, 5"

@@ -235,9 +235,13 @@ fn Explanation.try_runs(
     if begins_blank or are_blank(early[from + 1..=to]) { cost -= blank_discount }
     saving = typo_cost * differing - cost
     prove has_slid(early, late, by, to + 1, typos)
-    if saving > 0 and saving + savings[to + 1] > @saving {
+
+    // In a tie, this run goes on through a typo, since a clerk seldom slides twice in a row.
+    total = saving + savings[to + 1]
+    is_longer = @run is some(shorter) and shorter.early == clerk and shorter.by == by
+    if saving > 0 and (total > @saving or (total == @saving and is_longer)) {
       @run = Run { size: to + 1, early: clerk, by, typos }
-      @saving = saving + savings[to + 1]
+      @saving = total
     }
   }
 }
