@@ -153,3 +153,41 @@ test "entries with one number can be ruled separate on any answer, or on a run" 
   b: List<Str> = ["B1,1,{each("Ahero,well,16,1,2,3,4", "Ahero,well,1,2,3,4")}"]
   expect outline(a, b, ["0=separate", "0=keep 10=keep 12=2"]) == ["B1/1 in", "B1/2 in"]
 }
+
+test "any change to what either clerk typed makes each ruling on that form lapse" {
+  book = samples.survey()
+  (shifted, amina, juma) = ("B1,1,Ahero,well,1,2,3,4,", "+Amina,F,34,0,", "+Juma,M,36,1,3")
+  steady = samples.typed(["B1,1,{ahero}", "+Amina,F,43,0"])
+  var retyped: List<List<Text>> = [
+    [shifted, juma, amina],
+    [shifted, amina],
+    [shifted, amina, juma, juma],
+  ]
+  original: List<Text> = [shifted, amina, juma]
+  for at, line in original {
+    cells = line.trim_prefix("+").split(',').map(cell => Text(cell))
+    for column, cell in cells {
+      for other in ["", "0", "refused", "0{cell}"].filter(text => text != cell) {
+        var lines = copy original, changed = copy cells
+        changed[column] = other
+        lines[at] = "{if at == 0 { "" } else { "+" }}{changed.join(",")}"
+        retyped.push(lines)
+      }
+    }
+  }
+
+  is_first = each(true, false)
+  (first, second) = in_order(is_first, original, steady)
+  var given = Rulings.new()
+  shown = reconcile(book, first, second, given).papers[0].open.flat_map(incident => incident.lines)
+  given.add_file("list", "check,ruling\n" + shown.map(line => "{line.check},keep\n").join(""))
+  for lines in retyped {
+    (new_first, new_second) = in_order(is_first, lines, steady)
+    expect reconcile(book, new_first, new_second, given).lapsed.size == shown.size
+  }
+}
+
+fn in_order(is_first: Bool, lines: [Text], other: [Entry]) -> (List<Entry>, List<Entry>) {
+  entries = samples.typed(lines.map(line => line[..]))
+  if is_first { (entries, copy other) } else { (copy other, entries) }
+}
