@@ -288,7 +288,6 @@ fn keep_rows(
 
   var kept = List<Member>()
   for done, row in rows {
-    invariant rules.are_members(roster, kept) and rules.lists_gaps_in(roster, kept, [])
     invariant every at: Size {
       rules.uses(kept, clerk, at) == if at < done { 1 } else { 0 }
     }

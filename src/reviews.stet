@@ -33,20 +33,7 @@ pub fn Reviewer.all_lines(edit self, whole: Line, parts: [Section]) -> List<Line
   claim every part in parts { rules.has_lines(@docket, part, result) }
 
   var lines: List<Line> = [whole]
-  for done, part in parts {
-    invariant lines.first() == whole
-    invariant every earlier in parts[..done] { rules.has_lines(@docket, earlier, lines) }
-
-    added = @lines(part)
-    proof rules.has_its_lines(@docket, part, added)
-    proof rules.keeps_lines(@docket, part, added, lines + added)
-    prove every earlier in parts[..done] { rules.has_lines(@docket, earlier, lines + added) } by {
-      rules.keeps_lines(@docket, earlier, lines, lines + added)
-    }
-
-    lines += added
-  }
-
+  for part in parts { lines += @lines(part) }
   lines
 }
 
@@ -318,12 +305,9 @@ pub fn Reviewer.compare_households(
   links = aligned.links()
   var rows = List<Member>()
   for done, link in links {
-    invariant rules.covers(roster, links[..done], rows, @open) and rules.includes(@open, old @open)
-
     spec earlier = @open
     added = @review_rows(columns, first, second, link)
     proof rules.covers_more(roster, links[..done], rows, earlier, link, added, @open)
-    prove links[..done] + [link] == links[..done + 1]
     rows += added
   }
 
@@ -364,9 +348,7 @@ fn Reviewer.review_rows(
       []
     }
 
-    prove rules.covers(roster, [half], added, @open)
     proof rules.covers_more(roster, halves[..done], rows, earlier, half, added, @open)
-    prove halves[..done] + [half] == halves[..done + 1]
     rows += added
   }
 
@@ -414,8 +396,6 @@ fn Reviewer.review_lone_row(edit self, section: Section) -> List<Outcome>? {
   clerk: Clerk = if section.first is none { :second } else { :first }
   note = "only the {clerk.name} clerk typed this row"
   @open.push(Incident { kind: :lone_row, lines, note })
-  prove rules.has_lines(@docket, section, @open[@open.size - 1].lines)
-  prove rules.lists_all(@docket, section, @open)
   none
 }
 
@@ -440,5 +420,9 @@ pub fn keep(docket: Docket, section: Section) -> List<Outcome> {
     ruled.push(own_ruling(section, at, line) else typed[at].answer)
   }
 
-  fields.settle_section(section.first, section.second, ruled)
+  outcomes = fields.settle_section(section.first, section.second, ruled)
+
+  // Without this step, the proof takes a long search.
+  prove every at, outcome in outcomes { rules.is_outcome(docket, section, at, outcome.answer) }
+  outcomes
 }

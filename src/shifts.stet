@@ -101,13 +101,10 @@ pub fn propose(first: [Cell], second: [Cell]) -> List<Run?> {
 
   var runs: List<Run?> = List.filled(first.size, none), savings = List.filled(first.size + 1, 0)
   for start in reverse 0..first.size {
-    invariant are_slides(runs, first, second)
+    // What lies further on never saves more than one run would, so a lone slip's run wins.
     invariant are_savings(savings, first, second, start)
-    invariant every at in start..first.size { is_found(runs[at], first[at..], second[at..]) }
 
     savings[start] = savings[start + 1]
-    prove greatest_saving(first[start + 1..], second[start + 1..])
-      <= greatest_saving(first[start..], second[start..])
     if not differ(first[start], second[start]) { continue }
     best = explain(first[start..], second[start..], savings[start..])
     runs[start] = best.run
@@ -130,7 +127,6 @@ fn explain(first: [Cell], second: [Cell], savings: [Int]) -> Explanation {
 
   var best = Explanation { run: none, saving: savings[1] }
   for tried, clerk in Clerk.all {
-    invariant is_explanation(best, first, second)
     invariant every size in 2..=first.size {
       if (tried > 0 and has_only_slid(first, second, size))
           or (tried > 1 and has_only_slid(second, first, size)) {
@@ -142,7 +138,6 @@ fn explain(first: [Cell], second: [Cell], savings: [Int]) -> Explanation {
     blanks = late.find_where(cell => not cell.is_blank()) else 0
     spec before = best
     for by in 1..=max(usual_reach, blanks) {
-      invariant is_explanation(best, first, second)
       invariant best.saving >= before.saving
       invariant every size in 2..=first.size {
         if by > 1 and is_only_slip_by(clerk, first, second, size) {

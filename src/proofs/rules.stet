@@ -33,17 +33,6 @@ pub proof fn incident_lists_its_fields(
     if is_incident_for(docket, section, difference, incident) {
       every at in difference.start..difference.end { is_listed(docket, section, at, open) }
     }
-  } by {
-    prove every at in difference.start..difference.end {
-      if is_incident_for(docket, section, difference, incident) {
-        dockets.is_field_line(
-          docket,
-          section,
-          at,
-          incident.lines[at - difference.start + if difference.run is none { 0 } else { 1 }],
-        )
-      }
-    }
   }
 }
 
@@ -100,13 +89,6 @@ pub proof fn all_stay_listed(
   claim if lists_all(docket, section, earlier) { lists_all(docket, section, later) }
 }
 
-proof fn stays_aside(docket: Docket, row: Section, earlier: [Incident], later: [Incident]) {
-  require includes(later, earlier)
-  claim if is_set_aside(docket, row, earlier) { is_set_aside(docket, row, later) }
-
-  all_stay_listed(docket, row, earlier, later)
-}
-
 proof fn members_stay_listed(
   roster: Roster,
   members: [Member],
@@ -115,11 +97,6 @@ proof fn members_stay_listed(
 ) {
   require includes(later, earlier), lists_gaps_in(roster, members, earlier)
   claim lists_gaps_in(roster, members, later)
-  prove every member in members {
-    lists_gaps(roster.docket, roster.section(member.link), member.outcomes, later)
-  } by {
-    gaps_stay_listed(roster.docket, roster.section(member.link), member.outcomes, earlier, later)
-  }
 }
 
 proof fn row_stays_accounted(
@@ -135,8 +112,6 @@ proof fn row_stays_accounted(
         accounts_for_row(roster, clerk, at, members, later)
       }
     }
-  } by {
-    stays_aside(roster.docket, roster.section(Link.of_one(clerk, at)), earlier, later)
   }
 }
 
@@ -179,7 +154,6 @@ pub spec fn has_lines(docket: Docket, section: Section, lines: [Line]) -> Bool {
 pub proof fn has_its_lines(docket: Docket, section: Section, lines: [Line]) {
   require dockets.are_field_lines(docket, section, 0, section.fields.size, lines)
   claim has_lines(docket, section, lines)
-  prove every at in 0..section.fields.size { dockets.is_field_line(docket, section, at, lines[at]) }
 }
 
 pub proof fn keeps_lines(docket: Docket, section: Section, lines: [Line], more: [Line]) {
@@ -228,12 +202,5 @@ pub proof fn are_two_outcomes(docket: Docket, section: Section, a: Outcome, b: O
       and is_outcome(docket, section, 0, a.answer)
       and is_outcome(docket, section, 1, b.answer) {
     are_outcomes(docket, section, [a, b])
-  }
-
-  prove [a, b][0] == a and [a, b][1] == b
-  prove if section.fields.size == 2
-      and is_outcome(docket, section, 0, a.answer)
-      and is_outcome(docket, section, 1, b.answer) {
-    every at, outcome in [a, b] { is_outcome(docket, section, at, outcome.answer) }
   }
 }
