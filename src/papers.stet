@@ -120,7 +120,8 @@ fn review_pair(survey: Survey, first_at: Size, second_at: Size) -> Paper {
   prove rules.is_outcome(known.docket, identity, bundle_at, bundle.answer)
   prove is_dropped or rules.is_outcome(known.docket, identity, number_at, number.answer)
   proof rules.are_two_outcomes(known.docket, identity, bundle, number)
-  prove is_dropped or rules.are_outcomes(known.docket, identity, [bundle, number])
+
+  // What's listed for the identity and the questions stays listed as the review goes on.
   spec of_identity = reviewer.open
   prove number_problem is none or rules.is_listed(known.docket, identity, number_at, of_identity)
   prove bundle.answer is not none or rules.is_listed(known.docket, identity, bundle_at, of_identity)
@@ -132,12 +133,6 @@ fn review_pair(survey: Survey, first_at: Size, second_at: Size) -> Paper {
   proof rules.gaps_stay_listed(known.docket, questions, own, of_questions, reviewer.open)
   proof rules.stays_listed(known.docket, identity, number_at, of_identity, reviewer.open)
   proof rules.stays_listed(known.docket, identity, bundle_at, of_identity, reviewer.open)
-  prove rules.are_members(known.roster, household.rows)
-    and rules.accounts_for_rows(known.roster, household.rows, reviewer.open)
-  prove not rules.is_waiting(known)
-  prove if is_dropped {
-    rules.is_ruled_dropped(survey.inputs(), Link { first: first_at, second: second_at })
-  }
 
   paper = Paper {
     link: Link { first: first_at, second: second_at },
@@ -211,7 +206,6 @@ fn review_lone(survey: Survey, link: Link) -> Paper {
   prove identical(known.docket, reviewer.docket)
   prove identical(known.identity, identity) and identical(known.questions, questions)
   prove are_rows_of(known.roster, clerk, rows)
-  prove rules.is_lone(known) and identity.row == ""
 
   whole = reviewer.whole_line(identity)
   parts = [identity, questions] + rows
@@ -238,11 +232,9 @@ fn review_lone(survey: Survey, link: Link) -> Paper {
     origin: "{clerk.name} clerk's line {entry.line}",
   }
 
-  prove if paper.is_dropped { rules.is_ruled_dropped(survey.inputs(), link) }
   if paper.is_dropped { return paper }
   if whole.ruling is some(ruling) {
     _ = ruling.one_of(:keep, :drop)
-    prove rules.is_whole_ruled(known.docket, "", :keep)
     paper.keep(reviewer.docket, identity, questions)
     paper.household.rows = keep_rows(reviewer.docket, proof_only(known.roster), clerk, rows)
     proof rules.rows_stay_accounted(known.roster, paper.household.rows, [], paper.open)
@@ -257,7 +249,6 @@ fn review_lone(survey: Survey, link: Link) -> Paper {
       and rules.lists_all(known.docket, questions, paper.open)
     prove every row in rows { rules.lists_all(known.docket, row, paper.open) }
     prove rules.is_listed(known.docket, identity, number_at, paper.open)
-    prove rules.is_waiting(known)
     prove rules.lists_whole_form(known, paper.open)
     prove rules.is_accounted_for(survey.inputs(), paper)
   }

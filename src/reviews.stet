@@ -422,7 +422,16 @@ pub fn keep(docket: Docket, section: Section) -> List<Outcome> {
 
   outcomes = fields.settle_section(section.first, section.second, ruled)
 
-  // Without this step, the proof takes a long search.
-  prove every at, outcome in outcomes { rules.is_outcome(docket, section, at, outcome.answer) }
+  // Every answer counts as ruled, since the supervisor kept it.
+  prove every at, outcome in outcomes {
+    outcome.answer == ruled[at]
+      and outcome.answer is some(answer)
+      and rules.is_ruled(docket, section, at, answer)
+  }
+
+  prove every at, outcome in outcomes { rules.is_outcome(docket, section, at, outcome.answer) } by {
+    unfold rules.is_outcome(docket, section, at, outcome.answer)
+  }
+
   outcomes
 }
