@@ -25,16 +25,18 @@ SPEC.md is a short brief, so these were decided without asking.
 
 ## Other rules
 - Spaces around an answer are ignored. In a field with numbers, 07 is 7 and 2.50 is 2.5, and the data
-  has the short form. A listed word matches in any case. Free text has to match exactly, case
-  included.
+  has the short form. A listed word or a refusal code matches in any case. Free text has to match
+  exactly, case included. It never matters how an accent is encoded.
 - A form is held back from the data while its number differs, is missing or is also another form's,
   or while only one clerk has typed it. So is a pair with one number whose answers differ in more than
   3 slips plus 1 for each 12 answers (more than 2, if it has under 6 answers), since it may be two
-  papers.
+  papers. A form that's held back for another reason doesn't hold back one that has its number.
 - Entries with different numbers are paired if they have at least 3 answers, and at most 1 slip in
   3 to 10 answers, depending on how near their numbers are and whether their bundles agree. In a
   large survey, only the likeliest few are compared. Any others are listed as typed once.
 - Two rows are taken for one person if they differ by one slip, or in at most half of their answers.
+  The answers that they share are in the data unless they're ruled `separate`.
+- No ruling adds a row that no entry has, or pairs two entries that were listed as typed once.
 - Rows in another order need no ruling. The data has them in the first clerk's order, followed by
   those that only the second clerk typed.
 - A row that only one clerk typed is left out of household.csv until it's kept, and its form is
@@ -42,7 +44,7 @@ SPEC.md is a short brief, so these were decided without asking.
   household.csv, whoever typed it.
 - A run stays within a form's questions or within one row. It can be shifted by up to three fields,
   or by more across blanks. A field inside it on which the clerks agree is listed, and is in the data
-  unless a ruling changes it.
+  unless a ruling changes it. If one run with a typo in it fits as well as two runs, it's one.
 - Anyone may refuse any question, and 0 can't be a code for refused. A skip only goes forward, within
   its section.
 - An answer that's still in dispute is no evidence for a suggestion about another.

@@ -62,21 +62,42 @@ doesn't allow it, if it reads like an instruction, or if your spreadsheet would 
 and not used.
 
 ## How far to trust it
+The proofs are about runs that finish. They start from the entries, the codebook and the rulings as
+they were read, and src/rules.stet spells out what they say of a paper.
+
 **Proved**
-- An answer is settled only if both clerks have the same one in that field, or it's given a ruling,
-  and then it always is. No other code can make a settled answer. Reading what was typed, finding
-  the ruling for a field, and writing each answer in its column are only tested.
-- Blank, refused, unsettled and each value, including zero, get different text in a cell of the
-  data. Once it's trimmed, a typed answer is read as blank only if it's empty.
-- However forms and rows are paired, each is in exactly one pair or is left over exactly once.
-- Each field that differs between two paired entries is in exactly one difference, which is a single
-  field or a run. That each one reaches the checking list is only tested.
-- The search for repeated form numbers finds all of them and no others. Holding those forms back is
-  only tested.
+- **What enters the data.** Each answer there is one that both clerks have in that field of the two
+  entries or rows that were paired, or that a supervisor ruled for: on the field's own line, on a run
+  that it's in, or by keeping a row or form. An answer that the clerks agree on, or whose line has a
+  ruling, isn't left unsettled. A ruling counts only if it has the check code of that very line and
+  those entries. That any change to an entry changes its codes is only tested.
+- **Blank, zero and refused.** A typed answer is read as blank just if it's empty, and as refused just
+  if it's that word or one of the field's codes. Any spelling of zero is a value, which is `0` in a
+  field with numbers. A ruling that spells an answer is read in the same way, or stops the run. Blank,
+  refused, unsettled and each value get different text in a cell. Recognizing instructions such as
+  `first` and `blank`, and shortening numbers other than zero, are only tested.
+- **Nothing goes missing.** Each entry is in exactly one paper, and only a ruling drops a paper. In the
+  others, each household row is used exactly once, or is listed whole, or was dropped by a ruling.
+  Each unsettled answer has a line in an open incident, as do the number of a form that's held back
+  and every field of a form that's waiting to be kept. Every open incident becomes an item of the
+  checking list. Writing the items out, and how an answer is shown on its line, are only tested.
+- **Shifted runs.** Each field that differs is in exactly one difference, which is that field alone or
+  a run. In a run, the answers really did slide, apart from at most one typo for each two that moved.
+  If all that's wrong in a form's questions or in a row is one missed or jumped field, which left a
+  blank and made two or more fields differ, it's found whole, as one run. A run with anything
+  unsettled makes one incident, with a line for each of its fields. Finding longer shifts, and runs
+  that have other slips in or beside them, is only tested.
+- **Form numbers.** Each form that's let into the data has a number, and no other such form has it.
+- **The data files.** Each line is made from a form that isn't held back, with its answers in order,
+  and there are as many lines as there are such forms, or rows of theirs that aren't all blank. That
+  no line stands in for another, the headers and the CSV itself are only tested.
 
 **Checked by the compiler and at run time:** it only writes to the `--out` folder.
 
-**Only tested:** which forms and rows get paired, what counts as a shifted run, the suggestions, the
-bundle order, that a ruling stays with its own form, and that the folder is new and appears whole or
-not at all. Generated surveys with known answers check that a supervisor's rulings lead to exactly
-what's on the papers, and one of 20,000 forms checks that each planted slip is one incident.
+**Only tested:** reading the files into forms and rows, which forms and rows get paired, which forms
+are held back, the suggestions, the bundle order, and that the folder is new and appears whole or not
+at all. Generated surveys with known answers check that a supervisor's rulings lead to exactly what's
+on the papers, with slips by one clerk and by both. One of 20,000 forms checks that each planted slip
+is one incident.
+
+A slip that both clerks make in the same field can't be found.
