@@ -84,9 +84,9 @@ they were read, and src/rules.stet spells out what they say of a paper.
 - **Shifted runs.** Each field that differs is in exactly one difference, which is that field alone or
   a run. In a run, the answers really did slide, apart from at most one typo for each two that moved.
   If all that's wrong in a form's questions or in a row is one missed or jumped field, which left a
-  blank and made two or more fields differ, it's found whole, as one run. A run with anything
-  unsettled makes one incident, with a line for each of its fields. Finding longer shifts, and runs
-  that have other slips in or beside them, is only tested.
+  blank, moved an answer and made two or more fields differ, it's found whole, as one run. A run with
+  anything unsettled makes one incident, with a line for each of its fields. Finding longer shifts,
+  and runs that have other slips in or beside them, is only tested.
 - **Form numbers.** Each form that's let into the data has a number, and no other such form has it.
 - **The data files.** Each line is made from a form that isn't held back, with its answers in order,
   and there are as many lines as there are such forms, or rows of theirs that aren't all blank. That
