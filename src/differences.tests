@@ -1,3 +1,4 @@
+import ./codebook
 import ./fields { Field }
 
 // One field for each character, where _ is a blank.
@@ -98,4 +99,33 @@ test "a missed or jumped field is one incident, whatever the answers are" (keys:
 test "a run counts as one slip, and each further run as three" {
   expect distance(cells("abcXdef"), cells("bc_Xef_")).slips == 4
   expect distance(cells("abcde_g"), cells("acde__X")) == Distance { slips: 2, answers: 6 }
+}
+
+// Neighboring fields have different codes, so an answer that slides isn't read as it was meant.
+fn coded_fields() -> List<Field> {
+  book = codebook.parse("""
+    field,section,allowed,refused
+    source,form,piped|well,R
+    liters,form,0.0..50.0,99
+    toilet,form,égout|pit,8|NR
+    soap,form,yes|no,9
+    people,form,1..20,99
+    """) catch e {
+    panic("{e.message}")
+  }
+
+  book.questions
+}
+
+fn coded(typed: [Text]) -> List<Cell> {
+  section = coded_fields()
+  List.filled_by(section.size, at => section[at].read(typed[at]))
+}
+
+test "a run is one incident though the clerks spell its answers differently" {
+  (first, second): (List<Text>, List<Text>) = each(
+    (["well", "7", "pit", "no", "4"], ["07", "Pit", "No", "04", ""]),
+    (["well", "refused", "refused", "no", "4"], ["99", "8", "", "no", "4"]),
+  )
+  expect between(coded(first), coded(second)).size == 1
 }
