@@ -1,3 +1,4 @@
+import random { Rng }
 import ./codebook
 import ./fields { Field }
 
@@ -128,4 +129,35 @@ test "a run is one incident though the clerks spell its answers differently" {
     (["well", "refused", "refused", "no", "4"], ["99", "8", "", "no", "4"]),
   )
   expect between(coded(first), coded(second)).size == 1
+}
+
+// For each of those fields, some answers, and the ways in which a clerk may type each.
+const spellings: List<List<Text>> = [
+  ["well|Well|WELL", "refused|R|r"],
+  ["7|07|7.0", "2.5|2.50|02.5", "Refused|99|099"],
+  ["égout|Égout|e\u{301}gout", "refused|8|08|nr"],
+  ["yes|YES", "REFUSED|9|9.0"],
+  ["4|04", "refused|99"],
+]
+
+fn spell(edit rng: Rng, paper: [Text]) -> List<Text> {
+  paper.map(ways => Text(rng.choice(ways.split('|').list()) else panic("a way")))
+}
+
+test "a missed or jumped field is one incident, however each clerk spells" (seed: u32) {
+  var rng = random.new(seed)
+  paper: List<Text> = spellings.map(answers => rng.choice(answers) else panic("an answer"))
+  (right, own) = (coded(spell(edit rng, paper)), spell(edit rng, paper))
+  expect between(right, coded(own)).is_empty()
+
+  gap: List<Text> = [""]
+  for start in 0..own.size {
+    for end in start + 1..=own.size {
+      missed = own[..start] + own[start + 1..end] + gap + own[end..]
+      jumped = own[..start] + gap + own[start..end - 1] + own[end..]
+      for slid in [coded(missed), coded(jumped)] {
+        expect between(right, slid).size == 1 and between(slid, right).size == 1
+      }
+    }
+  }
 }
