@@ -17,7 +17,7 @@ Fill in the `ruling` column of tmp/round1/checklist.csv, and run it again:
 
 In later rounds, give `--rulings` once for each list so far, oldest first. Each run needs a new
 folder. The exit code is 0 if everything is settled, 1 if there's something to check, and 2 if it
-couldn't run. 20,000 forms of 80 answers take about 3 seconds and 500 MB.
+couldn't run. 20,000 forms of 80 answers take about 3 seconds and 600 MB.
 
 | It writes | With |
 |-|-|

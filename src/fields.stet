@@ -21,10 +21,26 @@ pub data Field {
   skips: List<Skip> = [],
 }
 
-// The typed text is kept because an answer that slid here was meant for another field's codes.
-pub data Cell { typed: Text, answer: Answer }
+// The typed text is kept because an answer that slid here was meant for another field's codes. A
+// refusal has its field's codes, since the other clerk may have typed any of them in another field.
+pub data Cell { typed: Text, answer: Answer, refusal_codes: List<RefusalCode> = [] }
 
 pub fn Cell.is_blank(self) -> Bool { @answer is :blank }
+
+// Whether cells in different fields may hold one answer in two spellings. A field only knows its
+// own words, numbers and codes, so it reads an answer that slid into it just as it was typed.
+pub fn are_spellings(a: Cell, b: Cell) -> Bool {
+  match (a.answer, b.answer) {
+    (:value(one), :value(other)) => is_same_code(one, other)
+    (:refused, :value(value)) => a.refusal_codes.any(code => is_same_code(code, value))
+    (:value(value), :refused) => b.refusal_codes.any(code => is_same_code(code, value))
+    else => false
+  }
+}
+
+fn is_same_code(one: Str, other: Str) -> Bool {
+  unicode.equals_no_case(one, other) or numbers.are_equal(one, other)
+}
 
 // The outcome of each field in a section. `first` or `second` is none if that clerk didn't type it.
 pub fn settle_section(first: [Cell]?, second: [Cell]?, ruled: [Answer?]) -> List<Outcome> {
@@ -52,7 +68,8 @@ pub fn Field.read(self, text: Str) -> Cell {
   claim is_reading(self, result.typed, result.answer)
 
   typed = unicode.trim(text)
-  Cell { typed, answer: @answer_for(typed) }
+  answer = @answer_for(typed)
+  Cell { typed, answer, refusal_codes: if answer is :refused { @refusal_codes } else { [] } }
 }
 
 // Only nothing is blank, only a refusal is refused, and a zero is neither.

@@ -1,6 +1,8 @@
 // Numbers are kept as text, so that no answer is ever rounded.
 
-pub fn is_digits(text: Str) -> Bool { not text.is_empty() and text.bytes.all(b => b.is_digit()) }
+pub fn is_digits(text: Str) -> Bool { not text.is_empty() and has_only_digits(text) }
+
+fn has_only_digits(text: Str) -> Bool { text.bytes.all(b => b.is_digit()) }
 
 pub fn without_leading_zeros(digits: Str) -> Str { digits[digits.skip(0, "0")..] }
 
@@ -11,21 +13,42 @@ pub spec fn is_zero(text: Str) -> Bool {
   digits.size > 0 and every digit in digits { digit == '0' }
 }
 
+// What's left of a decimal number without the zeros at either end. Zero isn't negative.
+data Digits { is_negative: Bool, whole: Str, fraction: Str }
+
+fn significant(text: Str) -> Digits? {
+  (before, after_point) = text.trim_prefix("-").cut('.')
+  after = after_point else ""
+  if before.is_empty() and after.is_empty() { return none }
+  if not (has_only_digits(before) and has_only_digits(after)) { return none }
+
+  whole = without_leading_zeros(before)
+  fraction = if after.bytes.find_last_where(b => b != '0') is some(last) {
+    after[..=last]
+  } else {
+    ""
+  }
+
+  Digits {
+    is_negative: text.starts_with("-") and not (whole.is_empty() and fraction.is_empty()),
+    whole,
+    fraction,
+  }
+}
+
 // The shortest spelling of a decimal number, such as 7.5 for 07.50, or none if it isn't one.
 pub fn shortest(text: Str) -> Text? {
   claim (result == "0") == is_zero(text)
 
-  (whole, after_point) = text.trim_prefix("-").cut('.')
-  fraction = after_point else ""
-  if not is_digits(whole + fraction) { return none }
+  Digits { is_negative, whole, fraction } = try significant(text)
+  var digits: Text = if whole.is_empty() { "0" } else { whole }
+  if not fraction.is_empty() { digits += ".{fraction}" }
+  if is_negative { "-" + digits } else { digits }
+}
 
-  var digits: Text = without_leading_zeros(whole)
-  if digits.is_empty() { digits = "0" }
-  if fraction.bytes.find_last_where(b => b != '0') is some(last) {
-    digits += ".{fraction[..=last]}"
-  }
-
-  if text.starts_with("-") and digits != "0" { "-" + digits } else { digits }
+// Whether both are spellings of one number.
+pub fn are_equal(a: Str, b: Str) -> Bool {
+  significant(a) is some(digits) and significant(b) == digits
 }
 
 // How many digits are written after the point.
@@ -44,4 +67,14 @@ test shortest {
   "1e3"   => none
   "1.2.3" => none
   "1,5"   => none
+}
+
+test are_equal {
+  "7", "07"   => true
+  "7.", "7"   => true
+  ".5", "0.5" => true
+  "0", "-0"   => true
+  "7", "-7"   => false
+  "7", "70"   => false
+  "x0", "y0"  => false
 }

@@ -51,7 +51,9 @@ spec fn has_slid(early: [Cell], late: [Cell], by: Int, size: Int, typos: Int) ->
 spec fn arrives(early: [Cell], late: [Cell], by: Int, to: Int) -> Bool {
   early.get(to - by) is some(source)
     and late.get(to) is some(target)
-    and (source.typed == target.typed or source.answer == target.answer)
+    and (source.typed == target.typed
+      or source.answer == target.answer
+      or fields.are_spellings(source, target))
 }
 
 // How many answers have slid into a field where the early clerk has another.
@@ -242,6 +244,8 @@ fn Explanation.try_runs(
 }
 
 // The two cells are in different fields, where the same keys may mean different answers.
-fn is_same_keying(a: Cell, b: Cell) -> Bool { a.typed == b.typed or a.answer == b.answer }
+fn is_same_keying(a: Cell, b: Cell) -> Bool {
+  a.typed == b.typed or a.answer == b.answer or fields.are_spellings(a, b)
+}
 
 fn are_blank(cells: [Cell]) -> Bool { cells.all(cell => cell.is_blank()) }
