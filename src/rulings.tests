@@ -50,3 +50,25 @@ test "a file that contradicts itself or has lost a code is refused" {
   expect all.add_file("one", "check,ruling\nc1,first\nc1,second\n") fails Mistake { line: 3, .. }
   expect all.add_file("one", "check,ruling\n,first\n") fails Mistake { line: 2, .. }
 }
+
+// Free text allows anything, so a ruling that's misread there isn't stopped.
+fn village() -> Field {
+  Field { name: "village", takes_any_text: true, refusal_codes: ["R"] }
+}
+
+// What a ruling makes of a dispute over a village, between "[illegible]" and "Ahero".
+fn ruled_in_text(text: Str) -> Text {
+  field = village()
+  dispute = Dispute { field, first: Answer.value("[illegible]"), second: Answer.value("Ahero") }
+  answer = Ruling { text, file: "list", line: 2 }.answer(dispute) catch e { return e.message }
+  "= {answer.shown()}"
+}
+
+test ruled_in_text {
+  "(Refused)"     => "= (refused)"
+  "r (REFUSED)"   => "= (refused)"
+  "[(Refused)]"   => "= (Refused)"
+  "[illegible]"   => "write [[illegible]] to keep its brackets, or [ illegible ] to lose them"
+  "[[illegible]]" => "= [illegible]"
+  "[ illegible ]" => "= illegible"
+}
