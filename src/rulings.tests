@@ -1,3 +1,5 @@
+import ./sections
+
 // What a ruling makes of a dispute over a toilet, between "pit" and "flsh".
 fn ruled(text: Str) -> Text {
   field = Field { name: "toilet", words: ["pit", "flush", "separate"], refusal_codes: ["9"] }
@@ -71,4 +73,20 @@ test ruled_in_text {
   "[illegible]"   => "write [[illegible]] to keep its brackets, or [ illegible ] to lose them"
   "[[illegible]]" => "= [illegible]"
   "[ illegible ]" => "= illegible"
+}
+
+test "copying a clerk's answer from the list, in any case, gives that answer or stops the run" {
+  field = village()
+  cell = field.read(each("", "0", "R", "refused", "Ahero", "[x]", "[]", "[r]", "first", "(blank)"))
+  shown = sections.shown([cell], 0)
+  text = each(shown, shown.upper_ascii(), shown.replace("(r", "(R"))
+  dispute = Dispute { field, first: cell.answer, second: Answer.value("Awasi") }
+  answer = Ruling { text, file: "list", line: 2 }.answer(dispute) catch _ {
+    // Only a value that reads like an instruction may be refused, and brackets then give it.
+    expect cell.answer is :value(value) and value is not "0" | "Ahero"
+    expect Ruling { text: "[{shown}]", file: "list", line: 2 }.answer(dispute) == cell.answer
+    return
+  }
+
+  expect answer == if cell.answer is :value(_) { :value(text) } else { cell.answer }
 }
