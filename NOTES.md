@@ -55,7 +55,8 @@ SPEC.md is a short brief, so these were decided without asking.
   codebook, or a value with no column, stops the run, so that nothing typed is ignored.
 - A ruling that makes no sense on its line stops the run. One in a later file replaces an earlier
   file's, with a message.
-- A ruling may be a refusal as the list shows one, such as `99 (refused)`, if that's the field's code.
+- A ruling may be a refusal as the list shows one, such as `99 (refused)`, in any case, if that's
+  the field's code. One in square brackets stops the run if a clerk typed it with its brackets.
 - checklist.csv puts a ' before text that a spreadsheet would run or change. The data files don't, so
   import them as text.
 - The `--out` folder may exist if it's empty.

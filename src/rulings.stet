@@ -57,6 +57,12 @@ fn Ruling.between(self, open: Str, close: Str) -> Str? {
   (try @text.strip_prefix(open)).strip_suffix(close)
 }
 
+// The checking list shows a refusal with the code that was typed for it, as in "99 (refused)".
+fn Ruling.refusal_code(self) -> Str? {
+  mark = @text.last_bytes("(refused)".size)
+  if mark.equals_no_case_ascii("(refused)") { @text.strip_suffix(mark) } else { none }
+}
+
 // For a line that stands for a whole run, row or form, where only these two words make sense.
 pub fn Ruling.one_of(self, one: Word, other: Word) -> Word {
   if @word() is some(word) and (word == one or word == other) { return word }
@@ -66,17 +72,18 @@ pub fn Ruling.one_of(self, one: Word, other: Word) -> Word {
 // The line that a ruling is on: its field, and what each clerk has there if they typed it at all.
 pub data Dispute { field: read Field, first: Answer?, second: Answer? }
 
+// Whether this is one of the field's words, or what a clerk typed there, in any case.
+fn Dispute.has_value(self, text: Str) -> Bool {
+  @field.words.any(word => unicode.equals_no_case(word, text))
+    or [@first, @second].any(
+      answer => answer is some(:value(value)) and unicode.equals_no_case(value, text)
+    )
+}
+
 // A toilet may well be "separate", and a floor "first". There the supervisor has to say which.
 pub fn Ruling.word_in(self, dispute: Dispute) -> Word? {
   word = try @word()
-  spelled_like_it = dispute.field.words
-    + [dispute.first, dispute.second].filter_map(answer => if answer is some(:value(value)) {
-      some(value)
-    } else {
-      none
-    })
-
-  if spelled_like_it.any(value => unicode.equals_no_case(value, @text)) {
+  if dispute.has_value(@text) {
     message = "write [{@text}] for the answer, or ({word.name}) for the instruction"
     fail BadRuling { ruling: self, message }
   }
@@ -92,14 +99,20 @@ pub fn Ruling.answer(self, dispute: Dispute) -> Answer {
     result is :value(value) and (dispute.field.ranges.is_empty() or value == "0")
   }
 
+  // Nor is a refusal, as the list shows one, taken for a value.
+  claim if succeeds and @text.last_bytes(9).equals_no_case_ascii("(refused)") { result is :refused }
+
   // A supervisor can always rule that a question was refused.
   claim if @text is "refused" | "(refused)" { succeeds and result is :refused }
 
   Dispute { field, first, second } = dispute
-  if @between("[", "]") is some(exact) { return field.read(exact).answer }
+  if @between("[", "]") is some(exact) {
+    if not dispute.has_value(unicode.nfc(@text)) { return field.read(exact).answer }
+    message = "write [{@text}] to keep its brackets, or [ {exact} ] to lose them"
+    fail BadRuling { ruling: self, message }
+  }
 
-  // This is how the checking list shows a refusal, with the code that was typed for it.
-  if @text.strip_suffix("(refused)") is some(code) {
+  if @refusal_code() is some(code) {
     cell = field.read(code)
     if cell.answer is not :value(_) { return :refused }
     message = "{cell.typed} isn't a code for refused here. Write refused, or the answer"
@@ -133,7 +146,7 @@ pub fn Ruling.answer(self, dispute: Dispute) -> Answer {
 pub spec fn means(ruling: Ruling, dispute: Dispute, answer: Answer) -> Bool {
   Dispute { field, first, second } = dispute
   if ruling.between("[", "]") is some(exact) { return spells(field, exact, answer) }
-  if ruling.text.strip_suffix("(refused)") is some(code) {
+  if ruling.refusal_code() is some(code) {
     return answer is :refused and (spells(field, code, :blank) or spells(field, code, :refused))
   }
 
