@@ -36,3 +36,14 @@ test "no ruling on one copy of a form can fall on another, even once a copy is d
   left = samples.typed(["B1,7,Ahero"])
   expect Set.of((both + left).map(entry => entry.fingerprint)).size == 3
 }
+
+test "a form with only rows isn't joined to the one above, even if its number is missing" {
+  number = each("", "7")
+  expect outline(["B1,7,Ahero", "+Amina", "B1,{number}", "+Juma"]) == "7@2+1 {number}@4+1"
+}
+
+test "a line with only a bundle or a number is otherwise an empty row" {
+  expect outline(["B1,7,Ahero", "+Amina", "B1,7", "B1", "B1,8,Awasi", "+Juma", "B1"])
+    == "7@2+1 8@6+1"
+  expect outline(["B1,7,Ahero", "B1,7,,,,,,,,Amina", "B1,7", "B1,7,,,,,,,,Juma"]) == "7@2+2"
+}
