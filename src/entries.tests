@@ -47,3 +47,32 @@ test "a line with only a bundle or a number is otherwise an empty row" {
     == "7@2+1 8@6+1"
   expect outline(["B1,7,Ahero", "B1,7,,,,,,,,Amina", "B1,7", "B1,7,,,,,,,,Juma"]) == "7@2+2"
 }
+
+// So few choices that neighboring forms often have the same bundle and number, or none.
+table Number | typed: Str {
+  missing    | ""
+  seven      | "7"
+  eight      | "8"
+}
+
+data Sketch {
+  is_in_b1: Bool,
+  number: Number,
+  has_answers: Bool,
+  repeats_bundle: Bool,
+  has_two_rows: Bool,
+}
+
+test "each form is read back with its own rows, whatever its number is" (forms: List<Sketch>) {
+  var lines = List<Text>(), expected = List<Text>()
+  for form in forms {
+    bundle = if form.is_in_b1 { "B1" } else { "B2" }
+    number = form.number.typed
+    row_count = if form.has_two_rows { 2 } else { 1 }
+    expected.push("{number}@{lines.size + 2}+{row_count}")
+    lines.push("{bundle},{number},{if form.has_answers { "Ahero" } else { "" }}")
+    lines += List.filled(row_count, "{if form.repeats_bundle { bundle } else { "" }},,,,,,,,,Juma")
+  }
+
+  expect outline(lines.map(line => line[..])) == expected.join(" ")
+}
