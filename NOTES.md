@@ -51,6 +51,8 @@ SPEC.md is a short brief, so these were decided without asking.
 - Bundles are sorted by name with B2 before B10, and unnamed ones last. A form whose bundle is in
   dispute is listed under the suggested one, or else the first clerk's. `sheet` counts the forms
   in that bundle as they were typed.
+- A line of a clerk's file begins a form if it has an answer outside the household, or a new bundle or
+  number. So does one with only a bundle or a number, if the next line is a row with no number.
 - A line of a clerk's file may stop short, and the rest is then blank. A column that isn't in the
   codebook, or a value with no column, stops the run, so that nothing typed is ignored.
 - A ruling that makes no sense on its line stops the run. One in a later file replaces an earlier

@@ -23,13 +23,17 @@ pub data Entry {
   fingerprint: Text = "",
 }
 
-// A row belongs to the form above it, whatever that form's number, so a mistyped number can't move
-// anybody into another household.
+// A row belongs to the form above it, and is never looked up by number, so a mistyped number can't
+// move anybody into another household.
 pub fn parse(text: Str, book: Codebook) -> List<Entry> {
   all_fields = [book.bundle, book.number] + book.questions + book.household
   columns = Columns { required: all_fields.map(field => field.name) }
   household_start = 2 + book.questions.size
   var entries = List<Entry>()
+
+  // A line with only a bundle or a number that isn't new may be an empty row. But it's a form if
+  // the next line is a row that doesn't name one.
+  var bare: Entry? = none
   sheets.each_line(text, columns, (line, typed) => {
     entry = Entry {
       line,
@@ -38,10 +42,18 @@ pub fn parse(text: Str, book: Codebook) -> List<Entry> {
       cells: read_cells(book.questions, typed[2..household_start]),
     }
 
-    if begins_form(entry, entries) { entries.push(entry) }
-
     row = Row { cells: read_cells(book.household, typed[household_start..]) }
-    if not row.cells.all(cell => cell.is_blank()) {
+    has_row = not row.cells.all(cell => cell.is_blank())
+    above = bare.take()
+    if begins_form(entry, entries) {
+      entries.push(entry)
+    } else if not has_row {
+      bare = entry
+    } else if above is some(form) and entry.number.is_blank() {
+      entries.push(form)
+    }
+
+    if has_row {
       edit current = entries.last()
         else fail Mistake { line, message: "this row has no form above it" }
       current.rows.push(row)
