@@ -76,3 +76,8 @@ test "each form is read back with its own rows, whatever its number is" (forms: 
 
   expect outline(lines.map(line => line[..])) == expected.join(" ")
 }
+
+test "a second header isn't taken for a form" {
+  joined = samples.file(["B1,7,Ahero"]) + samples.file(["B1,8,Awasi"])
+  expect parse(joined, samples.survey()) fails Mistake { line: 3, .. }
+}
