@@ -1,3 +1,4 @@
+import random
 import ./samples
 
 // Each form's number, line and count of rows.
@@ -81,3 +82,22 @@ test "a second header isn't taken for a form" {
   joined = samples.file(["B1,7,Ahero"]) + samples.file(["B1,8,Awasi"])
   expect parse(joined, samples.survey()) fails Mistake { line: 3, .. }
 }
+
+test "a header stops the run on any later line, with its columns in any order" (seed: u32) {
+  var rng = random.new(seed), lines: List<Str> = ["B1,7,Ahero", "+Amina", "B1,8,Awasi"]
+  var names = samples.file([]).trim().split(',').map(name => Text(name))
+  rng.shuffle(edit names)
+
+  // A spreadsheet begins each file that it saves with a byte-order mark.
+  header = "{if rng.chance(0.5) { "\u{feff}" } else { "" }}{names.join(",")}"
+  at = rng.below(lines.size + 1)
+  lines.insert(at, header)
+  _ = parse(samples.file(lines), samples.survey()) catch e {
+    expect e.line == at + 2
+    return
+  }
+
+  panic("the header was read as a form")
+}
+
+test "an answer may be the name of a field" { expect outline(["B1,7,village,source"]) == "7@2+0" }
