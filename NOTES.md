@@ -54,7 +54,8 @@ SPEC.md is a short brief, so these were decided without asking.
 - A line of a clerk's file begins a form if it has an answer outside the household, or a new bundle or
   number. So does one with only a bundle or a number, if the next line is a row with no number.
 - A line of a clerk's file may stop short, and the rest is then blank. A column that isn't in the
-  codebook, or a value with no column, stops the run, so that nothing typed is ignored.
+  codebook, or a value with no column, stops the run, so that nothing typed is ignored. So does a
+  second header, as when two files have been joined.
 - A ruling that makes no sense on its line stops the run. One in a later file replaces an earlier
   file's, with a message.
 - A ruling may be a refusal as the list shows one, such as `99 (refused)`, in any case, if that's

@@ -35,6 +35,11 @@ pub fn parse(text: Str, book: Codebook) -> List<Entry> {
   // the next line is a row that doesn't name one.
   var bare: Entry? = none
   sheets.each_line(text, columns, (line, typed) => {
+    if typed.all(cell => columns.required.has(cell.trim_prefix("\u{feff}"))) {
+      message = "this is a second header. If its columns are in the same order, delete it"
+      fail Mistake { line, message }
+    }
+
     entry = Entry {
       line,
       bundle: book.bundle.read(typed[0]),
