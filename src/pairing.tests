@@ -88,3 +88,8 @@ test "yes-or-no forms find their partners despite a wrong number and a shift" {
     .all(link => link.first is some(at) and link.second == 59 - at)
   expect every at in 1..60 { is_doubtful(first[0], first[at]) }
 }
+
+test "a number mistyped as that of a similar form in another bundle finds its own partner" {
+  expect outline(["B1,11,{ahero}", "B2,21,Ahero,well,20,1,2,3,5"], ["B2,11,Ahero,well,20,1,2,3,5"])
+    == "0- 10"
+}
