@@ -93,3 +93,31 @@ test "a number mistyped as that of a similar form in another bundle finds its ow
   expect outline(["B1,11,{ahero}", "B2,21,Ahero,well,20,1,2,3,5"], ["B2,11,Ahero,well,20,1,2,3,5"])
     == "0- 10"
 }
+
+// Few enough to be all compared, and so alike that several pairings are possible.
+fn similar_entries(edit rng: random.Rng) -> List<Entry> {
+  lines = List.filled_by(1 + rng.below(4), _ => {
+    answers = List.filled_by(3, _ => "{1 + rng.below(2)}").join(",")
+    "B{rng.below(2)},{10 + rng.below(4)},Ahero,well,15,1,{answers}"
+  })
+
+  samples.typed(lines.map(line => line[..]))
+}
+
+test "no two entries fit each other better than both fit their partners" (seed: u32) {
+  var rng = random.new(seed)
+  (first, second) = (similar_entries(edit rng), similar_entries(edit rng))
+  paired = pair(first, second, (_, _) => true)
+  for at, one in first {
+    for other_at, other in second {
+      cost = cost_of_pair(one, other) else continue
+      held = [
+        paired.of_first[at].map(partner => cost_of_pair(one, second[partner]) else panic("a pair")),
+        paired.of_second[other_at].map(
+          partner => cost_of_pair(first[partner], other) else panic("a pair")
+        ),
+      ]
+      expect held.any(own => own is some(own_cost) and own_cost <= cost)
+    }
+  }
+}
