@@ -45,7 +45,9 @@ pub fn pair<E>(
   // Most forms are paired here, where no entry with another number could be a better match.
   for number, positions in form_numbers.index(first) {
     if positions is [at] and second_numbers.get(number) is some([other]) {
-      if distance(first[at], second[other]).slips <= number_cost(:near) and may_pair(at, other) {
+      if cost_of_pair(first[at], second[other]) is some(cost)
+          and cost <= number_cost(:near)
+          and may_pair(at, other) {
         forms.join(at, other)
       }
     }
