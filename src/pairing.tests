@@ -121,3 +121,8 @@ test "no two entries fit each other better than both fit their partners" (seed: 
     }
   }
 }
+
+test "a long text that was pasted as a number doesn't stall the pairing" {
+  pasted = "1234567890".repeat(3000)
+  expect outline(["B1,{pasted},{ahero}"], ["B1,11,{ahero}"]) == "00"
+}
