@@ -16,10 +16,14 @@ pub fn closeness(first: Entry, second: Entry) -> Closeness {
   if near_spellings(b).any(spelling => spellings.has(spelling)) { :near } else { :far }
 }
 
+// A longer text isn't a number that someone typed by hand, so it's near to no other.
+const max_number_bytes = 100
+
 // The number, and the number without each of its characters in turn. Two numbers share one of these
 // if a character was wrong, missed, added or swapped with its neighbor.
 pub fn near_spellings(number: Str) -> List<Text> {
   var spellings: List<Text> = [number], at = 0
+  if number.size > max_number_bytes { return spellings }
   for character in number.chars {
     spellings.push_unique(number[..at] + number[at + character.utf8_size()..])
     at += character.utf8_size()
