@@ -212,3 +212,17 @@ test "whatever fails, the results appear whole or not at all" with scenarios {
 test "two runs into one folder act as if one ran after the other" with scenarios {
   with_survey(() => check_concurrent("book a b --out one", "book b a --out one", busy: ["busy"]))
 }
+
+// The first line of each incident on a checking list.
+fn problems_in(path: Str) -> List<Text> {
+  rows_of(path)[1..].map(row => row[4]).filter(problem => not problem.is_empty())
+}
+
+test "a run that pushes its last answer out of its section is still one incident" with scenarios {
+  with_survey(() => {
+    (right, slid) = each(("15,1,2,3,4", ",15,1,2,3,4"), ("M,36,1,3", ",M,36,1,3"))
+    write_file("b", first_entry.replace(right, slid))
+    expect run_command("book a b --out one").exit_code == 1
+    expect problems_in("one/checklist.csv") == ["shifted run"]
+  })
+}
