@@ -1,9 +1,11 @@
 // These tests run the real main on a simulated machine.
 import csv
+import random
 import server/scenarios {
   read_file_bytes, CommandResult, check_all_or_nothing, check_concurrent, read_file, run_command,
   write_file,
 }
+import ./paper_forms { as_data, as_file, body, make_form }
 import ./samples
 
 const first_entry = samples.file([
@@ -224,5 +226,37 @@ test "a run that pushes its last answer out of its section is still one incident
     write_file("b", first_entry.replace(right, slid))
     expect run_command("book a b --out one").exit_code == 1
     expect problems_in("one/checklist.csv") == ["shifted run"]
+  })
+}
+
+test "a jumped field on any line is one incident, and one ruling mends it" (seed: u32)
+    with scenarios {
+  var rng = random.new(seed)
+  truth = List.filled_by(3, serial => make_form(edit rng, serial))
+  var jumped = copy truth
+  for edit form in jumped {
+    edit cells = if rng.chance(0.5) { form.answers } else { form.rows[rng.below(form.rows.size)] }
+    last = cells.find_last_where(cell => not cell.is_empty()) else panic("an answer")
+    cells.insert(rng.below(last + 1), "")
+  }
+
+  if rng.chance(0.5) {
+    for edit form in jumped { rng.shuffle(edit form.rows) }
+  }
+
+  (careful, clerks) = if rng.chance(0.5) { ("first", "a b") } else { ("second", "b a") }
+  with_survey(() => {
+    write_file("a", as_file(truth))
+    write_file("b", as_file(jumped))
+    expect run_command("book {clerks} --out one").exit_code == 1
+    headings = rows_of("one/checklist.csv")[1..].filter(row => not row[4].is_empty())
+    expect headings.map(row => row[3]) == truth.map(form => form.identity[1])
+
+    write_file("r1", "check,ruling\n" + headings.map(row => "{row[12]},{careful}\n").join(""))
+    expect run_command("book {clerks} --out two --rulings r1").exit_code == 0
+    expect body(read_file("two/forms.csv") else "")
+      == truth.map(form => "{as_data(form.identity)},complete,{as_data(form.answers)}")
+    expect body(read_file("two/household.csv") else "")
+      == truth.flat_map(form => form.rows.map(row => "{form.identity[1]},{as_data(row)}"))
   })
 }

@@ -47,14 +47,18 @@ pub fn slip(edit rng: Rng, edit cells: List<Text>) {
   }
 }
 
-pub fn typed(forms: [Form]) -> List<entries.Entry> {
-  lines = forms.flat_map(form => {
+fn lines_of(forms: [Form]) -> List<Text> {
+  forms.flat_map(form => {
     heading: List<Text> = [(form.identity + form.answers).join(",")]
     heading + form.rows.map(row => "+{row.join(",")}")
   })
-
-  samples.typed(lines.map(line => line[..]))
 }
+
+pub fn typed(forms: [Form]) -> List<entries.Entry> {
+  samples.typed(lines_of(forms).map(line => line[..]))
+}
+
+pub fn as_file(forms: [Form]) -> Text { samples.file(lines_of(forms).map(line => line[..])) }
 
 pub fn as_data(cells: [Text]) -> Text { cells.join(",").replace("refused", "#refused") }
 
