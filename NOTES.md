@@ -44,7 +44,11 @@ SPEC.md is a short brief, so these were decided without asking.
   household.csv, whoever typed it.
 - A run stays within a form's questions or within one row. It can be shifted by up to three fields,
   or by more across blanks. A field inside it on which the clerks agree is listed, and is in the data
-  unless a ruling changes it. If one run with a typo in it fits as well as two runs, it's one.
+  unless a ruling changes it. If one run with a typo in it fits as well as two runs, it's one. The
+  clerks may spell its answers differently.
+- A run may push its last answers into the household's columns, or past the last column. If they're
+  the other clerk's last answers, they're taken as part of that run, and aren't shown again.
+  Otherwise they're a row, or a value with no column.
 - Anyone may refuse any question, and 0 can't be a code for refused. A skip only goes forward, within
   its section.
 - An answer that's still in dispute is no evidence for a suggestion about another.

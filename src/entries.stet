@@ -23,18 +23,29 @@ pub data Entry {
   fingerprint: Text = "",
 }
 
+// What may be the end of a run that slid out of a section of the entry at `entry`. `typed` goes up
+// to its last answer.
+pub data Spill { line: Size, entry: Size, place: Place, typed: List<Text> }
+
+// `first_row` is on its form's own line, and so is in the entry. The others are in no column.
+pub type Place = first_row | after_questions | after_row(Size)
+
+// A clerk's file. `spills.resolve` makes entries of two of these.
+pub data Typing { entries: List<Entry>, spills: List<Spill> }
+
 // A row belongs to the form above it, and is never looked up by number, so a mistyped number can't
 // move anybody into another household.
-pub fn parse(text: Str, book: Codebook) -> List<Entry> {
+pub fn parse(text: Str, book: Codebook) -> Typing {
   all_fields = [book.bundle, book.number] + book.questions + book.household
-  columns = Columns { required: all_fields.map(field => field.name) }
+  columns = Columns { required: all_fields.map(field => field.name), allows_overflow: true }
   household_start = 2 + book.questions.size
-  var entries = List<Entry>()
+  var entries = List<Entry>(), spills = List<Spill>()
 
   // A line with only a bundle or a number that isn't new may be an empty row. But it's a form if
   // the next line is a row that doesn't name one.
   var bare: Entry? = none
-  sheets.each_line(text, columns, (line, typed) => {
+  sheets.each_line(text, columns, (line, cells) => {
+    (typed, overflow) = (cells[..all_fields.size], cells[all_fields.size..])
     if typed.all(cell => columns.required.has(cell.trim_prefix("\u{feff}"))) {
       message = "this is a second header. If its columns are in the same order, delete it"
       fail Mistake { line, message }
@@ -50,7 +61,8 @@ pub fn parse(text: Str, book: Codebook) -> List<Entry> {
     row = Row { cells: read_cells(book.household, typed[household_start..]) }
     has_row = not row.cells.all(cell => cell.is_blank())
     above = bare.take()
-    if begins_form(entry, entries) {
+    is_form = begins_form(entry, entries)
+    if is_form {
       entries.push(entry)
     } else if not has_row {
       bare = entry
@@ -63,10 +75,39 @@ pub fn parse(text: Str, book: Codebook) -> List<Entry> {
         else fail Mistake { line, message: "this row has no form above it" }
       current.rows.push(row)
     }
+
+    if is_form and has_row {
+      spills.push(last_spill(entries, line, :first_row, typed[household_start..]))
+    }
+
+    if overflow.last() is some(stray) {
+      place: Place = if has_row {
+        :after_row(entries[entries.size - 1].rows.size - 1)
+      } else if is_form and book.household.is_empty() {
+        :after_questions
+      } else {
+        fail sheets.has_no_column(line, stray)
+      }
+
+      spills.push(last_spill(entries, line, place, overflow))
+    }
   })
 
   add_fingerprints(edit entries, book)
-  entries
+  Typing { entries, spills }
+}
+
+// A spill from the latest of `entries`.
+fn last_spill(entries: [Entry], line: Size, place: Place, typed: [Str]) -> Spill {
+  last = typed.find_last_where(cell => not cell.is_empty()) else panic("something spilled")
+  Spill { line, entry: entries.size - 1, place, typed: typed[..=last].map(cell => Text(cell)) }
+}
+
+// The rows that are left have new positions, so no ruling on the old ones may fall on them.
+pub fn remove_first_rows(edit entries: [Entry], positions: [Size], book: Codebook) {
+  if positions.is_empty() { return }
+  for at in positions { entries[at].rows.remove(0) }
+  add_fingerprints(edit entries, book)
 }
 
 // Identical entries are told apart as "1 of 2" and "2 of 2", so that a supervisor can drop just

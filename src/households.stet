@@ -29,7 +29,7 @@ pub fn align(first: [Row], second: [Row]) -> Matching {
   rows
 }
 
-fn are_same(first: Row, second: Row) -> Bool {
+pub fn are_same(first: Row, second: Row) -> Bool {
   every at in 0..first.cells.size { not shifts.differ(first.cells[at], second.cells[at]) }
 }
 

@@ -7,13 +7,14 @@ import io
 import system
 import unicode
 import ./checklist
-import ./codebook
-import ./entries
+import ./codebook { Codebook }
+import ./entries { Entry }
 import ./final_data
 import ./papers { Paper }
 import ./reconciliation { Reconciled }
 import ./rulings { Ruling, Rulings }
 import ./sheets { Mistake }
+import ./spills
 
 // Reconciles two clerks' entries of the same paper surveys. Exits with 0 if everything is settled,
 // 1 if there's something to check, and 2 if it couldn't run.
@@ -42,8 +43,18 @@ fn load<T: Owned>(file: cli.File, parse: fn(Str) -> T fails Mistake) -> T {
     fail Failure { message: "{e.unquoted()}{hint}" }
   }
 
-  parse(text) catch e {
-    fail Failure { message: "{file.text()}, line {e.line}: {e.message}" }
+  parse(text) catch e { fail mistake_in(file, e) }
+}
+
+fn mistake_in(file: cli.File, mistake: Mistake) -> Failure {
+  Failure { message: "{file.text()}, line {mistake.line}: {mistake.message}" }
+}
+
+fn load_entries(options: Options, book: Codebook) -> (List<Entry>, List<Entry>) {
+  first = load(options.first, text => entries.parse(text, book))
+  second = load(options.second, text => entries.parse(text, book))
+  spills.resolve(book, first, second) catch e {
+    fail mistake_in(if e.clerk == :first { options.first } else { options.second }, e.mistake)
   }
 }
 
@@ -104,8 +115,7 @@ fn run(options: Options) -> Bool {
   claim before checklist.page(reviewed) { were_reconciled(reviewed) }
 
   book = load(options.codebook, text => codebook.parse(text))
-  first = load(options.first, text => entries.parse(text, book))
-  second = load(options.second, text => entries.parse(text, book))
+  (first, second) = load_entries(options, book)
   is_one_file = io.is_same_file(options.first.path(), options.second.path()) catch e {
     fail Failure { message: e.unquoted() }
   }

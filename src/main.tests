@@ -186,6 +186,9 @@ test "a run that can't be right says why, and writes nothing" with scenarios {
     expect run_command("book a ./a --out one") == refused("both clerks' entries are the same file")
     expect run_command("a book b --out one") == refused(`a, line 1: the column "field" is missing`)
     expect run_command("book a b").exit_code == 2
+    write_file("b", first_entry.replace("36,1,3", "36,1,3,7"))
+    expect run_command("book a b --out one")
+      == refused(`b, line 4: "7" is in a column with no name`)
     write_file("b", [0xe9])
     expect run_command("book a b --out one").stderr.contains("Save it as CSV UTF-8")
     expect read_file("one/forms.csv") is none

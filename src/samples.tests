@@ -35,7 +35,7 @@ pub fn file(lines: [Str]) -> Text {
 }
 
 pub fn typed(lines: [Str]) -> List<Entry> {
-  entries.parse(file(lines), survey()) catch e { panic("{e.message}") }
+  entries.parse(file(lines), survey()).entries catch e { panic("{e.message}") }
 }
 
 // An incident on one line.

@@ -5,28 +5,44 @@ import unicode
 // Something in an input file that its author has to mend.
 pub data Mistake { line: Size, message: Text }
 
-pub data Columns { required: List<Text>, optional: List<Text> = [], allows_others: Bool = false }
+pub data Columns {
+  required: List<Text>,
+  optional: List<Text> = [],
+  allows_others: Bool = false,
+  allows_overflow: Bool = false,
+}
 
 // Passes `handle` each line that isn't empty, with its number as a spreadsheet shows it. The cells
-// are trimmed, and come in the order of `columns`, with the required ones first.
+// are trimmed, and come in the order of `columns`, with the required ones first. If overflow is
+// allowed, any cells that the line has past the last named column come after those.
 pub fn each_line(text: Str, columns: Columns, handle: fn(Size, [Str]) fails Mistake) {
   var reader = csv.reader(text, separator(text))
   if not advance(edit reader) { fail Mistake { line: 1, message: "the file is empty" } }
   header: List<Text> = reader.row.map(name => Text(unicode.trim(name)))
   positions = find_columns(header, columns, reader.row_number)
+  width = header.find_last_where(name => not name.is_empty()).map(at => at + 1) else 0
 
   while advance(edit reader) {
     cells = reader.row.map(cell => unicode.trim(cell))
-    for at, cell in cells {
-      if not cell.is_empty() and (at >= header.size or header[at].is_empty()) {
-        fail Mistake { line: reader.row_number, message: "\"{cell}\" is in a column with no name" }
-      }
+    line = reader.row_number
+    for at, cell in cells.first_items(width) {
+      if not cell.is_empty() and header[at].is_empty() { fail has_no_column(line, cell) }
     }
 
     // A line may stop short, as one does when a clerk misses a field.
-    if cells.all(cell => cell.is_empty()) { continue }
-    handle(reader.row_number, positions.map(at => cell_at(cells, at) else ""))
+    last = cells.find_last_where(cell => not cell.is_empty()) else continue
+    var ordered = positions.map(at => cell_at(cells, at) else "")
+    if last >= width {
+      if not columns.allows_overflow { fail has_no_column(line, cells[last]) }
+      ordered.extend(cells[width..=last])
+    }
+
+    handle(line, ordered)
   }
+}
+
+pub fn has_no_column(line: Size, cell: Str) -> Mistake {
+  Mistake { line, message: "\"{cell}\" is in a column with no name" }
 }
 
 // Only the header is looked at, since a codebook's other lines are full of bars and semicolons.

@@ -244,7 +244,7 @@ fn Explanation.try_runs(
 }
 
 // The two cells are in different fields, where the same keys may mean different answers.
-fn is_same_keying(a: Cell, b: Cell) -> Bool {
+pub fn is_same_keying(a: Cell, b: Cell) -> Bool {
   a.typed == b.typed or a.answer == b.answer or fields.are_spellings(a, b)
 }
 
