@@ -114,6 +114,12 @@ fn run(options: Options) -> Bool {
   claim before checklist.spreadsheet(reviewed) { were_reconciled(reviewed) }
   claim before checklist.page(reviewed) { were_reconciled(reviewed) }
 
+  // Nobody is told that the job is done while a paper has something to check.
+  claim if succeeds {
+    last reconciliation.reconcile returned reconciled
+      and result == every paper in reconciled.papers { paper.open.is_empty() }
+  }
+
   book = load(options.codebook, text => codebook.parse(text))
   (first, second) = load_entries(options, book)
   is_one_file = io.is_same_file(options.first.path(), options.second.path()) catch e {

@@ -180,6 +180,13 @@ test "entries that agree leave nothing to check" with scenarios {
   })
 }
 
+test "a form that's held back is something to check, even if the rest is settled" with scenarios {
+  with_survey(() => {
+    write_file("b", first_entry.replace("B1,13,", "B1,31,"))
+    expect run_command("book a b --out one").exit_code == 1
+  })
+}
+
 test "a run that can't be right says why, and writes nothing" with scenarios {
   with_survey(() => {
     expect run_command("book a x --out one") == refused("x: no such file or folder")

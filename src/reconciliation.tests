@@ -148,6 +148,14 @@ test "a row whose answers are all ruled blank isn't a row, whoever typed it" {
   expect final_lines(a, ["B1,1,{awasi}", "+Neema"], ["0=blank"]) == [form]
 }
 
+test "a ruling changes a field of a run on which the clerks agree by chance" {
+  expect final_lines(
+    ["B1,1,Ahero,well,15,1,1,3,4"],
+    ["B1,1,Ahero,well,1,1,3,4"],
+    ["0=first 2=refused"],
+  ) == ["B1,1,complete,Ahero,well,15,#refused,1,3,4"]
+}
+
 test "entries with one number can be ruled separate on any answer, or on a run" {
   a: List<Str> = ["B1,1,{ahero}"]
   b: List<Str> = ["B1,1,{each("Ahero,well,16,1,2,3,4", "Ahero,well,1,2,3,4")}"]
