@@ -10,6 +10,20 @@ SPEC.md is a short brief, so these were decided without asking.
 - **Is a form number unique in the survey, or only in its bundle?** In the survey.
 - **Should an answer that both clerks typed be checked if the codebook doesn't allow it?** No. It's
   what the paper says, so it enters the data. The codebook is only used for suggestions.
+- **Do clerks type the bundle and number by hand, on each line?** It's assumed that slips there are
+  rare. Each of these is safe, but makes several incidents where one would do:
+  - A missed bundle or number slides the answers too. The run is listed apart from those two fields.
+  - A row that begins a column early, or whose repeated number differs from its form's, begins a new
+    form and takes the rows under it. Joining them back could merge two real households.
+- **Should a row with an unsettled answer stay out of household.csv?** It's in, with its agreed
+  answers. If each clerk missed a different person, and those two are alike, the answers that they
+  share are there until they're ruled `separate`. Leaving such rows out would withhold agreed data.
+- **Should a ruling be able to add a row, or to pair two entries that were typed once?** It can't. The
+  supervisor keeps one entry, with corrections, and drops the other, or has a clerk's file mended.
+- **Do clerks miss four or more questions in a row?** It's assumed not, and each field that slid is
+  then its own incident. A wider search would be slower, and would see more runs that aren't there.
+- **Should a ruling on free text need square brackets?** It doesn't, so a mistyped instruction such as
+  `frist` is taken for the answer there.
 
 ## Rules that must always hold
 1. A value is in the final data only if both clerks typed it or a supervisor ruled on it. A
@@ -33,7 +47,8 @@ SPEC.md is a short brief, so these were decided without asking.
   papers. A form that's held back for another reason doesn't hold back one that has its number.
 - Entries with different numbers are paired if they have at least 3 answers, and at most 1 slip in
   3 to 10 answers, depending on how near their numbers are and whether their bundles agree. In a
-  large survey, only the likeliest few are compared. Any others are listed as typed once.
+  large survey, only the likeliest few are compared. Any others are listed as typed once. A number of
+  over 100 bytes is near no other.
 - Two rows are taken for one person if they differ by one slip, or in at most half of their answers.
   The answers that they share are in the data unless they're ruled `separate`.
 - No ruling adds a row that no entry has, or pairs two entries that were listed as typed once.
@@ -60,10 +75,11 @@ SPEC.md is a short brief, so these were decided without asking.
 - A line of a clerk's file may stop short, and the rest is then blank. A column that isn't in the
   codebook, or a value with no column, stops the run, so that nothing typed is ignored. So does a
   second header, as when two files have been joined.
-- A ruling that makes no sense on its line stops the run. One in a later file replaces an earlier
-  file's, with a message.
+- A ruling that makes no sense on its line stops the run, but those on the fields of a row or form
+  that was typed once are only read when it's kept. One in a later file replaces an earlier file's,
+  with a message.
 - A ruling may be a refusal as the list shows one, such as `99 (refused)`, in any case, if that's
   the field's code. One in square brackets stops the run if a clerk typed it with its brackets.
 - checklist.csv puts a ' before text that a spreadsheet would run or change. The data files don't, so
   import them as text.
-- The `--out` folder may exist if it's empty.
+- The `--out` folder may exist if it's empty, though not as `.` or as a link.

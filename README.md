@@ -70,34 +70,39 @@ they were read, and src/rules.stet spells out what they say of a paper.
   entries or rows that were paired, or that a supervisor ruled for: on the field's own line, on a run
   that it's in, or by keeping a row or form. An answer that the clerks agree on, or whose line has a
   ruling, isn't left unsettled. A ruling counts only if it has the check code of that very line and
-  those entries. That any change to an entry changes its codes is only tested.
+  those entries. That any change to an entry changes its codes is only tested. So is that a ruling
+  takes effect on a whole run, row or form, or on a field where the clerks agree.
 - **Blank, zero and refused.** A typed answer is read as blank just if it's empty, and as refused just
-  if it's that word or one of the field's codes. Any spelling of zero is a value, which is `0` in a
-  field with numbers. A ruling that spells an answer is read in the same way, or stops the run. Blank,
-  refused, unsettled and each value get different text in a cell. Recognizing instructions such as
-  `first` and `blank`, and shortening numbers other than zero, are only tested.
+  if it's that word or one of the field's codes. Zero, also as `00` or `-0.0`, is a value, which is
+  `0` in a field with numbers. A ruling that spells an answer is read in the same way, or stops the
+  run, and one that ends in `(refused)`, in any case, is never a value. Blank, refused, unsettled and
+  each value get different text in a cell. Recognizing instructions such as `first` and `blank`, and
+  that any other value is read as the one that was typed, are only tested.
 - **Nothing goes missing.** Each entry is in exactly one paper, and only a ruling drops a paper. In the
   others, each household row is used exactly once, or is listed whole, or was dropped by a ruling.
   Each unsettled answer has a line in an open incident, as do the number of a form that's held back
   and every field of a form that's waiting to be kept. Every open incident becomes an item of the
-  checking list. Writing the items out, and how an answer is shown on its line, are only tested.
+  checking list, and the job counts as settled just if there's none. Writing the items out, how an
+  answer is shown on its line, and the exit code itself are only tested.
 - **Shifted runs.** Each field that differs is in exactly one difference, which is that field alone or
   a run. In a run, the answers really did slide, apart from at most one typo for each two that moved.
   If all that's wrong in a form's questions or in a row is one missed or jumped field, which left a
   blank, moved an answer and made two or more fields differ, it's found whole, as one run. A run with
   anything unsettled makes one incident, with a line for each of its fields. Finding longer shifts,
-  and runs that have other slips in or beside them, is only tested.
+  and runs that have other slips in or beside them, is only tested. So is recognizing an answer that
+  slid and is also spelled another way, or that slid out of its section.
 - **Form numbers.** Each form that's let into the data has a number, and no other such form has it.
 - **The data files.** Each line is made from a form that isn't held back, with its answers in order,
   and there are as many lines as there are such forms, or rows of theirs that aren't all blank. That
   no line stands in for another, the headers and the CSV itself are only tested.
 
-**Checked by the compiler and at run time:** it only writes to the `--out` folder.
+**Checked by the compiler and at run time:** it only writes the `--out` folder. A run that's killed
+may leave an unfinished copy beside it, in .partial-tree-of-FOLDER.
 
-**Only tested:** reading the files into forms and rows, which forms and rows get paired, which forms
-are held back, the suggestions, the bundle order, and that the folder is new and appears whole or not
-at all. Generated surveys with known answers check that a supervisor's rulings lead to exactly what's
-on the papers, with slips by one clerk and by both. One of 20,000 forms checks that each planted slip
-is one incident.
+**Only tested:** reading each clerk's own file into forms and rows, which forms and rows get paired,
+which forms are held back, the suggestions, the bundle order, and that the folder is new and appears
+whole or not at all. Generated surveys with known answers check that a supervisor's rulings lead to
+exactly what's on the papers, with slips by one clerk and by both. One of 20,000 forms checks that
+each planted slip is one incident.
 
 A slip that both clerks make in the same field can't be found.
