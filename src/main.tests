@@ -270,3 +270,21 @@ test "a jumped field on any line is one incident, and one ruling mends it" (seed
       == truth.flat_map(form => form.rows.map(row => "{form.identity[1]},{as_data(row)}"))
   })
 }
+
+test "a value past the last column is quoted, if its row has an incident" with scenarios {
+  with_survey(() => {
+    (first, problem) = each(
+      (first_entry, "shifted run"),
+      (first_entry.replace(",,,,,,,,,Juma,M,36,1,3\n", ""), "row typed once"),
+      (samples.file(first_entry.lines()[4..]), "form typed once"),
+    )
+    write_file("a", first)
+    write_file("b", first_entry.replace("Juma,M,36,1,3", "Juma,,M,36,1,8"))
+    expect run_command("book a b --out one").exit_code == 1
+    expect problems_in("one/checklist.csv") == [problem]
+
+    quote = `The second clerk also typed "8" past the last column of their row 2`
+    expect rows_of("one/checklist.csv")[1][11].contains(quote)
+    expect lines_of("one/checklist.txt").has("     {quote}.")
+  })
+}
