@@ -9,7 +9,7 @@ import ./fields { Field }
 import ./final_data
 import ./incidents { Incident, Line }
 import ./matching { Link }
-import ./paper_forms { Form, as_data, body, is_part_of, make_form, pick, slip, typed }
+import ./paper_forms { Form, as_data, body, is_part_of, make_form, pick, rows_named, slip, typed }
 import ./papers { Paper }
 import ./reconciliation
 import ./rulings { Rulings }
@@ -139,20 +139,6 @@ fn Office.people(self, paper: Paper, rows: Link) -> List<Size> {
   }
 
   found
-}
-
-// Reads a line's row as a supervisor does: "2", "2 in second" or "1 in first, 2 in second".
-fn rows_named(line: Line) -> Link {
-  label = line.row.cut_text(" (").0
-  positions = label.words().filter_map(word => Size.of((try word.to_int()) - 1))
-  Link {
-    first: if label.contains("in second") and positions.size == 1 {
-      none
-    } else {
-      positions.first()
-    },
-    second: if label.ends_with("in first") { none } else { positions.last() },
-  }
 }
 
 // The field that the line is about, and what the paper has there.

@@ -1,6 +1,8 @@
 // Made-up papers for the sample survey, and the slips that a clerk makes in typing them.
 import random { Rng }
 import ./entries
+import ./incidents { Line }
+import ./matching { Link }
 import ./samples
 
 // `identity` is the bundle and the number.
@@ -69,4 +71,18 @@ pub fn is_part_of(line: Str, on_paper: Str) -> Bool {
   (cells, true_cells) = (line.split(',').list(), on_paper.split(',').list())
   cells.size == true_cells.size
     and every at in 0..cells.size { cells[at] == "#unsettled" or cells[at] == true_cells[at] }
+}
+
+// Reads a line's row as a supervisor does: "2", "2 in second" or "1 in first, 2 in second".
+pub fn rows_named(line: Line) -> Link {
+  label = line.row.cut_text(" (").0
+  positions = label.words().filter_map(word => Size.of((try word.to_int()) - 1))
+  Link {
+    first: if label.contains("in second") and positions.size == 1 {
+      none
+    } else {
+      positions.first()
+    },
+    second: if label.ends_with("in first") { none } else { positions.last() },
+  }
 }

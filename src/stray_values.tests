@@ -1,0 +1,122 @@
+// The whole job, from files in which a clerk has typed values outside their columns.
+import csv
+import random { Rng }
+import ./checklist
+import ./entries { Clerk }
+import ./final_data
+import ./incidents { Incident }
+import ./paper_forms { Form, as_file, make_form, pick, rows_named }
+import ./papers { Paper }
+import ./reconciliation { Reconciled }
+import ./rulings { Rulings }
+import ./samples
+import ./spills
+
+// One clerk's file, and the other clerk's.
+data Files { clerk: Clerk, own: Text, other: Text }
+
+fn Files.reconcile(self, given: Rulings) -> Reconciled {
+  book = samples.survey()
+  (own, other) = (entries.parse(@own, book), entries.parse(@other, book))
+  (first, second) = if @clerk == :first {
+    spills.resolve(book, own, other)
+  } else {
+    spills.resolve(book, other, own)
+  }
+
+  reconciliation.reconcile(book, first, second, given)
+}
+
+// A value that's nowhere else in the survey, beside the row at `row` of the form with this number.
+data Planted { value: Text, number: Text, row: Size }
+
+fn Planted.is_about(self, clerk: Clerk, paper: Paper, incident: Incident) -> Bool {
+  rows = rows_named(incident.lines[0])
+  own_entry = if clerk == :first { paper.link.first } else { paper.link.second }
+  own_row = if clerk == :first { rows.first } else { rows.second }
+  paper.likely_number == @number
+    and own_entry is not none
+    and (incident.kind is :lone_form or own_row == @row)
+}
+
+// Each value is quoted on the last incident about its row, in both lists, and nowhere else.
+fn expect_quoted(clerk: Clerk, planted: [Planted], reviewed: [Paper]) {
+  book = samples.survey()
+  sheet = csv.rows(checklist.spreadsheet(reviewed), ',')
+  notes = sheet[1..].filter(row => not row[4].is_empty()).map(row => row[11])
+  page = checklist.page(reviewed)
+  written = final_data.forms_csv(book, reviewed) + final_data.household_csv(book, reviewed)
+  for stray in planted {
+    are_about =
+      reviewed.flat_map(paper => paper.open.map(each_one => stray.is_about(clerk, paper, each_one)))
+    last = are_about.find_last_where(is_about => is_about)
+    quote = "\"{stray.value}\""
+    expect notes.find_where(note => note.contains(quote)) == last
+    expect page.count(quote) == if last is none { 0 } else { 1 }
+    expect not written.contains(stray.value)
+
+    at = last else continue
+    sentence = notes[at].split_text(". ").first_where(part => part.contains(quote)) else ""
+    expect sentence.contains("{clerk.name} clerk") and sentence.ends_with("row {stray.row + 1}")
+    expect page.cut_text("\n  {at + 1}. ").1?.cut_text("\n\n").0.contains(sentence) == true
+  }
+}
+
+// Rules on one incident at a time, in any way that its line takes, until there's none left.
+fn expect_quoted_until_settled(edit rng: Rng, files: Files, planted: [Planted]) {
+  var given = Rulings.new()
+  first_list = checklist.page(files.reconcile(given).papers)
+  expect planted.all(stray => first_list.contains("\"{stray.value}\""))
+
+  loop {
+    reviewed = files.reconcile(given).papers
+    expect_quoted(files.clerk, planted, reviewed)
+    incident = rng.choice(reviewed.flat_map(paper => paper.open)) else break
+    choices = match incident.kind {
+      :lone_form | :lone_row => "keep|drop"
+      :repeated_number => "drop"
+      else => "first|second|separate"
+    }
+
+    given.add_file("list", "check,ruling\n{incident.lines[0].check},{pick(edit rng, choices)}")
+  }
+}
+
+test "a value past a row that has an incident is quoted there until it's settled" (seed: u32) {
+  var rng = random.new(seed), own = List<Form>(), other = List<Form>(), planted = List<Planted>()
+  for serial in 0..3 {
+    paper = make_form(edit rng, serial)
+    var typed = copy paper, checked = Form { ..paper, rows: [] }
+    is_typed_once = rng.chance(0.2)
+    for at, row in paper.rows {
+      is_missed = is_typed_once or rng.chance(0.2)
+      if not is_missed { checked.rows.push(row) }
+      if rng.chance(0.4) { continue }
+
+      edit cells = typed.rows[at]
+      if not is_missed or rng.chance(0.5) { mistype(edit rng, edit cells) }
+      value = "S{planted.size}x"
+      cells.grow_by(rng.below(2), "")
+      cells.push(value)
+      planted.push(Planted { value, number: paper.identity[1], row: at })
+    }
+
+    rng.shuffle(edit checked.rows)
+    own.push(typed)
+    if not is_typed_once { other.push(checked) }
+  }
+
+  clerk: Clerk = if rng.chance(0.5) { :first } else { :second }
+  files = Files { clerk, own: as_file(own), other: as_file(other) }
+  expect_quoted_until_settled(edit rng, files, planted)
+}
+
+// A jumped field, or one or two typos.
+fn mistype(edit rng: Rng, edit row: List<Text>) {
+  if rng.chance(0.5) {
+    row.insert(rng.below(4), "")
+    row.truncate(row.size - 1)
+  } else {
+    for _ in 0..2 { row[rng.below(row.size)] = "777" }
+  }
+}
