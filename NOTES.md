@@ -36,6 +36,8 @@ SPEC.md is a short brief, so these were decided without asking.
 5. A ruling applies only to the entries that the supervisor was shown.
 6. No two forms in the final data have the same number.
 7. A run never overwrites a file, so it can't destroy the clerks' or the supervisors' work.
+8. A value outside its columns is confirmed by the other clerk, shown to the supervisor, or stops the
+   run. It never enters the data without a ruling.
 
 ## Other rules
 - Spaces around an answer are ignored. In a field with numbers, 07 is 7 and 2.50 is 2.5, and the data
@@ -62,8 +64,12 @@ SPEC.md is a short brief, so these were decided without asking.
   unless a ruling changes it. If one run with a typo in it fits as well as two runs, it's one. The
   clerks may spell its answers differently.
 - A run may push its last answers into the household's columns, or past the last column. If they're
-  the other clerk's last answers, they're taken as part of that run, and aren't shown again.
-  Otherwise they're a row, or a value with no column.
+  the other clerk's last answers, they're taken as part of that run, and aren't shown again unless the
+  two are ruled `separate`.
+- Any other value past the last column of a row is quoted, with its clerk and row, in the note of that
+  row's last open incident, or of its form if that was typed once. The row is listed as it would be
+  without it. If the clerks agree on the whole row, the run stops. In a survey with no household the
+  same goes for a form's line, of which the bundle and the number are part.
 - Anyone may refuse any question, and 0 can't be a code for refused. A skip only goes forward, within
   its section.
 - An answer that's still in dispute is no evidence for a suggestion about another.
@@ -73,8 +79,8 @@ SPEC.md is a short brief, so these were decided without asking.
 - A line of a clerk's file begins a form if it has an answer outside the household, or a new bundle or
   number. So does one with only a bundle or a number, if the next line is a row with no number.
 - A line of a clerk's file may stop short, and the rest is then blank. A column that isn't in the
-  codebook, or a value with no column, stops the run, so that nothing typed is ignored. So does a
-  second header, as when two files have been joined.
+  codebook stops the run, so that nothing typed is ignored. So does a value under an empty heading, or
+  past the last column of a line that has no row, and a second header, as when two files are joined.
 - A ruling that makes no sense on its line stops the run, but those on the fields of a row or form
   that was typed once are only read when it's kept. One in a later file replaces an earlier file's,
   with a message.

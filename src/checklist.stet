@@ -3,9 +3,16 @@ import csv
 import unicode
 import ./incidents { Incident }
 import ./papers { Paper }
+import ./quotes
 
 // An incident, and where its paper is. `sheet` counts from the top of the bundle.
-data Item { number: Int, sheet: Int, paper: read Paper, incident: read Incident }
+data Item {
+  number: Int,
+  sheet: Int,
+  paper: read Paper,
+  incident: read Incident,
+  quoted: List<Text>,
+}
 
 fn items(reviewed: [Paper]) -> List<Item> {
   // Each open incident is listed once, in the papers' order.
@@ -22,7 +29,8 @@ fn items(reviewed: [Paper]) -> List<Item> {
     for at, incident in paper.open {
       invariant listed.map(item => item.incident) == earlier + paper.open[..at]
 
-      listed.push(Item { number: listed.size + 1, sheet, paper, incident })
+      quoted = quotes.in_incident(paper.quotes, paper.open, at)
+      listed.push(Item { number: listed.size + 1, sheet, paper, incident, quoted })
     }
   }
 
@@ -42,7 +50,7 @@ pub fn spreadsheet(reviewed: [Paper]) -> Text {
     incident = item.incident
     for at, line in incident.lines {
       is_heading = at == 0
-      var remarks: List<Text> = if is_heading { notes(incident) } else { [] }
+      var remarks: List<Text> = if is_heading { notes(item) } else { [] }
       if line.ruling is some(ruling) { remarks.push("Already ruled: {ruling.text}") }
       out.write_row([
         "{item.number}",
@@ -65,8 +73,9 @@ pub fn spreadsheet(reviewed: [Paper]) -> Text {
   "\u{feff}{out.take_text()}"
 }
 
-fn notes(incident: Incident) -> List<Text> {
-  all_notes: List<Text> = [incident.note, incident.suggestion?.reason else ""]
+fn notes(item: Item) -> List<Text> {
+  reason: Text = item.incident.suggestion?.reason else ""
+  all_notes = [item.incident.note] + item.quoted + [reason]
   all_notes.filter(note => not note.is_empty()).map(note => capitalized(note))
 }
 
@@ -101,14 +110,15 @@ pub fn page(reviewed: [Paper]) -> Text {
     }
 
     lines.extend(["", "  {item.number}. {capitalized(item.incident.kind.label)}"])
-    for line in details(item.incident) { lines.push("     {line}") }
+    for line in details(item) { lines.push("     {line}") }
   }
 
   heading = "Checking list: {listed.size.with_noun("incident", "incidents")}"
   "{heading}\n\n{how_to_rule}\n{lines.map(line => on_one_line(line)).join("\n")}\n"
 }
 
-fn details(incident: Incident) -> List<Text> {
+fn details(item: Item) -> List<Text> {
+  incident = item.incident
   var grid: List<List<Text>> = [["field", "first", "second", "on paper"]]
   for line in incident.lines {
     if line.field.is_empty() { continue }
@@ -119,7 +129,7 @@ fn details(incident: Incident) -> List<Text> {
 
   table_text = unicode.format_table(grid, [:left, :left, :left, :left])
   var lines: List<Text> = table_text.lines().map(line => Text(line))
-  for note in notes(incident) { lines.push("{note}.") }
+  for note in notes(item) { lines.push("{note}.") }
   if incident.suggestion is some(suggestion) { lines.push("Suggestion: {suggestion.clerk.name}") }
   lines
 }

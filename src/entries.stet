@@ -10,28 +10,24 @@ pub fn Clerk.other(self) -> Clerk {
   if self == :first { :second } else { :first }
 }
 
-// A household row, with a cell for each of the codebook's household fields.
-pub data Row { cells: List<Cell> }
+// A household row, with a cell for each of the codebook's household fields. `overflow` is what was
+// typed past the last of them, up to its last value.
+pub data Row { line: Size, cells: List<Cell>, overflow: List<Text> = [] }
 
-// One clerk's entry of one paper form. `line` is where it begins in their file.
+// One clerk's entry of one paper form. `line` is where it begins in their file, and `overflow` is
+// what was typed there past the last question, if that isn't a row.
 pub data Entry {
   line: Size,
   bundle: Cell,
   number: Cell,
   cells: List<Cell>,
+  overflow: List<Text> = [],
   rows: List<Row> = [],
   fingerprint: Text = "",
 }
 
-// What may be the end of a run that slid out of a section of the entry at `entry`. `typed` goes up
-// to its last answer.
-pub data Spill { line: Size, entry: Size, place: Place, typed: List<Text> }
-
-// `first_row` is on its form's own line, and so is in the entry. The others are in no column.
-pub type Place = first_row | after_questions | after_row(Size)
-
 // A clerk's file. `spills.resolve` makes entries of two of these.
-pub data Typing { entries: List<Entry>, spills: List<Spill> }
+pub data Typing { entries: List<Entry> }
 
 // A row belongs to the form above it, and is never looked up by number, so a mistyped number can't
 // move anybody into another household.
@@ -39,13 +35,14 @@ pub fn parse(text: Str, book: Codebook) -> Typing {
   all_fields = [book.bundle, book.number] + book.questions + book.household
   columns = Columns { required: all_fields.map(field => field.name), allows_overflow: true }
   household_start = 2 + book.questions.size
-  var entries = List<Entry>(), spills = List<Spill>()
+  var entries = List<Entry>()
 
   // A line with only a bundle or a number that isn't new may be an empty row. But it's a form if
   // the next line is a row that doesn't name one.
   var bare: Entry? = none
   sheets.each_line(text, columns, (line, cells) => {
-    (typed, overflow) = (cells[..all_fields.size], cells[all_fields.size..])
+    typed = cells[..all_fields.size]
+    overflow = cells[all_fields.size..].map(cell => Text(cell))
     if typed.all(cell => columns.required.has(cell.trim_prefix("\u{feff}"))) {
       message = "this is a second header. If its columns are in the same order, delete it"
       fail Mistake { line, message }
@@ -56,9 +53,10 @@ pub fn parse(text: Str, book: Codebook) -> Typing {
       bundle: book.bundle.read(typed[0]),
       number: book.number.read(typed[1]),
       cells: read_cells(book.questions, typed[2..household_start]),
+      overflow: if book.household.is_empty() { overflow } else { [] },
     }
 
-    row = Row { cells: read_cells(book.household, typed[household_start..]) }
+    row = Row { line, cells: read_cells(book.household, typed[household_start..]), overflow }
     has_row = not row.cells.all(cell => cell.is_blank())
     above = bare.take()
     is_form = begins_form(entry, entries)
@@ -74,39 +72,27 @@ pub fn parse(text: Str, book: Codebook) -> Typing {
       edit current = entries.last()
         else fail Mistake { line, message: "this row has no form above it" }
       current.rows.push(row)
-    }
-
-    if is_form and has_row {
-      spills.push(last_spill(entries, line, :first_row, typed[household_start..]))
-    }
-
-    if overflow.last() is some(stray) {
-      place: Place = if has_row {
-        :after_row(entries[entries.size - 1].rows.size - 1)
-      } else if is_form and book.household.is_empty() {
-        :after_questions
-      } else {
-        fail sheets.has_no_column(line, stray)
-      }
-
-      spills.push(last_spill(entries, line, place, overflow))
+    } else if overflow.last() is some(stray) and not (is_form and book.household.is_empty()) {
+      fail sheets.has_no_column(line, stray)
     }
   })
 
   add_fingerprints(edit entries, book)
-  Typing { entries, spills }
+  Typing { entries }
 }
 
-// A spill from the latest of `entries`.
-fn last_spill(entries: [Entry], line: Size, place: Place, typed: [Str]) -> Spill {
-  last = typed.find_last_where(cell => not cell.is_empty()) else panic("something spilled")
-  Spill { line, entry: entries.size - 1, place, typed: typed[..=last].map(cell => Text(cell)) }
+// What was typed in the row's columns and past them, up to its last value.
+pub fn Row.keyed(self) -> List<Text> {
+  typed = @cells.map(cell => cell.typed) + @overflow
+  last = typed.find_last_where(cell => not cell.is_empty()) else panic("a row has an answer")
+  copy typed[..=last]
 }
 
-// The rows that are left have new positions, so no ruling on the old ones may fall on them.
+// Takes the first row of each of these entries for the overflow of its questions. The rows that are
+// left have new positions, so no ruling on the old ones may fall on them.
 pub fn remove_first_rows(edit entries: [Entry], positions: [Size], book: Codebook) {
   if positions.is_empty() { return }
-  for at in positions { entries[at].rows.remove(0) }
+  for at in positions { entries[at].overflow = entries[at].rows.remove(0).keyed() }
   add_fingerprints(edit entries, book)
 }
 

@@ -11,8 +11,9 @@ import ./codebook { Codebook }
 import ./entries { Entry }
 import ./final_data
 import ./papers { Paper }
+import ./quotes { Unquotable }
 import ./reconciliation { Reconciled }
-import ./rulings { Ruling, Rulings }
+import ./rulings { BadRuling, Ruling, Rulings }
 import ./sheets { Mistake }
 import ./spills
 
@@ -53,9 +54,7 @@ fn mistake_in(file: cli.File, mistake: Mistake) -> Failure {
 fn load_entries(options: Options, book: Codebook) -> (List<Entry>, List<Entry>) {
   first = load(options.first, text => entries.parse(text, book))
   second = load(options.second, text => entries.parse(text, book))
-  spills.resolve(book, first, second) catch e {
-    fail mistake_in(if e.clerk == :first { options.first } else { options.second }, e.mistake)
-  }
+  spills.resolve(book, first, second)
 }
 
 // The folder has to be new, since an old one may hold a checking list that someone has filled in.
@@ -135,8 +134,14 @@ fn run(options: Options) -> Bool {
   Reconciled { papers: reviewed, dropped, lapsed } = reconciliation.reconcile(
     book, first, second, given,
   ) catch e {
-    fail Failure {
-      message: "{place(e.ruling)}: can't use the ruling \"{e.ruling.text}\": {e.message}",
+    fail match e {
+      BadRuling(bad) => Failure {
+        message: "{place(bad.ruling)}: can't use the ruling \"{bad.ruling.text}\": {bad.message}",
+      }
+      Unquotable(stray) => mistake_in(
+        if stray.clerk == :first { options.first } else { options.second },
+        stray.mistake,
+      )
     }
   }
 

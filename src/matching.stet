@@ -9,7 +9,7 @@ pub fn Link.of_one(clerk: Clerk, at: Size) -> Link {
   if clerk == :first { Link { first: at, second: none } } else { Link { first: none, second: at } }
 }
 
-pub spec fn Link.position(self, clerk: Clerk) -> Size? {
+pub fn Link.position(self, clerk: Clerk) -> Size? {
   if clerk == :first { @first } else { @second }
 }
 

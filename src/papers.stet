@@ -8,6 +8,7 @@ import ./incidents { Incident, Kind, Line }
 import ./matching { Link }
 import ./pairing
 import ./plausibility { Suggestion }
+import ./quotes { Quote }
 import ./reviews { Household, Member, Reviewer }
 import ./rules { Inputs, Roster }
 import ./rulings { BadRuling, Rulings }
@@ -31,6 +32,7 @@ pub data Paper {
   is_identified: Bool,
   is_dropped: Bool,  // A supervisor ruled that the entries aren't of a paper of their own.
   open: List<Incident>,
+  quotes: List<Quote>,  // What was typed outside its columns.
   number_line: Line,
   checks_ruled: List<Text>,
 
@@ -143,6 +145,7 @@ fn review_pair(survey: Survey, first_at: Size, second_at: Size) -> Paper {
     is_identified: number_problem is none and not is_dropped,
     is_dropped,
     open: if is_dropped { [] } else { reviewer.open },
+    quotes: quotes.of_paper(book, first, second, household.rows),
     number_line: lines[number_at],
     checks_ruled: reviewer.checks_ruled,
     likely_bundle: name(
@@ -225,6 +228,10 @@ fn review_lone(survey: Survey, link: Link) -> Paper {
     is_identified: false,
     is_dropped: is_ruled_dropped(whole) or is_ruled_dropped(number_line),
     open: [],
+    quotes: match clerk {
+      :first => quotes.of_paper(book, entry, none, [])
+      :second => quotes.of_paper(book, none, entry, [])
+    },
     number_line,
     checks_ruled: reviewer.checks_ruled,
     likely_bundle: name(entry.bundle.answer),

@@ -1,63 +1,100 @@
 // A clerk who jumps a field and types on pushes the last answers out of their section: into the
 // household's columns, where they look like a row, or past the last column. Only the other clerk's
 // entry can show that this is what happened.
+import ./check_codes
 import ./codebook { Codebook }
 import ./differences
-import ./entries { Clerk, Entry, Spill, Typing }
+import ./entries { Entry, Row, Typing }
 import ./fields { Cell, Field }
 import ./households
 import ./pairing
-import ./sheets { Mistake }
 import ./shifts
 
-// A value with no column, which no shifted run explains.
-pub data Stray { clerk: Clerk, mistake: Mistake }
+// Values outside the columns of the row at `row`, or else of the form's questions, which the other
+// clerk doesn't confirm.
+pub data Stray { line: Size, row: Size?, typed: List<Text> }
 
-// Both clerks' entries, without the spills that are the ends of shifted runs. Those only repeat
+// Both clerks' entries, without the rows that are the ends of shifted runs. Those only repeat
 // answers that the other clerk has, and the run is still there to be found.
 pub fn resolve(
   book: Codebook,
   take first: Typing,
   take second: Typing,
 ) -> (List<Entry>, List<Entry>) {
-  if not (first.spills.is_empty() and second.spills.is_empty()) {
+  if first.entries.any(entry => has_spill(entry)) or second.entries.any(entry => has_spill(entry)) {
     forms = pairing.pair(first.entries, second.entries, (_, _) => true)
-    in_first = false_rows(:first, first, second.entries, forms.of_first)
-    in_second = false_rows(:second, second, first.entries, forms.of_second)
-    entries.remove_first_rows(edit first.entries, in_first, book)
-    entries.remove_first_rows(edit second.entries, in_second, book)
+    in_first = examine(first.entries, second.entries, forms.of_first)
+    in_second = examine(second.entries, first.entries, forms.of_second)
+    in_first.apply(edit first.entries, book)
+    in_second.apply(edit second.entries, book)
   }
 
   (take first.entries, take second.entries)
 }
 
-// The positions of the entries whose first row is really the end of a run in their questions.
-fn false_rows(clerk: Clerk, own: Typing, others: [Entry], partners: [Size?]) -> List<Size> {
-  var found = List<Size>()
-  for spill in own.spills {
-    is_slid = partners[spill.entry] is some(partner)
-      and has_slid_out(spill, own.entries[spill.entry], others[partner])
-    if spill.place is :first_row {
-      if is_slid { found.push(spill.entry) }
-    } else if not is_slid {
-      fail Stray {
-        clerk,
-        mistake: sheets.has_no_column(spill.line, spill.typed[spill.typed.size - 1]),
-      }
+fn has_spill(entry: Entry) -> Bool {
+  not entry.overflow.is_empty()
+    or entry.rows.any(row => row.line == entry.line or not row.overflow.is_empty())
+}
+
+// What the other clerk's entries show about one clerk's, by their positions.
+data Findings { false_rows: List<Size> = [], strays: List<(Size, Stray)> = [] }
+
+fn examine(entries: [Entry], others: [Entry], partners: [Size?]) -> Findings {
+  var found = Findings {}
+  for at, own in entries {
+    other = partner_in(others, partners[at])
+    if other is some(partner) and has_false_row(own, partner) { found.false_rows.push(at) }
+    for stray in strays(
+      own,
+      other,
+      row => households.align(own.rows, (try other).rows).of_first[row],
+    ) {
+      found.strays.push((at, stray))
     }
   }
 
   found
 }
 
-fn has_slid_out(spill: Spill, own: Entry, other: Entry) -> Bool {
-  match spill.place {
-    :after_questions => ends_run(own.cells, spill.typed, other.cells)
-    :first_row => not other.rows.any(row => households.are_same(row, own.rows[0]))
-      and ends_run(own.cells, spill.typed, other.cells)
-    :after_row(at) => households.align(own.rows, other.rows).of_first[at] is some(partner)
-      and ends_run(own.rows[at].cells, spill.typed, other.rows[partner].cells)
+fn partner_in(others: [Entry], position: Size?) -> read Entry? { others[try position] }
+
+fn Findings.apply(self, edit typed: [Entry], book: Codebook) {
+  entries.remove_first_rows(edit typed, @false_rows, book)
+
+  // A ruling that was made without seeing a stray value mustn't settle the incident that quotes it.
+  for (at, stray) in @strays {
+    values = check_codes.code(stray.typed.map(value => value[..]))
+    typed[at].fingerprint = check_codes.code([typed[at].fingerprint, "{stray.row else -1}", values])
   }
+}
+
+// Whether the entry's first row is really the end of a run in its questions.
+fn has_false_row(own: Entry, other: Entry) -> Bool {
+  own.rows.first() is some(row)
+    and row.line == own.line
+    and not other.rows.any(each_one => households.are_same(each_one, row))
+    and ends_run(own.cells, Row { ..row, overflow: [] }.keyed(), other.cells)
+}
+
+// `partner_of` says which of the other entry's rows goes with one of this entry's.
+pub fn strays(own: Entry, other: read Entry?, partner_of: fn(Size) -> Size?) -> List<Stray> {
+  var found = List<Stray>()
+  if not own.overflow.is_empty()
+      and not (other is some(entry) and ends_run(own.cells, own.overflow, entry.cells)) {
+    found.push(Stray { line: own.line, row: none, typed: own.overflow })
+  }
+
+  for at, row in own.rows {
+    if row.overflow.is_empty() { continue }
+    is_confirmed = (other, partner_of(at)) is (some(entry), some(partner))
+      and ends_run(row.cells, row.overflow, entry.rows[partner].cells)
+    if not is_confirmed {
+      found.push(Stray { line: row.line, row: at, typed: row.overflow })
+    }
+  }
+
+  found
 }
 
 // Whether the section ends in a run that has moved the other clerk's answers into all of `spilled`.

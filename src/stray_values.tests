@@ -120,3 +120,44 @@ fn mistype(edit rng: Rng, edit row: List<Text>) {
     for _ in 0..2 { row[rng.below(row.size)] = "777" }
   }
 }
+
+const ahero = "B1,1,Ahero,well,15,1,2,3,4"
+
+fn ahero_files(own: [Str], other: [Str]) -> Files {
+  Files { clerk: :second, own: samples.file(own), other: samples.file(other) }
+}
+
+// The same ruling on each incident of the first list.
+fn Files.rule_on_all(self, ruling: Str) -> Rulings {
+  open = @reconcile(Rulings.new()).papers.flat_map(paper => paper.open)
+  var given = Rulings.new()
+  given.add_file(
+    "list",
+    "check,ruling\n" + open.map(incident => "{incident.lines[0].check},{ruling}\n").join(""),
+  )
+  given
+}
+
+test "a ruling that was made without seeing a stray value lapses" {
+  other: List<Str> = [ahero, "+Juma,M,36,1,3"]
+  given = ahero_files([ahero, each("+Juma,,M,36,1", "+Juma,,M,36,1,3", "+Juma,,M,36,1,7")], other)
+    .rule_on_all("first")
+  after = ahero_files([ahero, "+Juma,,M,36,1,8"], other).reconcile(given)
+  expect after.lapsed.size == 1 and checklist.page(after.papers).contains(`"8"`)
+}
+
+test "a value that the other clerk confirmed is quoted once the two are ruled separate" {
+  (own, value): (List<Str>, Str) = each(
+    ([ahero, "+Juma,,M,36,1,3"], `"3"`),
+    (["B1,1,Ahero,well,,15,1,2,3,4", "+Juma,M,36,1,3"], `"4"`),
+  )
+  files = ahero_files(own, [ahero, "+Juma,M,36,1,3"])
+  expect not checklist.page(files.reconcile(Rulings.new()).papers).contains(value)
+  expect checklist.page(files.reconcile(files.rule_on_all("separate")).papers).contains(value)
+}
+
+test "a value that the other clerk confirms changes no code, so older lists' rulings apply" {
+  files = ahero_files(["B1,1,Ahero,well,,15,1,2,3,4", "+Juma,,M,36,1,3"], [ahero, "+Juma,M,36,1,3"])
+  expect files.reconcile(Rulings.new()).papers[0].open.map(incident => incident.lines[0].check)
+    == ["kdd5e8be539420aba", "k4d4581236338c410"]
+}

@@ -1,0 +1,89 @@
+// A stray value has no line on the checking list, so it's quoted in the note of an incident.
+import ./codebook { Codebook }
+import ./entries { Clerk, Entry }
+import ./fields { Cell }
+import ./incidents { Incident }
+import ./matching { Link }
+import ./reviews { Member }
+import ./sections { Section }
+import ./sheets { Mistake }
+import ./shifts
+import ./spills { Stray }
+
+// `row` is as the lines of that row's incidents have it, and is empty for the form's own line.
+pub data Quote { row: Text, text: Text }
+
+// A stray value on a row that the clerks agree on, which has no incident to quote it in.
+pub data Unquotable { clerk: Clerk, mistake: Mistake }
+
+// `members` says which rows go together, now that a supervisor may have separated some.
+pub fn of_paper(
+  book: Codebook,
+  first: read Entry?,
+  second: read Entry?,
+  members: [Member],
+) -> List<Quote> {
+  var found = List<Quote>()
+  for clerk in Clerk.all {
+    own = if clerk == :first { first } else { second }
+    other = if clerk == :first { second } else { first }
+    entry = own else continue
+    for stray in spills.strays(
+      entry,
+      other,
+      at => link_of(members, clerk, at).position(clerk.other()),
+    ) {
+      var row = "", is_agreed = false
+      if stray.row is some(at) {
+        link = link_of(members, clerk, at)
+        section = Section.of_row(book.household, first?.rows else [], second?.rows else [], link)
+        row = section.row
+        is_agreed = (section.first, section.second) is (some(a), some(b)) and agree(a, b)
+      } else {
+        is_agreed = other is some(partner) and agree(own_line(entry), own_line(partner))
+      }
+
+      if is_agreed { fail Unquotable { clerk, mistake: mistake(stray) } }
+      found.push(Quote { row, text: describe(clerk, stray) })
+    }
+  }
+
+  found
+}
+
+fn link_of(members: [Member], clerk: Clerk, at: Size) -> Link {
+  members.first_where(member => member.link.position(clerk) == at)?.link else Link.of_one(clerk, at)
+}
+
+fn own_line(entry: Entry) -> List<Cell> { [entry.bundle, entry.number] + entry.cells }
+
+fn agree(first: [Cell], second: [Cell]) -> Bool {
+  every at, cell in first { not shifts.differ(cell, second[at]) }
+}
+
+fn mistake(stray: Stray) -> Mistake {
+  sheets.has_no_column(stray.line, stray.typed[stray.typed.size - 1])
+}
+
+fn describe(clerk: Clerk, stray: Stray) -> Text {
+  values = stray.typed.filter(value => not value.is_empty()).map(value => "\"{value}\"").join(", ")
+  place: Text = if stray.row is some(at) {
+    "past the last column of their row {at + 1}"
+  } else {
+    "past the last question of the form's line"
+  }
+
+  "the {clerk.name} clerk also typed {values} {place}"
+}
+
+// What to quote in a paper's open incident at `at`. Each quote goes in the last one about its row,
+// so it's on the list until all of that row is settled.
+pub fn in_incident(all: [Quote], open: [Incident], at: Size) -> List<Text> {
+  all
+    .filter(quote => open.find_last_where(incident => is_about(incident, quote.row)) == at)
+    .map(quote => quote.text)
+}
+
+fn is_about(incident: Incident, row: Str) -> Bool {
+  incident.kind is :lone_form or incident.lines[0].row == row
+}
