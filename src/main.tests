@@ -288,3 +288,13 @@ test "a value past the last column is quoted, if its row has an incident" with s
     expect lines_of("one/checklist.txt").has("     {quote}.")
   })
 }
+
+test "a row begun one column early is one shifted run, and invents no form" with scenarios {
+  with_survey(() => {
+    write_file("b", first_entry.replace(",Amina", "Amina"))
+    expect run_command("book a b --out one").exit_code == 1
+    expect problems_in("one/checklist.csv") == ["shifted run"]
+    expect lines_of("one/household.csv")[1..3]
+      == ["11,#unsettled,#unsettled,#unsettled,#unsettled,", "11,Juma,M,36,1,3"]
+  })
+}
