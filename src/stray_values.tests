@@ -5,7 +5,7 @@ import ./checklist
 import ./entries { Clerk }
 import ./final_data
 import ./incidents { Incident }
-import ./paper_forms { Form, as_file, make_form, pick, rows_named }
+import ./paper_forms { Form, as_data, as_file, body, make_form, pick, rows_named }
 import ./papers { Paper }
 import ./reconciliation { Reconciled }
 import ./rulings { Rulings }
@@ -27,16 +27,14 @@ fn Files.reconcile(self, given: Rulings) -> Reconciled {
   reconciliation.reconcile(book, first, second, given)
 }
 
-// A value that's nowhere else in the survey, beside the row at `row` of the form with this number.
-data Planted { value: Text, number: Text, row: Size }
+// A value that's nowhere else in the survey, beside the row at `row` of the entry at `entry`.
+data Planted { value: Text, entry: Size, row: Size }
 
 fn Planted.is_about(self, clerk: Clerk, paper: Paper, incident: Incident) -> Bool {
   rows = rows_named(incident.lines[0])
   own_entry = if clerk == :first { paper.link.first } else { paper.link.second }
   own_row = if clerk == :first { rows.first } else { rows.second }
-  paper.likely_number == @number
-    and own_entry is not none
-    and (incident.kind is :lone_form or own_row == @row)
+  own_entry == @entry and (incident.kind is :lone_form or own_row == @row)
 }
 
 // Each value is quoted on the last incident about its row, in both lists, and nowhere else.
@@ -98,7 +96,7 @@ test "a value past a row that has an incident is quoted there until it's settled
       value = "S{planted.size}x"
       cells.grow_by(rng.below(2), "")
       cells.push(value)
-      planted.push(Planted { value, number: paper.identity[1], row: at })
+      planted.push(Planted { value, entry: serial, row: at })
     }
 
     rng.shuffle(edit checked.rows)
@@ -119,6 +117,85 @@ fn mistype(edit rng: Rng, edit row: List<Text>) {
   } else {
     for _ in 0..2 { row[rng.below(row.size)] = "777" }
   }
+}
+
+// A form's lines, with its rows in the order of `people`. Those in `early` begin one column early.
+fn lines_of(edit rng: Rng, form: Form, people: [Size], early: [Size]) -> List<Text> {
+  var lines: List<Text> = [(form.identity + form.answers).join(",")]
+  for person in people {
+    var cells: List<Text> = form.identity.map(cell => if rng.chance(0.5) { cell } else { "" })
+    cells.grow_by(form.answers.size - if early.has(person) { 1 } else { 0 }, "")
+    lines.push((cells + form.rows[person]).join(","))
+  }
+
+  lines
+}
+
+test "any rows begun early, by either clerk, are a run each and stay in their form" (seed: u32) {
+  var rng = random.new(seed), own = List<Text>(), other = List<Text>(), planted = List<Planted>()
+  truth = List.filled_by(3, serial => make_form(edit rng, serial))
+  clerk: Clerk = if rng.chance(0.5) { :first } else { :second }
+  var slip_count = 0
+  for serial, paper in truth {
+    in_order: List<Size> = List.filled_by(paper.rows.size, at => at)
+    var typed = copy paper, shuffled = copy in_order
+    var own_early = List<Size>(), other_early = List<Size>()
+    rng.shuffle(edit shuffled)
+    for at in in_order {
+      match rng.below(4) {
+        0 => own_early.push(at)
+        1 => other_early.push(at)
+        2 => {
+          own_early.push(at)
+          typed.rows[at][0] = "S{planted.size}x"
+          planted.push(Planted { value: typed.rows[at][0], entry: serial, row: at })
+        }
+        else => {}
+      }
+    }
+
+    var misnumbered = copy paper
+    if rng.chance(0.3) {
+      misnumbered.identity[1] += "0"
+      slip_count += 1
+    }
+
+    slip_count += own_early.size + other_early.size
+    own += lines_of(edit rng, typed, in_order, own_early)
+    other += lines_of(edit rng, misnumbered, shuffled, other_early)
+  }
+
+  files = Files {
+    clerk,
+    own: samples.file(own.map(line => line[..])),
+    other: samples.file(other.map(line => line[..])),
+  }
+
+  listed = files.reconcile(Rulings.new()).papers
+  open = listed.flat_map(paper => paper.open)
+  expect listed.size == truth.size and open.size == slip_count
+
+  // The clerk who began a row early has no name in its first column.
+  var given = Rulings.new()
+  for incident in open {
+    expect incident.kind is :shifted_run | :different_numbers
+    right: Clerk = if incident.kind is :different_numbers {
+      clerk
+    } else if incident.lines[1].first.starts_with("P") {
+      :first
+    } else {
+      :second
+    }
+
+    given.add_file("list", "check,ruling\n{incident.lines[0].check},{right.name}")
+  }
+
+  (book, ruled) = (samples.survey(), files.reconcile(given).papers)
+  expect body(final_data.forms_csv(book, ruled))
+    == truth.map(form => "{as_data(form.identity)},complete,{as_data(form.answers)}")
+  expect body(final_data.household_csv(book, ruled))
+    == truth.flat_map(form => form.rows.map(row => "{form.identity[1]},{as_data(row)}"))
+  expect_quoted_until_settled(edit rng, files, planted)
 }
 
 const ahero = "B1,1,Ahero,well,15,1,2,3,4"
