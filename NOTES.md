@@ -78,6 +78,14 @@ SPEC.md is a short brief, so these were decided without asking.
   in that bundle as they were typed.
 - A line of a clerk's file begins a form if it has an answer outside the household, or a new bundle or
   number. So does one with only a bundle or a number, if the next line is a row with no number.
+- But a line is a row begun one column early if its bundle and number are each blank or those of the
+  form above, it has household answers, its only other answer is in the last question's column, and
+  the other clerk's entry of that form has that person. The rows under it stay in that form.
+  - Who it is goes by its answers as they'd be in the right columns. It's listed as it was typed.
+  - The other clerk's row mustn't be early too. If it's already taken for another row, it has to have
+    all the same answers.
+  - Its first value never answers the last question. Unless that's the other clerk's first answer in
+    the row, it's quoted or stops the run, just as a value past the last column does.
 - A line of a clerk's file may stop short, and the rest is then blank. A column that isn't in the
   codebook stops the run, so that nothing typed is ignored. So does a value under an empty heading, or
   past the last column of a line that has no row, and a second header, as when two files are joined.

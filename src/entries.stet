@@ -12,7 +12,17 @@ pub fn Clerk.other(self) -> Clerk {
 
 // A household row, with a cell for each of the codebook's household fields. `overflow` is what was
 // typed past the last of them, up to its last value.
-pub data Row { line: Size, cells: List<Cell>, overflow: List<Text> = [] }
+pub data Row {
+  line: Size,
+  cells: List<Cell>,
+  overflow: List<Text> = [],
+
+  // If it was begun one column early, the cells that it would have had otherwise. These only say
+  // who it is, and are never answers.
+  realigned: List<Cell>? = none,
+}
+
+pub fn Row.is_early(self) -> Bool { @realigned is not none }
 
 // One clerk's entry of one paper form. `line` is where it begins in their file, and `overflow` is
 // what was typed there past the last question, if that isn't a row.
@@ -26,12 +36,13 @@ pub data Entry {
   fingerprint: Text = "",
 }
 
-// A clerk's file. `spills.resolve` makes entries of two of these.
-pub data Typing { entries: List<Entry> }
+// A clerk's file. `spills.resolve` makes entries of two of these. `form_lines` look like rows that
+// were begun early, but are known to begin forms.
+pub data Typing { text: Text, form_lines: Set<Size>, entries: List<Entry> }
 
 // A row belongs to the form above it, and is never looked up by number, so a mistyped number can't
 // move anybody into another household.
-pub fn parse(text: Str, book: Codebook) -> Typing {
+pub fn parse(text: Str, book: Codebook, take form_lines: Set<Size> = Set()) -> Typing {
   all_fields = [book.bundle, book.number] + book.questions + book.household
   columns = Columns { required: all_fields.map(field => field.name), allows_overflow: true }
   household_start = 2 + book.questions.size
@@ -56,10 +67,14 @@ pub fn parse(text: Str, book: Codebook) -> Typing {
       overflow: if book.household.is_empty() { overflow } else { [] },
     }
 
-    row = Row { line, cells: read_cells(book.household, typed[household_start..]), overflow }
+    var row = Row { line, cells: read_cells(book.household, typed[household_start..]), overflow }
     has_row = not row.cells.all(cell => cell.is_blank())
     above = bare.take()
-    is_form = begins_form(entry, entries)
+    if has_row and may_be_early_row(entry, entries) and not form_lines.has(line) {
+      row.realigned = read_cells(book.household, typed[household_start - 1..])
+    }
+
+    is_form = begins_form(entry, entries) and not row.is_early()
     if is_form {
       entries.push(entry)
     } else if not has_row {
@@ -78,7 +93,7 @@ pub fn parse(text: Str, book: Codebook) -> Typing {
   })
 
   add_fingerprints(edit entries, book)
-  Typing { entries }
+  Typing { text, form_lines, entries }
 }
 
 // What was typed in the row's columns and past them, up to its last value.
@@ -107,6 +122,9 @@ fn add_fingerprints(edit entries: [Entry], book: Codebook) {
     ]
     for row in entry.rows {
       sections.push(check_codes.of_cells(book.household, row.cells))
+      if row.realigned is some(cells) {
+        sections.push("after {check_codes.code([cells[0].typed])}")
+      }
     }
 
     copies.get_or_insert(sections.join(" "), []).push(at)
@@ -127,6 +145,17 @@ fn read_cells(section: [Field], typed: [Str]) -> List<Cell> {
 fn begins_form(line: Entry, earlier: [Entry]) -> Bool {
   if not line.cells.all(cell => cell.is_blank()) { return true }
   current = earlier.last() else return not (line.bundle.is_blank() and line.number.is_blank())
+  names_another(line, current)
+}
+
+// A row that's begun one column early has its first answer in the last question's column.
+fn may_be_early_row(line: Entry, earlier: [Entry]) -> Bool {
+  current = earlier.last() else return false
+  line.cells.find_where(cell => not cell.is_blank()) == line.cells.size - 1
+    and not names_another(line, current)
+}
+
+fn names_another(line: Entry, current: Entry) -> Bool {
   is_new(line.bundle, current.bundle) or is_new(line.number, current.number)
 }
 

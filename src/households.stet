@@ -2,6 +2,7 @@
 import graph
 import ./differences { Distance }
 import ./entries { Row }
+import ./fields { Cell }
 import ./matching { Matching }
 import ./shifts
 
@@ -29,8 +30,10 @@ pub fn align(first: [Row], second: [Row]) -> Matching {
   rows
 }
 
-pub fn are_same(first: Row, second: Row) -> Bool {
-  every at in 0..first.cells.size { not shifts.differ(first.cells[at], second.cells[at]) }
+pub fn are_same(first: Row, second: Row) -> Bool { shifts.agree(person(first), person(second)) }
+
+fn person(row: Row) -> [Cell] {
+  if row.realigned is some(cells) { cells } else { row.cells }
 }
 
 fn align_rest(edit rows: Matching, first: [Row], second: [Row]) {
@@ -42,7 +45,7 @@ fn align_rest(edit rows: Matching, first: [Row], second: [Row]) {
   var costs = List<u32>()
   for at in firsts {
     for other in seconds {
-      apart = differences.distance(first[at].cells, second[other].cells)
+      apart = differences.distance(person(first[at]), person(second[other]))
       moved = min((at - other).abs(), slip_cost - 1)
       costs.push(
         if could_be_one_row(apart) { u32(slip_cost * apart.slips + moved) } else { unrelated }
@@ -65,7 +68,7 @@ pub fn distance(first: [Row], second: [Row]) -> Distance {
   var total = Distance {}
   for link in align(first, second).links() {
     total = total.plus(match (link.first, link.second) {
-      (some(at), some(other)) => differences.distance(first[at].cells, second[other].cells)
+      (some(at), some(other)) => differences.distance(person(first[at]), person(second[other]))
       else => lone_row
     })
   }

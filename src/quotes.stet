@@ -34,13 +34,13 @@ pub fn of_paper(
       at => link_of(members, clerk, at).position(clerk.other()),
     ) {
       var row = "", is_agreed = false
-      if stray.row is some(at) {
+      if stray.place is :before_row(at) | :after_row(at) {
         link = link_of(members, clerk, at)
         section = Section.of_row(book.household, first?.rows else [], second?.rows else [], link)
         row = section.row
-        is_agreed = (section.first, section.second) is (some(a), some(b)) and agree(a, b)
+        is_agreed = (section.first, section.second) is (some(a), some(b)) and shifts.agree(a, b)
       } else {
-        is_agreed = other is some(partner) and agree(own_line(entry), own_line(partner))
+        is_agreed = other is some(partner) and shifts.agree(own_line(entry), own_line(partner))
       }
 
       if is_agreed { fail Unquotable { clerk, mistake: mistake(stray) } }
@@ -57,20 +57,18 @@ fn link_of(members: [Member], clerk: Clerk, at: Size) -> Link {
 
 fn own_line(entry: Entry) -> List<Cell> { [entry.bundle, entry.number] + entry.cells }
 
-fn agree(first: [Cell], second: [Cell]) -> Bool {
-  every at, cell in first { not shifts.differ(cell, second[at]) }
-}
-
 fn mistake(stray: Stray) -> Mistake {
-  sheets.has_no_column(stray.line, stray.typed[stray.typed.size - 1])
+  value = stray.typed[stray.typed.size - 1]
+  if stray.place is not :before_row(_) { return sheets.has_no_column(stray.line, value) }
+  Mistake { line: stray.line, message: "\"{value}\" is in the column before its row" }
 }
 
 fn describe(clerk: Clerk, stray: Stray) -> Text {
   values = stray.typed.filter(value => not value.is_empty()).map(value => "\"{value}\"").join(", ")
-  place: Text = if stray.row is some(at) {
-    "past the last column of their row {at + 1}"
-  } else {
-    "past the last question of the form's line"
+  place: Text = match stray.place {
+    :after_questions => "past the last question of the form's line"
+    :before_row(at) => "before the first column of their row {at + 1}"
+    :after_row(at) => "past the last column of their row {at + 1}"
   }
 
   "the {clerk.name} clerk also typed {values} {place}"

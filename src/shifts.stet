@@ -24,6 +24,10 @@ const usual_reach = 3
 
 pub fn differ(first: Cell, second: Cell) -> Bool { first.answer != second.answer }
 
+pub fn agree(first: [Cell], second: [Cell]) -> Bool {
+  every at, cell in first { not differ(cell, second[at]) }
+}
+
 // Whether the answers really slid as `run` says, in two entries that begin where it does.
 pub spec fn is_slide(run: Run, first: [Cell], second: [Cell]) -> Bool {
   if run.early == :first {

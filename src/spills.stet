@@ -4,15 +4,17 @@
 import ./check_codes
 import ./codebook { Codebook }
 import ./differences
+import ./early_rows
 import ./entries { Entry, Row, Typing }
 import ./fields { Cell, Field }
 import ./households
 import ./pairing
 import ./shifts
 
-// Values outside the columns of the row at `row`, or else of the form's questions, which the other
-// clerk doesn't confirm.
-pub data Stray { line: Size, row: Size?, typed: List<Text> }
+// Values outside their columns, which the other clerk doesn't confirm.
+pub data Stray { line: Size, place: Place, typed: List<Text> }
+
+pub type Place = after_questions | before_row(Size) | after_row(Size)
 
 // Both clerks' entries, without the rows that are the ends of shifted runs. Those only repeat
 // answers that the other clerk has, and the run is still there to be found.
@@ -21,6 +23,7 @@ pub fn resolve(
   take first: Typing,
   take second: Typing,
 ) -> (List<Entry>, List<Entry>) {
+  early_rows.confirm(book, edit first, edit second)
   if first.entries.any(entry => has_spill(entry)) or second.entries.any(entry => has_spill(entry)) {
     forms = pairing.pair(first.entries, second.entries, (_, _) => true)
     in_first = examine(first.entries, second.entries, forms.of_first)
@@ -65,7 +68,7 @@ fn Findings.apply(self, edit typed: [Entry], book: Codebook) {
   // A ruling that was made without seeing a stray value mustn't settle the incident that quotes it.
   for (at, stray) in @strays {
     values = check_codes.code(stray.typed.map(value => value[..]))
-    typed[at].fingerprint = check_codes.code([typed[at].fingerprint, "{stray.row else -1}", values])
+    typed[at].fingerprint = check_codes.code([typed[at].fingerprint, "{stray.place}", values])
   }
 }
 
@@ -82,20 +85,26 @@ pub fn strays(own: Entry, other: read Entry?, partner_of: fn(Size) -> Size?) -> 
   var found = List<Stray>()
   if not own.overflow.is_empty()
       and not (other is some(entry) and ends_run(own.cells, own.overflow, entry.cells)) {
-    found.push(Stray { line: own.line, row: none, typed: own.overflow })
+    found.push(Stray { line: own.line, place: :after_questions, typed: own.overflow })
   }
 
   for at, row in own.rows {
-    if row.overflow.is_empty() { continue }
-    is_confirmed = (other, partner_of(at)) is (some(entry), some(partner))
-      and ends_run(row.cells, row.overflow, entry.rows[partner].cells)
-    if not is_confirmed {
-      found.push(Stray { line: row.line, row: at, typed: row.overflow })
+    if row.overflow.is_empty() and not row.is_early() { continue }
+    partner = cells_of(other, partner_of(at))
+    if row.realigned is some(meant) and meant[0].answer != fields.answer_at(partner, 0) {
+      found.push(Stray { line: row.line, place: :before_row(at), typed: [meant[0].typed] })
+    }
+
+    if not row.overflow.is_empty()
+        and not (partner is some(cells) and ends_run(row.cells, row.overflow, cells)) {
+      found.push(Stray { line: row.line, place: :after_row(at), typed: row.overflow })
     }
   }
 
   found
 }
+
+fn cells_of(entry: read Entry?, row: Size?) -> [Cell]? { (try entry).rows[try row].cells }
 
 // Whether the section ends in a run that has moved the other clerk's answers into all of `spilled`.
 fn ends_run(own: [Cell], spilled: [Text], other: [Cell]) -> Bool {

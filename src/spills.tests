@@ -90,6 +90,15 @@ test "a value past a row that's really the end of a run is quoted with that run"
       + `the second clerk also typed "4", "8" past the last question of the form's line`
 }
 
+test "the value before a row begun early is quoted, unless the other clerk has it first in that row" {
+  expect outcome([ahero, juma], [ahero, ",,,,,,,,Juma,M,36,1,3"]) == "1 and 1 rows"
+  expect outcome([ahero, juma], [ahero, ",,,,,,,,Jume,M,36,1,3"])
+    == "1 and 1 rows; shifted run: "
+      + `the second clerk also typed "Jume" before the first column of their row 1`
+  expect outcome([ahero, juma], [ahero, ",,,,,,,,4,Juma,M,36,1,3"])
+    == `second 3: "4" is in the column before its row`
+}
+
 test "a run may slide past the last question of a survey with no household" {
   book = codebook.parse("field,section,allowed\na,form,0..9\nb,form,0..9\nc,form,0..9")
   header = each("bundle,form,a,b,c\n", "bundle,form,a,b,c,,\n")
