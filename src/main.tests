@@ -298,3 +298,21 @@ test "a row begun one column early is one shifted run, and invents no form" with
       == ["11,#unsettled,#unsettled,#unsettled,#unsettled,", "11,Juma,M,36,1,3"]
   })
 }
+
+test "a misspelled ruling on a name stops the run, and says to use brackets" with scenarios {
+  with_survey(() => {
+    write_file("b", first_entry.replace("Amina", "Amna"))
+    _ = run_command("book a b --out one")
+    ruling = each("frist", "1", "?")
+    fill_in("one/checklist.csv", "r1", [("1 name", ruling)])
+    expect run_command("book a b --out two --rulings r1") == refused(
+      "r1, line 2: can't use the ruling \"{ruling}\": it isn't an instruction or what a clerk typed. "
+        + "If that's what the paper says, use square brackets: [{ruling}]"
+    )
+    expect read_file("two/household.csv") is none
+
+    fill_in("one/checklist.csv", "r2", [("1 name", "[Aminah]")])
+    expect run_command("book a b --out two --rulings r2").exit_code == 0
+    expect lines_of("two/household.csv")[1] == "11,Aminah,F,34,0,"
+  })
+}
