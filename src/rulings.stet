@@ -102,6 +102,9 @@ pub fn Ruling.answer(self, dispute: Dispute) -> Answer {
   // Nor is a refusal, as the list shows one, taken for a value.
   claim if succeeds and @text.last_bytes(9).equals_no_case_ascii("(refused)") { result is :refused }
 
+  // A misspelled instruction never becomes an answer. It takes brackets to bring in new text.
+  claim if succeeds and not @text.starts_with("[") { is_familiar(dispute, result) }
+
   // A supervisor can always rule that a question was refused.
   claim if @text is "refused" | "(refused)" { succeeds and result is :refused }
 
@@ -139,6 +142,16 @@ pub fn Ruling.answer(self, dispute: Dispute) -> Answer {
   if field.allows(answer) or first == answer or second == answer { return answer }
   message = "{field.name} doesn't allow it. If that's what the paper says, write [{@text}]"
   fail BadRuling { ruling: self, message }
+}
+
+// A value has to be a clerk's, or one of the field's words, or a number in a field with numbers.
+spec fn is_familiar(dispute: Dispute, answer: Answer) -> Bool {
+  Dispute { field, first, second } = dispute
+  :value(value) = answer else return true
+  first == answer
+    or second == answer
+    or field.words.has(value)
+    or (not field.ranges.is_empty() and numbers.shortest(value) is not none)
 }
 
 // A ruling gives an answer only by spelling it, as a clerk would, or by choosing a clerk who has
