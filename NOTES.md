@@ -22,8 +22,6 @@ SPEC.md is a short brief, so these were decided without asking.
   supervisor keeps one entry, with corrections, and drops the other, or has a clerk's file mended.
 - **Do clerks miss four or more questions in a row?** It's assumed not, and each field that slid is
   then its own incident. A wider search would be slower, and would see more runs that aren't there.
-- **Should a ruling on free text need square brackets?** It doesn't, so a mistyped instruction such as
-  `frist` is taken for the answer there.
 
 ## Rules that must always hold
 1. A value is in the final data only if both clerks typed it or a supervisor ruled on it. A
@@ -38,6 +36,7 @@ SPEC.md is a short brief, so these were decided without asking.
 7. A run never overwrites a file, so it can't destroy the clerks' or the supervisors' work.
 8. A value outside its columns is confirmed by the other clerk, shown to the supervisor, or stops the
    run. It never enters the data without a ruling.
+9. A misspelled instruction never becomes an answer.
 
 ## Other rules
 - Spaces around an answer are ignored. In a field with numbers, 07 is 7 and 2.50 is 2.5, and the data
@@ -92,6 +91,9 @@ SPEC.md is a short brief, so these were decided without asking.
 - A ruling that makes no sense on its line stops the run, but those on the fields of a row or form
   that was typed once are only read when it's kept. One in a later file replaces an earlier file's,
   with a message.
+- In a field that takes any text, a ruling without square brackets has to be an instruction, a refusal,
+  a word or number that the codebook lists there, or exactly what a clerk typed there. That includes
+  `bundle` and `form`, and rulings on older lists.
 - A ruling may be a refusal as the list shows one, such as `99 (refused)`, in any case, if that's
   the field's code. One in square brackets stops the run if a clerk typed it with its brackets.
 - checklist.csv puts a ' before text that a spreadsheet would run or change. The data files don't, so

@@ -162,7 +162,7 @@ fn Office.spell(self, edit rng: Rng, paper: Paper, line: Line) -> Text {
     ways += ["blank", "(blank)"]
   } else if answer == "refused" {
     ways += ["Refused", "(refused)", field.refusal_codes[0], "{field.refusal_codes[0]} (refused)"]
-  } else {
+  } else if not field.takes_any_text or answer == line.first or answer == line.second {
     ways += [answer, if field.ranges.is_empty() { answer } else { "0{answer}" }]
   }
 

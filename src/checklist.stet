@@ -85,6 +85,7 @@ fn capitalized(text: Str) -> Text { text[..1].upper_ascii() + text[1..] }
 const how_to_rule = """
   Look at each paper, and then fill in the ruling column of checklist.csv.
     An answer                  first, second, blank, refused, or the answer on the paper
+    Text neither clerk typed   the answer on the paper, in [square brackets]
     All of a shifted run       first or second
     A row or form typed once   keep or drop
     Not the same row or form   separate

@@ -84,11 +84,7 @@ fn items(list: Str, separator: u8) -> List<Str> {
   list.split(separator).map(item => unicode.trim(item)).filter(item => not item.is_empty())
 }
 
-// Whether this is one of the field's words or numbers, and isn't just any text.
-fn lists(field: Field, typed: Str) -> Bool {
-  answer = field.read(typed).answer
-  answer is :value(_) and Field { ..field, takes_any_text: false }.allows(answer)
-}
+fn lists(field: Field, typed: Str) -> Bool { field.lists(field.read(typed).answer) }
 
 fn allow(edit field: Field, choice: Str, line: Size) {
   if choice == "text" {

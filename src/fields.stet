@@ -116,8 +116,13 @@ pub fn Field.allows(self, answer: Answer) -> Bool {
   match answer {
     :blank => @may_be_blank
     :refused => true
-    :value(value) => @takes_any_text or @words.has(value) or @ranges.any(range => range.has(value))
+    :value(_) => @takes_any_text or @lists(answer)
   }
+}
+
+// Whether this is one of the field's words or numbers, and isn't just any text.
+pub fn Field.lists(self, answer: Answer) -> Bool {
+  answer is :value(value) and (@words.has(value) or @ranges.any(range => range.has(value)))
 }
 
 fn Range.has(self, value: Str) -> Bool {

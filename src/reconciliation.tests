@@ -89,7 +89,8 @@ test "a ruling settles a number or a bundle" {
   a: List<Str> = ["B1,21,{ahero}"]
   b: List<Str> = ["B7,12,{ahero}"]
   expect outline(a, b, ["0=second 1=first"]) == ["B1/12 in"]
-  expect outline(a, b, ["0=22", "0=B3"]) == ["B3/22 in"]
+  expect outline(a, b, ["0=[22]", "0=[B3]"]) == ["B3/22 in"]
+  expect outline(a, b, [each("0=22", "0=dorp", "1=B3")]) fails rulings.BadRuling { .. }
   expect outline(a, b, ["0=drop"]) == []
   expect outline(a, b, ["0=blank"]) fails rulings.BadRuling { .. }
 }
@@ -117,7 +118,7 @@ test "a form that one clerk typed enters the data only if it's kept, with any co
 
 test "a kept form still needs a number" {
   expect outline(["B1,,{awasi}"], [], ["0=keep"]) == ["B1/ out", "no form number: form (blank)|"]
-  expect outline(["B1,,{awasi}"], [], ["0=keep", "0=5"]) == ["B1/5 in"]
+  expect outline(["B1,,{awasi}"], [], ["0=keep", "0=[5]"]) == ["B1/5 in"]
 }
 
 test "dropping a form that was typed twice leaves the other copy" {
@@ -127,9 +128,9 @@ test "dropping a form that was typed twice leaves the other copy" {
 test "a ruling can't put two forms under one number" {
   a: List<Str> = ["B1,11,{awasi}", "B1,21,{ahero}"]
   b: List<Str> = ["B1,11,{awasi}", "B1,12,{ahero}"]
-  expect final_lines(a, b, ["0=11"]) == []
-  expect outline(a, b, ["0=11", "1=12"]) == ["B1/11 in", "B1/12 in"]
-  expect outline(a, b, ["0=11", "0=drop"]) == ["B1/11 in"]
+  expect final_lines(a, b, ["0=[11]"]) == []
+  expect outline(a, b, ["0=[11]", "1=12"]) == ["B1/11 in", "B1/12 in"]
+  expect outline(a, b, ["0=[11]", "0=drop"]) == ["B1/11 in"]
 }
 
 test "a row can be kept, dropped, or ruled to be two people" {
@@ -159,7 +160,7 @@ test "a ruling changes a field of a run on which the clerks agree by chance" {
 test "entries with one number can be ruled separate on any answer, or on a run" {
   a: List<Str> = ["B1,1,{ahero}"]
   b: List<Str> = ["B1,1,{each("Ahero,well,16,1,2,3,4", "Ahero,well,1,2,3,4")}"]
-  expect outline(a, b, ["0=separate", "0=keep 10=keep 12=2"]) == ["B1/1 in", "B1/2 in"]
+  expect outline(a, b, ["0=separate", "0=keep 10=keep 12=[2]"]) == ["B1/1 in", "B1/2 in"]
 }
 
 test "any change to what either clerk typed makes each ruling on that form lapse" {

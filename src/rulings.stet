@@ -139,8 +139,17 @@ pub fn Ruling.answer(self, dispute: Dispute) -> Answer {
   }
 
   answer = field.read(@text).answer
-  if field.allows(answer) or first == answer or second == answer { return answer }
-  message = "{field.name} doesn't allow it. If that's what the paper says, write [{@text}]"
+  if answer is :refused or field.lists(answer) or first == answer or second == answer {
+    return answer
+  }
+
+  message: Text = if field.takes_any_text {
+    "it isn't an instruction or what a clerk typed. "
+      + "If that's what the paper says, use square brackets: [{@text}]"
+  } else {
+    "{field.name} doesn't allow it. If that's what the paper says, write [{@text}]"
+  }
+
   fail BadRuling { ruling: self, message }
 }
 

@@ -53,7 +53,6 @@ test "a file that contradicts itself or has lost a code is refused" {
   expect all.add_file("one", "check,ruling\n,first\n") fails Mistake { line: 2, .. }
 }
 
-// Free text allows anything, so a ruling that's misread there isn't stopped.
 fn village() -> Field {
   Field { name: "village", takes_any_text: true, refusal_codes: ["R"] }
 }
@@ -75,6 +74,30 @@ test ruled_in_text {
   "[ illegible ]" => "= illegible"
 }
 
+test "free text takes only an instruction, a refusal, a listed answer or a clerk's, unless it's in brackets" {
+  field = Field {
+    ..village(),
+    words: ["Unknown"],
+    ranges: [fields.Range { low: 10, high: 20, places: 0 }],
+  }
+
+  dispute = Dispute { field, first: Answer.value("Ahero"), second: Answer.value("7") }
+  (text, expected): (Str, Answer) = each(
+    ("Second", :value("7")),
+    ("blank", :blank),
+    ("r", :refused),
+    ("unknown", :value("Unknown")),
+    ("015", :value("15")),
+    ("Ahero", :value("Ahero")),
+    ("7", :value("7")),
+    ("[frist]", :value("frist")),
+  )
+  expect Ruling { text, file: "list", line: 2 }.answer(dispute) == expected
+
+  misspelled = each("frist", "(frist)", "refusd", "seperate", "1", "21", "?", "ahero", "[Awasi")
+  expect Ruling { text: misspelled, file: "list", line: 2 }.answer(dispute) fails BadRuling { .. }
+}
+
 test "copying a clerk's answer from the list, in any case, gives that answer or stops the run" {
   field = village()
   cell = field.read(each("", "0", "R", "refused", "Ahero", "[x]", "[]", "[r]", "first", "(blank)"))
@@ -82,11 +105,12 @@ test "copying a clerk's answer from the list, in any case, gives that answer or 
   text = each(shown, shown.upper_ascii(), shown.replace("(r", "(R"))
   dispute = Dispute { field, first: cell.answer, second: Answer.value("Awasi") }
   answer = Ruling { text, file: "list", line: 2 }.answer(dispute) catch _ {
-    // Only a value that reads like an instruction may be refused, and brackets then give it.
-    expect cell.answer is :value(value) and value is not "0" | "Ahero"
+    // Only a value that reads like an instruction, or isn't copied exactly, may be refused.
+    // Brackets then give it.
+    expect cell.answer is :value(_) and text is not "0" | "Ahero"
     expect Ruling { text: "[{shown}]", file: "list", line: 2 }.answer(dispute) == cell.answer
     return
   }
 
-  expect answer == if cell.answer is :value(_) { :value(text) } else { cell.answer }
+  expect answer == cell.answer
 }
