@@ -36,8 +36,11 @@ pub fn resolve(
 }
 
 fn has_spill(entry: Entry) -> Bool {
-  not entry.overflow.is_empty()
-    or entry.rows.any(row => row.line == entry.line or not row.overflow.is_empty())
+  has_overflow(entry) or entry.rows.first()?.line == entry.line
+}
+
+fn has_overflow(entry: Entry) -> Bool {
+  not entry.overflow.is_empty() or entry.rows.any(row => not row.overflow.is_empty())
 }
 
 // What the other clerk's entries show about one clerk's, by their positions.
@@ -48,13 +51,9 @@ fn examine(entries: [Entry], others: [Entry], partners: [Size?]) -> Findings {
   for at, own in entries {
     other = partner_in(others, partners[at])
     if other is some(partner) and has_false_row(own, partner) { found.false_rows.push(at) }
-    for stray in strays(
-      own,
-      other,
-      row => households.align(own.rows, (try other).rows).of_first[row],
-    ) {
-      found.strays.push((at, stray))
-    }
+    if not has_overflow(own) { continue }
+    rows = households.align(own.rows, other?.rows else [])
+    for stray in strays(own, other, row => rows.of_first[row]) { found.strays.push((at, stray)) }
   }
 
   found
@@ -67,8 +66,9 @@ fn Findings.apply(self, edit typed: [Entry], book: Codebook) {
 
   // A ruling that was made without seeing a stray value mustn't settle the incident that quotes it.
   for (at, stray) in @strays {
+    row = if stray.place is :before_row(row_at) | :after_row(row_at) { row_at + 1 } else { 0 }
     values = check_codes.code(stray.typed.map(value => value[..]))
-    typed[at].fingerprint = check_codes.code([typed[at].fingerprint, "{stray.place}", values])
+    typed[at].fingerprint = check_codes.code([typed[at].fingerprint, "{row}", values])
   }
 }
 

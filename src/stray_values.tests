@@ -238,3 +238,11 @@ test "a value that the other clerk confirms changes no code, so older lists' rul
   expect files.reconcile(Rulings.new()).papers[0].open.map(incident => incident.lines[0].check)
     == ["kdd5e8be539420aba", "k4d4581236338c410"]
 }
+
+test "a ruling on a row with a stray value outlives a slip on another form" {
+  row = each(",,,,,,,,Jume,M,36,1,3", "+Juma,,M,36,1,8")
+  other: List<Str> = [ahero, "+Juma,M,36,1,3"]
+  given = ahero_files([ahero, row], other).rule_on_all("first")
+  after = ahero_files([ahero, row, "B1,2,Awasi", "+Otieno,,M,61,1,2"], other).reconcile(given)
+  expect after.lapsed.is_empty() and after.papers[0].open.is_empty()
+}
