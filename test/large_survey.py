@@ -17,6 +17,10 @@ HOUSEHOLD = ["name", "sex", "age", "sick"]
 rng = random.Random(1)
 
 
+class EarlyRow(list):
+    """A row that's begun one column early."""
+
+
 def write(path, rows):
     with open(path, "w", newline="") as file:
         csv.writer(file).writerows(rows)
@@ -31,7 +35,8 @@ def write_entries(path, forms):
     rows = [["bundle", "form"] + QUESTIONS + HOUSEHOLD]
     for bundle, number, answers, household in forms:
         rows.append([bundle, number] + answers)
-        rows += [[""] * (2 + len(QUESTIONS)) + row for row in household]
+        for row in household:
+            rows.append([""] * (2 + len(QUESTIONS) - isinstance(row, EarlyRow)) + row)
     write(path, rows)
 
 
@@ -75,6 +80,13 @@ def mistype(paper):
     if rng.random() < 0.05:
         household.pop()
         incidents.append(("row typed once", ["(all)"] + HOUSEHOLD))
+    elif rng.random() < 0.05:
+        household[0] = EarlyRow(household[0])
+        incidents.append(("shifted run", ["(all)"] + HOUSEHOLD))
+    elif rng.random() < 0.05:
+        name, sex, age, sick = household[0]
+        household[0] = [name, "", sex, age, "stray"]
+        incidents.append(("shifted run", ["(all)"] + HOUSEHOLD[1:3 if age == sick else 4]))
     return (bundle, number, typed, household), incidents
 
 
@@ -104,6 +116,8 @@ planted = [(serial, *each) for serial, (_, incidents) in enumerate(mistyped) for
 for got, expected in zip(found, planted):
     assert got == expected, (got, expected)
 assert len(found) == len(planted)
+strays = sum("stray" in row for (*_, household), _ in mistyped for row in household)
+assert sum('"stray"' in line[header.index("note")] for line in lines) == strays
 
 write("rulings.csv", [header] + lines)
 run(0, "--out", "round2", "--rulings", "rulings.csv")
