@@ -103,7 +103,9 @@ pub fn Ruling.answer(self, dispute: Dispute) -> Answer {
   claim if succeeds and @text.last_bytes(9).equals_no_case_ascii("(refused)") { result is :refused }
 
   // A misspelled instruction never becomes an answer. It takes brackets to bring in new text.
-  claim if succeeds and not @text.starts_with("[") { is_familiar(dispute, result) }
+  claim if succeeds and not (@text.starts_with("[") and @text.ends_with("]")) {
+    is_familiar(dispute, result)
+  }
 
   // A supervisor can always rule that a question was refused.
   claim if @text is "refused" | "(refused)" { succeeds and result is :refused }
@@ -173,7 +175,7 @@ pub spec fn means(ruling: Ruling, dispute: Dispute, answer: Answer) -> Bool {
   }
 
   match ruling.word() {
-    none => spells(field, ruling.text, answer)
+    none => spells(field, ruling.text, answer) and is_familiar(dispute, answer)
     some(:first) => answer == first
     some(:second) => answer == second
     some(:blank) => answer is :blank
