@@ -1,27 +1,14 @@
 # Notes
 
 ## Open questions
-SPEC.md is a short brief, so these were decided without asking.
-- **What do the clerks' files look like?** One CSV for each clerk, with a form's household rows on
-  the lines under it. Rows that sit in a separate file, keyed by form number, couldn't be told apart
-  when a mistyped number collides with a real one.
-- **What is "paper bundle order"?** Bundles by name, and within a bundle the order in which the forms
-  were typed. This assumes that clerks work through a bundle from the top.
-- **Is a form number unique in the survey, or only in its bundle?** In the survey.
-- **Should an answer that both clerks typed be checked if the codebook doesn't allow it?** No. It's
-  what the paper says, so it enters the data. The codebook is only used for suggestions.
-- **Do clerks type the bundle and number by hand, on each line?** It's assumed that slips there are
-  rare. Each of these is safe, but makes several incidents where one would do:
-  - A missed bundle or number slides the answers too. The run is listed apart from those two fields.
-  - A row that begins a column early, or whose repeated number differs from its form's, begins a new
-    form and takes the rows under it. Joining them back could merge two real households.
-- **Should a row with an unsettled answer stay out of household.csv?** It's in, with its agreed
-  answers. If each clerk missed a different person, and those two are alike, the answers that they
-  share are there until they're ruled `separate`. Leaving such rows out would withhold agreed data.
-- **Should a ruling be able to add a row, or to pair two entries that were typed once?** It can't. The
-  supervisor keeps one entry, with corrections, and drops the other, or has a clerk's file mended.
-- **Do clerks miss four or more questions in a row?** It's assumed not, and each field that slid is
-  then its own incident. A wider search would be slower, and would see more runs that aren't there.
+- **Should a stray value before a row that the clerks agree on stop the run?** It does, as one past
+  the row does. `4,Juma,M,36,1,3` from the last question's column meets the rule for a row begun
+  early, and there's no incident to quote the 4 in.
+- **Should a value past the last column stop the run if the household's columns are blank?** It does,
+  since that line has no row. In a household of one column, any jumped field is such a line.
+- **Should a ruling on one of several identical entries outlive a change to another?** It lapses, with
+  the usual message, since copies are told apart only by their count. That's so even for a list from
+  before early rows were recognized, if one copy is now read differently and the other isn't.
 
 ## Rules that must always hold
 1. A value is in the final data only if both clerks typed it or a supervisor ruled on it. A
@@ -39,6 +26,10 @@ SPEC.md is a short brief, so these were decided without asking.
 9. A misspelled instruction never becomes an answer.
 
 ## Other rules
+- Each clerk has one file, with a form's household rows on the lines under it. A row is never looked
+  up by its number, since a mistyped one may be another form's.
+- A form number is unique in the whole survey, and not just in its bundle.
+- An answer that both clerks typed enters the data unchecked, even if the codebook doesn't allow it.
 - Spaces around an answer are ignored. In a field with numbers, 07 is 7 and 2.50 is 2.5, and the data
   has the short form. A listed word or a refusal code matches in any case. Free text has to match
   exactly, case included. It never matters how an accent is encoded.
@@ -51,8 +42,10 @@ SPEC.md is a short brief, so these were decided without asking.
   large survey, only the likeliest few are compared. Any others are listed as typed once. A number of
   over 100 bytes is near no other.
 - Two rows are taken for one person if they differ by one slip, or in at most half of their answers.
-  The answers that they share are in the data unless they're ruled `separate`.
-- No ruling adds a row that no entry has, or pairs two entries that were listed as typed once.
+  The row is in household.csv with the answers that they share, even while others are unsettled,
+  unless they're ruled `separate`.
+- No ruling adds a row that no entry has, or pairs two entries that were listed as typed once. The
+  supervisor keeps one entry, with corrections, and drops the other, or has a clerk's file mended.
 - Rows in another order need no ruling. The data has them in the first clerk's order, followed by
   those that only the second clerk typed.
 - A row that only one clerk typed is left out of household.csv until it's kept, and its form is
@@ -61,7 +54,7 @@ SPEC.md is a short brief, so these were decided without asking.
 - A run stays within a form's questions or within one row. It can be shifted by up to three fields,
   or by more across blanks. A field inside it on which the clerks agree is listed, and is in the data
   unless a ruling changes it. If one run with a typo in it fits as well as two runs, it's one. The
-  clerks may spell its answers differently.
+  clerks may spell its answers differently. The bundle and the number are never part of it.
 - A run may push its last answers into the household's columns, or past the last column. If they're
   the other clerk's last answers, they're taken as part of that run, and aren't shown again unless the
   two are ruled `separate`.
@@ -73,8 +66,8 @@ SPEC.md is a short brief, so these were decided without asking.
   its section.
 - An answer that's still in dispute is no evidence for a suggestion about another.
 - Bundles are sorted by name with B2 before B10, and unnamed ones last. A form whose bundle is in
-  dispute is listed under the suggested one, or else the first clerk's. `sheet` counts the forms
-  in that bundle as they were typed.
+  dispute is listed under the suggested one, or else the first clerk's. Within a bundle, forms are in
+  the order that they were typed, which `sheet` counts.
 - A line of a clerk's file begins a form if it has an answer outside the household, or a new bundle or
   number. So does one with only a bundle or a number, if the next line is a row with no number.
 - But a line is a row begun one column early if its bundle and number are each blank or those of the
@@ -85,12 +78,14 @@ SPEC.md is a short brief, so these were decided without asking.
     all the same answers.
   - Its first value never answers the last question. Unless that's the other clerk's first answer in
     the row, it's quoted or stops the run, just as a value past the last column does.
+  - Of several such lines under one form, the first that fails begins a form, and the rest may be its
+    rows. Any that fail there too each begin a form.
 - A line of a clerk's file may stop short, and the rest is then blank. A column that isn't in the
   codebook stops the run, so that nothing typed is ignored. So does a value under an empty heading, or
   past the last column of a line that has no row, and a second header, as when two files are joined.
 - A ruling that makes no sense on its line stops the run, but those on the fields of a row or form
   that was typed once are only read when it's kept. One in a later file replaces an earlier file's,
-  with a message.
+  with a message, and the earlier one isn't read.
 - In a field that takes any text, a ruling without square brackets has to be an instruction, a refusal,
   a word or number that the codebook lists there, or exactly what a clerk typed there. That includes
   `bundle` and `form`, and rulings on older lists.

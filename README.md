@@ -17,7 +17,8 @@ Fill in the `ruling` column of tmp/round1/checklist.csv, and run it again:
 
 In later rounds, give `--rulings` once for each list so far, oldest first. Each run needs a new
 folder. The exit code is 0 if everything is settled, 1 if there's something to check, and 2 if it
-couldn't run. 20,000 forms of 80 answers take about 3 seconds and 600 MB.
+couldn't run. 20,000 forms of 80 answers take about 3 seconds and 600 MB, or about twice as
+long if some rows have slid out of their columns.
 
 | It writes | With |
 |-|-|
@@ -44,7 +45,9 @@ All the files are CSV in UTF-8, with commas, semicolons or tabs. example/ has on
 
 **A clerk's file** has the columns `bundle` and `form`, and one for each field. A form's answers are
 on one line, and each of its household rows is on a line under that, where `bundle` and `form` may
-be repeated or left blank.
+be repeated or left blank. A row that's begun one column early stays in its form if the other clerk
+has that person there. A value just before or past a row's columns is quoted in the checking list's
+note, unless the other clerk confirms it. If the clerks agree on all of that row, it stops the run.
 
 **A ruling** goes on a line of checklist.csv. A suggestion is never applied without one.
 
@@ -56,10 +59,20 @@ be repeated or left blank.
 | a form number | `first`, `second`, the number, `keep` if they agree, or `drop` to leave the form out |
 | two entries that aren't of the same row or form | `separate`, on any of their lines |
 
-A ruling on one field outranks the one on `(all)`. Put an answer in square brackets if the codebook
-doesn't allow it, if it reads like an instruction, or if your spreadsheet would change it: `[340]`,
-`[first]`, `[007]`. If either clerk's entry of a form changes, the rulings on that form are reported
-and not used.
+A ruling on one field outranks the one on `(all)`. Put an answer in square brackets if it's free text
+that neither clerk typed, if the codebook doesn't allow it, if it reads like an instruction, or if
+your spreadsheet would change it: `[Aminah]`, `[340]`, `[first]`, `[007]`. A bundle or a form number
+is free text unless the codebook says what it allows. If either clerk's entry of a form changes, the
+rulings on that form are reported and not used. A value that slid out of its section doesn't count
+as a change if the other clerk confirms it.
+
+## Limits
+- A missed bundle or number is listed apart from its run. On a short form, the two entries may then
+  each be listed as typed once.
+- A mistyped number on a row begins a new form, so clerks should leave it off rows.
+- Four or more missed questions in a row give an incident for each field.
+- A form's last answer that slid into the household's columns is also listed as a row, unless the
+  other clerk confirms it.
 
 ## How far to trust it
 The proofs are about runs that finish. They start from the entries, the codebook and the rulings as
@@ -78,6 +91,9 @@ they were read, and src/rules.stet spells out what they say of a paper.
   run, and one that ends in `(refused)`, in any case, is never a value. Blank, refused, unsettled and
   each value get different text in a cell. Recognizing instructions such as `first` and `blank`, and
   that any other value is read as the one that was typed, are only tested.
+- **Misspelled rulings.** Without square brackets, a ruling only puts a value in the data if a clerk
+  has it in that field, or it's one of the field's words, or it's a number in a field with numbers.
+  That such a number is one that the codebook lists is only tested.
 - **Nothing goes missing.** Each entry is in exactly one paper, and only a ruling drops a paper. In the
   others, each household row is used exactly once, or is listed whole, or was dropped by a ruling.
   Each unsettled answer has a line in an open incident, as do the number of a form that's held back
@@ -99,10 +115,11 @@ they were read, and src/rules.stet spells out what they say of a paper.
 **Checked by the compiler and at run time:** it only writes the `--out` folder. A run that's killed
 may leave an unfinished copy beside it, in .partial-tree-of-FOLDER.
 
-**Only tested:** reading each clerk's own file into forms and rows, which forms and rows get paired,
-which forms are held back, the suggestions, the bundle order, and that the folder is new and appears
-whole or not at all. Generated surveys with known answers check that a supervisor's rulings lead to
-exactly what's on the papers, with slips by one clerk and by both. One of 20,000 forms checks that
-each planted slip is one incident.
+**Only tested:** reading each clerk's own file into forms and rows, recognizing a row begun early,
+that a value outside its columns is confirmed, quoted or stops the run, which forms and rows get
+paired, which forms are held back, the suggestions, the bundle order, and that the folder is new and
+appears whole or not at all. Generated surveys with known answers check that a supervisor's rulings
+lead to exactly what's on the papers, with slips by one clerk and by both. One of 20,000 forms checks
+that each planted slip is one incident.
 
 A slip that both clerks make in the same field can't be found.
