@@ -168,6 +168,7 @@ spec fn is_familiar(dispute: Dispute, answer: Answer) -> Bool {
 // A ruling gives an answer only by spelling it, as a clerk would, or by choosing a clerk who has
 // it.
 pub spec fn means(ruling: Ruling, dispute: Dispute, answer: Answer) -> Bool {
+  opaque
   Dispute { field, first, second } = dispute
   if ruling.between("[", "]") is some(exact) { return spells(field, exact, answer) }
   if ruling.refusal_code() is some(code) {
