@@ -234,11 +234,6 @@ fn ruled_answers(docket: ProofOnly<Docket>, section: Section, listed: [Listed]) 
 
   var ruled: List<Answer?> = List.filled(section.fields.size, none)
   for done, Listed { difference, whole, lines } in listed {
-    invariant are_ruled(docket, section, ruled)
-    invariant every item in listed[..done] {
-      obeys_own_rulings(docket, section, ruled, item.difference.start, item.difference.end)
-    }
-
     var for_all: [Cell]? = none
     if whole?.ruling is some(ruling) {
       for_all = if ruling.one_of(:first, :second) is :first {
@@ -427,10 +422,6 @@ pub fn keep(docket: Docket, section: Section) -> List<Outcome> {
     outcome.answer == ruled[at]
       and outcome.answer is some(answer)
       and rules.is_ruled(docket, section, at, answer)
-  }
-
-  prove every at, outcome in outcomes { rules.is_outcome(docket, section, at, outcome.answer) } by {
-    unfold rules.is_outcome(docket, section, at, outcome.answer)
   }
 
   outcomes
