@@ -1,14 +1,11 @@
 # Notes
 
 ## Open questions
-- **Should a stray value before a row that the clerks agree on stop the run?** It does, as one past
-  the row does. `4,Juma,M,36,1,3` from the last question's column meets the rule for a row begun
-  early, and there's no incident to quote the 4 in.
-- **Should a value past the last column stop the run if the household's columns are blank?** It does,
-  since that line has no row. In a household of one column, any jumped field is such a line.
-- **Should a ruling on one of several identical entries outlive a change to another?** It lapses, with
-  the usual message, since copies are told apart only by their count. That's so even for a list from
-  before early rows were recognized, if one copy is now read differently and the other isn't.
+- **Should a ruled answer decide skips while its shifted run is still open?** It doesn't. An answer with
+  a ruling on its own line "still decides skips", but one that another open incident lists "counts as
+  unsettled", and this is both. What it puts at fault is listed once the run is settled.
+- **Should an answer that was kept in a skipped field decide skips?** It doesn't, just as in
+  suggestions. The fields after it are judged by the skip that the interviewer should have taken.
 
 ## Rules that must always hold
 1. A value is in the final data only if both clerks typed it or a supervisor ruled on it. A
@@ -24,12 +21,27 @@
 8. A value outside its columns is confirmed by the other clerk, shown to the supervisor, or stops the
    run. It never enters the data without a ruling.
 9. A misspelled instruction never becomes an answer.
+10. With `--validate`, no form is `complete` while an answer of its own or of its rows is at fault, and
+    each such answer is on both lists.
+11. Validating never changes an answer. Only a ruling does, and the same rulings give the same answers
+    with or without `--validate`.
 
 ## Other rules
 - Each clerk has one file, with a form's household rows on the lines under it. A row is never looked
   up by its number, since a mistyped one may be another form's.
 - A form number is unique in the whole survey, and not just in its bundle.
-- An answer that both clerks typed enters the data unchecked, even if the codebook doesn't allow it.
+- An answer that both clerks typed enters the data, even if the codebook doesn't allow it. Only
+  `--validate` checks it, and it stays there while it's at fault.
+- `--validate` follows the skips as suggestions do. After an answer that's unsettled or not allowed,
+  even by a ruling, the fields that it might have skipped may be blank or have any allowed answer. An
+  answer that another open incident lists counts as unsettled.
+- An answer is at fault at most once. In a skipped field, the reason is the skip, whatever its value.
+- Only what's in the data is validated. That leaves out a form that's held back, even for a repeated
+  number, a row that's waiting to be kept, and a row that's ruled all `blank`.
+- An incident against the codebook comes straight after the others on its questions or row. Being the
+  row's last, it's the one that quotes a value outside the row's columns.
+- A ruling on a field's line applies whether or not that line is still listed, with or without
+  `--validate`. That includes `separate`, and a field on which the clerks agree.
 - Spaces around an answer are ignored. In a field with numbers, 07 is 7 and 2.50 is 2.5, and the data
   has the short form. A listed word or a refusal code matches in any case. Free text has to match
   exactly, case included. It never matters how an accent is encoded.
@@ -62,6 +74,8 @@
   row's last open incident, or of its form if that was typed once. The row is listed as it would be
   without it. If the clerks agree on the whole row, the run stops. In a survey with no household the
   same goes for a form's line, of which the bundle and the number are part.
+- A value past the last column of a line that has no row stops the run, as when the household's columns
+  are blank. In a household of one column, any jumped field is such a line.
 - Anyone may refuse any question, and 0 can't be a code for refused. A skip only goes forward, within
   its section.
 - An answer that's still in dispute is no evidence for a suggestion about another.
@@ -77,15 +91,18 @@
   - The other clerk's row mustn't be early too. If it's already taken for another row, it has to have
     all the same answers.
   - Its first value never answers the last question. Unless that's the other clerk's first answer in
-    the row, it's quoted or stops the run, just as a value past the last column does.
+    the row, it's quoted or stops the run, just as a value past the last column does. So
+    `4,Juma,M,36,1,3` from the last question's column stops the run if the clerks agree on the row.
   - Of several such lines under one form, the first that fails begins a form, and the rest may be its
     rows. Any that fail there too each begin a form.
 - A line of a clerk's file may stop short, and the rest is then blank. A column that isn't in the
-  codebook stops the run, so that nothing typed is ignored. So does a value under an empty heading, or
-  past the last column of a line that has no row, and a second header, as when two files are joined.
+  codebook stops the run, so that nothing typed is ignored. So does a value under an empty heading,
+  and a second header, as when two files are joined.
 - A ruling that makes no sense on its line stops the run, but those on the fields of a row or form
   that was typed once are only read when it's kept. One in a later file replaces an earlier file's,
   with a message, and the earlier one isn't read.
+- A ruling on one of several identical entries lapses, with the usual message, when another of them
+  changes or is read differently, since copies are told apart only by their count.
 - In a field that takes any text, a ruling without square brackets has to be an instruction, a refusal,
   a word or number that the codebook lists there, or exactly what a clerk typed there. That includes
   `bundle` and `form`, and rulings on older lists.
