@@ -52,7 +52,7 @@ pub fn review(survey: Survey, link: Link) -> Paper {
 
 // The codes of the rulings on these two entries, if one says that they're of different papers.
 pub fn separation(survey: Survey, first_at: Size, second_at: Size) -> List<Text>? {
-  if survey.rulings.by_check.is_empty() { return none }
+  if not survey.rulings.may_separate { return none }
   book = survey.book
   first = survey.first.entries[first_at]
   second = survey.second.entries[second_at]

@@ -1,3 +1,4 @@
+import ./dockets { Docket }
 import ./final_data
 import ./samples
 
@@ -35,9 +36,13 @@ fn outline(first: [Str], second: [Str], rounds: [Str] = []) -> List<Text> {
   })
 }
 
-// The lines of both data files, without their headers.
 fn final_lines(first: [Str], second: [Str], rounds: [Str]) -> List<Text> {
-  (book, reviewed) = (samples.survey(), after(first, second, rounds))
+  data_lines(after(first, second, rounds))
+}
+
+// The lines of both data files, without their headers.
+fn data_lines(reviewed: [Paper]) -> List<Text> {
+  book = samples.survey()
   files = [final_data.forms_csv(book, reviewed), final_data.household_csv(book, reviewed)]
   files.flat_map(file => file.lines()[1..].map(line => Text(line)))
 }
@@ -199,4 +204,35 @@ test "any change to what either clerk typed makes each ruling on that form lapse
 fn in_order(is_first: Bool, lines: [Text], other: [Entry]) -> (List<Entry>, List<Entry>) {
   entries = samples.typed(lines.map(line => line[..]))
   if is_first { (entries, copy other) } else { (copy other, entries) }
+}
+
+// The lines of both data files, after one ruling on a form that both clerks typed alike. `row` and
+// `name` say which line it's on.
+fn with_agreed_ruled(row: Str, name: Str, ruling: Str) -> List<Text> {
+  (book, typed) = (samples.survey(), samples.typed(["B1,1,{ahero}", "+Amina,F,340,0"]))
+  subject = (book.questions + book.household).filter(field => field.name == name)
+  var given = Rulings.new()
+  check = Docket.new(given, typed[0], typed[0]).check(row, subject)
+  given.add_file("list", "check,ruling\n{check},{ruling}")
+  reconciled = reconcile(book, typed, typed, given)
+  expect reconciled.lapsed.is_empty()
+  data_lines(reconciled.papers)
+}
+
+test "a ruling applies to a field that the clerks agree on" {
+  (form, amina) = ("B1,1,complete,{ahero}", "1 (name Amina)")
+  expect with_agreed_ruled(amina, "age", "34") == [form, "1,Amina,F,34,0,"]
+  expect with_agreed_ruled(amina, "age", each("keep", "first", "second", "340", "[340]"))
+    == [form, "1,Amina,F,340,0,"]
+  expect with_agreed_ruled("", "method", "blank")[0] == "B1,1,complete,Ahero,well,15,1,,3,4"
+}
+
+test "a ruling on a field that the clerks agree on has to make sense" {
+  expect with_agreed_ruled("", "village", each("frist", "drop")) fails rulings.BadRuling { .. }
+  expect with_agreed_ruled("", "minutes", "950") fails rulings.BadRuling { .. }
+}
+
+test "rows or forms can be ruled separate on a field that the clerks agree on" {
+  expect with_agreed_ruled("1 (name Amina)", "age", "separate") == ["B1,1,open,{ahero}"]
+  expect with_agreed_ruled("", "village", "separate") == []
 }

@@ -9,7 +9,7 @@ import ./incidents { Incident, Line }
 import ./matching { Link }
 import ./plausibility { Suggestion }
 import ./rules { Roster }
-import ./rulings { Rulings, Word }
+import ./rulings { Ruling, Rulings, Word }
 import ./sections { Section }
 import ./shifts { Run }
 
@@ -70,11 +70,7 @@ spec fn has_its_lines(docket: Docket, section: Section, item: Listed) -> Bool {
 spec fn are_differences(docket: Docket, section: Section, listed: [Listed]) -> Bool {
   listed.map(item => item.difference) == rules.differences_in(section)
     and rules.cover_disagreements(rules.differences_in(section), section)
-    and (every item in listed { has_its_lines(docket, section, item) })
-    and every at in 0..section.fields.size {
-      rules.is_agreed(section, at)
-        or any item in listed { item.difference.start <= at < item.difference.end }
-    }
+    and every item in listed { has_its_lines(docket, section, item) }
 }
 
 fn with_lines(docket: Docket, section: Section, difference: Difference) -> Listed {
@@ -94,11 +90,37 @@ fn Reviewer.list_differences(edit self, section: Section) -> List<Listed> {
   listed =
     differences.between(first, second).map(difference => with_lines(@docket, section, difference))
   for item in listed {
-    for line in item.lines { @note_ruling(line) }
     if item.whole is some(line) { @note_ruling(line) }
   }
 
   listed
+}
+
+// The ruling on each field's own line. Even a field that the clerks agree on may have one, from a
+// round in which its section was against the codebook.
+fn Reviewer.field_rulings(edit self, section: Section) -> List<Ruling?> {
+  claim are_field_rulings(@docket, section, result)
+
+  var found: List<Ruling?> = List.filled(section.fields.size, none)
+  if @docket.rulings.by_check.is_empty() { return found }
+  for at in 0..section.fields.size {
+    check = @docket.check(section.row, section.fields[at..at + 1])
+    found[at] = @docket.rulings.by_check.get(check) else continue
+    @checks_ruled.push(check)
+  }
+
+  found
+}
+
+spec fn are_field_rulings(docket: Docket, section: Section, found: [Ruling?]) -> Bool {
+  found.size == section.fields.size and every at, ruling in found {
+    identical(ruling, dockets.ruling_on(docket, section.row, section.fields[at..at + 1]))
+  }
+}
+
+// The ruling on all of the run that this field is in.
+fn run_ruling(listed: [Listed], at: Size) -> read Ruling? {
+  listed.first_where(item => item.difference.start <= at < item.difference.end)?.whole?.ruling
 }
 
 // Reviews a section that both clerks typed.
@@ -114,11 +136,11 @@ pub fn Reviewer.compare(edit self, section: Section) -> List<Outcome> {
         + rules.differences_in(section).count(difference => rules.is_unsettled(difference, result))
   }
 
-  @settle(section, @list_differences(section))
+  @settle(section, @list_differences(section), @field_rulings(section))
 }
 
-fn Reviewer.settle(edit self, section: Section, listed: [Listed]) -> List<Outcome> {
-  proved require are_differences(@docket, section, listed)
+fn Reviewer.settle(edit self, section: Section, listed: [Listed], own: [Ruling?]) -> List<Outcome> {
+  proved require are_differences(@docket, section, listed), are_field_rulings(@docket, section, own)
   claim if succeeds { rules.are_outcomes(@docket, section, result) }
   claim if succeeds { rules.lists_gaps(@docket, section, result, @open) }
   claim rules.includes(@open, old @open)
@@ -128,19 +150,20 @@ fn Reviewer.settle(edit self, section: Section, listed: [Listed]) -> List<Outcom
         + rules.differences_in(section).count(difference => rules.is_unsettled(difference, result))
   }
 
-  outcomes = outcomes_of(proof_only(@docket), section, listed)
+  outcomes = outcomes_of(proof_only(@docket), section, listed, own)
   @list_unsettled(section, listed, outcomes)
   proof rules.unsettled_differences_are_enough(@docket, section, outcomes, @open)
   outcomes
 }
 
-fn outcomes_of(docket: ProofOnly<Docket>, section: Section, listed: [Listed]) -> List<Outcome> {
+fn outcomes_of(
+  docket: ProofOnly<Docket>,
+  section: Section,
+  listed: [Listed],
+  own: [Ruling?],
+) -> List<Outcome> {
   proved require every item in listed { has_its_lines(docket, section, item) }
-  proved require every at in 0..section.fields.size {
-    rules.is_agreed(section, at)
-      or any item in listed { item.difference.start <= at < item.difference.end }
-  }
-
+  proved require are_field_rulings(docket, section, own)
   claim if succeeds { rules.are_outcomes(docket, section, result) }
   claim if succeeds {
     result.size == section.fields.size and every at, outcome in result {
@@ -149,7 +172,7 @@ fn outcomes_of(docket: ProofOnly<Docket>, section: Section, listed: [Listed]) ->
   }
 
   (first, second) = section.both()
-  fields.settle_section(first, second, ruled_answers(docket, section, listed))
+  fields.settle_section(first, second, ruled_answers(docket, section, listed, own))
 }
 
 fn Reviewer.list_unsettled(edit self, section: Section, listed: [Listed], outcomes: [Outcome]) {
@@ -210,56 +233,32 @@ spec fn are_ruled(docket: Docket, section: Section, ruled: [Answer?]) -> Bool {
   }
 }
 
-spec fn obeys_own_rulings(
-  docket: Docket,
-  section: Section,
-  ruled: [Answer?],
-  start: Int,
-  end: Int,
-) -> Bool {
-  every at, ruling in ruled {
-    if start <= at < end and rules.has_own_ruling(docket, section, at) { ruling is not none }
-  }
-}
-
 // A ruling on one field outranks the ruling on its run.
-fn ruled_answers(docket: ProofOnly<Docket>, section: Section, listed: [Listed]) -> List<Answer?> {
+fn ruled_answers(
+  docket: ProofOnly<Docket>,
+  section: Section,
+  listed: [Listed],
+  own: [Ruling?],
+) -> List<Answer?> {
   proved require every item in listed { has_its_lines(docket, section, item) }
+  proved require are_field_rulings(docket, section, own)
   claim if succeeds { are_ruled(docket, section, result) }
   claim if succeeds {
-    every item in listed {
-      obeys_own_rulings(docket, section, result, item.difference.start, item.difference.end)
+    every at, answer in result {
+      if rules.has_own_ruling(docket, section, at) { answer is not none }
     }
   }
 
-  var ruled: List<Answer?> = List.filled(section.fields.size, none)
-  for done, Listed { difference, whole, lines } in listed {
-    var for_all: [Cell]? = none
-    if whole?.ruling is some(ruling) {
-      for_all = if ruling.one_of(:first, :second) is :first {
-        section.first
-      } else {
-        section.second
-      }
+  var ruled = List<Answer?>()
+  for at, on_field in own {
+    var answer: Answer? = none
+    if run_ruling(listed, at) is some(ruling) {
+      cells = if ruling.one_of(:first, :second) is :first { section.first } else { section.second }
+      answer = fields.answer_at(cells, at)
     }
 
-    for offset, line in lines {
-      invariant are_ruled(docket, section, ruled)
-      invariant every item in listed[..done] {
-        obeys_own_rulings(docket, section, ruled, item.difference.start, item.difference.end)
-      }
-
-      invariant obeys_own_rulings(
-        docket,
-        section,
-        ruled,
-        difference.start,
-        difference.start + offset,
-      )
-
-      at = difference.start + offset
-      ruled[at] = own_ruling(section, at, line) else fields.answer_at(for_all, at)
-    }
+    if on_field is some(ruling) { answer = ruling.answer(section.dispute(at)) }
+    ruled.push(answer)
   }
 
   ruled
@@ -325,8 +324,9 @@ fn Reviewer.review_rows(
   if link.first is not none and link.second is not none {
     section = Section.of_row(columns, first, second, link)
     listed = @list_differences(section)
-    if not is_ruled_apart(section, listed) {
-      return [Member { link, outcomes: @settle(section, listed) }]
+    own = @field_rulings(section)
+    if not is_ruled_apart(section, listed, own) {
+      return [Member { link, outcomes: @settle(section, listed, own) }]
     }
   }
 
@@ -354,18 +354,14 @@ fn Reviewer.review_rows(
 // Whether a supervisor has said, on any line about its answers, that a section's two entries are of
 // different rows or papers.
 pub fn Reviewer.finds_separated(edit self, section: Section) -> Bool {
-  is_ruled_apart(section, @list_differences(section))
+  is_ruled_apart(section, @list_differences(section), @field_rulings(section))
 }
 
-fn is_ruled_apart(section: Section, listed: [Listed]) -> Bool {
-  for Listed { difference, whole, lines } in listed {
-    if whole?.ruling?.word() is some(:separate) { return true }
-    for offset, line in lines {
-      ruling = line.ruling else continue
-      if ruling.word_in(section.dispute(difference.start + offset)) is some(:separate) {
-        return true
-      }
-    }
+fn is_ruled_apart(section: Section, listed: [Listed], own: [Ruling?]) -> Bool {
+  for at, on_field in own {
+    if run_ruling(listed, at)?.word() is some(:separate) { return true }
+    ruling = on_field else continue
+    if ruling.word_in(section.dispute(at)) is some(:separate) { return true }
   }
 
   false

@@ -17,6 +17,7 @@ pub type Word = first | second | blank | keep | drop | separate
 pub type Rulings {
   pub readonly by_check: Map<Text, Ruling> = Map(),
   pub readonly replaced: List<(Ruling, Ruling)> = [],
+  pub readonly may_separate: Bool = false,  // Whether anyone has written `separate` at all.
 }
 
 pub fn Rulings.new() -> Rulings { Rulings {} }
@@ -45,6 +46,7 @@ pub fn Rulings.add_file(edit self, file: Str, text: Str) {
       @replaced.push((earlier, ruling))
     }
 
+    if ruling.word() is some(:separate) { @may_separate = true }
     @by_check[check] = ruling
   }
 }
