@@ -2,6 +2,7 @@
 import ./answers { Answer }
 import ./differences { Difference }
 import ./entries { Clerk }
+import ./faults
 import ./fields { Cell, Field }
 
 pub data Suggestion { clerk: Clerk, reason: Text }
@@ -42,38 +43,18 @@ fn with_entry(known: [Answer?], difference: Difference, cells: [Cell]) -> List<A
   })
 }
 
-// Follows the interviewer through the section. None stands for an answer that isn't known.
+// None stands for an answer that isn't known.
 fn problems(section: [Field], given: [Answer?]) -> List<Problem> {
-  var found = List<Problem>(), skipped_until = 0, maybe_skipped_until = 0, cause = ""
-  for at, field in section {
-    if at < skipped_until {
-      if given[at] is some(:value(_) | :refused) {
-        found.push(Problem { at, text: "{field.name} should be skipped because {cause}" })
-      }
-
-      continue
+  var found = List<Problem>()
+  for at, fault in faults.of_section(section, given) {
+    name = section[at].name
+    text: Text = match fault else continue {
+      :not_allowed(value) => "{name} can't be {value}"
+      :unanswered => "{name} is blank though it was asked"
+      :not_skipped(cause) => "{name} should be skipped because {cause}"
     }
 
-    was_surely_asked = at >= maybe_skipped_until
-    if given[at] is some(answer) and field.allows(answer) {
-      to = field.skip_after(answer) else continue
-      if was_surely_asked {
-        skipped_until = to
-        cause = "{field.name} is {answer.shown()}"
-      } else {
-        maybe_skipped_until = max(maybe_skipped_until, to)
-      }
-
-      continue
-    }
-
-    // With no usable answer here, any of this field's skips may have been taken.
-    for skip in field.skips { maybe_skipped_until = max(maybe_skipped_until, skip.to) }
-    if given[at] is some(:value(value)) {
-      found.push(Problem { at, text: "{field.name} can't be {value}" })
-    } else if given[at] is some(:blank) and was_surely_asked {
-      found.push(Problem { at, text: "{field.name} is blank though it was asked" })
-    }
+    found.push(Problem { at, text })
   }
 
   found
