@@ -61,8 +61,7 @@ pub fn household_csv(book: Codebook, reviewed: [Paper]) -> Text {
       invariant write_line.calls.size
         == written + paper.household.rows[..at].count(earlier => has_answers(earlier))
 
-      // Ruling each of a row's answers blank is how a supervisor takes it out.
-      if row.outcomes.all(outcome => outcome.answer is some(:blank)) { continue }
+      if row.is_blank() { continue }
       write_line(edit out, row_line(paper, row))
     }
   }

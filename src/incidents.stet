@@ -12,11 +12,20 @@ pub table Kind      | label: Str {
   missing_number    | "no form number"
   repeated_number   | "form number repeated"
   doubtful_pair     | "may be two forms"
+  against_codebook  | "against the codebook"
 }
 
 // One thing to look at on the paper. `row` is empty outside the household, `field` is empty for a
 // whole run, row or form, and `first` or `second` is empty if that clerk didn't type it.
-pub data Line { row: Text, field: Text, first: Text, second: Text, check: Text, ruling: Ruling? }
+pub data Line {
+  row: Text,
+  field: Text,
+  first: Text,
+  second: Text,
+  check: Text,
+  ruling: Ruling?,
+  fault: Text? = none,  // The answer, and why it's against the codebook.
+}
 
-// An incident that covers several fields has a line for the whole, and then one for each field.
+// A run, or a row or form typed once, has a line for the whole, and then one for each field.
 pub data Incident { kind: Kind, lines: List<Line>, note: Text = "", suggestion: Suggestion? = none }

@@ -51,7 +51,8 @@ pub fn of_paper(
   found
 }
 
-fn link_of(members: [Member], clerk: Clerk, at: Size) -> Link {
+// The rows that go with this one of a clerk's.
+pub fn link_of(members: [Member], clerk: Clerk, at: Size) -> Link {
   members.first_where(member => member.link.position(clerk) == at)?.link else Link.of_one(clerk, at)
 }
 

@@ -281,6 +281,9 @@ fn describe_run(run: Run, lines: [Line], suggested: Clerk?) -> Text {
 // A household row that's in the data. `link` says which of the clerks' rows it was made from.
 pub data Member { link: Link, outcomes: List<Outcome> }
 
+// Ruling each of a row's answers blank is how a supervisor takes it out.
+pub fn Member.is_blank(self) -> Bool { @outcomes.all(outcome => outcome.answer is some(:blank)) }
+
 pub data Household { rows: List<Member> = [], is_reordered: Bool = false }
 
 // The rows come in the first clerk's order.
