@@ -1,4 +1,4 @@
-// twice CODEBOOK FIRST SECOND --out FOLDER [--rulings FILE]...
+// twice CODEBOOK FIRST SECOND --out FOLDER [--rulings FILE]... [--validate]
 //
 // Only this module touches files. The others take text and return text.
 import cli
@@ -13,9 +13,11 @@ import ./final_data
 import ./papers { Paper }
 import ./quotes { Unquotable }
 import ./reconciliation { Reconciled }
+import ./rules { Inputs }
 import ./rulings { BadRuling, Ruling, Rulings }
 import ./sheets { Mistake }
 import ./spills
+import ./validation
 
 // Reconciles two clerks' entries of the same paper surveys. Exits with 0 if everything is settled,
 // 1 if there's something to check, and 2 if it couldn't run.
@@ -26,6 +28,7 @@ data Options {
   out: cli.File,       // a new folder for the results
   // a checklist.csv with rulings in it. Repeat this for each round, oldest first
   rulings: List<cli.File>,
+  validate: Bool,  // also list the answers that the codebook rules out
 }
 
 Options is cli.Cli {
@@ -83,40 +86,59 @@ fn place(ruling: Ruling) -> Text { "{ruling.file}, line {ruling.line}" }
 
 fn warn(message: Str) { Log.line("twice: {system.unquoted_line(message)}") }
 
-fn summary(reviewed: [Paper], dropped_count: Size) -> Text {
+fn summary(reviewed: [Paper], dropped_count: Size, is_validated: Bool) -> Text {
   complete = reviewed.count(paper => paper.is_identified and paper.open.is_empty())
   open = reviewed.count(paper => paper.is_identified and not paper.open.is_empty())
-  unicode.format_table(
-    [
-      ["Forms complete", "{complete}"],
-      ["Forms with unsettled answers", "{open}"],
-      ["Forms held back", "{reviewed.size - complete - open}"],
-      ["Forms dropped by a ruling", "{dropped_count}"],
-      ["Households with rows reordered", "{reviewed.count(paper => paper.household.is_reordered)}"],
-      ["Incidents to check", "{reviewed.sum(paper => paper.open.size)}"],
-    ],
-    [:left, :right],
-  )
+  var counts: List<List<Text>> = [
+    ["Forms complete", "{complete}"],
+    ["Forms with unsettled answers", "{open}"],
+    ["Forms held back", "{reviewed.size - complete - open}"],
+    ["Forms dropped by a ruling", "{dropped_count}"],
+    ["Households with rows reordered", "{reviewed.count(paper => paper.household.is_reordered)}"],
+    ["Incidents to check", "{reviewed.sum(paper => paper.open.size)}"],
+  ]
+  if is_validated {
+    counts.push(["Answers against the codebook", "{validation.fault_count(reviewed)}"])
+  }
+
+  unicode.format_table(counts, [:left, :right])
 }
 
 spec fn were_reconciled(reviewed: [Paper]) -> Bool {
   last reconciliation.reconcile returned reconciled and identical(reconciled.papers, reviewed)
 }
 
+spec fn are_final(options: Options, reviewed: [Paper]) -> Bool {
+  if options.validate {
+    last validation.validate returned validated and identical(validated, reviewed)
+  } else {
+    were_reconciled(reviewed)
+  }
+}
+
+spec fn are_settled(reviewed: [Paper]) -> Bool {
+  every paper in reviewed { paper.open.is_empty() }
+}
+
 // Returns whether everything is settled.
 fn run(options: Options) -> Bool {
   claim never uses files except [files.read, save]
 
-  // The files are made from just the papers that `reconcile` returned, which its claims are about.
-  claim before final_data.forms_csv(_, reviewed) { were_reconciled(reviewed) }
-  claim before final_data.household_csv(_, reviewed) { were_reconciled(reviewed) }
-  claim before checklist.spreadsheet(reviewed) { were_reconciled(reviewed) }
-  claim before checklist.page(reviewed) { were_reconciled(reviewed) }
+  // The files are made from just the papers that `reconcile` returned, which its claims are about,
+  // after `validate` if that was asked for.
+  claim before validation.validate(_, reviewed) { were_reconciled(reviewed) }
+  claim before final_data.forms_csv(_, reviewed) { are_final(options, reviewed) }
+  claim before final_data.household_csv(_, reviewed) { are_final(options, reviewed) }
+  claim before checklist.spreadsheet(reviewed) { are_final(options, reviewed) }
+  claim before checklist.page(reviewed) { are_final(options, reviewed) }
 
   // Nobody is told that the job is done while a paper has something to check.
-  claim if succeeds {
-    last reconciliation.reconcile returned reconciled
-      and result == every paper in reconciled.papers { paper.open.is_empty() }
+  claim if succeeds and options.validate {
+    last validation.validate returned validated and result == are_settled(validated)
+  }
+
+  claim if succeeds and not options.validate {
+    last reconciliation.reconcile returned reconciled and result == are_settled(reconciled.papers)
   }
 
   book = load(options.codebook, text => codebook.parse(text))
@@ -131,7 +153,7 @@ fn run(options: Options) -> Bool {
 
   var given = Rulings.new()
   for file in options.rulings { load(file, text => given.add_file(file.text(), text)) }
-  Reconciled { papers: reviewed, dropped, lapsed } = reconciliation.reconcile(
+  Reconciled { papers: reconciled, dropped, lapsed } = reconciliation.reconcile(
     book, first, second, given,
   ) catch e {
     fail match e {
@@ -143,6 +165,12 @@ fn run(options: Options) -> Bool {
         stray.mistake,
       )
     }
+  }
+
+  reviewed = if options.validate {
+    validation.validate(Inputs { book, first, second, rulings: given }, reconciled)
+  } else {
+    reconciled
   }
 
   save(options.out, [
@@ -159,7 +187,7 @@ fn run(options: Options) -> Bool {
     warn("{place(ruling)}: this ruling wasn't used, because what it was about has changed")
   }
 
-  Console.print(summary(reviewed, dropped.size).trim_end())
+  Console.print(summary(reviewed, dropped.size, options.validate).trim_end())
   reviewed.all(paper => paper.open.is_empty())
 }
 

@@ -316,3 +316,143 @@ test "a misspelled ruling on a name stops the run, and says to use brackets" wit
     expect lines_of("two/household.csv")[1] == "11,Aminah,F,34,0,"
   })
 }
+
+// The sample survey, with a range for its form numbers and a skip after a refusal in a row.
+const strict_codebook = samples.codebook_text
+  .replace("\nvillage,", "\nform,form,1000..9999,,\nvillage,")
+  .replace("sick,household,0|1,9,0 ->", "sick,household,0|1,9,0|refused ->")
+
+fn write_survey(first: [Str], second: [Str]) {
+  write_file("book", strict_codebook)
+  write_file("a", samples.file(first))
+  write_file("b", samples.file(second))
+}
+
+// The exit code and the summary's counts, from a run with --validate and these rulings.
+fn validate(first: [Str], second: [Str], given: [Str] = []) -> (Int, Text) {
+  write_survey(first, second)
+  write_file("r1", "check,ruling\n{given.join("\n")}")
+  outcome = run_command(
+    "book a b --out one --validate{if given.is_empty() { "" } else { " --rulings r1" }}"
+  )
+  expect outcome.stderr == ""
+  (outcome.exit_code, outcome.stdout.lines().filter_map(line => line.words().last()).join(" "))
+}
+
+const faithful_copy: List<Str> = [
+  "B1,1001,Ahero,lake,950,0,2,3,4", "+Amina,F,340,0,5", "+Juma,M,36,1,3",
+  "B1,1002,Awasi,rain,5,0,,0,", "+Otieno,M,61,1,2",
+]
+
+test "answers against the codebook are counted with --validate, and only then" with scenarios {
+  with_survey(() => {
+    write_survey(faithful_copy, faithful_copy)
+    expect run_command("book a b --out one --validate") == CommandResult {
+      exit_code: 1,
+      stdout: """
+        Forms complete                  1
+        Forms with unsettled answers    1
+        Forms held back                 0
+        Forms dropped by a ruling       0
+        Households with rows reordered  0
+        Incidents to check              2
+        Answers against the codebook    5
+
+        """,
+    }
+
+    expect run_command("book a b --out two") == CommandResult {
+      exit_code: 0,
+      stdout: """
+        Forms complete                  2
+        Forms with unsettled answers    0
+        Forms held back                 0
+        Forms dropped by a ruling       0
+        Households with rows reordered  0
+        Incidents to check              0
+
+        """,
+    }
+
+    expect lines_of("one/forms.csv")[1..]
+      == ["B1,1001,open,Ahero,lake,950,0,2,3,4", "B1,1002,complete,Awasi,rain,5,0,,0,"]
+    expect lines_of("one/household.csv") == lines_of("two/household.csv")
+  })
+}
+
+test "a blank is at fault if it was asked, and a refusal if it was skipped" with scenarios {
+  with_survey(() => {
+    both: List<Str> = [
+      "B1,1001,Ahero,well,0,9,,0,", "+Amina,F,999,refused,", "B1,1002,Awasi,rain,,1,,3,",
+      "B1,1003,Sondu,piped,5,0,9,0,0",
+    ]
+    expect validate(both, both) == (1, "1 2 0 0 0 2 4")
+  })
+}
+
+test "an unsettled or impossible answer leaves its skips open" with scenarios {
+  with_survey(() => {
+    expect validate(
+      [
+        "B1,1001,Ahero,well,950,0,2,3,4", "B1,1002,Awasi,rain,5,7,,0,",
+        "B1,1003,Sondu,piped,40,0,8,5,", "B1,1004,Katito,river,15,7,7,3,4",
+      ],
+      [
+        "B1,1001,Ahero,well,950,1,2,3,4", "B1,1002,Awasi,rain,5,7,,0,",
+        "B1,1003,Sondu,piped,40,1,8,5,", "B1,1004,Katito,river,7,7,3,4,",
+      ],
+    ) == (1, "0 4 0 0 0 6 3")
+  })
+}
+
+test "a ruled answer isn't at fault, but may put a later one at fault" with scenarios {
+  with_survey(() => {
+    expect validate(
+      ["B1,1001,Ahero,well,15,0,2,3,4", "+Amina,F,34,0,"],
+      ["B1,1001,Ahero,well,15,1,2,3,4", "+Amina,F,43,0,"],
+      ["k12e817f02c62e36f,first", "k8f378ceaa1669d72,[340]"],
+    ) == (1, "0 1 0 0 0 1 1")
+  })
+}
+
+test "a ruling on a whole run or row excuses none of its answers" with scenarios {
+  with_survey(() => {
+    expect validate(
+      ["B1,1001,Ahero,well,15,1,2,3,4", "+Amina,F,34,0,", "+Juma,M,360,1,"],
+      ["B1,1001,Ahero,well,1,2,3,4,", "+Amina,F,34,0,"],
+      ["kd3decfa68a0f6156,second", "kb343eb881906e5e6,keep"],
+    ) == (1, "0 1 0 0 0 2 3")
+  })
+}
+
+test "what isn't in the data isn't validated, and nor is a bundle or a number" with scenarios {
+  with_survey(() => {
+    expect validate(
+      [
+        "B1,1001,Ahero,well,950,1,2,3,4", "+Amina,F,340,0,", "B1,1002,Awasi,rain,5,0,,0,",
+        "+Otieno,M,61,1,2", "+Neema,F,400,0,", "B1,1005,Katito,lake,950,1,1,1,",
+        ",12,Sondu,piped,40,1,5,6,20",
+      ],
+      [
+        "B1,1010,Ahero,well,950,1,2,3,4", "+Amina,F,340,0,", "B1,1002,Awasi,rain,5,0,,0,",
+        "+Otieno,M,61,1,2", ",12,Sondu,piped,40,1,5,6,20",
+      ],
+    ) == (1, "1 1 2 0 0 3 0")
+  })
+}
+
+test "answers that were ruled on their own lines leave nothing to check" with scenarios {
+  with_survey(() => {
+    expect validate(
+      [
+        "B1,1001,Ahero,well,15,0,2,3,4", "+Amina,F,340,0,", "B1,1002,Awasi,rain,5,0,,0,",
+        "+Otieno,M,61,1,2",
+      ],
+      [
+        "B1,1001,Ahero,well,15,0,3,3,4", "+Amina,F,430,0,", "B1,1002,Awasi,rain,5,0,,0,",
+        "+Otieno,M,61,1,2",
+      ],
+      ["ka7eda523b1e218d3,2", "kf709589e7a200707,first"],
+    ) == (0, "2 0 0 0 0 0 0")
+  })
+}

@@ -19,6 +19,12 @@ pub fn validate(inputs: Inputs, take reviewed: List<Paper>) -> List<Paper> {
   reviewed
 }
 
+pub fn fault_count(validated: [Paper]) -> Int {
+  validated.sum(
+    paper => paper.open.sum(incident => incident.lines.count(line => line.fault is not none))
+  )
+}
+
 fn validate_paper(inputs: Inputs, edit paper: Paper) {
   (first, second) =
     (entry_at(inputs.first, paper.link.first), entry_at(inputs.second, paper.link.second))
