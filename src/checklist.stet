@@ -51,6 +51,7 @@ pub fn spreadsheet(reviewed: [Paper]) -> Text {
     for at, line in incident.lines {
       is_heading = at == 0
       var remarks: List<Text> = if is_heading { notes(item) } else { [] }
+      if line.fault is some(fault) { remarks.push(fault) }
       if line.ruling is some(ruling) { remarks.push("Already ruled: {ruling.text}") }
       out.write_row([
         "{item.number}",
@@ -91,6 +92,13 @@ const how_to_rule = """
     Not the same row or form   separate
   """
 
+const how_to_rule_on_faults = """
+  For an answer that's against the codebook:
+    The paper really has it    keep, or else first or second if the clerks differ
+    The paper has another      blank, refused, or the answer on the paper
+    Another answer is wrong    rule on that field too. Each has a line in checklist.csv
+  """
+
 pub fn page(reviewed: [Paper]) -> Text {
   listed = items(reviewed)
   if listed.is_empty() { return "There is nothing to check.\n" }
@@ -115,7 +123,9 @@ pub fn page(reviewed: [Paper]) -> Text {
   }
 
   heading = "Checking list: {listed.size.with_noun("incident", "incidents")}"
-  "{heading}\n\n{how_to_rule}\n{lines.map(line => on_one_line(line)).join("\n")}\n"
+  has_faults = listed.any(item => item.incident.kind is :against_codebook)
+  help: Text = if has_faults { "{how_to_rule}\n\n{how_to_rule_on_faults}" } else { how_to_rule }
+  "{heading}\n\n{help}\n{lines.map(line => on_one_line(line)).join("\n")}\n"
 }
 
 fn details(item: Item) -> List<Text> {
@@ -123,6 +133,7 @@ fn details(item: Item) -> List<Text> {
   var grid: List<List<Text>> = [["field", "first", "second", "on paper"]]
   for line in incident.lines {
     if line.field.is_empty() { continue }
+    if incident.kind is :against_codebook and line.fault is none { continue }
     place = if line.row.is_empty() { line.field } else { "{line.field}, row {line.row}" }
     on_paper = line.ruling.map(ruling => "ruled: {ruling.text}") else "________"
     grid.push([place, on_one_line(line.first), on_one_line(line.second), on_paper])
@@ -130,7 +141,8 @@ fn details(item: Item) -> List<Text> {
 
   table_text = unicode.format_table(grid, [:left, :left, :left, :left])
   var lines: List<Text> = table_text.lines().map(line => Text(line))
-  for note in notes(item) { lines.push("{note}.") }
+  reasons = incident.lines.filter_map(line => line.fault)
+  for note in reasons + notes(item) { lines.push("{note}.") }
   if incident.suggestion is some(suggestion) { lines.push("Suggestion: {suggestion.clerk.name}") }
   lines
 }

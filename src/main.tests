@@ -456,3 +456,74 @@ test "answers that were ruled on their own lines leave nothing to check" with sc
     ) == (0, "2 0 0 0 0 0 0")
   })
 }
+
+test "one list has all of a section's fields, and the other just those at fault" with scenarios {
+  with_survey(() => {
+    expect validate(faithful_copy, faithful_copy).0 == 1
+    expect rows_of("one/checklist.csv")[1..8].map(row => (row[4..10] + [row[11]]).join("|")) == [
+      "against the codebook||village|Ahero|Ahero||",
+      "||source|lake|lake||source is lake, which the codebook doesn't allow",
+      "||minutes|950|950||minutes is 950, which the codebook doesn't allow",
+      "||treats|0|0||",
+      "||method|2|2||method is 2, but should be skipped because treats is 0",
+      "||toilet|3|3||",
+      "||sharing|4|4||",
+    ]
+
+    page = lines_of("one/checklist.txt")
+    expect page.last_items(6) == [
+      "  2. Against the codebook",
+      "     field                     first  second  on paper",
+      "     age, row 1 (name Amina)   340    340     ________",
+      "     days, row 1 (name Amina)  5      5       ________",
+      "     age is 340, which the codebook doesn't allow.",
+      "     days is 5, but should be skipped because sick is 0.",
+    ]
+    expect page.has("For an answer that's against the codebook:")
+  })
+}
+
+test "with nothing at fault, validating changes no file" with scenarios {
+  with_survey(() => {
+    _ = run_command("book a b --out one")
+    _ = run_command("book a b --out two --validate")
+    for name in ["forms.csv", "household.csv", "checklist.csv", "checklist.txt"] {
+      expect lines_of("one/{name}") == lines_of("two/{name}")
+    }
+
+    expect not lines_of("two/checklist.txt").any(line => line.contains("codebook"))
+  })
+}
+
+test "rulings against the codebook apply until an entry changes, with or without it"
+    with scenarios {
+  with_survey(() => {
+    _ = validate(faithful_copy, faithful_copy)
+    fill_in("one/checklist.csv", "r1", [("1 source", "keep"), ("1 treats", "1"), ("2 age", "34")])
+    expect run_command("book a b --out two --rulings r1 --validate").exit_code == 1
+    expect rows_of("two/checklist.csv")[2][11] == "Already ruled: keep"
+
+    fill_in("two/checklist.csv", "r2", [("1 minutes", "95"), ("2 days", "blank")])
+    option = each("", " --validate")
+    settled = run_command("book a b --out three --rulings r1 --rulings r2{option}")
+    expect (settled.exit_code, settled.stderr) == (0, "")
+    expect lines_of("three/forms.csv")[1] == "B1,1001,complete,Ahero,lake,95,1,2,3,4"
+    expect lines_of("three/household.csv")[1] == "1001,Amina,F,34,0,"
+
+    write_file("b", samples.file(faithful_copy).replace("Juma,M,36", "Juma,M,37"))
+    expect run_command("book a b --out four --rulings r1{option}").stderr.count("wasn't used") == 3
+    expect lines_of("four/household.csv")[1] == "1001,Amina,F,340,0,5"
+  })
+}
+
+test "a value past the last column is quoted once, in a row that's against the codebook"
+    with scenarios {
+  with_survey(() => {
+    form = "B1,1001,Ahero,well,15,1,2,3,4"
+    expect validate([form, "+Juma,X,36,1,3"], [form, "+Juma,X,36,1,4,8"]) == (1, "0 1 0 0 0 2 1")
+    quote = `The second clerk also typed "8" past the last column of their row 1`
+    expect rows_of("one/checklist.csv").filter(row => row[11].contains(quote)).map(row => row[4])
+      == ["against the codebook"]
+    expect lines_of("one/checklist.txt").last() == "     {quote}."
+  })
+}
