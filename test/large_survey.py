@@ -2,7 +2,8 @@
 """Runs the built program on a large survey in which the second clerk makes known slips.
 
 Each slip has to be one incident, in bundle order, and ruling for the first clerk has to give
-exactly what's on the papers. Pass a number of forms to try another size.
+exactly what's on the papers. Then the codebook is made stricter, and --validate has to list just
+the answers that it rules out. Pass a number of forms to try another size.
 """
 import csv
 import os
@@ -123,3 +124,23 @@ write("rulings.csv", [header] + lines)
 run(0, "--out", "round2", "--rulings", "rulings.csv")
 assert read("round2/forms.csv")[1:] == [[b, n, "complete"] + answers for b, n, answers, _ in papers]
 assert read("round2/household.csv")[1:] == [[n] + row for _, n, _, rows in papers for row in rows]
+
+stricter = {"q57": "0..7", "sex": "F"}
+fields = read("codebook.csv")
+write("codebook.csv", [[name, part, stricter.get(name, allowed)] for name, part, allowed in fields])
+run(1, "--out", "round3", "--rulings", "rulings.csv", "--validate")
+_, *lines = read("round3/checklist.csv")
+at_fault = [line for line in lines if line[header.index("note")].endswith("doesn't allow")]
+assert [(line[header.index("form")], line[field]) for line in at_fault] == [
+    (number, name)
+    for _, number, answers, rows in papers
+    for name in ["q57"] * (answers[57] == "8") + ["sex" for row in rows if row[1] == "M"]
+]
+
+# In a run that was ruled on as a whole, the clerks may differ.
+for line in at_fault:
+    line[ruling] = "keep" if line[header.index("first")] == line[header.index("second")] else "first"
+write("faults.csv", [header] + lines)
+run(0, "--out", "round4", "--rulings", "rulings.csv", "--rulings", "faults.csv", "--validate")
+for name in ["forms.csv", "household.csv"]:
+    assert read(f"round4/{name}") == read(f"round2/{name}")
