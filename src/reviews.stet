@@ -251,6 +251,15 @@ fn ruled_answers(
 
   var ruled = List<Answer?>()
   for at, on_field in own {
+    invariant ruled.size == at
+    invariant every done, answer in ruled {
+      if answer is some(final) {
+        rules.is_ruled(docket, section, done, final)
+      } else {
+        not rules.has_own_ruling(docket, section, done)
+      }
+    }
+
     var answer: Answer? = none
     if run_ruling(listed, at) is some(ruling) {
       cells = if ruling.one_of(:first, :second) is :first { section.first } else { section.second }

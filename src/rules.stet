@@ -139,12 +139,12 @@ pub spec fn are_outcomes(docket: Docket, section: Section, outcomes: [Outcome]) 
     and every at, outcome in outcomes { is_outcome(docket, section, at, outcome.answer) }
 }
 
-// A field can't be left unsettled if the clerks agree on it, or if its line has a ruling.
+// A ruling on a field's line decides it, and otherwise it can't be unsettled if the clerks agree.
 pub spec fn is_outcome(docket: Docket, section: Section, at: Int, outcome: Answer?) -> Bool {
   opaque
   if outcome is some(answer) and is_ruled(docket, section, at, answer) { return true }
-  if is_agreed(section, at) { return outcome == typed(section.first, at) }
-  outcome is none and not has_own_ruling(docket, section, at)
+  if has_own_ruling(docket, section, at) { return false }
+  if is_agreed(section, at) { outcome == typed(section.first, at) } else { outcome is none }
 }
 
 pub spec fn typed(cells: [Cell]?, at: Int) -> Answer? { (try cells).get(at)?.answer }
