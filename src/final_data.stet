@@ -4,6 +4,7 @@ import ./answers { Outcome }
 import ./codebook { Codebook }
 import ./papers { Paper }
 import ./reviews { Member }
+import ./rules
 
 pub fn forms_csv(book: Codebook, reviewed: [Paper]) -> Text {
   // Each line is of a form that isn't held back, and has that form's own outcomes in order.
@@ -59,7 +60,7 @@ pub fn household_csv(book: Codebook, reviewed: [Paper]) -> Text {
     if not paper.is_identified { continue }
     for at, row in paper.household.rows {
       invariant write_line.calls.size
-        == written + paper.household.rows[..at].count(earlier => has_answers(earlier))
+        == written + paper.household.rows[..at].count(earlier => rules.has_answers(earlier))
 
       if row.is_blank() { continue }
       write_line(edit out, row_line(paper, row))
@@ -70,11 +71,7 @@ pub fn household_csv(book: Codebook, reviewed: [Paper]) -> Text {
 }
 
 spec fn row_count(paper: Paper) -> Int {
-  if paper.is_identified { paper.household.rows.count(row => has_answers(row)) } else { 0 }
-}
-
-spec fn has_answers(row: Member) -> Bool {
-  any outcome in row.outcomes { outcome.answer is not some(:blank) }
+  if paper.is_identified { paper.household.rows.count(row => rules.has_answers(row)) } else { 0 }
 }
 
 fn row_line(paper: Paper, row: Member) -> List<Text> {

@@ -7,6 +7,7 @@ import ./codebook { Codebook }
 import ./differences { Difference }
 import ./dockets { Docket }
 import ./entries { Clerk, Entry, Row }
+import ./faults
 import ./fields { Cell, Field }
 import ./incidents { Incident, Line }
 import ./matching { Link }
@@ -316,4 +317,138 @@ pub spec fn lists_all(docket: Docket, section: Section, open: [Incident]) -> Boo
 
 pub spec fn includes(later: [Incident], earlier: [Incident]) -> Bool {
   every incident in earlier { later.has(incident) }
+}
+
+// Validating adds an incident for each section in the data that has an answer at fault, and does
+// nothing else.
+pub spec fn is_validated(inputs: Inputs, before: Paper, after: Paper) -> Bool {
+  identical(after, Paper { ..before, open: after.open })
+    and if before.is_identified {
+      includes(after.open, before.open)
+        and queries_faults(evidence(inputs, before.link), before, after.open)
+        and every incident in after.open {
+          before.open.has(incident)
+            or is_called_for(evidence(inputs, before.link), before, incident)
+        }
+    } else {
+      identical(after, before)
+    }
+}
+
+pub spec fn queries_faults(known: Evidence, paper: Paper, open: [Incident]) -> Bool {
+  is_queried(known.docket, known.questions, paper.answers, paper.open, open)
+    and every row in paper.household.rows {
+      if has_answers(row) {
+        is_queried(known.docket, known.roster.section(row.link), row.outcomes, paper.open, open)
+      }
+    }
+}
+
+pub spec fn is_called_for(known: Evidence, paper: Paper, incident: Incident) -> Bool {
+  is_query(known.docket, known.questions, paper.answers, paper.open, incident)
+    or any row in paper.household.rows {
+      has_answers(row)
+        and is_query(
+          known.docket,
+          known.roster.section(row.link),
+          row.outcomes,
+          paper.open,
+          incident,
+        )
+    }
+}
+
+pub spec fn has_answers(row: Member) -> Bool {
+  any outcome in row.outcomes { outcome.answer is not some(:blank) }
+}
+
+// `others` are the paper's incidents that aren't against the codebook.
+pub spec fn is_queried(
+  docket: Docket,
+  section: Section,
+  outcomes: [Outcome],
+  others: [Incident],
+  open: [Incident],
+) -> Bool {
+  not has_fault(docket, section, outcomes, others)
+    or any incident in open { is_query(docket, section, outcomes, others, incident) }
+}
+
+pub spec fn is_query(
+  docket: Docket,
+  section: Section,
+  outcomes: [Outcome],
+  others: [Incident],
+  incident: Incident,
+) -> Bool {
+  opaque
+  incident.kind is :against_codebook
+    and has_fault(docket, section, outcomes, others)
+    and are_query_lines(docket, section, outcomes, others, section.fields.size, incident.lines)
+}
+
+// A line for each field up to `end` that no other incident lists. Just those at fault have a
+// reason.
+pub spec fn are_query_lines(
+  docket: Docket,
+  section: Section,
+  outcomes: [Outcome],
+  others: [Incident],
+  end: Int,
+  lines: [Line],
+) -> Bool {
+  unlisted = range_list(0, end).filter(at => not is_named(others, section, at))
+  lines.size == unlisted.size and every position, line in lines {
+    at = unlisted[position]
+    dockets.is_field_line(docket, section, at, line)
+      and (line.fault is not none) == is_at_fault(docket, section, outcomes, others, at)
+  }
+}
+
+pub spec fn has_fault(
+  docket: Docket,
+  section: Section,
+  outcomes: [Outcome],
+  others: [Incident],
+) -> Bool {
+  opaque
+  any at in 0..section.fields.size { is_at_fault(docket, section, outcomes, others, at) }
+}
+
+pub spec fn is_at_fault(
+  docket: Docket,
+  section: Section,
+  outcomes: [Outcome],
+  others: [Incident],
+  at: Int,
+) -> Bool {
+  faults.is_ruled_out(section.fields, known_answers(section, outcomes, others), at)
+    and not has_own_ruling(docket, section, at)
+}
+
+// An answer that another incident lists counts as unsettled.
+pub spec fn known_answers(section: Section, outcomes: [Outcome], others: [Incident]) -> [Answer?] {
+  range_list(0, outcomes.size)
+    .map(at => if is_named(others, section, at) { none } else { outcomes[at].answer })
+}
+
+pub spec fn is_named(open: [Incident], section: Section, at: Int) -> Bool {
+  section.fields.get(at) is some(field) and any incident in open {
+    any line in incident.lines { line.row == section.row and line.field == field.name }
+  }
+}
+
+// Each value of the paper's is one that its field allows, or else a supervisor ruled on its line.
+pub spec fn has_possible_values(known: Evidence, paper: Paper) -> Bool {
+  are_possible(known.docket, known.questions, paper.answers) and every row in paper.household.rows {
+    are_possible(known.docket, known.roster.section(row.link), row.outcomes)
+  }
+}
+
+pub spec fn are_possible(docket: Docket, section: Section, outcomes: [Outcome]) -> Bool {
+  every at, outcome in outcomes {
+    if (section.fields.get(at), outcome.answer) is (some(field), some(:value(value))) {
+      field.allows(:value(value)) or has_own_ruling(docket, section, at)
+    }
+  }
 }

@@ -204,3 +204,32 @@ pub proof fn are_two_outcomes(docket: Docket, section: Section, a: Outcome, b: O
     are_outcomes(docket, section, [a, b])
   }
 }
+
+pub proof fn faultless_is_possible(docket: Docket, section: Section, outcomes: [Outcome]) {
+  claim has_fault(docket, section, outcomes, []) or are_possible(docket, section, outcomes)
+
+  prove every at, outcome in outcomes { known_answers(section, outcomes, [])[at] == outcome.answer }
+  prove every at, outcome in outcomes {
+    if (section.fields.get(at), outcome.answer) is (some(field), some(:value(value))) {
+      field.allows(:value(value))
+        or has_own_ruling(docket, section, at)
+        or is_at_fault(docket, section, outcomes, [], at)
+    }
+  }
+}
+
+// Whatever the skips, an age of 340 can't end up in a complete form unless a supervisor has seen
+// it.
+pub proof fn complete_is_possible(inputs: Inputs, before: Paper, after: Paper) {
+  require is_validated(inputs, before, after), after.is_identified, after.open.is_empty()
+  claim has_possible_values(evidence(inputs, after.link), after)
+
+  known = evidence(inputs, after.link)
+  prove before.open == []
+  faultless_is_possible(known.docket, known.questions, after.answers)
+  prove every row in after.household.rows {
+    are_possible(known.docket, known.roster.section(row.link), row.outcomes)
+  } by {
+    faultless_is_possible(known.docket, known.roster.section(row.link), row.outcomes)
+  }
+}
