@@ -30,6 +30,31 @@ long if some rows have slid out of their columns.
 In the data, a blank is an empty cell, zero is `0`, a refusal is `#refused`, and an answer that's
 still in dispute is `#unsettled`. An answer that itself begins with # gets a second one.
 
+## A round with `--validate`
+Both clerks may faithfully copy an interviewer's mistake. To query those too:
+
+    tmp/main example/codebook.csv example/first.csv example/second.csv --out tmp/round3 \
+      --rulings tmp/round1/checklist.csv --validate
+
+The summary now ends with the number of answers against the codebook, and checklist.txt has:
+
+      6. Against the codebook
+         field                     first  second  on paper
+         age, row 1 (name Akinyi)  520    520     ________
+         age is 520, which the codebook doesn't allow.
+
+In tmp/round3/checklist.csv, write `52` on that line, or `keep` if the paper really says 520. The
+row's other fields have lines there too, in case the mistake is in one of those. Then run it again:
+
+    tmp/main example/codebook.csv example/first.csv example/second.csv --out tmp/round4 \
+      --rulings tmp/round1/checklist.csv --rulings tmp/round3/checklist.csv --validate
+
+It checks the answers in the data, after all rulings, apart from the bundle and the number. An answer
+is at fault if it's a value that its field doesn't allow, a blank in a field that was surely asked and
+doesn't allow one, or a value or a refusal in a field that was surely skipped. It stays in the data as
+it is, and its form is `open`. An answer with a ruling on its own line is never at fault, but a ruling
+on `(all)` excuses nothing. These rulings go on applying if you leave out `--validate`.
+
 ## What it reads
 All the files are CSV in UTF-8, with commas, semicolons or tabs. example/ has one of each.
 
@@ -53,7 +78,7 @@ note, unless the other clerk confirms it. If the clerks agree on all of that row
 
 | On the line for | Write |
 |-|-|
-| one field | `first`, `second`, `blank`, `refused`, or the answer on the paper |
+| one field | `first`, `second`, `keep` if they agree, `blank`, `refused`, or the answer on the paper |
 | `(all)` of a shifted run | `first` or `second` |
 | `(all)` of a row or form typed once | `keep` or `drop` |
 | a form number | `first`, `second`, the number, `keep` if they agree, or `drop` to leave the form out |
@@ -81,10 +106,10 @@ they were read, and src/rules.stet spells out what they say of a paper.
 **Proved**
 - **What enters the data.** Each answer there is one that both clerks have in that field of the two
   entries or rows that were paired, or that a supervisor ruled for: on the field's own line, on a run
-  that it's in, or by keeping a row or form. An answer that the clerks agree on, or whose line has a
-  ruling, isn't left unsettled. A ruling counts only if it has the check code of that very line and
-  those entries. That any change to an entry changes its codes is only tested. So is that a ruling
-  takes effect on a whole run, row or form, or on a field where the clerks agree.
+  that it's in, or by keeping a row or form. A ruling on a field's own line decides it, even if
+  the clerks agree, and an answer that they agree on isn't left unsettled. A ruling counts only if it
+  has the check code of that very line and those entries. That any change to an entry changes its
+  codes is only tested. So is that a ruling takes effect on a whole run, row or form.
 - **Blank, zero and refused.** A typed answer is read as blank just if it's empty, and as refused just
   if it's that word or one of the field's codes. Zero, also as `00` or `-0.0`, is a value, which is
   `0` in a field with numbers. A ruling that spells an answer is read in the same way, or stops the
@@ -107,6 +132,13 @@ they were read, and src/rules.stet spells out what they say of a paper.
   anything unsettled makes one incident, with a line for each of its fields. Finding longer shifts,
   and runs that have other slips in or beside them, is only tested. So is recognizing an answer that
   slid and is also spelled another way, or that slid out of its section.
+- **Answers against the codebook.** With `--validate`, each section in the data that has an answer at
+  fault gets an open incident, so its form isn't `complete`. That has a line for each field that no
+  other incident lists, and just those at fault have a reason. Validating adds no other incident,
+  removes none, and changes nothing else, and the answers are settled without knowing of the option.
+  No `complete` form then has a value that its field doesn't allow, unless its line has a ruling.
+  Whether one field allows one value, and which skip that takes, are only tested. So are the reasons'
+  words, writing them on the two lists, their count, and that a section has just one such incident.
 - **Form numbers.** Each form that's let into the data has a number, and no other such form has it.
 - **The data files.** Each line is made from a form that isn't held back, with its answers in order,
   and there are as many lines as there are such forms, or rows of theirs that aren't all blank. That
@@ -120,6 +152,7 @@ that a value outside its columns is confirmed, quoted or stops the run, which fo
 paired, which forms are held back, the suggestions, the bundle order, and that the folder is new and
 appears whole or not at all. Generated surveys with known answers check that a supervisor's rulings
 lead to exactly what's on the papers, with slips by one clerk and by both. One of 20,000 forms checks
-that each planted slip is one incident.
+that each planted slip is one incident. Others compare `--validate` with a plain model.
 
-A slip that both clerks make in the same field can't be found.
+A slip that both clerks make in the same field can't be found, unless it breaks the codebook and you
+use `--validate`.

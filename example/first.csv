@@ -1,6 +1,6 @@
 bundle,form,village,source,minutes,treats,method,toilet,sharing,name,sex,age,sick,days
 B10,2001,Katito,piped,0,0,,5,0
-,,,,,,,,,Akinyi,F,52,0,
+,,,,,,,,,Akinyi,F,520,0,
 B2,1041,Ahero,well,15,1,2,3,4
 ,,,,,,,,,Amina,F,34,0,
 ,,,,,,,,,Juma,M,36,1,3

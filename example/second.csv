@@ -7,4 +7,4 @@ B2,1024,Ahero,river,45,9,,0,
 B2,1043,Awasi,rain,5,1,4,2,99
 ,,,,,,,,,Wanjiru,F,28,0,
 B10,2001,Katito,piped,0,0,,5,
-,,,,,,,,,Akinyi,F,52,0,
+,,,,,,,,,Akinyi,F,520,0,

@@ -29,6 +29,14 @@ printf 'check,ruling\nk95a2c6c115dc05df,51\n' > rulings.csv
 expect_exit 1 reconcile --out round2 --rulings rulings.csv
 expect_text round2/forms.csv 'B2,1041,open,Ahero,well,51,#unsettled'
 
+expect_exit 1 reconcile --out round3 --validate
+expect_text out 'Answers against the codebook    1'
+expect_text round3/checklist.txt "age is 520, which the codebook doesn't allow."
+printf 'check,ruling\nk0866161a53735a58,52\n' > faults.csv
+expect_exit 1 reconcile --out round4 --rulings faults.csv --validate
+expect_text out 'Answers against the codebook    0'
+expect_text round4/household.csv '2001,Akinyi,F,52,0,'
+
 expect_exit 2 reconcile --out round1
 expect_text err 'already exists'
 
