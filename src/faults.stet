@@ -90,7 +90,6 @@ fn follow(section: [Field], given: [Answer?]) -> List<Visit> {
   var route = List<Visit>(), skipped_until = 0, maybe_skipped_until = 0, by: Size = 0
   for at, field in section {
     invariant route.size == at and is_route(section, given, route)
-    invariant skipped_until <= max(at, maybe_skipped_until)
     invariant every later in at..section.size {
       (later < skipped_until) == any from in 0..at {
         skips_over(section, given, from, later) and is_surely_asked(section, given, from)

@@ -48,7 +48,6 @@ fn validate_paper(inputs: Inputs, edit paper: Paper) {
   var found = List<Incident>()
   if query(docket, questions, paper.answers, paper.open) is some(incident) { found.push(incident) }
   for done, member in paper.household.rows {
-    invariant rules.is_queried(docket, questions, paper.answers, paper.open, found)
     invariant every row in paper.household.rows[..done] {
       if rules.has_answers(row) {
         rules.is_queried(docket, roster.section(row.link), row.outcomes, paper.open, found)

@@ -207,15 +207,6 @@ pub proof fn are_two_outcomes(docket: Docket, section: Section, a: Outcome, b: O
 
 pub proof fn faultless_is_possible(docket: Docket, section: Section, outcomes: [Outcome]) {
   claim has_fault(docket, section, outcomes, []) or are_possible(docket, section, outcomes)
-
-  prove every at, outcome in outcomes { known_answers(section, outcomes, [])[at] == outcome.answer }
-  prove every at, outcome in outcomes {
-    if (section.fields.get(at), outcome.answer) is (some(field), some(:value(value))) {
-      field.allows(:value(value))
-        or has_own_ruling(docket, section, at)
-        or is_at_fault(docket, section, outcomes, [], at)
-    }
-  }
 }
 
 // Whatever the skips, an age of 340 can't end up in a complete form unless a supervisor has seen
@@ -227,9 +218,4 @@ pub proof fn complete_is_possible(inputs: Inputs, before: Paper, after: Paper) {
   known = evidence(inputs, after.link)
   prove before.open == []
   faultless_is_possible(known.docket, known.questions, after.answers)
-  prove every row in after.household.rows {
-    are_possible(known.docket, known.roster.section(row.link), row.outcomes)
-  } by {
-    faultless_is_possible(known.docket, known.roster.section(row.link), row.outcomes)
-  }
 }
