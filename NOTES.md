@@ -1,11 +1,10 @@
 # Notes
 
 ## Open questions
-- **Should a ruled answer decide skips while its shifted run is still open?** It doesn't. An answer with
-  a ruling on its own line "still decides skips", but one that another open incident lists "counts as
-  unsettled", and this is both. What it puts at fault is listed once the run is settled.
-- **Should an answer that was kept in a skipped field decide skips?** It doesn't, just as in
-  suggestions. The fields after it are judged by the skip that the interviewer should have taken.
+- **What should happen if the data has a real answer that reads as the `--refused-as` code,** such as 99
+  minutes with `99`, or someone named NA with `NA`? The ticket doesn't say. The run stops, as for any
+  code that can't be used, since nobody could tell that answer from a refusal afterwards. So a code
+  that served in one round may be turned down in the next, once such an answer is settled.
 
 ## Rules that must always hold
 1. A value is in the final data only if both clerks typed it or a supervisor ruled on it. A
@@ -25,6 +24,8 @@
     each such answer is on both lists.
 11. Validating never changes an answer. Only a ruling does, and the same rulings give the same answers
     with or without `--validate`.
+12. With `--refused-as`, every refusal in the data files is written as the code, and no other answer is.
+13. Rulings apply in the same way whichever code a round uses, or none.
 
 ## Other rules
 - Each clerk has one file, with a form's household rows on the lines under it. A row is never looked
@@ -35,6 +36,10 @@
 - `--validate` follows the skips as suggestions do. After an answer that's unsettled or not allowed,
   even by a ruling, the fields that it might have skipped may be blank or have any allowed answer. An
   answer that another open incident lists counts as unsettled.
+- So an answer with a ruling on its own line decides no skips while its shifted run is still open. What
+  it puts at fault is listed once the run is settled.
+- An answer that was kept in a skipped field decides no skips, just as in suggestions. The fields after
+  it are judged by the skip that the interviewer should have taken.
 - An answer is at fault at most once. In a skipped field, the reason is the skip, whatever its value.
 - Only what's in the data is validated. That leaves out a form that's held back, even for a repeated
   number, a row that's waiting to be kept, and a row that's ruled all `blank`.
@@ -110,4 +115,11 @@
   the field's code. One in square brackets stops the run if a clerk typed it with its brackets.
 - checklist.csv puts a ' before text that a spreadsheet would run or change. The data files don't, so
   import them as text.
+- A `--refused-as` code is one word, with no space of any kind and no control character. By rule 2, it
+  can't be empty, `#unsettled` or zero in any spelling. One with a comma or a quote is quoted as CSV.
+- Nor can the code read as a value in the data files, by having the same text or being the same number,
+  as `99.0` and `99` are. That goes for every column, with the bundle and the number, even one with no
+  refusal. A value that the codebook only allows, or that's in dispute or held back, doesn't count.
+- A code that begins with a dash and isn't a number is joined to the option, as in `--refused-as=-r`, so
+  that another option is never taken for a code that was left out.
 - The `--out` folder may exist if it's empty, though not as `.` or as a link.
