@@ -31,13 +31,16 @@ pub fn settle(first: Answer?, second: Answer?, ruling: Answer?) -> Outcome {
 
 pub fn Outcome.is_settled(self) -> Bool { @answer is not none }
 
+// How a refusal is written in the data files, unless the analyst has a code for it.
+pub const refusal_marker = "#refused"
+
 // How the outcome is written in the data files. A value that begins with # gets a second one, so
 // that it can't be taken for a marker.
-pub fn Outcome.data_text(self) -> Text {
+pub fn Outcome.data_text(self, refused_as: Str = refusal_marker) -> Text {
   match @answer {
     none => "#unsettled"
     some(:blank) => ""
-    some(:refused) => "#refused"
+    some(:refused) => refused_as
     some(:value(value)) => if value[0] == '#' { "#" + value } else { value }
   }
 }

@@ -1,4 +1,4 @@
-// twice CODEBOOK FIRST SECOND --out FOLDER [--rulings FILE]... [--validate]
+// twice CODEBOOK FIRST SECOND --out FOLDER [--rulings FILE]... [--validate] [--refused-as CODE]
 //
 // Only this module touches files. The others take text and return text.
 import cli
@@ -6,6 +6,7 @@ import file_trees
 import io
 import system
 import unicode
+import ./answers
 import ./checklist
 import ./codebook { Codebook }
 import ./entries { Entry }
@@ -13,6 +14,7 @@ import ./final_data
 import ./papers { Paper }
 import ./quotes { Unquotable }
 import ./reconciliation { Reconciled }
+import ./refusals
 import ./rules { Inputs }
 import ./rulings { BadRuling, Ruling, Rulings }
 import ./sheets { Mistake }
@@ -28,7 +30,8 @@ data Options {
   out: cli.File,       // a new folder for the results
   // a checklist.csv with rulings in it. Repeat this for each round, oldest first
   rulings: List<cli.File>,
-  validate: Bool,  // also list the answers that the codebook rules out
+  validate: Bool,              // also list the answers that the codebook rules out
+  refused_as: refusals.Code?,  // what to write for a refusal in the data, in place of #refused
 }
 
 Options is cli.Cli {
@@ -36,7 +39,8 @@ Options is cli.Cli {
   first as "FIRST",
   second as "SECOND",
   out as "--out FOLDER",
-  rulings as "--rulings FILE"
+  rulings as "--rulings FILE",
+  refused_as as "--refused-as CODE"
 }
 
 data Failure { message: Text }
@@ -127,8 +131,8 @@ fn run(options: Options) -> Bool {
   // The files are made from just the papers that `reconcile` returned, which its claims are about,
   // after `validate` if that was asked for.
   claim before validation.validate(_, reviewed) { were_reconciled(reviewed) }
-  claim before final_data.forms_csv(_, reviewed) { are_final(options, reviewed) }
-  claim before final_data.household_csv(_, reviewed) { are_final(options, reviewed) }
+  claim before final_data.forms_csv(_, reviewed, _) { are_final(options, reviewed) }
+  claim before final_data.household_csv(_, reviewed, _) { are_final(options, reviewed) }
   claim before checklist.spreadsheet(reviewed) { are_final(options, reviewed) }
   claim before checklist.page(reviewed) { are_final(options, reviewed) }
 
@@ -173,9 +177,10 @@ fn run(options: Options) -> Bool {
     reconciled
   }
 
+  refused_as = options.refused_as else answers.refusal_marker
   save(options.out, [
-    ("forms.csv", final_data.forms_csv(book, reviewed)),
-    ("household.csv", final_data.household_csv(book, reviewed)),
+    ("forms.csv", final_data.forms_csv(book, reviewed, refused_as)),
+    ("household.csv", final_data.household_csv(book, reviewed, refused_as)),
     ("checklist.csv", checklist.spreadsheet(reviewed)),
     ("checklist.txt", checklist.page(reviewed)),
   ])

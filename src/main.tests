@@ -328,15 +328,18 @@ fn write_survey(first: [Str], second: [Str]) {
   write_file("b", samples.file(second))
 }
 
-// The exit code and the summary's counts, from a run with --validate and these rulings.
+// The exit code and the summary's counts, from a run that has nothing else to say.
+fn counts_from(command: Str) -> (Int, Text) {
+  outcome = run_command(command)
+  expect outcome.stderr == ""
+  (outcome.exit_code, outcome.stdout.lines().filter_map(line => line.words().last()).join(" "))
+}
+
+// The same, from a run with --validate and these rulings.
 fn validate(first: [Str], second: [Str], given: [Str] = []) -> (Int, Text) {
   write_survey(first, second)
   write_file("r1", "check,ruling\n{given.join("\n")}")
-  outcome = run_command(
-    "book a b --out one --validate{if given.is_empty() { "" } else { " --rulings r1" }}"
-  )
-  expect outcome.stderr == ""
-  (outcome.exit_code, outcome.stdout.lines().filter_map(line => line.words().last()).join(" "))
+  counts_from("book a b --out one --validate{if given.is_empty() { "" } else { " --rulings r1" }}")
 }
 
 const faithful_copy: List<Str> = [
@@ -525,5 +528,107 @@ test "a value past the last column is quoted once, in a row that's against the c
     expect rows_of("one/checklist.csv").filter(row => row[11].contains(quote)).map(row => row[4])
       == ["against the codebook"]
     expect lines_of("one/checklist.txt").last() == "     {quote}."
+  })
+}
+
+const with_refusals: List<Str> = [
+  "B1,1001,Ahero,well,999,9,,3,0", "+Amina,F,999,0,", "+Juma,M,36,1,3",
+  "B1,1002,Awasi,rain,5,0,,0,", "+Otieno,M,61,9,",
+]
+
+// Both clerks type `with_refusals`, but the second has `typed` in place of each `on_paper`.
+fn write_refusals(changes: [(Str, Str)] = []) {
+  write_survey(with_refusals, with_refusals)
+  var second = samples.file(with_refusals)
+  for (on_paper, typed) in changes { second = second.replace(on_paper, typed) }
+  write_file("b", second)
+}
+
+test "each refusal is written as the code, however the clerks typed it" with scenarios {
+  with_survey(() => {
+    write_refusals([("well,999", "well,refused"), ("F,999", "F,Refused")])
+    code = each("-99", "-99.0", ".r", "NA", ".", "#N/A", "#refused", "999", "refusé")
+    expect counts_from("book a b --out one --refused-as '{code}'") == (0, "2 0 0 0 0 0")
+    expect lines_of("one/forms.csv")[1..]
+      == ["B1,1001,complete,Ahero,well,{code},{code},,3,0", "B1,1002,complete,Awasi,rain,5,0,,0,"]
+    expect lines_of("one/household.csv")[1..]
+      == ["1001,Amina,F,{code},0,", "1001,Juma,M,36,1,3", "1002,Otieno,M,61,{code},"]
+  })
+}
+
+test "a refusal is written as the code in any column, and reads back as it was given"
+    with scenarios {
+  with_survey(() => {
+    both: List<Str> = ["refused,1001,refused,refused,5,0,,0,", "+refused,refused,34,0,"]
+    write_survey(both, both)
+    code = each("-r", "a,b", `"R"`, "=R")
+    expect run_command("book a b --out one '--refused-as={code}'").exit_code == 0
+    expect rows_of("one/forms.csv")[1][..5] == [code, "1001", "complete", code, code]
+    expect rows_of("one/household.csv")[1] == ["1001", code, code, "34", "0", ""]
+  })
+}
+
+test "a refusal that's in dispute stays unsettled" with scenarios {
+  with_survey(() => {
+    write_refusals([("well,999", "well,0")])
+    expect counts_from("book a b --out one --refused-as .r") == (1, "1 1 0 0 0 1")
+    expect lines_of("one/forms.csv")[1] == "B1,1001,open,Ahero,well,#unsettled,.r,,3,0"
+  })
+}
+
+test "a refusal that a supervisor ruled is written as the code" with scenarios {
+  with_survey(() => {
+    write_refusals([("well,999", "well,0")])
+    write_file("r1", "check,ruling\nk7f6a094e1cee003a,{each("refused", "999", "first")}\n")
+    expect counts_from("book a b --out one --rulings r1 --refused-as NA") == (0, "2 0 0 0 0 0")
+    expect lines_of("one/forms.csv")[1] == "B1,1001,complete,Ahero,well,NA,NA,,3,0"
+  })
+}
+
+test "a refusal that's against the codebook is written as the code, and listed as ever"
+    with scenarios {
+  with_survey(() => {
+    both = [Str("B1,1001,Ahero,well,15,0,9,3,0")] + with_refusals[1..]
+    write_survey(both, both)
+    expect counts_from("--refused-as -99 book a b --out one --validate") == (1, "1 1 0 0 0 1 1")
+    expect lines_of("one/forms.csv")[1] == "B1,1001,open,Ahero,well,15,0,-99,3,0"
+
+    _ = run_command("book a b --out two --validate")
+    for name in ["checklist.csv", "checklist.txt"] {
+      expect lines_of("one/{name}") == lines_of("two/{name}")
+    }
+  })
+}
+
+test "the code isn't read as a refusal in a clerk's file or a ruling" with scenarios {
+  with_survey(() => {
+    write_refusals([("well,999", "well,-99")])
+    expect counts_from("book a b --out one --refused-as -99") == (1, "1 1 0 0 0 1")
+    expect lines_of("one/forms.csv")[1] == "B1,1001,open,Ahero,well,#unsettled,-99,,3,0"
+
+    fill_in("one/checklist.csv", "r1", [("1 minutes", "NA")])
+    expect run_command("book a b --out two --rulings r1{each("", " --refused-as NA")}") == refused(
+      "r1, line 2: can't use the ruling \"NA\": minutes doesn't allow it. "
+        + "If that's what the paper says, write [NA]"
+    )
+  })
+}
+
+test "a code that can't be used stops the run with the reason, and writes nothing" with scenarios {
+  with_survey(() => {
+    write_refusals([("well,999", "well,refused"), ("F,999", "F,Refused")])
+    (given, reason) = each(
+      (each("'no answer'", "' NA'", "'N\tA'", "'NA\n'", "'N\u{a0}A'", "'N\u{1b}A'"), "one word"),
+      (each("0", "00", "-0", "0.0", ".0", "+0", "0e0"), "can't be zero"),
+      ("''", "can't be empty"),
+      ("'#unsettled'", "still in dispute"),
+      (each("", "--validate"), "needs a value"),
+    )
+    outcome = run_command("book a b --out one --refused-as {given}")
+    expect (outcome.exit_code, outcome.stdout) == (2, "")
+    expect outcome.stderr.contains("--refused-as") and outcome.stderr.contains(reason)
+    expect read_file("one/forms.csv") is none
+
+    expect counts_from("book a b --out one --refused-as -88") == (0, "2 0 0 0 0 0")
   })
 }

@@ -51,6 +51,12 @@ pub fn are_equal(a: Str, b: Str) -> Bool {
   significant(a) is some(digits) and significant(b) == digits
 }
 
+// Whether a statistics package would take these for one value: the same text, or the same number.
+// It knows more spellings of a number than a field does, such as +5 and 5e0.
+pub fn read_alike(a: Str, b: Str) -> Bool {
+  a == b or (a.to_float() is some(number) and b.to_float() == number)
+}
+
 // How many digits are written after the point.
 pub fn places(number: Str) -> Size { (number.cut('.').1 else "").size }
 
@@ -77,4 +83,14 @@ test are_equal {
   "7", "-7"   => false
   "7", "70"   => false
   "x0", "y0"  => false
+}
+
+test read_alike {
+  "NA", "NA"     => true
+  "NA", "na"     => false
+  "-99", "-99.0" => true
+  "+5", "5e0"    => true
+  "-0", "0"      => true
+  "-99", "99"    => false
+  ".", "0"       => false
 }
