@@ -177,6 +177,13 @@ fn run(options: Options) -> Bool {
     reconciled
   }
 
+  if options.refused_as is some(code) and refusals.find_clash(book, reviewed, code) is some(clash) {
+    fail Failure {
+      message: "can't use --refused-as {code}: in form {clash.form}, {clash.field} is "
+        + "{clash.value}, which would be taken for a refusal. Choose another code",
+    }
+  }
+
   refused_as = options.refused_as else answers.refusal_marker
   save(options.out, [
     ("forms.csv", final_data.forms_csv(book, reviewed, refused_as)),

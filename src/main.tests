@@ -632,3 +632,45 @@ test "a code that can't be used stops the run with the reason, and writes nothin
     expect counts_from("book a b --out one --refused-as -88") == (0, "2 0 0 0 0 0")
   })
 }
+
+fn clash(code: Str, place: Str) -> CommandResult {
+  refused(
+    "can't use --refused-as {code}: in form {place}, which would be taken for a refusal. "
+      + "Choose another code"
+  )
+}
+
+test "a code that a value in the data would be taken for stops the run" with scenarios {
+  with_survey(() => {
+    both = with_refusals + [Str("+NA,F,7,0,"), "+#x,F,-99,0,"]
+    write_survey(both, both)
+    (code, place) = each(
+      ("5", "1002, minutes is 5"),
+      ("36.0", "1001, age is 36"),
+      ("+7", "1002, age is 7"),
+      ("-99", "1002, age is -99"),
+      ("NA", "1002, name is NA"),
+      ("##x", "1002, name is ##x"),
+      ("B1", "1001, bundle is B1"),
+      ("1002", "1002, form is 1002"),
+    )
+    expect run_command("book a b --out one --refused-as '{code}'") == clash(code, place)
+    expect read_file("one/forms.csv") is none
+    expect run_command("book a b --out one --refused-as '#x'").exit_code == 0
+  })
+}
+
+test "a value only clashes with the code once it's in the data" with scenarios {
+  with_survey(() => {
+    held_back: List<Str> = ["B1,1003,Sondu,piped,99,0,,0,", "B1,1003,Kisumu,river,20,1,1,1,1"]
+    write_survey(with_refusals + held_back, with_refusals + held_back)
+    write_file("b", (read_file("b") else "").replace("Juma,M,36", "Juma,M,99"))
+    expect counts_from("book a b --out one --refused-as 99") == (1, "1 1 2 0 0 3")
+
+    fill_in("one/checklist.csv", "r1", [("1 age", "second")])
+    expect run_command("book a b --out two --rulings r1 --refused-as 99")
+      == clash("99", "1001, age is 99")
+    expect counts_from("book a b --out two --rulings r1 --refused-as .r") == (1, "2 0 2 0 0 2")
+    expect lines_of("two/household.csv")[1..3] == ["1001,Amina,F,.r,0,", "1001,Juma,M,99,1,3"]
+  })
+}

@@ -1,5 +1,9 @@
 // The analyst's own code for a refusal in the data files, which mustn't be taken for anything else.
+import ./answers { Outcome }
+import ./codebook { Codebook }
+import ./fields { Field }
 import ./numbers
+import ./papers { Paper }
 
 pub type Code = Text
   where is_one_word(it), "has to be one word, with no spaces or control characters",
@@ -10,4 +14,39 @@ pub type Code = Text
 // Bytes that aren't UTF-8 are unsafe to print too. They couldn't be written as they were given.
 fn is_one_word(text: Str) -> Bool {
   not text.chars.any(character => character.is_space() or character.is_unsafe_to_print())
+}
+
+// A value in the data files that would be taken for a refusal, and where it is.
+pub data Clash { form: Text, field: Text, value: Text }
+
+// Only what's in the data counts. A codebook that allows any text would rule out every code.
+pub fn find_clash(book: Codebook, reviewed: [Paper], code: Code) -> Clash? {
+  for paper in reviewed {
+    if paper.is_identified and clash_in_paper(book, paper, code) is some((field, value)) {
+      return Clash { form: paper.number.data_text(), field, value }
+    }
+  }
+
+  none
+}
+
+// The field's name, and its value.
+fn clash_in_paper(book: Codebook, paper: Paper, code: Code) -> (Text, Text)? {
+  if clashes(paper.bundle, code) { return (book.bundle.name, paper.bundle.data_text()) }
+  if clashes(paper.number, code) { return (book.number.name, paper.number.data_text()) }
+  if clash_in_section(book.questions, paper.answers, code) is some(clash) { return clash }
+  for row in paper.household.rows {
+    if clash_in_section(book.household, row.outcomes, code) is some(clash) { return clash }
+  }
+
+  none
+}
+
+fn clash_in_section(section: [Field], outcomes: [Outcome], code: Code) -> (Text, Text)? {
+  at = try outcomes.find_where(outcome => clashes(outcome, code))
+  (section[at].name, outcomes[at].data_text())
+}
+
+fn clashes(outcome: Outcome, code: Code) -> Bool {
+  outcome.answer is some(:value(_)) and numbers.read_alike(code, outcome.data_text())
 }
