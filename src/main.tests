@@ -5,7 +5,7 @@ import server/scenarios {
   read_file_bytes, CommandResult, check_all_or_nothing, check_concurrent, read_file, run_command,
   write_file,
 }
-import ./paper_forms { as_data, as_file, body, make_form }
+import ./paper_forms { as_data, as_file, body, make_form, pick, slip }
 import ./samples
 
 const first_entry = samples.file([
@@ -672,5 +672,55 @@ test "a value only clashes with the code once it's in the data" with scenarios {
       == clash("99", "1001, age is 99")
     expect counts_from("book a b --out two --rulings r1 --refused-as .r") == (1, "2 0 2 0 0 2")
     expect lines_of("two/household.csv")[1..3] == ["1001,Amina,F,.r,0,", "1001,Juma,M,99,1,3"]
+  })
+}
+
+test "on drawn papers and rulings, the code takes the place of #refused and changes nothing else" (
+  seed: u32,
+) with scenarios {
+  var rng = random.new(seed)
+  truth = List.filled_by(4, serial => make_form(edit rng, serial))
+  var typed = copy truth
+  for edit form in typed {
+    if rng.chance(0.2) { form.identity[1] = "77" }
+    if rng.chance(0.6) { slip(edit rng, edit form.answers) }
+    for edit row in form.rows {
+      if rng.chance(0.3) { slip(edit rng, edit row) }
+    }
+  }
+
+  code = pick(edit rng, "-99|.r|NA|9|6|77|101|rain|B8")
+  option: Str = if rng.chance(0.5) { " --validate" } else { "" }
+  with_survey(() => {
+    write_file("a", as_file(truth))
+    write_file("b", as_file(typed))
+
+    // The rulings are written on the list of a round that had another code.
+    _ = run_command("book a b --out one{option} --refused-as .x")
+    var given = "check,ruling\n"
+    for row in rows_of("one/checklist.csv")[1..] {
+      if row[6] is "(all)" | "form" { continue }
+      given += "{row[12]},{pick(edit rng, "|refused|refused|blank|[77]|[rain]")}\n"
+    }
+
+    write_file("r1", given)
+    plain = run_command("book a b --out two --rulings r1{option}")
+    coded = run_command("book a b --out three --rulings r1{option} --refused-as {code}")
+    data_files: List<Str> = ["forms.csv", "household.csv"]
+    if data_files.any(name => rows_of("two/{name}").any(row => row.has(code))) {
+      expect coded.exit_code == 2 and coded.stderr.contains("is {code}, which would be taken for")
+      expect read_file("three/forms.csv") is none
+      return
+    }
+
+    expect coded == plain
+    for name in data_files {
+      expect lines_of("three/{name}")
+        == lines_of("two/{name}").map(line => line.replace("#refused", code))
+    }
+
+    for name in ["checklist.csv", "checklist.txt"] {
+      expect lines_of("three/{name}") == lines_of("two/{name}")
+    }
   })
 }

@@ -37,6 +37,14 @@ expect_exit 1 reconcile --out round4 --rulings faults.csv --validate
 expect_text out 'Answers against the codebook    0'
 expect_text round4/household.csv '2001,Akinyi,F,52,0,'
 
+expect_exit 1 reconcile --out round5 --refused-as -99
+expect_text round5/forms.csv 'B2,1043,open,Awasi,rain,5,1,4,2,-99'
+expect_exit 2 reconcile --out round6 --refused-as 5
+expect_text err 'in form 1043, minutes is 5'
+expect_exit 2 reconcile --out round6 --refused-as "$(printf 'refus\351')"
+expect_text err '--refused-as'
+test ! -e round6
+
 expect_exit 2 reconcile --out round1
 expect_text err 'already exists'
 
