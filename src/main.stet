@@ -120,6 +120,14 @@ spec fn are_final(options: Options, reviewed: [Paper]) -> Bool {
   }
 }
 
+spec fn is_right_code(options: Options, reviewed: [Paper], code: Str) -> Bool {
+  if options.refused_as is some(asked) {
+    code == asked and refusals.is_free(asked, reviewed)
+  } else {
+    code == "#refused"
+  }
+}
+
 spec fn are_settled(reviewed: [Paper]) -> Bool {
   every paper in reviewed { paper.open.is_empty() }
 }
@@ -135,6 +143,12 @@ fn run(options: Options) -> Bool {
   claim before final_data.household_csv(_, reviewed, _) { are_final(options, reviewed) }
   claim before checklist.spreadsheet(reviewed) { are_final(options, reviewed) }
   claim before checklist.page(reviewed) { are_final(options, reviewed) }
+
+  // Both data files have the code that was asked for, and no value in them would be taken for it.
+  claim before final_data.forms_csv(_, reviewed, code) { is_right_code(options, reviewed, code) }
+  claim before final_data.household_csv(_, reviewed, code) {
+    is_right_code(options, reviewed, code)
+  }
 
   // Nobody is told that the job is done while a paper has something to check.
   claim if succeeds and options.validate {

@@ -21,6 +21,8 @@ pub data Clash { form: Text, field: Text, value: Text }
 
 // Only what's in the data counts. A codebook that allows any text would rule out every code.
 pub fn find_clash(book: Codebook, reviewed: [Paper], code: Code) -> Clash? {
+  claim (result is none) == is_free(code, reviewed)
+
   for paper in reviewed {
     if paper.is_identified and clash_in_paper(book, paper, code) is some((field, value)) {
       return Clash { form: paper.number.data_text(), field, value }
@@ -32,6 +34,8 @@ pub fn find_clash(book: Codebook, reviewed: [Paper], code: Code) -> Clash? {
 
 // The field's name, and its value.
 fn clash_in_paper(book: Codebook, paper: Paper, code: Code) -> (Text, Text)? {
+  claim (result is none) == is_free_in(code, paper)
+
   if clashes(paper.bundle, code) { return (book.bundle.name, paper.bundle.data_text()) }
   if clashes(paper.number, code) { return (book.number.name, paper.number.data_text()) }
   if clash_in_section(book.questions, paper.answers, code) is some(clash) { return clash }
@@ -43,10 +47,46 @@ fn clash_in_paper(book: Codebook, paper: Paper, code: Code) -> (Text, Text)? {
 }
 
 fn clash_in_section(section: [Field], outcomes: [Outcome], code: Code) -> (Text, Text)? {
+  claim (result is none) == every outcome in outcomes { not clashes(outcome, code) }
+
   at = try outcomes.find_where(outcome => clashes(outcome, code))
   (section[at].name, outcomes[at].data_text())
 }
 
 fn clashes(outcome: Outcome, code: Code) -> Bool {
   outcome.answer is some(:value(_)) and numbers.read_alike(code, outcome.data_text())
+}
+
+// Nothing that goes in the data files clashes with the code.
+pub spec fn is_free(code: Code, reviewed: [Paper]) -> Bool {
+  every paper in reviewed {
+    if paper.is_identified { is_free_in(code, paper) }
+  }
+}
+
+spec fn is_free_in(code: Code, paper: Paper) -> Bool {
+  not clashes(paper.bundle, code)
+    and not clashes(paper.number, code)
+    and (every outcome in paper.answers { not clashes(outcome, code) })
+    and every row in paper.household.rows {
+      every outcome in row.outcomes { not clashes(outcome, code) }
+    }
+}
+
+// A refusal is written as the code, and anything else as it is without one.
+pub proof fn only_refusals_change(outcome: Outcome, code: Code) {
+  claim outcome.data_text(code)
+    == if outcome.answer is some(:refused) { code } else { outcome.data_text() }
+}
+
+// Whoever reads the data files can still tell any two different outcomes apart.
+pub proof fn outcomes_are_written_differently(a: Outcome, b: Outcome, code: Code) {
+  require not clashes(a, code), not clashes(b, code)
+
+  claim if a.data_text(code) == b.data_text(code) { a.answer == b.answer }
+}
+
+// Even in a survey that has no such answer, a refusal doesn't look blank, zero or unsettled.
+pub proof fn code_is_no_other_marker(code: Code) {
+  claim code != "" and code != "0" and code != "#unsettled"
 }
