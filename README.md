@@ -30,6 +30,27 @@ long if some rows have slid out of their columns.
 In the data, a blank is an empty cell, zero is `0`, a refusal is `#refused`, and an answer that's
 still in dispute is `#unsettled`. An answer that itself begins with # gets a second one.
 
+## Your own code for a refusal
+One `#refused` makes a statistics package read a column of numbers as text. To have a code such as
+`-99`, `.r` or `NA` in its place:
+
+    tmp/main example/codebook.csv example/first.csv example/second.csv --out tmp/coded \
+      --refused-as -99
+
+Form 1043 refused its last question, so tmp/coded/forms.csv has:
+
+    B2,1043,open,Awasi,rain,5,1,4,2,-99
+
+Only the two data files change. The code means nothing in a clerk's file, the codebook or a ruling, so
+each round may use another, or none. It has to be one word that can't be taken for anything else. One
+that's empty, zero or `#unsettled` stops the run before anything is written, and so does one that's also
+an answer anywhere in the data, as `5` is here:
+
+    twice: can't use --refused-as 5: in form 1043, minutes is 5, which would be taken for a refusal. Choose another code
+
+If your package reads both an empty cell and the code as missing, as R does with `NA`, choose another
+code to keep blanks and refusals apart.
+
 ## A round with `--validate`
 Both clerks may faithfully copy an interviewer's mistake. To query those too:
 
@@ -143,6 +164,10 @@ they were read, and src/rules.stet spells out what they say of a paper.
 - **The data files.** Each line is made from a form that isn't held back, with its answers in order,
   and there are as many lines as there are such forms, or rows of theirs that aren't all blank. That
   no line stands in for another, the headers and the CSV itself are only tested.
+- **A code for refusals.** With `--refused-as`, each refusal on those lines is written as the code, and
+  every other answer as it is without it. No other answer there has the code's text, and the code is
+  never empty, `0` or `#unsettled`. Turning down other spellings of the same number, accepting every
+  code that can be used, and that the code changes no ruling, list or summary are only tested.
 
 **Checked by the compiler and at run time:** it only writes the `--out` folder. A run that's killed
 may leave an unfinished copy beside it, in .partial-tree-of-FOLDER.
@@ -152,7 +177,8 @@ that a value outside its columns is confirmed, quoted or stops the run, which fo
 paired, which forms are held back, the suggestions, the bundle order, and that the folder is new and
 appears whole or not at all. Generated surveys with known answers check that a supervisor's rulings
 lead to exactly what's on the papers, with slips by one clerk and by both. One of 20,000 forms checks
-that each planted slip is one incident. Others compare `--validate` with a plain model.
+that each planted slip is one incident. Others compare `--validate` with a plain model, and runs with
+`--refused-as` with runs without it.
 
 A slip that both clerks make in the same field can't be found, unless it breaks the codebook and you
 use `--validate`.
