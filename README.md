@@ -121,50 +121,48 @@ as a change if the other clerk confirms it.
   other clerk confirms it.
 
 ## How far to trust it
-The proofs are about runs that finish. They start from the entries, the codebook and the rulings as
-they were read, and src/rules.stet spells out what they say of a paper.
+The proofs are about runs that finish. They begin once the files have been read, and end before the
+results are written out. An *entry* is what one clerk typed for one form, and a *section* is a form's
+own questions or one household row. src/rules.stet has the rules in full.
 
 **Proved**
-- **What enters the data.** Each answer there is one that both clerks have in that field of the two
-  entries or rows that were paired, or that a supervisor ruled for: on the field's own line, on a run
-  that it's in, or by keeping a row or form. A ruling on a field's own line decides it, even if
-  the clerks agree, and an answer that they agree on isn't left unsettled. A ruling counts only if it
-  has the check code of that very line and those entries. That any change to an entry changes its
-  codes is only tested. So is that a ruling takes effect on a whole run, row or form.
-- **Blank, zero and refused.** A typed answer is read as blank just if it's empty, and as refused just
-  if it's that word or one of the field's codes. Zero, also as `00` or `-0.0`, is a value, which is
-  `0` in a field with numbers. A ruling that spells an answer is read in the same way, or stops the
-  run, and one that ends in `(refused)`, in any case, is never a value. Blank, refused, unsettled and
-  each value get different text in a cell. Recognizing instructions such as `first` and `blank`, and
-  that any other value is read as the one that was typed, are only tested.
-- **Misspelled rulings.** Without square brackets, a ruling only puts a value in the data if a clerk
-  has it in that field, or it's one of the field's words, or it's a number in a field with numbers.
-  That such a number is one that the codebook lists is only tested.
-- **Nothing goes missing.** Each entry is in exactly one paper, and only a ruling drops a paper. In the
-  others, each household row is used exactly once, or is listed whole, or was dropped by a ruling.
-  Each unsettled answer has a line in an open incident, as do the number of a form that's held back
-  and every field of a form that's waiting to be kept. Every open incident becomes an item of the
-  checking list, and the job counts as settled just if there's none. Writing the items out, how an
-  answer is shown on its line, and the exit code itself are only tested.
-- **Shifted runs.** Each field that differs is in exactly one difference, which is that field alone or
-  a run. In a run, the answers really did slide, apart from at most one typo for each two that moved.
-  If all that's wrong in a form's questions or in a row is one missed or jumped field, which left a
-  blank, moved an answer and made two or more fields differ, it's found whole, as one run. A run with
-  anything unsettled makes one incident, with a line for each of its fields. Finding longer shifts,
-  and runs that have other slips in or beside them, is only tested. So is recognizing an answer that
-  slid and is also spelled another way, or that slid out of its section.
+- **What enters the data.** Each answer there is one that both clerks have in that field of the forms
+  or rows that were paired, or one that a supervisor ruled for: on the field's own line, on its shifted
+  run, or by keeping its row or form. A ruling on a field's own line decides it. Without a ruling, an
+  answer that the clerks agree on stands. That a ruling on `(all)` takes effect is only tested.
+- **Where a ruling applies.** It counts only where the code in its `check` column matches. That each
+  line has a code of its own, which changes when either entry does, is only tested.
+- **Blank, zero and refused.** Only an empty cell is read as blank. The word `refused` and the field's
+  refusal codes are read as refused, and nothing else is. Zero, also as `00` or `-0.0`, is neither, and
+  is written `0` in a field with numbers. An answer written as a ruling is read in the same way, or
+  stops the run, and a ruling that ends in `(refused)` is never a value. In the data, blank, refused,
+  unsettled and each value all have different text. That any other value is read as it was typed is
+  only tested.
+- **Misspelled rulings.** Without square brackets, a ruling can only give a value that a clerk has in
+  that field, one of the field's words, or a number in a field with numbers. That the codebook allows
+  that number is only tested.
+- **Nothing goes missing.** Each entry is used for exactly one form, and only a ruling drops a form.
+  In every other form, each household row is used exactly once, listed in full, or dropped by a ruling.
+  The checking list has each unsettled answer, the number of each form that's held back, and all of a
+  form that's waiting to be kept. The job counts as settled when that list is empty, and only then.
+- **Shifted runs.** Each field that differs belongs to exactly one run, or stands alone. In a run, one
+  clerk's answers match the other's a fixed number of fields along, with at most one typo for every two
+  that moved. A run with anything unsettled is one incident, with a line for each of its fields. One
+  missed or jumped field is always found as one whole run, provided that it's the only slip in its
+  section, and that within the section it left a blank, moved an answer and made two or more fields
+  differ. Finding any other run is only tested, and so is recognizing an answer that slid and is also
+  spelled another way.
 - **Answers against the codebook.** With `--validate`, each section in the data that has an answer at
-  fault gets an open incident, so its form isn't `complete`. That has a line for each field that no
-  other incident lists, and just those at fault have a reason. Validating adds no other incident,
-  removes none, and changes nothing else, and the answers are settled without knowing of the option.
-  No `complete` form then has a value that its field doesn't allow, unless its line has a ruling.
-  Whether one field allows one value, and which skip that takes, are only tested. So are the reasons'
-  words, writing them on the two lists, their count, and that a section has just one such incident.
-- **Form numbers.** Each form that's let into the data has a number, and no other such form has it.
-- **The data files.** Each line is made from a form that isn't held back, with its answers in order,
-  and there are as many lines as there are such forms, or rows of theirs that aren't all blank. That
-  no line stands in for another, the headers and the CSV itself are only tested.
-- **A code for refusals.** With `--refused-as`, each refusal on those lines is written as the code, and
+  fault gets an incident, so its form isn't `complete`. That incident has each field that no other one
+  lists, with a reason for just those at fault. Validating changes nothing else. So no answer in a
+  `complete` form is a value that its field doesn't allow, unless its own line has a ruling. The bundle
+  and the form number aren't checked. Whether a field allows a given answer, which skip that answer
+  takes, and that a section gets only one such incident are only tested.
+- **Form numbers.** Each form in the data has a number, and no other form there has it.
+- **The data files.** Each line has the answers, in order, of a form that isn't held back or of one of
+  its rows. There are as many lines as there are such forms, or such rows that aren't all blank. That
+  none is written twice in place of another is only tested.
+- **A code for refusals.** With `--refused-as`, each refusal in the data is written as the code, and
   every other answer as it is without it. No other answer there has the code's text, and the code is
   never empty, `0` or `#unsettled`. Turning down other spellings of the same number, accepting every
   code that can be used, and that the code changes no ruling, list or summary are only tested.
@@ -172,13 +170,19 @@ they were read, and src/rules.stet spells out what they say of a paper.
 **Checked by the compiler and at run time:** it only writes the `--out` folder. A run that's killed
 may leave an unfinished copy beside it, in .partial-tree-of-FOLDER.
 
-**Only tested:** reading each clerk's own file into forms and rows, recognizing a row begun early,
-that a value outside its columns is confirmed, quoted or stops the run, which forms and rows get
-paired, which forms are held back, the suggestions, the bundle order, and that the folder is new and
-appears whole or not at all. Generated surveys with known answers check that a supervisor's rulings
-lead to exactly what's on the papers, with slips by one clerk and by both. One of 20,000 forms checks
-that each planted slip is one incident. Others compare `--validate` with a plain model, and runs with
-`--refused-as` with runs without it.
+**Only tested**
+- **Reading.** The codebook, the rulings files, and instructions such as `first` and `blank`. Which
+  lines of a clerk's file are forms, and whose rows the others are. That a value outside its columns
+  is confirmed by the other clerk, quoted, or stops the run.
+- **Judging.** Which forms and rows get paired, which forms are held back, the suggestions, and the
+  bundle order.
+- **Writing.** The CSV and its headers, the text of both lists and of the summary, the exit code, and
+  that the folder is new and appears whole or not at all.
+
+Generated surveys with known answers check that a supervisor's rulings lead to exactly what's on the
+papers, with slips by one clerk and by both. One of 20,000 forms checks that each planted slip is one
+incident. Others compare `--validate` with a plain model, and runs with `--refused-as` with runs
+without it.
 
 A slip that both clerks make in the same field can't be found, unless it breaks the codebook and you
 use `--validate`.
