@@ -724,3 +724,33 @@ test "on drawn papers and rulings, the code takes the place of #refused and chan
     }
   })
 }
+
+test "the codebook's headings match in any case" with scenarios {
+  with_survey(() => {
+    row = "+Amina,F,999,0,"
+    write_survey(
+      ["B2,1041,Ahero,well,999,9,,3,99", row],
+      ["B2,1041,Ahero,well,refused,9,,3,99", row],
+    )
+    write_file("book", strict_codebook.replace("refused,skip", "Refused,SKIP"))
+    expect counts_from("book a b --out one --validate") == (0, "1 0 0 0 0 0 0")
+    expect lines_of("one/forms.csv")[1]
+      == "B2,1041,complete,Ahero,well,#refused,#refused,,3,#refused"
+  })
+}
+
+test "a codebook that may hide a code for refused stops the run" with scenarios {
+  with_survey(() => {
+    write_refusals()
+    (right, wrong, message) = each(
+      ("refused,skip", "refusal,skip", `line 1: the column "refused" is missing`),
+      ("refused,skip", "refused,skips", `line 1: the column "skip" is missing`),
+      ("0..240,999", "0..240,998;999", `line 5: "998;999" isn't one code`),
+      ("0..240,999", `0..240,"998,999"`, `line 5: "998,999" isn't one code`),
+    )
+    write_file("book", strict_codebook.replace(right, wrong))
+    outcome = run_command("book a b --out one")
+    expect outcome.exit_code == 2 and outcome.stderr.starts_with("twice: book, {message}")
+    expect read_file("one/forms.csv") is none
+  })
+}
