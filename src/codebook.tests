@@ -1,3 +1,4 @@
+import random { Rng }
 import ./samples
 
 test "fields keep the paper's order, and skips find their targets" {
@@ -51,4 +52,47 @@ test mistake_in {
   "a,form,0|1,,0->end;0->end"   => `2: "0->end" needs answers that are allowed, and have no other skip`
   "a,form\nb,form,0|1,,0->a"    => `3: "a" isn't a later field in the same section`
   "a,form,0,,0->b\nb,household" => `2: "b" isn't a later field in the same section`
+}
+
+// A heading as someone might type it: in any case, and perhaps with a letter wrong, or not at all.
+fn respell(edit rng: Rng, heading: Str) -> Text {
+  at = rng.below(heading.size)
+  (before, letter, after) = (heading[..at], heading[at..at + 1], heading[at + 1..])
+  ways: List<Text> = [
+    heading,
+    heading.upper_ascii(),
+    before + letter.upper_ascii() + after,
+    before + after,
+    "{before}x{after}",
+    "{heading} codes",
+    "",
+  ]
+  ways[rng.below(if rng.chance(0.7) { 3 } else { ways.size })]
+}
+
+test "however it's typed, a codebook has all of its codes and skips, or is turned down" (
+  seed: u32,
+) {
+  var rng = random.new(seed)
+  between: Str = rng.choice(["|", "|", " | ", ";", "; ", ",", ", "]) else panic("a separator")
+  var columns: List<(Text, Text)> = [
+    ("field", "a"),
+    ("section", "form"),
+    ("allowed", "0..240"),
+    ("refused", "\"998{between}999\""),
+    ("skip", "0 -> end"),
+  ]
+  if rng.chance(0.5) { columns.push(("label", "Minutes")) }
+  rng.shuffle(edit columns)
+  headings = columns.map(column => respell(edit rng, column.0))
+
+  book = parse("{headings.join(",")}\n{columns.map(column => column.1).join(",")}") catch _ {
+    expect between.trim() != "|"
+      or headings.map(heading => heading.lower_ascii()) != columns.map(column => column.0)
+    return
+  }
+
+  field = book.questions[0]
+  expect field.read("998").answer == :refused and field.read("999").answer == :refused
+  expect field.skip_after(:value("0")) == 1
 }
