@@ -26,6 +26,7 @@
     with or without `--validate`.
 12. With `--refused-as`, every refusal in the data files is written as the code, and no other answer is.
 13. Rulings apply in the same way whichever code a round uses, or none.
+14. A misspelled codebook heading never turns a refusal into an answer.
 
 ## Other rules
 - Each clerk has one file, with a form's household rows on the lines under it. A row is never looked

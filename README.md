@@ -79,14 +79,16 @@ on `(all)` excuses nothing. These rulings go on applying if you leave out `--val
 ## What it reads
 All the files are CSV in UTF-8, with commas, semicolons or tabs. example/ has one of each.
 
-**The codebook** has a line for each field, in the paper's order. Other columns are ignored.
+**The codebook** has a line for each field, in the paper's order. Its headings may be in any case.
+Other columns are ignored, but a codebook that has one needs both `refused` and `skip`, even if they're
+empty, so that a misspelled heading stops the run.
 
 | Column | Holds |
 |-|-|
 | field | its name. You may also describe `bundle` and `form`, which are otherwise any text |
 | section | `form`, or `household` if it's in the repeated rows |
 | allowed | ranges, numbers and words, as in `0..20\|88\|other`. `0.0..9.9` allows one decimal, `text` allows anything, and `blank` makes the field optional |
-| refused | the codes for a refusal, as in `99\|R`. The word `refused` always works |
+| refused | the codes for a refusal, as in `99\|R`. One with `;` or `,` stops the run. The word `refused` always works |
 | skip | instructions such as `0\|refused -> toilet; 5 -> end`, where `end` ends the section |
 
 **A clerk's file** has the columns `bundle` and `form`, and one for each field. A form's answers are

@@ -22,6 +22,7 @@ pub fn parse(text: Str) -> Codebook {
   columns = Columns {
     required: ["field", "section", "allowed"],
     optional: ["refused", "skip"],
+    ignores_case: true,
     allows_others: true,
   }
 
@@ -114,6 +115,10 @@ fn read_range(choice: Str) -> Range? {
 
 fn add_refusal_code(edit field: Field, typed: Str, line: Size) {
   code = numbers.shortest(typed) else unicode.nfc(typed)
+  if code.has(';') or code.has(',') {
+    fail Mistake { line, message: "\"{typed}\" isn't one code. Put | between codes, as in 98|99" }
+  }
+
   if code == "0" or lists(field, code) {
     fail Mistake { line, message: "{typed} is an answer, so it can't also mean refused" }
   }

@@ -13,7 +13,9 @@ test "fields keep the paper's order, and skips find their targets" {
 
 test "a form number is text unless the codebook says that it's a number" {
   expect samples.survey().number.read("007").answer == :value("007")
-  book = parse("field,section,allowed,label\nform,form,1..999,Form no.\nph,form,0.0..14.0,pH")
+  book = parse(
+    "field,section,allowed,label,refused,skip\nform,form,1..999,Form no.\nph,form,0.0..14.0,pH"
+  )
   expect book.number.read("007").answer == :value("7")
   expect book.questions.size == 1 and book.questions[0].allows(:value("6.5"))
 }
@@ -23,6 +25,16 @@ test "a refusal code or a word matches however its accent is encoded" {
   field = parse("field,section,allowed,refused\na,form,{listed}gout,refus{listed}").questions[0]
   expect field.read("refus{typed}").answer == :refused
   expect field.read("{typed}gout").answer == :value("égout")
+}
+
+test "a codebook needs its optional columns only beside an unknown one, and each just once" {
+  expect parse("FIELD,Section,Allowed,,\na,form,text").questions.size == 1
+  expect parse("field,section,allowed,refused,skip,note,Note\na,form,text").questions.size == 1
+  expect parse("field,section,allowed,refused,Refused\na,form,text") fails Mistake { line: 1, .. }
+  expect parse("field,section,allowed,label\na,form,text") fails Mistake {
+    line: 1,
+    message: `the columns "refused" and "skip" are missing, and needed beside the unknown column "label", even if empty`,
+  }
 }
 
 fn mistake_in(lines: Str) -> Text {

@@ -7,7 +7,8 @@ pub data Mistake { line: Size, message: Text }
 
 pub data Columns {
   required: List<Text>,
-  optional: List<Text> = [],
+  optional: List<Text> = [],  // These are required too if there's an unknown column.
+  ignores_case: Bool = false,
   allows_others: Bool = false,
   allows_overflow: Bool = false,
 }
@@ -18,7 +19,7 @@ pub data Columns {
 pub fn each_line(text: Str, columns: Columns, handle: fn(Size, [Str]) fails Mistake) {
   var reader = csv.reader(text, separator(text))
   if not advance(edit reader) { fail Mistake { line: 1, message: "the file is empty" } }
-  header: List<Text> = reader.row.map(name => Text(unicode.trim(name)))
+  header: List<Text> = reader.row.map(heading => columns.name_for(unicode.trim(heading)))
   positions = find_columns(header, columns, reader.row_number)
   width = header.find_last_where(name => not name.is_empty()).map(at => at + 1) else 0
 
@@ -39,6 +40,11 @@ pub fn each_line(text: Str, columns: Columns, handle: fn(Size, [Str]) fails Mist
 
     handle(line, ordered)
   }
+}
+
+fn Columns.name_for(self, heading: Str) -> Text {
+  if not @ignores_case { return heading }
+  (@required + @optional).first_where(name => unicode.equals_no_case(name, heading)) else heading
 }
 
 pub fn has_no_column(line: Size, cell: Str) -> Mistake {
@@ -76,6 +82,22 @@ fn find_columns(header: [Text], columns: Columns, line: Size) -> List<Size?> {
 
     if not columns.allows_others and not wanted.has(name) {
       fail Mistake { line, message: "the column \"{name}\" isn't expected" }
+    }
+  }
+
+  // An unknown column may be an optional one that's misspelled, which mustn't be ignored.
+  missing = columns.optional.filter(name => not header.has(name)).map(name => "\"{name}\"")
+  if not missing.is_empty()
+      and header.first_where(name => not name.is_empty() and not wanted.has(name)) is some(other) {
+    problem = if missing is [name] {
+      "column {name} is"
+    } else {
+      "columns {missing.join(" and ")} are"
+    }
+
+    fail Mistake {
+      line,
+      message: "the {problem} missing, and needed beside the unknown column \"{other}\", even if empty",
     }
   }
 
