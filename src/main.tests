@@ -754,3 +754,16 @@ test "a codebook that may hide a code for refused stops the run" with scenarios 
     expect read_file("one/forms.csv") is none
   })
 }
+
+test "a code that only looks like a blank or an answer stops the run" with scenarios {
+  with_survey(() => {
+    both: List<Str> = ["B2,1041,é,well,999,9,,3,99", "+Amina,F,34,0,"]
+    write_survey(both, both)
+    (code, reason) =
+      each((each("\u{200b}", "\u{feff}"), "can't be empty"), ("e\u{301}", "village is é"))
+    outcome = run_command("book a b --out one --refused-as '{code}'")
+    expect (outcome.exit_code, outcome.stdout) == (2, "")
+    expect outcome.stderr.contains("--refused-as") and outcome.stderr.contains(reason)
+    expect read_file("one/forms.csv") is none
+  })
+}
