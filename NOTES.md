@@ -1,10 +1,7 @@
 # Notes
 
 ## Open questions
-- **What should happen if the data has a real answer that reads as the `--refused-as` code,** such as 99
-  minutes with `99`, or someone named NA with `NA`? The ticket doesn't say. The run stops, as for any
-  code that can't be used, since nobody could tell that answer from a refusal afterwards. So a code
-  that served in one round may be turned down in the next, once such an answer is settled.
+None.
 
 ## Rules that must always hold
 1. A value is in the final data only if both clerks typed it or a supervisor ruled on it. A
@@ -121,6 +118,11 @@
 - Nor can the code read as a value in the data files, by having the same text or being the same number,
   as `99.0` and `99` are. That goes for every column, with the bundle and the number, even one with no
   refusal. A value that the codebook only allows, or that's in dispute or held back, doesn't count.
+- A code that reads as a value stops the run, since nobody could tell that answer from a refusal
+  afterwards. So a code that served in one round may be turned down in the next, once such an answer is
+  settled.
+- In all of those comparisons, invisible characters such as U+200B don't count, and nor does how an
+  accent is encoded. A code that passes is written just as it was given.
 - A code that begins with a dash and isn't a number is joined to the option, as in `--refused-as=-r`, so
   that another option is never taken for a code that was left out.
 - The `--out` folder may exist if it's empty, though not as `.` or as a link.

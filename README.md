@@ -43,8 +43,8 @@ Form 1043 refused its last question, so tmp/coded/forms.csv has:
 
 Only the two data files change. The code means nothing in a clerk's file, the codebook or a ruling, so
 each round may use another, or none. It has to be one word that can't be taken for anything else. One
-that's empty, zero or `#unsettled` stops the run before anything is written, and so does one that's also
-an answer anywhere in the data, as `5` is here:
+that looks empty, zero or `#unsettled` stops the run before anything is written, and so does one that
+looks like an answer anywhere in the data, as `5` does here:
 
     twice: can't use --refused-as 5: in form 1043, minutes is 5, which would be taken for a refusal. Choose another code
 
@@ -166,8 +166,9 @@ own questions or one household row. src/rules.stet has the rules in full.
   none is written twice in place of another is only tested.
 - **A code for refusals.** With `--refused-as`, each refusal in the data is written as the code, and
   every other answer as it is without it. No other answer there has the code's text, and the code is
-  never empty, `0` or `#unsettled`. Turning down other spellings of the same number, accepting every
-  code that can be used, and that the code changes no ruling, list or summary are only tested.
+  never empty, `0` or `#unsettled`. Turning down other spellings of the same number or text,
+  accepting every code that can be used, and that the code changes no ruling, list or summary are only
+  tested.
 
 **Checked by the compiler and at run time:** it only writes the `--out` folder. A run that's killed
 may leave an unfinished copy beside it, in .partial-tree-of-FOLDER.

@@ -1,4 +1,5 @@
 // The analyst's own code for a refusal in the data files, which mustn't be taken for anything else.
+import unicode
 import ./answers { Outcome }
 import ./codebook { Codebook }
 import ./fields { Field }
@@ -7,13 +8,36 @@ import ./papers { Paper }
 
 pub type Code = Text
   where is_one_word(it), "has to be one word, with no spaces or control characters",
-    not it.is_empty(), "can't be empty, or a refusal would be taken for a blank",
-    not numbers.read_alike(it, "0"), "can't be zero, or a refusal would be taken for that answer",
-    it != "#unsettled", "can't be #unsettled, which marks an answer that's still in dispute"
+    not look_alike(it, ""), "can't be empty or invisible, or a refusal would be taken for a blank",
+    not look_alike(it, "0"), "can't be zero, or a refusal would be taken for that answer",
+    not look_alike(it, "#unsettled"),
+    "can't be #unsettled, which marks an answer that's still in dispute"
 
 // Bytes that aren't UTF-8 are unsafe to print too. They couldn't be written as they were given.
 fn is_one_word(text: Str) -> Bool {
   not text.chars.any(character => character.is_space() or character.is_unsafe_to_print())
+}
+
+// Whether a statistics package, or the analyst who reads its output, would take these for one
+// value.
+fn look_alike(a: Str, b: Str) -> Bool {
+  claim if a == b { result }
+
+  numbers.read_alike(a, b)
+    or (not (a.is_ascii() and b.is_ascii()) and numbers.read_alike(as_seen(a), as_seen(b)))
+}
+
+const blank_braille = '\u{2800}'
+
+fn as_seen(text: Str) -> Text {
+  var visible = ""
+  for character in text.chars {
+    if not unicode.is_default_ignorable(character) and character != blank_braille {
+      visible.push_char(character)
+    }
+  }
+
+  unicode.nfc(visible)
 }
 
 // A value in the data files that would be taken for a refusal, and where it is.
@@ -54,7 +78,7 @@ fn clash_in_section(section: [Field], outcomes: [Outcome], code: Code) -> (Text,
 }
 
 fn clashes(outcome: Outcome, code: Code) -> Bool {
-  outcome.answer is some(:value(_)) and numbers.read_alike(code, outcome.data_text())
+  outcome.answer is some(:value(_)) and look_alike(code, outcome.data_text())
 }
 
 // Nothing that goes in the data files clashes with the code.
