@@ -767,3 +767,57 @@ test "a code that only looks like a blank or an answer stops the run" with scena
     expect read_file("one/forms.csv") is none
   })
 }
+
+test "answers that both clerks pushed into the household's columns aren't a person until kept"
+    with scenarios {
+  with_survey(() => {
+    both: List<Str> = ["B2,1041,Ahero,well,30,1,,2,3,4", "+Amina,F,34,0,"]
+    write_survey(both, both)
+    expect counts_from("book a b --out one") == (1, "0 1 0 0 0 1")
+    expect lines_of("one/household.csv")[1..] == ["1041,Amina,F,34,0,"]
+    expect rows_of("one/checklist.csv")[1..3].map(row => row[4..9].join("|"))
+      == ["may not be a person|1 (name 4)|(all)||", "|1 (name 4)|name|4|4"]
+
+    _ = run_command("book a b --out two --validate")
+    expect problems_in("two/checklist.csv") == ["against the codebook", "may not be a person"]
+
+    (ruling, people): (Str, List<Text>) = each(("drop", []), ("keep", ["1041,4,,,,"]))
+    fill_in("one/checklist.csv", "r1", [("1 (all)", ruling)])
+    expect counts_from("book a b --out three --rulings r1") == (0, "1 0 0 0 0 0")
+    expect lines_of("three/household.csv")[1..] == people + [Text("1041,Amina,F,34,0,")]
+
+    fill_in("one/checklist.csv", "r2", [("1 (all)", "first")])
+    expect run_command("book a b --out four --rulings r2")
+      == refused(`r2, line 2: can't use the ruling "first": this line takes keep or drop`)
+  })
+}
+
+test "nor are they if the clerks jumped different fields" with scenarios {
+  with_survey(() => {
+    write_survey(["B2,1041,Ahero,well,,30,1,2,3,4"], ["B2,1041,Ahero,well,30,1,,2,3,4"])
+    expect counts_from("book a b --out one") == (1, "0 1 0 0 0 2")
+    expect problems_in("one/checklist.csv") == ["shifted run", "may not be a person"]
+    expect lines_of("one/household.csv").size == 1
+  })
+}
+
+test "a first person may share the form's line" with scenarios {
+  with_survey(() => {
+    row = each("Amina,F,34,0,", "Amina,F,340,0,", "Amina,F,34,,")
+    both: List<Text> = ["B2,1041,Ahero,well,30,1,2,3,4,{row}"]
+    write_survey([both[0]], [both[0]])
+
+    // A row that ends by its third column has to be one that the codebook allows.
+    if row == "Amina,F,34,," {
+      write_file(
+        "book",
+        strict_codebook
+          .replace("sick,household,0|1,", "sick,household,0|1|blank,")
+          .replace("1..14", "1..14|blank"),
+      )
+    }
+
+    expect counts_from("book a b --out one") == (0, "1 0 0 0 0 0")
+    expect lines_of("one/household.csv")[1..] == ["1041,{row}"]
+  })
+}
