@@ -1,0 +1,67 @@
+// The whole job, from files in which answers have slid along a line, even out of their section.
+import random { Rng }
+import ./entries
+import ./final_data
+import ./incidents { Incident }
+import ./paper_forms { Form, as_data, as_file, body, make_form }
+import ./papers { Paper }
+import ./reconciliation
+import ./rulings { Rulings }
+import ./samples
+import ./spills
+
+fn reconciled(first: Str, second: Str, given: Rulings = Rulings.new()) -> List<Paper> {
+  book = samples.survey()
+  both = spills.resolve(book, entries.parse(first, book), entries.parse(second, book))
+  reconciliation.reconcile(book, both.0, both.1, given).papers
+}
+
+fn incidents_of(reviewed: [Paper]) -> List<Incident> { reviewed.flat_map(paper => paper.open) }
+
+// The same ruling on each of these incidents.
+fn ruled(open: [Incident], ruling: Str) -> Rulings {
+  var given = Rulings.new()
+  lines = open.map(incident => "{incident.lines[0].check},{ruling}\n")
+  given.add_file("list", "check,ruling\n{lines.join("")}")
+  given
+}
+
+fn people_in(reviewed: [Paper]) -> List<Text> {
+  body(final_data.household_csv(samples.survey(), reviewed))
+}
+
+fn people_on(truth: [Form]) -> List<Text> {
+  truth.flat_map(form => form.rows.map(row => "{form.identity[1]},{as_data(row)}")).sorted()
+}
+
+fn jump(edit rng: Rng, edit cells: List<Text>) {
+  at = rng.below(cells.size)
+  for _ in 0..=rng.below(3) { cells.insert(at, "") }
+}
+
+test "whichever questions both clerks jump, the households are those on the papers" (seed: u32) {
+  var rng = random.new(seed)
+  truth = List.filled_by(3, serial => make_form(edit rng, serial))
+  var first = copy truth, second = copy truth
+  for at in 0..truth.size {
+    jump(edit rng, edit first[at].answers)
+    if rng.chance(0.3) { second[at] = first[at] } else { jump(edit rng, edit second[at].answers) }
+  }
+
+  (a, b) = (as_file(first), as_file(second))
+  listed = reconciled(a, b)
+  expect people_in(listed) == people_on(
+    truth.filter(
+      form => listed.any(paper => paper.is_identified and paper.likely_number == form.identity[1])
+    )
+  )
+
+  // What was pushed out is at most one incident, which can be dropped.
+  expect listed.all(
+    paper => paper.open.count(incident => not incident.lines[0].row.is_empty()) <= 1
+  )
+  on_rows = incidents_of(listed).filter(incident => not incident.lines[0].row.is_empty())
+  after = reconciled(a, b, ruled(on_rows, "drop"))
+  expect people_in(after) == people_in(listed)
+  expect incidents_of(after).size == incidents_of(listed).size - on_rows.size
+}
