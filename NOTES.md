@@ -59,6 +59,9 @@ None.
 - Two rows are taken for one person if they differ by one slip, or in at most half of their answers.
   The row is in household.csv with the answers that they share, even while others are unsettled,
   unless they're ruled `separate`.
+- A row that may not be a person is one incident even if the clerks differ on it, unless either's is
+  taken for another row. Its form is `open` until it's kept or dropped. Once kept, it's like any row that
+  both typed, so what they differ on is listed, and `--validate` checks it.
 - No ruling adds a row that no entry has, or pairs two entries that were listed as typed once. The
   supervisor keeps one entry, with corrections, and drops the other, or has a clerk's file mended.
 - Rows in another order need no ruling. The data has them in the first clerk's order, followed by

@@ -103,7 +103,7 @@ note, unless the other clerk confirms it. If the clerks agree on all of that row
 |-|-|
 | one field | `first`, `second`, `keep` if they agree, `blank`, `refused`, or the answer on the paper |
 | `(all)` of a shifted run | `first` or `second` |
-| `(all)` of a row or form typed once | `keep` or `drop` |
+| `(all)` of a row or form typed once, or of a row that may not be a person | `keep` or `drop` |
 | a form number | `first`, `second`, the number, `keep` if they agree, or `drop` to leave the form out |
 | two entries that aren't of the same row or form | `separate`, on any of their lines |
 
@@ -121,6 +121,10 @@ as a change if the other clerk confirms it.
 - Four or more missed questions in a row give an incident for each field.
 - A form's last answer that slid into the household's columns is also listed as a row, unless the
   other clerk confirms it.
+- If both clerks have a row on a form's own line, it's listed as "may not be a person" only if each has
+  nothing past its third column, and has an answer or a blank there that the codebook rules out. Other
+  answers that both clerks pushed there are taken for a person, as when they jump four fields or the
+  codebook allows that row. A real first person who fits the rule has to be kept.
 
 ## How far to trust it
 The proofs are about runs that finish. They begin once the files have been read, and end before the

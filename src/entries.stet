@@ -1,8 +1,10 @@
 // What one clerk typed.
 import ./check_codes
 import ./codebook { Codebook }
+import ./faults
 import ./fields { Cell, Field }
 import ./sheets { Columns, Mistake }
+import ./shifts
 
 pub type Clerk = first | second
 
@@ -20,6 +22,9 @@ pub data Row {
   // If it was begun one column early, the cells that it would have had otherwise. These only say
   // who it is, and are never answers.
   realigned: List<Cell>? = none,
+
+  // It's on its form's line, and looks more like answers that slid there than like a person.
+  may_be_spill: Bool = false,
 }
 
 pub fn Row.is_early(self) -> Bool { @realigned is not none }
@@ -76,6 +81,7 @@ pub fn parse(text: Str, book: Codebook, take form_lines: Set<Size> = Set()) -> T
 
     is_form = begins_form(entry, entries) and not row.is_early()
     if is_form {
+      row.may_be_spill = has_row and looks_spilled(row, book.household)
       entries.push(entry)
     } else if not has_row {
       bare = entry
@@ -94,6 +100,14 @@ pub fn parse(text: Str, book: Codebook, take form_lines: Set<Size> = Set()) -> T
 
   add_fingerprints(edit entries, book)
   Typing { text, form_lines, entries }
+}
+
+fn looks_spilled(row: Row, columns: [Field]) -> Bool {
+  row.overflow.is_empty()
+    and row.cells.find_last_where(cell => not cell.is_blank()) is some(last)
+    and last < shifts.usual_reach
+    and faults.of_section(columns, row.cells.map(cell => some(cell.answer)))
+      .any(fault => fault is not none)
 }
 
 // What was typed in the row's columns and past them, up to its last value.

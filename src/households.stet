@@ -3,7 +3,7 @@ import graph
 import ./differences { Distance }
 import ./entries { Row }
 import ./fields { Cell }
-import ./matching { Matching }
+import ./matching { Link, Matching }
 import ./shifts
 
 // Among alignments with equally many slips, the one that moves rows least wins.
@@ -27,7 +27,21 @@ pub fn align(first: [Row], second: [Row]) -> Matching {
   }
 
   align_rest(edit rows, first, second)
+  if may_be_spills(first, second) and rows.are_free(0, 0) { rows.join(0, 0) }
   rows
+}
+
+fn may_be_spills(first: [Row], second: [Row]) -> Bool {
+  first.first()?.may_be_spill == true and second.first()?.may_be_spill == true
+}
+
+// The rows that are on their form's line.
+pub const first_rows = Link { first: 0, second: 0 }
+
+// Whether both clerks may have pushed answers into these rows, so that their agreeing shows
+// nothing.
+pub fn is_doubted(first: [Row], second: [Row], link: Link) -> Bool {
+  link == first_rows and may_be_spills(first, second)
 }
 
 pub fn are_same(first: Row, second: Row) -> Bool { shifts.agree(person(first), person(second)) }

@@ -6,6 +6,7 @@ pub table Kind      | label: Str {
   different_answers | "answers differ"
   shifted_run       | "shifted run"
   lone_row          | "row typed once"
+  doubtful_row      | "may not be a person"
   lone_form         | "form typed once"
   different_bundles | "bundles differ"
   different_numbers | "form numbers differ"
@@ -27,5 +28,6 @@ pub data Line {
   fault: Text? = none,  // The answer, and why it's against the codebook.
 }
 
-// A run, or a row or form typed once, has a line for the whole, and then one for each field.
+// A run, or a row or form that's waiting to be kept, has a line for the whole, and then one for
+// each field.
 pub data Incident { kind: Kind, lines: List<Line>, note: Text = "", suggestion: Suggestion? = none }

@@ -5,7 +5,7 @@ import ./dockets { Docket }
 import ./entries { Clerk, Entry, Row }
 import ./fields { Cell, Field }
 import ./households
-import ./incidents { Incident, Line }
+import ./incidents { Incident, Kind, Line }
 import ./matching { Link }
 import ./plausibility { Suggestion }
 import ./rules { Roster }
@@ -27,7 +27,7 @@ fn Reviewer.note_ruling(edit self, line: Line) {
   if line.ruling is not none { @checks_ruled.push(line.check) }
 }
 
-// The lines of a row or a form that only one clerk typed, after the one for all of it.
+// The lines of a row or a form that has to be kept, after the one for all of it.
 pub fn Reviewer.all_lines(edit self, whole: Line, parts: [Section]) -> List<Line> {
   claim result.first() == whole
   claim every part in parts { rules.has_lines(@docket, part, result) }
@@ -37,7 +37,7 @@ pub fn Reviewer.all_lines(edit self, whole: Line, parts: [Section]) -> List<Line
   lines
 }
 
-// The line for all of a row or a form that only one clerk typed.
+// The line for all of a row or a form that has to be kept.
 pub fn Reviewer.whole_line(edit self, section: Section) -> Line {
   claim dockets.is_line_on(@docket, section.row, [], result)
 
@@ -321,7 +321,10 @@ pub fn Reviewer.compare_households(
   Household { rows, is_reordered: aligned.is_reordered() }
 }
 
-// Two aligned rows make one member, unless a supervisor has ruled that they're different people.
+const doubtful_row_note = "both clerks have this on the form's own line, where it may be answers that slid. Check those too, and rule keep or drop"
+
+// Two aligned rows make one member, unless a supervisor has ruled that they're different people, or
+// has yet to say that they're a person at all.
 fn Reviewer.review_rows(
   edit self,
   columns: [Field],
@@ -338,6 +341,11 @@ fn Reviewer.review_rows(
     listed = @list_differences(section)
     own = @field_rulings(section)
     if not is_ruled_apart(section, listed, own) {
+      if households.is_doubted(first, second, link)
+          and not @asks_to_keep(section, :doubtful_row, doubtful_row_note) {
+        return []
+      }
+
       return [Member { link, outcomes: @settle(section, listed, own) }]
     }
   }
@@ -390,16 +398,22 @@ fn Reviewer.review_lone_row(edit self, section: Section) -> List<Outcome>? {
   claim if succeeds and result is none { rules.is_set_aside(@docket, section, @open) }
   claim rules.includes(@open, old @open)
 
-  whole = @whole_line(section)
-  lines = @all_lines(whole, [section])
-  if whole.ruling is some(ruling) {
-    return if ruling.one_of(:keep, :drop) is :keep { keep(@docket, section) } else { none }
-  }
-
   clerk: Clerk = if section.first is none { :second } else { :first }
   note = "only the {clerk.name} clerk typed this row"
-  @open.push(Incident { kind: :lone_row, lines, note })
-  none
+  if @asks_to_keep(section, :lone_row, note) { keep(@docket, section) } else { none }
+}
+
+// Whether a supervisor has ruled that the row be kept. Until they rule, all of it is listed.
+fn Reviewer.asks_to_keep(edit self, section: Section, kind: Kind, note: Str) -> Bool {
+  claim if succeeds and result { rules.is_whole_ruled(@docket, section.row, :keep) }
+  claim if succeeds and not result { rules.is_set_aside(@docket, section, @open) }
+  claim rules.includes(@open, old @open)
+
+  whole = @whole_line(section)
+  lines = @all_lines(whole, [section])
+  if whole.ruling is some(ruling) { return ruling.one_of(:keep, :drop) is :keep }
+  @open.push(Incident { kind, lines, note })
+  false
 }
 
 // To keep what one clerk typed is to rule for each of its answers that has no ruling of its own.

@@ -9,6 +9,7 @@ import ./dockets { Docket }
 import ./entries { Clerk, Entry, Row }
 import ./faults
 import ./fields { Cell, Field }
+import ./households
 import ./incidents { Incident, Line }
 import ./matching { Link }
 import ./papers { Paper }
@@ -127,9 +128,12 @@ pub spec fn is_reviewed(inputs: Inputs, paper: Paper) -> Bool {
     }
 }
 
+// A row that may be answers which both clerks pushed along is only a member if it was kept.
 pub spec fn are_members(roster: Roster, members: [Member]) -> Bool {
   every member in members {
-    are_outcomes(roster.docket, roster.section(member.link), member.outcomes)
+    row = roster.section(member.link)
+    are_outcomes(roster.docket, row, member.outcomes)
+      and if roster.is_doubted(member.link) { is_whole_ruled(roster.docket, row.row, :keep) }
   }
 }
 
@@ -266,6 +270,10 @@ pub spec fn Roster.size(self, clerk: Clerk) -> Int {
   if clerk == :first { @first.size } else { @second.size }
 }
 
+pub spec fn Roster.is_doubted(self, link: Link) -> Bool {
+  households.is_doubted(@first, @second, link)
+}
+
 // Nothing of the household has gone missing, or is there twice.
 pub spec fn accounts_for_rows(roster: Roster, members: [Member], open: [Incident]) -> Bool {
   opaque
@@ -291,7 +299,10 @@ pub spec fn accounts_for_row(
 ) -> Bool {
   uses(members, clerk, at) == 1
     or (uses(members, clerk, at) == 0
-      and is_set_aside(roster.docket, roster.section(Link.of_one(clerk, at)), open))
+      and (is_set_aside(roster.docket, roster.section(Link.of_one(clerk, at)), open)
+        or (at == 0
+          and roster.is_doubted(households.first_rows)
+          and is_set_aside(roster.docket, roster.section(households.first_rows), open))))
 }
 
 pub spec fn uses(members: [Member], clerk: Clerk, at: Size) -> Int {

@@ -20,7 +20,7 @@ const long_shift_cost = 7
 const blank_discount = 2
 
 // A longer shift is only looked for across blanks, as when a clerk doesn't step over a skip.
-const usual_reach = 3
+pub const usual_reach = 3
 
 pub fn differ(first: Cell, second: Cell) -> Bool { first.answer != second.answer }
 

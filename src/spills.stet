@@ -76,6 +76,7 @@ fn Findings.apply(self, edit typed: [Entry], book: Codebook) {
 fn has_false_row(own: Entry, other: Entry) -> Bool {
   own.rows.first() is some(row)
     and row.line == own.line
+    and not households.is_doubted(own.rows, other.rows, households.first_rows)
     and not other.rows.any(each_one => households.are_same(each_one, row))
     and ends_run(own.cells, Row { ..row, overflow: [] }.keyed(), other.cells)
 }

@@ -4,6 +4,7 @@ import ./answers { Answer, Outcome }
 import ./dockets { Docket }
 import ./entries { Clerk, Entry }
 import ./faults { Fault }
+import ./households
 import ./incidents { Incident, Line }
 import ./papers { Paper }
 import ./quotes
@@ -150,6 +151,11 @@ fn insert_in_order(edit open: List<Incident>, take found: List<Incident>, places
 fn places_of_rows(roster: Roster, members: [Member]) -> Map<Text, Size> {
   var places = Map<Text, Size>()
   places[""] = 0
+  if households.is_doubted(roster.first, roster.second, households.first_rows) {
+    places[Section.of_row(roster.columns, roster.first, roster.second, households.first_rows).row] =
+      1
+  }
+
   for clerk in Clerk.all {
     for at in 0..if clerk == :first { roster.first.size } else { roster.second.size } {
       link = quotes.link_of(members, clerk, at)
