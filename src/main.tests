@@ -821,3 +821,28 @@ test "a first person may share the form's line" with scenarios {
     expect lines_of("one/household.csv")[1..] == ["1041,{row}"]
   })
 }
+
+test "a line with only the bundle of the form above is an empty row" with scenarios {
+  with_survey(() => {
+    both: List<Str> = [
+      "B2,1041,Ahero,well,30,1,2,3,4", "B2,,,,,,,,,Amina,F,34,0,", "B2,,,,,,,,,,,,,",
+      "B2,,,,,,,,,Juma,M,36,1,3",
+    ]
+    write_survey(both, both)
+    expect counts_from("book a b --out one") == (0, "1 0 0 0 0 0")
+    expect lines_of("one/household.csv")[1..] == ["1041,Amina,F,34,0,", "1041,Juma,M,36,1,3"]
+  })
+}
+
+test "a row that both clerks began one column early stops the run" with scenarios {
+  with_survey(() => {
+    (form, amina, juma) =
+      ("B2,1041,Ahero,well,30,1,2,3,4", "+Amina,F,34,0,", ",,,,,,,,Juma,M,36,1,3")
+    write_survey([form, amina, juma, "+Mary,F,8,0,"], [form, amina, "+Mary,F,8,0,", juma])
+    expect run_command("book a b --out one") == refused(
+      "a, line 4: this may be a row that's out of its columns, or a form with no number of its own, "
+        + "and so may the second clerk's line 5. Move the row into its columns, or put it under a line with its form's number"
+    )
+    expect read_file("one/forms.csv") is none
+  })
+}
