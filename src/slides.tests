@@ -3,7 +3,7 @@ import random { Rng }
 import ./entries
 import ./final_data
 import ./incidents { Incident }
-import ./paper_forms { Form, as_data, as_file, body, make_form }
+import ./paper_forms { Form, as_data, as_file, body, make_form, pick }
 import ./papers { Paper }
 import ./reconciliation
 import ./rulings { Rulings }
@@ -64,4 +64,45 @@ test "whichever questions both clerks jump, the households are those on the pape
   after = reconciled(a, b, ruled(on_rows, "drop"))
   expect people_in(after) == people_in(listed)
   expect incidents_of(after).size == incidents_of(listed).size - on_rows.size
+}
+
+// A clerk's file with empty rows anywhere, in which the people in `early` begin one column early.
+fn with_gaps(edit rng: Rng, truth: [Form], early: [Text]) -> Text {
+  var lines = List<Text>()
+  repeated = rng.below(3)  // How much of the bundle and the number is on each line.
+  for form in truth {
+    var margin = copy form.identity[..repeated], rows = copy form.rows
+    margin.grow_to(form.identity.size + form.answers.size, "")
+    rng.shuffle(edit rows)
+    lines.push((form.identity + form.answers).join(","))
+    for row in rows {
+      while rng.chance(0.3) {
+        lines.push(pick(edit rng, "{margin.join(",")}|{form.identity[0]}|,,"))
+      }
+
+      lines.push((margin[..margin.size - if early.has(row[0]) { 1 } else { 0 }] + row).join(","))
+    }
+  }
+
+  samples.file(lines.map(line => line[..]))
+}
+
+test "empty rows and early ones leave each person in their household, or stop the run" (seed: u32) {
+  var rng = random.new(seed), in_first = List<Text>(), in_second = List<Text>()
+  truth = List.filled_by(3, serial => make_form(edit rng, serial))
+  for row in truth.flat_map(form => form.rows) {
+    if rng.chance(0.25) { in_first.push(row[0]) }
+    if rng.chance(0.25) { in_second.push(row[0]) }
+  }
+
+  (a, b) = (with_gaps(edit rng, truth, in_first), with_gaps(edit rng, truth, in_second))
+  is_in_doubt = in_first.any(name => in_second.has(name))
+  listed = reconciled(a, b) catch _ {
+    expect is_in_doubt
+    return
+  }
+
+  expect not is_in_doubt and listed.all(paper => paper.is_identified)
+  expect listed.map(paper => paper.household.rows.size) == truth.map(form => form.rows.size)
+  expect incidents_of(listed).size == in_first.size + in_second.size
 }
