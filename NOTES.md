@@ -89,13 +89,15 @@ None.
   dispute is listed under the suggested one, or else the first clerk's. Within a bundle, forms are in
   the order that they were typed, which `sheet` counts.
 - A line of a clerk's file begins a form if it has an answer outside the household, or a new bundle or
-  number. So does one with only a bundle or a number, if the next line is a row with no number.
+  number. So does one that only repeats the number, with or without the bundle, if the next line is a row
+  with no number. In a survey with no questions, that also goes for one that only repeats the bundle.
 - But a line is a row begun one column early if its bundle and number are each blank or those of the
   form above, it has household answers, its only other answer is in the last question's column, and
   the other clerk's entry of that form has that person. The rows under it stay in that form.
   - Who it is goes by its answers as they'd be in the right columns. It's listed as it was typed.
-  - The other clerk's row mustn't be early too. If it's already taken for another row, it has to have
-    all the same answers.
+  - If the other clerk's row is already taken for another row, it has to have all the same answers.
+  - If the other clerk's row is early too, the run stops. So it does if both lines are read as forms, and
+    those are then paired. The message names the first clerk's file and line, and the second's line.
   - Its first value never answers the last question. Unless that's the other clerk's first answer in
     the row, it's quoted or stops the run, just as a value past the last column does. So
     `4,Juma,M,36,1,3` from the last question's column stops the run if the clerks agree on the row.

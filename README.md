@@ -93,8 +93,9 @@ empty, so that a misspelled heading stops the run.
 
 **A clerk's file** has the columns `bundle` and `form`, and one for each field. A form's answers are
 on one line, and each of its household rows is on a line under that, where `bundle` and `form` may
-be repeated or left blank. A row that's begun one column early stays in its form if the other clerk
-has that person there. A value just before or past a row's columns is quoted in the checking list's
+be repeated or left blank. In a survey with questions, a line with only the bundle of the form above is
+an empty row. A row that's begun one column early stays in its form if the other clerk has that person
+there, and stops the run if both clerks began it early. A value just before or past a row's columns is quoted in the checking list's
 note, unless the other clerk confirms it. If the clerks agree on all of that row, it stops the run.
 
 **A ruling** goes on a line of checklist.csv. A suggestion is never applied without one.
@@ -117,7 +118,10 @@ as a change if the other clerk confirms it.
 ## Limits
 - A missed bundle or number is listed apart from its run. On a short form, the two entries may then
   each be listed as typed once.
-- A mistyped number on a row begins a new form, so clerks should leave it off rows.
+- A mistyped number on a row begins a new form, so clerks should leave it off rows. So does an empty row
+  that repeats the number, if the row under it doesn't. Dropping such a form drops the people in it.
+- A form with no number and no answers to its questions, in the bundle of the form above, looks like an
+  empty row. If both clerks type it so, its people join the household above.
 - Four or more missed questions in a row give an incident for each field.
 - A form's last answer that slid into the household's columns is also listed as a row, unless the
   other clerk confirms it.

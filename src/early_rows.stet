@@ -4,12 +4,20 @@ import ./codebook { Codebook }
 import ./entries { Entry, Row, Typing }
 import ./households
 import ./pairing
+import ./sheets { Mistake }
 
 // Reads the others again as forms. Each takes the rows under it, which may have been what confirmed
-// one of the other clerk's, so this goes on until all that are left are confirmed.
+// one of the other clerk's, so this goes on until all that are left are confirmed. It fails with a
+// line of the first clerk's if both clerks' lines could be either.
 pub fn confirm(book: Codebook, edit first: Typing, edit second: Typing) {
-  while has_any(first) or has_any(second) {
+  while has_any(first) or has_any(second) or not first.form_lines.is_empty() {
     forms = pairing.pair(first.entries, second.entries, (_, _) => true)
+    for at, partner in forms.of_first {
+      if partner is some(other) and shared_doubt(first, at, second, other) is some(lines) {
+        fail cannot_tell(lines.0, lines.1)
+      }
+    }
+
     in_first = new_form_lines(first, second.entries, forms.of_first)
     in_second = new_form_lines(second, first.entries, forms.of_second)
     if in_first.is_empty() and in_second.is_empty() { return }
@@ -20,6 +28,35 @@ pub fn confirm(book: Codebook, edit first: Typing, edit second: Typing) {
 
 fn has_any(typing: Typing) -> Bool {
   typing.entries.any(entry => entry.rows.any(row => row.is_early()))
+}
+
+// The lines of two paired entries that could each be a row or a form, if they're of the same
+// person. Taking those for a form would take that person, and all under them, from their household
+// unseen.
+fn shared_doubt(first: Typing, first_at: Size, second: Typing, second_at: Size) -> (Size, Size)? {
+  (own, other) = (first.entries[first_at], second.entries[second_at])
+  if first.form_lines.has(own.line) and second.form_lines.has(other.line) {
+    return (own.line, other.line)
+  }
+
+  if not own.rows.any(row => row.is_early()) { return none }
+  for at, partner in households.align(own.rows, other.rows).of_first {
+    other_row = other.rows[partner else continue]
+    if own.rows[at].is_early() and other_row.is_early() {
+      return (own.rows[at].line, other_row.line)
+    }
+  }
+
+  none
+}
+
+fn cannot_tell(line: Size, second_line: Size) -> Mistake {
+  Mistake {
+    line,
+    message: "this may be a row that's out of its columns, or a form with no number of its own, "
+      + "and so may the second clerk's line {second_line}. Move the row into its columns, "
+      + "or put it under a line with its form's number",
+  }
 }
 
 fn new_form_lines(typing: Typing, others: [Entry], partners: [Size?]) -> Set<Size> {

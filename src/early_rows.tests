@@ -43,7 +43,16 @@ test "a row that's taken confirms a copy of its person, but not somebody who is 
 
 test "each clerk may confirm the other's early row, but not with an early row" {
   expect forms([ahero, early_amina, juma], [ahero, early_juma, amina]) == "2+2 and 2+2"
-  expect forms([ahero, early_amina, juma], [ahero, early_amina, juma]) == "2+0 3+2 and 2+0 3+2"
+  expect forms([ahero, early_amina, juma], [ahero, early_amina, juma]) fails Mistake { line: 3, .. }
+}
+
+test "a row that both clerks began early stops the run, whatever else they differ on" {
+  (first, second): (List<Str>, List<Str>) = each(
+    ([ahero, early_amina], [ahero, juma, ",,,,,,,,Amna,F,43,0"]),
+    ([ahero, early_amina, amina], [ahero, early_amina, amina]),
+    ([ahero, early_amina, juma], ["B2,77,Awasi,rain,5", early_amina, juma]),
+  )
+  expect forms(first, second) fails Mistake { line: 3, .. }
 }
 
 test "a row under a line that begins a form isn't in the form above that line" {

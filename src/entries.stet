@@ -53,8 +53,9 @@ pub fn parse(text: Str, book: Codebook, take form_lines: Set<Size> = Set()) -> T
   household_start = 2 + book.questions.size
   var entries = List<Entry>()
 
-  // A line with only a bundle or a number that isn't new may be an empty row. But it's a form if
-  // the next line is a row that doesn't name one.
+  // A line with only a bundle or a number that isn't new may be an empty row. But it's a form if it
+  // has the number, or the survey has no questions, and the next line is a row that doesn't name
+  // one.
   var bare: Entry? = none
   sheets.each_line(text, columns, (line, cells) => {
     typed = cells[..all_fields.size]
@@ -74,18 +75,18 @@ pub fn parse(text: Str, book: Codebook, take form_lines: Set<Size> = Set()) -> T
 
     var row = Row { line, cells: read_cells(book.household, typed[household_start..]), overflow }
     has_row = not row.cells.all(cell => cell.is_blank())
-    above = bare.take()
     if has_row and may_be_early_row(entry, entries) and not form_lines.has(line) {
       row.realigned = read_cells(book.household, typed[household_start - 1..])
     }
 
     is_form = begins_form(entry, entries) and not row.is_early()
     if is_form {
+      bare = none
       row.may_be_spill = has_row and looks_spilled(row, book.household)
       entries.push(entry)
     } else if not has_row {
-      bare = entry
-    } else if above is some(form) and entry.number.is_blank() {
+      if not entry.number.is_blank() or book.questions.is_empty() { bare = entry }
+    } else if bare.take() is some(form) and entry.number.is_blank() {
       entries.push(form)
     }
 

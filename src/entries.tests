@@ -38,9 +38,17 @@ test "no ruling on one copy of a form can fall on another, even once a copy is d
   expect Set.of((both + left).map(entry => entry.fingerprint)).size == 3
 }
 
-test "a form with only rows isn't joined to the one above, even if its number is missing" {
-  number = each("", "7")
-  expect outline(["B1,7,Ahero", "+Amina", "B1,{number}", "+Juma"]) == "7@2+1 {number}@4+1"
+test "a form with only rows isn't joined to the one above, if it has a number or a new bundle" {
+  (bundle, number) = each(("B1", "7"), ("B2", ""))
+  expect outline(["B1,7,Ahero", "+Amina", "{bundle},{number}", "+Juma"]) == "7@2+1 {number}@4+1"
+  expect outline(["B1,7,Ahero", "+Amina", "{bundle},{number}", bundle, "+Juma"])
+    == "7@2+1 {number}@4+1"
+}
+
+test "in a survey with no questions, a line with only the bundle still begins a form" {
+  book = codebook.parse("field,section,allowed\nname,household,text")
+  expect parse("bundle,form,name\nB1,7\n,,Amina\nB1\n,,Juma", book).entries.map(entry => entry.line)
+    == [2, 4]
 }
 
 test "a line with only a bundle or a number is otherwise an empty row" {
@@ -66,9 +74,18 @@ data Sketch {
 
 test "each form is read back with its own rows, whatever its number is" (forms: List<Sketch>) {
   var lines = List<Text>(), expected = List<Text>()
-  for form in forms {
+  for at, form in forms {
     bundle = if form.is_in_b1 { "B1" } else { "B2" }
     number = form.number.typed
+
+    // Its line would have only the bundle of the form above, which makes it an empty row.
+    if number == ""
+        and not form.has_answers
+        and at > 0
+        and forms[at - 1].is_in_b1 == form.is_in_b1 {
+      continue
+    }
+
     row_count = if form.has_two_rows { 2 } else { 1 }
     expected.push("{number}@{lines.size + 2}+{row_count}")
     lines.push("{bundle},{number},{if form.has_answers { "Ahero" } else { "" }}")

@@ -61,7 +61,7 @@ fn mistake_in(file: cli.File, mistake: Mistake) -> Failure {
 fn load_entries(options: Options, book: Codebook) -> (List<Entry>, List<Entry>) {
   first = load(options.first, text => entries.parse(text, book))
   second = load(options.second, text => entries.parse(text, book))
-  spills.resolve(book, first, second)
+  spills.resolve(book, first, second) catch e { fail mistake_in(options.first, e) }
 }
 
 // The folder has to be new, since an old one may hold a checking list that someone has filled in.
