@@ -846,3 +846,25 @@ test "a row that both clerks began one column early stops the run" with scenario
     expect read_file("one/forms.csv") is none
   })
 }
+
+test "a run near the end of its section, or after a field typed twice, is one incident"
+    with scenarios {
+  with_survey(() => {
+    (right, slid, fields) = each(
+      ("30,1,2,3,4", "30,1,,,2,3,4", "method toilet sharing"),
+      ("30,1,2,3,4", "30,,,,1,2,3,4", "treats method toilet sharing"),
+      ("30,1,2,3,4", "30,4,,,", "treats method toilet sharing"),
+      ("Juma,M,36,1,3", "Juma,M,,,36,1,3", "age sick days"),
+      ("5,0,,1,4", "5,0,0,,1,4", "method toilet sharing"),
+    )
+    paper = samples.file([
+      "B2,1041,Ahero,well,30,1,2,3,4", "+Juma,M,36,1,3", "B2,1042,Awasi,rain,5,0,,1,4",
+    ])
+    write_file("a", paper)
+    write_file("b", paper.replace(right, slid))
+    expect counts_from("book {each("a b", "b a")} --out one") == (1, "1 1 0 0 0 1")
+    expect problems_in("one/checklist.csv") == ["shifted run"]
+    expect rows_of("one/checklist.csv")[2..].map(row => row[6]).join(" ") == fields
+    expect lines_of("one/household.csv")[1..].map(line => line[..11]) == ["1041,Juma,M"]
+  })
+}
