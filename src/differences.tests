@@ -1,6 +1,7 @@
 import random { Rng }
 import ./codebook
 import ./fields { Field }
+import ./paper_forms { slips_at }
 
 // One field for each character, where _ is a blank.
 fn cells(keys: Str) -> List<Cell> {
@@ -95,6 +96,24 @@ test "a missed or jumped field is one incident, whatever the answers are" (keys:
       }
     }
   }
+}
+
+test "one slip of up to three fields is one incident, if a moved answer stays" (keys: List<Key>) {
+  paper: List<Text> = keys.first_items(9).map(key => key.text.replace("_", ""))
+  right = section(paper, paper.size)
+  for at in 0..paper.size {
+    for slip in slips_at(paper, at) {
+      if not slip.keeps_an_answer(column => column < paper.size) { continue }
+      slid = section(slip.cells, paper.size)
+      count = if shifts.agree(right, slid) { 0 } else { 1 }
+      expect between(right, slid).size == count and between(slid, right).size == count
+    }
+  }
+}
+
+fn section(typed: [Text], size: Size) -> List<Cell> {
+  field = Field { name: "any", takes_any_text: true }
+  List.filled_by(size, at => field.read(typed.get(at) else ""))
 }
 
 test "a run counts as one slip, and each further run as three" {

@@ -49,6 +49,39 @@ pub fn slip(edit rng: Rng, edit cells: List<Text>) {
   }
 }
 
+// The cells of a line after one slip at `at`, and where the first that moved came from and went to.
+pub data Slipped { cells: List<Text>, from: Size, to: Size }
+
+// Each way to miss, jump or type again up to three fields at `at`, and then type on to the end.
+pub fn slips_at(cells: [Text], at: Size) -> List<Slipped> {
+  var found = List<Slipped>()
+  for size in 1..=3 {
+    var extras: List<List<Text>> = [List.filled(size, Text(""))]
+    if size <= at { extras.push(copy cells[at - size..at]) }
+    if at > 0 { extras.push(List.filled(size, cells[at - 1])) }
+    for extra in extras {
+      found.push(Slipped { cells: cells[..at] + extra + cells[at..], from: at, to: at + size })
+    }
+
+    if at + size <= cells.size {
+      found.push(Slipped { cells: cells[..at] + cells[at + size..], from: at + size, to: at })
+    }
+  }
+
+  found
+}
+
+// Whether an answer that moved is in a column that `is_in_section` accepts, before and after.
+pub fn Slipped.keeps_an_answer(self, is_in_section: fn(Int) -> Bool) -> Bool {
+  for offset, cell in @cells[@to..] {
+    if not cell.is_empty() and is_in_section(@from + offset) and is_in_section(@to + offset) {
+      return true
+    }
+  }
+
+  false
+}
+
 fn lines_of(forms: [Form]) -> List<Text> {
   forms.flat_map(form => {
     heading: List<Text> = [(form.identity + form.answers).join(",")]

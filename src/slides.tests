@@ -3,7 +3,7 @@ import random { Rng }
 import ./entries
 import ./final_data
 import ./incidents { Incident }
-import ./paper_forms { Form, as_data, as_file, body, make_form, pick }
+import ./paper_forms { Form, as_data, as_file, body, make_form, pick, slips_at }
 import ./papers { Paper }
 import ./reconciliation
 import ./rulings { Rulings }
@@ -105,4 +105,37 @@ test "empty rows and early ones leave each person in their household, or stop th
   expect not is_in_doubt and listed.all(paper => paper.is_identified)
   expect listed.map(paper => paper.household.rows.size) == truth.map(form => form.rows.size)
   expect incidents_of(listed).size == in_first.size + in_second.size
+}
+
+test "one slip on any line is one incident, and ruling on it gives what's on the paper" (
+  seed: u32,
+) {
+  var rng = random.new(seed)
+  form = make_form(edit rng, 0)
+  (book, right) = (samples.survey(), as_file([form]))
+  row = rng.below(form.rows.size)
+  for line in [0, 1 + row] {
+    cells = if line == 0 { form.answers } else { form.rows[row] }
+    for slip in slips_at(cells, rng.below(cells.size)) {
+      if not slip.keeps_an_answer(column => column < cells.size) { continue }
+      var typed = copy form
+      if line == 0 { typed.answers = slip.cells } else { typed.rows[row] = slip.cells }
+      slid = as_file([typed])
+      (a, b, careful) = if rng.chance(0.5) {
+        (right, slid, "first")
+      } else {
+        (slid, right, "second")
+      }
+
+      listed = reconciled(a, b)
+      open = incidents_of(listed)
+      expect open.size == 1 and listed[0].is_identified and listed[0].quotes.is_empty()
+      expect listed[0].household.rows.size == form.rows.size
+
+      settled = reconciled(a, b, ruled(open, careful))
+      expect body(final_data.forms_csv(book, settled))
+        == ["{as_data(form.identity)},complete,{as_data(form.answers)}"]
+      expect people_in(settled) == people_on([form])
+    }
+  }
 }
