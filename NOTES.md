@@ -24,6 +24,10 @@ None.
 12. With `--refused-as`, every refusal in the data files is written as the code, and no other answer is.
 13. Rulings apply in the same way whichever code a round uses, or none.
 14. A misspelled codebook heading never turns a refusal into an answer.
+15. No slid value or empty row adds a person to a household, or takes one from it, without a supervisor
+    seeing it, except within README.md's limits.
+16. One slip of up to three fields is one incident if a moved answer stays in its section, wherever the
+    household is on the paper.
 
 ## Other rules
 - Each clerk has one file, with a form's household rows on the lines under it. A row is never looked
@@ -73,6 +77,10 @@ None.
   or by more across blanks. A field inside it on which the clerks agree is listed, and is in the data
   unless a ruling changes it. If one run with a typo in it fits as well as two runs, it's one. The
   clerks may spell its answers differently. The bundle and the number are never part of it.
+- A slip is one to three fields that were missed, jumped or typed again. Differences that one slip would
+  leave are one run, even if they came about another way, as when a clerk leaves out the last two answers
+  and the two before them are the same. A field typed twice that the clerk soon caught up with needs
+  three fields that differ, since two swapped answers look just like it.
 - A run may push its last answers into the household's columns, or past the last column. If they're
   the other clerk's last answers, they're taken as part of that run, and aren't shown again unless the
   two are ruled `separate`.

@@ -124,7 +124,7 @@ as a change if the other clerk confirms it.
   empty row. If both clerks type it so, its people join the household above.
 - Four or more missed questions in a row give an incident for each field.
 - A form's last answer that slid into the household's columns is also listed as a row, unless the
-  other clerk confirms it.
+  other clerk confirms it, and has no row with just that answer.
 - If both clerks have a row on a form's own line, it's listed as "may not be a person" only if each has
   nothing past its third column, and has an answer or a blank there that the codebook rules out. Other
   answers that both clerks pushed there are taken for a person, as when they jump four fields or the

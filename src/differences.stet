@@ -1,11 +1,54 @@
 // Compares two entries of the same fields, and groups what differs into incidents.
 import ./fields { Cell }
 import ./shifts { Run }
+import ./slips
 
 // The fields from `start` up to `end`: a shifted run, or else one field.
 pub data Difference { start: Size, end: Int, run: Run? }
 
 pub fn between(first: [Cell], second: [Cell]) -> List<Difference> {
+  require first.size == second.size
+
+  found = proposed(first, second)
+  join(found, slips_among(found, first, second))
+}
+
+// The longest run that one slip would make of each difference and some after it.
+fn slips_among(found: [Difference], first: [Cell], second: [Cell]) -> List<Difference> {
+  var runs = List<Difference>()
+  for at in 0..found.size - 1 {
+    start = found[at].start
+    reach = slips.reach(first, second, start)
+    later = found[at + 1..]
+    for last in reverse 0..later.partition_point(difference => difference.end <= reach) {
+      end = later[last].end
+      run = slips.runs_over(first, second, start, end).first() else continue
+      runs.push(Difference { start, end, run })
+      break
+    }
+  }
+
+  runs
+}
+
+// Puts each of `runs` in the place of the differences that it spans, unless an earlier one has any.
+fn join(found: [Difference], runs: [Difference]) -> List<Difference> {
+  var joined = List<Difference>(), at = 0
+  while at < found.size {
+    if runs.first_where(run => run.start == found[at].start) is some(run)
+        and found[at + 1..].find_where(difference => difference.end == run.end) is some(last) {
+      joined.push(run)
+      at += last + 2
+    } else {
+      joined.push(found[at])
+      at += 1
+    }
+  }
+
+  joined
+}
+
+fn proposed(first: [Cell], second: [Cell]) -> List<Difference> {
   require first.size == second.size
 
   // Whatever runs are proposed, each field that differs is reported, and none is reported twice.

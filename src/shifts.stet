@@ -252,4 +252,4 @@ pub fn is_same_keying(a: Cell, b: Cell) -> Bool {
   a.typed == b.typed or a.answer == b.answer or fields.are_spellings(a, b)
 }
 
-fn are_blank(cells: [Cell]) -> Bool { cells.all(cell => cell.is_blank()) }
+pub fn are_blank(cells: [Cell]) -> Bool { cells.all(cell => cell.is_blank()) }

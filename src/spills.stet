@@ -10,6 +10,7 @@ import ./fields { Cell, Field }
 import ./households
 import ./pairing
 import ./shifts
+import ./slips
 
 // Values outside their columns, which the other clerk doesn't confirm.
 pub data Stray { line: Size, place: Place, typed: List<Text> }
@@ -114,8 +115,14 @@ fn ends_run(own: [Cell], spilled: [Text], other: [Cell]) -> Bool {
   early = other + spilled.map(_ => margin.read(""))
   ending = differences.between(early, late).last() else return false
   run = ending.run else return false
-  run.early == :first
-    and ending.end == late.size
-    and ending.start + run.by <= own.size
-    and every to in own.size..late.size { shifts.is_same_keying(early[to - run.by], late[to]) }
+  if ending.end != late.size or ending.start >= own.size { return false }
+
+  // Where answers repeat, more than one slip may fit.
+  var runs = slips.runs_over(early, late, ending.start, ending.end)
+  if ending.start + run.by <= own.size { runs.push(run) }
+  runs.any(each_one => {
+    each_one.early == :first and each_one.by <= own.size and every to in own.size..late.size {
+      shifts.is_same_keying(early[to - each_one.by], late[to])
+    }
+  })
 }

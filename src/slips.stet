@@ -1,0 +1,97 @@
+// Recognizes differences that are exactly what one slip leaves: up to three fields missed, jumped
+// or typed again. The search in shifts.stet weighs a run against typos, and so splits one that has
+// few fields to show for it, as near the end of a section.
+import ./entries { Clerk }
+import ./fields { Cell }
+import ./shifts { Run, usual_reach }
+
+// One way to lay two entries side by side, in which `early` has each answer `by` fields before
+// `late`.
+data Offset { early: [Cell], late: [Cell], by: Size }
+
+fn Offset.new(first: [Cell], second: [Cell], early: Clerk, by: Size) -> Offset {
+  match early {
+    :first => Offset { early: first, late: second, by }
+    :second => Offset { early: second, late: first, by }
+  }
+}
+
+// The field that no slip which shows from `start` on can get past.
+pub fn reach(first: [Cell], second: [Cell], start: Size) -> Int {
+  var farthest = start
+  for by in 1..=usual_reach {
+    for early in Clerk.all {
+      offset = Offset.new(first, second, early, by)
+      var to = start + by
+      while to < first.size and offset.arrives(to) { to += 1 }
+      farthest = max(farthest, to)
+    }
+  }
+
+  farthest
+}
+
+// Each run that one slip would make of the fields from `start` up to `end`, the shortest shift
+// first.
+pub fn runs_over(first: [Cell], second: [Cell], start: Size, end: Int) -> List<Run> {
+  require first.size == second.size, start + 2 <= end <= first.size
+
+  var found = List<Run>()
+  for by in 1..=usual_reach {
+    for early in Clerk.all {
+      offset = Offset.new(first, second, early, by)
+      if offset.is_caught_up(start, end) or offset.goes_on(start) {
+        found.push(Run { size: end - start, early, by, typos: 0 })
+      }
+    }
+  }
+
+  found
+}
+
+// Whether the clerk slipped at `start`, and was back in the right fields by `end`. Two neighbors
+// that were swapped often look like a field typed twice, so that takes a third difference.
+fn Offset.is_caught_up(self, start: Size, end: Int) -> Bool {
+  @all_arrive(start + @by, end)
+    and (any to in start + @by..end { not @late[to].is_blank() and @differ(to) })
+    and (@is_jumped(start)
+      or @is_left_blank(end)
+      or (@is_repeated(start) and any at in start + 1..end - 1 { @differ(at) }))
+}
+
+// Whether the clerk slipped by `start`, and typed on to the end. Answers that land on their like
+// make no difference, so the slip itself may be earlier.
+fn Offset.goes_on(self, start: Size) -> Bool {
+  end = @late.size
+  if not @all_arrive(start + @by, end) { return false }
+  for at in reverse 0..min(start + 1, end - @by) {
+    if not @arrives(at + @by) { return false }
+    if (@is_jumped(at) or @is_left_blank(end) or @is_repeated(at))
+        and not shifts.are_blank(@late[at + @by..]) {
+      return true
+    }
+  }
+
+  false
+}
+
+fn Offset.differ(self, at: Int) -> Bool { shifts.differ(@early[at], @late[at]) }
+
+fn Offset.arrives(self, to: Int) -> Bool { shifts.is_same_keying(@early[to - @by], @late[to]) }
+
+fn Offset.all_arrive(self, start: Int, end: Int) -> Bool {
+  every to in start..end { @arrives(to) }
+}
+
+fn Offset.is_jumped(self, at: Int) -> Bool { shifts.are_blank(@late[at..at + @by]) }
+
+// A clerk who missed some fields has as many left over.
+fn Offset.is_left_blank(self, end: Int) -> Bool { shifts.are_blank(@early[end - @by..end]) }
+
+// The columns just before `at` were typed again, or the last of them several times. Some may be
+// before the section.
+fn Offset.is_repeated(self, at: Int) -> Bool {
+  at >= 1
+    and (@all_arrive(max(at, @by), at + @by)
+      or @late[at..at + @by].all(cell => shifts.is_same_keying(@late[at - 1], cell)))
+}
