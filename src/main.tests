@@ -868,3 +868,66 @@ test "a run near the end of its section, or after a field typed twice, is one in
     expect lines_of("one/household.csv")[1..].map(line => line[..11]) == ["1041,Juma,M"]
   })
 }
+
+// Both clerks' files of one form, with the household after `split` of its questions.
+fn write_moved(split: Size, first: (Str, Str), second: (Str, Str)) {
+  lines = strict_codebook.lines()
+  write_file("book", (lines[..2 + split] + lines[9..] + lines[2 + split..9]).join("\n"))
+  paper = samples.with_household_at(split, samples.file([
+    "B2,1041,Ahero,well,30,1,2,3,4", "+Juma,M,36,1,3", "+Amina,F,34,0,",
+  ]))
+  expect paper.contains(first.0) and paper.contains(second.0)
+  write_file("a", paper.replace(first.0, first.1))
+  write_file("b", paper.replace(second.0, second.1))
+}
+
+const no_slip: (Str, Str) = ("Ahero", "Ahero")
+
+test "a slide is one run when the household is first or in the middle" with scenarios {
+  with_survey(() => {
+    (split, right, slid) = each(
+      (each(0, 3), "Juma,M,36,1,3,", "Juma,M,,36,1,3"),
+      (each(0, 3), ",Juma", "Juma"),
+      (each(0, 3), "1,2,3,4", "1,,2,3,4"),
+      (3, "well,30,", ",well,30"),
+      (3, "well,30", ",well,30"),
+      (3, "well,30", "30"),
+      (0, ",Ahero", "Ahero"),
+    )
+    write_moved(split, no_slip, (right, slid))
+    expect counts_from("book a b --out one") == (1, "0 1 0 0 0 1")
+    expect problems_in("one/checklist.csv") == ["shifted run"]
+    expect lines_of("one/household.csv").size == 3
+
+    fill_in("one/checklist.csv", "r1", [("1 (all)", "first")])
+    expect counts_from("book a b --out two --rulings r1") == (0, "1 0 0 0 0 0")
+    expect lines_of("two/forms.csv")[1..] == ["B2,1041,complete,Ahero,well,30,1,2,3,4"]
+    expect lines_of("two/household.csv")[1..] == ["1041,Juma,M,36,1,3", "1041,Amina,F,34,0,"]
+  })
+}
+
+test "a value outside its columns is quoted wherever the household is" with scenarios {
+  with_survey(() => {
+    (right, slid, quote) = each(
+      ("Juma,M,36,1,3,", "Juma,M,,36,1,8", `"8" past the last column of their row 1`),
+      (",Juma", "Jume", `"Jume" before the first column of their row 1`),
+      ("1,2,3,4", "1,,2,3,8", `"8" past the last question of the form's line`),
+    )
+    write_moved(each(0, 3), no_slip, (right, slid))
+    expect counts_from("book a b --out one") == (1, "0 1 0 0 0 1")
+    expect rows_of("one/checklist.csv")[1][11].contains("The second clerk also typed {quote}")
+  })
+}
+
+test "or else it stops the run, if the clerks agree on its line" with scenarios {
+  with_survey(() => {
+    (right, slid, message) = each(
+      ("Juma,M,36,1,3,", "Juma,M,,36,1,3", `line 3: "3" is in a column after its row`),
+      (",Juma", "Juma", "line 3: this may be a row that's out of its columns"),
+      ("1,2,3,4", "1,,2,3,4", `line 2: "4" is in a column with no name`),
+    )
+    write_moved(each(0, 3), (right, slid), (right, slid))
+    outcome = run_command("book a b --out one")
+    expect outcome.exit_code == 2 and outcome.stderr.starts_with("twice: a, {message}")
+  })
+}

@@ -34,6 +34,18 @@ pub fn file(lines: [Str]) -> Text {
   text
 }
 
+// The same file with the household's columns after `split` of the questions.
+pub fn with_household_at(split: Size, text: Str) -> Text {
+  var moved = ""
+  for line in text.lines() {
+    var cells = line.split(',').list()
+    cells.grow_to(14, "")
+    moved += "{(cells[..2 + split] + cells[9..] + cells[2 + split..9]).join(",")}\n"
+  }
+
+  moved
+}
+
 pub fn typed(lines: [Str]) -> List<Entry> {
   entries.parse(file(lines), survey()).entries catch e { panic("{e.message}") }
 }
