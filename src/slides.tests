@@ -107,20 +107,59 @@ test "empty rows and early ones leave each person in their household, or stop th
   expect incidents_of(listed).size == in_first.size + in_second.size
 }
 
+// The cells of each line of a clerk's file, whose household begins at the column `household_at`.
+data Sheet { lines: List<List<Text>>, household_at: Size }
+
+const household_size = 5
+
+fn make_sheet(edit rng: Rng, truth: [Form]) -> Sheet {
+  split = rng.below(truth[0].answers.size + 1)
+  text = samples.with_household_at(split, as_file(truth))
+  var lines: List<List<Text>> = text.lines().map(line => line.split(',').map(cell => Text(cell)))
+  if rng.chance(0.5) {
+    for at in 2..lines.size {
+      if lines[at][0].is_empty() { lines[at][0] = lines[at - 1][0] }
+    }
+  }
+
+  Sheet { lines, household_at: 2 + split }
+}
+
+fn Sheet.text(self) -> Text { @lines.map(cells => "{cells.join(",")}\n").join("") }
+
+// The files that a slip somewhere on this line gives, if a moved answer stays in its section.
+fn Sheet.after_slips(self, edit rng: Rng, line: Size) -> List<Text> {
+  cells = @lines[line]
+  is_row = cells[1].is_empty()
+
+  // Nothing here is about missing a bundle or a number, or typing one again.
+  margin = cells[..2].count(cell => not cell.is_empty())
+  var files = List<Text>()
+  for slip in slips_at(cells[margin..], rng.below(cells.size - margin)) {
+    if not slip.keeps_an_answer(at => {
+      column = margin + at
+      is_row == (@household_at <= column < @household_at + household_size) and column < cells.size
+    }) {
+      continue
+    }
+
+    var slid = copy self
+    slid.lines[line] = cells[..margin] + slip.cells
+    files.push(slid.text())
+  }
+
+  files
+}
+
 test "one slip on any line is one incident, and ruling on it gives what's on the paper" (
   seed: u32,
 ) {
   var rng = random.new(seed)
   form = make_form(edit rng, 0)
-  (book, right) = (samples.survey(), as_file([form]))
-  row = rng.below(form.rows.size)
-  for line in [0, 1 + row] {
-    cells = if line == 0 { form.answers } else { form.rows[row] }
-    for slip in slips_at(cells, rng.below(cells.size)) {
-      if not slip.keeps_an_answer(column => column < cells.size) { continue }
-      var typed = copy form
-      if line == 0 { typed.answers = slip.cells } else { typed.rows[row] = slip.cells }
-      slid = as_file([typed])
+  sheet = make_sheet(edit rng, [form])
+  right = sheet.text()
+  for line in [1, 2 + rng.below(form.rows.size)] {
+    for slid in sheet.after_slips(edit rng, line) {
       (a, b, careful) = if rng.chance(0.5) {
         (right, slid, "first")
       } else {
@@ -129,13 +168,35 @@ test "one slip on any line is one incident, and ruling on it gives what's on the
 
       listed = reconciled(a, b)
       open = incidents_of(listed)
-      expect open.size == 1 and listed[0].is_identified and listed[0].quotes.is_empty()
+      expect listed is [paper] and paper.is_identified and open.size == 1
       expect listed[0].household.rows.size == form.rows.size
 
       settled = reconciled(a, b, ruled(open, careful))
-      expect body(final_data.forms_csv(book, settled))
+      expect body(final_data.forms_csv(samples.survey(), settled))
         == ["{as_data(form.identity)},complete,{as_data(form.answers)}"]
       expect people_in(settled) == people_on([form])
     }
+  }
+}
+
+test "slips by both clerks on one line add or take nobody unseen, wherever the household is" (
+  seed: u32,
+) {
+  var rng = random.new(seed)
+  form = make_form(edit rng, 0)
+  sheet = make_sheet(edit rng, [form])
+  line = 1 + rng.below(1 + form.rows.size)
+  others = sheet.after_slips(edit rng, line)
+  for a in sheet.after_slips(edit rng, line) {
+    b = if rng.chance(0.5) { a } else { rng.choice(others) else a }
+    listed = reconciled(a, b) catch _ { continue }
+
+    // A form or a row that's typed once is listed in full.
+    pairs = listed.filter(paper => paper.link.first is not none and paper.link.second is not none)
+    expect pairs.size == 1
+    (paper, is_split) = (pairs[0], listed.size > 1)
+    waiting = paper.open.count(incident => incident.kind is :lone_row)
+    expect paper.household.rows.size <= form.rows.size
+    expect paper.household.rows.size + waiting >= form.rows.size or is_split
   }
 }
