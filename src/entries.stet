@@ -1,10 +1,10 @@
 // What one clerk typed.
 import ./check_codes
 import ./codebook { Codebook }
-import ./faults
 import ./fields { Cell, Field }
 import ./sheets { Columns, Mistake }
 import ./shifts
+import ./slid_rows { Need }
 
 pub type Clerk = first | second
 
@@ -19,15 +19,22 @@ pub data Row {
   cells: List<Cell>,
   overflow: List<Text> = [],
 
-  // If it was begun one column early, the cells that it would have had otherwise. These only say
-  // who it is, and are never answers.
+  // If it was begun `early_by` columns early, the cells that it would have had otherwise. These
+  // only say who it is, and are never answers.
   realigned: List<Cell>? = none,
+  early_by: Size = 0,
+
+  // It may be a form instead, unless the other clerk's entry shows this.
+  need: Need? = none,
 
   // It's on its form's line, and looks more like answers that slid there than like a person.
   may_be_spill: Bool = false,
 }
 
-pub fn Row.is_early(self) -> Bool { @realigned is not none }
+// What was typed before the row's columns.
+pub fn Row.lead(self) -> [Cell] {
+  if @realigned is some(cells) { cells[..@early_by] } else { [] }
+}
 
 // One clerk's entry of one paper form. `line` is where it begins in their file, and `overflow` is
 // what was typed there past the last question, if that isn't a row.
@@ -39,10 +46,16 @@ pub data Entry {
   overflow: List<Text> = [],
   rows: List<Row> = [],
   fingerprint: Text = "",
+
+  // How many questions come before the household's columns, if any come after them.
+  household_at: Size? = none,
+
+  // Its line is only a form because the other clerk's entry didn't confirm it as a row.
+  may_be_row: Bool = false,
 }
 
 // A clerk's file. `spills.resolve` makes entries of two of these. `form_lines` look like rows that
-// were begun early, but are known to begin forms.
+// slid out of their columns, but are known to begin forms.
 pub data Typing { text: Text, form_lines: Set<Size>, entries: List<Entry> }
 
 // A row belongs to the form above it, and is never looked up by number, so a mistyped number can't
@@ -50,7 +63,7 @@ pub data Typing { text: Text, form_lines: Set<Size>, entries: List<Entry> }
 pub fn parse(text: Str, book: Codebook, take form_lines: Set<Size> = Set()) -> Typing {
   all_fields = [book.bundle, book.number] + book.questions + book.household
   columns = Columns { required: all_fields.map(field => field.name), allows_overflow: true }
-  household_start = 2 + book.questions.size
+  split = columns_before_household(sheets.positions(text, columns), 2 + book.questions.size)
   var entries = List<Entry>()
 
   // A line with only a bundle or a number that isn't new may be an empty row. But it's a form if it
@@ -58,28 +71,29 @@ pub fn parse(text: Str, book: Codebook, take form_lines: Set<Size> = Set()) -> T
   // one.
   var bare: Entry? = none
   sheets.each_line(text, columns, (line, cells) => {
-    typed = cells[..all_fields.size]
-    overflow = cells[all_fields.size..].map(cell => Text(cell))
-    if typed.all(cell => columns.required.has(cell.trim_prefix("\u{feff}"))) {
+    if cells[..all_fields.size].all(cell => columns.required.has(cell.trim_prefix("\u{feff}"))) {
       message = "this is a second header. If its columns are in the same order, delete it"
       fail Mistake { line, message }
     }
 
-    entry = Entry {
-      line,
-      bundle: book.bundle.read(typed[0]),
-      number: book.number.read(typed[1]),
-      cells: read_cells(book.questions, typed[2..household_start]),
-      overflow: if book.household.is_empty() { overflow } else { [] },
+    var (entry, row) = read_line(book, split, line, cells)
+    has_row = not shifts.are_blank(row.cells)
+    var is_form = begins_form(entry, entries)
+    if is_form
+        and has_row
+        and entries.last() is some(above)
+        and slid_rows.as_row(book, split, entry, row, above) is some(slid) {
+      entry.may_be_row = slid.need is some(:same_person)
+      is_form = form_lines.has(line)
+      if not is_form { row = slid }
     }
 
-    var row = Row { line, cells: read_cells(book.household, typed[household_start..]), overflow }
-    has_row = not row.cells.all(cell => cell.is_blank())
-    if has_row and may_be_early_row(entry, entries) and not form_lines.has(line) {
-      row.realigned = read_cells(book.household, typed[household_start - 1..])
+    if not has_row
+        and cells[all_fields.size..].last() is some(stray)
+        and (not is_form or entry.overflow.is_empty()) {
+      fail sheets.has_no_column(line, stray)
     }
 
-    is_form = begins_form(entry, entries) and not row.is_early()
     if is_form {
       bare = none
       row.may_be_spill = has_row and looks_spilled(row, book.household)
@@ -94,8 +108,6 @@ pub fn parse(text: Str, book: Codebook, take form_lines: Set<Size> = Set()) -> T
       edit current = entries.last()
         else fail Mistake { line, message: "this row has no form above it" }
       current.rows.push(row)
-    } else if overflow.last() is some(stray) and not (is_form and book.household.is_empty()) {
-      fail sheets.has_no_column(line, stray)
     }
   })
 
@@ -103,12 +115,49 @@ pub fn parse(text: Str, book: Codebook, take form_lines: Set<Size> = Set()) -> T
   Typing { text, form_lines, entries }
 }
 
+// Answers slide along the file's columns, whatever order the codebook has. The first `own_count` of
+// `positions` aren't the household's. If its columns aren't all in one place, it counts as last.
+fn columns_before_household(positions: [Size], own_count: Size) -> Size {
+  (own, household) = (positions[..own_count], positions[own_count..])
+  (some(low), some(high)) = (household.min(), household.max()) else return own_count
+  count = own.count(at => at < low)
+  if own[count..].all(at => at > high) { count } else { own_count }
+}
+
+// A line as if it began a form and had a row too. What's past its last column goes with one of
+// them.
+fn read_line(book: Codebook, split: Size, line: Size, cells: [Str]) -> (Entry, Row) {
+  household_start = 2 + book.questions.size
+  overflow = cells[household_start + book.household.size..].map(cell => Text(cell))
+  var entry = Entry {
+    line,
+    bundle: book.bundle.read(cells[0]),
+    number: book.number.read(cells[1]),
+    cells: read_cells(book.questions, cells[2..]),
+    household_at: if split < household_start { Size.of(max(split - 2, 0)) } else { none },
+  }
+
+  var row = Row { line, cells: read_cells(book.household, cells[household_start..]) }
+  first_value = overflow.find_where(cell => not cell.is_empty()) else return (entry, row)
+  has_answers = not shifts.are_blank(entry.cells)
+  if book.household.is_empty() or (has_answers and split < household_start) {
+    entry.overflow = overflow
+  } else if has_answers
+      and shifts.are_blank(row.cells)
+      and row.cells.size + first_value < shifts.usual_reach {
+    entry.overflow = List.filled(row.cells.size, Text("")) + overflow
+  } else {
+    row.overflow = List.filled(household_start - split, Text("")) + overflow
+  }
+
+  (entry, row)
+}
+
 fn looks_spilled(row: Row, columns: [Field]) -> Bool {
   row.overflow.is_empty()
     and row.cells.find_last_where(cell => not cell.is_blank()) is some(last)
     and last < shifts.usual_reach
-    and faults.of_section(columns, row.cells.map(cell => some(cell.answer)))
-      .any(fault => fault is not none)
+    and not slid_rows.is_faultless(columns, row.cells)
 }
 
 // What was typed in the row's columns and past them, up to its last value.
@@ -137,8 +186,8 @@ fn add_fingerprints(edit entries: [Entry], book: Codebook) {
     ]
     for row in entry.rows {
       sections.push(check_codes.of_cells(book.household, row.cells))
-      if row.realigned is some(cells) {
-        sections.push("after {check_codes.code([cells[0].typed])}")
+      if row.early_by > 0 {
+        sections.push("after {check_codes.code(row.lead().map(cell => cell.typed[..]))}")
       }
     }
 
@@ -160,20 +209,9 @@ fn read_cells(section: [Field], typed: [Str]) -> List<Cell> {
 fn begins_form(line: Entry, earlier: [Entry]) -> Bool {
   if not line.cells.all(cell => cell.is_blank()) { return true }
   current = earlier.last() else return not (line.bundle.is_blank() and line.number.is_blank())
-  names_another(line, current)
-}
-
-// A row that's begun one column early has its first answer in the last question's column.
-fn may_be_early_row(line: Entry, earlier: [Entry]) -> Bool {
-  current = earlier.last() else return false
-  line.cells.find_where(cell => not cell.is_blank()) == line.cells.size - 1
-    and not names_another(line, current)
-}
-
-fn names_another(line: Entry, current: Entry) -> Bool {
   is_new(line.bundle, current.bundle) or is_new(line.number, current.number)
 }
 
-fn is_new(cell: Cell, current: Cell) -> Bool {
+pub fn is_new(cell: Cell, current: Cell) -> Bool {
   not cell.is_blank() and cell.answer != current.answer
 }

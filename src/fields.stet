@@ -134,3 +134,11 @@ fn Range.has(self, value: Str) -> Bool {
 pub fn Field.skip_after(self, answer: Answer) -> Size? {
   @skips.first_where(skip => skip.after.has(answer))?.to
 }
+
+// Values that were typed outside any field's column, to be compared with answers.
+pub fn in_margin(typed: [Text]) -> List<Cell> {
+  margin = Field { name: "margin", takes_any_text: true }
+  typed.map(value => margin.read(value))
+}
+
+pub fn blanks(count: Size) -> List<Cell> { List.filled(count, Cell { typed: "", answer: :blank }) }

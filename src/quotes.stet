@@ -43,7 +43,7 @@ pub fn of_paper(
         is_agreed = other is some(partner) and shifts.agree(own_line(entry), own_line(partner))
       }
 
-      if is_agreed { fail Unquotable { clerk, mistake: mistake(stray) } }
+      if is_agreed { fail Unquotable { clerk, mistake: mistake(entry, stray) } }
       found.push(Quote { row, text: describe(clerk, stray) })
     }
   }
@@ -58,10 +58,15 @@ pub fn link_of(members: [Member], clerk: Clerk, at: Size) -> Link {
 
 fn own_line(entry: Entry) -> List<Cell> { [entry.bundle, entry.number] + entry.cells }
 
-fn mistake(stray: Stray) -> Mistake {
-  value = stray.typed[stray.typed.size - 1]
-  if stray.place is not :before_row(_) { return sheets.has_no_column(stray.line, value) }
-  Mistake { line: stray.line, message: "\"{value}\" is in the column before its row" }
+fn mistake(entry: Entry, stray: Stray) -> Mistake {
+  value = stray.typed.last_where(typed => not typed.is_empty()) else panic("a stray has a value")
+  place = match stray.place {
+    :before_row(_) => "the column before its row"
+    :after_row(_) if entry.household_at is not none => "a column after its row"
+    :after_row(_) | :after_questions => return sheets.has_no_column(stray.line, value)
+  }
+
+  Mistake { line: stray.line, message: "\"{value}\" is in {place}" }
 }
 
 fn describe(clerk: Clerk, stray: Stray) -> Text {

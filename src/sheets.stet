@@ -18,9 +18,8 @@ pub data Columns {
 // allowed, any cells that the line has past the last named column come after those.
 pub fn each_line(text: Str, columns: Columns, handle: fn(Size, [Str]) fails Mistake) {
   var reader = csv.reader(text, separator(text))
-  if not advance(edit reader) { fail Mistake { line: 1, message: "the file is empty" } }
-  header: List<Text> = reader.row.map(heading => columns.name_for(unicode.trim(heading)))
-  positions = find_columns(header, columns, reader.row_number)
+  header = read_header(edit reader, columns)
+  found = find_columns(header, columns, reader.row_number)
   width = header.find_last_where(name => not name.is_empty()).map(at => at + 1) else 0
 
   while advance(edit reader) {
@@ -32,7 +31,7 @@ pub fn each_line(text: Str, columns: Columns, handle: fn(Size, [Str]) fails Mist
 
     // A line may stop short, as one does when a clerk misses a field.
     last = cells.find_last_where(cell => not cell.is_empty()) else continue
-    var ordered = positions.map(at => cell_at(cells, at) else "")
+    var ordered = found.map(at => cell_at(cells, at) else "")
     if last >= width {
       if not columns.allows_overflow { fail has_no_column(line, cells[last]) }
       ordered.extend(cells[width..=last])
@@ -40,6 +39,18 @@ pub fn each_line(text: Str, columns: Columns, handle: fn(Size, [Str]) fails Mist
 
     handle(line, ordered)
   }
+}
+
+// Where each of the required columns is in the file.
+pub fn positions(text: Str, columns: Columns) -> List<Size> {
+  var reader = csv.reader(text, separator(text))
+  header = read_header(edit reader, columns)
+  find_columns(header, columns, reader.row_number)[..columns.required.size].filter_map(at => at)
+}
+
+fn read_header(edit reader: csv.Reader, columns: Columns) -> List<Text> {
+  if not advance(edit reader) { fail Mistake { line: 1, message: "the file is empty" } }
+  reader.row.map(heading => columns.name_for(unicode.trim(heading)))
 }
 
 fn Columns.name_for(self, heading: Str) -> Text {

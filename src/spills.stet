@@ -4,9 +4,9 @@
 import ./check_codes
 import ./codebook { Codebook }
 import ./differences
-import ./early_rows
+import ./doubtful_lines
 import ./entries { Entry, Row, Typing }
-import ./fields { Cell, Field }
+import ./fields { Cell }
 import ./households
 import ./pairing
 import ./shifts
@@ -24,7 +24,7 @@ pub fn resolve(
   take first: Typing,
   take second: Typing,
 ) -> (List<Entry>, List<Entry>) {
-  early_rows.confirm(book, edit first, edit second)
+  doubtful_lines.confirm(book, edit first, edit second)
   if first.entries.any(entry => has_spill(entry)) or second.entries.any(entry => has_spill(entry)) {
     forms = pairing.pair(first.entries, second.entries, (_, _) => true)
     in_first = examine(first.entries, second.entries, forms.of_first)
@@ -91,10 +91,15 @@ pub fn strays(own: Entry, other: read Entry?, partner_of: fn(Size) -> Size?) -> 
   }
 
   for at, row in own.rows {
-    if row.overflow.is_empty() and not row.is_early() { continue }
+    if row.overflow.is_empty() and row.early_by == 0 { continue }
     partner = cells_of(other, partner_of(at))
-    if row.realigned is some(meant) and meant[0].answer != fields.answer_at(partner, 0) {
-      found.push(Stray { line: row.line, place: :before_row(at), typed: [meant[0].typed] })
+    lead = row.lead()
+    if any column, cell in lead { cell.answer != fields.answer_at(partner, column) } {
+      found.push(Stray {
+        line: row.line,
+        place: :before_row(at),
+        typed: lead.map(cell => cell.typed),
+      })
     }
 
     if not row.overflow.is_empty()
@@ -110,9 +115,8 @@ fn cells_of(entry: read Entry?, row: Size?) -> [Cell]? { (try entry).rows[try ro
 
 // Whether the section ends in a run that has moved the other clerk's answers into all of `spilled`.
 fn ends_run(own: [Cell], spilled: [Text], other: [Cell]) -> Bool {
-  margin = Field { name: "margin", takes_any_text: true }
-  late = own + spilled.map(typed => margin.read(typed))
-  early = other + spilled.map(_ => margin.read(""))
+  late = own + fields.in_margin(spilled)
+  early = other + fields.blanks(spilled.size)
   ending = differences.between(early, late).last() else return false
   run = ending.run else return false
   if ending.end != late.size or ending.start >= own.size { return false }

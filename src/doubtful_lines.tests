@@ -1,3 +1,4 @@
+import ./codebook
 import ./samples
 
 const ahero = "B1,1,Ahero,well,15,1,2,3,4"
@@ -12,8 +13,11 @@ fn outline(typing: Typing) -> Text {
 }
 
 fn forms(first: [Str], second: [Str]) -> Text {
-  book = samples.survey()
-  var a = entries.parse(samples.file(first), book), b = entries.parse(samples.file(second), book)
+  forms_in(samples.survey(), samples.file(first), samples.file(second))
+}
+
+fn forms_in(book: Codebook, first: Str, second: Str) -> Text {
+  var a = entries.parse(first, book), b = entries.parse(second, book)
   confirm(book, edit a, edit b)
   "{outline(a)} and {outline(b)}"
 }
@@ -65,4 +69,41 @@ test "a form with only its last question answered may have an early row of its o
     [ahero, "B1,2,,,,,,,4,Amina,F,34,0", juma],
     [ahero, "B1,,,,,,,,4,Amina,F,34,0", early_juma],
   ) == "2+0 3+2 and 2+0 3+2"
+}
+
+test "a row may be begun up to three columns early, and stops the run if both clerks did that" {
+  row = "{each(",,,,,,,", ",,,,,,")}Juma,M,36,1,3"
+  expect forms([ahero, juma, amina], [ahero, row, amina]) == "2+2 and 2+2"
+  expect forms([ahero, amina], [ahero, row, amina]) == "2+1 and 2+0 3+2"
+  expect forms([ahero, row], [ahero, early_juma]) fails Mistake { line: 3, .. }
+  expect forms([ahero, juma], [ahero, ",,,,,Juma,M,36,1,3"]) == "2+1 and 2+0 3+1"
+}
+
+// The same for files whose household is first, under form 1.
+fn forms_with_household_first(first: Str, second: Str) -> Text {
+  top = samples.with_household_at(0, samples.file([ahero]))
+  forms_in(samples.survey(), top + first, top + second)
+}
+
+test "a row that ran into the questions needs no confirming, unless the codebook allows its values" {
+  expect forms_with_household_first("", ",,Juma,M,,36,1,3") == "2+0 and 2+1"
+
+  line = ",,Juma,M,36,1,3,Awasi"
+  expect forms_with_household_first(",,Juma,M,36,1,3", line) == "2+1 and 2+1"
+  expect forms_with_household_first("B1,2,Juma,M,36,1,3,Awasi", line) == "2+0 3+1 and 2+0 3+1"
+  expect forms_with_household_first(line, line) fails Mistake { line: 3, .. }
+}
+
+test "a form whose first person shares its line is still a form when the household is first" {
+  line = each("B1,,Amina,F,34,0,,Awasi,rain,5,0,,0", "B1,2,Amina,F,34,0", "B2,,Amina,F,34,0")
+  expect forms_with_household_first(line, line) == "2+0 3+1 and 2+0 3+1"
+}
+
+test "where the codebook can't tell a number from a name, only the other clerk's row can" {
+  book = codebook.parse("field,section,allowed\nname,household,text\nrole,household,text|blank")
+  top = "bundle,form,name,role\nB1,7,Amina\n"
+  expect forms_in(book, "{top}B1,8,Juma", "{top}B1,8,Juma") == "2+1 3+1 and 2+1 3+1"
+  expect forms_in(book, "{top},,Juma,son", "{top},Juma,son") == "2+2 and 2+2"
+  expect forms_in(book, "{top},,8,Juma\nB1,8,Juma", "{top},,8,Juma\nB1,8,Juma")
+    == "2+2 4+1 and 2+2 4+1"
 }

@@ -1,0 +1,135 @@
+// A row that slid out of its columns may look just like a form with few questions answered. It's
+// read as a row at first, and stays one if the other clerk has that person.
+import unicode
+import ./codebook { Codebook }
+import ./differences
+import ./entries { Entry, Row, Typing }
+import ./fields { Cell }
+import ./households
+import ./pairing
+import ./sheets { Mistake }
+import ./shifts
+
+// Reads the others again as forms. Each takes the rows under it, which may have been what confirmed
+// one of the other clerk's, so this goes on until all that are left are confirmed. It fails with a
+// line of the first clerk's if both clerks' lines could be either.
+pub fn confirm(book: Codebook, edit first: Typing, edit second: Typing) {
+  read_again(edit first, book, hopeless_lines(first.entries, second.entries))
+  read_again(edit second, book, hopeless_lines(second.entries, first.entries))
+  while has_any(first) or has_any(second) or first.entries.any(entry => entry.may_be_row) {
+    forms = pairing.pair(first.entries, second.entries, (_, _) => true)
+    for at, own in first.entries {
+      other = second.entries[forms.of_first[at] else continue]
+      if shared_doubt(own, other) is some((line, other_line)) { fail cannot_tell(line, other_line) }
+    }
+
+    in_first = new_form_lines(first, second.entries, forms.of_first)
+    in_second = new_form_lines(second, first.entries, forms.of_second)
+    if in_first.is_empty() and in_second.is_empty() { return }
+    read_again(edit first, book, in_first)
+    read_again(edit second, book, in_second)
+  }
+}
+
+fn has_any(typing: Typing) -> Bool { typing.entries.any(entry => has_doubt(entry)) }
+
+fn has_doubt(entry: Entry) -> Bool { entry.rows.any(row => row.need is not none) }
+
+// The early rows that begin with a value which no row of the other clerk's could confirm. In a
+// survey with no questions, these may be nearly all of its forms, which couldn't be paired as one
+// household.
+fn hopeless_lines(own: [Entry], others: [Entry]) -> Set<Size> {
+  var lines = Set<Size>(), openings = Set<Text>()
+  weak = own.flat_map(
+    entry => entry.rows.filter(row => row.need is some(:same_slip) and row.early_by > 0)
+  )
+  if weak.is_empty() { return lines }
+  for entry in others {
+    for row in entry.rows {
+      for cell in row.cells.first_items(shifts.usual_reach) { openings.add(opening(cell)) }
+    }
+  }
+
+  for row in weak {
+    if not openings.has(opening(row.lead()[0])) { lines.add(row.line) }
+  }
+
+  lines
+}
+
+fn opening(cell: Cell) -> Text { unicode.fold_simple(cell.answer.shown()) }
+
+// The lines of two paired entries that could each be a row or a form, if they're of the same
+// person. Taking those for a form would take that person, and all under them, from their household
+// unseen.
+fn shared_doubt(own: Entry, other: Entry) -> (Size, Size)? {
+  if own.may_be_row and other.may_be_row { return (own.line, other.line) }
+  if not has_doubt(own) { return none }
+  for at, partner in households.align(own.rows, other.rows).of_first {
+    (row, other_row) = (own.rows[at], other.rows[partner else continue])
+    if row.need is some(:same_person) and other_row.need is some(:same_person) {
+      return (row.line, other_row.line)
+    }
+  }
+
+  none
+}
+
+fn cannot_tell(line: Size, second_line: Size) -> Mistake {
+  Mistake {
+    line,
+    message: "this may be a row that's out of its columns, or a form with no number of its own, "
+      + "and so may the second clerk's line {second_line}. Move the row into its columns, "
+      + "or put it under a line with its form's number",
+  }
+}
+
+fn new_form_lines(typing: Typing, others: [Entry], partners: [Size?]) -> Set<Size> {
+  var found = Set<Size>()
+  for at, own in typing.entries {
+    if not has_doubt(own) { continue }
+    lines =
+      unconfirmed(own.rows, if partners[at] is some(partner) { others[partner].rows } else { [] })
+
+    // The later ones may be rows of the form that the first begins. They get that chance just once,
+    // or a long household would have both files paired again for each of its rows.
+    found.extend(if typing.form_lines.has(own.line) { lines } else { lines.first_items(1) })
+  }
+
+  found
+}
+
+// The lines of the rows that the other clerk's entry doesn't confirm. A row that's in doubt there
+// too confirms nothing, and nor does one that's already taken for somebody who is only alike.
+fn unconfirmed(own: [Row], other: [Row]) -> List<Size> {
+  aligned = households.align(own, other)
+  var lines = List<Size>()
+  for at, row in own {
+    need = row.need else continue
+    is_confirmed = any other_at, other_row in other {
+      is_aligned = aligned.of_first[at] == other_at
+      other_row.need is none and match need {
+        :same_person => is_aligned or (row.early_by > 0 and households.are_same(row, other_row))
+        :same_slip => is_aligned and is_one_slip(row, other_row)
+      }
+    }
+
+    if not is_confirmed { lines.push(row.line) }
+  }
+
+  lines
+}
+
+// Whether all that was typed for `row`, in its columns and beside them, is `other` after one slip.
+fn is_one_slip(row: Row, other: Row) -> Bool {
+  typed = row.lead() + row.cells + fields.in_margin(row.overflow)
+  meant = fields.blanks(row.early_by) + other.cells + fields.blanks(row.overflow.size)
+  differences.between(typed, meant) is [only] and only.run?.typos == 0
+}
+
+fn read_again(edit typing: Typing, book: Codebook, form_lines: Set<Size>) {
+  if form_lines.is_empty() { return }
+  typing = entries.parse(typing.text, book, typing.form_lines.union(form_lines)) catch _ {
+    panic("a line that could be read as a row can be read as a form")
+  }
+}

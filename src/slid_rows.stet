@@ -1,0 +1,80 @@
+// A row that slid out of the household's columns has values where only a form's own line should.
+// This says which lines may be such rows, and doubtful_lines.stet asks the other clerk's entry.
+import ./codebook { Codebook }
+import ./entries { Entry, Row }
+import ./faults
+import ./fields { Cell, Field }
+import ./shifts { usual_reach }
+
+// What the other clerk's entry has to show, for a line to stay a row and not be read as a form.
+pub type Need =
+  | same_person  // If the other clerk's line needs that too, the run stops.
+  | same_slip    // It's no likelier a row than a form, so just one slip has to explain all of it.
+
+// The row that `line` would be under the form `above`, if any. `row` has what's in the household's
+// columns, which come after `split` of the bundle, the number and the questions.
+pub fn as_row(book: Codebook, split: Size, line: Entry, row: Row, above: Entry) -> Row? {
+  var foreign = List<Size>()
+  if entries.is_new(line.bundle, above.bundle) { foreign.push(0) }
+  if entries.is_new(line.number, above.number) { foreign.push(1) }
+  for at, cell in line.cells {
+    if not cell.is_blank() { foreign.push(2 + at) }
+  }
+
+  (first, last) = (try foreign.first(), try foreign.last())
+  if first < split - usual_reach or last >= split + usual_reach { return none }
+  if first < split and last >= split { return none }
+
+  columns = [book.bundle, book.number] + book.questions
+  cells = [line.bundle, line.number] + line.cells
+  if last < split {
+    if not line.overflow.is_empty() { return none }
+    is_last_question = first == split - 1 and first >= 2
+    return begun_early(book, columns[first..split], cells[first..split], row, is_last_question)
+  }
+
+  if foreign.has(1) and book.number.allows(line.number.answer) { return none }
+  if not row.overflow.is_empty() { return none }
+  var late = Row { ..row, overflow: cells[split..].map(cell => cell.typed) + line.overflow }
+  while late.overflow.last() == "" { _ = late.overflow.pop() }
+  if is_faultless(book.household, row.cells)
+      and wrong_count(columns[split..], cells[split..]) == 0 {
+    late.need = if is_faultless(book.questions, line.cells) { :same_slip } else { :same_person }
+  }
+
+  late
+}
+
+// `lead` is what's in the `columns` just before the household's.
+fn begun_early(
+  book: Codebook,
+  columns: [Field],
+  lead: [Cell],
+  row: Row,
+  is_last_question: Bool,
+) -> Row? {
+  meant = lead + row.cells
+  realigned = List.filled_by(row.cells.size, at => book.household[at].read(meant[at].typed))
+  early = Row { ..row, realigned, early_by: lead.size, need: :same_person }
+  if is_last_question { return early }
+  if lead.size + row.keyed().size > row.cells.size { return none }
+
+  as_form = wrong_count(columns, lead) + wrong_count(book.household, row.cells)
+  as_row = wrong_count(book.household, realigned)
+  if as_row < as_form { return early }
+  if as_row > 0 and as_form == 0 { none } else { Row { ..early, need: :same_slip } }
+}
+
+// How many of the values aren't allowed where they are.
+fn wrong_count(columns: [Field], cells: [Cell]) -> Int {
+  var count = 0
+  for at, cell in cells {
+    if not cell.is_blank() and not columns[at].allows(cell.answer) { count += 1 }
+  }
+
+  count
+}
+
+pub fn is_faultless(section: [Field], cells: [Cell]) -> Bool {
+  faults.of_section(section, cells.map(cell => some(cell.answer))).all(fault => fault is none)
+}
