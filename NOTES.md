@@ -15,7 +15,7 @@ None.
 6. No two forms in the final data have the same number.
 7. A run never overwrites a file, so it can't destroy the clerks' or the supervisors' work.
 8. A value outside its columns is confirmed by the other clerk, shown to the supervisor, or stops the
-   run. It never enters the data without a ruling.
+   run. It never enters the data without a ruling, except within README.md's limits.
 9. A misspelled instruction never becomes an answer.
 10. With `--validate`, no form is `complete` while an answer of its own or of its rows is at fault, and
     each such answer is on both lists.
@@ -81,15 +81,18 @@ None.
   leave are one run, even if they came about another way, as when a clerk leaves out the last two answers
   and the two before them are the same. A field typed twice that the clerk soon caught up with needs
   three fields that differ, since two swapped answers look just like it.
-- A run may push its last answers into the household's columns, or past the last column. If they're
-  the other clerk's last answers, they're taken as part of that run, and aren't shown again unless the
-  two are ruled `separate`.
+- Where the household is goes by each clerk's own header, and not by the codebook. If its columns
+  aren't all in one place, or the questions around them aren't in the codebook's order, it counts as last.
+- A run may push answers into the household's columns, from either side or right through them, or past
+  the last column. If they're the other clerk's answers, they're taken as part of that run, and aren't
+  shown again unless the two are ruled `separate`.
 - Any other value past the last column of a row is quoted, with its clerk and row, in the note of that
   row's last open incident, or of its form if that was typed once. The row is listed as it would be
-  without it. If the clerks agree on the whole row, the run stops. In a survey with no household the
-  same goes for a form's line, of which the bundle and the number are part.
-- A value past the last column of a line that has no row stops the run, as when the household's columns
-  are blank. In a household of one column, any jumped field is such a line.
+  without it. If the clerks agree on the whole row, the run stops. If the household isn't last, or there's
+  none, the same goes for a form's line, of which the bundle and the number are part.
+- Otherwise a value past the last column of a line that has no row stops the run, unless it's within
+  three columns of a form's last question. In a household of one column, any jumped field in a row is
+  such a line.
 - Anyone may refuse any question, and 0 can't be a code for refused. A skip only goes forward, within
   its section.
 - An answer that's still in dispute is no evidence for a suggestion about another.
@@ -100,17 +103,24 @@ None.
   number. So does one that only repeats the number, with or without the bundle, if the next line is a row
   with no number. In a survey with no questions, that also goes for one that only repeats the bundle.
 - But a line is a row begun one column early if its bundle and number are each blank or those of the
-  form above, it has household answers, its only other answer is in the last question's column, and
+  form above, it has household answers, its only other answer is to the question just before them, and
   the other clerk's entry of that form has that person. The rows under it stay in that form.
   - Who it is goes by its answers as they'd be in the right columns. It's listed as it was typed.
   - If the other clerk's row is already taken for another row, it has to have all the same answers.
   - If the other clerk's row is early too, the run stops. So it does if both lines are read as forms, and
     those are then paired. The message names the first clerk's file and line, and the second's line.
-  - Its first value never answers the last question. Unless that's the other clerk's first answer in
+  - Its first value never answers that question. Unless that's the other clerk's first answer in
     the row, it's quoted or stops the run, just as a value past the last column does. So
-    `4,Juma,M,36,1,3` from the last question's column stops the run if the clerks agree on the row.
+    `4,Juma,M,36,1,3` from that question's column stops the run if the clerks agree on the row.
   - Of several such lines under one form, the first that fails begins a form, and the rest may be its
     rows. Any that fail there too each begin a form.
+- The same goes for a row that's two or three columns early, or early into the bundle or the number, if
+  its values fit the household's columns and the codebook allows more of them there. If it doesn't, the
+  line is a row only if one slip of the other clerk's row explains all of it, and never stops the run.
+- A line with household answers whose only others are in the three columns after the household's is a
+  row that ran late, and those values count as past its last column. But if the codebook allows them and
+  the row, it needs the other clerk's entry to have that person, like an early row. If the line would even
+  be a faultless form, one slip has to explain all of it.
 - A line of a clerk's file may stop short, and the rest is then blank. A column that isn't in the
   codebook stops the run, so that nothing typed is ignored. So does a value under an empty heading,
   and a second header, as when two files are joined.

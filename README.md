@@ -93,10 +93,13 @@ empty, so that a misspelled heading stops the run.
 
 **A clerk's file** has the columns `bundle` and `form`, and one for each field. A form's answers are
 on one line, and each of its household rows is on a line under that, where `bundle` and `form` may
-be repeated or left blank. In a survey with questions, a line with only the bundle of the form above is
-an empty row. A row that's begun one column early stays in its form if the other clerk has that person
-there, and stops the run if both clerks began it early. A value just before or past a row's columns is quoted in the checking list's
-note, unless the other clerk confirms it. If the clerks agree on all of that row, it stops the run.
+be repeated or left blank. The household's columns may come first, last or among the questions. In a
+survey with questions, a line with only the bundle of the form above is an empty row.
+
+A row that's begun up to three columns early stays in its form if the other clerk has that person
+there, and stops the run if both clerks began it early. A value just before or past a row's columns is
+quoted in the checking list's note, unless the other clerk confirms it. If the clerks agree on all of
+that row, it stops the run.
 
 **A ruling** goes on a line of checklist.csv. A suggestion is never applied without one.
 
@@ -122,13 +125,20 @@ as a change if the other clerk confirms it.
   that repeats the number, if the row under it doesn't. Dropping such a form drops the people in it.
 - A form with no number and no answers to its questions, in the bundle of the form above, looks like an
   empty row. If both clerks type it so, its people join the household above.
-- Four or more missed questions in a row give an incident for each field.
-- A form's last answer that slid into the household's columns is also listed as a row, unless the
-  other clerk confirms it, and has no row with just that answer.
+- A row that has slid by four or more columns, or right out of its own, may begin a form. So may one that
+  slid into the bundle or the number, or by two or three columns, if the codebook allows its values as
+  well there. If both clerks did that, the people from that row on are in that form.
+- Four or more missed questions in a row give an incident for each field. So may two or three, if the
+  clerk was soon back in the right fields and each answer that moved landed on its like.
+- If a first person shares the form's line, a slip that runs through them is listed in the questions and
+  in their row.
+- A form's answer that slid into the household's columns is also listed as a row, unless the other clerk
+  confirms it, and has no row left over with just that answer.
 - If both clerks have a row on a form's own line, it's listed as "may not be a person" only if each has
-  nothing past its third column, and has an answer or a blank there that the codebook rules out. Other
-  answers that both clerks pushed there are taken for a person, as when they jump four fields or the
-  codebook allows that row. A real first person who fits the rule has to be kept.
+  nothing past its third column, and has an answer or a blank there that the codebook rules out. Where
+  questions follow the household, so is a row with nothing before its last three columns. Other answers
+  that both clerks pushed there are taken for a person, as when they jump four fields or the codebook
+  allows that row. A real first person who fits the rule has to be kept.
 
 ## How far to trust it
 The proofs are about runs that finish. They begin once the files have been read, and end before the

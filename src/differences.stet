@@ -6,6 +6,45 @@ import ./slips
 // The fields from `start` up to `end`: a shifted run, or else one field.
 pub data Difference { start: Size, end: Int, run: Run? }
 
+// The household's columns of a form's line, when they come after just `at` of its questions.
+pub data Gap { at: Size, first: List<Cell>, second: List<Cell> }
+
+// Like `between`, but a run may also slide through the gap.
+pub fn across(first: [Cell], second: [Cell], gap: Gap?) -> List<Difference> {
+  require first.size == second.size
+
+  found = between(first, second)
+  if found.size >= 2 and gap is some(columns) {
+    return join(found, runs_through(columns, found, first, second))
+  }
+
+  found
+}
+
+// The runs on the clerks' whole lines, each cut down to the differences that it has in the section.
+fn runs_through(gap: Gap, found: [Difference], first: [Cell], second: [Cell]) -> List<Difference> {
+  var runs = List<Difference>()
+  for whole in between(with_gap(first, gap.at, gap.first), with_gap(second, gap.at, gap.second)) {
+    run = whole.run else continue
+    inside = found.filter(
+      part => whole.start <= gap.column(part.start) and gap.column(part.end - 1) < whole.end
+    )
+    [opening, .., closing] = inside else continue
+    (start, end) = (opening.start, closing.end)
+    runs.push(Difference { start, end, run: Run { ..run, size: end - start } })
+  }
+
+  runs
+}
+
+pub fn with_gap(section: [Cell], at: Size, gap: [Cell]) -> List<Cell> {
+  section[..at] + gap + section[at..]
+}
+
+fn Gap.column(self, field: Int) -> Int {
+  if field < @at { field } else { field + @first.size }
+}
+
 pub fn between(first: [Cell], second: [Cell]) -> List<Difference> {
   require first.size == second.size
 
@@ -141,13 +180,13 @@ pub fn Distance.plus(self, other: Distance) -> Distance {
   Distance { slips: @slips + other.slips, answers: @answers + other.answers }
 }
 
-pub fn distance(first: [Cell], second: [Cell]) -> Distance {
+pub fn distance(first: [Cell], second: [Cell], gap: Gap? = none) -> Distance {
   var answers = 0
   for at, cell in first {
     if not (cell.is_blank() and second[at].is_blank()) { answers += 1 }
   }
 
-  found = between(first, second)
+  found = across(first, second, gap)
   runs = found.filter_map(difference => difference.run)
 
   // A clerk seldom slides twice in a section, but unrelated yes-or-no answers often seem to.

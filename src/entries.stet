@@ -1,6 +1,7 @@
 // What one clerk typed.
 import ./check_codes
 import ./codebook { Codebook }
+import ./differences { Gap }
 import ./fields { Cell, Field }
 import ./sheets { Columns, Mistake }
 import ./shifts
@@ -47,11 +48,34 @@ pub data Entry {
   rows: List<Row> = [],
   fingerprint: Text = "",
 
-  // How many questions come before the household's columns, if any come after them.
-  household_at: Size? = none,
+  // Where the household's columns are on its line, unless they're last.
+  middle: Middle? = none,
 
   // Its line is only a form because the other clerk's entry didn't confirm it as a row.
   may_be_row: Bool = false,
+}
+
+// What's in the household's columns of a form's line, after `at` of its questions. It's the form's
+// first row, unless it's known to be answers that slid there.
+pub data Middle { at: Size, cells: List<Cell>, is_spill: Bool = false }
+
+// What lies between these entries' questions. One clerk's spill isn't compared with a real person.
+pub fn gap(first: Entry, second: Entry) -> Gap? {
+  Middle { at, cells, .. } = try (first.middle else second.middle)
+  Gap {
+    at,
+    first: in_gap(first, second, at) else fields.blanks(cells.size),
+    second: in_gap(second, first, at) else fields.blanks(cells.size),
+  }
+}
+
+fn in_gap(own: Entry, other: Entry, at: Size) -> List<Cell>? {
+  middle = try own.middle
+  if middle.at == at and (middle.is_spill or other.middle?.is_spill != true) {
+    middle.cells
+  } else {
+    none
+  }
 }
 
 // A clerk's file. `spills.resolve` makes entries of two of these. `form_lines` look like rows that
@@ -96,7 +120,7 @@ pub fn parse(text: Str, book: Codebook, take form_lines: Set<Size> = Set()) -> T
 
     if is_form {
       bare = none
-      row.may_be_spill = has_row and looks_spilled(row, book.household)
+      row.may_be_spill = has_row and looks_spilled(row, book.household, entry.middle is not none)
       entries.push(entry)
     } else if not has_row {
       if not entry.number.is_blank() or book.questions.is_empty() { bare = entry }
@@ -134,10 +158,13 @@ fn read_line(book: Codebook, split: Size, line: Size, cells: [Str]) -> (Entry, R
     bundle: book.bundle.read(cells[0]),
     number: book.number.read(cells[1]),
     cells: read_cells(book.questions, cells[2..]),
-    household_at: if split < household_start { Size.of(max(split - 2, 0)) } else { none },
   }
 
   var row = Row { line, cells: read_cells(book.household, cells[household_start..]) }
+  if split < household_start {
+    entry.middle = Middle { at: max(split - 2, 0), cells: row.cells }
+  }
+
   first_value = overflow.find_where(cell => not cell.is_empty()) else return (entry, row)
   has_answers = not shifts.are_blank(entry.cells)
   if book.household.is_empty() or (has_answers and split < household_start) {
@@ -153,10 +180,12 @@ fn read_line(book: Codebook, split: Size, line: Size, cells: [Str]) -> (Entry, R
   (entry, row)
 }
 
-fn looks_spilled(row: Row, columns: [Field]) -> Bool {
+// Answers only slide into its last columns if some questions come after those.
+fn looks_spilled(row: Row, columns: [Field], has_questions_after: Bool) -> Bool {
+  far_count = max(columns.size - shifts.usual_reach, 0)
   row.overflow.is_empty()
-    and row.cells.find_last_where(cell => not cell.is_blank()) is some(last)
-    and last < shifts.usual_reach
+    and (shifts.are_blank(row.cells.last_items(far_count))
+      or (has_questions_after and shifts.are_blank(row.cells.first_items(far_count))))
     and not slid_rows.is_faultless(columns, row.cells)
 }
 
@@ -167,11 +196,20 @@ pub fn Row.keyed(self) -> List<Text> {
   copy typed[..=last]
 }
 
-// Takes the first row of each of these entries for the overflow of its questions. The rows that are
+// Takes the first row of each of these entries for answers that slid there. The rows that are
 // left have new positions, so no ruling on the old ones may fall on them.
 pub fn remove_first_rows(edit entries: [Entry], positions: [Size], book: Codebook) {
   if positions.is_empty() { return }
-  for at in positions { entries[at].overflow = entries[at].rows.remove(0).keyed() }
+  for at in positions {
+    edit entry = entries[at]
+    row = entry.rows.remove(0)
+    if edit entry.middle is some(middle) {
+      middle.is_spill = true
+    } else {
+      entry.overflow = row.keyed()
+    }
+  }
+
   add_fingerprints(edit entries, book)
 }
 

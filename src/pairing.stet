@@ -89,7 +89,8 @@ fn cost_of_pair(first: Entry, second: Entry) -> Int? {
 }
 
 fn distance(first: Entry, second: Entry) -> Distance {
-  differences.distance(first.cells, second.cells).plus(households.distance(first.rows, second.rows))
+  differences.distance(first.cells, second.cells, entries.gap(first, second))
+    .plus(households.distance(first.rows, second.rows))
 }
 
 // Whether two entries differ so much that they may be of different papers, despite their number.

@@ -68,6 +68,7 @@ pub fn separation(survey: Survey, first_at: Size, second_at: Size) -> List<Text>
     fields: book.questions,
     first: first.cells,
     second: second.cells,
+    gap: entries.gap(first, second),
   })
 
   if by_identity or by_answers { reviewer.checks_ruled } else { none }
@@ -127,7 +128,13 @@ fn review_pair(survey: Survey, first_at: Size, second_at: Size) -> Paper {
   spec of_identity = reviewer.open
   prove number_problem is none or rules.is_listed(known.docket, identity, number_at, of_identity)
   prove bundle.answer is not none or rules.is_listed(known.docket, identity, bundle_at, of_identity)
-  questions = Section { fields: book.questions, first: first.cells, second: second.cells }
+  questions = Section {
+    fields: book.questions,
+    first: first.cells,
+    second: second.cells,
+    gap: entries.gap(first, second),
+  }
+
   prove identical(questions, known.questions)
   own = reviewer.compare(questions)
   spec of_questions = reviewer.open

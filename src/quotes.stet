@@ -62,7 +62,8 @@ fn mistake(entry: Entry, stray: Stray) -> Mistake {
   value = stray.typed.last_where(typed => not typed.is_empty()) else panic("a stray has a value")
   place = match stray.place {
     :before_row(_) => "the column before its row"
-    :after_row(_) if entry.household_at is not none => "a column after its row"
+    :after_row(_) if entry.middle is not none => "a column after its row"
+    :among_questions => "the household's columns"
     :after_row(_) | :after_questions => return sheets.has_no_column(stray.line, value)
   }
 
@@ -72,6 +73,7 @@ fn mistake(entry: Entry, stray: Stray) -> Mistake {
 fn describe(clerk: Clerk, stray: Stray) -> Text {
   values = stray.typed.filter(value => not value.is_empty()).map(value => "\"{value}\"").join(", ")
   place: Text = match stray.place {
+    :among_questions => "in the household's columns of the form's line"
     :after_questions => "past the last question of the form's line"
     :before_row(at) => "before the first column of their row {at + 1}"
     :after_row(at) => "past the last column of their row {at + 1}"

@@ -87,8 +87,8 @@ fn Reviewer.list_differences(edit self, section: Section) -> List<Listed> {
   claim are_differences(@docket, section, result)
 
   (first, second) = section.both()
-  listed =
-    differences.between(first, second).map(difference => with_lines(@docket, section, difference))
+  listed = differences.across(first, second, section.gap)
+    .map(difference => with_lines(@docket, section, difference))
   for item in listed {
     if item.whole is some(line) { @note_ruling(line) }
   }

@@ -4,7 +4,7 @@ part proofs/rules
 
 import ./answers { Answer, Outcome }
 import ./codebook { Codebook }
-import ./differences { Difference }
+import ./differences { Difference, Gap }
 import ./dockets { Docket }
 import ./entries { Clerk, Entry, Row }
 import ./faults
@@ -38,7 +38,12 @@ pub spec fn evidence(inputs: Inputs, link: Link) -> Evidence {
       first: identity_of(first),
       second: identity_of(second),
     },
-    questions: Section { fields: book.questions, first: first?.cells, second: second?.cells },
+    questions: Section {
+      fields: book.questions,
+      first: first?.cells,
+      second: second?.cells,
+      gap: gap_of(first, second),
+    },
     roster: Roster {
       docket,
       columns: book.household,
@@ -49,6 +54,8 @@ pub spec fn evidence(inputs: Inputs, link: Link) -> Evidence {
 }
 
 spec fn entry_at(all: [Entry], position: Size?) -> Entry? { all.get(try position) }
+
+spec fn gap_of(first: Entry?, second: Entry?) -> Gap? { entries.gap(try first, try second) }
 
 spec fn identity_of(entry: Entry?) -> [Cell]? {
   Entry { bundle, number, .. } = try entry
@@ -230,7 +237,7 @@ pub spec fn is_listed(docket: Docket, section: Section, at: Int, open: [Incident
 
 pub spec fn differences_in(section: Section) -> [Difference] {
   (some(first), some(second)) = (section.first, section.second) else return []
-  if first.size == second.size { differences.between(first, second) } else { [] }
+  if first.size == second.size { differences.across(first, second, section.gap) } else { [] }
 }
 
 pub spec fn is_unsettled(difference: Difference, outcomes: [Outcome]) -> Bool {

@@ -1,11 +1,18 @@
 // The part of a paper that's compared as a unit, and how it's shown on the checking list.
+import ./differences { Gap }
 import ./entries { Clerk, Row }
 import ./fields { Cell, Field }
 import ./matching { Link }
 import ./rulings { Dispute }
 
 // A section as the clerks typed it: the form's own questions, or the household row at `row`.
-pub data Section { fields: [Field], first: [Cell]?, second: [Cell]?, row: Text = "" }
+pub data Section {
+  fields: [Field],
+  first: [Cell]?,
+  second: [Cell]?,
+  row: Text = "",
+  gap: Gap? = none,
+}
 
 pub fn Section.of_one(clerk: Clerk, columns: [Field], cells: [Cell]) -> Section {
   match clerk {

@@ -62,7 +62,10 @@ fn begun_early(
   as_form = wrong_count(columns, lead) + wrong_count(book.household, row.cells)
   as_row = wrong_count(book.household, realigned)
   if as_row < as_form { return early }
-  if as_row > 0 and as_form == 0 { none } else { Row { ..early, need: :same_slip } }
+
+  // With no questions, this is how most forms look, and doubting them all would be slow.
+  if book.questions.is_empty() and as_form == 0 and as_row > 0 { return none }
+  Row { ..early, need: :same_slip }
 }
 
 // How many of the values aren't allowed where they are.

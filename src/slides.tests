@@ -1,5 +1,6 @@
 // The whole job, from files in which answers have slid along a line, even out of their section.
 import random { Rng }
+import ./checklist
 import ./entries
 import ./final_data
 import ./incidents { Incident }
@@ -199,4 +200,43 @@ test "slips by both clerks on one line add or take nobody unseen, wherever the h
     expect paper.household.rows.size <= form.rows.size
     expect paper.household.rows.size + waiting >= form.rows.size or is_split
   }
+}
+
+const in_middle =
+  "bundle,form,village,source,minutes,name,sex,age,sick,days,treats,method,toilet,sharing\n"
+
+const ahero = "B2,1041,Ahero,well,30,,,,,,1,2,3,4"
+
+fn outline(first: Str, second: Str) -> Text {
+  incidents_of(reconciled(first, second)).map(incident => incident.kind.label).join(", ")
+}
+
+test "each clerk's own columns say where their answers may slide" {
+  last = samples.file(["B2,1041,Ahero,well,30,1,2,3,4"])
+  slid = in_middle + each("B2,1041,,,Ahero,well,30,,,,,,1,2,3,4", "B2,1041,Ahero,,,,,,1,2,3,4")
+  expect outline(last, slid) == "shifted run" and outline(slid, last) == "shifted run"
+  expect outline(in_middle + ahero, last.replace("well", ",,well")) == "shifted run"
+}
+
+test "a slip of its own is still listed apart from a run beside the household" {
+  expect outline(in_middle + ahero, in_middle + "B2,1041,Ahero,,well,30,,,,,0,2,3,4")
+    == "shifted run, answers differ"
+}
+
+test "a slide through a person on the form's line is one run in each section" {
+  right = in_middle + "B2,1041,Ahero,well,30,Juma,M,36,1,3,1,2,3,4"
+  expect outline(right, right.replace("Ahero", ",,Ahero")) == "shifted run, shifted run"
+}
+
+test "answers that both clerks pulled back into the household aren't a person until kept" {
+  both = in_middle + "B2,1041,Ahero,30,,,,,,1,2,3,4"
+  expect outline(both, both) == "may not be a person"
+}
+
+test "a confirmed value in the household's columns is quoted once the two are ruled separate" {
+  (right, slid) = (in_middle + ahero, in_middle + "B2,1041,Ahero,,well,30,,,,,1,2,3,4")
+  listed = reconciled(right, slid)
+  expect listed[0].quotes.is_empty()
+  expect checklist.page(reconciled(right, slid, ruled(incidents_of(listed), "separate")))
+    .contains(`The second clerk also typed "30" in the household's columns of the form's line`)
 }

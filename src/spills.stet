@@ -5,7 +5,7 @@ import ./check_codes
 import ./codebook { Codebook }
 import ./differences
 import ./doubtful_lines
-import ./entries { Entry, Row, Typing }
+import ./entries { Entry, Middle, Row, Typing }
 import ./fields { Cell }
 import ./households
 import ./pairing
@@ -15,7 +15,7 @@ import ./slips
 // Values outside their columns, which the other clerk doesn't confirm.
 pub data Stray { line: Size, place: Place, typed: List<Text> }
 
-pub type Place = after_questions | before_row(Size) | after_row(Size)
+pub type Place = among_questions | after_questions | before_row(Size) | after_row(Size)
 
 // Both clerks' entries, without the rows that are the ends of shifted runs. Those only repeat
 // answers that the other clerk has, and the run is still there to be found.
@@ -73,20 +73,34 @@ fn Findings.apply(self, edit typed: [Entry], book: Codebook) {
   }
 }
 
-// Whether the entry's first row is really the end of a run in its questions.
+// Whether the entry's first row is really part of a run in its questions.
 fn has_false_row(own: Entry, other: Entry) -> Bool {
   own.rows.first() is some(row)
     and row.line == own.line
     and not households.is_doubted(own.rows, other.rows, households.first_rows)
-    and not other.rows.any(each_one => households.are_same(each_one, row))
-    and ends_run(own.cells, Row { ..row, overflow: [] }.keyed(), other.cells)
+    and copies(row, other.rows) < copies(row, own.rows)
+    and if own.middle is some(middle) {
+      has_slid_to(own, other, middle.at, middle.at + middle.cells.size)
+    } else {
+      ends_run(own.cells, Row { ..row, overflow: [] }.keyed(), other.cells)
+    }
 }
+
+fn copies(row: Row, rows: [Row]) -> Int { rows.count(other => households.are_same(other, row)) }
 
 // `partner_of` says which of the other entry's rows goes with one of this entry's.
 pub fn strays(own: Entry, other: read Entry?, partner_of: fn(Size) -> Size?) -> List<Stray> {
   var found = List<Stray>()
-  if not own.overflow.is_empty()
-      and not (other is some(entry) and ends_run(own.cells, own.overflow, entry.cells)) {
+  if own.middle is some(Middle { at, cells, is_spill: true })
+      and not (other is some(entry) and has_slid_to(own, entry, at, at + cells.size)) {
+    found.push(Stray {
+      line: own.line,
+      place: :among_questions,
+      typed: cells.map(cell => cell.typed),
+    })
+  }
+
+  if not own.overflow.is_empty() and not (other is some(entry) and confirms_overflow(own, entry)) {
     found.push(Stray { line: own.line, place: :after_questions, typed: own.overflow })
   }
 
@@ -112,6 +126,38 @@ pub fn strays(own: Entry, other: read Entry?, partner_of: fn(Size) -> Size?) -> 
 }
 
 fn cells_of(entry: read Entry?, row: Size?) -> [Cell]? { (try entry).rows[try row].cells }
+
+fn confirms_overflow(own: Entry, other: Entry) -> Bool {
+  if ends_run(own.cells, own.overflow, other.cells) { return true }
+  start = own.cells.size + (own.middle else return false).cells.size
+  has_slid_to(own, other, start, start + own.overflow.size)
+}
+
+// Whether a run in the questions has moved the other clerk's answers to each value in these columns
+// of a line that has the household before its end. They may have come from either side.
+fn has_slid_to(own: Entry, other: Entry, start: Int, end: Int) -> Bool {
+  middle = own.middle else return false
+  if shifts.agree(own.cells, other.cells) { return false }
+  typed = differences.with_gap(own.cells, middle.at, middle.cells) + fields.in_margin(own.overflow)
+  meant = differences.with_gap(other.cells, middle.at, fields.blanks(middle.cells.size))
+    + fields.blanks(own.overflow.size)
+  first = start + (typed[start..end].find_where(cell => not cell.is_blank()) else return false)
+  found = differences.between(meant, typed).first_where(difference => first < difference.end)
+    else return false
+  proposed = found.run else return false
+  if start <= found.start and found.end <= end { return false }
+
+  runs = slips.runs_over(meant, typed, found.start, found.end) + [proposed]
+  runs.any(run => {
+    back = if run.early == :first { run.by } else { -run.by }
+    every at in first..end {
+      typed[at].is_blank()
+        or (at < found.end
+          and meant.get(at - back) is some(source)
+          and shifts.is_same_keying(source, typed[at]))
+    }
+  })
+}
 
 // Whether the section ends in a run that has moved the other clerk's answers into all of `spilled`.
 fn ends_run(own: [Cell], spilled: [Text], other: [Cell]) -> Bool {

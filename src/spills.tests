@@ -123,3 +123,13 @@ test "a ruling on a false row can't fall on the row that takes its place" {
   mended = resolve(book, slid, entries.parse(samples.file([ahero]), book)).0
   expect mended[0].rows.size == 1 and mended[0].fingerprint != slid.entries[0].fingerprint
 }
+
+test "a run may slide right through a small household, or look like someone in it" {
+  book = codebook.parse(
+    "field,section,allowed\na,form,0..9\nb,form,0..9\nc,form,0..9\nd,form,0..9\nage,household,0..9"
+  )
+  (header, row) = ("bundle,form,a,b,c,d,age\n", "\n,,,,,,7")
+  slid = each("5,6,,8,7", "5,,,6,8,7")
+  expect resolved(book, "{header}B,1,5,6,8,7{row}", "{header}B,1,{slid}{row}") == "1 and 1 rows"
+  expect resolved(book, "{header}B,1,5,6,,7", "{header}B,1,5,,,6,,7") == "0 and 0 rows"
+}

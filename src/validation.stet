@@ -1,6 +1,7 @@
 // Queries the answers in the data that the codebook rules out. It comes after all rulings, and only
 // adds incidents.
 import ./answers { Answer, Outcome }
+import ./differences { Gap }
 import ./dockets { Docket }
 import ./entries { Clerk, Entry }
 import ./faults { Fault }
@@ -34,7 +35,13 @@ fn validate_paper(inputs: Inputs, edit paper: Paper) {
   (first, second) =
     (entry_at(inputs.first, paper.link.first), entry_at(inputs.second, paper.link.second))
   docket = Docket.new(inputs.rulings, first, second)
-  questions = Section { fields: inputs.book.questions, first: first?.cells, second: second?.cells }
+  questions = Section {
+    fields: inputs.book.questions,
+    first: first?.cells,
+    second: second?.cells,
+    gap: gap_of(first, second),
+  }
+
   roster = Roster {
     docket,
     columns: inputs.book.household,
@@ -65,6 +72,8 @@ fn validate_paper(inputs: Inputs, edit paper: Paper) {
   if found.is_empty() { return }
   insert_in_order(edit paper.open, found, places_of_rows(roster, paper.household.rows))
 }
+
+fn gap_of(first: read Entry?, second: read Entry?) -> Gap? { entries.gap(try first, try second) }
 
 fn entry_at(all: [Entry], position: Size?) -> read Entry? { all[try position] }
 
