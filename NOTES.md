@@ -119,8 +119,8 @@ None.
   line is a row only if one slip of the other clerk's row explains all of it, and never stops the run.
 - A line with household answers whose only others are in the three columns after the household's is a
   row that ran late, and those values count as past its last column. But if the codebook allows them and
-  the row, it needs the other clerk's entry to have that person, like an early row. If the line would even
-  be a faultless form, one slip has to explain all of it.
+  the row, or they'd answer all that a form asks, it needs the other clerk's entry to have that person,
+  like an early row. If the line would even be a faultless form, one slip has to explain all of it.
 - A line of a clerk's file may stop short, and the rest is then blank. A column that isn't in the
   codebook stops the run, so that nothing typed is ignored. So does a value under an empty heading,
   and a second header, as when two files are joined.

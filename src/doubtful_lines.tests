@@ -107,3 +107,11 @@ test "where the codebook can't tell a number from a name, only the other clerk's
   expect forms_in(book, "{top},,8,Juma\nB1,8,Juma", "{top},,8,Juma\nB1,8,Juma")
     == "2+2 4+1 and 2+2 4+1"
 }
+
+test "a short form with no number stays a form, though its first person breaks the codebook" {
+  book = codebook.parse(
+    "field,section,allowed\nage,household,0..110\nsex,household,F|M\nsource,form,well|rain"
+  )
+  top = "bundle,form,age,sex,source\nB1,7,34,F,well\n"
+  expect forms_in(book, "{top}B1,8,340,M,rain", "{top}B1,,340,M,rain") == "2+1 3+1 and 2+1 3+1"
+}

@@ -37,12 +37,17 @@ pub fn as_row(book: Codebook, split: Size, line: Entry, row: Row, above: Entry) 
   if not row.overflow.is_empty() { return none }
   var late = Row { ..row, overflow: cells[split..].map(cell => cell.typed) + line.overflow }
   while late.overflow.last() == "" { _ = late.overflow.pop() }
-  if is_faultless(book.household, row.cells)
-      and wrong_count(columns[split..], cells[split..]) == 0 {
-    late.need = if is_faultless(book.questions, line.cells) { :same_slip } else { :same_person }
-  }
-
+  are_allowed =
+    is_faultless(book.household, row.cells) and wrong_count(columns[split..], cells[split..]) == 0
+  late.need = late_need(are_allowed, is_faultless(book.questions, line.cells))
   late
+}
+
+// The more a line that ran late looks like a form, the more the other clerk has to show.
+table late_need(are_values_allowed: Bool, is_whole_form: Bool) -> Need? {
+  false | false => none
+  true  | true  => :same_slip
+  _     | _     => :same_person
 }
 
 // `lead` is what's in the `columns` just before the household's.
