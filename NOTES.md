@@ -127,6 +127,10 @@ None.
 - A ruling that makes no sense on its line stops the run, but those on the fields of a row or form
   that was typed once are only read when it's kept. One in a later file replaces an earlier file's,
   with a message, and the earlier one isn't read.
+- A ruling from a list of an earlier version applies though a slide or an empty row on its form is now
+  read differently, as long as the same two entries are paired and its line is still there. So it also
+  goes on applying if a clerk only adds rows that such a version would have put in another form. One on a
+  form that was typed once, or that didn't exist, lapses with the usual message.
 - A ruling on one of several identical entries lapses, with the usual message, when another of them
   changes or is read differently, since copies are told apart only by their count.
 - In a field that takes any text, a ruling without square brackets has to be an instruction, a refusal,

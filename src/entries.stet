@@ -30,6 +30,9 @@ pub data Row {
 
   // It's on its form's line, and looks more like answers that slid there than like a person.
   may_be_spill: Bool = false,
+
+  // It has no number, and comes after a line with only the bundle. Only former_codes.stet asks.
+  follows_empty_row: Bool = false,
 }
 
 // What was typed before the row's columns.
@@ -93,7 +96,7 @@ pub fn parse(text: Str, book: Codebook, take form_lines: Set<Size> = Set()) -> T
   // A line with only a bundle or a number that isn't new may be an empty row. But it's a form if it
   // has the number, or the survey has no questions, and the next line is a row that doesn't name
   // one.
-  var bare: Entry? = none
+  var bare: Entry? = none, was_empty_row = false
   sheets.each_line(text, columns, (line, cells) => {
     if cells[..all_fields.size].all(cell => columns.required.has(cell.trim_prefix("\u{feff}"))) {
       message = "this is a second header. If its columns are in the same order, delete it"
@@ -118,12 +121,15 @@ pub fn parse(text: Str, book: Codebook, take form_lines: Set<Size> = Set()) -> T
       fail sheets.has_no_column(line, stray)
     }
 
+    row.follows_empty_row = was_empty_row and not is_form and entry.number.is_blank()
+    was_empty_row =
+      not is_form and not has_row and entry.number.is_blank() and not book.questions.is_empty()
     if is_form {
       bare = none
       row.may_be_spill = has_row and looks_spilled(row, book.household, entry.middle is not none)
       entries.push(entry)
     } else if not has_row {
-      if not entry.number.is_blank() or book.questions.is_empty() { bare = entry }
+      if not was_empty_row { bare = entry }
     } else if bare.take() is some(form) and entry.number.is_blank() {
       entries.push(form)
     }
@@ -217,26 +223,32 @@ pub fn remove_first_rows(edit entries: [Entry], positions: [Size], book: Codeboo
 // one, and that ruling can't fall on the other if the clerk then deletes a copy.
 fn add_fingerprints(edit entries: [Entry], book: Codebook) {
   var copies = Map<Text, List<Size>>()
-  for at, entry in entries {
-    var sections: List<Text> = [
-      check_codes.code([entry.bundle.typed, entry.number.typed]),
-      check_codes.of_cells(book.questions, entry.cells),
-    ]
-    for row in entry.rows {
-      sections.push(check_codes.of_cells(book.household, row.cells))
-      if row.early_by > 0 {
-        sections.push("after {check_codes.code(row.lead().map(cell => cell.typed[..]))}")
-      }
-    }
-
-    copies.get_or_insert(sections.join(" "), []).push(at)
-  }
-
+  for at, entry in entries { copies.get_or_insert(entry.contents(book), []).push(at) }
   for contents, positions in copies {
     for earlier, at in positions {
-      entries[at].fingerprint = check_codes.code([contents, "{earlier + 1} of {positions.size}"])
+      entries[at].fingerprint = fingerprint(contents, earlier + 1, positions.size)
     }
   }
+}
+
+pub fn fingerprint(contents: Str, copy_number: Int, copy_count: Int) -> Text {
+  check_codes.code([contents, "{copy_number} of {copy_count}"])
+}
+
+// A code for each of its sections.
+pub fn Entry.contents(self, book: Codebook) -> Text {
+  var sections: List<Text> = [
+    check_codes.code([@bundle.typed, @number.typed]),
+    check_codes.of_cells(book.questions, @cells),
+  ]
+  for row in @rows {
+    sections.push(check_codes.of_cells(book.household, row.cells))
+    if row.early_by > 0 {
+      sections.push("after {check_codes.code(row.lead().map(cell => cell.typed[..]))}")
+    }
+  }
+
+  sections.join(" ")
 }
 
 fn read_cells(section: [Field], typed: [Str]) -> List<Cell> {

@@ -11,6 +11,7 @@ import ./checklist
 import ./codebook { Codebook }
 import ./entries { Entry }
 import ./final_data
+import ./former_codes
 import ./papers { Paper }
 import ./quotes { Unquotable }
 import ./reconciliation { Reconciled }
@@ -62,6 +63,20 @@ fn load_entries(options: Options, book: Codebook) -> (List<Entry>, List<Entry>) 
   first = load(options.first, text => entries.parse(text, book))
   second = load(options.second, text => entries.parse(text, book))
   spills.resolve(book, first, second) catch e { fail mistake_in(options.first, e) }
+}
+
+fn reconcile(options: Options, inputs: Inputs) -> Reconciled {
+  reconciliation.reconcile(inputs.book, inputs.first, inputs.second, inputs.rulings) catch e {
+    fail match e {
+      BadRuling(bad) => Failure {
+        message: "{place(bad.ruling)}: can't use the ruling \"{bad.ruling.text}\": {bad.message}",
+      }
+      Unquotable(stray) => mistake_in(
+        if stray.clerk == :first { options.first } else { options.second },
+        stray.mistake,
+      )
+    }
+  }
 }
 
 // The folder has to be new, since an old one may hold a checking list that someone has filled in.
@@ -171,20 +186,14 @@ fn run(options: Options) -> Bool {
 
   var given = Rulings.new()
   for file in options.rulings { load(file, text => given.add_file(file.text(), text)) }
-  Reconciled { papers: reconciled, dropped, lapsed } = reconciliation.reconcile(
-    book, first, second, given,
-  ) catch e {
-    fail match e {
-      BadRuling(bad) => Failure {
-        message: "{place(bad.ruling)}: can't use the ruling \"{bad.ruling.text}\": {bad.message}",
-      }
-      Unquotable(stray) => mistake_in(
-        if stray.clerk == :first { options.first } else { options.second },
-        stray.mistake,
-      )
-    }
+  var outcome = reconcile(options, Inputs { book, first, second, rulings: given })
+  present_codes = former_codes.find(book, first, second, given, outcome)
+  if not present_codes.is_empty() {
+    given.move_to(present_codes)
+    outcome = reconcile(options, Inputs { book, first, second, rulings: given })
   }
 
+  Reconciled { papers: reconciled, dropped, lapsed } = take outcome
   reviewed = if options.validate {
     validation.validate(Inputs { book, first, second, rulings: given }, reconciled)
   } else {

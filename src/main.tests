@@ -931,3 +931,67 @@ test "or else it stops the run, if the clerks agree on its line" with scenarios 
     expect outcome.exit_code == 2 and outcome.stderr.starts_with("twice: a, {message}")
   })
 }
+
+// The clerks differ on the bundle and on Amina's age, and the second also has `slid` for `right`.
+fn write_slid(split: Size, right: Str, slid: Str) {
+  paper = samples.with_household_at(split, samples.file([
+    "B2,1041,Ahero,well,30,1,2,3,4", "+Amina,F,34,0,", "+Juma,M,36,1,3",
+  ]))
+  write_file("book", strict_codebook)
+  write_file("a", paper)
+  write_file("b", paper.replace("B2", "B3").replace("F,34", "F,43").replace(right, slid))
+}
+
+test "rulings from before a slide on their form was recognized still apply" with scenarios {
+  with_survey(() => {
+    (split, right, slid, checks, left) = each(
+      (7, ",,,,,,,,,Juma", "B3\n,,,,,,,,,Juma", "k7e2308da2114f7b9 k12c96ca6f522ff93", 0),
+      (7, "M,36", "M,,,36", "k2bae545d5f4ee91c kf5bb789cd4548001", 1),
+      (7, ",,Juma", "Juma", "k7e2308da2114f7b9 k12c96ca6f522ff93", 1),
+      (3, "36,1,3,", ",36,1,3", "k7e2308da2114f7b9 k12c96ca6f522ff93", 1),
+      (6, "36,1,3,", ",36,1,3", "k7e2308da2114f7b9 k12c96ca6f522ff93", 1),
+      (6, "1,3,", "1,,3", "keb5a39e911796d32 k2779777a9ce1c2ee ka7e439cf59d55282", 0),
+      (3, "well,30,", ",well,30", "k2b75545633a7c5ee ka25af01d3cf2ea8e kb6520acb6e00702a", 0),
+      (3, "well,30", ",well,30", "kb78031945f698ff9 ka89c20a9a93c6d32", 1),
+    )
+    write_slid(split, right, slid)
+    write_file("r1", "check,ruling\n{checks.words().map(check => "{check},first\n").join("")}")
+    expect counts_from("book a b --out one --rulings r1").1.ends_with(" {left}")
+    expect lines_of("one/forms.csv")[1].starts_with("B2,1041,")
+    expect lines_of("one/household.csv")[1] == "1041,Amina,F,34,0,"
+
+    write_file("a", (read_file("a") else "").replace("Amina,F", "Amina,M"))
+    expect run_command("book a b --out two --rulings r1").stderr.count("wasn't used")
+      == checks.words().count()
+  })
+}
+
+test "a ruling on a later list replaces one that has a former code" with scenarios {
+  with_survey(() => {
+    write_slid(7, "M,36", "M,,,36")
+    _ = run_command("book a b --out one")
+    write_file("r1", "check,ruling\nkf5bb789cd4548001,first\n")
+    fill_in("one/checklist.csv", "r2", [("2 age", "second")])
+    expect run_command("book a b --out two --rulings r1 --rulings r2").stderr
+      == "twice: r2, line 3: this replaces the ruling in r1, line 2\n"
+    expect lines_of("two/household.csv")[1] == "1041,Amina,F,43,0,"
+  })
+}
+
+test "no former code lets a ruling settle a row whose stray value is new" with scenarios {
+  with_survey(() => {
+    (split, right, cut_off, stray) = each(
+      (7, "36,1,3", ",36,1", ",36,1,8"),
+      (3, "36,1,3,", ",36,1,", ",36,1,8"),
+      (3, "1,2,3,4", "1,,2,3", "1,,2,3,8"),
+    )
+    write_slid(split, right, cut_off)
+    _ = run_command("book a b --out one")
+    run = rows_of("one/checklist.csv").first_where(row => row[4] == "shifted run")
+      else panic("a run")
+    write_file("r1", "check,ruling\n{run[12]},first\n")
+    write_slid(split, right, stray)
+    expect run_command("book a b --out two --rulings r1").stderr.contains("wasn't used")
+    expect problems_in("two/checklist.csv").has("shifted run")
+  })
+}

@@ -51,6 +51,21 @@ pub fn Rulings.add_file(edit self, file: Str, text: Str) {
   }
 }
 
+// Moves rulings from their former codes to their present ones. One that's there already is from a
+// later list, and so replaces them.
+pub fn Rulings.move_to(edit self, present: Map<Text, Text>) {
+  for former, check in present {
+    ruling = @by_check.get(former) else continue
+    if @by_check.get(check) is some(later) {
+      if later.text != ruling.text { @replaced.push((ruling, later)) }
+    } else {
+      @by_check[check] = ruling
+    }
+  }
+
+  @by_check.retain((check, _) => not present.has(check))
+}
+
 pub fn Ruling.word(self) -> Word? {
   Word.from_name((@between("(", ")") else @text).lower_ascii())
 }

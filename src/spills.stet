@@ -64,13 +64,14 @@ fn partner_in(others: [Entry], position: Size?) -> read Entry? { others[try posi
 
 fn Findings.apply(self, edit typed: [Entry], book: Codebook) {
   entries.remove_first_rows(edit typed, @false_rows, book)
+  for (at, stray) in @strays { mark(edit typed[at], stray) }
+}
 
-  // A ruling that was made without seeing a stray value mustn't settle the incident that quotes it.
-  for (at, stray) in @strays {
-    row = if stray.place is :before_row(row_at) | :after_row(row_at) { row_at + 1 } else { 0 }
-    values = check_codes.code(stray.typed.map(value => value[..]))
-    typed[at].fingerprint = check_codes.code([typed[at].fingerprint, "{row}", values])
-  }
+// A ruling that was made without seeing a stray value mustn't settle the incident that quotes it.
+pub fn mark(edit entry: Entry, stray: Stray) {
+  row = if stray.place is :before_row(at) | :after_row(at) { at + 1 } else { 0 }
+  values = check_codes.code(stray.typed.map(value => value[..]))
+  entry.fingerprint = check_codes.code([entry.fingerprint, "{row}", values])
 }
 
 // Whether the entry's first row is really part of a run in its questions.
