@@ -13,6 +13,14 @@ pub data Gap { at: Size, first: List<Cell>, second: List<Cell> }
 pub fn across(first: [Cell], second: [Cell], gap: Gap?) -> List<Difference> {
   require first.size == second.size
 
+  claim reports_each_once(result, first, second)
+  claim every difference in result {
+    between(first, second).has(difference)
+      or (gap is some(columns) and is_in_whole_run(difference, columns, first, second))
+  }
+
+  claim if between(first, second).size <= 1 { result == between(first, second) }
+
   found = between(first, second)
   if found.size >= 2 and gap is some(columns) {
     return join(found, runs_through(columns, found, first, second))
@@ -23,18 +31,34 @@ pub fn across(first: [Cell], second: [Cell], gap: Gap?) -> List<Difference> {
 
 // The runs on the clerks' whole lines, each cut down to the differences that it has in the section.
 fn runs_through(gap: Gap, found: [Difference], first: [Cell], second: [Cell]) -> List<Difference> {
+  claim every difference in result { is_in_whole_run(difference, gap, first, second) }
+
   var runs = List<Difference>()
-  for whole in between(with_gap(first, gap.at, gap.first), with_gap(second, gap.at, gap.second)) {
+  for whole in gap.whole_differences(first, second) {
     run = whole.run else continue
-    inside = found.filter(
-      part => whole.start <= gap.column(part.start) and gap.column(part.end - 1) < whole.end
-    )
+    inside = found.filter(part => gap.is_within(part, whole))
     [opening, .., closing] = inside else continue
     (start, end) = (opening.start, closing.end)
     runs.push(Difference { start, end, run: Run { ..run, size: end - start } })
   }
 
   runs
+}
+
+spec fn is_in_whole_run(part: Difference, gap: Gap, first: [Cell], second: [Cell]) -> Bool {
+  part.run is some(run)
+    and part.end == part.start + run.size
+    and any whole in gap.whole_differences(first, second) {
+      gap.is_within(part, whole) and whole.run?.early == run.early and whole.run?.by == run.by
+    }
+}
+
+fn Gap.whole_differences(self, first: [Cell], second: [Cell]) -> List<Difference> {
+  between(with_gap(first, @at, @first), with_gap(second, @at, @second))
+}
+
+fn Gap.is_within(self, part: Difference, whole: Difference) -> Bool {
+  whole.start <= @column(part.start) and @column(part.end - 1) < whole.end
 }
 
 pub fn with_gap(section: [Cell], at: Size, gap: [Cell]) -> List<Cell> {
@@ -47,6 +71,14 @@ fn Gap.column(self, field: Int) -> Int {
 
 pub fn between(first: [Cell], second: [Cell]) -> List<Difference> {
   require first.size == second.size
+  claim reports_each_once(result, first, second)
+
+  // A run only covers fields that did slide.
+  claim every difference in result {
+    is_real(difference, first, second) or is_slip(difference, first, second)
+  }
+
+  claim finds_lone_slip(result, first, second)
 
   found = proposed(first, second)
   join(found, slips_among(found, first, second))
@@ -54,6 +86,8 @@ pub fn between(first: [Cell], second: [Cell]) -> List<Difference> {
 
 // The longest run that one slip would make of each difference and some after it.
 fn slips_among(found: [Difference], first: [Cell], second: [Cell]) -> List<Difference> {
+  claim every difference in result { is_slip(difference, first, second) }
+
   var runs = List<Difference>()
   for at in 0..found.size - 1 {
     start = found[at].start
@@ -72,8 +106,25 @@ fn slips_among(found: [Difference], first: [Cell], second: [Cell]) -> List<Diffe
 
 // Puts each of `runs` in the place of the differences that it spans, unless an earlier one has any.
 fn join(found: [Difference], runs: [Difference]) -> List<Difference> {
+  proved require are_apart(found), every difference in found { difference.start < difference.end }
+  claim are_apart(result), every part in found { is_joined(result, part) }
+  claim every whole in result {
+    found.has(whole) or (runs.has(whole) and spans(whole, found))
+  }
+
+  claim if found.size <= 1 { result == found }
+
   var joined = List<Difference>(), at = 0
   while at < found.size {
+    invariant 0 <= at <= found.size and are_apart(joined)
+    invariant every whole in joined { at > 0 and whole.end <= found[at - 1].end }
+    invariant every part in found[..at] { is_joined(joined, part) }
+    invariant every whole in joined {
+      found.has(whole) or (runs.has(whole) and spans(whole, found))
+    }
+
+    invariant if found.size <= 1 { joined == found[..at] }
+
     if runs.first_where(run => run.start == found[at].start) is some(run)
         and found[at + 1..].find_where(difference => difference.end == run.end) is some(last) {
       joined.push(run)
@@ -87,27 +138,22 @@ fn join(found: [Difference], runs: [Difference]) -> List<Difference> {
   joined
 }
 
+spec fn is_joined(joined: [Difference], part: Difference) -> Bool {
+  any whole in joined { whole.start <= part.start and part.end <= whole.end }
+}
+
+spec fn spans(whole: Difference, found: [Difference]) -> Bool {
+  whole.start < whole.end
+    and (any part in found { part.start == whole.start })
+    and any part in found { part.end == whole.end }
+}
+
+// The differences in the explanation that takes the fewest slips.
 fn proposed(first: [Cell], second: [Cell]) -> List<Difference> {
   require first.size == second.size
-
-  // Whatever runs are proposed, each field that differs is reported, and none is reported twice.
-  claim every at in 0..first.size {
-    if first[at].answer != second[at].answer { is_reported(result, at) }
-  }
-
-  claim are_apart(result)
-
-  // Each begins where the clerks differ, and a run only covers fields that did slide.
+  claim reports_each_once(result, first, second)
   claim every difference in result { is_real(difference, first, second) }
-
-  // If a missed or jumped field is all that's wrong, the whole of it is found, as one run.
-  claim every start in 0..first.size {
-    every size in 2..=first.size - start {
-      if is_only_slip_at(first, second, start, size) {
-        result is [only] and only.start == start and only.run?.size == size
-      }
-    }
-  }
+  claim finds_lone_slip(result, first, second)
 
   runs = shifts.propose(first, second)
   var found = List<Difference>(), start = 0
@@ -142,6 +188,36 @@ fn proposed(first: [Cell], second: [Cell]) -> List<Difference> {
   }
 
   found
+}
+
+// Each field that differs is reported, and none twice. Each report begins where the clerks differ.
+spec fn reports_each_once(found: [Difference], first: [Cell], second: [Cell]) -> Bool {
+  first.size == second.size
+    and (every at in 0..first.size {
+      if first[at].answer != second[at].answer { is_reported(found, at) }
+    })
+    and are_apart(found)
+    and every difference in found {
+      difference.start < difference.end <= first.size
+        and first[difference.start].answer != second[difference.start].answer
+    }
+}
+
+// If a missed or jumped field is all that's wrong, the whole of it is found, as one run.
+spec fn finds_lone_slip(found: [Difference], first: [Cell], second: [Cell]) -> Bool {
+  every start in 0..first.size {
+    every size in 2..=first.size - start {
+      if is_only_slip_at(first, second, start, size) {
+        found is [only] and only.start == start and only.run?.size == size
+      }
+    }
+  }
+}
+
+spec fn is_slip(difference: Difference, first: [Cell], second: [Cell]) -> Bool {
+  difference.run is some(run)
+    and difference.end == difference.start + run.size
+    and slips.is_slip(run, first, second, difference.start)
 }
 
 spec fn is_only_slip_at(first: [Cell], second: [Cell], start: Int, size: Int) -> Bool {

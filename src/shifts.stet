@@ -52,7 +52,7 @@ spec fn has_slid(early: [Cell], late: [Cell], by: Int, size: Int, typos: Int) ->
 }
 
 // Whether the late clerk has at `to` what the early one typed `by` fields before it.
-spec fn arrives(early: [Cell], late: [Cell], by: Int, to: Int) -> Bool {
+pub spec fn arrives(early: [Cell], late: [Cell], by: Int, to: Int) -> Bool {
   early.get(to - by) is some(source)
     and late.get(to) is some(target)
     and (source.typed == target.typed

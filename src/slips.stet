@@ -16,6 +16,23 @@ fn Offset.new(first: [Cell], second: [Cell], early: Clerk, by: Size) -> Offset {
   }
 }
 
+// Whether the run at `start` is within a stretch in which all of one clerk's answers match the
+// other's `by` fields along, and aren't all blank.
+pub spec fn is_slip(run: Run, first: [Cell], second: [Cell], start: Int) -> Bool {
+  Offset.new(first, second, run.early, run.by).covers(start, start + run.size)
+}
+
+spec fn Offset.covers(self, start: Int, end: Int) -> Bool {
+  any from in 0..=start {
+    any until in end..=@late.size { @has_slid(from, until) }
+  }
+}
+
+spec fn Offset.has_slid(self, from: Int, until: Int) -> Bool {
+  (every to in from + @by..until { shifts.arrives(@early, @late, @by, to) })
+    and any to in from + @by..until { @late.get(to) is some(cell) and not cell.is_blank() }
+}
+
 // The field that no slip which shows from `start` on can get past.
 pub fn reach(first: [Cell], second: [Cell], start: Size) -> Int {
   var farthest = start
@@ -35,6 +52,9 @@ pub fn reach(first: [Cell], second: [Cell], start: Size) -> Int {
 // first.
 pub fn runs_over(first: [Cell], second: [Cell], start: Size, end: Int) -> List<Run> {
   require first.size == second.size, start + 2 <= end <= first.size
+  claim every run in result {
+    run.size == end - start and is_slip(run, first, second, start)
+  }
 
   var found = List<Run>()
   for by in 1..=usual_reach {
@@ -52,6 +72,8 @@ pub fn runs_over(first: [Cell], second: [Cell], start: Size, end: Int) -> List<R
 // Whether the clerk slipped at `start`, and was back in the right fields by `end`. Two neighbors
 // that were swapped often look like a field typed twice, so that takes a third difference.
 fn Offset.is_caught_up(self, start: Size, end: Int) -> Bool {
+  claim if result { @has_slid(start, end) }
+
   @all_arrive(start + @by, end)
     and (any to in start + @by..end { not @late[to].is_blank() and @differ(to) })
     and (@is_jumped(start)
@@ -62,12 +84,19 @@ fn Offset.is_caught_up(self, start: Size, end: Int) -> Bool {
 // Whether the clerk slipped by `start`, and typed on to the end. Answers that land on their like
 // make no difference, so the slip itself may be earlier.
 fn Offset.goes_on(self, start: Size) -> Bool {
+  claim if result {
+    any from in 0..=start { @has_slid(from, @late.size) }
+  }
+
   end = @late.size
   if not @all_arrive(start + @by, end) { return false }
   for at in reverse 0..min(start + 1, end - @by) {
+    invariant every to in at + @by..end { shifts.arrives(@early, @late, @by, to) }
+
     if not @arrives(at + @by) { return false }
     if (@is_jumped(at) or @is_left_blank(end) or @is_repeated(at))
         and not shifts.are_blank(@late[at + @by..]) {
+      prove @has_slid(at, end)
       return true
     }
   }
