@@ -38,7 +38,9 @@ pub fn are_spellings(a: Cell, b: Cell) -> Bool {
   }
 }
 
-fn is_same_code(one: Str, other: Str) -> Bool {
+inline fn is_same_code(one: Str, other: Str) -> Bool {
+  // Most codes are one character, and looking for runs compares very many of them.
+  if one.size == 1 and other.size == 1 { return one[0].lower_ascii() == other[0].lower_ascii() }
   unicode.equals_no_case(one, other) or numbers.are_equal(one, other)
 }
 

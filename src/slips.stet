@@ -41,7 +41,7 @@ pub fn reach(first: [Cell], second: [Cell], start: Size) -> Int {
       offset = Offset.new(first, second, early, by)
       var to = start + by
       while to < first.size and offset.arrives(to) { to += 1 }
-      farthest = max(farthest, to)
+      if to >= first.size or offset.may_catch_up(start, to) { farthest = max(farthest, to) }
     }
   }
 
@@ -67,6 +67,14 @@ pub fn runs_over(first: [Cell], second: [Cell], start: Size, end: Int) -> List<R
   }
 
   found
+}
+
+// A quick test for `is_caught_up`, with any end up to `reach`. Unrelated entries seldom pass it.
+fn Offset.may_catch_up(self, start: Size, reach: Int) -> Bool {
+  reach > start + @by
+    and (@is_jumped(start)
+      or @early[start + @by..reach].any(cell => cell.is_blank())
+      or @is_repeated(start))
 }
 
 // Whether the clerk slipped at `start`, and was back in the right fields by `end`. Two neighbors
