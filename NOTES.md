@@ -114,7 +114,9 @@ None.
     `4,Juma,M,36,1,3` from that question's column stops the run if the clerks agree on the row.
   - Of several such lines under one form, the first that fails begins a form, and the rest may be its
     rows. Any that fail there too each begin a form.
-- The same goes for a row that's two or three columns early, or early into the bundle or the number, if
+- A line whose only value is beside the household's columns begins a form. But if its question doesn't
+  allow it, and the other clerk has such a line there too, the run stops.
+- The rules for an early row also go for one that's two or three columns early, or early into the bundle or the number, if
   its values fit the household's columns and the codebook allows more of them there. If it doesn't, the
   line is a row only if one slip of the other clerk's row explains all of it, and never stops the run.
 - A line with household answers whose only others are in the three columns after the household's is a

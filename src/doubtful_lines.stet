@@ -19,8 +19,17 @@ pub fn confirm(book: Codebook, edit first: Typing, edit second: Typing) {
   while has_any(first) or has_any(second) or first.entries.any(entry => entry.may_be_row) {
     forms = pairing.pair(first.entries, second.entries, (_, _) => true)
     for at, own in first.entries {
-      other = second.entries[forms.of_first[at] else continue]
-      if shared_doubt(own, other) is some((line, other_line)) { fail cannot_tell(line, other_line) }
+      partner = forms.of_first[at] else continue
+      if shared_doubt(own, second.entries[partner]) is some((line, other_line)) {
+        fail cannot_tell(line, other_line)
+      }
+
+      // The lines under these may have too few answers to be paired as forms.
+      (some(a), some(b)) =
+        (first.entries.get(at + 1), second.entries.get(partner + 1)) else continue
+      if a.may_be_row and b.may_be_row and shifts.agree(a.cells, b.cells) {
+        fail cannot_tell(a.line, b.line)
+      }
     }
 
     in_first = new_form_lines(first, second.entries, forms.of_first)

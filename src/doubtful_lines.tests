@@ -115,3 +115,9 @@ test "a short form with no number stays a form, though its first person breaks t
   top = "bundle,form,age,sex,source\nB1,7,34,F,well\n"
   expect forms_in(book, "{top}B1,8,340,M,rain", "{top}B1,,340,M,rain") == "2+1 3+1 and 2+1 3+1"
 }
+
+test "a row of one answer that both clerks began early stops the run too" {
+  both: List<Str> = each([ahero, ",,,,,,,,Juma"], [ahero, ",,,,,,,,Juma", amina, "+Neema,F,4,0"])
+  expect forms(both, both) fails Mistake { line: 3, .. }
+  expect forms([ahero, ",,,,,,,,4", amina], [ahero, ",,,,,,,,4", amina]) == "2+0 3+1 and 2+0 3+1"
+}

@@ -54,7 +54,7 @@ pub data Entry {
   // Where the household's columns are on its line, unless they're last.
   middle: Middle? = none,
 
-  // Its line is only a form because the other clerk's entry didn't confirm it as a row.
+  // Its line looks as much like a row that slid, which the other clerk's entry didn't confirm.
   may_be_row: Bool = false,
 }
 
@@ -106,13 +106,14 @@ pub fn parse(text: Str, book: Codebook, take form_lines: Set<Size> = Set()) -> T
     var (entry, row) = read_line(book, split, line, cells)
     has_row = not shifts.are_blank(row.cells)
     var is_form = begins_form(entry, entries)
-    if is_form
-        and has_row
-        and entries.last() is some(above)
-        and slid_rows.as_row(book, split, entry, row, above) is some(slid) {
-      entry.may_be_row = slid.need is some(:same_person)
-      is_form = form_lines.has(line)
-      if not is_form { row = slid }
+    if is_form and entries.last() is some(above) {
+      if not has_row {
+        entry.may_be_row = slid_rows.may_be_whole_row(book, split, entry, above)
+      } else if slid_rows.as_row(book, split, entry, row, above) is some(slid) {
+        entry.may_be_row = slid.need is some(:same_person)
+        is_form = form_lines.has(line)
+        if not is_form { row = slid }
+      }
     }
 
     if not has_row
@@ -259,6 +260,10 @@ fn read_cells(section: [Field], typed: [Str]) -> List<Cell> {
 fn begins_form(line: Entry, earlier: [Entry]) -> Bool {
   if not line.cells.all(cell => cell.is_blank()) { return true }
   current = earlier.last() else return not (line.bundle.is_blank() and line.number.is_blank())
+  names_another(line, current)
+}
+
+pub fn names_another(line: Entry, current: Entry) -> Bool {
   is_new(line.bundle, current.bundle) or is_new(line.number, current.number)
 }
 

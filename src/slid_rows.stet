@@ -43,6 +43,17 @@ pub fn as_row(book: Codebook, split: Size, line: Entry, row: Row, above: Entry) 
   late
 }
 
+// Whether a line with nothing in the household's columns may be a row of one answer that's a column
+// out. No answer is left to compare with the other clerk's row, so it's read as a form.
+pub fn may_be_whole_row(book: Codebook, split: Size, line: Entry, above: Entry) -> Bool {
+  at = line.cells.find_where(cell => not cell.is_blank()) else return false
+  (2 + at == split - 1 or 2 + at == split)
+    and not book.household.is_empty()
+    and shifts.are_blank(line.cells[at + 1..])
+    and not book.questions[at].allows(line.cells[at].answer)
+    and not entries.names_another(line, above)
+}
+
 // The more a line that ran late looks like a form, the more the other clerk has to show.
 table late_need(are_values_allowed: Bool, is_whole_form: Bool) -> Need? {
   false | false => none
