@@ -25,8 +25,8 @@ pub fn confirm(book: Codebook, edit first: Typing, edit second: Typing) {
       }
 
       // The lines under these may have too few answers to be paired as forms.
-      (some(a), some(b)) =
-        (first.entries.get(at + 1), second.entries.get(partner + 1)) else continue
+      a = first.entries.get(at + 1) else continue
+      b = second.entries.get(partner + 1) else continue
       if a.may_be_row and b.may_be_row and shifts.agree(a.cells, b.cells) {
         fail cannot_tell(a.line, b.line)
       }

@@ -121,3 +121,8 @@ test "a row of one answer that both clerks began early stops the run too" {
   expect forms(both, both) fails Mistake { line: 3, .. }
   expect forms([ahero, ",,,,,,,,4", amina], [ahero, ",,,,,,,,4", amina]) == "2+0 3+1 and 2+0 3+1"
 }
+
+test "a row that both clerks began in the number's column, without its name, stops the run" {
+  line = "B1,M,15,1,14"
+  expect forms_with_household_first(line, line) fails Mistake { line: 3, .. }
+}

@@ -252,7 +252,7 @@ pub fn Entry.contents(self, book: Codebook) -> Text {
   sections.join(" ")
 }
 
-fn read_cells(section: [Field], typed: [Str]) -> List<Cell> {
+pub fn read_cells(section: [Field], typed: [Str]) -> List<Cell> {
   List.filled_by(section.size, at => section[at].read(typed[at]))
 }
 

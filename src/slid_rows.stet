@@ -69,14 +69,22 @@ fn begun_early(
   row: Row,
   is_last_question: Bool,
 ) -> Row? {
-  meant = lead + row.cells
-  realigned = List.filled_by(row.cells.size, at => book.household[at].read(meant[at].typed))
+  meant: List<Str> = lead.map(cell => cell.typed[..]) + row.cells.map(cell => cell.typed[..])
+  realigned = entries.read_cells(book.household, meant)
   early = Row { ..row, realigned, early_by: lead.size, need: :same_person }
   if is_last_question { return early }
   if lead.size + row.keyed().size > row.cells.size { return none }
 
   as_form = wrong_count(columns, lead) + wrong_count(book.household, row.cells)
-  as_row = wrong_count(book.household, realigned)
+  var as_row = wrong_count(book.household, realigned)
+
+  // The slip may also have taken the row's first answers.
+  values = meant[..lead.size + row.keyed().size]
+  for missed in 1..=min(usual_reach - lead.size, row.cells.size - values.size) {
+    later = book.household[missed..]
+    as_row = min(as_row, wrong_count(later, entries.read_cells(later[..values.size], values)))
+  }
+
   if as_row < as_form { return early }
 
   // With no questions, this is how most forms look, and doubting them all would be slow.

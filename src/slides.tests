@@ -240,3 +240,8 @@ test "a confirmed value in the household's columns is quoted once the two are ru
   expect checklist.page(reconciled(right, slid, ruled(incidents_of(listed), "separate")))
     .contains(`The second clerk also typed "30" in the household's columns of the form's line`)
 }
+
+test "an answer that was typed several times, right into the household, is one run" {
+  slid = ahero.replace("well", "well,well,well,well")
+  expect outline(in_middle + ahero, in_middle + slid) == "shifted run"
+}

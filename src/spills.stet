@@ -9,7 +9,7 @@ import ./entries { Entry, Middle, Row, Typing }
 import ./fields { Cell }
 import ./households
 import ./pairing
-import ./shifts
+import ./shifts { Run }
 import ./slips
 
 // Values outside their columns, which the other clerk doesn't confirm.
@@ -150,14 +150,20 @@ fn has_slid_to(own: Entry, other: Entry, start: Int, end: Int) -> Bool {
 
   runs = slips.runs_over(meant, typed, found.start, found.end) + [proposed]
   runs.any(run => {
-    back = if run.early == :first { run.by } else { -run.by }
     every at in first..end {
-      typed[at].is_blank()
-        or (at < found.end
-          and meant.get(at - back) is some(source)
-          and shifts.is_same_keying(source, typed[at]))
+      typed[at].is_blank() or (at < found.end and brings(run, found.start, meant, at, typed[at]))
     }
   })
+}
+
+// Whether the run that begins at `start` of the line `meant` would put this value in the column
+// `at`.
+fn brings(run: Run, start: Int, meant: [Cell], at: Int, value: Cell) -> Bool {
+  var sources: List<Int> = [if run.early == :first { at - run.by } else { at + run.by }]
+
+  // The answer before the run may have been typed several times.
+  if run.early == :first and start <= at < start + run.by { sources.push(start - 1) }
+  sources.any(source => meant.get(source) is some(cell) and shifts.is_same_keying(cell, value))
 }
 
 // Whether the section ends in a run that has moved the other clerk's answers into all of `spilled`.
