@@ -4,8 +4,10 @@ import ./checklist
 import ./entries
 import ./final_data
 import ./incidents { Incident }
+import ./matching { Link }
 import ./paper_forms { Form, as_data, as_file, body, make_form, pick, slips_at }
 import ./papers { Paper }
+import ./quotes { Unquotable }
 import ./reconciliation
 import ./rulings { Rulings }
 import ./samples
@@ -152,6 +154,13 @@ fn Sheet.after_slips(self, edit rng: Rng, line: Size) -> List<Text> {
   files
 }
 
+// What's in the columns of each form's questions and rows.
+fn answers_in(file: Str) -> List<Text> {
+  entries.parse(file, samples.survey()).entries
+    .flat_map(entry => entry.cells + entry.rows.flat_map(row => row.cells))
+    .map(cell => cell.typed)
+}
+
 test "one slip on any line is one incident, and ruling on it gives what's on the paper" (
   seed: u32,
 ) {
@@ -167,7 +176,13 @@ test "one slip on any line is one incident, and ruling on it gives what's on the
         (slid, right, "second")
       }
 
-      listed = reconciled(a, b)
+      listed = reconciled(a, b) catch Unquotable(_) {
+        // Each answer that moved landed on its like, so no incident can show the one that's left
+        // over.
+        expect answers_in(slid) == answers_in(right)
+        continue
+      }
+
       open = incidents_of(listed)
       expect listed is [paper] and paper.is_identified and open.size == 1
       expect listed[0].household.rows.size == form.rows.size
@@ -192,10 +207,16 @@ test "slips by both clerks on one line add or take nobody unseen, wherever the h
     b = if rng.chance(0.5) { a } else { rng.choice(others) else a }
     listed = reconciled(a, b) catch _ { continue }
 
-    // A form or a row that's typed once is listed in full.
-    pairs = listed.filter(paper => paper.link.first is not none and paper.link.second is not none)
-    expect pairs.size == 1
-    (paper, is_split) = (pairs[0], listed.size > 1)
+    // Any other form is listed in full as typed once. Or else it's within README.md's limit on a
+    // row that slid into the number, and what's left of that row is listed.
+    top = Link { first: 0, second: 0 }
+    (own, others_listed) =
+      (listed.filter(one => one.link == top), listed.filter(one => one.link != top))
+    expect others_listed.all(
+      other => other.open.any(incident => incident.kind is :lone_form)
+        or (sheet.household_at <= 4 and other.open.any(incident => incident.kind is :doubtful_row))
+    )
+    (paper, is_split) = (own[0], not others_listed.is_empty())
     waiting = paper.open.count(incident => incident.kind is :lone_row)
     expect paper.household.rows.size <= form.rows.size
     expect paper.household.rows.size + waiting >= form.rows.size or is_split
@@ -244,4 +265,14 @@ test "a confirmed value in the household's columns is quoted once the two are ru
 test "an answer that was typed several times, right into the household, is one run" {
   slid = ahero.replace("well", "well,well,well,well")
   expect outline(in_middle + ahero, in_middle + slid) == "shifted run"
+}
+
+test "a slip that only leaves a value past the last column stops the run" {
+  right = in_middle + "B2,1041,Ahero,well,30,,,,,,1,1,1,1"
+  expect reconciled(right, right + ",1") fails Unquotable { clerk: :second, .. }
+}
+
+test "a row that both clerks slid into the number is listed, if the codebook can't tell" {
+  both = samples.with_household_at(0, samples.file(["B8,100,Ahero,well,121,0,,1,1"])) + "M,2,0"
+  expect outline(both, both) == "may not be a person"
 }
