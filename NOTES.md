@@ -1,7 +1,12 @@
 # Notes
 
 ## Open questions
-None.
+- **Should a slip that runs through a first person on the form's line be one incident?** It moves answers
+  in both the questions and that row. A run stays within one section, so it's listed in each. README.md
+  gives this as a limit on rule 16.
+- **Should a row "not be a person" if the codebook rules out only one clerk's version of it?** It's taken
+  for a person, as with `Amina,F,34` and `Amina,F,340` in a household of three columns. The clerks then
+  differ, so a supervisor sees it anyway.
 
 ## Rules that must always hold
 1. A value is in the final data only if both clerks typed it or a supervisor ruled on it. A
@@ -27,7 +32,7 @@ None.
 15. No slid value or empty row adds a person to a household, or takes one from it, without a supervisor
     seeing it, except within README.md's limits.
 16. One slip of up to three fields is one incident if a moved answer stays in its section, wherever the
-    household is on the paper.
+    household is on the paper, except within README.md's limits.
 
 ## Other rules
 - Each clerk has one file, with a form's household rows on the lines under it. A row is never looked

@@ -119,15 +119,15 @@ rulings on that form are reported and not used. A value that slid out of its sec
 as a change if the other clerk confirms it.
 
 ## Limits
-- A missed bundle or number is listed apart from its run. On a short form, the two entries may then
+- A missed or repeated bundle or number is listed apart from its run. On a short form, the two entries may then
   each be listed as typed once.
 - A mistyped number on a row begins a new form, so clerks should leave it off rows. So does an empty row
   that repeats the number, if the row under it doesn't. Dropping such a form drops the people in it.
 - A form with no number and no answers to its questions, in the bundle of the form above, looks like an
   empty row. If both clerks type it so, its people join the household above.
 - A row that has slid by four or more columns, or right out of its own, may begin a form. So may one that
-  slid into the bundle or the number, or by two or three columns, if the codebook allows its values as
-  well there. If both clerks did that, the people from that row on are in that form.
+  slid into the bundle or the number, or by two or three columns, if the codebook allows as many of its
+  values there. If both clerks did that, the people from that row on are in that form.
 - Four or more missed questions in a row give an incident for each field. So may two or three, if the
   clerk was soon back in the right fields and each answer that moved landed on its like.
 - If a first person shares the form's line, a slip that runs through them is listed in the questions and
@@ -149,9 +149,12 @@ own questions or one household row. src/rules.stet has the rules in full.
 - **What enters the data.** Each answer there is one that both clerks have in that field of the forms
   or rows that were paired, or one that a supervisor ruled for: on the field's own line, on its shifted
   run, or by keeping its row or form. A ruling on a field's own line decides it. Without a ruling, an
-  answer that the clerks agree on stands. That a ruling on `(all)` takes effect is only tested.
-- **Where a ruling applies.** It counts only where the code in its `check` column matches. That each
-  line has a code of its own, which changes when either entry does, is only tested.
+  answer that the clerks agree on stands, if its row is in the data. Two paired rows that may not be a
+  person are there only if they were kept. Finding such rows, and that a ruling on `(all)` takes effect,
+  are only tested.
+- **Where a ruling applies.** It counts only where its code matches. That each line has a code of its
+  own, which changes when either entry does, is only tested. So is giving a ruling its line's present
+  code, if an earlier version read that form differently.
 - **Blank, zero and refused.** Only an empty cell is read as blank. The word `refused` and the field's
   refusal codes are read as refused, and nothing else is. Zero, also as `00` or `-0.0`, is neither, and
   is written `0` in a field with numbers. An answer written as a ruling is read in the same way, or
@@ -165,13 +168,14 @@ own questions or one household row. src/rules.stet has the rules in full.
   In every other form, each household row is used exactly once, listed in full, or dropped by a ruling.
   The checking list has each unsettled answer, the number of each form that's held back, and all of a
   form that's waiting to be kept. The job counts as settled when that list is empty, and only then.
-- **Shifted runs.** Each field that differs belongs to exactly one run, or stands alone. In a run, one
-  clerk's answers match the other's a fixed number of fields along, with at most one typo for every two
-  that moved. A run with anything unsettled is one incident, with a line for each of its fields. One
-  missed or jumped field is always found as one whole run, provided that it's the only slip in its
-  section, and that within the section it left a blank, moved an answer and made two or more fields
-  differ. Finding any other run is only tested, and so is recognizing an answer that slid and is also
-  spelled another way.
+- **Shifted runs.** Each field that differs belongs to exactly one run, or stands alone. A run lies in a
+  stretch of its section, or of the form's whole line, where one clerk's answers match the other's a
+  fixed number of columns along. They aren't all blank, and there's at most one typo for every two that
+  moved. A run with anything unsettled is one incident, with a line for each of its fields. One missed or
+  jumped field is always found as one whole run, provided that it's the only slip in its section, and
+  that within the section it left a blank, moved an answer and made two or more fields differ. Finding
+  any other run is only tested, such as one of two or three fields, or one through the household's
+  columns. So is recognizing an answer that slid and is also spelled another way.
 - **Answers against the codebook.** With `--validate`, each section in the data that has an answer at
   fault gets an incident, so its form isn't `complete`. That incident has each field that no other one
   lists, with a reason for just those at fault. Validating changes nothing else. So no answer in a
@@ -192,18 +196,18 @@ own questions or one household row. src/rules.stet has the rules in full.
 may leave an unfinished copy beside it, in .partial-tree-of-FOLDER.
 
 **Only tested**
-- **Reading.** The codebook, the rulings files, and instructions such as `first` and `blank`. Which
-  lines of a clerk's file are forms, and whose rows the others are. That a value outside its columns
-  is confirmed by the other clerk, quoted, or stops the run.
+- **Reading.** The codebook, with any spelling of its headings, the rulings files, and instructions such
+  as `first` and `blank`. Which lines of a clerk's file are forms, and whose rows the others are. That a
+  value outside its columns is confirmed by the other clerk, quoted, or stops the run.
 - **Judging.** Which forms and rows get paired, which forms are held back, the suggestions, and the
   bundle order.
 - **Writing.** The CSV and its headers, the text of both lists and of the summary, the exit code, and
   that the folder is new and appears whole or not at all.
 
 Generated surveys with known answers check that a supervisor's rulings lead to exactly what's on the
-papers, with slips by one clerk and by both. One of 20,000 forms checks that each planted slip is one
-incident. Others compare `--validate` with a plain model, and runs with `--refused-as` with runs
-without it.
+papers, with slips by one clerk and by both. Some miss, jump or repeat up to three fields of any line,
+with the household in any place. Two of 20,000 forms check that each planted slip is one incident.
+Others compare `--validate` with a plain model, and runs with `--refused-as` with runs without it.
 
-A slip that both clerks make in the same field can't be found, unless it breaks the codebook and you
-use `--validate`.
+A slip that both clerks make in the same field can't be found, unless it pushes a value out of its
+columns, or it breaks the codebook and you use `--validate`.
