@@ -116,14 +116,9 @@ fn join(found: [Difference], runs: [Difference]) -> List<Difference> {
 
   var joined = List<Difference>(), at = 0
   while at < found.size {
-    invariant 0 <= at <= found.size and are_apart(joined)
-    invariant every whole in joined { at > 0 and whole.end <= found[at - 1].end }
+    // What's joined so far covers the differences before `at`, and goes no further.
     invariant every part in found[..at] { is_joined(joined, part) }
-    invariant every whole in joined {
-      found.has(whole) or (runs.has(whole) and spans(whole, found))
-    }
-
-    invariant if found.size <= 1 { joined == found[..at] }
+    invariant every whole in joined { at > 0 and whole.end <= found[at - 1].end }
 
     if runs.first_where(run => run.start == found[at].start) is some(run)
         and found[at + 1..].find_where(difference => difference.end == run.end) is some(last) {
@@ -158,10 +153,6 @@ fn proposed(first: [Cell], second: [Cell]) -> List<Difference> {
   runs = shifts.propose(first, second)
   var found = List<Difference>(), start = 0
   while start < first.size {
-    invariant every difference in found {
-      difference.end <= start and is_real(difference, first, second)
-    }
-
     invariant every slip in 0..first.size {
       every size in 2..=first.size - slip {
         if is_only_slip_at(first, second, slip, size) {

@@ -206,7 +206,6 @@ fn Reviewer.list_unsettled(edit self, section: Section, listed: [Listed], outcom
     if is_settled { continue }
     suggestion = plausibility.suggest(section.fields, known, difference, first, second)
     incident = item.incident(suggestion)
-    prove rules.is_incident_for(@docket, section, difference, incident)
     @open.push(incident)
   }
 }

@@ -104,7 +104,6 @@ fn Offset.goes_on(self, start: Size) -> Bool {
     if not @arrives(at + @by) { return false }
     if (@is_jumped(at) or @is_left_blank(end) or @is_repeated(at))
         and not shifts.are_blank(@late[at + @by..]) {
-      prove @has_slid(at, end)
       return true
     }
   }

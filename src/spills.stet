@@ -1,4 +1,4 @@
-// A clerk who jumps a field and types on pushes the last answers out of their section: into the
+// A clerk who jumps or misses a field and types on moves answers out of their section: into the
 // household's columns, where they look like a row, or past the last column. Only the other clerk's
 // entry can show that this is what happened.
 import ./check_codes
@@ -17,7 +17,7 @@ pub data Stray { line: Size, place: Place, typed: List<Text> }
 
 pub type Place = among_questions | after_questions | before_row(Size) | after_row(Size)
 
-// Both clerks' entries, without the rows that are the ends of shifted runs. Those only repeat
+// Both clerks' entries, without the rows that are really parts of shifted runs. Those only repeat
 // answers that the other clerk has, and the run is still there to be found.
 pub fn resolve(
   book: Codebook,
