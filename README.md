@@ -139,6 +139,17 @@ as a change if the other clerk confirms it.
   questions follow the household, so is a row with nothing before its last three columns. Other answers
   that both clerks pushed there are taken for a person, as when they jump four fields or the codebook
   allows that row. A real first person who fits the rule has to be kept.
+- A row that the codebook rules out in only one clerk's version is taken for a person, as with `Amina,F,34`
+  and `Amina,F,340` in a household of three columns. The clerks then differ, so a supervisor sees it anyway.
+- Two alike forms with unrelated numbers may be paired, and ruling `first` then loses one of them. Rulings
+  on alike forms may lapse though their entries haven't changed.
+- A copy of one clerk's file passes as the other's.
+- `text` among other choices allows anything, and `text|88` drops leading zeros.
+- `--validate` passes an impossible answer that was ruled `first` or `second` on its own line.
+- A disputed form number can sway the suggestion for another, and a form typed twice counts as two sheets.
+- A file sorted by form number is slow, and so are long forms whose numbers all differ. With 10,000 forms,
+  these took 10 seconds and two minutes.
+- An existing empty `--out` folder may not keep its permissions.
 
 ## How far to trust it
 The proofs are about runs that finish. They begin once the files have been read, and end before the
