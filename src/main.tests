@@ -332,7 +332,11 @@ fn write_survey(first: [Str], second: [Str]) {
 fn counts_from(command: Str) -> (Int, Text) {
   outcome = run_command(command)
   expect outcome.stderr == ""
-  (outcome.exit_code, outcome.stdout.lines().filter_map(line => line.words().last()).join(" "))
+  (outcome.exit_code, counts_in(outcome))
+}
+
+fn counts_in(outcome: CommandResult) -> Text {
+  outcome.stdout.lines().filter_map(line => line.words().last()).join(" ")
 }
 
 // The same, from a run with --validate and these rulings.
@@ -993,5 +997,121 @@ test "no former code lets a ruling settle a row whose stray value is new" with s
     write_slid(split, right, stray)
     expect run_command("book a b --out two --rulings r1").stderr.contains("wasn't used")
     expect problems_in("two/checklist.csv").has("shifted run")
+  })
+}
+
+test "a repeated number holds back both forms, whichever separator each clerk used" with scenarios {
+  with_survey(() => {
+    typed = samples.file([
+      "B2,1041,Ahero,well,30,1,2,3,4", "+Amina,F,34,0,", "B2,1042,Awasi,rain,5,0,,0,",
+      "+Otieno,M,61,1,2", "B3,1041,Katito,piped,0,1,5,6,9", "+Juma,M,36,1,3",
+    ])
+    write_file("book", strict_codebook)
+    write_file("a", "\u{feff}" + typed.replace(",", ";"))
+    write_file("b", typed.replace("B2,1042", "B7,1042").replace(",", "\t"))
+    expect counts_from("book a b --out one") == (1, "0 1 2 0 0 3")
+    expect run_command("book a b --out one")
+      == refused("one already exists. Give each run a new folder")
+  })
+}
+
+test "a false row and a form that was typed twice can be dropped" with scenarios {
+  with_survey(() => {
+    both: List<Str> = [
+      "B2,1041,Ahero,well,30,1,,2,3,4", "+Amina,F,34,0,", "B2,1042,Awasi,rain,5,0,,0,",
+      "+Otieno,M,61,1,2",
+    ]
+    write_survey(both + both[2..], both)
+    write_file("r1", "check,ruling\nkc4e433fac5de589c,drop\nk1f4f21e94d4ad335,drop\n")
+    expect counts_from("book a b --out one --rulings r1") == (0, "2 0 0 1 0 0")
+    expect lines_of("one/household.csv")[1..] == ["1041,Amina,F,34,0,", "1042,Otieno,M,61,1,2"]
+  })
+}
+
+test "a ruling lapses on the form that was retyped, and applies on the other" with scenarios {
+  with_survey(() => {
+    (ahero, otieno) = ("B2,1041,Ahero,well,30,1,2,3,4", "+Otieno,M,61,1,2")
+    write_survey(
+      [ahero, "+Amina,F,34,0,", "B2,1042,Awasi,rain,5,0,,0,", otieno],
+      [ahero, "+Amina,F,44,0,", "B2,1042,Awasi,rain,50,0,,0,", otieno],
+    )
+    write_file("r1", "check,ruling\nkb1e9ed16e8857a80,first\nk9f15925fc2b0f0f4,first\n")
+    outcome = run_command("book a b --out one --rulings r1")
+    expect (outcome.exit_code, counts_in(outcome)) == (1, "1 1 0 0 0 1")
+    expect outcome.stderr
+      == "twice: r1, line 2: this ruling wasn't used, because what it was about has changed\n"
+  })
+}
+
+test "a ruling from when an empty row began a form applies, and the row under it stays"
+    with scenarios {
+  with_survey(() => {
+    (ahero, empty, juma) = ("B2,1041,Ahero,well,30,1,2,3,4", "B2,,,,,,,,,,,,,", "+Juma,M,36,1,3")
+    write_survey([ahero, "+Amina,F,34,0,", empty, juma], [ahero, "+Amina,F,43,0,", empty, juma])
+    write_file("r1", "check,ruling\nkb1e9ed16e8857a80,first\n")
+    expect counts_from("book a b --out one --rulings r1") == (0, "1 0 0 0 0 0")
+    expect lines_of("one/household.csv")[1..] == ["1041,Amina,F,34,0,", "1041,Juma,M,36,1,3"]
+  })
+}
+
+test "slides on neighboring forms are one incident each when the household is first"
+    with scenarios {
+  with_survey(() => {
+    header = samples.with_household_at(0, samples.file([]))
+    (juma, amina, rest) = (",,Juma,M,36,1,3", ",,Amina,F,34,0,", "well,30,1,2,3,4")
+    write_moved(0, no_slip, no_slip)
+    write_file(
+      "a",
+      header
+        + [
+          "B2,1041,,,,,,Ahero,{rest}",
+          juma,
+          amina,
+          "B2,1042,,,,,,Awasi,{rest}",
+          juma,
+          amina,
+          "B2,1043,,,,,,Katito,{rest}",
+          juma,
+          amina,
+        ].join("\n"),
+    )
+    write_file(
+      "b",
+      header
+        + [
+          "B2,1041,,,,,,Ahero,{rest}",
+          ",,Juma,M,,36,1,3",
+          amina,
+          "B2,1042,,,,,,Awasi,{rest}",
+          ",Juma,M,36,1,3",
+          amina,
+          "B2,1043,,,,,Katito,{rest}",
+          juma,
+          amina,
+        ].join("\n"),
+    )
+    expect counts_from("book a b --out one") == (1, "0 3 0 0 0 3")
+  })
+}
+
+test "a slip through a first person on the form's line is listed in both sections" with scenarios {
+  with_survey(() => {
+    header = samples.with_household_at(3, samples.file([]))
+    write_moved(3, no_slip, no_slip)
+    write_file("a", header + "B2,1041,Ahero,well,30,Juma,M,36,1,3,1,2,3,4")
+    write_file("b", header + "B2,1041,Ahero,,well,30,Juma,M,36,1,3,1,2,3,4")
+    expect counts_from("book a b --out one") == (1, "0 1 0 0 0 2")
+  })
+}
+
+test "a row is a person if the codebook rules out only one clerk's version of it" with scenarios {
+  with_survey(() => {
+    typed = samples.file(["B2,1041,Ahero,well,30,1,2,3,4,Amina,F,34"]).replace(",sick,days", "")
+    write_file("book", strict_codebook.cut_text("\nsick,").0)
+    write_file("a", typed)
+    write_file("b", typed.replace("F,34", "F,340"))
+    write_file("r1", "check,ruling\nk1a7be8fa682c9105,first\n")
+    expect counts_from("book a b --out one --rulings r1") == (0, "1 0 0 0 0 0")
+    expect lines_of("one/household.csv")[1..] == ["1041,Amina,F,34"]
   })
 }
