@@ -1,9 +1,10 @@
 // A row that slid out of its columns may look just like a form with few questions answered. It's
 // read as a row at first, and stays one if the other clerk has that person.
 import unicode
+import ./clerk_files { ClerkFile }
 import ./codebook { Codebook }
 import ./differences
-import ./entries { Entry, Row, Typing }
+import ./entries { Entry, Row }
 import ./fields { Cell }
 import ./households
 import ./pairing
@@ -13,21 +14,21 @@ import ./shifts
 // Reads the others again as forms. Each takes the rows under it, which may have been what confirmed
 // one of the other clerk's, so this goes on until all that are left are confirmed. It fails with a
 // line of the first clerk's if both clerks' lines could be either.
-pub fn confirm(book: Codebook, edit first: Typing, edit second: Typing) {
+pub fn confirm(book: Codebook, edit first: ClerkFile, edit second: ClerkFile) {
   read_again(edit first, book, hopeless_lines(first.entries, second.entries))
   read_again(edit second, book, hopeless_lines(second.entries, first.entries))
-  while has_any(first) or has_any(second) or first.entries.any(entry => entry.may_be_row) {
+  while has_any(first) or has_any(second) or not first.row_like_forms.is_empty() {
     forms = pairing.pair(first.entries, second.entries, (_, _) => true)
     for at, own in first.entries {
       partner = forms.of_first[at] else continue
-      if shared_doubt(own, second.entries[partner]) is some((line, other_line)) {
-        fail cannot_tell(line, other_line)
-      }
+      other = second.entries[partner]
+      if are_row_like(first, own, second, other) { fail cannot_tell(own.line, other.line) }
+      if shared_doubt(own, other) is some((line, other_line)) { fail cannot_tell(line, other_line) }
 
       // The lines under these may have too few answers to be paired as forms.
       a = first.entries.get(at + 1) else continue
       b = second.entries.get(partner + 1) else continue
-      if a.may_be_row and b.may_be_row and shifts.agree(a.cells, b.cells) {
+      if are_row_like(first, a, second, b) and shifts.agree(a.cells, b.cells) {
         fail cannot_tell(a.line, b.line)
       }
     }
@@ -40,7 +41,11 @@ pub fn confirm(book: Codebook, edit first: Typing, edit second: Typing) {
   }
 }
 
-fn has_any(typing: Typing) -> Bool { typing.entries.any(entry => has_doubt(entry)) }
+fn are_row_like(first: ClerkFile, in_first: Entry, second: ClerkFile, in_second: Entry) -> Bool {
+  first.row_like_forms.has(in_first.line) and second.row_like_forms.has(in_second.line)
+}
+
+fn has_any(file: ClerkFile) -> Bool { file.entries.any(entry => has_doubt(entry)) }
 
 fn has_doubt(entry: Entry) -> Bool { entry.rows.any(row => row.need is not none) }
 
@@ -72,7 +77,6 @@ fn opening(cell: Cell) -> Text { unicode.fold_simple(cell.answer.shown()) }
 // person. Taking those for a form would take that person, and all under them, from their household
 // unseen.
 fn shared_doubt(own: Entry, other: Entry) -> (Size, Size)? {
-  if own.may_be_row and other.may_be_row { return (own.line, other.line) }
   if not has_doubt(own) { return none }
   for at, partner in households.align(own.rows, other.rows).of_first {
     (row, other_row) = (own.rows[at], other.rows[partner else continue])
@@ -93,16 +97,16 @@ fn cannot_tell(line: Size, second_line: Size) -> Mistake {
   }
 }
 
-fn new_form_lines(typing: Typing, others: [Entry], partners: [Size?]) -> Set<Size> {
+fn new_form_lines(file: ClerkFile, others: [Entry], partners: [Size?]) -> Set<Size> {
   var found = Set<Size>()
-  for at, own in typing.entries {
+  for at, own in file.entries {
     if not has_doubt(own) { continue }
     lines =
       unconfirmed(own.rows, if partners[at] is some(partner) { others[partner].rows } else { [] })
 
     // The later ones may be rows of the form that the first begins. They get that chance just once,
     // or a long household would have both files paired again for each of its rows.
-    found.extend(if typing.form_lines.has(own.line) { lines } else { lines.first_items(1) })
+    found.extend(if file.known_forms.has(own.line) { lines } else { lines.first_items(1) })
   }
 
   found
@@ -136,9 +140,9 @@ fn is_one_slip(row: Row, other: Row) -> Bool {
   differences.between(typed, meant) is [only] and only.run?.typos == 0
 }
 
-fn read_again(edit typing: Typing, book: Codebook, form_lines: Set<Size>) {
+fn read_again(edit file: ClerkFile, book: Codebook, form_lines: Set<Size>) {
   if form_lines.is_empty() { return }
-  typing = entries.parse(typing.text, book, typing.form_lines.union(form_lines)) catch _ {
+  file = clerk_files.parse(file.text, book, file.known_forms.union(form_lines)) catch _ {
     panic("a line that could be read as a row can be read as a form")
   }
 }

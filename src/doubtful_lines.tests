@@ -8,8 +8,8 @@ const early_amina = ",,,,,,,,Amina,F,34,0"
 const early_juma = ",,,,,,,,Juma,M,36,1,3"
 
 // The line of each of a clerk's forms, and its count of rows.
-fn outline(typing: Typing) -> Text {
-  typing.entries.map(entry => "{entry.line}+{entry.rows.size}").join(" ")
+fn outline(file: ClerkFile) -> Text {
+  file.entries.map(entry => "{entry.line}+{entry.rows.size}").join(" ")
 }
 
 fn forms(first: [Str], second: [Str]) -> Text {
@@ -17,7 +17,7 @@ fn forms(first: [Str], second: [Str]) -> Text {
 }
 
 fn forms_in(book: Codebook, first: Str, second: Str) -> Text {
-  var a = entries.parse(first, book), b = entries.parse(second, book)
+  var a = clerk_files.parse(first, book), b = clerk_files.parse(second, book)
   confirm(book, edit a, edit b)
   "{outline(a)} and {outline(b)}"
 }

@@ -3,8 +3,6 @@ import ./check_codes
 import ./codebook { Codebook }
 import ./differences { Gap }
 import ./fields { Cell, Field }
-import ./sheets { Columns, Mistake }
-import ./shifts
 import ./slid_rows { Need }
 
 pub type Clerk = first | second
@@ -53,9 +51,6 @@ pub data Entry {
 
   // Where the household's columns are on its line, unless they're last.
   middle: Middle? = none,
-
-  // Its line looks as much like a row that slid, which the other clerk's entry didn't confirm.
-  may_be_row: Bool = false,
 }
 
 // What's in the household's columns of a form's line, after `at` of its questions. It's the form's
@@ -79,121 +74,6 @@ fn in_gap(own: Entry, other: Entry, at: Size) -> List<Cell>? {
   } else {
     none
   }
-}
-
-// A clerk's file. `spills.resolve` makes entries of two of these. `form_lines` look like rows that
-// slid out of their columns, but are known to begin forms.
-pub data Typing { text: Text, form_lines: Set<Size>, entries: List<Entry> }
-
-// A row belongs to the form above it, and is never looked up by number, so a mistyped number can't
-// move anybody into another household.
-pub fn parse(text: Str, book: Codebook, take form_lines: Set<Size> = Set()) -> Typing {
-  all_fields = [book.bundle, book.number] + book.questions + book.household
-  columns = Columns { required: all_fields.map(field => field.name), allows_overflow: true }
-  split = columns_before_household(sheets.positions(text, columns), 2 + book.questions.size)
-  var entries = List<Entry>()
-
-  // A line with only a bundle or a number that isn't new may be an empty row. But it's a form if it
-  // has the number, or the survey has no questions, and the next line is a row that doesn't name
-  // one.
-  var bare: Entry? = none, was_empty_row = false
-  sheets.each_line(text, columns, (line, cells) => {
-    if cells[..all_fields.size].all(cell => columns.required.has(cell.trim_prefix("\u{feff}"))) {
-      message = "this is a second header. If its columns are in the same order, delete it"
-      fail Mistake { line, message }
-    }
-
-    var (entry, row) = read_line(book, split, line, cells)
-    has_row = not shifts.are_blank(row.cells)
-    var is_form = begins_form(entry, entries)
-    if is_form and entries.last() is some(above) {
-      if not has_row {
-        entry.may_be_row = slid_rows.may_be_whole_row(book, split, entry, above)
-      } else if slid_rows.as_row(book, split, entry, row, above) is some(slid) {
-        entry.may_be_row = slid.need is some(:same_person)
-        is_form = form_lines.has(line)
-        if not is_form { row = slid }
-      }
-    }
-
-    if not has_row
-        and cells[all_fields.size..].last() is some(stray)
-        and (not is_form or entry.overflow.is_empty()) {
-      fail sheets.has_no_column(line, stray)
-    }
-
-    row.follows_empty_row = was_empty_row and not is_form and entry.number.is_blank()
-    was_empty_row =
-      not is_form and not has_row and entry.number.is_blank() and not book.questions.is_empty()
-    if is_form {
-      bare = none
-      row.may_be_spill = has_row and looks_spilled(row, book.household, entry.middle is not none)
-      entries.push(entry)
-    } else if not has_row {
-      if not was_empty_row { bare = entry }
-    } else if bare.take() is some(form) and entry.number.is_blank() {
-      entries.push(form)
-    }
-
-    if has_row {
-      edit current = entries.last()
-        else fail Mistake { line, message: "this row has no form above it" }
-      current.rows.push(row)
-    }
-  })
-
-  add_fingerprints(edit entries, book)
-  Typing { text, form_lines, entries }
-}
-
-// Answers slide along the file's columns, whatever order the codebook has. The first `own_count` of
-// `positions` aren't the household's. If its columns aren't all in one place, it counts as last.
-fn columns_before_household(positions: [Size], own_count: Size) -> Size {
-  (own, household) = (positions[..own_count], positions[own_count..])
-  (some(low), some(high)) = (household.min(), household.max()) else return own_count
-  count = own.count(at => at < low)
-  if own[count..].all(at => at > high) { count } else { own_count }
-}
-
-// A line as if it began a form and had a row too. What's past its last column goes with one of
-// them.
-fn read_line(book: Codebook, split: Size, line: Size, cells: [Str]) -> (Entry, Row) {
-  household_start = 2 + book.questions.size
-  overflow = cells[household_start + book.household.size..].map(cell => Text(cell))
-  var entry = Entry {
-    line,
-    bundle: book.bundle.read(cells[0]),
-    number: book.number.read(cells[1]),
-    cells: read_cells(book.questions, cells[2..]),
-  }
-
-  var row = Row { line, cells: read_cells(book.household, cells[household_start..]) }
-  if split < household_start {
-    entry.middle = Middle { at: max(split - 2, 0), cells: row.cells }
-  }
-
-  first_value = overflow.find_where(cell => not cell.is_empty()) else return (entry, row)
-  has_answers = not shifts.are_blank(entry.cells)
-  if book.household.is_empty() or (has_answers and split < household_start) {
-    entry.overflow = overflow
-  } else if has_answers
-      and shifts.are_blank(row.cells)
-      and row.cells.size + first_value < shifts.usual_reach {
-    entry.overflow = List.filled(row.cells.size, Text("")) + overflow
-  } else {
-    row.overflow = List.filled(household_start - split, Text("")) + overflow
-  }
-
-  (entry, row)
-}
-
-// Answers only slide into its last columns if some questions come after those.
-fn looks_spilled(row: Row, columns: [Field], has_questions_after: Bool) -> Bool {
-  far_count = max(columns.size - shifts.usual_reach, 0)
-  row.overflow.is_empty()
-    and (shifts.are_blank(row.cells.last_items(far_count))
-      or (has_questions_after and shifts.are_blank(row.cells.first_items(far_count))))
-    and not slid_rows.is_faultless(columns, row.cells)
 }
 
 // What was typed in the row's columns and past them, up to its last value.
@@ -222,7 +102,7 @@ pub fn remove_first_rows(edit entries: [Entry], positions: [Size], book: Codeboo
 
 // Identical entries are told apart as "1 of 2" and "2 of 2", so that a supervisor can drop just
 // one, and that ruling can't fall on the other if the clerk then deletes a copy.
-fn add_fingerprints(edit entries: [Entry], book: Codebook) {
+pub fn add_fingerprints(edit entries: [Entry], book: Codebook) {
   var copies = Map<Text, List<Size>>()
   for at, entry in entries { copies.get_or_insert(entry.contents(book), []).push(at) }
   for contents, positions in copies {
@@ -254,13 +134,6 @@ pub fn Entry.contents(self, book: Codebook) -> Text {
 
 pub fn read_cells(section: [Field], typed: [Str]) -> List<Cell> {
   List.filled_by(section.size, at => section[at].read(typed[at]))
-}
-
-// A household row's line may repeat the bundle and the number of its form, or leave them blank.
-fn begins_form(line: Entry, earlier: [Entry]) -> Bool {
-  if not line.cells.all(cell => cell.is_blank()) { return true }
-  current = earlier.last() else return not (line.bundle.is_blank() and line.number.is_blank())
-  names_another(line, current)
 }
 
 pub fn names_another(line: Entry, current: Entry) -> Bool {

@@ -8,6 +8,7 @@ import system
 import unicode
 import ./answers
 import ./checklist
+import ./clerk_files
 import ./codebook { Codebook }
 import ./entries { Entry }
 import ./final_data
@@ -60,8 +61,8 @@ fn mistake_in(file: cli.File, mistake: Mistake) -> Failure {
 }
 
 fn load_entries(options: Options, book: Codebook) -> (List<Entry>, List<Entry>) {
-  first = load(options.first, text => entries.parse(text, book))
-  second = load(options.second, text => entries.parse(text, book))
+  first = load(options.first, text => clerk_files.parse(text, book))
+  second = load(options.second, text => clerk_files.parse(text, book))
   spills.resolve(book, first, second) catch e { fail mistake_in(options.first, e) }
 }
 

@@ -1,4 +1,5 @@
 import random
+import ./clerk_files
 import ./codebook
 import ./samples
 
@@ -75,7 +76,7 @@ fn yes_or_no(forms: [(Text, List<Text>)]) -> List<Entry> {
   names = List.filled_by(90, n => "q{n}")
   book = codebook.parse("field,section,allowed\n" + names.map(name => "{name},form,0|1\n").join(""))
   lines = forms.map(form => "B1,{form.0},{form.1.join(",")}\n")
-  entries.parse("bundle,form,{names.join(",")}\n{lines.join("")}", book).entries
+  clerk_files.parse("bundle,form,{names.join(",")}\n{lines.join("")}", book).entries
 }
 
 test "yes-or-no forms find their partners despite a wrong number and a shift" {

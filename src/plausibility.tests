@@ -1,3 +1,4 @@
+import ./clerk_files
 import ./codebook
 import ./samples
 
@@ -70,7 +71,8 @@ fn with_overlapping_skips(first_line: Str, second_line: Str) -> Text {
     c,form,0|1
     d,form,0|1
     """)
-  forms = entries.parse("bundle,form,a,b,c,d\nB,1,{first_line}\nB,2,{second_line}", book).entries
+  forms =
+    clerk_files.parse("bundle,form,a,b,c,d\nB,1,{first_line}\nB,2,{second_line}", book).entries
   (first, second) = (forms[0].cells, forms[1].cells)
   known = fields.settle_section(first, second, List.filled(4, none)).map(outcome => outcome.answer)
   difference = differences.between(first, second).last() else panic("they differ")

@@ -1,4 +1,5 @@
 // A small survey that the tests share.
+import ./clerk_files
 import ./codebook { Codebook }
 import ./entries { Entry }
 import ./incidents { Incident }
@@ -47,7 +48,7 @@ pub fn with_household_at(split: Size, text: Str) -> Text {
 }
 
 pub fn typed(lines: [Str]) -> List<Entry> {
-  entries.parse(file(lines), survey()).entries catch e { panic("{e.message}") }
+  clerk_files.parse(file(lines), survey()).entries catch e { panic("{e.message}") }
 }
 
 // An incident on one line.

@@ -1,7 +1,7 @@
 // The whole job, from files in which answers have slid along a line, even out of their section.
 import random { Rng }
 import ./checklist
-import ./entries
+import ./clerk_files
 import ./final_data
 import ./incidents { Incident }
 import ./matching { Link }
@@ -15,7 +15,7 @@ import ./spills
 
 fn reconciled(first: Str, second: Str, given: Rulings = Rulings.new()) -> List<Paper> {
   book = samples.survey()
-  both = spills.resolve(book, entries.parse(first, book), entries.parse(second, book))
+  both = spills.resolve(book, clerk_files.parse(first, book), clerk_files.parse(second, book))
   reconciliation.reconcile(book, both.0, both.1, given).papers
 }
 
@@ -156,7 +156,7 @@ fn Sheet.after_slips(self, edit rng: Rng, line: Size) -> List<Text> {
 
 // What's in the columns of each form's questions and rows.
 fn answers_in(file: Str) -> List<Text> {
-  entries.parse(file, samples.survey()).entries
+  clerk_files.parse(file, samples.survey()).entries
     .flat_map(entry => entry.cells + entry.rows.flat_map(row => row.cells))
     .map(cell => cell.typed)
 }

@@ -2,10 +2,11 @@
 // household's columns, where they look like a row, or past the last column. Only the other clerk's
 // entry can show that this is what happened.
 import ./check_codes
+import ./clerk_files { ClerkFile }
 import ./codebook { Codebook }
 import ./differences
 import ./doubtful_lines
-import ./entries { Entry, Middle, Row, Typing }
+import ./entries { Entry, Middle, Row }
 import ./fields { Cell }
 import ./households
 import ./pairing
@@ -21,8 +22,8 @@ pub type Place = among_questions | after_questions | before_row(Size) | after_ro
 // answers that the other clerk has, and the run is still there to be found.
 pub fn resolve(
   book: Codebook,
-  take first: Typing,
-  take second: Typing,
+  take first: ClerkFile,
+  take second: ClerkFile,
 ) -> (List<Entry>, List<Entry>) {
   doubtful_lines.confirm(book, edit first, edit second)
   if first.entries.any(entry => has_spill(entry)) or second.entries.any(entry => has_spill(entry)) {

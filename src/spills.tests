@@ -9,7 +9,7 @@ const ahero = "B1,1,Ahero,well,15,1,2,3,4"
 const juma = "+Juma,M,36,1,3"
 
 fn resolved(book: Codebook, first: Str, second: Str) -> Text {
-  both = resolve(book, entries.parse(first, book), entries.parse(second, book))
+  both = resolve(book, clerk_files.parse(first, book), clerk_files.parse(second, book))
   reconciled = reconciliation.reconcile(book, both.0, both.1, Rulings.new()) catch Unquotable(e) {
     return "{e.clerk.name} {e.mistake.line}: {e.mistake.message}"
   }
@@ -119,8 +119,8 @@ test "a run may slide past the last question of a survey with no household" {
 
 test "a ruling on a false row can't fall on the row that takes its place" {
   book = samples.survey()
-  slid = entries.parse(samples.file(["B1,1,Ahero,well,,15,1,2,3,4", juma]), book)
-  mended = resolve(book, slid, entries.parse(samples.file([ahero]), book)).0
+  slid = clerk_files.parse(samples.file(["B1,1,Ahero,well,,15,1,2,3,4", juma]), book)
+  mended = resolve(book, slid, clerk_files.parse(samples.file([ahero]), book)).0
   expect mended[0].rows.size == 1 and mended[0].fingerprint != slid.entries[0].fingerprint
 }
 

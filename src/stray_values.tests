@@ -2,6 +2,7 @@
 import csv
 import random { Rng }
 import ./checklist
+import ./clerk_files
 import ./entries { Clerk }
 import ./final_data
 import ./incidents { Incident }
@@ -17,7 +18,7 @@ data Files { clerk: Clerk, own: Text, other: Text }
 
 fn Files.reconcile(self, given: Rulings) -> Reconciled {
   book = samples.survey()
-  (own, other) = (entries.parse(@own, book), entries.parse(@other, book))
+  (own, other) = (clerk_files.parse(@own, book), clerk_files.parse(@other, book))
   (first, second) = if @clerk == :first {
     spills.resolve(book, own, other)
   } else {

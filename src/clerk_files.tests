@@ -1,4 +1,5 @@
 import random
+import ./fields { Cell }
 import ./samples
 
 // Each form's number, line and count of rows.

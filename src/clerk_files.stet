@@ -1,0 +1,191 @@
+// Sorts the lines of one clerk's file into forms and their household rows, as far as that file
+// alone can show which is which.
+import ./codebook { Codebook }
+import ./entries { Entry, Middle, Row }
+import ./fields { Field }
+import ./sheets { Columns, Mistake }
+import ./shifts
+import ./slid_rows
+
+pub data ClerkFile {
+  text: Text,
+  entries: List<Entry>,
+
+  // The lines that look like rows which slid, but which the other clerk's file shows to begin
+  // forms.
+  known_forms: Set<Size>,
+
+  // The lines that begin forms, but look as much like rows which slid. The run stops if the other
+  // clerk has such a line in the same place.
+  row_like_forms: Set<Size> = Set(),
+}
+
+// A line, read both as a form's own line and as a household row.
+data TypedLine { entry: Entry, row: Row }
+
+fn TypedLine.has_row(self) -> Bool { not shifts.are_blank(@row.cells) }
+
+// What a line is taken for.
+type Role =
+  | form(is_row_like: Bool)  // Its first row may share the line.
+  | row
+  | slid_row(Row)  // It has values outside the household's columns.
+  | empty_row
+  | form_or_empty_row  // It's a form if the next row has no number.
+
+// A row belongs to the form above it, and is never looked up by number, so a mistyped number can't
+// move anybody into another household.
+pub fn parse(text: Str, book: Codebook, take known_forms: Set<Size> = Set()) -> ClerkFile {
+  columns = columns_of(book)
+  split = columns_before_household(sheets.positions(text, columns), 2 + book.questions.size)
+  var builder = Builder { file: ClerkFile { text, entries: [], known_forms } }
+  sheets.each_line(text, columns, (line, cells) => {
+    stop_at_header(columns, line, cells)
+    typed = read_line(book, split, line, cells)
+    role = role_of(book, split, typed, builder.file)
+    stop_at_unowned_value(typed, role, cells[columns.required.size..])
+    builder.add(book, typed, role)
+  })
+
+  entries.add_fingerprints(edit builder.file.entries, book)
+  take builder.file
+}
+
+fn columns_of(book: Codebook) -> Columns {
+  all_fields = [book.bundle, book.number] + book.questions + book.household
+  Columns { required: all_fields.map(field => field.name), allows_overflow: true }
+}
+
+// Answers slide along the file's columns, whatever order the codebook has. The first `own_count` of
+// `positions` aren't the household's. If its columns aren't all in one place, it counts as last.
+fn columns_before_household(positions: [Size], own_count: Size) -> Size {
+  (own, household) = (positions[..own_count], positions[own_count..])
+  (some(low), some(high)) = (household.min(), household.max()) else return own_count
+  count = own.count(at => at < low)
+  if own[count..].all(at => at > high) { count } else { own_count }
+}
+
+fn stop_at_header(columns: Columns, line: Size, cells: [Str]) {
+  names = columns.required
+  if cells[..names.size].all(cell => names.has(cell.trim_prefix("\u{feff}"))) {
+    message = "this is a second header. If its columns are in the same order, delete it"
+    fail Mistake { line, message }
+  }
+}
+
+// What's past the line's last column goes with either the form or the row.
+fn read_line(book: Codebook, split: Size, line: Size, cells: [Str]) -> TypedLine {
+  household_start = 2 + book.questions.size
+  overflow = cells[household_start + book.household.size..].map(cell => Text(cell))
+  var entry = Entry {
+    line,
+    bundle: book.bundle.read(cells[0]),
+    number: book.number.read(cells[1]),
+    cells: entries.read_cells(book.questions, cells[2..]),
+  }
+
+  var row = Row { line, cells: entries.read_cells(book.household, cells[household_start..]) }
+  if split < household_start {
+    entry.middle = Middle { at: max(split - 2, 0), cells: row.cells }
+  }
+
+  first_value = overflow.find_where(cell => not cell.is_empty())
+    else return TypedLine { entry, row }
+  has_answers = not shifts.are_blank(entry.cells)
+  if book.household.is_empty() or (has_answers and split < household_start) {
+    entry.overflow = overflow
+  } else if has_answers
+      and shifts.are_blank(row.cells)
+      and row.cells.size + first_value < shifts.usual_reach {
+    entry.overflow = List.filled(row.cells.size, Text("")) + overflow
+  } else {
+    row.overflow = List.filled(household_start - split, Text("")) + overflow
+  }
+
+  TypedLine { entry, row }
+}
+
+// `file` has the entries above the line.
+fn role_of(book: Codebook, split: Size, typed: TypedLine, file: ClerkFile) -> Role {
+  TypedLine { entry, row } = typed
+  if not looks_like_form(entry, file.entries) {
+    if typed.has_row() { return :row }
+    is_empty_row = entry.number.is_blank() and not book.questions.is_empty()
+    return if is_empty_row { :empty_row } else { :form_or_empty_row }
+  }
+
+  above = file.entries.last() else return :form(false)
+  if not typed.has_row() {
+    return :form(slid_rows.may_be_whole_row(book, split, entry, above))
+  }
+
+  slid = slid_rows.as_row(book, split, entry, row, above) else return :form(false)
+  if file.known_forms.has(entry.line) {
+    :form(slid.need is some(:same_person))
+  } else {
+    :slid_row(slid)
+  }
+}
+
+// A household row's line may repeat the bundle and the number of its form, or leave them blank.
+fn looks_like_form(line: Entry, earlier: [Entry]) -> Bool {
+  if not shifts.are_blank(line.cells) { return true }
+  above = earlier.last() else return not (line.bundle.is_blank() and line.number.is_blank())
+  entries.names_another(line, above)
+}
+
+// A value past the last column can only be shown to a supervisor with a row or a form that has it.
+fn stop_at_unowned_value(typed: TypedLine, role: Role, overflow: [Str]) {
+  value = overflow.last() else return
+  is_owned = typed.has_row() or (role is :form(_) and not typed.entry.overflow.is_empty())
+  if not is_owned { fail sheets.has_no_column(typed.entry.line, value) }
+}
+
+// A file as far as it has been read. `undecided` is the last `form_or_empty_row` since any form or
+// row.
+data Builder { file: ClerkFile, undecided: Entry? = none, was_empty_row: Bool = false }
+
+fn Builder.add(edit self, book: Codebook, take typed: TypedLine, take role: Role) {
+  has_row = typed.has_row()
+  TypedLine { entry, row } = take typed
+  is_empty_row = role is :empty_row
+  match take role {
+    :form(is_row_like) => {
+      if is_row_like { @file.row_like_forms.add(entry.line) }
+      @add_form(book, entry, if has_row { some(row) } else { none })
+    }
+    :row => @add_row(row, has_number: not entry.number.is_blank())
+    :slid_row(slid) => @add_row(slid, has_number: not entry.number.is_blank())
+    :empty_row => {}
+    :form_or_empty_row => @undecided = entry
+  }
+
+  @was_empty_row = is_empty_row
+}
+
+fn Builder.add_form(edit self, book: Codebook, take entry: Entry, take first_row: Row?) {
+  if take first_row is some(row) {
+    may_be_spill = looks_spilled(row, book.household, entry.middle is not none)
+    entry.rows.push(Row { ..row, may_be_spill })
+  }
+
+  @undecided = none
+  @file.entries.push(entry)
+}
+
+fn Builder.add_row(edit self, take row: Row, has_number: Bool) {
+  if @undecided.take() is some(form) and not has_number { @file.entries.push(form) }
+  edit form = @file.entries.last()
+    else fail Mistake { line: row.line, message: "this row has no form above it" }
+  row.follows_empty_row = @was_empty_row and not has_number
+  form.rows.push(row)
+}
+
+// Answers only slide into its last columns if some questions come after those.
+fn looks_spilled(row: Row, columns: [Field], has_questions_after: Bool) -> Bool {
+  far_count = max(columns.size - shifts.usual_reach, 0)
+  row.overflow.is_empty()
+    and (shifts.are_blank(row.cells.last_items(far_count))
+      or (has_questions_after and shifts.are_blank(row.cells.first_items(far_count))))
+    and not slid_rows.is_faultless(columns, row.cells)
+}
