@@ -1,5 +1,5 @@
-// Sorts the lines of one clerk's file into forms and their household rows, as far as that file
-// alone can show which is which.
+// Step 1 of reading.stet. Sorts the lines of one clerk's file into forms and their household rows,
+// as far as that file alone can show which is which.
 import ./codebook { Codebook }
 import ./entries { Entry, Middle, Row }
 import ./fields { Field }
@@ -121,7 +121,7 @@ fn role_of(book: Codebook, split: Size, typed: TypedLine, file: ClerkFile) -> Ro
 
   slid = slid_rows.as_row(book, split, entry, row, above) else return :form(false)
   if file.known_forms.has(entry.line) {
-    :form(slid.need is some(:same_person))
+    :form(slid.standing is :needs_same_person)
   } else {
     :slid_row(slid)
   }
@@ -166,7 +166,7 @@ fn Builder.add(edit self, book: Codebook, take typed: TypedLine, take role: Role
 fn Builder.add_form(edit self, book: Codebook, take entry: Entry, take first_row: Row?) {
   if take first_row is some(row) {
     may_be_spill = looks_spilled(row, book.household, entry.middle is not none)
-    entry.rows.push(Row { ..row, may_be_spill })
+    entry.rows.push(Row { ..row, standing: if may_be_spill { :may_be_spill } else { :certain } })
   }
 
   @undecided = none

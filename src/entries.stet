@@ -3,7 +3,6 @@ import ./check_codes
 import ./codebook { Codebook }
 import ./differences { Gap }
 import ./fields { Cell, Field }
-import ./slid_rows { Need }
 
 pub type Clerk = first | second
 
@@ -23,15 +22,29 @@ pub data Row {
   realigned: List<Cell>? = none,
   early_by: Size = 0,
 
-  // It may be a form instead, unless the other clerk's entry shows this.
-  need: Need? = none,
-
-  // It's on its form's line, and looks more like answers that slid there than like a person.
-  may_be_spill: Bool = false,
+  standing: Standing = :certain,
 
   // It has no number, and comes after a line with only the bundle. Only former_codes.stet asks.
   follows_empty_row: Bool = false,
 }
+
+// How sure its own file makes it that a row is somebody in the form's household.
+pub type Standing =
+  | certain
+
+  // Its line may begin a form instead. It stays a row if the other clerk's entry has that person.
+  | needs_same_person
+
+  // Its line is no likelier a row than a form. It stays a row if one slip of the other clerk's row
+  // explains all of it.
+  | needs_same_slip
+
+  // It's on its form's line, and looks more like answers that slid there than like a person. If the
+  // other clerk's does too, a supervisor has to keep it.
+  | may_be_spill
+
+// Whether it takes the other clerk's entry to say that its line doesn't begin a form.
+pub fn Row.is_ambiguous(self) -> Bool { @standing is :needs_same_person | :needs_same_slip }
 
 // What was typed before the row's columns.
 pub fn Row.lead(self) -> [Cell] {

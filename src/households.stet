@@ -32,7 +32,7 @@ pub fn align(first: [Row], second: [Row]) -> Matching {
 }
 
 fn may_be_spills(first: [Row], second: [Row]) -> Bool {
-  first.first()?.may_be_spill == true and second.first()?.may_be_spill == true
+  first.first()?.standing is some(:may_be_spill) and second.first()?.standing is some(:may_be_spill)
 }
 
 // The rows that are on their form's line.

@@ -8,19 +8,18 @@ import system
 import unicode
 import ./answers
 import ./checklist
-import ./clerk_files
+import ./clerk_files { ClerkFile }
 import ./codebook { Codebook }
-import ./entries { Entry }
 import ./final_data
 import ./former_codes
 import ./papers { Paper }
 import ./quotes { Unquotable }
+import ./reading
 import ./reconciliation { Reconciled }
 import ./refusals
 import ./rules { Inputs }
 import ./rulings { BadRuling, Ruling, Rulings }
 import ./sheets { Mistake }
-import ./spills
 import ./validation
 
 // Reconciles two clerks' entries of the same paper surveys. Exits with 0 if everything is settled,
@@ -60,10 +59,11 @@ fn mistake_in(file: cli.File, mistake: Mistake) -> Failure {
   Failure { message: "{file.text()}, line {mistake.line}: {mistake.message}" }
 }
 
-fn load_entries(options: Options, book: Codebook) -> (List<Entry>, List<Entry>) {
-  first = load(options.first, text => clerk_files.parse(text, book))
-  second = load(options.second, text => clerk_files.parse(text, book))
-  spills.resolve(book, first, second) catch e { fail mistake_in(options.first, e) }
+fn load_clerk_files(options: Options, book: Codebook) -> (ClerkFile, ClerkFile) {
+  var first = load(options.first, text => clerk_files.parse(text, book))
+  var second = load(options.second, text => clerk_files.parse(text, book))
+  reading.cross_check(book, edit first, edit second) catch e { fail mistake_in(options.first, e) }
+  (first, second)
 }
 
 fn reconcile(options: Options, inputs: Inputs) -> Reconciled {
@@ -176,7 +176,8 @@ fn run(options: Options) -> Bool {
   }
 
   book = load(options.codebook, text => codebook.parse(text))
-  (first, second) = load_entries(options, book)
+  (first_file, second_file) = load_clerk_files(options, book)
+  (first, second) = (take first_file.entries, take second_file.entries)
   is_one_file = io.is_same_file(options.first.path(), options.second.path()) catch e {
     fail Failure { message: e.unquoted() }
   }

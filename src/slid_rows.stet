@@ -1,15 +1,10 @@
 // A row that slid out of the household's columns has values where only a form's own line should.
-// This says which lines may be such rows, and doubtful_lines.stet asks the other clerk's entry.
+// This says which lines may be such rows, and ambiguous_lines.stet asks the other clerk's entry.
 import ./codebook { Codebook }
-import ./entries { Entry, Row }
+import ./entries { Entry, Row, Standing }
 import ./faults
 import ./fields { Cell, Field }
 import ./shifts { usual_reach }
-
-// What the other clerk's entry has to show, for a line to stay a row and not be read as a form.
-pub type Need =
-  | same_person  // If the other clerk's line needs that too, the run stops.
-  | same_slip    // It's no likelier a row than a form, so just one slip has to explain all of it.
 
 // The row that `line` would be under the form `above`, if any. `row` has what's in the household's
 // columns, which come after `split` of the bundle, the number and the questions.
@@ -39,7 +34,7 @@ pub fn as_row(book: Codebook, split: Size, line: Entry, row: Row, above: Entry) 
   while late.overflow.last() == "" { _ = late.overflow.pop() }
   are_allowed =
     is_faultless(book.household, row.cells) and wrong_count(columns[split..], cells[split..]) == 0
-  late.need = late_need(are_allowed, is_faultless(book.questions, line.cells))
+  late.standing = late_standing(are_allowed, is_faultless(book.questions, line.cells))
   late
 }
 
@@ -55,10 +50,10 @@ pub fn may_be_whole_row(book: Codebook, split: Size, line: Entry, above: Entry) 
 }
 
 // The more a line that ran late looks like a form, the more the other clerk has to show.
-table late_need(are_values_allowed: Bool, is_whole_form: Bool) -> Need? {
-  false | false => none
-  true  | true  => :same_slip
-  _     | _     => :same_person
+table late_standing(are_values_allowed: Bool, is_whole_form: Bool) -> Standing {
+  false | false => :certain
+  true  | true  => :needs_same_slip
+  _     | _     => :needs_same_person
 }
 
 // `lead` is what's in the `columns` just before the household's.
@@ -71,7 +66,7 @@ fn begun_early(
 ) -> Row? {
   meant: List<Str> = lead.map(cell => cell.typed[..]) + row.cells.map(cell => cell.typed[..])
   realigned = entries.read_cells(book.household, meant)
-  early = Row { ..row, realigned, early_by: lead.size, need: :same_person }
+  early = Row { ..row, realigned, early_by: lead.size, standing: :needs_same_person }
   if is_last_question { return early }
   if lead.size + row.keyed().size > row.cells.size { return none }
 
@@ -87,9 +82,9 @@ fn begun_early(
 
   if as_row < as_form { return early }
 
-  // With no questions, this is how most forms look, and doubting them all would be slow.
+  // With no questions, this is how most forms look, and confirming them all would be slow.
   if book.questions.is_empty() and as_form == 0 and as_row > 0 { return none }
-  Row { ..early, need: :same_slip }
+  Row { ..early, standing: :needs_same_slip }
 }
 
 // How many of the values aren't allowed where they are.

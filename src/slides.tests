@@ -11,11 +11,10 @@ import ./quotes { Unquotable }
 import ./reconciliation
 import ./rulings { Rulings }
 import ./samples
-import ./spills
 
 fn reconciled(first: Str, second: Str, given: Rulings = Rulings.new()) -> List<Paper> {
   book = samples.survey()
-  both = spills.resolve(book, clerk_files.parse(first, book), clerk_files.parse(second, book))
+  both = samples.read_both(book, first, second)
   reconciliation.reconcile(book, both.0, both.1, given).papers
 }
 

@@ -1,11 +1,9 @@
-// A clerk who jumps or misses a field and types on moves answers out of their section: into the
-// household's columns, where they look like a row, or past the last column. Only the other clerk's
-// entry can show that this is what happened.
+// Step 3 of reading.stet. A clerk who jumps or misses a field and types on moves answers out of
+// their section: into the household's columns, where they look like a row, or past the last column.
+// Only the other clerk's entry can show that this is what happened.
 import ./check_codes
-import ./clerk_files { ClerkFile }
 import ./codebook { Codebook }
 import ./differences
-import ./doubtful_lines
 import ./entries { Entry, Middle, Row }
 import ./fields { Cell }
 import ./households
@@ -18,26 +16,21 @@ pub data Stray { line: Size, place: Place, typed: List<Text> }
 
 pub type Place = among_questions | after_questions | before_row(Size) | after_row(Size)
 
-// Both clerks' entries, without the rows that are really parts of shifted runs. Those only repeat
-// answers that the other clerk has, and the run is still there to be found.
-pub fn resolve(
-  book: Codebook,
-  take first: ClerkFile,
-  take second: ClerkFile,
-) -> (List<Entry>, List<Entry>) {
-  doubtful_lines.confirm(book, edit first, edit second)
-  if first.entries.any(entry => has_spill(entry)) or second.entries.any(entry => has_spill(entry)) {
-    forms = pairing.pair(first.entries, second.entries, (_, _) => true)
-    in_first = examine(first.entries, second.entries, forms.of_first)
-    in_second = examine(second.entries, first.entries, forms.of_second)
-    in_first.apply(edit first.entries, book)
-    in_second.apply(edit second.entries, book)
+// Takes out the rows that are really parts of shifted runs. Those only repeat answers that the
+// other clerk has, and the run is still there to be found.
+pub fn resolve(book: Codebook, edit first: [Entry], edit second: [Entry]) {
+  if not (first.any(entry => may_have_slid(entry)) or second.any(entry => may_have_slid(entry))) {
+    return
   }
 
-  (take first.entries, take second.entries)
+  forms = pairing.pair(first, second, (_, _) => true)
+  in_first = examine(first, second, forms.of_first)
+  in_second = examine(second, first, forms.of_second)
+  in_first.apply(edit first, book)
+  in_second.apply(edit second, book)
 }
 
-fn has_spill(entry: Entry) -> Bool {
+fn may_have_slid(entry: Entry) -> Bool {
   has_overflow(entry) or entry.rows.first()?.line == entry.line
 }
 

@@ -9,7 +9,7 @@ const ahero = "B1,1,Ahero,well,15,1,2,3,4"
 const juma = "+Juma,M,36,1,3"
 
 fn resolved(book: Codebook, first: Str, second: Str) -> Text {
-  both = resolve(book, clerk_files.parse(first, book), clerk_files.parse(second, book))
+  both = samples.read_both(book, first, second)
   reconciled = reconciliation.reconcile(book, both.0, both.1, Rulings.new()) catch Unquotable(e) {
     return "{e.clerk.name} {e.mistake.line}: {e.mistake.message}"
   }
@@ -119,9 +119,9 @@ test "a run may slide past the last question of a survey with no household" {
 
 test "a ruling on a false row can't fall on the row that takes its place" {
   book = samples.survey()
-  slid = clerk_files.parse(samples.file(["B1,1,Ahero,well,,15,1,2,3,4", juma]), book)
-  mended = resolve(book, slid, clerk_files.parse(samples.file([ahero]), book)).0
-  expect mended[0].rows.size == 1 and mended[0].fingerprint != slid.entries[0].fingerprint
+  slid: List<Str> = ["B1,1,Ahero,well,,15,1,2,3,4", juma]
+  mended = samples.read_both(book, samples.file(slid), samples.file([ahero])).0
+  expect mended[0].rows.size == 1 and mended[0].fingerprint != samples.typed(slid)[0].fingerprint
 }
 
 test "a run may slide right through a small household, or look like someone in it" {

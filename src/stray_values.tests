@@ -2,7 +2,6 @@
 import csv
 import random { Rng }
 import ./checklist
-import ./clerk_files
 import ./entries { Clerk }
 import ./final_data
 import ./incidents { Incident }
@@ -11,18 +10,16 @@ import ./papers { Paper }
 import ./reconciliation { Reconciled }
 import ./rulings { Rulings }
 import ./samples
-import ./spills
 
 // One clerk's file, and the other clerk's.
 data Files { clerk: Clerk, own: Text, other: Text }
 
 fn Files.reconcile(self, given: Rulings) -> Reconciled {
   book = samples.survey()
-  (own, other) = (clerk_files.parse(@own, book), clerk_files.parse(@other, book))
   (first, second) = if @clerk == :first {
-    spills.resolve(book, own, other)
+    samples.read_both(book, @own, @other)
   } else {
-    spills.resolve(book, other, own)
+    samples.read_both(book, @other, @own)
   }
 
   reconciliation.reconcile(book, first, second, given)

@@ -1,5 +1,6 @@
-// A row that slid out of its columns may look just like a form with few questions answered. It's
-// read as a row at first, and stays one if the other clerk has that person.
+// Step 2 of reading.stet. A row that slid out of its columns may look just like a form with few
+// questions answered. It's read as a row at first, and stays one if the other clerk has that
+// person.
 import unicode
 import ./clerk_files { ClerkFile }
 import ./codebook { Codebook }
@@ -11,10 +12,10 @@ import ./pairing
 import ./sheets { Mistake }
 import ./shifts
 
-// Reads the others again as forms. Each takes the rows under it, which may have been what confirmed
-// one of the other clerk's, so this goes on until all that are left are confirmed. It fails with a
-// line of the first clerk's if both clerks' lines could be either.
-pub fn confirm(book: Codebook, edit first: ClerkFile, edit second: ClerkFile) {
+// Reads the rows that aren't confirmed again as forms. Each takes the rows under it, which may have
+// been what confirmed one of the other clerk's, so this goes on until all that are left are
+// confirmed. It fails with a line of the first clerk's if both clerks' lines could be either.
+pub fn decide(book: Codebook, edit first: ClerkFile, edit second: ClerkFile) {
   read_again(edit first, book, hopeless_lines(first.entries, second.entries))
   read_again(edit second, book, hopeless_lines(second.entries, first.entries))
   while has_any(first) or has_any(second) or not first.row_like_forms.is_empty() {
@@ -23,7 +24,9 @@ pub fn confirm(book: Codebook, edit first: ClerkFile, edit second: ClerkFile) {
       partner = forms.of_first[at] else continue
       other = second.entries[partner]
       if are_row_like(first, own, second, other) { fail cannot_tell(own.line, other.line) }
-      if shared_doubt(own, other) is some((line, other_line)) { fail cannot_tell(line, other_line) }
+      if shared_ambiguity(own, other) is some((line, other_line)) {
+        fail cannot_tell(line, other_line)
+      }
 
       // The lines under these may have too few answers to be paired as forms.
       a = first.entries.get(at + 1) else continue
@@ -45,9 +48,9 @@ fn are_row_like(first: ClerkFile, in_first: Entry, second: ClerkFile, in_second:
   first.row_like_forms.has(in_first.line) and second.row_like_forms.has(in_second.line)
 }
 
-fn has_any(file: ClerkFile) -> Bool { file.entries.any(entry => has_doubt(entry)) }
+fn has_any(file: ClerkFile) -> Bool { file.entries.any(entry => has_ambiguous_row(entry)) }
 
-fn has_doubt(entry: Entry) -> Bool { entry.rows.any(row => row.need is not none) }
+fn has_ambiguous_row(entry: Entry) -> Bool { entry.rows.any(row => row.is_ambiguous()) }
 
 // The early rows that begin with a value which no row of the other clerk's could confirm. In a
 // survey with no questions, these may be nearly all of its forms, which couldn't be paired as one
@@ -55,7 +58,7 @@ fn has_doubt(entry: Entry) -> Bool { entry.rows.any(row => row.need is not none)
 fn hopeless_lines(own: [Entry], others: [Entry]) -> Set<Size> {
   var lines = Set<Size>(), openings = Set<Text>()
   weak = own.flat_map(
-    entry => entry.rows.filter(row => row.need is some(:same_slip) and row.early_by > 0)
+    entry => entry.rows.filter(row => row.standing is :needs_same_slip and row.early_by > 0)
   )
   if weak.is_empty() { return lines }
   for entry in others {
@@ -76,11 +79,11 @@ fn opening(cell: Cell) -> Text { unicode.fold_simple(cell.answer.shown()) }
 // The lines of two paired entries that could each be a row or a form, if they're of the same
 // person. Taking those for a form would take that person, and all under them, from their household
 // unseen.
-fn shared_doubt(own: Entry, other: Entry) -> (Size, Size)? {
-  if not has_doubt(own) { return none }
+fn shared_ambiguity(own: Entry, other: Entry) -> (Size, Size)? {
+  if not has_ambiguous_row(own) { return none }
   for at, partner in households.align(own.rows, other.rows).of_first {
     (row, other_row) = (own.rows[at], other.rows[partner else continue])
-    if row.need is some(:same_person) and other_row.need is some(:same_person) {
+    if row.standing is :needs_same_person and other_row.standing is :needs_same_person {
       return (row.line, other_row.line)
     }
   }
@@ -100,7 +103,7 @@ fn cannot_tell(line: Size, second_line: Size) -> Mistake {
 fn new_form_lines(file: ClerkFile, others: [Entry], partners: [Size?]) -> Set<Size> {
   var found = Set<Size>()
   for at, own in file.entries {
-    if not has_doubt(own) { continue }
+    if not has_ambiguous_row(own) { continue }
     lines =
       unconfirmed(own.rows, if partners[at] is some(partner) { others[partner].rows } else { [] })
 
@@ -112,19 +115,21 @@ fn new_form_lines(file: ClerkFile, others: [Entry], partners: [Size?]) -> Set<Si
   found
 }
 
-// The lines of the rows that the other clerk's entry doesn't confirm. A row that's in doubt there
+// The lines of the rows that the other clerk's entry doesn't confirm. A row that's ambiguous there
 // too confirms nothing, and nor does one that's already taken for somebody who is only alike.
 fn unconfirmed(own: [Row], other: [Row]) -> List<Size> {
   aligned = households.align(own, other)
   var lines = List<Size>()
   for at, row in own {
-    need = row.need else continue
+    if not row.is_ambiguous() { continue }
     is_confirmed = any other_at, other_row in other {
       is_aligned = aligned.of_first[at] == other_at
-      other_row.need is none and match need {
-        :same_person => is_aligned or (row.early_by > 0 and households.are_same(row, other_row))
-        :same_slip => is_aligned and is_one_slip(row, other_row)
-      }
+      not other_row.is_ambiguous()
+        and if row.standing is :needs_same_slip {
+          is_aligned and is_one_slip(row, other_row)
+        } else {
+          is_aligned or (row.early_by > 0 and households.are_same(row, other_row))
+        }
     }
 
     if not is_confirmed { lines.push(row.line) }

@@ -18,7 +18,7 @@ fn forms(first: [Str], second: [Str]) -> Text {
 
 fn forms_in(book: Codebook, first: Str, second: Str) -> Text {
   var a = clerk_files.parse(first, book), b = clerk_files.parse(second, book)
-  confirm(book, edit a, edit b)
+  decide(book, edit a, edit b)
   "{outline(a)} and {outline(b)}"
 }
 
