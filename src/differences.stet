@@ -257,6 +257,6 @@ pub fn distance(first: [Cell], second: [Cell], gap: Gap? = none) -> Distance {
   runs = found.filter_map(difference => difference.run)
 
   // A clerk seldom slides twice in a section, but unrelated yes-or-no answers often seem to.
-  doubtful_runs = max(runs.size - 1, 0)
-  Distance { slips: found.size + runs.sum(run => run.typos) + 2 * doubtful_runs, answers }
+  further_runs = max(runs.size - 1, 0)
+  Distance { slips: found.size + runs.sum(run => run.typos) + 2 * further_runs, answers }
 }

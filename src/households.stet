@@ -27,11 +27,11 @@ pub fn align(first: [Row], second: [Row]) -> Matching {
   }
 
   align_rest(edit rows, first, second)
-  if may_be_spills(first, second) and rows.are_free(0, 0) { rows.join(0, 0) }
+  if both_look_spilled(first, second) and rows.are_free(0, 0) { rows.join(0, 0) }
   rows
 }
 
-fn may_be_spills(first: [Row], second: [Row]) -> Bool {
+fn both_look_spilled(first: [Row], second: [Row]) -> Bool {
   first.first()?.standing is some(:may_be_spill) and second.first()?.standing is some(:may_be_spill)
 }
 
@@ -40,8 +40,8 @@ pub const first_rows = Link { first: 0, second: 0 }
 
 // Whether both clerks may have pushed answers into these rows, so that their agreeing shows
 // nothing.
-pub fn is_doubted(first: [Row], second: [Row], link: Link) -> Bool {
-  link == first_rows and may_be_spills(first, second)
+pub fn may_be_spill(first: [Row], second: [Row], link: Link) -> Bool {
+  link == first_rows and both_look_spilled(first, second)
 }
 
 pub fn are_same(first: Row, second: Row) -> Bool { shifts.agree(person(first), person(second)) }

@@ -2,18 +2,18 @@
 import ./plausibility { Suggestion }
 import ./rulings { Ruling }
 
-pub table Kind      | label: Str {
-  different_answers | "answers differ"
-  shifted_run       | "shifted run"
-  lone_row          | "row typed once"
-  doubtful_row      | "may not be a person"
-  lone_form         | "form typed once"
-  different_bundles | "bundles differ"
-  different_numbers | "form numbers differ"
-  missing_number    | "no form number"
-  repeated_number   | "form number repeated"
-  doubtful_pair     | "may be two forms"
-  against_codebook  | "against the codebook"
+pub table Kind       | label: Str {
+  different_answers  | "answers differ"
+  shifted_run        | "shifted run"
+  lone_row           | "row typed once"
+  possible_spill     | "may not be a person"
+  lone_form          | "form typed once"
+  different_bundles  | "bundles differ"
+  different_numbers  | "form numbers differ"
+  missing_number     | "no form number"
+  repeated_number    | "form number repeated"
+  possibly_two_forms | "may be two forms"
+  against_codebook   | "against the codebook"
 }
 
 // One thing to look at on the paper. `row` is empty outside the household, `field` is empty for a

@@ -94,7 +94,7 @@ fn distance(first: Entry, second: Entry) -> Distance {
 }
 
 // Whether two entries differ so much that they may be of different papers, despite their number.
-pub fn is_doubtful(first: Entry, second: Entry) -> Bool {
+pub fn may_be_two_forms(first: Entry, second: Entry) -> Bool {
   apart = distance(first, second)
 
   // A good clerk mistypes a few answers in a hundred, and a short form needs room for bad luck.

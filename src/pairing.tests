@@ -53,10 +53,10 @@ test "a form that was typed twice is paired once" {
   expect outline(["B1,11,{ahero}", "B1,11,{ahero}"], ["B1,11,{ahero}"]) == "00 1-"
 }
 
-test "the same number on different answers is paired, but in doubt" {
+test "the same number on different answers is paired, but may be two forms" {
   expect outline(["B1,11,{ahero}"], ["B1,11,{awasi}"]) == "00"
   forms = samples.typed(["B1,11,{ahero}", "B1,11,{awasi}", "B1,11,Ahero,rain,16,1,2,3,5"])
-  expect is_doubtful(forms[0], forms[1]) and not is_doubtful(forms[0], forms[2])
+  expect may_be_two_forms(forms[0], forms[1]) and not may_be_two_forms(forms[0], forms[2])
 }
 
 test "partners are found among many forms whose numbers are all wrong" {
@@ -87,7 +87,7 @@ test "yes-or-no forms find their partners despite a wrong number and a shift" {
   expect pair(first, second, (_, _) => true)
     .links()
     .all(link => link.first is some(at) and link.second == 59 - at)
-  expect every at in 1..60 { is_doubtful(first[0], first[at]) }
+  expect every at in 1..60 { may_be_two_forms(first[0], first[at]) }
 }
 
 test "a number mistyped as that of a similar form in another bundle finds its own partner" {

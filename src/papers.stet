@@ -181,7 +181,7 @@ fn number_ruled_on(identity: Section, line: Line) -> Answer? {
 fn problem_with_number(first: Entry, second: Entry) -> Kind? {
   if first.number.answer != second.number.answer { return :different_numbers }
   if first.number.answer is not :value(_) { return :missing_number }
-  if pairing.is_doubtful(first, second) { :doubtful_pair } else { none }
+  if pairing.may_be_two_forms(first, second) { :possibly_two_forms } else { none }
 }
 
 fn name(identifier: Answer?) -> Text {

@@ -100,7 +100,7 @@ test "a ruling settles a number or a bundle" {
   expect outline(a, b, ["0=blank"]) fails rulings.BadRuling { .. }
 }
 
-test "a doubtful pair can be confirmed" {
+test "a pair that may be two forms can be confirmed as one" {
   expect final_lines(["B1,1,{ahero}"], ["B1,1,Ahero,rain,5,1,4,1,2"], ["0=keep"])
     == ["B1,1,open,Ahero,#unsettled,#unsettled,1,#unsettled,#unsettled,#unsettled"]
 }

@@ -320,7 +320,7 @@ pub fn Reviewer.compare_households(
   Household { rows, is_reordered: aligned.is_reordered() }
 }
 
-const doubtful_row_note = "both clerks have this on the form's own line, where it may be answers that slid. Check those too, and rule keep or drop"
+const possible_spill_note = "both clerks have this on the form's own line, where it may be answers that slid. Check those too, and rule keep or drop"
 
 // Two aligned rows make one member, unless a supervisor has ruled that they're different people, or
 // has yet to say that they're a person at all.
@@ -340,8 +340,8 @@ fn Reviewer.review_rows(
     listed = @list_differences(section)
     own = @field_rulings(section)
     if not is_ruled_apart(section, listed, own) {
-      if households.is_doubted(first, second, link)
-          and not @asks_to_keep(section, :doubtful_row, doubtful_row_note) {
+      if households.may_be_spill(first, second, link)
+          and not @asks_to_keep(section, :possible_spill, possible_spill_note) {
         return []
       }
 

@@ -140,7 +140,7 @@ pub spec fn are_members(roster: Roster, members: [Member]) -> Bool {
   every member in members {
     row = roster.section(member.link)
     are_outcomes(roster.docket, row, member.outcomes)
-      and if roster.is_doubted(member.link) { is_whole_ruled(roster.docket, row.row, :keep) }
+      and if roster.may_be_spill(member.link) { is_whole_ruled(roster.docket, row.row, :keep) }
   }
 }
 
@@ -277,8 +277,8 @@ pub spec fn Roster.size(self, clerk: Clerk) -> Int {
   if clerk == :first { @first.size } else { @second.size }
 }
 
-pub spec fn Roster.is_doubted(self, link: Link) -> Bool {
-  households.is_doubted(@first, @second, link)
+pub spec fn Roster.may_be_spill(self, link: Link) -> Bool {
+  households.may_be_spill(@first, @second, link)
 }
 
 // Nothing of the household has gone missing, or is there twice.
@@ -308,7 +308,7 @@ pub spec fn accounts_for_row(
     or (uses(members, clerk, at) == 0
       and (is_set_aside(roster.docket, roster.section(Link.of_one(clerk, at)), open)
         or (at == 0
-          and roster.is_doubted(households.first_rows)
+          and roster.may_be_spill(households.first_rows)
           and is_set_aside(roster.docket, roster.section(households.first_rows), open))))
 }
 

@@ -98,13 +98,13 @@ test "empty rows and early ones leave each person in their household, or stop th
   }
 
   (a, b) = (with_gaps(edit rng, truth, in_first), with_gaps(edit rng, truth, in_second))
-  is_in_doubt = in_first.any(name => in_second.has(name))
+  is_ambiguous = in_first.any(name => in_second.has(name))
   listed = reconciled(a, b) catch _ {
-    expect is_in_doubt
+    expect is_ambiguous
     return
   }
 
-  expect not is_in_doubt and listed.all(paper => paper.is_identified)
+  expect not is_ambiguous and listed.all(paper => paper.is_identified)
   expect listed.map(paper => paper.household.rows.size) == truth.map(form => form.rows.size)
   expect incidents_of(listed).size == in_first.size + in_second.size
 }
@@ -213,7 +213,8 @@ test "slips by both clerks on one line add or take nobody unseen, wherever the h
       (listed.filter(one => one.link == top), listed.filter(one => one.link != top))
     expect others_listed.all(
       other => other.open.any(incident => incident.kind is :lone_form)
-        or (sheet.household_at <= 4 and other.open.any(incident => incident.kind is :doubtful_row))
+        or (sheet.household_at <= 4
+          and other.open.any(incident => incident.kind is :possible_spill))
     )
     (paper, is_split) = (own[0], not others_listed.is_empty())
     waiting = paper.open.count(incident => incident.kind is :lone_row)

@@ -72,7 +72,7 @@ pub fn mark(edit entry: Entry, stray: Stray) {
 fn has_false_row(own: Entry, other: Entry) -> Bool {
   own.rows.first() is some(row)
     and row.line == own.line
-    and not households.is_doubted(own.rows, other.rows, households.first_rows)
+    and not households.may_be_spill(own.rows, other.rows, households.first_rows)
     and copies(row, other.rows) < copies(row, own.rows)
     and if own.middle is some(middle) {
       has_slid_to(own, other, middle.at, middle.at + middle.cells.size)

@@ -160,7 +160,7 @@ fn insert_in_order(edit open: List<Incident>, take found: List<Incident>, places
 fn places_of_rows(roster: Roster, members: [Member]) -> Map<Text, Size> {
   var places = Map<Text, Size>()
   places[""] = 0
-  if households.is_doubted(roster.first, roster.second, households.first_rows) {
+  if households.may_be_spill(roster.first, roster.second, households.first_rows) {
     places[Section.of_row(roster.columns, roster.first, roster.second, households.first_rows).row] =
       1
   }
