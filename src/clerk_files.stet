@@ -1,8 +1,9 @@
 // Step 1 of reading.stet. Sorts the lines of one clerk's file into forms and their household rows,
 // as far as that file alone can show which is which.
 import ./codebook { Codebook }
-import ./entries { Entry, Middle, Row }
+import ./entries { Entry, Row }
 import ./fields { Field }
+import ./layouts { Layout, identity_size }
 import ./sheets { Columns, Mistake }
 import ./shifts
 import ./slid_rows
@@ -37,12 +38,14 @@ type Role =
 // move anybody into another household.
 pub fn parse(text: Str, book: Codebook, take known_forms: Set<Size> = Set()) -> ClerkFile {
   columns = columns_of(book)
-  split = columns_before_household(sheets.positions(text, columns), 2 + book.questions.size)
+  positions = sheets.positions(text, columns)
+  own_count = identity_size + book.questions.size
+  layout = Layout.new(positions[..own_count], positions[own_count..])
   var builder = Builder { file: ClerkFile { text, entries: [], known_forms } }
   sheets.each_line(text, columns, (line, cells) => {
     stop_at_header(columns, line, cells)
-    typed = read_line(book, split, line, cells)
-    role = role_of(book, split, typed, builder.file)
+    typed = read_line(book, layout, line, cells)
+    role = role_of(book, typed, builder.file)
     stop_at_unowned_value(typed, role, cells[columns.required.size..])
     builder.add(book, typed, role)
   })
@@ -52,17 +55,8 @@ pub fn parse(text: Str, book: Codebook, take known_forms: Set<Size> = Set()) -> 
 }
 
 fn columns_of(book: Codebook) -> Columns {
-  all_fields = [book.bundle, book.number] + book.questions + book.household
+  all_fields = book.own_fields() + book.household
   Columns { required: all_fields.map(field => field.name), allows_overflow: true }
-}
-
-// Answers slide along the file's columns, whatever order the codebook has. The first `own_count` of
-// `positions` aren't the household's. If its columns aren't all in one place, it counts as last.
-fn columns_before_household(positions: [Size], own_count: Size) -> Size {
-  (own, household) = (positions[..own_count], positions[own_count..])
-  (some(low), some(high)) = (household.min(), household.max()) else return own_count
-  count = own.count(at => at < low)
-  if own[count..].all(at => at > high) { count } else { own_count }
 }
 
 fn stop_at_header(columns: Columns, line: Size, cells: [Str]) {
@@ -74,39 +68,36 @@ fn stop_at_header(columns: Columns, line: Size, cells: [Str]) {
 }
 
 // What's past the line's last column goes with either the form or the row.
-fn read_line(book: Codebook, split: Size, line: Size, cells: [Str]) -> TypedLine {
-  household_start = 2 + book.questions.size
+fn read_line(book: Codebook, layout: Layout, line: Size, cells: [Str]) -> TypedLine {
+  household_start = identity_size + book.questions.size
   overflow = cells[household_start + book.household.size..].map(cell => Text(cell))
   var entry = Entry {
     line,
+    layout,
     bundle: book.bundle.read(cells[0]),
     number: book.number.read(cells[1]),
-    cells: entries.read_cells(book.questions, cells[2..]),
+    cells: entries.read_cells(book.questions, cells[identity_size..]),
   }
 
   var row = Row { line, cells: entries.read_cells(book.household, cells[household_start..]) }
-  if split < household_start {
-    entry.middle = Middle { at: max(split - 2, 0), cells: row.cells }
-  }
-
   first_value = overflow.find_where(cell => not cell.is_empty())
     else return TypedLine { entry, row }
   has_answers = not shifts.are_blank(entry.cells)
-  if book.household.is_empty() or (has_answers and split < household_start) {
+  if book.household.is_empty() or (has_answers and not layout.is_household_last()) {
     entry.overflow = overflow
   } else if has_answers
       and shifts.are_blank(row.cells)
       and row.cells.size + first_value < shifts.usual_reach {
     entry.overflow = List.filled(row.cells.size, Text("")) + overflow
   } else {
-    row.overflow = List.filled(household_start - split, Text("")) + overflow
+    row.overflow = List.filled(layout.own_after, Text("")) + overflow
   }
 
   TypedLine { entry, row }
 }
 
 // `file` has the entries above the line.
-fn role_of(book: Codebook, split: Size, typed: TypedLine, file: ClerkFile) -> Role {
+fn role_of(book: Codebook, typed: TypedLine, file: ClerkFile) -> Role {
   TypedLine { entry, row } = typed
   if not looks_like_form(entry, file.entries) {
     if typed.has_row() { return :row }
@@ -115,11 +106,9 @@ fn role_of(book: Codebook, split: Size, typed: TypedLine, file: ClerkFile) -> Ro
   }
 
   above = file.entries.last() else return :form(false)
-  if not typed.has_row() {
-    return :form(slid_rows.may_be_whole_row(book, split, entry, above))
-  }
+  if not typed.has_row() { return :form(slid_rows.may_be_whole_row(book, entry, above)) }
 
-  slid = slid_rows.as_row(book, split, entry, row, above) else return :form(false)
+  slid = slid_rows.as_row(book, entry, row, above) else return :form(false)
   if file.known_forms.has(entry.line) {
     :form(slid.standing is :needs_same_person)
   } else {
@@ -165,7 +154,7 @@ fn Builder.add(edit self, book: Codebook, take typed: TypedLine, take role: Role
 
 fn Builder.add_form(edit self, book: Codebook, take entry: Entry, take first_row: Row?) {
   if take first_row is some(row) {
-    may_be_spill = looks_spilled(row, book.household, entry.middle is not none)
+    may_be_spill = looks_spilled(row, book.household, entry.layout)
     entry.rows.push(Row { ..row, standing: if may_be_spill { :may_be_spill } else { :certain } })
   }
 
@@ -182,10 +171,10 @@ fn Builder.add_row(edit self, take row: Row, has_number: Bool) {
 }
 
 // Answers only slide into its last columns if some questions come after those.
-fn looks_spilled(row: Row, columns: [Field], has_questions_after: Bool) -> Bool {
+fn looks_spilled(row: Row, columns: [Field], layout: Layout) -> Bool {
   far_count = max(columns.size - shifts.usual_reach, 0)
   row.overflow.is_empty()
     and (shifts.are_blank(row.cells.last_items(far_count))
-      or (has_questions_after and shifts.are_blank(row.cells.first_items(far_count))))
+      or (not layout.is_household_last() and shifts.are_blank(row.cells.first_items(far_count))))
     and not slid_rows.is_faultless(columns, row.cells)
 }

@@ -8,6 +8,9 @@ import ./sheets { Columns, Mistake }
 // `questions` are asked once on each form, and `household` once for each of its rows.
 pub data Codebook { bundle: Field, number: Field, questions: List<Field>, household: List<Field> }
 
+// The fields that a form has just once.
+pub fn Codebook.own_fields(self) -> List<Field> { [@bundle, @number] + @questions }
+
 // A skip can only be read once the fields after it are known.
 data Draft { line: Size, is_household: Bool, field: Field, skips: Text }
 

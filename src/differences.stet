@@ -6,8 +6,8 @@ import ./slips
 // The fields from `start` up to `end`: a shifted run, or else one field.
 pub data Difference { start: Size, end: Int, run: Run? }
 
-// The household's columns of a form's line, when they come after just `at` of its questions.
-pub data Gap { at: Size, first: List<Cell>, second: List<Cell> }
+// The household's columns of a form's line, unless they come after all of its own.
+pub data Gap { questions_before: Size, first: List<Cell>, second: List<Cell> }
 
 // Like `between`, but a run may also slide through the gap.
 pub fn across(first: [Cell], second: [Cell], gap: Gap?) -> List<Difference> {
@@ -54,19 +54,19 @@ spec fn is_in_whole_run(part: Difference, gap: Gap, first: [Cell], second: [Cell
 }
 
 fn Gap.whole_differences(self, first: [Cell], second: [Cell]) -> List<Difference> {
-  between(with_gap(first, @at, @first), with_gap(second, @at, @second))
+  between(with_gap(first, @questions_before, @first), with_gap(second, @questions_before, @second))
 }
 
 fn Gap.is_within(self, part: Difference, whole: Difference) -> Bool {
   whole.start <= @column(part.start) and @column(part.end - 1) < whole.end
 }
 
-pub fn with_gap(section: [Cell], at: Size, gap: [Cell]) -> List<Cell> {
-  section[..at] + gap + section[at..]
+pub fn with_gap(questions: [Cell], before: Size, gap: [Cell]) -> List<Cell> {
+  questions[..before] + gap + questions[before..]
 }
 
 fn Gap.column(self, field: Int) -> Int {
-  if field < @at { field } else { field + @first.size }
+  if field < @questions_before { field } else { field + @first.size }
 }
 
 pub fn between(first: [Cell], second: [Cell]) -> List<Difference> {

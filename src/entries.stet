@@ -3,6 +3,7 @@ import ./check_codes
 import ./codebook { Codebook }
 import ./differences { Gap }
 import ./fields { Cell, Field }
+import ./layouts { Layout }
 
 pub type Clerk = first | second
 
@@ -52,40 +53,67 @@ pub fn Row.lead(self) -> [Cell] {
 }
 
 // One clerk's entry of one paper form. `line` is where it begins in their file, and `overflow` is
-// what was typed there past the last question, if that isn't a row.
+// what was typed there past the last question, if that isn't part of a row or a spill.
 pub data Entry {
   line: Size,
+  layout: Layout,
   bundle: Cell,
   number: Cell,
   cells: List<Cell>,
   overflow: List<Text> = [],
   rows: List<Row> = [],
-  fingerprint: Text = "",
 
-  // Where the household's columns are on its line, unless they're last.
-  middle: Middle? = none,
+  // What looked like a first row on its line, until the other clerk's entry showed it to be answers
+  // that slid into the household's columns.
+  spill: Row? = none,
+  fingerprint: Text = "",
 }
 
-// What's in the household's columns of a form's line, after `at` of its questions. It's the form's
-// first row, unless it's known to be answers that slid there.
-pub data Middle { at: Size, cells: List<Cell>, is_spill: Bool = false }
+// Its bundle, its number and its questions.
+pub fn Entry.own_cells(self) -> List<Cell> { [@bundle, @number] + @cells }
 
-// What lies between these entries' questions. One clerk's spill isn't compared with a real person.
+// Its first row, if that shares its line.
+pub fn Entry.row_on_line(self) -> read Row? {
+  row = try @rows.first()
+  if row.line == @line { row } else { none }
+}
+
+// What's in the household's columns of its line.
+pub fn Entry.in_household(self) -> List<Cell> {
+  if @spill is some(row) { return row.cells }
+  if @row_on_line() is some(row) { row.cells } else { fields.blanks(@layout.household_size) }
+}
+
+// A spill lies past the last question if the household is last, and otherwise among the questions.
+pub fn Entry.has_spill_among_questions(self) -> Bool {
+  @spill is not none and not @layout.is_household_last()
+}
+
+// What's past the last question of its line, up to its last value, unless that's a row.
+pub fn Entry.past_questions(self) -> List<Text> {
+  if @spill is some(row) and @layout.is_household_last() { row.keyed() } else { @overflow }
+}
+
+// What lies between these entries' questions. If the clerks have the household in different places,
+// the first that isn't last counts.
 pub fn gap(first: Entry, second: Entry) -> Gap? {
-  Middle { at, cells, .. } = try (first.middle else second.middle)
+  layout = if first.layout.is_household_last() { second.layout } else { first.layout }
+  if layout.is_household_last() { return none }
   Gap {
-    at,
-    first: in_gap(first, second, at) else fields.blanks(cells.size),
-    second: in_gap(second, first, at) else fields.blanks(cells.size),
+    questions_before: layout.questions_before(),
+    first: in_gap(layout, first, second),
+    second: in_gap(layout, second, first),
   }
 }
 
-fn in_gap(own: Entry, other: Entry, at: Size) -> List<Cell>? {
-  middle = try own.middle
-  if middle.at == at and (middle.is_spill or other.middle?.is_spill != true) {
-    middle.cells
+// One clerk's spill isn't compared with the other's real person.
+fn in_gap(layout: Layout, own: Entry, other: Entry) -> List<Cell> {
+  is_there = not own.layout.is_household_last()
+    and own.layout.questions_before() == layout.questions_before()
+  if is_there and (own.spill is not none or not other.has_spill_among_questions()) {
+    own.in_household()
   } else {
-    none
+    fields.blanks(layout.household_size)
   }
 }
 
@@ -98,18 +126,9 @@ pub fn Row.keyed(self) -> List<Text> {
 
 // Takes the first row of each of these entries for answers that slid there. The rows that are
 // left have new positions, so no ruling on the old ones may fall on them.
-pub fn remove_first_rows(edit entries: [Entry], positions: [Size], book: Codebook) {
+pub fn take_spills(edit entries: [Entry], positions: [Size], book: Codebook) {
   if positions.is_empty() { return }
-  for at in positions {
-    edit entry = entries[at]
-    row = entry.rows.remove(0)
-    if edit entry.middle is some(middle) {
-      middle.is_spill = true
-    } else {
-      entry.overflow = row.keyed()
-    }
-  }
-
+  for at in positions { entries[at].spill = entries[at].rows.remove(0) }
   add_fingerprints(edit entries, book)
 }
 

@@ -7,6 +7,7 @@ import ./dockets { Docket }
 import ./entries { Entry, Row }
 import ./fields { Field }
 import ./households
+import ./layouts { Layout }
 import ./matching { Link }
 import ./reconciliation { Reconciled }
 import ./rulings { Rulings }
@@ -104,14 +105,15 @@ fn same_row(now: Entry, at: Size?, then: Entry) -> Size? {
 // The entry, and what else it may have been read as.
 fn readings(book: Codebook, own: Entry, other: Entry) -> List<Entry> {
   var found: List<Entry> = [own]
-  typed = as_typed(book, own)
+  typed = as_typed(own)
   if typed.rows == own.rows and spills.strays(typed, none, _ => none).is_empty() { return found }
 
   aligned = households.align(own.rows, other.rows)
   quoted = spills.strays(own, other, at => aligned.of_first[at]).filter(stray => is_after(stray))
   for size in 0..=typed.rows.size {
     // Where the household isn't last, a row that was read as early may have begun a form after all.
-    if typed.rows.get(size) is some(next) and (next.early_by == 0 or own.middle is none) {
+    if typed.rows.get(size) is some(next)
+        and (next.early_by == 0 or own.layout.is_household_last()) {
       continue
     }
 
@@ -158,15 +160,17 @@ fn with_each(book: Codebook, entry: Entry, choices: [List<Stray>]) -> List<Entry
 
 // The entry as it was read before the other clerk's was consulted: with the household taken to be
 // last, all that's in its columns as a row, and no rows from the first that began a form.
-fn as_typed(book: Codebook, own: Entry) -> Entry {
-  var typed = Entry { ..own, middle: none, rows: [] }
-  size = book.household.size
-  if own.middle is some(middle) {
-    if middle.is_spill { typed.rows.push(Row { line: own.line, cells: middle.cells }) }
-  } else if own.overflow.first_items(size).any(value => not value.is_empty()) {
-    cells = List.filled_by(size, at => book.household[at].read(own.overflow.get(at) else ""))
-    typed.rows.push(Row { line: own.line, cells, overflow: after(size, own.overflow) })
-    typed.overflow.clear()
+fn as_typed(own: Entry) -> Entry {
+  layout = Layout {
+    ..own.layout,
+    own_before: own.layout.own_before + own.layout.own_after,
+    own_after: 0,
+  }
+
+  var typed = Entry { ..own, layout, rows: [], spill: none }
+  if own.spill is some(row) {
+    overflow: List<Text> = if own.layout.is_household_last() { row.overflow } else { [] }
+    typed.rows.push(Row { line: row.line, cells: row.cells, overflow })
   }
 
   for row in own.rows { typed.rows.push(as_row(own, row) else break) }
@@ -181,10 +185,10 @@ fn as_typed(book: Codebook, own: Entry) -> Entry {
 // was taken to be before the row.
 fn as_row(entry: Entry, row: Row) -> Row? {
   if row.follows_empty_row or row.early_by > 1 { return none }
-  if entry.middle is none and not entry.cells.is_empty() { return row }
+  if entry.layout.is_household_last() and not entry.cells.is_empty() { return row }
   if row.early_by > 0 { return none }
 
-  later_count = entry.middle.map(middle => entry.cells.size - middle.at) else 0
+  later_count = entry.cells.size - entry.layout.questions_before()
   moved = Row { ..row, overflow: after(later_count, row.overflow) }
   at = row.overflow.first_items(later_count).find_where(value => not value.is_empty())
     else return moved

@@ -40,7 +40,7 @@ pub fn of_paper(
         row = section.row
         is_agreed = (section.first, section.second) is (some(a), some(b)) and shifts.agree(a, b)
       } else {
-        is_agreed = other is some(partner) and shifts.agree(own_line(entry), own_line(partner))
+        is_agreed = other is some(partner) and shifts.agree(entry.own_cells(), partner.own_cells())
       }
 
       if is_agreed { fail Unquotable { clerk, mistake: mistake(entry, stray) } }
@@ -56,13 +56,11 @@ pub fn link_of(members: [Member], clerk: Clerk, at: Size) -> Link {
   members.first_where(member => member.link.position(clerk) == at)?.link else Link.of_one(clerk, at)
 }
 
-fn own_line(entry: Entry) -> List<Cell> { [entry.bundle, entry.number] + entry.cells }
-
 fn mistake(entry: Entry, stray: Stray) -> Mistake {
   value = stray.typed.last_where(typed => not typed.is_empty()) else panic("a stray has a value")
   place = match stray.place {
     :before_row(_) => "the column before its row"
-    :after_row(_) if entry.middle is not none => "a column after its row"
+    :after_row(_) if not entry.layout.is_household_last() => "a column after its row"
     :among_questions => "the household's columns"
     :after_row(_) | :after_questions => return sheets.has_no_column(stray.line, value)
   }

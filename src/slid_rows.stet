@@ -4,49 +4,57 @@ import ./codebook { Codebook }
 import ./entries { Entry, Row, Standing }
 import ./faults
 import ./fields { Cell, Field }
+import ./layouts { identity_size }
 import ./shifts { usual_reach }
 
 // The row that `line` would be under the form `above`, if any. `row` has what's in the household's
-// columns, which come after `split` of the bundle, the number and the questions.
-pub fn as_row(book: Codebook, split: Size, line: Entry, row: Row, above: Entry) -> Row? {
+// columns.
+pub fn as_row(book: Codebook, line: Entry, row: Row, above: Entry) -> Row? {
+  foreign = foreign_columns(line, above)
+  (first, last) = (try foreign.first(), try foreign.last())
+  before = line.layout.own_before
+  if before - usual_reach <= first and last < before {
+    if line.overflow.is_empty() { begun_early(book, line, row, first) } else { none }
+  } else if before <= first and last < before + usual_reach {
+    has_own_number = foreign.has(1) and book.number.allows(line.number.answer)
+    if has_own_number or not row.overflow.is_empty() { none } else { ran_late(book, line, row) }
+  } else {
+    none
+  }
+}
+
+// Which of a form's own columns have a value that a row's line wouldn't.
+fn foreign_columns(line: Entry, above: Entry) -> List<Size> {
   var foreign = List<Size>()
   if entries.is_new(line.bundle, above.bundle) { foreign.push(0) }
   if entries.is_new(line.number, above.number) { foreign.push(1) }
   for at, cell in line.cells {
-    if not cell.is_blank() { foreign.push(2 + at) }
+    if not cell.is_blank() { foreign.push(identity_size + at) }
   }
 
-  (first, last) = (try foreign.first(), try foreign.last())
-  if first < split - usual_reach or last >= split + usual_reach { return none }
-  if first < split and last >= split { return none }
-
-  columns = [book.bundle, book.number] + book.questions
-  cells = [line.bundle, line.number] + line.cells
-  if last < split {
-    if not line.overflow.is_empty() { return none }
-    is_last_question = first == split - 1 and first >= 2
-    return begun_early(book, columns[first..split], cells[first..split], row, is_last_question)
-  }
-
-  if foreign.has(1) and book.number.allows(line.number.answer) { return none }
-  if not row.overflow.is_empty() { return none }
-  var late = Row { ..row, overflow: cells[split..].map(cell => cell.typed) + line.overflow }
-  while late.overflow.last() == "" { _ = late.overflow.pop() }
-  are_allowed =
-    is_faultless(book.household, row.cells) and wrong_count(columns[split..], cells[split..]) == 0
-  late.standing = late_standing(are_allowed, is_faultless(book.questions, line.cells))
-  late
+  foreign
 }
 
 // Whether a line with nothing in the household's columns may be a row of one answer that's a column
 // out. No answer is left to compare with the other clerk's row, so it's read as a form.
-pub fn may_be_whole_row(book: Codebook, split: Size, line: Entry, above: Entry) -> Bool {
+pub fn may_be_whole_row(book: Codebook, line: Entry, above: Entry) -> Bool {
   at = line.cells.find_where(cell => not cell.is_blank()) else return false
-  (2 + at == split - 1 or 2 + at == split)
+  line.layout.own_before - 1 <= identity_size + at <= line.layout.own_before
     and not book.household.is_empty()
     and shifts.are_blank(line.cells[at + 1..])
     and not book.questions[at].allows(line.cells[at].answer)
     and not entries.names_another(line, above)
+}
+
+fn ran_late(book: Codebook, line: Entry, row: Row) -> Row {
+  before = line.layout.own_before
+  (all_columns, all_cells) = (book.own_fields(), line.own_cells())
+  (columns, cells) = (all_columns[before..], all_cells[before..])
+  var late = Row { ..row, overflow: cells.map(cell => cell.typed) + line.overflow }
+  while late.overflow.last() == "" { _ = late.overflow.pop() }
+  are_allowed = is_faultless(book.household, row.cells) and wrong_count(columns, cells) == 0
+  late.standing = late_standing(are_allowed, is_faultless(book.questions, line.cells))
+  late
 }
 
 // The more a line that ran late looks like a form, the more the other clerk has to show.
@@ -56,18 +64,16 @@ table late_standing(are_values_allowed: Bool, is_whole_form: Bool) -> Standing {
   _     | _     => :needs_same_person
 }
 
-// `lead` is what's in the `columns` just before the household's.
-fn begun_early(
-  book: Codebook,
-  columns: [Field],
-  lead: [Cell],
-  row: Row,
-  is_last_question: Bool,
-) -> Row? {
+// The row's first value is in the form's own column `first`.
+fn begun_early(book: Codebook, line: Entry, row: Row, first: Size) -> Row? {
+  before = line.layout.own_before
+  (all_columns, all_cells) = (book.own_fields(), line.own_cells())
+  (columns, lead) = (all_columns[first..before], all_cells[first..before])
   meant: List<Str> = lead.map(cell => cell.typed[..]) + row.cells.map(cell => cell.typed[..])
   realigned = entries.read_cells(book.household, meant)
   early = Row { ..row, realigned, early_by: lead.size, standing: :needs_same_person }
-  if is_last_question { return early }
+  is_only_in_a_question = lead.size == 1 and first >= identity_size
+  if is_only_in_a_question { return early }
   if lead.size + row.keyed().size > row.cells.size { return none }
 
   as_form = wrong_count(columns, lead) + wrong_count(book.household, row.cells)

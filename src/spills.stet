@@ -4,7 +4,7 @@
 import ./check_codes
 import ./codebook { Codebook }
 import ./differences
-import ./entries { Entry, Middle, Row }
+import ./entries { Entry, Row }
 import ./fields { Cell }
 import ./households
 import ./pairing
@@ -30,9 +30,7 @@ pub fn resolve(book: Codebook, edit first: [Entry], edit second: [Entry]) {
   in_second.apply(edit second, book)
 }
 
-fn may_have_slid(entry: Entry) -> Bool {
-  has_overflow(entry) or entry.rows.first()?.line == entry.line
-}
+fn may_have_slid(entry: Entry) -> Bool { has_overflow(entry) or entry.row_on_line() is not none }
 
 fn has_overflow(entry: Entry) -> Bool {
   not entry.overflow.is_empty() or entry.rows.any(row => not row.overflow.is_empty())
@@ -57,7 +55,7 @@ fn examine(entries: [Entry], others: [Entry], partners: [Size?]) -> Findings {
 fn partner_in(others: [Entry], position: Size?) -> read Entry? { others[try position] }
 
 fn Findings.apply(self, edit typed: [Entry], book: Codebook) {
-  entries.remove_first_rows(edit typed, @false_rows, book)
+  entries.take_spills(edit typed, @false_rows, book)
   for (at, stray) in @strays { mark(edit typed[at], stray) }
 }
 
@@ -70,15 +68,19 @@ pub fn mark(edit entry: Entry, stray: Stray) {
 
 // Whether the entry's first row is really part of a run in its questions.
 fn has_false_row(own: Entry, other: Entry) -> Bool {
-  own.rows.first() is some(row)
-    and row.line == own.line
+  own.row_on_line() is some(row)
     and not households.may_be_spill(own.rows, other.rows, households.first_rows)
     and copies(row, other.rows) < copies(row, own.rows)
-    and if own.middle is some(middle) {
-      has_slid_to(own, other, middle.at, middle.at + middle.cells.size)
-    } else {
+    and if own.layout.is_household_last() {
       ends_run(own.cells, Row { ..row, overflow: [] }.keyed(), other.cells)
+    } else {
+      has_slid_to_household(own, other)
     }
+}
+
+fn has_slid_to_household(own: Entry, other: Entry) -> Bool {
+  start = own.layout.questions_before()
+  has_slid_to(own, other, start, start + own.layout.household_size)
 }
 
 fn copies(row: Row, rows: [Row]) -> Int { rows.count(other => households.are_same(other, row)) }
@@ -86,17 +88,19 @@ fn copies(row: Row, rows: [Row]) -> Int { rows.count(other => households.are_sam
 // `partner_of` says which of the other entry's rows goes with one of this entry's.
 pub fn strays(own: Entry, other: read Entry?, partner_of: fn(Size) -> Size?) -> List<Stray> {
   var found = List<Stray>()
-  if own.middle is some(Middle { at, cells, is_spill: true })
-      and not (other is some(entry) and has_slid_to(own, entry, at, at + cells.size)) {
+  if own.has_spill_among_questions()
+      and not (other is some(entry) and has_slid_to_household(own, entry)) {
     found.push(Stray {
       line: own.line,
       place: :among_questions,
-      typed: cells.map(cell => cell.typed),
+      typed: own.in_household().map(cell => cell.typed),
     })
   }
 
-  if not own.overflow.is_empty() and not (other is some(entry) and confirms_overflow(own, entry)) {
-    found.push(Stray { line: own.line, place: :after_questions, typed: own.overflow })
+  past_questions = own.past_questions()
+  if not past_questions.is_empty()
+      and not (other is some(entry) and confirms_overflow(own, entry)) {
+    found.push(Stray { line: own.line, place: :after_questions, typed: past_questions })
   }
 
   for at, row in own.rows {
@@ -123,18 +127,20 @@ pub fn strays(own: Entry, other: read Entry?, partner_of: fn(Size) -> Size?) -> 
 fn cells_of(entry: read Entry?, row: Size?) -> [Cell]? { (try entry).rows[try row].cells }
 
 fn confirms_overflow(own: Entry, other: Entry) -> Bool {
-  if ends_run(own.cells, own.overflow, other.cells) { return true }
-  start = own.cells.size + (own.middle else return false).cells.size
+  if ends_run(own.cells, own.past_questions(), other.cells) { return true }
+  if own.layout.is_household_last() { return false }
+  start = own.cells.size + own.layout.household_size
   has_slid_to(own, other, start, start + own.overflow.size)
 }
 
 // Whether a run in the questions has moved the other clerk's answers to each value in these columns
 // of a line that has the household before its end. They may have come from either side.
 fn has_slid_to(own: Entry, other: Entry, start: Int, end: Int) -> Bool {
-  middle = own.middle else return false
+  before = own.layout.questions_before()
   if shifts.agree(own.cells, other.cells) { return false }
-  typed = differences.with_gap(own.cells, middle.at, middle.cells) + fields.in_margin(own.overflow)
-  meant = differences.with_gap(other.cells, middle.at, fields.blanks(middle.cells.size))
+  typed =
+    differences.with_gap(own.cells, before, own.in_household()) + fields.in_margin(own.overflow)
+  meant = differences.with_gap(other.cells, before, fields.blanks(own.layout.household_size))
     + fields.blanks(own.overflow.size)
   first = start + (typed[start..end].find_where(cell => not cell.is_blank()) else return false)
   found = differences.between(meant, typed).first_where(difference => first < difference.end)
