@@ -12,7 +12,7 @@ import ./matching { Link }
 import ./reconciliation { Reconciled }
 import ./rulings { Rulings }
 import ./sections { Section }
-import ./spills { Stray }
+import ./strays { Stray }
 
 // Which stray values were part of a code isn't known, so each choice of this many is tried.
 const max_uncertain_strays = 4
@@ -106,10 +106,10 @@ fn same_row(now: Entry, at: Size?, then: Entry) -> Size? {
 fn readings(book: Codebook, own: Entry, other: Entry) -> List<Entry> {
   var found: List<Entry> = [own]
   typed = as_typed(own)
-  if typed.rows == own.rows and spills.strays(typed, none, _ => none).is_empty() { return found }
+  if typed.rows == own.rows and strays.find(typed, none, _ => none).is_empty() { return found }
 
   aligned = households.align(own.rows, other.rows)
-  quoted = spills.strays(own, other, at => aligned.of_first[at]).filter(stray => is_after(stray))
+  quoted = strays.find(own, other, at => aligned.of_first[at]).filter(stray => is_after(stray))
   for size in 0..=typed.rows.size {
     // Where the household isn't last, a row that was read as early may have begun a form after all.
     if typed.rows.get(size) is some(next)
@@ -135,7 +135,7 @@ fn is_after(stray: Stray) -> Bool { stray.place is not :before_row(_) }
 // `quoted` now, since a ruling that was made without seeing a value mustn't settle its incident.
 fn stray_choices(entry: Entry, quoted: [Stray]) -> List<List<Stray>> {
   var choices: List<List<Stray>> = [[]], uncertain_count = 0
-  for stray in spills.strays(entry, none, _ => none) {
+  for stray in strays.find(entry, none, _ => none) {
     with_it = choices.map(choice => choice + [stray])
     is_quoted = is_after(stray) and quoted.any(one => one.line == stray.line)
     if not is_quoted { uncertain_count += 1 }
@@ -153,7 +153,7 @@ fn with_each(book: Codebook, entry: Entry, choices: [List<Stray>]) -> List<Entry
   fingerprint = entries.fingerprint(entry.contents(book), 1, 1)
   choices.map(choice => {
     var marked = Entry { ..entry, fingerprint }
-    for stray in choice { spills.mark(edit marked, stray) }
+    for stray in choice { strays.mark(edit marked, stray) }
     marked
   })
 }

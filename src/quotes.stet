@@ -8,7 +8,7 @@ import ./reviews { Member }
 import ./sections { Section }
 import ./sheets { Mistake }
 import ./shifts
-import ./spills { Stray }
+import ./strays { Stray }
 
 // `row` is as the lines of that row's incidents have it, and is empty for the form's own line.
 pub data Quote { row: Text, text: Text }
@@ -28,7 +28,7 @@ pub fn of_paper(
     own = if clerk == :first { first } else { second }
     other = if clerk == :first { second } else { first }
     entry = own else continue
-    for stray in spills.strays(
+    for stray in strays.find(
       entry,
       other,
       at => link_of(members, clerk, at).position(clerk.other()),

@@ -6,11 +6,11 @@
 //    the row's `standing` says what it would take to confirm that.
 // 2. ambiguous_lines.stet looks for each such row in the other clerk's file. One that isn't
 //    confirmed there is read again as a form. If both clerks' lines could be either, the run stops.
-// 3. spills.stet takes out each row on a form's own line that the other clerk's entry shows to be
-//    answers which slid there. It also ties each entry's check codes to its stray values: those
-//    outside their columns that the other clerk doesn't confirm.
+// 3. spills.stet takes out each row on a form's own line that's really answers which slid there. It
+//    also ties each entry's check codes to its other values that are outside their columns, which
+//    strays.stet finds. Both go by what the other clerk confirms, as confirmations.stet judges.
 // 4. What the files can't decide is left for a supervisor, when the paper is reviewed. quotes.stet
-//    shows the stray values, and reviews.stet lists a row that both clerks may have spilled.
+//    shows those stray values, and reviews.stet lists a row that both clerks may have spilled.
 import ./ambiguous_lines
 import ./clerk_files { ClerkFile }
 import ./codebook { Codebook }
