@@ -58,7 +58,7 @@ fn has_ambiguous_row(entry: Entry) -> Bool { entry.rows.any(row => row.is_ambigu
 fn hopeless_lines(own: [Entry], others: [Entry]) -> Set<Size> {
   var lines = Set<Size>(), openings = Set<Text>()
   weak = own.flat_map(
-    entry => entry.rows.filter(row => row.standing is :needs_same_slip and row.early_by > 0)
+    entry => entry.rows.filter(row => row.standing is :needs_same_slip and not row.lead.is_empty())
   )
   if weak.is_empty() { return lines }
   for entry in others {
@@ -68,7 +68,7 @@ fn hopeless_lines(own: [Entry], others: [Entry]) -> Set<Size> {
   }
 
   for row in weak {
-    if not openings.has(opening(row.lead()[0])) { lines.add(row.line) }
+    if not openings.has(opening(row.lead[0])) { lines.add(row.line) }
   }
 
   lines
@@ -128,7 +128,7 @@ fn unconfirmed(own: [Row], other: [Row]) -> List<Size> {
         and if row.standing is :needs_same_slip {
           is_aligned and is_one_slip(row, other_row)
         } else {
-          is_aligned or (row.early_by > 0 and households.are_same(row, other_row))
+          is_aligned or (not row.lead.is_empty() and households.are_same(row, other_row))
         }
     }
 
@@ -140,8 +140,8 @@ fn unconfirmed(own: [Row], other: [Row]) -> List<Size> {
 
 // Whether all that was typed for `row`, in its columns and beside them, is `other` after one slip.
 fn is_one_slip(row: Row, other: Row) -> Bool {
-  typed = row.lead() + row.cells + fields.in_margin(row.overflow)
-  meant = fields.blanks(row.early_by) + other.cells + fields.blanks(row.overflow.size)
+  typed = row.lead + row.cells + fields.in_margin(row.overflow)
+  meant = fields.blanks(row.lead.size) + other.cells + fields.blanks(row.overflow.size)
   differences.between(typed, meant) is [only] and only.run?.typos == 0
 }
 

@@ -54,7 +54,8 @@ pub fn parse(text: Str, book: Codebook, take known_forms: Set<Size> = Set()) -> 
   take builder.file
 }
 
-fn columns_of(book: Codebook) -> Columns {
+// A line's cells come in the codebook's order, with the household's last and then any overflow.
+pub fn columns_of(book: Codebook) -> Columns {
   all_fields = book.own_fields() + book.household
   Columns { required: all_fields.map(field => field.name), allows_overflow: true }
 }
@@ -132,12 +133,11 @@ fn stop_at_unowned_value(typed: TypedLine, role: Role, overflow: [Str]) {
 
 // A file as far as it has been read. `undecided` is the last `form_or_empty_row` since any form or
 // row.
-data Builder { file: ClerkFile, undecided: Entry? = none, was_empty_row: Bool = false }
+data Builder { file: ClerkFile, undecided: Entry? = none }
 
 fn Builder.add(edit self, book: Codebook, take typed: TypedLine, take role: Role) {
   has_row = typed.has_row()
   TypedLine { entry, row } = take typed
-  is_empty_row = role is :empty_row
   match take role {
     :form(is_row_like) => {
       if is_row_like { @file.row_like_forms.add(entry.line) }
@@ -148,8 +148,6 @@ fn Builder.add(edit self, book: Codebook, take typed: TypedLine, take role: Role
     :empty_row => {}
     :form_or_empty_row => @undecided = entry
   }
-
-  @was_empty_row = is_empty_row
 }
 
 fn Builder.add_form(edit self, book: Codebook, take entry: Entry, take first_row: Row?) {
@@ -166,7 +164,6 @@ fn Builder.add_row(edit self, take row: Row, has_number: Bool) {
   if @undecided.take() is some(form) and not has_number { @file.entries.push(form) }
   edit form = @file.entries.last()
     else fail Mistake { line: row.line, message: "this row has no form above it" }
-  row.follows_empty_row = @was_empty_row and not has_number
   form.rows.push(row)
 }
 

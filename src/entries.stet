@@ -11,22 +11,17 @@ pub fn Clerk.other(self) -> Clerk {
   if self == :first { :second } else { :first }
 }
 
-// A household row, with a cell for each of the codebook's household fields. `overflow` is what was
-// typed past the last of them, up to its last value.
+// A household row, with a cell for each of the codebook's household fields.
 pub data Row {
   line: Size,
   cells: List<Cell>,
-  overflow: List<Text> = [],
+  lead: List<Cell> = [],      // What was typed before its columns, if it was begun early.
+  overflow: List<Text> = [],  // What was typed past them, up to its last value.
 
-  // If it was begun `early_by` columns early, the cells that it would have had otherwise. These
-  // only say who it is, and are never answers.
+  // If it was begun early, the cells that it would have had otherwise. These only say who it is,
+  // and are never answers.
   realigned: List<Cell>? = none,
-  early_by: Size = 0,
-
   standing: Standing = :certain,
-
-  // It has no number, and comes after a line with only the bundle. Only former_codes.stet asks.
-  follows_empty_row: Bool = false,
 }
 
 // How sure its own file makes it that a row is somebody in the form's household.
@@ -46,11 +41,6 @@ pub type Standing =
 
 // Whether it takes the other clerk's entry to say that its line doesn't begin a form.
 pub fn Row.is_ambiguous(self) -> Bool { @standing is :needs_same_person | :needs_same_slip }
-
-// What was typed before the row's columns.
-pub fn Row.lead(self) -> [Cell] {
-  if @realigned is some(cells) { cells[..@early_by] } else { [] }
-}
 
 // One clerk's entry of one paper form. `line` is where it begins in their file, and `overflow` is
 // what was typed there past the last question, if that isn't part of a row or a spill.
@@ -156,8 +146,8 @@ pub fn Entry.contents(self, book: Codebook) -> Text {
   ]
   for row in @rows {
     sections.push(check_codes.of_cells(book.household, row.cells))
-    if row.early_by > 0 {
-      sections.push("after {check_codes.code(row.lead().map(cell => cell.typed[..]))}")
+    if not row.lead.is_empty() {
+      sections.push("after {check_codes.code(row.lead.map(cell => cell.typed[..]))}")
     }
   }
 

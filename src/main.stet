@@ -66,7 +66,35 @@ fn load_clerk_files(options: Options, book: Codebook) -> (ClerkFile, ClerkFile) 
   (first, second)
 }
 
-fn reconcile(options: Options, inputs: Inputs) -> Reconciled {
+// A ruling may have lapsed only because it has a former version's check code. Those codes can't be
+// worked out until the entries are paired, so it takes a second pass to apply such rulings.
+fn reconcile(
+  options: Options,
+  book: Codebook,
+  first: ClerkFile,
+  second: ClerkFile,
+  edit given: Rulings,
+) -> Reconciled {
+  reconciled = reconcile_once(options, Inputs {
+    book,
+    first: first.entries,
+    second: second.entries,
+    rulings: given,
+  })
+
+  present_codes = former_codes.find(book, first, second, given, reconciled)
+  if present_codes.is_empty() { return reconciled }
+
+  given.move_to(present_codes)
+  reconcile_once(options, Inputs {
+    book,
+    first: first.entries,
+    second: second.entries,
+    rulings: given,
+  })
+}
+
+fn reconcile_once(options: Options, inputs: Inputs) -> Reconciled {
   reconciliation.reconcile(inputs.book, inputs.first, inputs.second, inputs.rulings) catch e {
     fail match e {
       BadRuling(bad) => Failure {
@@ -176,8 +204,7 @@ fn run(options: Options) -> Bool {
   }
 
   book = load(options.codebook, text => codebook.parse(text))
-  (first_file, second_file) = load_clerk_files(options, book)
-  (first, second) = (take first_file.entries, take second_file.entries)
+  (first, second) = load_clerk_files(options, book)
   is_one_file = io.is_same_file(options.first.path(), options.second.path()) catch e {
     fail Failure { message: e.unquoted() }
   }
@@ -188,16 +215,11 @@ fn run(options: Options) -> Bool {
 
   var given = Rulings.new()
   for file in options.rulings { load(file, text => given.add_file(file.text(), text)) }
-  var outcome = reconcile(options, Inputs { book, first, second, rulings: given })
-  present_codes = former_codes.find(book, first, second, given, outcome)
-  if not present_codes.is_empty() {
-    given.move_to(present_codes)
-    outcome = reconcile(options, Inputs { book, first, second, rulings: given })
-  }
-
+  outcome = reconcile(options, book, first, second, edit given)
   Reconciled { papers: reconciled, dropped, lapsed } = take outcome
   reviewed = if options.validate {
-    validation.validate(Inputs { book, first, second, rulings: given }, reconciled)
+    inputs = Inputs { book, first: first.entries, second: second.entries, rulings: given }
+    validation.validate(inputs, reconciled)
   } else {
     reconciled
   }

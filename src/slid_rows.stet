@@ -71,10 +71,11 @@ fn begun_early(book: Codebook, line: Entry, row: Row, first: Size) -> Row? {
   (columns, lead) = (all_columns[first..before], all_cells[first..before])
   meant: List<Str> = lead.map(cell => cell.typed[..]) + row.cells.map(cell => cell.typed[..])
   realigned = entries.read_cells(book.household, meant)
-  early = Row { ..row, realigned, early_by: lead.size, standing: :needs_same_person }
   is_only_in_a_question = lead.size == 1 and first >= identity_size
+  if not is_only_in_a_question and lead.size + row.keyed().size > row.cells.size { return none }
+
+  early = Row { ..row, lead: realigned[..lead.size], realigned, standing: :needs_same_person }
   if is_only_in_a_question { return early }
-  if lead.size + row.keyed().size > row.cells.size { return none }
 
   as_form = wrong_count(columns, lead) + wrong_count(book.household, row.cells)
   var as_row = wrong_count(book.household, realigned)

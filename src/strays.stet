@@ -23,10 +23,10 @@ pub fn find(own: Entry, other: read Entry?, partner_of: fn(Size) -> Size?) -> Li
   }
 
   for at, row in own.rows {
-    if row.overflow.is_empty() and row.early_by == 0 { continue }
+    if row.overflow.is_empty() and row.lead.is_empty() { continue }
     partner = cells_of(other, partner_of(at))
-    if any column, cell in row.lead() { cell.answer != fields.answer_at(partner, column) } {
-      found.push(Stray { line: row.line, place: :before_row(at), typed: texts(row.lead()) })
+    if any column, cell in row.lead { cell.answer != fields.answer_at(partner, column) } {
+      found.push(Stray { line: row.line, place: :before_row(at), typed: texts(row.lead) })
     }
 
     if not row.overflow.is_empty()
