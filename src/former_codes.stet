@@ -17,6 +17,7 @@ import ./codebook { Codebook }
 import ./differences
 import ./dockets { Docket }
 import ./entries { Entry, Row }
+import ./entry_pairs { EntryPair }
 import ./fields { Field }
 import ./households
 import ./layouts { Layout }
@@ -44,15 +45,14 @@ pub fn find(
   (first_breaks, second_breaks) = (breaks_in(book, first), breaks_in(book, second))
   for paper in reconciled.papers {
     (some(first_at), some(second_at)) = (paper.link.first, paper.link.second) else continue
-    now = Pair { first: first.entries[first_at], second: second.entries[second_at] }
-    if is_unchanged(now.first, first_breaks) and is_unchanged(now.second, second_breaks) {
-      continue
-    }
+    (in_first, in_second) = (first.entries[first_at], second.entries[second_at])
+    if is_unchanged(in_first, first_breaks) and is_unchanged(in_second, second_breaks) { continue }
 
-    seconds = possible_entries(book, now.second, now.first, second_breaks)
-    for a in possible_entries(book, now.first, now.second, first_breaks) {
+    now = EntryPair.new(book, in_first, in_second)
+    seconds = possible_entries(book, in_second, in_first, second_breaks)
+    for a in possible_entries(book, in_first, in_second, first_breaks) {
       for b in seconds {
-        for (former, present) in codes(book, given, Pair { first: a, second: b }, now) {
+        for (former, present) in codes(given, EntryPair.new(book, a, b), now) {
           if given.by_check.get(former) is some(ruling) and lapsed.has(ruling) {
             found[former] = present
           }
@@ -64,37 +64,26 @@ pub fn find(
   found
 }
 
-data Pair { first: read Entry, second: read Entry }
-
 // The code that each line of the paper had `then`, and the one that it has `now`.
-fn codes(book: Codebook, given: Rulings, then: Pair, now: Pair) -> List<(Text, Text)> {
+fn codes(given: Rulings, then: EntryPair, now: EntryPair) -> List<(Text, Text)> {
   (before, after) =
     (Docket.new(given, then.first, then.second), Docket.new(given, now.first, now.second))
   if before.fingerprints == after.fingerprints { return [] }
 
-  gap = entries.gap(now.first, now.second)
-  questions = Section {
-    fields: book.questions,
-    first: now.first.cells,
-    second: now.second.cells,
-    gap,
-  }
-
-  identity = Section { fields: [book.bundle, book.number], first: none, second: none }
-  var found = (subjects(identity) + subjects(questions)).map(
+  (identity, questions) = (now.identity(), now.questions())
+  var found = (each_field(identity) + subjects(questions)).map(
     subject => (before.check("", subject), after.check("", subject))
   )
 
-  for pair in households.align(now.first.rows, now.second.rows).links() {
-    for link in [pair] + pair.halves() {
+  for aligned in households.align(now.rows(:first), now.rows(:second)).links() {
+    for link in [aligned] + aligned.halves() {
       earlier = Link {
-        first: same_row(now.first, link.first, then.first),
-        second: same_row(now.second, link.second, then.second),
+        first: same_row(now.rows(:first), link.first, then.rows(:first)),
+        second: same_row(now.rows(:second), link.second, then.rows(:second)),
       }
 
       if earlier.halves().size < link.halves().size { continue }
-      label = Section.of_row(book.household, then.first.rows, then.second.rows, earlier).row
-      row = Section.of_row(book.household, now.first.rows, now.second.rows, link)
+      (label, row) = (then.row(earlier).row, now.row(link))
       found.push((before.check(label, []), after.check(row.row, [])))
       for subject in subjects(row) {
         found.push((before.check(label, subject), after.check(row.row, subject)))
@@ -105,9 +94,13 @@ fn codes(book: Codebook, given: Rulings, then: Pair, now: Pair) -> List<(Text, T
   found
 }
 
+fn each_field(section: Section) -> List<[Field]> {
+  List.filled_by(section.fields.size, at => section.fields[at..=at])
+}
+
 // Each field of the section, and each of its runs.
 fn subjects(section: Section) -> List<[Field]> {
-  var found: List<[Field]> = List.filled_by(section.fields.size, at => section.fields[at..=at])
+  var found = each_field(section)
   (some(first), some(second)) = (section.first, section.second) else return found
   for difference in differences.across(first, second, section.gap) {
     if difference.run is not none { found.push(section.fields[difference.start..difference.end]) }
@@ -116,9 +109,9 @@ fn subjects(section: Section) -> List<[Field]> {
   found
 }
 
-fn same_row(now: Entry, at: Size?, then: Entry) -> Size? {
-  line = now.rows[try at].line
-  then.rows.find_where(row => row.line == line)
+fn same_row(now: [Row], at: Size?, then: [Row]) -> Size? {
+  line = now[try at].line
+  then.find_where(row => row.line == line)
 }
 
 // The lines that are rows now, but were under a form of their own by difference 1.

@@ -1,7 +1,9 @@
 // Reviews one paper form: first which form it is, and then its answers.
 import ./answers { Answer, Outcome }
 import ./codebook { Codebook }
+import ./dockets { Docket }
 import ./entries { Clerk, Entry }
+import ./entry_pairs { EntryPair }
 import ./fields { Cell }
 import ./identifiers { Pile }
 import ./incidents { Incident, Kind, Line }
@@ -13,12 +15,15 @@ import ./reviews { Household, Member, Reviewer }
 import ./rules { Inputs, Roster }
 import ./rulings { BadRuling, Rulings }
 import ./sections { Section }
-import ./dockets { Docket }
 
 pub data Survey { book: read Codebook, rulings: read Rulings, first: Pile, second: Pile }
 
 pub spec fn Survey.inputs(self) -> Inputs {
   Inputs { book: @book, first: @first.entries, second: @second.entries, rulings: @rulings }
+}
+
+fn Survey.pair(self, link: Link) -> EntryPair {
+  EntryPair.of_link(@book, @first.entries, @second.entries, link)
 }
 
 pub data Paper {
@@ -53,24 +58,10 @@ pub fn review(survey: Survey, link: Link) -> Paper {
 // The codes of the rulings on these two entries, if one says that they're of different papers.
 pub fn separation(survey: Survey, first_at: Size, second_at: Size) -> List<Text>? {
   if not survey.rulings.may_separate { return none }
-  book = survey.book
-  first = survey.first.entries[first_at]
-  second = survey.second.entries[second_at]
-  var reviewer = Reviewer.new(survey.rulings, first, second)
-  identity_lines = reviewer.lines(Section {
-    fields: [book.bundle, book.number],
-    first: [first.bundle, first.number],
-    second: [second.bundle, second.number],
-  })
-
-  by_identity = identity_lines.any(line => line.ruling?.word() is some(:separate))
-  by_answers = reviewer.finds_separated(Section {
-    fields: book.questions,
-    first: first.cells,
-    second: second.cells,
-    gap: entries.gap(first, second),
-  })
-
+  pair = survey.pair(Link { first: first_at, second: second_at })
+  var reviewer = Reviewer.new(survey.rulings, pair.first, pair.second)
+  by_identity = reviewer.lines(pair.identity()).any(line => line.ruling?.word() is some(:separate))
+  by_answers = reviewer.finds_separated(pair.questions())
   if by_identity or by_answers { reviewer.checks_ruled } else { none }
 }
 
@@ -85,11 +76,11 @@ fn review_pair(survey: Survey, first_at: Size, second_at: Size) -> Paper {
   book = survey.book
   first = survey.first.entries[first_at]
   second = survey.second.entries[second_at]
+  link = Link { first: first_at, second: second_at }
+  pair = survey.pair(link)
   var reviewer = Reviewer.new(survey.rulings, first, second)
-  identity_fields = [book.bundle, book.number]
-  (first_identity, second_identity) = ([first.bundle, first.number], [second.bundle, second.number])
-  identity = Section { fields: identity_fields, first: first_identity, second: second_identity }
-  spec known = rules.evidence(survey.inputs(), Link { first: first_at, second: second_at })
+  identity = pair.identity()
+  spec known = rules.evidence(survey.inputs(), link)
   prove identical(known.docket, reviewer.docket) and identical(known.identity, identity)
   lines = reviewer.lines(identity)
 
@@ -128,13 +119,7 @@ fn review_pair(survey: Survey, first_at: Size, second_at: Size) -> Paper {
   spec of_identity = reviewer.open
   prove number_problem is none or rules.is_listed(known.docket, identity, number_at, of_identity)
   prove bundle.answer is not none or rules.is_listed(known.docket, identity, bundle_at, of_identity)
-  questions = Section {
-    fields: book.questions,
-    first: first.cells,
-    second: second.cells,
-    gap: entries.gap(first, second),
-  }
-
+  questions = pair.questions()
   prove identical(questions, known.questions)
   own = reviewer.compare(questions)
   spec of_questions = reviewer.open
@@ -144,7 +129,7 @@ fn review_pair(survey: Survey, first_at: Size, second_at: Size) -> Paper {
   proof rules.stays_listed(known.docket, identity, bundle_at, of_identity, reviewer.open)
 
   paper = Paper {
-    link: Link { first: first_at, second: second_at },
+    link,
     bundle,
     number,
     answers: own,
@@ -152,7 +137,7 @@ fn review_pair(survey: Survey, first_at: Size, second_at: Size) -> Paper {
     is_identified: number_problem is none and not is_dropped,
     is_dropped,
     open: if is_dropped { [] } else { reviewer.open },
-    quotes: quotes.of_paper(book, first, second, household.rows),
+    quotes: quotes.of_paper(pair, household.rows),
     number_line: lines[number_at],
     checks_ruled: reviewer.checks_ruled,
     likely_bundle: name(
@@ -197,21 +182,14 @@ fn review_lone(survey: Survey, link: Link) -> Paper {
   claim if succeeds { result.link == link }
   claim if succeeds { rules.is_reviewed(survey.inputs(), result) }
 
-  book = survey.book
   clerk: Clerk = if link.first is none { :second } else { :first }
   at = link.first else link.second else panic("someone typed each paper")
   pile = if clerk == :first { survey.first } else { survey.second }
   entry = pile.entries[at]
-  var reviewer = match clerk {
-    :first => Reviewer.new(survey.rulings, entry, none)
-    :second => Reviewer.new(survey.rulings, none, entry)
-  }
-
-  identity_fields = [book.bundle, book.number]
-  identity_cells = [entry.bundle, entry.number]
-  identity = Section.of_one(clerk, identity_fields, identity_cells)
-  questions = Section.of_one(clerk, book.questions, entry.cells)
-  rows = List.filled_by(entry.rows.size, row_at => lone_row(book, clerk, entry, row_at))
+  pair = survey.pair(link)
+  var reviewer = Reviewer.new(survey.rulings, pair.first, pair.second)
+  (identity, questions) = (pair.identity(), pair.questions())
+  rows = List.filled_by(entry.rows.size, row_at => pair.row(Link.of_one(clerk, row_at)))
   spec known = rules.evidence(survey.inputs(), link)
   prove identical(known.docket, reviewer.docket)
   prove identical(known.identity, identity) and identical(known.questions, questions)
@@ -235,10 +213,7 @@ fn review_lone(survey: Survey, link: Link) -> Paper {
     is_identified: false,
     is_dropped: is_ruled_dropped(whole) or is_ruled_dropped(number_line),
     open: [],
-    quotes: match clerk {
-      :first => quotes.of_paper(book, entry, none, [])
-      :second => quotes.of_paper(book, none, entry, [])
-    },
+    quotes: quotes.of_paper(pair, []),
     number_line,
     checks_ruled: reviewer.checks_ruled,
     likely_bundle: name(entry.bundle.answer),
@@ -301,13 +276,6 @@ fn keep_rows(
   }
 
   kept
-}
-
-fn lone_row(book: Codebook, clerk: Clerk, entry: Entry, at: Size) -> Section {
-  match clerk {
-    :first => Section.of_row(book.household, entry.rows, [], Link.of_one(clerk, at))
-    :second => Section.of_row(book.household, [], entry.rows, Link.of_one(clerk, at))
-  }
 }
 
 fn Paper.keep(edit self, docket: Docket, identity: Section, questions: Section) {

@@ -1,11 +1,9 @@
 // A stray value has no line on the checking list, so it's quoted in the note of an incident.
-import ./codebook { Codebook }
 import ./entries { Clerk, Entry }
-import ./fields { Cell }
+import ./entry_pairs { EntryPair }
 import ./incidents { Incident }
 import ./matching { Link }
 import ./reviews { Member }
-import ./sections { Section }
 import ./sheets { Mistake }
 import ./shifts
 import ./strays { Stray }
@@ -17,17 +15,11 @@ pub data Quote { row: Text, text: Text }
 pub data Unquotable { clerk: Clerk, mistake: Mistake }
 
 // `members` says which rows go together, now that a supervisor may have separated some.
-pub fn of_paper(
-  book: Codebook,
-  first: read Entry?,
-  second: read Entry?,
-  members: [Member],
-) -> List<Quote> {
+pub fn of_paper(pair: EntryPair, members: [Member]) -> List<Quote> {
   var found = List<Quote>()
   for clerk in Clerk.all {
-    own = if clerk == :first { first } else { second }
-    other = if clerk == :first { second } else { first }
-    entry = own else continue
+    entry = pair.entry(clerk) else continue
+    other = pair.entry(clerk.other())
     for stray in strays.find(
       entry,
       other,
@@ -35,8 +27,7 @@ pub fn of_paper(
     ) {
       var row = "", is_agreed = false
       if stray.place is :before_row(at) | :after_row(at) {
-        link = link_of(members, clerk, at)
-        section = Section.of_row(book.household, first?.rows else [], second?.rows else [], link)
+        section = pair.row(link_of(members, clerk, at))
         row = section.row
         is_agreed = (section.first, section.second) is (some(a), some(b)) and shifts.agree(a, b)
       } else {

@@ -1,6 +1,6 @@
 // The part of a paper that's compared as a unit, and how it's shown on the checking list.
 import ./differences { Gap }
-import ./entries { Clerk, Row }
+import ./entries { Row }
 import ./fields { Cell, Field }
 import ./matching { Link }
 import ./rulings { Dispute }
@@ -12,13 +12,6 @@ pub data Section {
   second: [Cell]?,
   row: Text = "",
   gap: Gap? = none,
-}
-
-pub fn Section.of_one(clerk: Clerk, columns: [Field], cells: [Cell]) -> Section {
-  match clerk {
-    :first => Section { fields: columns, first: cells, second: none }
-    :second => Section { fields: columns, first: none, second: cells }
-  }
 }
 
 pub fn Section.of_row(columns: [Field], first: [Row], second: [Row], link: Link) -> Section {

@@ -1,9 +1,9 @@
 // Queries the answers in the data that the codebook rules out. It comes after all rulings, and only
 // adds incidents.
 import ./answers { Answer, Outcome }
-import ./differences { Gap }
 import ./dockets { Docket }
-import ./entries { Clerk, Entry }
+import ./entries { Clerk }
+import ./entry_pairs { EntryPair }
 import ./faults { Fault }
 import ./households
 import ./incidents { Incident, Line }
@@ -32,21 +32,14 @@ fn validate_paper(inputs: Inputs, edit paper: Paper) {
   claim rules.is_validated(inputs, old paper, paper)
 
   if not paper.is_identified { return }
-  (first, second) =
-    (entry_at(inputs.first, paper.link.first), entry_at(inputs.second, paper.link.second))
-  docket = Docket.new(inputs.rulings, first, second)
-  questions = Section {
-    fields: inputs.book.questions,
-    first: first?.cells,
-    second: second?.cells,
-    gap: gap_of(first, second),
-  }
-
+  pair = EntryPair.of_link(inputs.book, inputs.first, inputs.second, paper.link)
+  docket = Docket.new(inputs.rulings, pair.first, pair.second)
+  questions = pair.questions()
   roster = Roster {
     docket,
     columns: inputs.book.household,
-    first: first?.rows else [],
-    second: second?.rows else [],
+    first: pair.rows(:first),
+    second: pair.rows(:second),
   }
 
   spec known = rules.evidence(inputs, paper.link)
@@ -65,17 +58,13 @@ fn validate_paper(inputs: Inputs, edit paper: Paper) {
     invariant every incident in found { rules.is_called_for(known, paper, incident) }
 
     if member.is_blank() { continue }
-    row = Section.of_row(roster.columns, roster.first, roster.second, member.link)
+    row = pair.row(member.link)
     if query(docket, row, member.outcomes, paper.open) is some(incident) { found.push(incident) }
   }
 
   if found.is_empty() { return }
   insert_in_order(edit paper.open, found, places_of_rows(roster, paper.household.rows))
 }
-
-fn gap_of(first: read Entry?, second: read Entry?) -> Gap? { entries.gap(try first, try second) }
-
-fn entry_at(all: [Entry], position: Size?) -> read Entry? { all[try position] }
 
 // The section's incident against the codebook, if any of its answers is at fault.
 fn query(docket: Docket, section: Section, outcomes: [Outcome], open: [Incident]) -> Incident? {

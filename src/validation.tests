@@ -1,3 +1,4 @@
+import ./entries { Entry }
 import ./reconciliation
 import ./rulings { Rulings }
 import ./samples
