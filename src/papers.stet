@@ -73,9 +73,7 @@ fn review_pair(survey: Survey, first_at: Size, second_at: Size) -> Paper {
   claim if succeeds { result.link == Link { first: first_at, second: second_at } }
   claim if succeeds { rules.is_reviewed(survey.inputs(), result) }
 
-  book = survey.book
-  first = survey.first.entries[first_at]
-  second = survey.second.entries[second_at]
+  (first, second) = (survey.first.entries[first_at], survey.second.entries[second_at])
   link = Link { first: first_at, second: second_at }
   pair = survey.pair(link)
   var reviewer = Reviewer.new(survey.rulings, first, second)
@@ -85,73 +83,105 @@ fn review_pair(survey: Survey, first_at: Size, second_at: Size) -> Paper {
   lines = reviewer.lines(identity)
 
   is_dropped = is_ruled_dropped(lines[number_at])
-  ruled_number = if is_dropped { none } else { number_ruled_on(identity, lines[number_at]) }
-  number = answers.settle(first.number.answer, second.number.answer, ruled_number)
-  number_problem = if ruled_number is none { problem_with_number(first, second) } else { none }
-  number_suggestion = identifiers.less_doubted(
-    survey.first.number_doubt(first_at, book.number),
-    survey.second.number_doubt(second_at, book.number),
-  )
-  if number_problem is some(kind) {
-    suggestion = if kind is :different_numbers { number_suggestion } else { none }
-    reviewer.open.push(Incident { kind, lines: [lines[number_at]], suggestion })
-  }
+  number = review_number(survey, first_at, second_at, identity, lines[number_at])
+  bundle = review_bundle(survey, first_at, second_at, identity, lines[bundle_at])
+  if number.incident is some(incident) { reviewer.open.push(incident) }
+  if bundle.incident is some(incident) { reviewer.open.push(incident) }
 
-  ruled_bundle = reviews.own_ruling(identity, bundle_at, lines[bundle_at])
-  bundle = answers.settle(first.bundle.answer, second.bundle.answer, ruled_bundle)
-  bundle_suggestion = identifiers.less_doubted(
-    survey.first.bundle_doubt(first_at, book.bundle),
-    survey.second.bundle_doubt(second_at, book.bundle),
-  )
-  if not bundle.is_settled() {
-    reviewer.open.push(Incident {
-      kind: :different_bundles,
-      lines: [lines[bundle_at]],
-      suggestion: bundle_suggestion,
-    })
-  }
-
-  prove rules.is_outcome(known.docket, identity, bundle_at, bundle.answer)
-  prove is_dropped or rules.is_outcome(known.docket, identity, number_at, number.answer)
-  proof rules.are_two_outcomes(known.docket, identity, bundle, number)
+  prove rules.is_outcome(known.docket, identity, bundle_at, bundle.outcome.answer)
+  prove is_dropped or rules.is_outcome(known.docket, identity, number_at, number.outcome.answer)
+  proof rules.are_two_outcomes(known.docket, identity, bundle.outcome, number.outcome)
 
   // What's listed for the identity and the questions stays listed as the review goes on.
   spec of_identity = reviewer.open
-  prove number_problem is none or rules.is_listed(known.docket, identity, number_at, of_identity)
-  prove bundle.answer is not none or rules.is_listed(known.docket, identity, bundle_at, of_identity)
+  prove number.incident is none or rules.is_listed(known.docket, identity, number_at, of_identity)
+  prove bundle.outcome.answer is not none
+    or rules.is_listed(known.docket, identity, bundle_at, of_identity)
   questions = pair.questions()
   prove identical(questions, known.questions)
   own = reviewer.compare(questions)
   spec of_questions = reviewer.open
-  household = reviewer.compare_households(book.household, first.rows, second.rows)
+  household = reviewer.compare_households(survey.book.household, first.rows, second.rows)
   proof rules.gaps_stay_listed(known.docket, questions, own, of_questions, reviewer.open)
   proof rules.stays_listed(known.docket, identity, number_at, of_identity, reviewer.open)
   proof rules.stays_listed(known.docket, identity, bundle_at, of_identity, reviewer.open)
 
   paper = Paper {
     link,
-    bundle,
-    number,
+    bundle: bundle.outcome,
+    number: number.outcome,
     answers: own,
     household,
-    is_identified: number_problem is none and not is_dropped,
+    is_identified: number.incident is none and not is_dropped,
     is_dropped,
     open: if is_dropped { [] } else { reviewer.open },
     quotes: quotes.of_paper(pair, household.rows),
     number_line: lines[number_at],
     checks_ruled: reviewer.checks_ruled,
-    likely_bundle: name(
-      bundle.answer else suggested(bundle_suggestion, first.bundle, second.bundle)
-    ),
-    likely_number: name(
-      number.answer else suggested(number_suggestion, first.number, second.number)
-    ),
+    likely_bundle: bundle.likely,
+    likely_number: number.likely,
     origin: "first clerk's line {first.line}, second clerk's line {second.line}",
   }
 
   prove is_dropped or rules.is_faithful(survey.inputs(), paper)
   prove is_dropped or rules.lists_gaps_of(known, paper, paper.open)
   paper
+}
+
+// What comes of a bundle or a number that both clerks typed. `likely` is what to call it meanwhile.
+data Identifier { outcome: Outcome, likely: Text, incident: Incident? }
+
+fn review_number(
+  survey: Survey,
+  first_at: Size,
+  second_at: Size,
+  identity: Section,
+  line: Line,
+) -> Identifier {
+  (first, second) = (survey.first.entries[first_at], survey.second.entries[second_at])
+  ruled = if is_ruled_dropped(line) { none } else { number_ruled_on(identity, line) }
+  outcome = answers.settle(first.number.answer, second.number.answer, ruled)
+  suggestion = identifiers.less_doubted(
+    survey.first.number_doubt(first_at, survey.book.number),
+    survey.second.number_doubt(second_at, survey.book.number),
+  )
+
+  problem = if ruled is none { problem_with_number(first, second) } else { none }
+  Identifier {
+    outcome,
+    likely: name(outcome.answer else suggested(suggestion, first.number, second.number)),
+    incident: problem.map(kind => Incident {
+      kind,
+      lines: [line],
+      suggestion: if kind is :different_numbers { suggestion } else { none },
+    }),
+  }
+}
+
+fn review_bundle(
+  survey: Survey,
+  first_at: Size,
+  second_at: Size,
+  identity: Section,
+  line: Line,
+) -> Identifier {
+  (first, second) = (survey.first.entries[first_at], survey.second.entries[second_at])
+  ruled = reviews.own_ruling(identity, bundle_at, line)
+  outcome = answers.settle(first.bundle.answer, second.bundle.answer, ruled)
+  suggestion = identifiers.less_doubted(
+    survey.first.bundle_doubt(first_at, survey.book.bundle),
+    survey.second.bundle_doubt(second_at, survey.book.bundle),
+  )
+
+  Identifier {
+    outcome,
+    likely: name(outcome.answer else suggested(suggestion, first.bundle, second.bundle)),
+    incident: if outcome.is_settled() {
+      none
+    } else {
+      Incident { kind: :different_bundles, lines: [line], suggestion }
+    },
+  }
 }
 
 fn is_ruled_dropped(line: Line) -> Bool { line.ruling?.word() is some(:drop) }
