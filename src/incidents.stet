@@ -30,4 +30,10 @@ pub data Line {
 
 // A run, or a row or form that's waiting to be kept, has a line for the whole, and then one for
 // each field.
-pub data Incident { kind: Kind, lines: List<Line>, note: Text = "", suggestion: Suggestion? = none }
+pub data Incident {
+  kind: Kind,
+  lines: List<Line>,
+  note: Text = "",
+  suggestion: Suggestion? = none,
+  rank: Int = 0,  // That of the section which it's about.
+}

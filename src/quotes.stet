@@ -43,7 +43,7 @@ pub fn of_paper(pair: EntryPair, members: [Member]) -> List<Quote> {
 }
 
 // The rows that go with this one of a clerk's.
-pub fn link_of(members: [Member], clerk: Clerk, at: Size) -> Link {
+fn link_of(members: [Member], clerk: Clerk, at: Size) -> Link {
   members.first_where(member => member.link.position(clerk) == at)?.link else Link.of_one(clerk, at)
 }
 

@@ -205,20 +205,21 @@ fn Reviewer.list_unsettled(edit self, section: Section, listed: [Listed], outcom
     prove is_settled == not rules.is_unsettled(difference, outcomes)
     if is_settled { continue }
     suggestion = plausibility.suggest(section.fields, known, difference, first, second)
-    incident = item.incident(suggestion)
+    incident = item.incident(section.rank, suggestion)
     @open.push(incident)
   }
 }
 
-fn Listed.incident(self, take suggestion: Suggestion?) -> Incident {
+fn Listed.incident(self, rank: Int, take suggestion: Suggestion?) -> Incident {
   match (@difference.run, @whole) {
     (some(run), some(heading)) => Incident {
       kind: :shifted_run,
       lines: [heading] + @lines,
       note: describe_run(run, @lines, suggestion?.clerk),
       suggestion,
+      rank,
     }
-    else => Incident { kind: :different_answers, lines: @lines, suggestion }
+    else => Incident { kind: :different_answers, lines: @lines, suggestion, rank }
   }
 }
 
@@ -411,7 +412,7 @@ fn Reviewer.asks_to_keep(edit self, section: Section, kind: Kind, note: Str) -> 
   whole = @whole_line(section)
   lines = @all_lines(whole, [section])
   if whole.ruling is some(ruling) { return ruling.one_of(:keep, :drop) is :keep }
-  @open.push(Incident { kind, lines, note })
+  @open.push(Incident { kind, lines, note, rank: section.rank })
   false
 }
 

@@ -12,6 +12,10 @@ pub data Section {
   second: [Cell]?,
   row: Text = "",
   gap: Gap? = none,
+
+  // Its place among the paper's sections: the form's own, then the first clerk's rows, and then
+  // those that only the second clerk typed.
+  rank: Int = 0,
 }
 
 pub fn Section.of_row(columns: [Field], first: [Row], second: [Row], link: Link) -> Section {
@@ -23,20 +27,10 @@ pub fn Section.of_row(columns: [Field], first: [Row], second: [Row], link: Link)
     result.second is none
   }
 
-  row = match (link.first, link.second) {
-    (some(a), some(b)) => {
-      position = if a == b { "{a + 1}" } else { "{a + 1} in first, {b + 1} in second" }
-
-      // The clerks may have the row in different places, so its first answer helps to find it.
-      opening = first[a].cells[0].answer
-      if opening is :value(value) and opening == second[b].cells[0].answer {
-        "{position} ({columns[0].name} {value})"
-      } else {
-        position
-      }
-    }
-    (some(a), none) => "{a + 1} in first"
-    (none, some(b)) => "{b + 1} in second"
+  (row, rank): (Text, Int) = match (link.first, link.second) {
+    (some(a), some(b)) => (label_of_pair(columns, first, second, a, b), 1 + a)
+    (some(a), none) => ("{a + 1} in first", 1 + a)
+    (none, some(b)) => ("{b + 1} in second", 1 + first.size + b)
     (none, none) => panic("someone typed each row")
   }
 
@@ -45,6 +39,19 @@ pub fn Section.of_row(columns: [Field], first: [Row], second: [Row], link: Link)
     first: cells_at(first, link.first),
     second: cells_at(second, link.second),
     row,
+    rank,
+  }
+}
+
+fn label_of_pair(columns: [Field], first: [Row], second: [Row], a: Size, b: Size) -> Text {
+  position = if a == b { "{a + 1}" } else { "{a + 1} in first, {b + 1} in second" }
+
+  // The clerks may have the row in different places, so its first answer helps to find it.
+  opening = first[a].cells[0].answer
+  if opening is :value(value) and opening == second[b].cells[0].answer {
+    "{position} ({columns[0].name} {value})"
+  } else {
+    position
   }
 }
 

@@ -2,15 +2,11 @@
 // adds incidents.
 import ./answers { Answer, Outcome }
 import ./dockets { Docket }
-import ./entries { Clerk }
 import ./entry_pairs { EntryPair }
 import ./faults { Fault }
-import ./households
 import ./incidents { Incident, Line }
 import ./papers { Paper }
-import ./quotes
-import ./reviews { Member }
-import ./rules { Inputs, Roster }
+import ./rules { Inputs }
 import ./sections { Section }
 
 pub fn validate(inputs: Inputs, take reviewed: List<Paper>) -> List<Paper> {
@@ -35,23 +31,15 @@ fn validate_paper(inputs: Inputs, edit paper: Paper) {
   pair = EntryPair.of_link(inputs.book, inputs.first, inputs.second, paper.link)
   docket = Docket.new(inputs.rulings, pair.first, pair.second)
   questions = pair.questions()
-  roster = Roster {
-    docket,
-    columns: inputs.book.household,
-    first: pair.rows(:first),
-    second: pair.rows(:second),
-  }
-
   spec known = rules.evidence(inputs, paper.link)
   prove identical(known.docket, docket) and identical(known.questions, questions)
-  prove identical(known.roster, roster)
 
   var found = List<Incident>()
   if query(docket, questions, paper.answers, paper.open) is some(incident) { found.push(incident) }
   for done, member in paper.household.rows {
     invariant every row in paper.household.rows[..done] {
       if rules.has_answers(row) {
-        rules.is_queried(docket, roster.section(row.link), row.outcomes, paper.open, found)
+        rules.is_queried(docket, known.roster.section(row.link), row.outcomes, paper.open, found)
       }
     }
 
@@ -62,8 +50,7 @@ fn validate_paper(inputs: Inputs, edit paper: Paper) {
     if query(docket, row, member.outcomes, paper.open) is some(incident) { found.push(incident) }
   }
 
-  if found.is_empty() { return }
-  insert_in_order(edit paper.open, found, places_of_rows(roster, paper.household.rows))
+  insert_in_order(edit paper.open, found)
 }
 
 // The section's incident against the codebook, if any of its answers is at fault.
@@ -89,7 +76,7 @@ fn query(docket: Docket, section: Section, outcomes: [Outcome], open: [Incident]
   }
 
   if lines.all(line => line.fault is none) { return none }
-  Incident { kind: :against_codebook, lines }
+  Incident { kind: :against_codebook, lines, rank: section.rank }
 }
 
 // An answer that another incident lists counts as unsettled.
@@ -134,37 +121,11 @@ fn describe(field: Str, answer: Answer, fault: Fault) -> Text {
 }
 
 // Each goes after the incidents on its own section, and those on earlier ones.
-fn insert_in_order(edit open: List<Incident>, take found: List<Incident>, places: Map<Text, Size>) {
+fn insert_in_order(edit open: List<Incident>, take found: List<Incident>) {
   claim is_permutation(open, old open + old found)
 
   for incident in take found {
-    own = place(places, incident)
-    last = open.find_last_where(other => place(places, other) <= own)
+    last = open.find_last_where(other => other.rank <= incident.rank)
     open.insert(last.map(at => at + 1) else 0, incident)
   }
-}
-
-// The order of a paper's sections, by the `row` of their lines: the questions, the first clerk's
-// rows, and then those that only the second clerk typed.
-fn places_of_rows(roster: Roster, members: [Member]) -> Map<Text, Size> {
-  var places = Map<Text, Size>()
-  places[""] = 0
-  if households.may_be_spill(roster.first, roster.second, households.first_rows) {
-    places[Section.of_row(roster.columns, roster.first, roster.second, households.first_rows).row] =
-      1
-  }
-
-  for clerk in Clerk.all {
-    for at in 0..if clerk == :first { roster.first.size } else { roster.second.size } {
-      link = quotes.link_of(members, clerk, at)
-      row = Section.of_row(roster.columns, roster.first, roster.second, link).row
-      _ = places.get_or_insert(row, places.size)
-    }
-  }
-
-  places
-}
-
-fn place(places: Map<Text, Size>, incident: Incident) -> Size {
-  places.get(incident.lines[0].row) else panic("an incident is about a section of its paper")
 }
