@@ -31,7 +31,7 @@ pub fn decide(book: Codebook, edit first: ClerkFile, edit second: ClerkFile) {
       // The lines under these may have too few answers to be paired as forms.
       a = first.entries.get(at + 1) else continue
       b = second.entries.get(partner + 1) else continue
-      if are_row_like(first, a, second, b) and shifts.agree(a.cells, b.cells) {
+      if are_row_like(first, a, second, b) and fields.agree(a.cells, b.cells) {
         fail cannot_tell(a.line, b.line)
       }
     }

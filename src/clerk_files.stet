@@ -24,7 +24,7 @@ pub data ClerkFile {
 // A line, read both as a form's own line and as a household row.
 data TypedLine { entry: Entry, row: Row }
 
-fn TypedLine.has_row(self) -> Bool { not shifts.are_blank(@row.cells) }
+fn TypedLine.has_row(self) -> Bool { not fields.are_blank(@row.cells) }
 
 // What a line is taken for.
 type Role =
@@ -83,11 +83,11 @@ fn read_line(book: Codebook, layout: Layout, line: Size, cells: [Str]) -> TypedL
   var row = Row { line, cells: entries.read_cells(book.household, cells[household_start..]) }
   first_value = overflow.find_where(cell => not cell.is_empty())
     else return TypedLine { entry, row }
-  has_answers = not shifts.are_blank(entry.cells)
+  has_answers = not fields.are_blank(entry.cells)
   if book.household.is_empty() or (has_answers and not layout.is_household_last()) {
     entry.overflow = overflow
   } else if has_answers
-      and shifts.are_blank(row.cells)
+      and fields.are_blank(row.cells)
       and row.cells.size + first_value < shifts.usual_reach {
     entry.overflow = List.filled(row.cells.size, Text("")) + overflow
   } else {
@@ -119,7 +119,7 @@ fn role_of(book: Codebook, typed: TypedLine, file: ClerkFile) -> Role {
 
 // A household row's line may repeat the bundle and the number of its form, or leave them blank.
 fn looks_like_form(line: Entry, earlier: [Entry]) -> Bool {
-  if not shifts.are_blank(line.cells) { return true }
+  if not fields.are_blank(line.cells) { return true }
   above = earlier.last() else return not (line.bundle.is_blank() and line.number.is_blank())
   entries.names_another(line, above)
 }
@@ -171,7 +171,7 @@ fn Builder.add_row(edit self, take row: Row, has_number: Bool) {
 fn looks_spilled(row: Row, columns: [Field], layout: Layout) -> Bool {
   far_count = max(columns.size - shifts.usual_reach, 0)
   row.overflow.is_empty()
-    and (shifts.are_blank(row.cells.last_items(far_count))
-      or (not layout.is_household_last() and shifts.are_blank(row.cells.first_items(far_count))))
+    and (fields.are_blank(row.cells.last_items(far_count))
+      or (not layout.is_household_last() and fields.are_blank(row.cells.first_items(far_count))))
     and not slid_rows.is_faultless(columns, row.cells)
 }

@@ -39,7 +39,7 @@ pub fn past_end(own: [Cell], values: [Text], other: [Cell]) -> Bool {
 
 // Whether `other` confirms `count` columns of the form's line, counting from its first question.
 fn on_whole_line(own: Entry, other: Entry, start: Int, count: Size) -> Bool {
-  if shifts.agree(own.cells, other.cells) { return false }
+  if fields.agree(own.cells, other.cells) { return false }
   before = own.layout.questions_before()
   Overlay {
     typed: differences.with_gap(own.cells, before, own.in_household())
@@ -91,5 +91,5 @@ fn Overlay.brings(self, run: Run, found: Difference, at: Int) -> Bool {
 }
 
 fn Overlay.comes_from(self, source: Int, at: Int) -> Bool {
-  @meant.get(source) is some(cell) and shifts.is_same_keying(cell, @typed[at])
+  @meant.get(source) is some(cell) and fields.is_same_keying(cell, @typed[at])
 }

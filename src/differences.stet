@@ -168,7 +168,7 @@ fn proposed(first: [Cell], second: [Cell]) -> List<Difference> {
       }
     }
 
-    if shifts.differ(first[start], second[start]) {
+    if fields.differ(first[start], second[start]) {
       run = runs[start]
       end = start + (run?.size else 1)
       found.push(Difference { start, end, run })

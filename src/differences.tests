@@ -105,7 +105,7 @@ test "one slip of up to three fields is one incident, if a moved answer stays" (
     for slip in slips_at(paper, at) {
       if not slip.keeps_an_answer(column => column < paper.size) { continue }
       slid = section(slip.cells, paper.size)
-      count = if shifts.agree(right, slid) { 0 } else { 1 }
+      count = if fields.agree(right, slid) { 0 } else { 1 }
       expect between(right, slid).size == count and between(slid, right).size == count
     }
   }

@@ -144,3 +144,16 @@ pub fn in_margin(typed: [Text]) -> List<Cell> {
 }
 
 pub fn blanks(count: Size) -> List<Cell> { List.filled(count, Cell { typed: "", answer: :blank }) }
+
+pub fn differ(first: Cell, second: Cell) -> Bool { first.answer != second.answer }
+
+pub fn agree(first: [Cell], second: [Cell]) -> Bool {
+  every at, cell in first { not differ(cell, second[at]) }
+}
+
+// The two cells are in different fields, where the same keys may mean different answers.
+pub fn is_same_keying(a: Cell, b: Cell) -> Bool {
+  a.typed == b.typed or a.answer == b.answer or are_spellings(a, b)
+}
+
+pub fn are_blank(cells: [Cell]) -> Bool { cells.all(cell => cell.is_blank()) }

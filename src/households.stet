@@ -44,7 +44,7 @@ pub fn may_be_spill(first: [Row], second: [Row], link: Link) -> Bool {
   link == first_rows and both_look_spilled(first, second)
 }
 
-pub fn are_same(first: Row, second: Row) -> Bool { shifts.agree(person(first), person(second)) }
+pub fn are_same(first: Row, second: Row) -> Bool { fields.agree(person(first), person(second)) }
 
 fn person(row: Row) -> [Cell] {
   if row.realigned is some(cells) { cells } else { row.cells }

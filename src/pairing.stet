@@ -7,6 +7,7 @@ import ./households
 import ./lookalikes
 import ./matching { Matching }
 import ./shifts
+import ./fields
 
 // How many slips in the answers it takes to outweigh the numbers.
 table number_cost(numbers: Closeness) -> Int {
@@ -81,7 +82,7 @@ pub fn pair<E>(
 // None if the entries are too different to be paired.
 fn cost_of_pair(first: Entry, second: Entry) -> Int? {
   numbers = form_numbers.closeness(first, second)
-  is_same_bundle = not shifts.differ(first.bundle, second.bundle)
+  is_same_bundle = not fields.differ(first.bundle, second.bundle)
   apart = distance(first, second)
   if numbers != :same and apart.answers < min_answers { return none }
   if apart.slips * answers_per_slip(numbers, is_same_bundle) > apart.answers { return none }

@@ -7,6 +7,7 @@ import ./reviews { Member }
 import ./sheets { Mistake }
 import ./shifts
 import ./strays { Stray }
+import ./fields
 
 // `row` is as the lines of that row's incidents have it, and is empty for the form's own line.
 pub data Quote { row: Text, text: Text }
@@ -29,9 +30,9 @@ pub fn of_paper(pair: EntryPair, members: [Member]) -> List<Quote> {
       if stray.place is :before_row(at) | :after_row(at) {
         section = pair.row(link_of(members, clerk, at))
         row = section.row
-        is_agreed = (section.first, section.second) is (some(a), some(b)) and shifts.agree(a, b)
+        is_agreed = (section.first, section.second) is (some(a), some(b)) and fields.agree(a, b)
       } else {
-        is_agreed = other is some(partner) and shifts.agree(entry.own_cells(), partner.own_cells())
+        is_agreed = other is some(partner) and fields.agree(entry.own_cells(), partner.own_cells())
       }
 
       if is_agreed { fail Unquotable { clerk, mistake: mistake(entry, stray) } }

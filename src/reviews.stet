@@ -342,7 +342,7 @@ fn Reviewer.review_rows(
     own = @field_rulings(section)
     if not is_ruled_apart(section, listed, own) {
       if households.may_be_spill(first, second, link)
-          and not @asks_to_keep(section, :possible_spill, possible_spill_note) {
+          and not @finds_kept(section, :possible_spill, possible_spill_note) {
         return []
       }
 
@@ -400,11 +400,11 @@ fn Reviewer.review_lone_row(edit self, section: Section) -> List<Outcome>? {
 
   clerk: Clerk = if section.first is none { :second } else { :first }
   note = "only the {clerk.name} clerk typed this row"
-  if @asks_to_keep(section, :lone_row, note) { keep(@docket, section) } else { none }
+  if @finds_kept(section, :lone_row, note) { keep(@docket, section) } else { none }
 }
 
 // Whether a supervisor has ruled that the row be kept. Until they rule, all of it is listed.
-fn Reviewer.asks_to_keep(edit self, section: Section, kind: Kind, note: Str) -> Bool {
+fn Reviewer.finds_kept(edit self, section: Section, kind: Kind, note: Str) -> Bool {
   claim if succeeds and result { rules.is_whole_ruled(@docket, section.row, :keep) }
   claim if succeeds and not result { rules.is_set_aside(@docket, section, @open) }
   claim rules.includes(@open, old @open)

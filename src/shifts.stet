@@ -22,12 +22,6 @@ const blank_discount = 2
 // A longer shift is only looked for across blanks, as when a clerk doesn't step over a skip.
 pub const usual_reach = 3
 
-pub fn differ(first: Cell, second: Cell) -> Bool { first.answer != second.answer }
-
-pub fn agree(first: [Cell], second: [Cell]) -> Bool {
-  every at, cell in first { not differ(cell, second[at]) }
-}
-
 // Whether the answers really slid as `run` says, in two entries that begin where it does.
 pub spec fn is_slide(run: Run, first: [Cell], second: [Cell]) -> Bool {
   if run.early == :first {
@@ -111,7 +105,7 @@ pub fn propose(first: [Cell], second: [Cell]) -> List<Run?> {
     invariant are_savings(savings, first, second, start)
 
     savings[start] = savings[start + 1]
-    if not differ(first[start], second[start]) { continue }
+    if not fields.differ(first[start], second[start]) { continue }
     best = explain(first[start..], second[start..], savings[start..])
     runs[start] = best.run
     savings[start] = best.saving
@@ -190,10 +184,10 @@ fn Explanation.try_runs(
     invariant differing + differing_count(first[at..], second[at..])
       == differing_count(first, second)
 
-    if differ(early[at], late[at]) { differing += 1 }
+    if fields.differ(early[at], late[at]) { differing += 1 }
   }
 
-  begins_blank = are_blank(late[..by])
+  begins_blank = fields.are_blank(late[..by])
 
   for to in by..early.size {
     invariant typos == range_list(by, to).count(at => not arrives(early, late, by, at))
@@ -218,9 +212,9 @@ fn Explanation.try_runs(
 
     proof counts_none(first, second, to + 1)
     from = to - by
-    ends_different = differ(early[to], late[to])
+    ends_different = fields.differ(early[to], late[to])
     if ends_different { differing += 1 }
-    if not is_same_keying(early[from], late[to]) {
+    if not fields.is_same_keying(early[from], late[to]) {
       if follows_typo { return }
       follows_typo = true
       typos += 1
@@ -233,7 +227,7 @@ fn Explanation.try_runs(
     if moved < min(by, 2) or moved < 2 * typos { continue }
 
     var cost = typo_in_run_cost * typos + if by == 1 { shift_cost } else { long_shift_cost }
-    if begins_blank or are_blank(early[from + 1..=to]) { cost -= blank_discount }
+    if begins_blank or fields.are_blank(early[from + 1..=to]) { cost -= blank_discount }
     saving = typo_cost * differing - cost
     prove has_slid(early, late, by, to + 1, typos)
 
@@ -246,10 +240,3 @@ fn Explanation.try_runs(
     }
   }
 }
-
-// The two cells are in different fields, where the same keys may mean different answers.
-pub fn is_same_keying(a: Cell, b: Cell) -> Bool {
-  a.typed == b.typed or a.answer == b.answer or fields.are_spellings(a, b)
-}
-
-pub fn are_blank(cells: [Cell]) -> Bool { cells.all(cell => cell.is_blank()) }

@@ -41,7 +41,7 @@ pub fn may_be_whole_row(book: Codebook, line: Entry, above: Entry) -> Bool {
   at = line.cells.find_where(cell => not cell.is_blank()) else return false
   line.layout.own_before - 1 <= identity_size + at <= line.layout.own_before
     and not book.household.is_empty()
-    and shifts.are_blank(line.cells[at + 1..])
+    and fields.are_blank(line.cells[at + 1..])
     and not book.questions[at].allows(line.cells[at].answer)
     and not entries.names_another(line, above)
 }

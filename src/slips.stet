@@ -103,7 +103,7 @@ fn Offset.goes_on(self, start: Size) -> Bool {
 
     if not @arrives(at + @by) { return false }
     if (@is_jumped(at) or @is_left_blank(end) or @is_repeated(at))
-        and not shifts.are_blank(@late[at + @by..]) {
+        and not fields.are_blank(@late[at + @by..]) {
       return true
     }
   }
@@ -111,23 +111,23 @@ fn Offset.goes_on(self, start: Size) -> Bool {
   false
 }
 
-fn Offset.differ(self, at: Int) -> Bool { shifts.differ(@early[at], @late[at]) }
+fn Offset.differ(self, at: Int) -> Bool { fields.differ(@early[at], @late[at]) }
 
-fn Offset.arrives(self, to: Int) -> Bool { shifts.is_same_keying(@early[to - @by], @late[to]) }
+fn Offset.arrives(self, to: Int) -> Bool { fields.is_same_keying(@early[to - @by], @late[to]) }
 
 fn Offset.all_arrive(self, start: Int, end: Int) -> Bool {
   every to in start..end { @arrives(to) }
 }
 
-fn Offset.is_jumped(self, at: Int) -> Bool { shifts.are_blank(@late[at..at + @by]) }
+fn Offset.is_jumped(self, at: Int) -> Bool { fields.are_blank(@late[at..at + @by]) }
 
 // A clerk who missed some fields has as many left over.
-fn Offset.is_left_blank(self, end: Int) -> Bool { shifts.are_blank(@early[end - @by..end]) }
+fn Offset.is_left_blank(self, end: Int) -> Bool { fields.are_blank(@early[end - @by..end]) }
 
 // The columns just before `at` were typed again, or the last of them several times. Some may be
 // before the section.
 fn Offset.is_repeated(self, at: Int) -> Bool {
   at >= 1
     and (@all_arrive(max(at, @by), at + @by)
-      or @late[at..at + @by].all(cell => shifts.is_same_keying(@late[at - 1], cell)))
+      or @late[at..at + @by].all(cell => fields.is_same_keying(@late[at - 1], cell)))
 }
