@@ -79,16 +79,6 @@ pub spec fn covers(roster: Roster, links: [Link], members: [Member], open: [Inci
   }
 }
 
-pub proof fn all_stay_listed(
-  docket: Docket,
-  section: Section,
-  earlier: [Incident],
-  later: [Incident],
-) {
-  require includes(later, earlier)
-  claim if lists_all(docket, section, earlier) { lists_all(docket, section, later) }
-}
-
 proof fn members_stay_listed(
   roster: Roster,
   members: [Member],
@@ -151,16 +141,6 @@ pub spec fn has_lines(docket: Docket, section: Section, lines: [Line]) -> Bool {
   }
 }
 
-pub proof fn has_its_lines(docket: Docket, section: Section, lines: [Line]) {
-  require dockets.are_field_lines(docket, section, 0, section.fields.size, lines)
-  claim has_lines(docket, section, lines)
-}
-
-pub proof fn keeps_lines(docket: Docket, section: Section, lines: [Line], more: [Line]) {
-  require has_lines(docket, section, lines), every line in lines { more.has(line) }
-  claim has_lines(docket, section, more)
-}
-
 pub proof fn rows_stay_accounted(
   roster: Roster,
   members: [Member],
@@ -191,10 +171,6 @@ pub spec fn is_held_back(earlier: Paper, later: Paper) -> Bool {
   identical(later, Paper { ..earlier, is_identified: false, open: later.open })
     and includes(later.open, earlier.open)
     and any incident in later.open { incident.lines.has(later.number_line) }
-}
-
-pub proof fn identified_is_faithful(inputs: Inputs, paper: Paper) {
-  claim if is_accounted_for(inputs, paper) and paper.is_identified { is_faithful(inputs, paper) }
 }
 
 pub proof fn are_two_outcomes(docket: Docket, section: Section, a: Outcome, b: Outcome) {
