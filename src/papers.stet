@@ -255,7 +255,14 @@ fn review_lone(survey: Survey, link: Link) -> Paper {
   if whole.ruling is some(ruling) {
     _ = ruling.one_of(:keep, :drop)
     paper.keep(reviewer.docket, identity, questions)
-    paper.household.rows = keep_rows(reviewer.docket, proof_only(known.roster), clerk, rows)
+    roster = Roster {
+      docket: reviewer.docket,
+      columns: survey.book.household,
+      first: pair.rows(:first),
+      second: pair.rows(:second),
+    }
+
+    paper.household.rows = keep_rows(roster, clerk, rows)
     proof rules.rows_stay_accounted(known.roster, paper.household.rows, [], paper.open)
     prove rules.is_faithful(survey.inputs(), paper)
     prove rules.lists_gaps_of(known, paper, paper.open)
@@ -283,15 +290,8 @@ spec fn are_rows_of(roster: Roster, clerk: Clerk, rows: [Section]) -> Bool {
   }
 }
 
-fn keep_rows(
-  docket: Docket,
-  roster: ProofOnly<Roster>,
-  clerk: Clerk,
-  rows: [Section],
-) -> List<Member> {
-  proved require identical(roster.docket, docket),
-    are_rows_of(roster, clerk, rows),
-    rules.is_whole_ruled(docket, "", :keep)
+fn keep_rows(roster: Roster, clerk: Clerk, rows: [Section]) -> List<Member> {
+  proved require are_rows_of(roster, clerk, rows), rules.is_whole_ruled(roster.docket, "", :keep)
   claim if succeeds {
     rules.are_members(roster, result) and rules.accounts_for_rows(roster, result, [])
   }
@@ -302,7 +302,7 @@ fn keep_rows(
       rules.uses(kept, clerk, at) == if at < done { 1 } else { 0 }
     }
 
-    kept.push(Member { link: Link.of_one(clerk, done), outcomes: reviews.keep(docket, row) })
+    kept.push(Member { link: Link.of_one(clerk, done), outcomes: reviews.keep(roster.docket, row) })
   }
 
   kept
