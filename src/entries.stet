@@ -155,7 +155,12 @@ pub fn Entry.contents(self, book: Codebook) -> Text {
 }
 
 pub fn read_cells(section: [Field], typed: [Str]) -> List<Cell> {
-  List.filled_by(section.size, at => section[at].read(typed[at]))
+  // Most cells are empty, since a row's line has one for each of the form's questions.
+  List.filled_by(section.size, at => if typed[at].is_empty() {
+    fields.blank()
+  } else {
+    section[at].read(typed[at])
+  })
 }
 
 pub fn names_another(line: Entry, current: Entry) -> Bool {

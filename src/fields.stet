@@ -143,7 +143,9 @@ pub fn in_margin(typed: [Text]) -> List<Cell> {
   typed.map(value => margin.read(value))
 }
 
-pub fn blanks(count: Size) -> List<Cell> { List.filled(count, Cell { typed: "", answer: :blank }) }
+pub fn blank() -> Cell { Cell { typed: "", answer: :blank } }
+
+pub fn blanks(count: Size) -> List<Cell> { List.filled(count, blank()) }
 
 pub fn differ(first: Cell, second: Cell) -> Bool { first.answer != second.answer }
 
