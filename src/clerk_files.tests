@@ -119,3 +119,8 @@ test "a header stops the run on any later line, with its columns in any order" (
 }
 
 test "an answer may be the name of a field" { expect outline(["B1,7,village,source"]) == "7@2+0" }
+
+test "a line that's too long to be a row begun two columns early begins a form" {
+  expect outline(["B1,7,Ahero", ",,,,,,,Juma,M,36,1,3"]) == "7@2+1"
+  expect outline(["B1,7,Ahero", ",,,,,,,Juma,M,36,1,3,{each("8", ",,8")}"]) == "7@2+0 @3+1"
+}

@@ -70,28 +70,34 @@ fn begun_early(book: Codebook, line: Entry, row: Row, first: Size) -> Row? {
   (all_columns, all_cells) = (book.own_fields(), line.own_cells())
   (columns, lead) = (all_columns[first..before], all_cells[first..before])
   meant: List<Str> = lead.map(cell => cell.typed[..]) + row.cells.map(cell => cell.typed[..])
-  realigned = entries.read_cells(book.household, meant)
-  is_only_in_a_question = lead.size == 1 and first >= identity_size
-  if not is_only_in_a_question and lead.size + row.keyed().size > row.cells.size { return none }
-
-  early = Row { ..row, lead: realigned[..lead.size], realigned, standing: :needs_same_person }
-  if is_only_in_a_question { return early }
-
-  as_form = wrong_count(columns, lead) + wrong_count(book.household, row.cells)
-  var as_row = wrong_count(book.household, realigned)
-
-  // The slip may also have taken the row's first answers.
-  values = meant[..lead.size + row.keyed().size]
-  for missed in 1..=min(usual_reach - lead.size, row.cells.size - values.size) {
-    later = book.household[missed..]
-    as_row = min(as_row, wrong_count(later, entries.read_cells(later[..values.size], values)))
+  standing: Standing = if lead.size == 1 and first >= identity_size {
+    :needs_same_person
+  } else {
+    last = meant.find_last_where(value => not value.is_empty()) else panic("a row has an answer")
+    if last >= row.cells.size or not row.overflow.is_empty() { return none }
+    wrong_as_form = wrong_count(columns, lead) + wrong_count(book.household, row.cells)
+    try early_standing(book, meant[..=last], lead.size, wrong_as_form)
   }
 
-  if as_row < as_form { return early }
+  realigned = entries.read_cells(book.household, meant)
+  Row { ..row, lead: realigned[..lead.size], realigned, standing }
+}
+
+// For a row that's `early_by` more than one question, or that begins in the bundle or the number.
+// Its `values` fit the household's columns, so this goes by where the codebook allows more of them.
+fn early_standing(book: Codebook, values: [Str], early_by: Size, wrong_as_form: Int) -> Standing? {
+  // The slip may also have taken the row's first answers.
+  var wrong_as_row = values.size
+  for missed in 0..=min(usual_reach - early_by, book.household.size - values.size) {
+    columns = book.household[missed..missed + values.size]
+    wrong_as_row = min(wrong_as_row, wrong_count(columns, entries.read_cells(columns, values)))
+  }
+
+  if wrong_as_row < wrong_as_form { return :needs_same_person }
 
   // With no questions, this is how most forms look, and confirming them all would be slow.
-  if book.questions.is_empty() and as_form == 0 and as_row > 0 { return none }
-  Row { ..early, standing: :needs_same_slip }
+  if book.questions.is_empty() and wrong_as_form == 0 and wrong_as_row > 0 { return none }
+  :needs_same_slip
 }
 
 // How many of the values aren't allowed where they are.
