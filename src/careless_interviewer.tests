@@ -6,13 +6,14 @@ import ./checklist
 import ./entries { Entry }
 import ./final_data
 import ./incidents { Line }
+import ./jobs { forms_in, listed_lines, people_in }
 import ./matching { Link }
-import ./paper_forms { Form, as_data, body, make_form, pick, rows_named, slip, typed }
+import ./paper_forms { Form, forms_on, make_form, people_on, pick, rows_named, slip, typed }
 import ./papers { Paper }
 import ./reconciliation
-import ./rules { Inputs }
 import ./rulings { Rulings }
 import ./samples
+import ./supervisor
 import ./validation
 
 const unsettled = "#unsettled"
@@ -88,7 +89,7 @@ fn expected_lines(paper: Paper, written: [Written]) -> List<Text> {
   var expected = List<Text>()
   for at, (rows, outcomes) in sections {
     names = (if at == 0 { book.questions[..] } else { book.household[..] }).map(field => field.name)
-    others = lines_of([paper]).filter(line => rows_named(line) == rows)
+    others = listed_lines([paper]).filter(line => rows_named(line) == rows)
     ruled = written
       .filter(one => one.paper == paper.link and rows_named(one.line) == rows)
       .map(one => one.line.field)
@@ -106,15 +107,6 @@ fn expected_lines(paper: Paper, written: [Written]) -> List<Text> {
 
 fn label(rows: Link, field: Str, is_at_fault: Bool) -> Text {
   "{rows.first else -1}/{rows.second else -1} {field}{if is_at_fault { "*" } else { "" }}"
-}
-
-fn lines_of(reviewed: [Paper]) -> List<Line> {
-  reviewed.flat_map(paper => paper.open.flat_map(incident => incident.lines))
-}
-
-fn validated(first: [Entry], second: [Entry], given: Rulings, reviewed: [Paper]) -> List<Paper> {
-  book = samples.survey()
-  validation.validate(Inputs { book, first, second, rulings: given }, copy reviewed)
 }
 
 fn spoil(edit rng: Rng, paper: Form, chance: F64) -> Form {
@@ -156,7 +148,7 @@ fn expect_as_modeled(plain: [Paper], checked: [Paper], written: [Written]) {
       == expected_lines(plain[at], written).sorted()
   }
 
-  lines = lines_of(checked)
+  lines = listed_lines(checked)
   sheet = csv.rows(checklist.spreadsheet(checked), ',')[1..]
   page = checklist.page(checked)
   reasons = lines.filter_map(line => line.fault)
@@ -181,7 +173,7 @@ test "whatever is typed and ruled, just the answers at fault are listed, and non
   (book, first, second) = (samples.survey(), copies(edit rng, truth), copies(edit rng, truth))
   for _ in 0..10 {
     plain = reconciliation.reconcile(book, first, second, given).papers
-    checked = validated(first, second, given, plain)
+    checked = jobs.validate(first, second, given, plain)
     expect_as_modeled(plain, checked, written)
 
     paper = rng.choice(checked) else break
@@ -194,7 +186,7 @@ test "whatever is typed and ruled, just the answers at fault are listed, and non
 
     ruling = pick(edit rng, "first|second|keep|keep|keep|blank|refused|0|1|[7]|separate")
     var more = copy given
-    more.add_file("list", "check,ruling\n{line.check},{ruling}")
+    supervisor.rule(edit more, [(line.check, ruling)])
     _ = reconciliation.reconcile(book, first, second, more) catch _ { continue }
     given = more
     written.push(Written { paper: paper.link, line })
@@ -205,7 +197,8 @@ test "a slip that both clerks make is mended by ruling on all of its incident" (
   var rng = random.new(seed), given = Rulings.new()
   paper = make_form(edit rng, 0)
   (book, both) = (samples.survey(), typed([spoil(edit rng, paper, 0.7)]))
-  listed = validated(both, both, given, reconciliation.reconcile(book, both, both, given).papers)
+  listed =
+    jobs.validate(both, both, given, reconciliation.reconcile(book, both, both, given).papers)
   var expected = Form {
     ..paper,
     answers: listed[0].answers.map(outcome => outcome.data_text().replace("#", "")),
@@ -219,15 +212,13 @@ test "a slip that both clerks make is mended by ruling on all of its incident" (
     on_paper = if row is some(at) { paper.rows[at] } else { paper.answers }
     if row is some(at) { expected.rows[at] = on_paper } else { expected.answers = on_paper }
     for at, line in incident.lines {
-      given.add_file("list", "check,ruling\n{line.check},[{on_paper[at]}]")
+      supervisor.rule(edit given, [(line.check, "[{on_paper[at]}]")])
     }
   }
 
   reconciled = reconciliation.reconcile(book, both, both, given)
-  checked = validated(both, both, given, reconciled.papers)
+  checked = jobs.validate(both, both, given, reconciled.papers)
   expect reconciled.lapsed.is_empty()
-  expect body(final_data.forms_csv(book, checked))
-    == ["{as_data(paper.identity)},complete,{as_data(expected.answers)}"]
-  expect body(final_data.household_csv(book, checked))
-    == expected.rows.map(row => "{paper.identity[1]},{as_data(row)}").sorted()
+  expect forms_in(checked) == forms_on([expected])
+  expect people_in(checked) == people_on([expected]).sorted()
 }

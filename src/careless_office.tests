@@ -6,10 +6,12 @@ import ./checklist
 import ./codebook { Codebook }
 import ./entries { Clerk }
 import ./fields { Field }
-import ./final_data
 import ./incidents { Incident, Line }
+import ./jobs { forms_in, listed_lines, people_in }
 import ./matching { Link }
-import ./paper_forms { Form, as_data, body, is_part_of, make_form, pick, rows_named, slip, typed }
+import ./paper_forms {
+  Form, forms_on, is_part_of, make_form, people_on, pick, rows_named, slip, typed,
+}
 import ./papers { Paper }
 import ./reconciliation
 import ./rulings { Rulings }
@@ -235,7 +237,7 @@ fn Office.rule_on(self, edit rng: Rng, edit pen: Pen, paper: Paper) {
 fn Office.round(self, edit rng: Rng, reviewed: [Paper]) -> Pen {
   var pen = Pen()
   for paper in reviewed.filter(paper => @is_mispaired(paper)) {
-    lines = lines_of([paper]).filter(line => line.row.is_empty())
+    lines = listed_lines([paper]).filter(line => line.row.is_empty())
     pen[(rng.choice(lines) else panic("nothing shows that these are two papers")).check] =
       "separate"
   }
@@ -252,13 +254,9 @@ fn Office.round(self, edit rng: Rng, reviewed: [Paper]) -> Pen {
   pen
 }
 
-fn lines_of(reviewed: [Paper]) -> List<Line> {
-  reviewed.flat_map(paper => paper.open.flat_map(incident => incident.lines))
-}
-
 fn filled_in(reviewed: [Paper], pen: Pen) -> Text {
   rows = csv.rows(checklist.spreadsheet(reviewed), ',')
-  expect rows[1..].map(row => row[12]) == lines_of(reviewed).map(line => line.check)
+  expect rows[1..].map(row => row[12]) == listed_lines(reviewed).map(line => line.check)
   var out = csv.Writer.for_programs(',')
   for row in rows {
     out.write_row(row[..10] + [pen.get(row[12]) else row[10]] + row[11..])
@@ -285,22 +283,21 @@ fn expect_papers_recovered(seed: u32) {
   book = office.book
   (first, second) =
     (typed(office.first.map(entry => entry.form)), typed(office.second.map(entry => entry.form)))
-  forms = office.truth.map(form => "{as_data(form.identity)},complete,{as_data(form.answers)}")
-  rows = office.truth.flat_map(form => form.rows.map(row => "{form.identity[1]},{as_data(row)}"))
+  (forms, rows) = (forms_on(office.truth), people_on(office.truth))
   for _ in 0..40 {
     reviewed = reconciliation.reconcile(book, first, second, given).papers
 
     // Two people's rows can share a slip, and it's then agreed until they're separated.
     expect reviewed.all(paper => not office.is_mixed_up(paper) or not paper.open.is_empty())
     sorted_out = reviewed.filter(paper => not office.is_mixed_up(paper))
-    forms_csv = body(final_data.forms_csv(book, sorted_out))
-    household_csv = body(final_data.household_csv(book, sorted_out))
-    if lines_of(reviewed).is_empty() {
+    forms_csv = forms_in(sorted_out)
+    household_csv = people_in(sorted_out)
+    if listed_lines(reviewed).is_empty() {
       expect forms_csv == forms.sorted() and household_csv == rows.sorted()
       return
     }
 
-    checks = lines_of(reviewed).map(line => line.check)
+    checks = listed_lines(reviewed).map(line => line.check)
     expect Set.of(checks).size == checks.size
     expect forms_csv.all(
       line => forms.any(form => is_part_of(line.replace(",open,", ",complete,"), form))

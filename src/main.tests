@@ -5,7 +5,8 @@ import server/scenarios {
   read_file_bytes, CommandResult, check_all_or_nothing, check_concurrent, read_file, run_command,
   write_file,
 }
-import ./paper_forms { as_data, as_file, body, make_form, pick, slip }
+import ./jobs { body }
+import ./paper_forms { as_data, as_file, make_form, pick, slip }
 import ./samples
 
 const first_entry = samples.file([

@@ -2,13 +2,14 @@
 import random { Rng }
 import ./checklist
 import ./entries { Clerk }
-import ./final_data
 import ./incidents { Incident }
-import ./paper_forms { Form, as_data, body, is_part_of, make_form, pick, slip, typed }
+import ./jobs { forms_in, incidents_in, listed_lines, people_in }
+import ./paper_forms { Form, forms_on, is_part_of, make_form, people_on, pick, slip, typed }
 import ./papers { Paper }
 import ./reconciliation
 import ./rulings { Rulings }
 import ./samples
+import ./supervisor
 
 // What a careless clerk makes of a form: no entry, one or two.
 fn mistype(edit rng: Rng, paper: Form) -> List<Form> {
@@ -74,26 +75,21 @@ test "whatever one clerk gets wrong, the rulings lead to just what's on the pape
   (book, first, second) = (samples.survey(), typed(office.first), typed(office.second))
   var given = Rulings.new()
   for _ in 0..6 {
-    var file = "check,ruling\n"
-    for paper in reconciliation.reconcile(book, first, second, given).papers {
-      for incident in paper.open {
-        file += "{incident.lines[0].check},{office.ruling(paper, incident)}\n"
-      }
-    }
-
-    given.add_file("list", file)
+    listed = reconciliation.reconcile(book, first, second, given).papers
+    supervisor.rule(
+      edit given,
+      listed.flat_map(
+        paper => paper.open.map(
+          incident => (incident.lines[0].check, office.ruling(paper, incident))
+        )
+      ),
+    )
   }
 
   reviewed = reconciliation.reconcile(book, first, second, given).papers
   expect reviewed.all(paper => paper.open.is_empty())
-  expect body(final_data.forms_csv(book, reviewed))
-    == office.truth
-      .map(form => "{as_data(form.identity)},complete,{as_data(form.answers)}")
-      .sorted()
-  expect body(final_data.household_csv(book, reviewed))
-    == office.truth
-      .flat_map(form => form.rows.map(row => "{form.identity[1]},{as_data(row)}"))
-      .sorted()
+  expect forms_in(reviewed) == forms_on(office.truth).sorted()
+  expect people_in(reviewed) == people_on(office.truth).sorted()
 }
 
 test "before any ruling, no slip of one clerk's is in the final data" (seed: u32) {
@@ -101,20 +97,12 @@ test "before any ruling, no slip of one clerk's is in the final data" (seed: u32
   book = samples.survey()
   reviewed =
     reconciliation.reconcile(book, typed(office.first), typed(office.second), Rulings.new()).papers
-  for line in body(final_data.forms_csv(book, reviewed)) {
-    expect office.truth.any(
-      form => is_part_of(
-        line.replace(",complete,", ",open,"),
-        "{as_data(form.identity)},open,{as_data(form.answers)}",
-      )
-    )
+  (forms, people) = (forms_on(office.truth), people_on(office.truth))
+  for line in forms_in(reviewed) {
+    expect forms.any(form => is_part_of(line.replace(",open,", ",complete,"), form))
   }
 
-  for line in body(final_data.household_csv(book, reviewed)) {
-    expect office.truth.any(
-      form => form.rows.any(row => is_part_of(line, "{form.identity[1]},{as_data(row)}"))
-    )
-  }
+  for line in people_in(reviewed) { expect people.any(person => is_part_of(line, person)) }
 }
 
 // Entries with so few different answers that numbers collide and everything looks shifted.
@@ -131,32 +119,28 @@ test "whatever is typed and ruled, each gap is listed and no number is used twic
   (book, first, second) = (samples.survey(), typed(noise(edit rng)), typed(noise(edit rng)))
   for _ in 0..12 {
     reviewed = reconciliation.reconcile(book, first, second, given).papers
-    numbers =
-      body(final_data.forms_csv(book, reviewed)).map(line => Text(line.split(',').list()[1]))
+    numbers = forms_in(reviewed).map(line => Text(line.split(',').list()[1]))
     expect Set.of(numbers).size == numbers.size
       and not numbers.has("")
       and not numbers.has("#unsettled")
     for paper in reviewed { expect_gaps_listed(paper) }
 
-    lines =
-      reviewed.flat_map(paper => paper.open.flat_map(incident => incident.lines.first_items(3)))
+    lines = incidents_in(reviewed).flat_map(incident => incident.lines.first_items(3))
     sheet = checklist.spreadsheet(reviewed)
     expect lines.all(line => sheet.count(line.check) == 1)
     expect checklist.page(reviewed).contains("nothing to check") == lines.is_empty()
 
     line = rng.choice(lines) else break
     var more = copy given
-    more.add_file(
-      "list",
-      "check,ruling\n{line.check},{pick(edit rng, "first|second|keep|keep|drop|separate|blank|1")}",
-    )
+    ruling = pick(edit rng, "first|second|keep|keep|drop|separate|blank|1")
+    supervisor.rule(edit more, [(line.check, ruling)])
     _ = reconciliation.reconcile(book, first, second, more) catch _ { continue }
     given = more
   }
 }
 
 fn expect_gaps_listed(paper: Paper) {
-  lines = paper.open.flat_map(incident => incident.lines)
+  lines = listed_lines([paper])
   book = samples.survey()
   if not paper.is_identified { expect lines.any(line => line.field == "form") }
   if not paper.bundle.is_settled() { expect lines.any(line => line.field == "bundle") }

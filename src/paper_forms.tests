@@ -82,7 +82,7 @@ pub fn Slipped.keeps_an_answer(self, is_in_section: fn(Int) -> Bool) -> Bool {
   false
 }
 
-fn lines_of(forms: [Form]) -> List<Text> {
+fn typed_lines(forms: [Form]) -> List<Text> {
   forms.flat_map(form => {
     heading: List<Text> = [(form.identity + form.answers).join(",")]
     heading + form.rows.map(row => "+{row.join(",")}")
@@ -90,14 +90,22 @@ fn lines_of(forms: [Form]) -> List<Text> {
 }
 
 pub fn typed(forms: [Form]) -> List<entries.Entry> {
-  samples.typed(lines_of(forms).map(line => line[..]))
+  samples.typed(typed_lines(forms).map(line => line[..]))
 }
 
-pub fn as_file(forms: [Form]) -> Text { samples.file(lines_of(forms).map(line => line[..])) }
+pub fn as_file(forms: [Form]) -> Text { samples.file(typed_lines(forms).map(line => line[..])) }
 
 pub fn as_data(cells: [Text]) -> Text { cells.join(",").replace("refused", "#refused") }
 
-pub fn body(file: Str) -> List<Text> { file.lines()[1..].map(line => Text(line)).sorted() }
+// The lines that forms.csv should have for these papers once all is settled.
+pub fn forms_on(truth: [Form]) -> List<Text> {
+  truth.map(form => "{as_data(form.identity)},complete,{as_data(form.answers)}")
+}
+
+// The same for household.csv.
+pub fn people_on(truth: [Form]) -> List<Text> {
+  truth.flat_map(form => form.rows.map(row => "{form.identity[1]},{as_data(row)}"))
+}
 
 // Whether a line of the final data says nothing that the paper doesn't.
 pub fn is_part_of(line: Str, on_paper: Str) -> Bool {

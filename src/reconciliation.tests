@@ -1,6 +1,8 @@
 import ./dockets { Docket }
 import ./final_data
+import ./jobs { listed_lines }
 import ./samples
+import ./supervisor
 
 const ahero = "Ahero,well,15,1,2,3,4"
 const awasi = "Awasi,river,60,0,,0"
@@ -11,15 +13,11 @@ fn after(first: [Str], second: [Str], rounds: [Str]) -> List<Paper> {
   (book, a, b) = (samples.survey(), samples.typed(first), samples.typed(second))
   var given = Rulings.new()
   for round in rounds {
-    lines = reconcile(book, a, b, given).papers
-      .flat_map(paper => paper.open.flat_map(each_one => each_one.lines))
-    var file = "check,ruling\n"
-    for item in round.words() {
+    lines = listed_lines(reconcile(book, a, b, given).papers)
+    supervisor.rule(edit given, round.words().map(item => {
       (position, ruling) = item.cut('=')
-      file += "{lines[position.to_int() else panic("a position")].check},{ruling else ""}\n"
-    }
-
-    given.add_file("list", file)
+      (lines[position.to_int() else panic("a position")].check, Text(ruling else ""))
+    }))
   }
 
   reconciled = reconcile(book, a, b, given)
@@ -193,8 +191,8 @@ test "any change to what either clerk typed makes each ruling on that form lapse
   is_first = each(true, false)
   (first, second) = in_order(is_first, original, steady)
   var given = Rulings.new()
-  shown = reconcile(book, first, second, given).papers[0].open.flat_map(incident => incident.lines)
-  given.add_file("list", "check,ruling\n" + shown.map(line => "{line.check},keep\n").join(""))
+  shown = listed_lines(reconcile(book, first, second, given).papers[..1])
+  supervisor.rule(edit given, shown.map(line => (line.check, Text("keep"))))
   for lines in retyped {
     (new_first, new_second) = in_order(is_first, lines, steady)
     expect reconcile(book, new_first, new_second, given).lapsed.size == shown.size
@@ -213,7 +211,7 @@ fn with_agreed_ruled(row: Str, name: Str, ruling: Str) -> List<Text> {
   subject = (book.questions + book.household).filter(field => field.name == name)
   var given = Rulings.new()
   check = Docket.new(given, typed[0], typed[0]).check(row, subject)
-  given.add_file("list", "check,ruling\n{check},{ruling}")
+  supervisor.rule(edit given, [(check, ruling)])
   reconciled = reconcile(book, typed, typed, given)
   expect reconciled.lapsed.is_empty()
   data_lines(reconciled.papers)

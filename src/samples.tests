@@ -3,7 +3,6 @@ import ./clerk_files
 import ./codebook { Codebook }
 import ./entries { Entry }
 import ./incidents { Incident }
-import ./reading
 
 pub const codebook_text = """
   field,section,allowed,refused,skip
@@ -50,13 +49,6 @@ pub fn with_household_at(split: Size, text: Str) -> Text {
 
 pub fn typed(lines: [Str]) -> List<Entry> {
   clerk_files.parse(file(lines), survey()).entries catch e { panic("{e.message}") }
-}
-
-// Both clerks' entries, once their files have been checked against each other.
-pub fn read_both(book: Codebook, first: Str, second: Str) -> (List<Entry>, List<Entry>) {
-  var a = clerk_files.parse(first, book), b = clerk_files.parse(second, book)
-  reading.cross_check(book, edit a, edit b)
-  (take a.entries, take b.entries)
 }
 
 // An incident on one line.

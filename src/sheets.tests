@@ -1,4 +1,4 @@
-fn lines_of(text: Str) -> Text {
+fn outline(text: Str) -> Text {
   var lines = List<Text>()
   each_line(text, Columns { required: ["a", "b"], optional: ["c"] }, (line, cells) => {
     lines.push("{line}:{cells.join("|")}")
@@ -9,7 +9,7 @@ fn lines_of(text: Str) -> Text {
   lines.join(" ")
 }
 
-test lines_of {
+test outline {
   "b,a,c\n1,2,3\n"                => "2:2|1|3"
   "\u{feff}a;b\r\n 1 ;\"2;\"\r\n" => "2:1|2;|"
   "a,b\n\n,\n1\n"                 => "4:1||"

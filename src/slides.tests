@@ -2,38 +2,17 @@
 import random { Rng }
 import ./checklist
 import ./clerk_files
-import ./final_data
-import ./incidents { Incident }
+import ./jobs { forms_in, incidents_in, people_in }
 import ./matching { Link }
-import ./paper_forms { Form, as_data, as_file, body, make_form, pick, slips_at }
+import ./paper_forms { Form, as_file, forms_on, make_form, people_on, pick, slips_at }
 import ./papers { Paper }
 import ./quotes { Unquotable }
-import ./reconciliation
 import ./rulings { Rulings }
 import ./samples
+import ./supervisor
 
 fn reconciled(first: Str, second: Str, given: Rulings = Rulings.new()) -> List<Paper> {
-  book = samples.survey()
-  both = samples.read_both(book, first, second)
-  reconciliation.reconcile(book, both.0, both.1, given).papers
-}
-
-fn incidents_of(reviewed: [Paper]) -> List<Incident> { reviewed.flat_map(paper => paper.open) }
-
-// The same ruling on each of these incidents.
-fn ruled(open: [Incident], ruling: Str) -> Rulings {
-  var given = Rulings.new()
-  lines = open.map(incident => "{incident.lines[0].check},{ruling}\n")
-  given.add_file("list", "check,ruling\n{lines.join("")}")
-  given
-}
-
-fn people_in(reviewed: [Paper]) -> List<Text> {
-  body(final_data.household_csv(samples.survey(), reviewed))
-}
-
-fn people_on(truth: [Form]) -> List<Text> {
-  truth.flat_map(form => form.rows.map(row => "{form.identity[1]},{as_data(row)}")).sorted()
+  jobs.reconcile_files(first, second, given).papers
 }
 
 fn jump(edit rng: Rng, edit cells: List<Text>) {
@@ -52,20 +31,21 @@ test "whichever questions both clerks jump, the households are those on the pape
 
   (a, b) = (as_file(first), as_file(second))
   listed = reconciled(a, b)
-  expect people_in(listed) == people_on(
-    truth.filter(
-      form => listed.any(paper => paper.is_identified and paper.likely_number == form.identity[1])
-    )
-  )
+  expect people_in(listed)
+    == people_on(
+      truth.filter(
+        form => listed.any(paper => paper.is_identified and paper.likely_number == form.identity[1])
+      )
+    ).sorted()
 
   // What was pushed out is at most one incident, which can be dropped.
   expect listed.all(
     paper => paper.open.count(incident => not incident.lines[0].row.is_empty()) <= 1
   )
-  on_rows = incidents_of(listed).filter(incident => not incident.lines[0].row.is_empty())
-  after = reconciled(a, b, ruled(on_rows, "drop"))
+  on_rows = incidents_in(listed).filter(incident => not incident.lines[0].row.is_empty())
+  after = reconciled(a, b, supervisor.on_all(on_rows, "drop"))
   expect people_in(after) == people_in(listed)
-  expect incidents_of(after).size == incidents_of(listed).size - on_rows.size
+  expect incidents_in(after).size == incidents_in(listed).size - on_rows.size
 }
 
 // A clerk's file with empty rows anywhere, in which the people in `early` begin one column early.
@@ -106,7 +86,7 @@ test "empty rows and early ones leave each person in their household, or stop th
 
   expect not is_ambiguous and listed.all(paper => paper.is_identified)
   expect listed.map(paper => paper.household.rows.size) == truth.map(form => form.rows.size)
-  expect incidents_of(listed).size == in_first.size + in_second.size
+  expect incidents_in(listed).size == in_first.size + in_second.size
 }
 
 // The cells of each line of a clerk's file, whose household begins at the column `household_at`.
@@ -182,14 +162,13 @@ test "one slip on any line is one incident, and ruling on it gives what's on the
         continue
       }
 
-      open = incidents_of(listed)
+      open = incidents_in(listed)
       expect listed is [paper] and paper.is_identified and open.size == 1
       expect listed[0].household.rows.size == form.rows.size
 
-      settled = reconciled(a, b, ruled(open, careful))
-      expect body(final_data.forms_csv(samples.survey(), settled))
-        == ["{as_data(form.identity)},complete,{as_data(form.answers)}"]
-      expect people_in(settled) == people_on([form])
+      settled = reconciled(a, b, supervisor.on_all(open, careful))
+      expect forms_in(settled) == forms_on([form])
+      expect people_in(settled) == people_on([form]).sorted()
     }
   }
 }
@@ -229,7 +208,7 @@ const in_middle =
 const ahero = "B2,1041,Ahero,well,30,,,,,,1,2,3,4"
 
 fn outline(first: Str, second: Str) -> Text {
-  incidents_of(reconciled(first, second)).map(incident => incident.kind.label).join(", ")
+  incidents_in(reconciled(first, second)).map(incident => incident.kind.label).join(", ")
 }
 
 test "each clerk's own columns say where their answers may slide" {
@@ -258,8 +237,9 @@ test "a confirmed value in the household's columns is quoted once the two are ru
   (right, slid) = (in_middle + ahero, in_middle + "B2,1041,Ahero,,well,30,,,,,1,2,3,4")
   listed = reconciled(right, slid)
   expect listed[0].quotes.is_empty()
-  expect checklist.page(reconciled(right, slid, ruled(incidents_of(listed), "separate")))
-    .contains(`The second clerk also typed "30" in the household's columns of the form's line`)
+  expect checklist.page(
+    reconciled(right, slid, supervisor.on_all(incidents_in(listed), "separate"))
+  ).contains(`The second clerk also typed "30" in the household's columns of the form's line`)
 }
 
 test "an answer that was typed several times, right into the household, is one run" {

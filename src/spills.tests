@@ -1,4 +1,5 @@
 import ./codebook
+import ./jobs
 import ./quotes { Unquotable }
 import ./reconciliation
 import ./rulings { Rulings }
@@ -9,7 +10,7 @@ const ahero = "B1,1,Ahero,well,15,1,2,3,4"
 const juma = "+Juma,M,36,1,3"
 
 fn resolved(book: Codebook, first: Str, second: Str) -> Text {
-  both = samples.read_both(book, first, second)
+  both = jobs.read_both(book, first, second)
   reconciled = reconciliation.reconcile(book, both.0, both.1, Rulings.new()) catch Unquotable(e) {
     return "{e.clerk.name} {e.mistake.line}: {e.mistake.message}"
   }
@@ -120,7 +121,7 @@ test "a run may slide past the last question of a survey with no household" {
 test "a ruling on a false row can't fall on the row that takes its place" {
   book = samples.survey()
   slid: List<Str> = ["B1,1,Ahero,well,,15,1,2,3,4", juma]
-  mended = samples.read_both(book, samples.file(slid), samples.file([ahero])).0
+  mended = jobs.read_both(book, samples.file(slid), samples.file([ahero])).0
   expect mended[0].rows.size == 1 and mended[0].fingerprint != samples.typed(slid)[0].fingerprint
 }
 

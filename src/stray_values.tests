@@ -5,24 +5,22 @@ import ./checklist
 import ./entries { Clerk }
 import ./final_data
 import ./incidents { Incident }
-import ./paper_forms { Form, as_data, as_file, body, make_form, pick, rows_named }
+import ./jobs { forms_in, incidents_in, people_in }
+import ./paper_forms { Form, as_file, forms_on, make_form, people_on, pick, rows_named }
 import ./papers { Paper }
 import ./reconciliation { Reconciled }
 import ./rulings { Rulings }
 import ./samples
+import ./supervisor
 
 // One clerk's file, and the other clerk's.
 data Files { clerk: Clerk, own: Text, other: Text }
 
-fn Files.reconcile(self, given: Rulings) -> Reconciled {
-  book = samples.survey()
-  (first, second) = if @clerk == :first {
-    samples.read_both(book, @own, @other)
-  } else {
-    samples.read_both(book, @other, @own)
+fn Files.reconcile(self, given: Rulings = Rulings.new()) -> Reconciled {
+  match @clerk {
+    :first => jobs.reconcile_files(@own, @other, given)
+    :second => jobs.reconcile_files(@other, @own, given)
   }
-
-  reconciliation.reconcile(book, first, second, given)
 }
 
 // A value that's nowhere else in the survey, beside the row at `row` of the entry at `entry`.
@@ -67,14 +65,14 @@ fn expect_quoted_until_settled(edit rng: Rng, files: Files, planted: [Planted]) 
   loop {
     reviewed = files.reconcile(given).papers
     expect_quoted(files.clerk, planted, reviewed)
-    incident = rng.choice(reviewed.flat_map(paper => paper.open)) else break
+    incident = rng.choice(incidents_in(reviewed)) else break
     choices = match incident.kind {
       :lone_form | :lone_row => "keep|drop"
       :repeated_number => "drop"
       else => "first|second|separate"
     }
 
-    given.add_file("list", "check,ruling\n{incident.lines[0].check},{pick(edit rng, choices)}")
+    supervisor.rule(edit given, [(incident.lines[0].check, pick(edit rng, choices))])
   }
 }
 
@@ -118,7 +116,7 @@ fn mistype(edit rng: Rng, edit row: List<Text>) {
 }
 
 // A form's lines, with its rows in the order of `people`. Those in `early` begin one column early.
-fn lines_of(edit rng: Rng, form: Form, people: [Size], early: [Size]) -> List<Text> {
+fn with_early_rows(edit rng: Rng, form: Form, people: [Size], early: [Size]) -> List<Text> {
   var lines: List<Text> = [(form.identity + form.answers).join(",")]
   for person in people {
     var cells: List<Text> = form.identity.map(cell => if rng.chance(0.5) { cell } else { "" })
@@ -159,8 +157,8 @@ test "any rows begun early, by either clerk, are a run each and stay in their fo
     }
 
     slip_count += own_early.size + other_early.size
-    own += lines_of(edit rng, typed, in_order, own_early)
-    other += lines_of(edit rng, misnumbered, shuffled, other_early)
+    own += with_early_rows(edit rng, typed, in_order, own_early)
+    other += with_early_rows(edit rng, misnumbered, shuffled, other_early)
   }
 
   files = Files {
@@ -169,8 +167,8 @@ test "any rows begun early, by either clerk, are a run each and stay in their fo
     other: samples.file(other.map(line => line[..])),
   }
 
-  listed = files.reconcile(Rulings.new()).papers
-  open = listed.flat_map(paper => paper.open)
+  listed = files.reconcile().papers
+  open = incidents_in(listed)
   expect listed.size == truth.size and open.size == slip_count
 
   // The clerk who began a row early has no name in its first column.
@@ -185,14 +183,11 @@ test "any rows begun early, by either clerk, are a run each and stay in their fo
       :second
     }
 
-    given.add_file("list", "check,ruling\n{incident.lines[0].check},{right.name}")
+    supervisor.rule(edit given, [(incident.lines[0].check, right.name)])
   }
 
-  (book, ruled) = (samples.survey(), files.reconcile(given).papers)
-  expect body(final_data.forms_csv(book, ruled))
-    == truth.map(form => "{as_data(form.identity)},complete,{as_data(form.answers)}")
-  expect body(final_data.household_csv(book, ruled))
-    == truth.flat_map(form => form.rows.map(row => "{form.identity[1]},{as_data(row)}"))
+  ruled = files.reconcile(given).papers
+  expect forms_in(ruled) == forms_on(truth) and people_in(ruled) == people_on(truth)
   expect_quoted_until_settled(edit rng, files, planted)
 }
 
@@ -204,13 +199,7 @@ fn ahero_files(own: [Str], other: [Str]) -> Files {
 
 // The same ruling on each incident of the first list.
 fn Files.rule_on_all(self, ruling: Str) -> Rulings {
-  open = @reconcile(Rulings.new()).papers.flat_map(paper => paper.open)
-  var given = Rulings.new()
-  given.add_file(
-    "list",
-    "check,ruling\n" + open.map(incident => "{incident.lines[0].check},{ruling}\n").join(""),
-  )
-  given
+  supervisor.on_all(incidents_in(@reconcile().papers), ruling)
 }
 
 test "a ruling that was made without seeing a stray value lapses" {
@@ -227,13 +216,14 @@ test "a value that the other clerk confirmed is quoted once the two are ruled se
     (["B1,1,Ahero,well,,15,1,2,3,4", "+Juma,M,36,1,3"], `"4"`),
   )
   files = ahero_files(own, [ahero, "+Juma,M,36,1,3"])
-  expect not checklist.page(files.reconcile(Rulings.new()).papers).contains(value)
+  expect not checklist.page(files.reconcile().papers).contains(value)
   expect checklist.page(files.reconcile(files.rule_on_all("separate")).papers).contains(value)
 }
 
+// These codes are from before any value was quoted: the version before commit 1adc30f.
 test "a value that the other clerk confirms changes no code, so older lists' rulings apply" {
   files = ahero_files(["B1,1,Ahero,well,,15,1,2,3,4", "+Juma,,M,36,1,3"], [ahero, "+Juma,M,36,1,3"])
-  expect files.reconcile(Rulings.new()).papers[0].open.map(incident => incident.lines[0].check)
+  expect files.reconcile().papers[0].open.map(incident => incident.lines[0].check)
     == ["kdd5e8be539420aba", "k4d4581236338c410"]
 }
 

@@ -1,13 +1,15 @@
 import ./entries { Entry }
+import ./jobs { incidents_in, listed_lines }
 import ./reconciliation
 import ./rulings { Rulings }
 import ./samples
+import ./supervisor
 
 fn validated(first: [Entry], second: [Entry], given: Rulings) -> List<Paper> {
   book = samples.survey()
   reconciled = reconciliation.reconcile(book, first, second, given)
   expect reconciled.lapsed.is_empty()
-  validate(Inputs { book, first, second, rulings: given }, reconciled.papers)
+  jobs.validate(first, second, given, reconciled.papers)
 }
 
 // The open incidents after rounds of rulings. Each round is a list of "FIELD=RULING", which goes on
@@ -16,18 +18,15 @@ fn after(first: [Str], second: [Str], rounds: [Str] = []) -> List<Incident> {
   (a, b) = (samples.typed(first), samples.typed(second))
   var given = Rulings.new()
   for round in rounds {
-    lines = validated(a, b, given).flat_map(paper => paper.open.flat_map(one => one.lines))
-    var file = "check,ruling\n"
-    for item in round.words() {
+    lines = listed_lines(validated(a, b, given))
+    supervisor.rule(edit given, round.words().map(item => {
       (field, ruling) = item.cut('=')
       line = lines.first_where(line => line.field == field) else panic("{field} isn't listed")
-      file += "{line.check},{ruling else ""}\n"
-    }
-
-    given.add_file("list", file)
+      (line.check, Text(ruling else ""))
+    }))
   }
 
-  validated(a, b, given).flat_map(paper => paper.open)
+  incidents_in(validated(a, b, given))
 }
 
 fn at_fault(first: [Str], second: [Str], rounds: [Str] = []) -> List<Text> {
