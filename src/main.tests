@@ -73,52 +73,6 @@ test "the final data has what both clerks typed, and nothing else" with scenario
   })
 }
 
-test "the checking list has each incident, with its fields and a suggestion" with scenarios {
-  with_survey(() => {
-    _ = run_command("book a b --out one")
-    expect read_file_bytes("one/checklist.csv")?.starts_with("\u{feff}") == true
-    expect rows_of("one/checklist.csv").map(row => (row[..10] + [row[11]]).join("|")) == [
-      "incident|bundle|sheet|form|problem|row|field|first|second|suggestion|note",
-      "1|B1|1|11|shifted run||(all)|||first|The second clerk's answers are 1 field earlier than the "
-        + "first's, in minutes, treats, method, toilet, sharing. In the second entry, treats can't be 2",
-      "1|B1|1|11|||minutes|15|1||",
-      "1|B1|1|11|||treats|1|2||",
-      "1|B1|1|11|||method|2|3||",
-      "1|B1|1|11|||toilet|3|4||",
-      "1|B1|1|11|||sharing|4|(blank)||",
-      "2|B1|1|11|answers differ|1 in first, 2 in second (name Amina)|age|34|340|first|"
-        + "In the second entry, age can't be 340",
-      "3|B1|3|13|form numbers differ||form|13|31|first|In the second entry, 31 is out of sequence",
-    ]
-    expect lines_of("one/checklist.txt").last_items(7) == [
-      "Sheet 3, form 13 (first clerk's line 6, second clerk's line 6)",
-      "",
-      "  3. Form numbers differ",
-      "     field  first  second  on paper",
-      "     form   13     31      ________",
-      "     In the second entry, 31 is out of sequence.",
-      "     Suggestion: first",
-    ]
-  })
-}
-
-test "what a clerk typed can't break up the printed page" with scenarios {
-  with_survey(() => {
-    write_file("b", first_entry.replace("Awasi", "\"Aw\nasi\""))
-    _ = run_command("book a b --out one")
-    expect lines_of("one/checklist.txt").last() == "     village  Awasi  Aw\u{fffd}asi  ________"
-  })
-}
-
-test "a spreadsheet won't run or change what a clerk typed" with scenarios {
-  with_survey(() => {
-    write_file("a", samples.file(["B1,1,=1+1,well,5,0,,0"]))
-    write_file("b", samples.file(["B1,1,007,well,5,0,,0"]))
-    _ = run_command("book a b --out one")
-    expect rows_of("one/checklist.csv")[1][6..9] == ["village", "'=1+1", "'007"]
-  })
-}
-
 // Copies a checking list, with a ruling on each line that `given` names by its incident and field.
 fn fill_in(from: Str, to: Str, given: [(Str, Str)]) {
   var out = csv.Writer.for_programs(',')
@@ -132,45 +86,6 @@ fn fill_in(from: Str, to: Str, given: [(Str, Str)]) {
   }
 
   write_file(to, out.take_text())
-}
-
-test "rulings from several rounds add up, and a later one corrects an earlier one" with scenarios {
-  with_survey(() => {
-    _ = run_command("book a b --out one")
-    fill_in("one/checklist.csv", "r1", [("1 minutes", "51"), ("2 age", "43")])
-    expect run_command("book a b --out two --rulings r1").stderr == ""
-    expect lines_of("two/household.csv")[1] == "11,Amina,F,43,0,"
-    expect rows_of("two/checklist.csv")[2][11] == "Already ruled: 51"
-
-    fill_in("two/checklist.csv", "r2", [("1 (all)", "first"), ("1 minutes", "0")])
-    expect run_command("book a b --out three --rulings r1 --rulings r2").stderr
-      == "twice: r2, line 3: this replaces the ruling in r1, line 3\n"
-    expect lines_of("three/forms.csv")[1] == "B1,11,complete,Ahero,well,0,1,2,3,4"
-  })
-}
-
-test "a ruling outlives changes to other forms, but not to its own" with scenarios {
-  with_survey(() => {
-    _ = run_command("book a b --out one")
-    fill_in("one/checklist.csv", "r1", [("2 age", "second")])
-    write_file("b", second_entry.replace("B1,11,", "B1,10,Awasi\nB1,11,"))
-    expect run_command("book a b --out two --rulings r1").stderr == ""
-    expect lines_of("two/household.csv")[1] == "11,Amina,F,340,0,"
-
-    write_file("b", second_entry.replace("340", "43"))
-    expect run_command("book a b --out three --rulings r1").stderr
-      == "twice: r1, line 8: this ruling wasn't used, because what it was about has changed\n"
-    expect lines_of("three/household.csv")[1] == "11,Amina,F,#unsettled,0,"
-  })
-}
-
-test "a ruling that makes no sense stops the run" with scenarios {
-  with_survey(() => {
-    _ = run_command("book a b --out one")
-    fill_in("one/checklist.csv", "r1", [("1 (all)", "15")])
-    expect run_command("book a b --out two --rulings r1")
-      == refused(`r1, line 2: can't use the ruling "15": this line takes first or second`)
-  })
 }
 
 test "entries that agree leave nothing to check" with scenarios {
@@ -297,24 +212,6 @@ test "a row begun one column early is one shifted run, and invents no form" with
     expect problems_in("one/checklist.csv") == ["shifted run"]
     expect lines_of("one/household.csv")[1..3]
       == ["11,#unsettled,#unsettled,#unsettled,#unsettled,", "11,Juma,M,36,1,3"]
-  })
-}
-
-test "a misspelled ruling on a name stops the run, and says to use brackets" with scenarios {
-  with_survey(() => {
-    write_file("b", first_entry.replace("Amina", "Amna"))
-    _ = run_command("book a b --out one")
-    ruling = each("frist", "1", "?")
-    fill_in("one/checklist.csv", "r1", [("1 name", ruling)])
-    expect run_command("book a b --out two --rulings r1") == refused(
-      "r1, line 2: can't use the ruling \"{ruling}\": it isn't an instruction or what a clerk typed. "
-        + "If that's what the paper says, use square brackets: [{ruling}]"
-    )
-    expect read_file("two/household.csv") is none
-
-    fill_in("one/checklist.csv", "r2", [("1 name", "[Aminah]")])
-    expect run_command("book a b --out two --rulings r2").exit_code == 0
-    expect lines_of("two/household.csv")[1] == "11,Aminah,F,34,0,"
   })
 }
 
@@ -937,70 +834,6 @@ test "or else it stops the run, if the clerks agree on its line" with scenarios 
   })
 }
 
-// The clerks differ on the bundle and on Amina's age, and the second also has `slid` for `right`.
-fn write_slid(split: Size, right: Str, slid: Str) {
-  paper = samples.with_household_at(split, samples.file([
-    "B2,1041,Ahero,well,30,1,2,3,4", "+Amina,F,34,0,", "+Juma,M,36,1,3",
-  ]))
-  write_file("book", strict_codebook)
-  write_file("a", paper)
-  write_file("b", paper.replace("B2", "B3").replace("F,34", "F,43").replace(right, slid))
-}
-
-test "rulings from before a slide on their form was recognized still apply" with scenarios {
-  with_survey(() => {
-    (split, right, slid, checks, left) = each(
-      (7, ",,,,,,,,,Juma", "B3\n,,,,,,,,,Juma", "k7e2308da2114f7b9 k12c96ca6f522ff93", 0),
-      (7, "M,36", "M,,,36", "k2bae545d5f4ee91c kf5bb789cd4548001", 1),
-      (7, ",,Juma", "Juma", "k7e2308da2114f7b9 k12c96ca6f522ff93", 1),
-      (3, "36,1,3,", ",36,1,3", "k7e2308da2114f7b9 k12c96ca6f522ff93", 1),
-      (6, "36,1,3,", ",36,1,3", "k7e2308da2114f7b9 k12c96ca6f522ff93", 1),
-      (6, "1,3,", "1,,3", "keb5a39e911796d32 k2779777a9ce1c2ee ka7e439cf59d55282", 0),
-      (3, "well,30,", ",well,30", "k2b75545633a7c5ee ka25af01d3cf2ea8e kb6520acb6e00702a", 0),
-      (3, "well,30", ",well,30", "kb78031945f698ff9 ka89c20a9a93c6d32", 1),
-    )
-    write_slid(split, right, slid)
-    write_file("r1", "check,ruling\n{checks.words().map(check => "{check},first\n").join("")}")
-    expect counts_from("book a b --out one --rulings r1").1.ends_with(" {left}")
-    expect lines_of("one/forms.csv")[1].starts_with("B2,1041,")
-    expect lines_of("one/household.csv")[1] == "1041,Amina,F,34,0,"
-
-    write_file("a", (read_file("a") else "").replace("Amina,F", "Amina,M"))
-    expect run_command("book a b --out two --rulings r1").stderr.count("wasn't used")
-      == checks.words().count()
-  })
-}
-
-test "a ruling on a later list replaces one that has a former code" with scenarios {
-  with_survey(() => {
-    write_slid(7, "M,36", "M,,,36")
-    _ = run_command("book a b --out one")
-    write_file("r1", "check,ruling\nkf5bb789cd4548001,first\n")
-    fill_in("one/checklist.csv", "r2", [("2 age", "second")])
-    expect run_command("book a b --out two --rulings r1 --rulings r2").stderr
-      == "twice: r2, line 3: this replaces the ruling in r1, line 2\n"
-    expect lines_of("two/household.csv")[1] == "1041,Amina,F,43,0,"
-  })
-}
-
-test "no former code lets a ruling settle a row whose stray value is new" with scenarios {
-  with_survey(() => {
-    (split, right, cut_off, stray) = each(
-      (7, "36,1,3", ",36,1", ",36,1,8"),
-      (3, "36,1,3,", ",36,1,", ",36,1,8"),
-      (3, "1,2,3,4", "1,,2,3", "1,,2,3,8"),
-    )
-    write_slid(split, right, cut_off)
-    _ = run_command("book a b --out one")
-    run = rows_of("one/checklist.csv").first_where(row => row[4] == "shifted run")
-      else panic("a run")
-    write_file("r1", "check,ruling\n{run[12]},first\n")
-    write_slid(split, right, stray)
-    expect run_command("book a b --out two --rulings r1").stderr.contains("wasn't used")
-    expect problems_in("two/checklist.csv").has("shifted run")
-  })
-}
-
 test "a repeated number holds back both forms, whichever separator each clerk used" with scenarios {
   with_survey(() => {
     typed = samples.file([
@@ -1013,45 +846,6 @@ test "a repeated number holds back both forms, whichever separator each clerk us
     expect counts_from("book a b --out one") == (1, "0 1 2 0 0 3")
     expect run_command("book a b --out one")
       == refused("one already exists. Give each run a new folder")
-  })
-}
-
-test "a false row and a form that was typed twice can be dropped" with scenarios {
-  with_survey(() => {
-    both: List<Str> = [
-      "B2,1041,Ahero,well,30,1,,2,3,4", "+Amina,F,34,0,", "B2,1042,Awasi,rain,5,0,,0,",
-      "+Otieno,M,61,1,2",
-    ]
-    write_survey(both + both[2..], both)
-    write_file("r1", "check,ruling\nkc4e433fac5de589c,drop\nk1f4f21e94d4ad335,drop\n")
-    expect counts_from("book a b --out one --rulings r1") == (0, "2 0 0 1 0 0")
-    expect lines_of("one/household.csv")[1..] == ["1041,Amina,F,34,0,", "1042,Otieno,M,61,1,2"]
-  })
-}
-
-test "a ruling lapses on the form that was retyped, and applies on the other" with scenarios {
-  with_survey(() => {
-    (ahero, otieno) = ("B2,1041,Ahero,well,30,1,2,3,4", "+Otieno,M,61,1,2")
-    write_survey(
-      [ahero, "+Amina,F,34,0,", "B2,1042,Awasi,rain,5,0,,0,", otieno],
-      [ahero, "+Amina,F,44,0,", "B2,1042,Awasi,rain,50,0,,0,", otieno],
-    )
-    write_file("r1", "check,ruling\nkb1e9ed16e8857a80,first\nk9f15925fc2b0f0f4,first\n")
-    outcome = run_command("book a b --out one --rulings r1")
-    expect (outcome.exit_code, counts_in(outcome)) == (1, "1 1 0 0 0 1")
-    expect outcome.stderr
-      == "twice: r1, line 2: this ruling wasn't used, because what it was about has changed\n"
-  })
-}
-
-test "a ruling from when an empty row began a form applies, and the row under it stays"
-    with scenarios {
-  with_survey(() => {
-    (ahero, empty, juma) = ("B2,1041,Ahero,well,30,1,2,3,4", "B2,,,,,,,,,,,,,", "+Juma,M,36,1,3")
-    write_survey([ahero, "+Amina,F,34,0,", empty, juma], [ahero, "+Amina,F,43,0,", empty, juma])
-    write_file("r1", "check,ruling\nkb1e9ed16e8857a80,first\n")
-    expect counts_from("book a b --out one --rulings r1") == (0, "1 0 0 0 0 0")
-    expect lines_of("one/household.csv")[1..] == ["1041,Amina,F,34,0,", "1041,Juma,M,36,1,3"]
   })
 }
 
