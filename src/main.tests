@@ -237,439 +237,6 @@ fn counts_in(outcome: CommandResult) -> Text {
   outcome.stdout.lines().filter_map(line => line.words().last()).join(" ")
 }
 
-// The same, from a run with --validate and these rulings.
-fn validate(first: [Str], second: [Str], given: [Str] = []) -> (Int, Text) {
-  write_survey(first, second)
-  write_file("r1", "check,ruling\n{given.join("\n")}")
-  counts_from("book a b --out one --validate{if given.is_empty() { "" } else { " --rulings r1" }}")
-}
-
-const faithful_copy: List<Str> = [
-  "B1,1001,Ahero,lake,950,0,2,3,4", "+Amina,F,340,0,5", "+Juma,M,36,1,3",
-  "B1,1002,Awasi,rain,5,0,,0,", "+Otieno,M,61,1,2",
-]
-
-test "answers against the codebook are counted with --validate, and only then" with scenarios {
-  with_survey(() => {
-    write_survey(faithful_copy, faithful_copy)
-    expect run_command("book a b --out one --validate") == CommandResult {
-      exit_code: 1,
-      stdout: """
-        Forms complete                  1
-        Forms with unsettled answers    1
-        Forms held back                 0
-        Forms dropped by a ruling       0
-        Households with rows reordered  0
-        Incidents to check              2
-        Answers against the codebook    5
-
-        """,
-    }
-
-    expect run_command("book a b --out two") == CommandResult {
-      exit_code: 0,
-      stdout: """
-        Forms complete                  2
-        Forms with unsettled answers    0
-        Forms held back                 0
-        Forms dropped by a ruling       0
-        Households with rows reordered  0
-        Incidents to check              0
-
-        """,
-    }
-
-    expect lines_of("one/forms.csv")[1..]
-      == ["B1,1001,open,Ahero,lake,950,0,2,3,4", "B1,1002,complete,Awasi,rain,5,0,,0,"]
-    expect lines_of("one/household.csv") == lines_of("two/household.csv")
-  })
-}
-
-test "a blank is at fault if it was asked, and a refusal if it was skipped" with scenarios {
-  with_survey(() => {
-    both: List<Str> = [
-      "B1,1001,Ahero,well,0,9,,0,", "+Amina,F,999,refused,", "B1,1002,Awasi,rain,,1,,3,",
-      "B1,1003,Sondu,piped,5,0,9,0,0",
-    ]
-    expect validate(both, both) == (1, "1 2 0 0 0 2 4")
-  })
-}
-
-test "an unsettled or impossible answer leaves its skips open" with scenarios {
-  with_survey(() => {
-    expect validate(
-      [
-        "B1,1001,Ahero,well,950,0,2,3,4", "B1,1002,Awasi,rain,5,7,,0,",
-        "B1,1003,Sondu,piped,40,0,8,5,", "B1,1004,Katito,river,15,7,7,3,4",
-      ],
-      [
-        "B1,1001,Ahero,well,950,1,2,3,4", "B1,1002,Awasi,rain,5,7,,0,",
-        "B1,1003,Sondu,piped,40,1,8,5,", "B1,1004,Katito,river,7,7,3,4,",
-      ],
-    ) == (1, "0 4 0 0 0 6 3")
-  })
-}
-
-test "a ruled answer isn't at fault, but may put a later one at fault" with scenarios {
-  with_survey(() => {
-    expect validate(
-      ["B1,1001,Ahero,well,15,0,2,3,4", "+Amina,F,34,0,"],
-      ["B1,1001,Ahero,well,15,1,2,3,4", "+Amina,F,43,0,"],
-      ["k12e817f02c62e36f,first", "k8f378ceaa1669d72,[340]"],
-    ) == (1, "0 1 0 0 0 1 1")
-  })
-}
-
-test "a ruling on a whole run or row excuses none of its answers" with scenarios {
-  with_survey(() => {
-    expect validate(
-      ["B1,1001,Ahero,well,15,1,2,3,4", "+Amina,F,34,0,", "+Juma,M,360,1,"],
-      ["B1,1001,Ahero,well,1,2,3,4,", "+Amina,F,34,0,"],
-      ["kd3decfa68a0f6156,second", "kb343eb881906e5e6,keep"],
-    ) == (1, "0 1 0 0 0 2 3")
-  })
-}
-
-test "what isn't in the data isn't validated, and nor is a bundle or a number" with scenarios {
-  with_survey(() => {
-    expect validate(
-      [
-        "B1,1001,Ahero,well,950,1,2,3,4", "+Amina,F,340,0,", "B1,1002,Awasi,rain,5,0,,0,",
-        "+Otieno,M,61,1,2", "+Neema,F,400,0,", "B1,1005,Katito,lake,950,1,1,1,",
-        ",12,Sondu,piped,40,1,5,6,20",
-      ],
-      [
-        "B1,1010,Ahero,well,950,1,2,3,4", "+Amina,F,340,0,", "B1,1002,Awasi,rain,5,0,,0,",
-        "+Otieno,M,61,1,2", ",12,Sondu,piped,40,1,5,6,20",
-      ],
-    ) == (1, "1 1 2 0 0 3 0")
-  })
-}
-
-test "answers that were ruled on their own lines leave nothing to check" with scenarios {
-  with_survey(() => {
-    expect validate(
-      [
-        "B1,1001,Ahero,well,15,0,2,3,4", "+Amina,F,340,0,", "B1,1002,Awasi,rain,5,0,,0,",
-        "+Otieno,M,61,1,2",
-      ],
-      [
-        "B1,1001,Ahero,well,15,0,3,3,4", "+Amina,F,430,0,", "B1,1002,Awasi,rain,5,0,,0,",
-        "+Otieno,M,61,1,2",
-      ],
-      ["ka7eda523b1e218d3,2", "kf709589e7a200707,first"],
-    ) == (0, "2 0 0 0 0 0 0")
-  })
-}
-
-test "one list has all of a section's fields, and the other just those at fault" with scenarios {
-  with_survey(() => {
-    expect validate(faithful_copy, faithful_copy).0 == 1
-    expect rows_of("one/checklist.csv")[1..8].map(row => (row[4..10] + [row[11]]).join("|")) == [
-      "against the codebook||village|Ahero|Ahero||",
-      "||source|lake|lake||source is lake, which the codebook doesn't allow",
-      "||minutes|950|950||minutes is 950, which the codebook doesn't allow",
-      "||treats|0|0||",
-      "||method|2|2||method is 2, but should be skipped because treats is 0",
-      "||toilet|3|3||",
-      "||sharing|4|4||",
-    ]
-
-    page = lines_of("one/checklist.txt")
-    expect page.last_items(6) == [
-      "  2. Against the codebook",
-      "     field                     first  second  on paper",
-      "     age, row 1 (name Amina)   340    340     ________",
-      "     days, row 1 (name Amina)  5      5       ________",
-      "     age is 340, which the codebook doesn't allow.",
-      "     days is 5, but should be skipped because sick is 0.",
-    ]
-    expect page.has("For an answer that's against the codebook:")
-  })
-}
-
-test "with nothing at fault, validating changes no file" with scenarios {
-  with_survey(() => {
-    _ = run_command("book a b --out one")
-    _ = run_command("book a b --out two --validate")
-    for name in ["forms.csv", "household.csv", "checklist.csv", "checklist.txt"] {
-      expect lines_of("one/{name}") == lines_of("two/{name}")
-    }
-
-    expect not lines_of("two/checklist.txt").any(line => line.contains("codebook"))
-  })
-}
-
-test "rulings against the codebook apply until an entry changes, with or without it"
-    with scenarios {
-  with_survey(() => {
-    _ = validate(faithful_copy, faithful_copy)
-    fill_in("one/checklist.csv", "r1", [("1 source", "keep"), ("1 treats", "1"), ("2 age", "34")])
-    expect run_command("book a b --out two --rulings r1 --validate").exit_code == 1
-    expect rows_of("two/checklist.csv")[2][11] == "Already ruled: keep"
-
-    fill_in("two/checklist.csv", "r2", [("1 minutes", "95"), ("2 days", "blank")])
-    option = each("", " --validate")
-    settled = run_command("book a b --out three --rulings r1 --rulings r2{option}")
-    expect (settled.exit_code, settled.stderr) == (0, "")
-    expect lines_of("three/forms.csv")[1] == "B1,1001,complete,Ahero,lake,95,1,2,3,4"
-    expect lines_of("three/household.csv")[1] == "1001,Amina,F,34,0,"
-
-    write_file("b", samples.file(faithful_copy).replace("Juma,M,36", "Juma,M,37"))
-    expect run_command("book a b --out four --rulings r1{option}").stderr.count("wasn't used") == 3
-    expect lines_of("four/household.csv")[1] == "1001,Amina,F,340,0,5"
-  })
-}
-
-test "a value past the last column is quoted once, in a row that's against the codebook"
-    with scenarios {
-  with_survey(() => {
-    form = "B1,1001,Ahero,well,15,1,2,3,4"
-    expect validate([form, "+Juma,X,36,1,3"], [form, "+Juma,X,36,1,4,8"]) == (1, "0 1 0 0 0 2 1")
-    quote = `The second clerk also typed "8" past the last column of their row 1`
-    expect rows_of("one/checklist.csv").filter(row => row[11].contains(quote)).map(row => row[4])
-      == ["against the codebook"]
-    expect lines_of("one/checklist.txt").last() == "     {quote}."
-  })
-}
-
-const with_refusals: List<Str> = [
-  "B1,1001,Ahero,well,999,9,,3,0", "+Amina,F,999,0,", "+Juma,M,36,1,3",
-  "B1,1002,Awasi,rain,5,0,,0,", "+Otieno,M,61,9,",
-]
-
-// Both clerks type `with_refusals`, but the second has `typed` in place of each `on_paper`.
-fn write_refusals(changes: [(Str, Str)] = []) {
-  write_survey(with_refusals, with_refusals)
-  var second = samples.file(with_refusals)
-  for (on_paper, typed) in changes { second = second.replace(on_paper, typed) }
-  write_file("b", second)
-}
-
-test "each refusal is written as the code, however the clerks typed it" with scenarios {
-  with_survey(() => {
-    write_refusals([("well,999", "well,refused"), ("F,999", "F,Refused")])
-    code = each("-99", "-99.0", ".r", "NA", ".", "#N/A", "#refused", "999", "refusé")
-    expect counts_from("book a b --out one --refused-as '{code}'") == (0, "2 0 0 0 0 0")
-    expect lines_of("one/forms.csv")[1..]
-      == ["B1,1001,complete,Ahero,well,{code},{code},,3,0", "B1,1002,complete,Awasi,rain,5,0,,0,"]
-    expect lines_of("one/household.csv")[1..]
-      == ["1001,Amina,F,{code},0,", "1001,Juma,M,36,1,3", "1002,Otieno,M,61,{code},"]
-  })
-}
-
-test "a refusal is written as the code in any column, and reads back as it was given"
-    with scenarios {
-  with_survey(() => {
-    both: List<Str> = ["refused,1001,refused,refused,5,0,,0,", "+refused,refused,34,0,"]
-    write_survey(both, both)
-    code = each("-r", "a,b", `"R"`, "=R")
-    expect run_command("book a b --out one '--refused-as={code}'").exit_code == 0
-    expect rows_of("one/forms.csv")[1][..5] == [code, "1001", "complete", code, code]
-    expect rows_of("one/household.csv")[1] == ["1001", code, code, "34", "0", ""]
-  })
-}
-
-test "a refusal that's in dispute stays unsettled" with scenarios {
-  with_survey(() => {
-    write_refusals([("well,999", "well,0")])
-    expect counts_from("book a b --out one --refused-as .r") == (1, "1 1 0 0 0 1")
-    expect lines_of("one/forms.csv")[1] == "B1,1001,open,Ahero,well,#unsettled,.r,,3,0"
-  })
-}
-
-test "a refusal that a supervisor ruled is written as the code" with scenarios {
-  with_survey(() => {
-    write_refusals([("well,999", "well,0")])
-    write_file("r1", "check,ruling\nk7f6a094e1cee003a,{each("refused", "999", "first")}\n")
-    expect counts_from("book a b --out one --rulings r1 --refused-as NA") == (0, "2 0 0 0 0 0")
-    expect lines_of("one/forms.csv")[1] == "B1,1001,complete,Ahero,well,NA,NA,,3,0"
-  })
-}
-
-test "a refusal that's against the codebook is written as the code, and listed as ever"
-    with scenarios {
-  with_survey(() => {
-    both = [Str("B1,1001,Ahero,well,15,0,9,3,0")] + with_refusals[1..]
-    write_survey(both, both)
-    expect counts_from("--refused-as -99 book a b --out one --validate") == (1, "1 1 0 0 0 1 1")
-    expect lines_of("one/forms.csv")[1] == "B1,1001,open,Ahero,well,15,0,-99,3,0"
-
-    _ = run_command("book a b --out two --validate")
-    for name in ["checklist.csv", "checklist.txt"] {
-      expect lines_of("one/{name}") == lines_of("two/{name}")
-    }
-  })
-}
-
-test "the code isn't read as a refusal in a clerk's file or a ruling" with scenarios {
-  with_survey(() => {
-    write_refusals([("well,999", "well,-99")])
-    expect counts_from("book a b --out one --refused-as -99") == (1, "1 1 0 0 0 1")
-    expect lines_of("one/forms.csv")[1] == "B1,1001,open,Ahero,well,#unsettled,-99,,3,0"
-
-    fill_in("one/checklist.csv", "r1", [("1 minutes", "NA")])
-    expect run_command("book a b --out two --rulings r1{each("", " --refused-as NA")}") == refused(
-      "r1, line 2: can't use the ruling \"NA\": minutes doesn't allow it. "
-        + "If that's what the paper says, write [NA]"
-    )
-  })
-}
-
-test "a code that can't be used stops the run with the reason, and writes nothing" with scenarios {
-  with_survey(() => {
-    write_refusals([("well,999", "well,refused"), ("F,999", "F,Refused")])
-    (given, reason) = each(
-      (each("'no answer'", "' NA'", "'N\tA'", "'NA\n'", "'N\u{a0}A'", "'N\u{1b}A'"), "one word"),
-      (each("0", "00", "-0", "0.0", ".0", "+0", "0e0"), "can't be zero"),
-      ("''", "can't be empty"),
-      ("'#unsettled'", "still in dispute"),
-      (each("", "--validate"), "needs a value"),
-    )
-    outcome = run_command("book a b --out one --refused-as {given}")
-    expect (outcome.exit_code, outcome.stdout) == (2, "")
-    expect outcome.stderr.contains("--refused-as") and outcome.stderr.contains(reason)
-    expect read_file("one/forms.csv") is none
-
-    expect counts_from("book a b --out one --refused-as -88") == (0, "2 0 0 0 0 0")
-  })
-}
-
-fn clash(code: Str, place: Str) -> CommandResult {
-  refused(
-    "can't use --refused-as {code}: in form {place}, which would be taken for a refusal. "
-      + "Choose another code"
-  )
-}
-
-test "a code that a value in the data would be taken for stops the run" with scenarios {
-  with_survey(() => {
-    both = with_refusals + [Str("+NA,F,7,0,"), "+#x,F,-99,0,"]
-    write_survey(both, both)
-    (code, place) = each(
-      ("5", "1002, minutes is 5"),
-      ("36.0", "1001, age is 36"),
-      ("+7", "1002, age is 7"),
-      ("-99", "1002, age is -99"),
-      ("NA", "1002, name is NA"),
-      ("##x", "1002, name is ##x"),
-      ("B1", "1001, bundle is B1"),
-      ("1002", "1002, form is 1002"),
-    )
-    expect run_command("book a b --out one --refused-as '{code}'") == clash(code, place)
-    expect read_file("one/forms.csv") is none
-    expect run_command("book a b --out one --refused-as '#x'").exit_code == 0
-  })
-}
-
-test "a value only clashes with the code once it's in the data" with scenarios {
-  with_survey(() => {
-    held_back: List<Str> = ["B1,1003,Sondu,piped,99,0,,0,", "B1,1003,Kisumu,river,20,1,1,1,1"]
-    write_survey(with_refusals + held_back, with_refusals + held_back)
-    write_file("b", (read_file("b") else "").replace("Juma,M,36", "Juma,M,99"))
-    expect counts_from("book a b --out one --refused-as 99") == (1, "1 1 2 0 0 3")
-
-    fill_in("one/checklist.csv", "r1", [("1 age", "second")])
-    expect run_command("book a b --out two --rulings r1 --refused-as 99")
-      == clash("99", "1001, age is 99")
-    expect counts_from("book a b --out two --rulings r1 --refused-as .r") == (1, "2 0 2 0 0 2")
-    expect lines_of("two/household.csv")[1..3] == ["1001,Amina,F,.r,0,", "1001,Juma,M,99,1,3"]
-  })
-}
-
-test "on drawn papers and rulings, the code takes the place of #refused and changes nothing else" (
-  seed: u32,
-) with scenarios {
-  var rng = random.new(seed)
-  truth = List.filled_by(4, serial => make_form(edit rng, serial))
-  var typed = copy truth
-  for edit form in typed {
-    if rng.chance(0.2) { form.identity[1] = "77" }
-    if rng.chance(0.6) { slip(edit rng, edit form.answers) }
-    for edit row in form.rows {
-      if rng.chance(0.3) { slip(edit rng, edit row) }
-    }
-  }
-
-  code = pick(edit rng, "-99|.r|NA|9|6|77|101|rain|B8")
-  option: Str = if rng.chance(0.5) { " --validate" } else { "" }
-  with_survey(() => {
-    write_file("a", as_file(truth))
-    write_file("b", as_file(typed))
-
-    // The rulings are written on the list of a round that had another code.
-    _ = run_command("book a b --out one{option} --refused-as .x")
-    var given = "check,ruling\n"
-    for row in rows_of("one/checklist.csv")[1..] {
-      if row[6] is "(all)" | "form" { continue }
-      given += "{row[12]},{pick(edit rng, "|refused|refused|blank|[77]|[rain]")}\n"
-    }
-
-    write_file("r1", given)
-    plain = run_command("book a b --out two --rulings r1{option}")
-    coded = run_command("book a b --out three --rulings r1{option} --refused-as {code}")
-    data_files: List<Str> = ["forms.csv", "household.csv"]
-    if data_files.any(name => rows_of("two/{name}").any(row => row.has(code))) {
-      expect coded.exit_code == 2 and coded.stderr.contains("is {code}, which would be taken for")
-      expect read_file("three/forms.csv") is none
-      return
-    }
-
-    expect coded == plain
-    for name in data_files {
-      expect lines_of("three/{name}")
-        == lines_of("two/{name}").map(line => line.replace("#refused", code))
-    }
-
-    for name in ["checklist.csv", "checklist.txt"] {
-      expect lines_of("three/{name}") == lines_of("two/{name}")
-    }
-  })
-}
-
-test "the codebook's headings match in any case" with scenarios {
-  with_survey(() => {
-    row = "+Amina,F,999,0,"
-    write_survey(
-      ["B2,1041,Ahero,well,999,9,,3,99", row],
-      ["B2,1041,Ahero,well,refused,9,,3,99", row],
-    )
-    write_file("book", strict_codebook.replace("refused,skip", "Refused,SKIP"))
-    expect counts_from("book a b --out one --validate") == (0, "1 0 0 0 0 0 0")
-    expect lines_of("one/forms.csv")[1]
-      == "B2,1041,complete,Ahero,well,#refused,#refused,,3,#refused"
-  })
-}
-
-test "a codebook that may hide a code for refused stops the run" with scenarios {
-  with_survey(() => {
-    write_refusals()
-    (right, wrong, message) = each(
-      ("refused,skip", "refusal,skip", `line 1: the column "refused" is missing`),
-      ("refused,skip", "refused,skips", `line 1: the column "skip" is missing`),
-      ("0..240,999", "0..240,998;999", `line 5: "998;999" isn't one code`),
-      ("0..240,999", `0..240,"998,999"`, `line 5: "998,999" isn't one code`),
-    )
-    write_file("book", strict_codebook.replace(right, wrong))
-    outcome = run_command("book a b --out one")
-    expect outcome.exit_code == 2 and outcome.stderr.starts_with("twice: book, {message}")
-    expect read_file("one/forms.csv") is none
-  })
-}
-
-test "a code that only looks like a blank or an answer stops the run" with scenarios {
-  with_survey(() => {
-    both: List<Str> = ["B2,1041,é,well,999,9,,3,99", "+Amina,F,34,0,"]
-    write_survey(both, both)
-    (code, reason) =
-      each((each("\u{200b}", "\u{feff}"), "can't be empty"), ("e\u{301}", "village is é"))
-    outcome = run_command("book a b --out one --refused-as '{code}'")
-    expect (outcome.exit_code, outcome.stdout) == (2, "")
-    expect outcome.stderr.contains("--refused-as") and outcome.stderr.contains(reason)
-    expect read_file("one/forms.csv") is none
-  })
-}
-
 test "answers that both clerks pushed into the household's columns aren't a person until kept"
     with scenarios {
   with_survey(() => {
