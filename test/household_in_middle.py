@@ -4,11 +4,9 @@
 On a third of the forms, the second clerk misses, jumps or types again up to three fields of one line.
 Each has to be one incident, and ruling for the first clerk has to give exactly what's on the papers.
 """
-import csv
-import os
 import random
-import subprocess
-import time
+
+from program import read, run, write
 
 FORMS = 20_000
 BEFORE = [f"q{n}" for n in range(30)]
@@ -17,24 +15,6 @@ AFTER = [f"q{n}" for n in range(30, 60)]
 HEADER = ["bundle", "form"] + BEFORE + HOUSEHOLD + AFTER
 ALLOWED = {"name": "text", "sex": "F|M", "age": "15..110", "sick": "0|1", "days": "2..14"}
 rng = random.Random(1)
-
-
-def write(path, rows):
-    with open(path, "w", newline="") as file:
-        csv.writer(file).writerows(rows)
-
-
-def read(path):
-    with open(path, newline="", encoding="utf-8-sig") as file:
-        return list(csv.reader(file))
-
-
-def run(expected_code, *arguments):
-    started = time.time()
-    command = [os.environ["PROGRAM"], "codebook.csv", "first.csv", "second.csv", *arguments]
-    result = subprocess.run(command, capture_output=True, text=True)
-    assert (result.returncode, result.stderr) == (expected_code, ""), result
-    print(f"{FORMS} forms in {time.time() - started:.1f} s")
 
 
 def make_person(name):

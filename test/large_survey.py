@@ -5,12 +5,10 @@ Each slip has to be one incident, in bundle order, and ruling for the first cler
 exactly what's on the papers. Then the codebook is made stricter, and --validate has to list just
 the answers that it rules out. Pass a number of forms to try another size.
 """
-import csv
-import os
 import random
-import subprocess
 import sys
-import time
+
+from program import read, run, write
 
 FORMS = int(sys.argv[1]) if len(sys.argv) > 1 else 20_000
 QUESTIONS = [f"q{n}" for n in range(60)]
@@ -22,16 +20,6 @@ class EarlyRow(list):
     """A row that's begun one column early."""
 
 
-def write(path, rows):
-    with open(path, "w", newline="") as file:
-        csv.writer(file).writerows(rows)
-
-
-def read(path):
-    with open(path, newline="", encoding="utf-8-sig") as file:
-        return list(csv.reader(file))
-
-
 def write_entries(path, forms):
     rows = [["bundle", "form"] + QUESTIONS + HOUSEHOLD]
     for bundle, number, answers, household in forms:
@@ -39,14 +27,6 @@ def write_entries(path, forms):
         for row in household:
             rows.append([""] * (2 + len(QUESTIONS) - isinstance(row, EarlyRow)) + row)
     write(path, rows)
-
-
-def run(expected_code, *arguments):
-    started = time.time()
-    command = [os.environ["PROGRAM"], "codebook.csv", "first.csv", "second.csv", *arguments]
-    result = subprocess.run(command, capture_output=True, text=True)
-    assert (result.returncode, result.stderr) == (expected_code, ""), result
-    print(f"{FORMS} forms in {time.time() - started:.1f} s")
 
 
 def make_paper(serial):

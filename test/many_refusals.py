@@ -1,26 +1,15 @@
 #!/usr/bin/env python3
 """Runs the built program with --refused-as on a large survey that has refusals in every column."""
-import csv
 import os
 import random
-import subprocess
-import time
+
+from program import read, run, write
 
 FORMS = 20_000
 QUESTIONS = [f"q{n}" for n in range(60)]
 HOUSEHOLD = ["age", "years", "days", "visits"]
 REFUSALS = ["999", "R", "refused"]
 rng = random.Random(1)
-
-
-def write(path, rows):
-    with open(path, "w", newline="") as file:
-        csv.writer(file).writerows(rows)
-
-
-def read(path):
-    with open(path, newline="") as file:
-        return list(csv.reader(file))
 
 
 def draw(fields):
@@ -34,15 +23,6 @@ def typed(answers):
 
 def coded(answers):
     return [answer or "-99" for answer in answers]
-
-
-def run(code):
-    started = time.time()
-    files = ["codebook.csv", "first.csv", "second.csv", "--out", "out"]
-    command = [os.environ["PROGRAM"], *files, "--refused-as", code]
-    result = subprocess.run(command, capture_output=True, text=True)
-    print(f"{FORMS} forms in {time.time() - started:.1f} s")
-    return result
 
 
 write(
@@ -63,11 +43,10 @@ for path in ["first.csv", "second.csv"]:
         lines += [[""] * (2 + len(QUESTIONS)) + typed(row) for row in rows]
     write(path, lines)
 
-result = run("88")
-assert result.returncode == 2 and f"in form {papers[-1][1]}, visits is 88" in result.stderr, result
+message = run(2, "--out", "out", "--refused-as", "88")
+assert f"in form {papers[-1][1]}, visits is 88" in message, message
 assert not os.path.exists("out")
 
-result = run("-99")
-assert (result.returncode, result.stderr) == (0, ""), result
+run(0, "--out", "out", "--refused-as", "-99")
 assert read("out/forms.csv")[1:] == [[b, n, "complete"] + coded(cells) for b, n, cells, _ in papers]
 assert read("out/household.csv")[1:] == [[n] + coded(r) for _, n, _, rows in papers for r in rows]
