@@ -1,5 +1,5 @@
 # Notes
-README.md explains the words that are used here. Its limits are the only exceptions to these rules.
+README.md explains the words that are used here.
 
 ## Rules that must always hold
 1. A value is in the final data only if both clerks typed it or a supervisor ruled on it. A
@@ -9,14 +9,14 @@ README.md explains the words that are used here. Its limits are the only excepti
 3. Nothing that a clerk typed goes missing. Each form and household row is used exactly once, and
    each disagreement is on the checking list until someone rules on it.
 4. A shifted run is one incident, and lists every field that it affects. One slip is one incident if a
-   moved answer stays in its section, wherever the household is on the paper.
+   moved answer stays in its section, wherever the household is on the paper, except within README.md's limits.
 5. A ruling applies only to the entries that the supervisor was shown.
 6. A misspelled instruction never becomes an answer.
 7. No two forms in the final data have the same number.
-8. A run of the program never overwrites a file, so it can't destroy anybody's work.
+8. The program never overwrites a file, so it can't destroy anybody's work.
 9. A value outside its columns is confirmed by the other clerk, shown to the supervisor, or stops the
-   run. It never enters the data without a ruling. Neither such a value nor an empty row adds a person
-   to a household, or takes one from it, without a supervisor seeing it.
+   program. Except within README.md's limits, it never enters the data without a ruling, and neither it nor
+   an empty row adds a person to a household, or takes one from it, without a supervisor seeing it.
 10. With `--validate`, no form is `complete` while an answer of its own or of its rows is at fault, and
     each such answer is on both lists.
 11. With `--refused-as`, every refusal in the data files is written as the code, and no other answer is.
@@ -30,7 +30,7 @@ README.md explains the words that are used here. Its limits are the only excepti
 - Anyone may refuse any question, and 0 can't be a code for refused. A skip only goes forward, within
   its section.
 - A line of a clerk's file may stop short, and the rest is then blank. A column that isn't in the
-  codebook stops the run, so that nothing typed is ignored. So does a value under an empty heading,
+  codebook stops the program, so that nothing typed is ignored. So does a value under an empty heading,
   and a second header, as when two files are joined.
 - Where the household is goes by each clerk's own header, and not by the codebook. If its columns
   aren't all in one place, or the questions around them aren't in the codebook's order, it counts as last.
@@ -53,27 +53,28 @@ README.md explains the words that are used here. Its limits are the only excepti
 
   - Who an early row is goes by its answers as they'd be in the right columns. It's listed as it was typed.
   - If the other clerk's row is already taken for another row, an early row has to have all its answers.
-  - If each clerk's line needs the other to have that person, the run stops. So it does if both lines
+  - If each clerk's line needs the other to have that person, the program stops. So it does if both lines
     are read as forms, and those are then paired. The message names the first clerk's file and line,
-    and the second's line. A line that needs one slip to explain it never stops the run.
+    and the second's line. A line that needs one slip to explain it never stops the program.
   - Of several such lines under one form, the first that fails begins a form, and the rest may be its
     rows. Any that fail there too each begin a form.
 - A line whose only value is beside the household's columns begins a form. But if its question doesn't
-  allow it, and the other clerk has such a line there too, the run stops.
+  allow it, and the other clerk has such a line there too, the program stops.
 
 ### Values outside their columns
 - A run may push answers before a row's columns, past the last column, or into the household's columns,
   from either side or right through them. They never answer the field that they landed in. If the other
   clerk confirms them, they're part of that run, and aren't shown again unless the two are ruled `separate`.
 - Any other value before or past a row is quoted, with its clerk and row, in the note of that row's last
-  open incident, or of its form if that was typed once. It makes no incident of its own, so the run stops
+  open incident, or of its form if that was typed once. It makes no incident of its own, so the program stops
   if the clerks agree on the whole row. If the household isn't last, or there's none, the same goes for a
   value past a form's line, of which the bundle and the number are part.
-- Otherwise a value past the last column of a line that has no row stops the run, unless it's within
+- Otherwise a value past the last column of a line that has no row stops the program, unless it's within
   three columns of a form's last question. In a household of one column, any jumped field in a row is
   such a line.
 
 ### Pairing forms and rows
+A mistake here is a typo, a shifted run, or a row that only one clerk typed.
 - Entries with different numbers are paired if they have at least 3 answers, and at most 1 mistake in
   3 to 10 answers, depending on how near their numbers are and whether their bundles agree. In a
   large survey, only the likeliest few are compared. Any others are listed as typed once. A number of
@@ -106,7 +107,7 @@ README.md explains the words that are used here. Its limits are the only excepti
 - Bundles are sorted by name with B2 before B10, and unnamed ones last. A form whose bundle is in
   dispute is listed under the suggested one, or else the first clerk's. Within a bundle, forms are in
   the order that they were typed, which `sheet` counts.
-- An answer that's still in dispute is no evidence for a suggestion about another.
+- An answer that's still in dispute is no evidence for a suggestion about another, apart from a form number.
 - checklist.csv puts a ' before text that a spreadsheet would run or change. The data files don't, so
   import them as text.
 
@@ -116,11 +117,11 @@ README.md explains the words that are used here. Its limits are the only excepti
 - No ruling adds a row that no entry has, or pairs two entries that were listed as typed once. The
   supervisor keeps one entry, with corrections, and drops the other, or has a clerk's file mended.
   Ruling all of a row `blank` takes it out of household.csv, whoever typed it.
-- A ruling that makes no sense on its line stops the run, but those on the fields of a row or form
+- A ruling that makes no sense on its line stops the program, but those on the fields of a row or form
   that was typed once are only read when it's kept. One in a later file replaces an earlier file's,
   with a message, and the earlier one isn't read.
 - In a field that takes any text, a ruling needs no square brackets if it's a word or number that the
-  codebook lists there. One in square brackets stops the run if a clerk typed it with its brackets.
+  codebook lists there. One in square brackets stops the program if a clerk typed it with its brackets.
 - A ruling may be a refusal as the list shows one, such as `99 (refused)`, in any case, if that's
   the field's code.
 - A ruling from a list of an earlier version applies though a slide or an empty row on its form is now

@@ -1,65 +1,130 @@
 # twice
 
-Reconciles two clerks' entries of the same paper surveys. It pairs their forms even when a number is
-wrong, aligns household rows that are in another order, and reports answers that slid into the next
-field as one incident. Supervisors get the agreed data and a checking list in paper bundle order,
-and supply their rulings on a rerun.
+A paper survey is often typed twice, by two clerks, so that one's mistakes show up against the other's.
+twice compares their two files. It gives a supervisor the data that the clerks agree on, and a checking
+list of everything else, in the order of the bundles of paper. The supervisor looks at the papers,
+writes a ruling for each item on the list, and runs it again.
+
+It pairs the clerks' forms even when a number is mistyped, matches household rows that are in another
+order, and lists answers that slid into the next field as one item. A value enters the data only when
+both clerks typed it or a supervisor ruled on it.
 
 ## Try it
+The folder example/ has a small survey about water and sanitation: a codebook that describes its
+questions, and what each clerk typed from four forms. Build the program, and compare the two files:
 
     stet build
     tmp/main example/codebook.csv example/first.csv example/second.csv --out tmp/round1
 
-Fill in the `ruling` column of tmp/round1/checklist.csv, and run it again:
+It exits with 1, because there are five things to check. You can read them in tmp/round1/checklist.txt.
+Suppose that the papers show the first clerk to be right each time. You would then open
+tmp/round1/checklist.csv, and write these in its `ruling` column:
+
+| incident | field | The problem | ruling |
+|-|-|-|-|
+| 1 | `(all)` | The second clerk missed a field, and five fields differ. | `first` |
+| 2 | `age` | Amina is 34 or 340. | `first` |
+| 3 | `form` | The form's number is 1042 or 1024. | `first` |
+| 4 | `(all)` | Only the first clerk typed Baraka's row. | `keep` |
+| 5 | `sharing` | The first clerk has 0, and the second left it blank. | `0` |
+
+The file example/rulings.csv is that list, already filled in. Run the program again with it:
 
     tmp/main example/codebook.csv example/first.csv example/second.csv --out tmp/round2 \
-      --rulings tmp/round1/checklist.csv
+      --rulings example/rulings.csv
 
-In later rounds, give `--rulings` once for each list so far, oldest first. Each run needs a new
-folder. The exit code is 0 if everything is settled, 1 if there's something to check, and 2 if it
-couldn't run. 20,000 forms of 80 answers take about 3 seconds and 600 MB, or about twice as
-long if some rows have slid out of their columns.
+This time it exits with 0, and the finished data is in tmp/round2/forms.csv and tmp/round2/household.csv.
 
-| It writes | With |
+If it takes more rounds, give `--rulings` once for each list so far, oldest first. Each round needs a
+new folder. The exit code is 0 if everything is settled, 1 if there's something to check, and 2 if the
+program had to stop, in which case it says why. A survey of 20,000 forms with 80 answers each takes
+about 3 seconds and 650 MB, or about twice as long if some rows have slid out of their columns.
+
+## Words used here
+- An **entry** is what one clerk typed for one form.
+- A **section** is a form's own questions, or one row of its household. Each row is a person.
+- An **incident** is one item on the checking list. It has a line for each field that it's about.
+- A **ruling** is what a supervisor writes on one of those lines. An answer is **unsettled** while the
+  clerks differ on it and nobody has ruled.
+- A **slip** is when a clerk misses, jumps over or types again one to three fields, and then types on.
+- A **shifted run** is a stretch of answers that slid into other fields, as they do after a slip.
+- A slip may push a value outside its section's columns. The other clerk **confirms** that value if
+  it's one of their answers, which the slip would have moved to just that place.
+- A form is **held back** from the data until it's known which form it is, as when its number is in
+  dispute or only one clerk typed it.
+
+## What it reads
+All the files are CSV in UTF-8, with commas, semicolons or tabs.
+
+### The codebook
+The codebook has a line for each field, in the paper's order. Its headings may be in any case. Other
+columns are ignored, but a codebook that has one needs both `refused` and `skip`, even if they're empty,
+so that a misspelled heading stops the program.
+
+| Column | What it holds |
 |-|-|
-| forms.csv | a line for each form whose number is settled. Its `status` is `complete` or `open` |
-| household.csv | those forms' household rows |
-| checklist.txt | the incidents, to print and take to the papers |
-| checklist.csv | the same incidents, to fill in |
+| field | The field's name. You may also describe `bundle` and `form`, which are otherwise any text. |
+| section | `form`, or `household` if the field is in the repeated rows. |
+| allowed | Ranges, numbers and words, as in `0..20\|88\|other`. `0.0..9.9` allows one decimal, `text` allows anything, and `blank` makes the field optional. |
+| refused | The codes for a refusal, as in `99\|R`. One with `;` or `,` stops the program. The word `refused` always works. |
+| skip | Instructions such as `0\|refused -> toilet; 5 -> end`, where `end` ends the section. |
 
-In the data, a blank is an empty cell, zero is `0`, a refusal is `#refused`, and an answer that's
-still in dispute is `#unsettled`. An answer that itself begins with # gets a second one.
+### The clerks' files
+Each clerk has one file, with the columns `bundle` and `form`, and one for each field. A form's answers
+are on one line. Each of its household rows is on a line under that, where `bundle` and `form` may be
+repeated or left blank, and the first row may share the form's line. The household's columns may come
+first, last or among the questions. In a survey with questions, a line with only the bundle of the form
+above is an empty row.
 
-## Your own code for a refusal
-One `#refused` makes a statistics package read a column of numbers as text. To have a code such as
-`-99`, `.r` or `NA` in its place:
+A row that's begun up to three columns early stays in its form if the other clerk has that person
+there, and stops the program if both clerks began it early. A value just before or past a row's columns
+is quoted in a note on the checking list, unless the other clerk confirms it. If the clerks agree on all
+of that row, there's no incident to quote it in, so it stops the program.
 
-    tmp/main example/codebook.csv example/first.csv example/second.csv --out tmp/coded \
-      --refused-as -99
+### Rulings
+A ruling goes in the `ruling` column of checklist.csv. The list often suggests which clerk is right, from
+the codebook's allowed values and skips, but a suggestion is never applied without a ruling.
 
-Form 1043 refused its last question, so tmp/coded/forms.csv has:
+| On the line for | Write |
+|-|-|
+| one field | `first`, `second`, `keep` if they agree, `blank`, `refused`, or the answer on the paper |
+| `(all)` of a shifted run | `first` or `second` |
+| `(all)` of a row or form typed once | `keep` or `drop` |
+| `(all)` of a row that "may not be a person", since both clerks may have pushed answers there | `keep` or `drop` |
+| a form number | `first`, `second`, the number, `keep` if they agree, or `drop` to leave the form out |
+| two entries that aren't of the same row or form | `separate`, on any of their lines |
 
-    B2,1043,open,Awasi,rain,5,1,4,2,-99
+A ruling on one field outranks the one on `(all)`. Put an answer in square brackets if it's free text
+that neither clerk typed, if the codebook doesn't allow it, if it reads like an instruction, or if
+your spreadsheet would change it: `[Aminah]`, `[340]`, `[first]`, `[007]`. A bundle or a form number
+is free text unless the codebook says what it allows.
 
-Only the two data files change. The code means nothing in a clerk's file, the codebook or a ruling, so
-each round may use another, or none. It has to be one word that can't be taken for anything else. One
-that looks empty, zero or `#unsettled` stops the run before anything is written, and so does one that
-looks like an answer anywhere in the data, as `5` does here:
+The code in the list's `check` column ties each ruling to its line, and to what the clerks typed. If
+either clerk's entry of a form changes, the rulings on that form *lapse*: they're reported and not
+used. A value that slid out of its section doesn't count as a change if the other clerk confirms it.
 
-    twice: can't use --refused-as 5: in form 1043, minutes is 5, which would be taken for a refusal. Choose another code
+## What it writes
+The program prints a summary, and writes four files to the `--out` folder.
 
-If your package reads both an empty cell and the code as missing, as R does with `NA`, choose another
-code to keep blanks and refusals apart.
+| File | What it holds |
+|-|-|
+| forms.csv | A line for each form that isn't held back. Its `status` is `open` while the form has an incident, and then `complete`. |
+| household.csv | Those forms' household rows. |
+| checklist.txt | The incidents, to print and take to the papers. |
+| checklist.csv | The same incidents, to fill in. |
 
-## A round with `--validate`
-Both clerks may faithfully copy an interviewer's mistake. To query those too:
+In the data, a blank is an empty cell, zero is `0`, a refusal is `#refused`, and an unsettled answer is
+`#unsettled`. An answer that itself begins with # gets a second one.
+
+## Checking the answers against the codebook
+Both clerks may faithfully copy an interviewer's mistake. To query those too, add `--validate`:
 
     tmp/main example/codebook.csv example/first.csv example/second.csv --out tmp/round3 \
-      --rulings tmp/round1/checklist.csv --validate
+      --rulings example/rulings.csv --validate
 
-The summary now ends with the number of answers against the codebook, and checklist.txt has:
+The summary now ends with the number of answers against the codebook, and checklist.txt has this:
 
-      6. Against the codebook
+      1. Against the codebook
          field                     first  second  on paper
          age, row 1 (name Akinyi)  520    520     ________
          age is 520, which the codebook doesn't allow.
@@ -68,59 +133,43 @@ In tmp/round3/checklist.csv, write `52` on that line, or `keep` if the paper rea
 row's other fields have lines there too, in case the mistake is in one of those. Then run it again:
 
     tmp/main example/codebook.csv example/first.csv example/second.csv --out tmp/round4 \
-      --rulings tmp/round1/checklist.csv --rulings tmp/round3/checklist.csv --validate
+      --rulings example/rulings.csv --rulings tmp/round3/checklist.csv --validate
 
-It checks the answers in the data, after all rulings, apart from the bundle and the number. An answer
-is at fault if it's a value that its field doesn't allow, a blank in a field that was surely asked and
-doesn't allow one, or a value or a refusal in a field that was surely skipped. It stays in the data as
-it is, and its form is `open`. An answer with a ruling on its own line is never at fault, but a ruling
-on `(all)` excuses nothing. These rulings go on applying if you leave out `--validate`.
+The option checks the answers in the data, after all rulings, apart from the bundle and the number. An
+answer is *at fault* if it's a value that its field doesn't allow, a blank in a field that was surely
+asked and doesn't allow one, or a value or a refusal in a field that was surely skipped. It stays in the
+data as it is, and its form is `open`. An answer with a ruling on its own line is never at fault, but a
+ruling on `(all)` excuses nothing. These rulings go on applying if you leave out `--validate`.
 
-## What it reads
-All the files are CSV in UTF-8, with commas, semicolons or tabs. example/ has one of each.
+## Your own code for a refusal
+One `#refused` makes a statistics package read a column of numbers as text. To have a code such as
+`-99`, `.r` or `NA` in its place, add `--refused-as`:
 
-**The codebook** has a line for each field, in the paper's order. Its headings may be in any case.
-Other columns are ignored, but a codebook that has one needs both `refused` and `skip`, even if they're
-empty, so that a misspelled heading stops the run.
+    tmp/main example/codebook.csv example/first.csv example/second.csv --out tmp/coded \
+      --rulings example/rulings.csv --refused-as -99
 
-| Column | Holds |
-|-|-|
-| field | its name. You may also describe `bundle` and `form`, which are otherwise any text |
-| section | `form`, or `household` if it's in the repeated rows |
-| allowed | ranges, numbers and words, as in `0..20\|88\|other`. `0.0..9.9` allows one decimal, `text` allows anything, and `blank` makes the field optional |
-| refused | the codes for a refusal, as in `99\|R`. One with `;` or `,` stops the run. The word `refused` always works |
-| skip | instructions such as `0\|refused -> toilet; 5 -> end`, where `end` ends the section |
+Form 1043 refused its last question, so tmp/coded/forms.csv has this line:
 
-**A clerk's file** has the columns `bundle` and `form`, and one for each field. A form's answers are
-on one line, and each of its household rows is on a line under that, where `bundle` and `form` may
-be repeated or left blank. The household's columns may come first, last or among the questions. In a
-survey with questions, a line with only the bundle of the form above is an empty row.
+    B2,1043,complete,Awasi,rain,5,1,4,2,-99
 
-A row that's begun up to three columns early stays in its form if the other clerk has that person
-there, and stops the run if both clerks began it early. A value just before or past a row's columns is
-quoted in the checking list's note, unless the other clerk confirms it. If the clerks agree on all of
-that row, it stops the run.
+Only the two data files change. The code means nothing in a clerk's file, the codebook or a ruling, so
+each round may use another, or none. It has to be one word that can't be taken for anything else. One
+that looks empty, zero or `#unsettled` stops the program before anything is written, and so does one that
+looks like an answer anywhere in the data, as `5` does here:
 
-**A ruling** goes on a line of checklist.csv. A suggestion is never applied without one.
+    twice: can't use --refused-as 5: in form 1043, minutes is 5, which would be taken for a refusal. Choose another code
 
-| On the line for | Write |
-|-|-|
-| one field | `first`, `second`, `keep` if they agree, `blank`, `refused`, or the answer on the paper |
-| `(all)` of a shifted run | `first` or `second` |
-| `(all)` of a row or form typed once, or of a row that may not be a person | `keep` or `drop` |
-| a form number | `first`, `second`, the number, `keep` if they agree, or `drop` to leave the form out |
-| two entries that aren't of the same row or form | `separate`, on any of their lines |
-
-A ruling on one field outranks the one on `(all)`. Put an answer in square brackets if it's free text
-that neither clerk typed, if the codebook doesn't allow it, if it reads like an instruction, or if
-your spreadsheet would change it: `[Aminah]`, `[340]`, `[first]`, `[007]`. A bundle or a form number
-is free text unless the codebook says what it allows. If either clerk's entry of a form changes, the
-rulings on that form are reported and not used. A value that slid out of its section doesn't count
-as a change if the other clerk confirms it.
+If your package reads both an empty cell and the code as missing, as R does with `NA`, choose another
+code to keep blanks and refusals apart.
 
 ## Limits
-- A missed or repeated bundle or number is listed apart from its run. On a short form, the two entries may then
-  each be listed as typed once.
+### Pairing and rulings
+- Two alike forms with unrelated numbers may be paired, and ruling `first` then loses one of them. Rulings
+  on alike forms may lapse though their entries haven't changed.
+- A copy of one clerk's file passes as the other's.
+- A disputed form number can sway the suggestion for another, and a form typed twice counts as two sheets.
+
+### Telling forms from rows
 - A mistyped number on a row begins a new form, so clerks should leave it off rows. So does an empty row
   that repeats the number, if the row under it doesn't. Dropping such a form drops the people in it.
 - A form with no number and no answers to its questions, in the bundle of the form above, looks like an
@@ -128,10 +177,6 @@ as a change if the other clerk confirms it.
 - A row that has slid by four or more columns, or right out of its own, may begin a form. So may one that
   slid into the bundle or the number, or by two or three columns, if the codebook allows as many of its
   values there. If both clerks did that, the people from that row on are in that form.
-- Four or more missed questions in a row give an incident for each field. So may two or three, if the
-  clerk was soon back in the right fields and each answer that moved landed on its like.
-- If a first person shares the form's line, a slip that runs through them is listed in the questions and
-  in their row.
 - A form's answer that slid into the household's columns is also listed as a row, unless the other clerk
   confirms it, and has no row left over with just that answer.
 - If both clerks have a row on a form's own line, it's listed as "may not be a person" only if each has
@@ -139,37 +184,51 @@ as a change if the other clerk confirms it.
   questions follow the household, so is a row with nothing before its last three columns. Other answers
   that both clerks pushed there are taken for a person, as when they jump four fields or the codebook
   allows that row. A real first person who fits the rule has to be kept.
-- A row that the codebook rules out in only one clerk's version is taken for a person, as with `Amina,F,34`
-  and `Amina,F,340` in a household of three columns. The clerks then differ, so a supervisor sees it anyway.
-- Two alike forms with unrelated numbers may be paired, and ruling `first` then loses one of them. Rulings
-  on alike forms may lapse though their entries haven't changed.
-- A copy of one clerk's file passes as the other's.
+- Such a row is taken for a person if the codebook rules out only one clerk's version of it, as with
+  `Amina,F,34` and `Amina,F,340` in a household of three columns. The clerks then differ, so a supervisor
+  sees it anyway.
+- A value past the last column isn't shown anywhere if all of a form's answers slid into the household's
+  columns on the same line, questions follow the household, and the other clerk confirms those answers.
+
+### Shifted runs
+- A mistake that both clerks make in the same field can't be found, unless it pushes a value out of its
+  columns, or it breaks the codebook and you use `--validate`.
+- A missed or repeated bundle or number is listed apart from its run. On a short form, the two entries may
+  then each be listed as typed once.
+- Four or more missed questions in a row give an incident for each field. So may two or three, if the
+  clerk was soon back in the right fields and each answer that moved landed on its like.
+- A run stays within one section. So if a first person shares the form's line, a slip that runs through
+  them is listed both in the questions and in their row.
+
+### The codebook
 - `text` among other choices allows anything, and `text|88` drops leading zeros.
 - `--validate` passes an impossible answer that was ruled `first` or `second` on its own line.
-- A disputed form number can sway the suggestion for another, and a form typed twice counts as two sheets.
+
+### Speed and files
 - A file sorted by form number is slow, and so are long forms whose numbers all differ. With 10,000 forms,
   these took 10 seconds and two minutes.
 - An existing empty `--out` folder may not keep its permissions.
 
 ## How far to trust it
-The proofs are about runs that finish. They begin once the files have been read, and end before the
-results are written out. An *entry* is what one clerk typed for one form, and a *section* is a form's
-own questions or one household row. src/rules.stet has the rules in full.
+Stet's prover has shown that some rules hold for every input on which the program finishes. The proofs
+begin once the files have been read, and end before the results are written out. The rest is only tested.
+`stet prove` checks the proofs, `stet test --scripts` runs the tests, and src/rules.stet has the proved
+rules in full.
 
-**Proved**
+### What's proved
 - **What enters the data.** Each answer there is one that both clerks have in that field of the forms
   or rows that were paired, or one that a supervisor ruled for: on the field's own line, on its shifted
   run, or by keeping its row or form. A ruling on a field's own line decides it. Without a ruling, an
   answer that the clerks agree on stands, if its row is in the data. Two paired rows that may not be a
   person are there only if they were kept. Finding such rows, and that a ruling on `(all)` takes effect,
   are only tested.
-- **Where a ruling applies.** It counts only where its code matches. That each line has a code of its
+- **Where a ruling applies.** It counts only where its check code matches. That each line has a code of its
   own, which changes when either entry does, is only tested. So is giving a ruling its line's present
   code, if an earlier version read that form differently.
 - **Blank, zero and refused.** Only an empty cell is read as blank. The word `refused` and the field's
   refusal codes are read as refused, and nothing else is. Zero, also as `00` or `-0.0`, is neither, and
   is written `0` in a field with numbers. An answer written as a ruling is read in the same way, or
-  stops the run, and a ruling that ends in `(refused)` is never a value. In the data, blank, refused,
+  stops the program, and a ruling that ends in `(refused)` is never a value. In the data, blank, refused,
   unsettled and each value all have different text. That any other value is read as it was typed is
   only tested.
 - **Misspelled rulings.** Without square brackets, a ruling can only give a value that a clerk has in
@@ -183,7 +242,7 @@ own questions or one household row. src/rules.stet has the rules in full.
   stretch of its section, or of the form's whole line, where one clerk's answers match the other's a
   fixed number of columns along. They aren't all blank, and there's at most one typo for every two that
   moved. A run with anything unsettled is one incident, with a line for each of its fields. One missed or
-  jumped field is always found as one whole run, provided that it's the only slip in its section, and
+  jumped field is always found as one whole run, provided that it's the only mistake in its section, and
   that within the section it left a blank, moved an answer and made two or more fields differ. Finding
   any other run is only tested, such as one of two or three fields, or one through the household's
   columns. So is recognizing an answer that slid and is also spelled another way.
@@ -203,22 +262,26 @@ own questions or one household row. src/rules.stet has the rules in full.
   accepting every code that can be used, and that the code changes no ruling, list or summary are only
   tested.
 
-**Checked by the compiler and at run time:** it only writes the `--out` folder. A run that's killed
-may leave an unfinished copy beside it, in .partial-tree-of-FOLDER.
+The compiler and the runtime both check that the program only writes the `--out` folder. If it's killed,
+it may leave an unfinished copy beside it, in .partial-tree-of-FOLDER.
 
-**Only tested**
-- **Reading.** The codebook, with any spelling of its headings, the rulings files, and instructions such
-  as `first` and `blank`. Which lines of a clerk's file are forms, and whose rows the others are. That a
-  value outside its columns is confirmed by the other clerk, quoted, or stops the run.
-- **Judging.** Which forms and rows get paired, which forms are held back, the suggestions, and the
-  bundle order.
-- **Writing.** The CSV and its headers, the text of both lists and of the summary, the exit code, and
-  that the folder is new and appears whole or not at all.
+### What's only tested
+- **Reading.** Tests check how the codebook is read, with any spelling of its headings, and how the rulings
+  files and instructions such as `first` and `blank` are. They check which lines of a clerk's file are forms,
+  and whose rows the others are. They also check that a value outside its columns is confirmed by the other
+  clerk, is quoted, or stops the program.
+- **Judging.** Tests check which forms and rows get paired, which forms are held back, what's suggested,
+  and the order of the bundles.
+- **Writing.** Tests check the CSV and its headers, the text of both lists and of the summary, and the exit
+  code. They also check that the folder is new, and appears whole or not at all.
 
 Generated surveys with known answers check that a supervisor's rulings lead to exactly what's on the
-papers, with slips by one clerk and by both. Some miss, jump or repeat up to three fields of any line,
-with the household in any place. Two of 20,000 forms check that each planted slip is one incident.
-Others compare `--validate` with a plain model, and runs with `--refused-as` with runs without it.
+papers, with mistakes by one clerk and by both. Some have a slip on any line, with the household in any
+place. Two surveys of 20,000 forms check that each planted mistake is one incident. Others compare
+`--validate` with a plain model, and the results with `--refused-as` with those without it.
 
-A slip that both clerks make in the same field can't be found, unless it pushes a value out of its
-columns, or it breaks the codebook and you use `--validate`.
+## For programmers
+NOTES.md has the finer rules. src/main.stet is the command, src/reading.stet explains how two files
+become entries, and src/reconciliation.stet pairs and reviews those. A module's tests are beside it.
+Those that run the whole command are in src/main.tests and src/command/, and the scripts in test/ try the
+built program on the example and on large surveys.

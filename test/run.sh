@@ -24,6 +24,12 @@ reconcile() { "$PROGRAM" "$example/codebook.csv" "$example/first.csv" "$example/
 expect_exit 1 reconcile --out round1
 expect_text round1/forms.csv 'B2,1043,open,Awasi,rain,5,1,4,2,#refused'
 
+# README.md's example, from the first list to the finished data.
+expect_exit 0 reconcile --out settled --rulings "$example/rulings.csv"
+test ! -s err
+expect_text settled/forms.csv 'B2,1041,complete,Ahero,well,15,1,2,3,4'
+expect_text settled/household.csv '1043,Baraka,M,0,1,2'
+
 # Supervisors keep their rulings, so a code has to mean the same line in every version.
 printf 'check,ruling\nk95a2c6c115dc05df,51\n' > rulings.csv
 expect_exit 1 reconcile --out round2 --rulings rulings.csv
