@@ -68,7 +68,8 @@ fn stop_at_header(columns: Columns, line: Size, cells: [Str]) {
   }
 }
 
-// What's past the line's last column goes with either the form or the row.
+// What's past the line's last column goes with the form if its answers could have slid that far,
+// and otherwise with the row. Either way, blanks stand for the columns in between.
 fn read_line(book: Codebook, layout: Layout, line: Size, cells: [Str]) -> TypedLine {
   household_start = identity_size + book.questions.size
   overflow = cells[household_start + book.household.size..].map(cell => Text(cell))
@@ -167,7 +168,8 @@ fn Builder.add_row(edit self, take row: Row, has_number: Bool) {
   form.rows.push(row)
 }
 
-// Answers only slide into its last columns if some questions come after those.
+// Whether a row on its form's line breaks the codebook, and has values only where one slip could
+// have pushed answers. They only slide into its last columns if some questions come after those.
 fn looks_spilled(row: Row, columns: [Field], layout: Layout) -> Bool {
   far_count = max(columns.size - shifts.usual_reach, 0)
   row.overflow.is_empty()

@@ -6,9 +6,10 @@
 //    the row's `standing` says what it would take to confirm that.
 // 2. ambiguous_lines.stet looks for each such row in the other clerk's file. One that isn't
 //    confirmed there is read again as a form. If both clerks' lines could be either, the run stops.
-// 3. spills.stet takes out each row on a form's own line that's really answers which slid there. It
-//    also ties each entry's check codes to its other values that are outside their columns, which
-//    strays.stet finds. Both go by what the other clerk confirms, as confirmations.stet judges.
+// 3. spills.stet takes out each spill: a row on a form's own line that's really answers which slid
+//    there. It also ties each entry's check codes to the values outside their columns that are left
+//    unexplained, which strays.stet finds. confirmations.stet judges both by the other clerk's
+//    entry.
 // 4. What the files can't decide is left for a supervisor, when the paper is reviewed. quotes.stet
 //    shows those stray values, and reviews.stet lists a row that both clerks may have spilled.
 import ./ambiguous_lines
